@@ -1,0 +1,68 @@
+// The saved meeting. Everything that happens is added to its record, and connections only pass on
+// what they find there, so the room never hears anything that a crash could lose.
+import server/saved_state
+import server/store
+import ./events { Event }
+import ./member { Member }
+
+// A place in the record, counting from 0.
+pub type Position = Size
+
+pub data Entry { at: Moment, event: Event }
+
+// One member's connection, from when they signed in.
+pub data Session { member: Member, joined_at: Position }
+
+// Someone who has joined. While they're on the line, `joined_at` is that of their session.
+pub data Attendee { joined_at: Position? }
+
+pub type State {
+  pub readonly record: store.Table<Position, Entry> = store.Table(),
+  pub readonly attendees: store.Table<Member, Attendee> = store.Table(),
+}
+
+pub State is store.Tables
+
+pub const database = saved_state.Database<State>.new()
+
+pub fn State.new() -> State { State {} }
+
+pub State is saved_state.Stored {
+  fn rules(before: State, after: State, edit tx: saved_state.Tx) {
+    record_is_fixed = after.record.all_old_rows(before.record, _ => false)
+    tx.guard_rule("an entry in the record is never changed or removed", record_is_fixed)
+  }
+}
+
+// The position that the next entry will have.
+pub fn State.end(self) -> Position { @record.size() }
+
+fn State.write_down(edit self, events: [Event], at: Moment) {
+  for event in events { @record.insert(@end(), Entry { at, event }) }
+}
+
+// Replaces the member's earlier session, if they have one.
+pub fn State.join(edit self, member: Member, at: Moment) -> Session {
+  session = Session { member, joined_at: @end() }
+  @attendees.put(member, Attendee { joined_at: session.joined_at })
+  @write_down([:joined(member)], at)
+  session
+}
+
+pub fn State.is_current(self, session: Session) -> Bool {
+  @attendees.get(session.member) is some(attendee) and attendee.joined_at == session.joined_at
+}
+
+// Does nothing if the session has already ended or been replaced.
+pub fn State.leave(edit self, session: Session, at: Moment) {
+  if not @is_current(session) { return }
+  @attendees.put(session.member, Attendee { joined_at: none })
+  @write_down([:left(session.member)], at)
+}
+
+// No connection outlives the server, so this ends the sessions that its last run left behind.
+pub fn State.reconvene(edit self, at: Moment) {
+  for (member, attendee) in @attendees.all().to_list() {
+    if attendee.joined_at is some(joined_at) { @leave(Session { member, joined_at }, at) }
+  }
+}

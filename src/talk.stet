@@ -1,0 +1,112 @@
+// Handles one connection: it signs the member in, and then passes on the record as that grows.
+import error
+import net
+import server/auth_throttle
+import server/config
+import server/listener
+import server/rules
+import ./member { Member }
+import ./protocol
+import ./state { database, Position, Session }
+
+const max_line_size = 2_048
+const entries_per_write = 32
+
+pub const options: listener.Options = listener.Options {
+  idle_timeout: 30s,  // This is only the time to sign in.
+  shutdown_timeout: 4s,
+  files_per_connection: 0,
+  memory_per_connection: 128 << 10,
+}
+
+// However a connection ends, its Seat is dropped, and the member leaves.
+unique type Seat { session: Session } cleanup leave(session)
+
+// A member's connection, and how much of the record it has been sent.
+type Line { seat: Seat, heard: Position }
+
+// The member has signed in on another connection.
+data Replaced {}
+
+pub fn handle_connection(edit connection: listener.Connection, tokens: config.Tokens) {
+  connection.mark_idle()
+  token = protocol.parse_hello(connection.read_line(max_line_size))
+    else return connection.send("BYE hello_first\n")
+
+  member = match auth_throttle.verify_token_text(connection.socket, token, tokens) {
+    :valid(name) => Member.parse(name) else panic("main checks every member's name")
+    :invalid => return connection.send("BYE bad_token\n")
+    :try_later => return connection.send("BYE try_later\n")
+  }
+
+  attend(edit connection, member) catch e {
+    match e {
+      listener.EndReason(reason) => fail reason
+      Replaced(_) => connection.send("BYE replaced\n")
+      error.Error(failure) => {
+        Log.line("can't save a change: {failure}")
+        connection.send("BYE down\n")
+      }
+    }
+  }
+}
+
+fn attend(edit connection: listener.Connection, member: Member) {
+  session = database.change(rules.no_caller(), (state, tx) => state.join(member, tx.now))
+  var line = Line { seat: Seat { session }, heard: session.joined_at }
+  connection.send("OK {member}\n")
+
+  // A member may only listen. TCP keepalive drops a dead one.
+  connection.idle_timeout = forever
+  loop {
+    line.catch_up(edit connection, database.state().end())
+    heard = line.heard
+    news = database.watch(state => state.end() > heard)
+    connection.mark_idle()
+    _ = connection.read_line_or(max_line_size, news.key, () => news.is_due()) else continue
+    connection.send("ERR unknown_command\n")
+  }
+}
+
+// Sends what happened before `end`. A slow client only falls behind in the record, so it holds up
+// nobody else and needs no outbox.
+fn Line.catch_up(edit self, edit connection: listener.Connection, end: Position) {
+  session = @seat.session
+  while @heard < end {
+    entries =
+      database.state().record.all().from(@heard).before(end).limit(entries_per_write).values()
+    var text = ""
+    for entry in entries {
+      if entry.event == :joined(session.member) and @heard != session.joined_at {
+        connection.send(text)
+        fail Replaced {}
+      }
+
+      text.add("{protocol.announce(entry.event)}\n")
+      @heard += 1
+    }
+
+    connection.send(text)
+  }
+}
+
+fn leave(session: Session) {
+  // In a shutdown everyone is leaving, and the next start records that.
+  if listener.is_stopping() { return }
+
+  database.change(rules.no_caller(), (state, tx) => {
+    tx.allow_when_full()
+    state.leave(session, tx.now)
+  }) catch e {
+    Log.line("can't save that a member left: {e}")
+  }
+}
+
+// The listener calls this whenever a connection ends, unless handle_connection returned normally.
+pub fn send_goodbye(socket: net.Conn, reason: listener.EndReason) {
+  match reason {
+    :full => _ = Net.write(socket, "BYE full\n")
+    :draining => _ = Net.write(socket, "BYE shutdown\n")
+    :idle | :too_long | :stopped(_) | :closed | :aborted => {}
+  }
+}
