@@ -11,5 +11,8 @@ pub fn announce(event: Event) -> Text {
   match event {
     :joined(member) => "JOINED {member}"
     :left(member) => "LEFT {member}"
+    :granted(turn) => "FLOOR {turn.member} {turn.kind.name}"
+    :said(turn, words) => "SAID {turn.member} {words}"
+    :ended(turn, ending) => "ENDED {turn.member} {ending.name}"
   }
 }

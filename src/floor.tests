@@ -1,0 +1,54 @@
+const ann = Member { name: "ann", organization: "acme" }
+const al = Member { name: "al", organization: "acme" }
+const bo = Member { name: "bo", organization: "bolt" }
+const cy = Member { name: "cy", organization: "core" }
+
+fn Floor.request(edit self, member: Member, kind: Kind) { _ = @act(member, :ask(kind)) }
+
+// Has each speaker finish at once, and returns their names in the order that they spoke.
+fn Floor.hear_everyone(edit self) -> Text {
+  var names = List<Text>()
+  while @holder is some(turn) {
+    names.push(turn.member.name)
+    _ = @act(turn.member, :finish)
+  }
+
+  names.join(" ")
+}
+
+test "questions go before replies, and each kind in the order that it was asked" {
+  var floor = Floor.new()
+  floor.request(ann, :reply)
+  floor.request(bo, :reply)
+  floor.request(cy, :question)
+  floor.request(al, :question)
+  expect floor.hear_everyone() == "ann cy al bo"
+}
+
+test "only the holder can speak or finish" {
+  var floor = Floor.new()
+  action = each(Action.say("hello"), :finish)
+  expect floor.act(ann, action) fails :not_your_floor
+
+  floor.request(ann, :reply)
+  floor.request(al, :reply)
+  expect floor.act(each(al, bo), action) fails :not_your_floor
+  expect floor.act(ann, :say("hello")) is [:said(turn, "hello")] and turn.member == ann
+}
+
+test "a member can't wait twice with one request, or withdraw another's" {
+  var floor = Floor.new()
+  for member in [ann, bo, cy] { floor.request(member, :reply) }
+  expect floor.act(bo, :ask(:reply)) fails :already_waiting
+  expect floor.act(cy, :withdraw(2)) fails :no_such_request
+  expect floor.act(bo, :withdraw(2)) == []
+  expect floor.hear_everyone() == "ann cy"
+}
+
+test "a member who hangs up loses their turn and their place" {
+  var floor = Floor.new()
+  for member in [ann, ann, bo, cy] { floor.request(member, :reply) }
+  expect floor.leave(bo) == []
+  expect floor.leave(ann) is [:ended(_, :left), :granted(_)]
+  expect floor.hear_everyone() == "cy"
+}
