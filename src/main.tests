@@ -1,5 +1,6 @@
 // These tests run the real main on a simulated network, disk and clock. Each member's connection
 // has their name.
+import tasks
 import server/scenarios { checkpoint, close, kill, send_sigterm, start, wait, write_bytes }
 
 with scenarios
@@ -79,5 +80,78 @@ test "a shutdown says goodbye, and doesn't wait for the members" {
     expect since.exit_codes() == [0]
     expect checkpoint().at - since.at < 1000
     expect hear("ann") == "BYE shutdown"
+  })
+}
+
+// ## Speaking
+
+test "only the floor holder's words reach the room" {
+  with_server(() => {
+    dial_in(["ann", "bo", "cy"])
+    expect send("ann", "REPLY") == "OK 1\nFLOOR ann@acme reply"
+    expect send("bo", "QUESTION") == "FLOOR ann@acme reply\nOK 2"
+    expect send("bo", "SAY me first") == "ERR not_your_floor"
+    _ = send("ann", "SAY I agree\nDONE\nSAY and another thing")
+    expect hear("cy") == """
+      FLOOR ann@acme reply
+      SAID ann@acme I agree
+      ENDED ann@acme done
+      FLOOR bo@bolt question
+      """
+  })
+}
+
+test "when several members ask and speak at once, the room hears just one" {
+  with_server(() => {
+    names = ["ann", "al", "bo"]
+    dial_in(["ann", "al", "bo", "cy"])
+    replies =
+      simulate(only: [], () => tasks.map(names, name => send(name, "REPLY\nSAY I'm {name}")))
+
+    winner = replies.find_where(reply => reply.starts_with("OK 1")) else panic("nobody was first")
+    expect hear("cy") == "FLOOR {members[winner]} reply\nSAID {members[winner]} I'm {names[winner]}"
+    expect replies.count(reply => reply.contains("ERR not_your_floor")) == 2
+  })
+}
+
+test "a speaker who hangs up passes the floor on, and one who dials in again keeps it" {
+  with_server(() => {
+    dial_in(["ann", "bo"])
+    _ = send("ann", "REPLY")
+    _ = send("bo", "REPLY")
+    _ = send("phone", "HELLO {token_of("ann")}\nSAY still here")
+    close("ann")
+    close("phone")
+    expect hear("bo") == """
+      JOINED ann@acme
+      SAID ann@acme still here
+      LEFT ann@acme
+      ENDED ann@acme left
+      FLOOR bo@bolt reply
+      """
+  })
+}
+
+test "a mistyped line is refused, and doesn't cost the speaker the floor" {
+  with_server(() => {
+    dial_in(["ann"])
+    _ = send("ann", "reply")
+    expect send("ann", "SHOUT hello") == "ERR unknown_command"
+    expect send("ann", "DONE now") == "ERR bad_argument"
+    expect send("ann", "WITHDRAW 99999999999999999999") == "ERR bad_argument"
+    expect send("ann", "SAY a\rSAID bo@bolt b") == "ERR bad_text"
+    expect send("ann", "SAY {"a".repeat(5_000)}") == "ERR bad_text"
+    expect send("ann", "say hello") == "OK\nSAID ann@acme hello"
+  })
+}
+
+test "after a restart, nobody who has gone holds the floor or waits for it" {
+  with_server(() => {
+    dial_in(["ann", "bo"])
+    for name in ["ann", "bo"] { _ = send(name, "REPLY") }
+    kill()
+    start([])
+    dial_in(["cy"])
+    expect send("cy", "REPLY") == "OK 3\nFLOOR cy@core reply"
   })
 }

@@ -3,7 +3,9 @@
 import server/saved_state
 import server/store
 import ./events { Event }
+import ./floor { Action, Floor }
 import ./member { Member }
+import ./refusal { Refusal }
 
 // A place in the record, counting from 0.
 pub type Position = Size
@@ -17,6 +19,7 @@ pub data Session { member: Member, joined_at: Position }
 pub data Attendee { joined_at: Position? }
 
 pub type State {
+  pub readonly floor: Floor = Floor.new(),
   pub readonly record: store.Table<Position, Entry> = store.Table(),
   pub readonly attendees: store.Table<Member, Attendee> = store.Table(),
 }
@@ -41,7 +44,7 @@ fn State.write_down(edit self, events: [Event], at: Moment) {
   for event in events { @record.insert(@end(), Entry { at, event }) }
 }
 
-// Replaces the member's earlier session, if they have one.
+// Replaces the member's earlier session, if they have one. They keep their turn and their requests.
 pub fn State.join(edit self, member: Member, at: Moment) -> Session {
   session = Session { member, joined_at: @end() }
   @attendees.put(member, Attendee { joined_at: session.joined_at })
@@ -49,8 +52,13 @@ pub fn State.join(edit self, member: Member, at: Moment) -> Session {
   session
 }
 
-pub fn State.is_current(self, session: Session) -> Bool {
+fn State.is_current(self, session: Session) -> Bool {
   @attendees.get(session.member) is some(attendee) and attendee.joined_at == session.joined_at
+}
+
+pub fn State.act(edit self, session: Session, action: Action, at: Moment) fails Refusal {
+  if not @is_current(session) { fail Refusal.replaced }
+  @write_down(@floor.act(session.member, action), at)
 }
 
 // Does nothing if the session has already ended or been replaced.
@@ -58,10 +66,12 @@ pub fn State.leave(edit self, session: Session, at: Moment) {
   if not @is_current(session) { return }
   @attendees.put(session.member, Attendee { joined_at: none })
   @write_down([:left(session.member)], at)
+  @write_down(@floor.leave(session.member), at)
 }
 
 // No connection outlives the server, so this ends the sessions that its last run left behind.
 pub fn State.reconvene(edit self, at: Moment) {
+  @write_down(@floor.recess(), at)
   for (member, attendee) in @attendees.all().to_list() {
     if attendee.joined_at is some(joined_at) { @leave(Session { member, joined_at }, at) }
   }

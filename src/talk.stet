@@ -1,12 +1,16 @@
-// Handles one connection: it signs the member in, and then passes on the record as that grows.
+// Handles one connection: it signs the member in, answers their commands, and passes on the record
+// as that grows.
 import error
 import net
 import server/auth_throttle
 import server/config
 import server/listener
 import server/rules
+import ./commands
+import ./floor { Action }
 import ./member { Member }
 import ./protocol
+import ./refusal { Refusal }
 import ./state { database, Position, Session }
 
 const max_line_size = 2_048
@@ -63,9 +67,36 @@ fn attend(edit connection: listener.Connection, member: Member) {
     heard = line.heard
     news = database.watch(state => state.end() > heard)
     connection.mark_idle()
-    _ = connection.read_line_or(max_line_size, news.key, () => news.is_due()) else continue
-    connection.send("ERR unknown_command\n")
+    input = connection.read_line_or(max_line_size, news.key, () => news.is_due()) catch :too_long {
+      connection.skip_line()
+      connection.send("ERR {Refusal.bad_text.name}\n")
+      continue
+    }
+
+    if input is some(command) { line.respond(edit connection, command) }
   }
+}
+
+fn Line.respond(edit self, edit connection: listener.Connection, command: [u8]) {
+  action = protocol.parse_command(command) catch reason {
+    return connection.send("ERR {reason.name}\n")
+  }
+
+  @act(edit connection, action)
+}
+
+// The reply comes after all that happened before the action, and before all that the action caused.
+fn Line.act(edit self, edit connection: listener.Connection, action: Action) {
+  session = @seat.session
+  (position, reply) = database.change(rules.no_caller(), (state, tx) => {
+    (state.end(), commands.act(edit state, session, action, tx.now))
+  }) catch e {
+    if not e.had_no_effect() { fail e }
+    return connection.send("ERR not_saved\n")
+  }
+
+  @catch_up(edit connection, position)
+  connection.send("{reply}\n")
 }
 
 // Sends what happened before `end`. A slow client only falls behind in the record, so it holds up
