@@ -13,12 +13,16 @@ pub type Ticket = Int
 
 pub data Request { ticket: Ticket, member: Member, kind: Kind }
 
-pub data Turn { member: Member, kind: Kind }
+// The time that a turn has to run, which is at most a day.
+pub type TurnMs = Int where 1 <= it <= 86_400_000
+
+pub data Turn { member: Member, kind: Kind, ms_left: TurnMs }
 
 // Why a turn ended.
 pub type Ending =
   | done  // The speaker finished.
-  | left  // The speaker hung up.
+  | time  // Their time ran out.
+  | left  // They hung up.
 
 pub type Event =
   | joined(Member)

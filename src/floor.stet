@@ -1,17 +1,28 @@
 // The rules of the floor: who holds it, who is waiting, and who goes next. Nothing here uses a
 // port, and other modules can only change a Floor through its public methods.
 import server/store
-import ./events { Ending, Event, Kind, Request, Ticket, Turn }
-import ./member { Member }
+import ./events { Ending, Event, Kind, Request, Ticket, Turn, TurnMs }
+import ./member { Label, Member }
 import ./refusal { Refusal }
 import ./words { Words }
 
 pub type Action = ask(Kind) | withdraw(Ticket) | say(Words) | finish
 
+pub data TurnLengths { question: TurnMs = 60_000, reply: TurnMs = 120_000 }
+
+fn TurnLengths.of_kind(self, kind: Kind) -> TurnMs {
+  match kind {
+    :question => @question
+    :reply => @reply
+  }
+}
+
 pub type Floor {
+  pub readonly lengths: TurnLengths = TurnLengths {},
   pub readonly holder: Turn? = none,
   pub readonly waiting: List<Request> = [],
   pub readonly last_ticket: Ticket = 0,
+  pub readonly ms_by_organization: Map<Label, Int> = Map(),
 }
 
 pub Floor is store.Row
@@ -44,9 +55,21 @@ pub fn Floor.leave(edit self, member: Member) -> List<Event> {
   events
 }
 
-// Everyone hangs up at once, so nobody is called.
-pub fn Floor.recess(edit self) -> List<Event> {
+// Counts this much time against the holder. If that ends their turn, the rest counts against
+// nobody, since the next speaker hasn't been told yet.
+pub fn Floor.pass_time(edit self, ms: Size) -> List<Event> {
   var events = List<Event>()
+  edit turn = @holder else return events
+  @ms_by_organization.get_or_insert(turn.member.organization, 0) += min(ms, turn.ms_left)
+  if ms < turn.ms_left { turn.ms_left -= ms } else { @end_turn(:time, edit events) }
+  @call_next(edit events)
+  events
+}
+
+// Clears the floor for a new sitting. Everyone has hung up at once, so nobody is called.
+pub fn Floor.reconvene(edit self, lengths: TurnLengths) -> List<Event> {
+  var events = List<Event>()
+  @lengths = lengths
   @waiting.clear()
   @end_turn(:left, edit events)
   events
@@ -69,8 +92,15 @@ fn Floor.withdraw(edit self, member: Member, ticket: Ticket) {
   _ = @waiting.remove(index)
 }
 
-// The request with the lowest priority goes first.
-fn priority(request: Request) -> (Int, Ticket) { (request.kind.rank, request.ticket) }
+// How long an organization's members have held the floor.
+pub fn Floor.ms_spoken(self, organization: Label) -> Int {
+  @ms_by_organization.get(organization) else 0
+}
+
+// Requests are called in this order, lowest first. It changes as people speak.
+fn Floor.place(self, request: Request) -> (Int, Int, Ticket) {
+  (request.kind.rank, @ms_spoken(request.member.organization), request.ticket)
+}
 
 // ## Turns
 
@@ -85,9 +115,14 @@ fn Floor.end_turn(edit self, ending: Ending, edit events: List<Event>) {
 // Gives the floor to whoever should have it now.
 fn Floor.call_next(edit self, edit events: List<Event>) {
   if @holder is not none { return }
-  index = @waiting.find_min_by(request => priority(request)) else return
+  index = @waiting.find_min_by(request => @place(request)) else return
   request = @waiting.remove(index)
-  turn = Turn { member: request.member, kind: request.kind }
+  turn = Turn {
+    member: request.member,
+    kind: request.kind,
+    ms_left: @lengths.of_kind(request.kind),
+  }
+
   @holder = turn
   events.push(:granted(turn))
 }

@@ -52,3 +52,31 @@ test "a member who hangs up loses their turn and their place" {
   expect floor.leave(ann) is [:ended(_, :left), :granted(_)]
   expect floor.hear_everyone() == "cy"
 }
+
+// ## Time
+
+test "a turn lasts exactly its length, and a late clock takes nothing from the next" {
+  var floor = Floor.new()
+  floor.request(ann, :question)
+  floor.request(bo, :reply)
+  expect floor.pass_time(59_999) == []
+  expect floor.pass_time(each(1, 5_000)) is [:ended(_, :time), :granted(_)]
+  expect floor.holder?.ms_left == 120_000
+  expect floor.ms_spoken("acme") == 60_000 and floor.ms_spoken("bolt") == 0
+}
+
+test "an organization that has spoken less goes first, counting the turn that just ended" {
+  var floor = Floor.new()
+  for member in [ann, al, bo, cy] { floor.request(member, :reply) }
+  _ = floor.pass_time(1)
+  expect floor.hear_everyone() == "ann bo cy al"
+}
+
+test "having spoken less doesn't put a reply before a question" {
+  var floor = Floor.new()
+  floor.request(ann, :reply)
+  _ = floor.pass_time(100_000)
+  floor.request(bo, :reply)
+  floor.request(al, :question)
+  expect floor.hear_everyone() == "ann al bo"
+}

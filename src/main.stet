@@ -1,4 +1,4 @@
-// MEMBERS=ann@acme:TOKEN,… floor-queue --listen HOST:PORT [--data DIR]
+// MEMBERS=ann@acme:TOKEN,… floor-queue --listen HOST:PORT [--data DIR] [--reply-time 2m] …
 //
 // A meeting relay that carries one speaker at a time. README.md describes its protocol.
 import cli
@@ -7,15 +7,27 @@ import system
 import tasks
 import server/config
 import server/listener
-import server/rules
 import server/saved_state
+import ./events { TurnMs }
+import ./floor { TurnLengths }
 import ./member { Member }
 import ./state { database }
 import ./talk
+import ./timekeeper { Timekeeper }
 
 data Options is cli.Cli {
-  listen: net.Address,  // where members dial in
-  data: cli.File?,      // the folder that holds this meeting (data by default)
+  listen: net.Address,           // where members dial in
+  data: cli.File?,               // the folder that holds this meeting (data by default)
+  question_time: Duration = 1m,  // the length of a turn for a clarifying question
+  reply_time: Duration = 2m,     // the same for a reply
+}
+
+fn Options.turn_lengths(self) -> TurnLengths {
+  TurnLengths { question: turn_ms(@question_time), reply: turn_ms(@reply_time) }
+}
+
+fn turn_ms(length: Duration) -> TurnMs {
+  TurnMs.of(length.ms()) else fail config.exit_error(2, "a turn has to last from 1ms to 24h")
 }
 
 fn read_tokens() -> config.Tokens {
@@ -27,14 +39,15 @@ fn read_tokens() -> config.Tokens {
   tokens
 }
 
-fn serve(address: net.Address, tokens: config.Tokens) {
+fn serve(address: net.Address, tokens: config.Tokens, keeper: Timekeeper) {
   has_listened = listener.serve(
     address.host,
     address.port,
     talk.options,
     port => Console.line("listening on {address.line_with_port(port)}"),
-    connection => talk.handle_connection(edit connection, tokens),
+    connection => talk.handle_connection(edit connection, tokens, keeper),
     talk.send_goodbye,
+    background: () => keeper.run(),
   )
   if not has_listened { tasks.quit(1) }
 }
@@ -44,14 +57,11 @@ fn serve(address: net.Address, tokens: config.Tokens) {
 fn main() {
   system.private_file_modes()  // so that this machine's other users can't read the record
   options = cli.read<Options>("floor-queue")
+  lengths = options.turn_lengths()
   tokens = read_tokens()
   data: Path = options.data?.path() else "data"
   with saved_state.Store = database.open_in(data, saved_state.Options {}) {
-    database.change(rules.no_caller(), (state, tx) => {
-      tx.allow_when_full()
-      state.reconvene(tx.now)
-    })
-
-    database.upkeep().run(() => serve(options.listen, tokens))
+    keeper = timekeeper.start(lengths)
+    database.upkeep().run(() => serve(options.listen, tokens, keeper))
   }
 }

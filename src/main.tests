@@ -1,7 +1,9 @@
 // These tests run the real main on a simulated network, disk and clock. Each member's connection
 // has their name.
 import tasks
-import server/scenarios { checkpoint, close, kill, send_sigterm, start, wait, write_bytes }
+import server/scenarios {
+  checkpoint, close, kill, move_clock, send_sigterm, start, wait, write_bytes,
+}
 
 with scenarios
 
@@ -88,15 +90,15 @@ test "a shutdown says goodbye, and doesn't wait for the members" {
 test "only the floor holder's words reach the room" {
   with_server(() => {
     dial_in(["ann", "bo", "cy"])
-    expect send("ann", "REPLY") == "OK 1\nFLOOR ann@acme reply"
-    expect send("bo", "QUESTION") == "FLOOR ann@acme reply\nOK 2"
+    expect send("ann", "REPLY") == "OK 1\nFLOOR ann@acme reply 120000"
+    expect send("bo", "QUESTION") == "FLOOR ann@acme reply 120000\nOK 2"
     expect send("bo", "SAY me first") == "ERR not_your_floor"
     _ = send("ann", "SAY I agree\nDONE\nSAY and another thing")
     expect hear("cy") == """
-      FLOOR ann@acme reply
+      FLOOR ann@acme reply 120000
       SAID ann@acme I agree
       ENDED ann@acme done
-      FLOOR bo@bolt question
+      FLOOR bo@bolt question 60000
       """
   })
 }
@@ -109,7 +111,8 @@ test "when several members ask and speak at once, the room hears just one" {
       simulate(only: [], () => tasks.map(names, name => send(name, "REPLY\nSAY I'm {name}")))
 
     winner = replies.find_where(reply => reply.starts_with("OK 1")) else panic("nobody was first")
-    expect hear("cy") == "FLOOR {members[winner]} reply\nSAID {members[winner]} I'm {names[winner]}"
+    expect hear("cy")
+      == "FLOOR {members[winner]} reply 120000\nSAID {members[winner]} I'm {names[winner]}"
     expect replies.count(reply => reply.contains("ERR not_your_floor")) == 2
   })
 }
@@ -127,7 +130,7 @@ test "a speaker who hangs up passes the floor on, and one who dials in again kee
       SAID ann@acme still here
       LEFT ann@acme
       ENDED ann@acme left
-      FLOOR bo@bolt reply
+      FLOOR bo@bolt reply 120000
       """
   })
 }
@@ -152,6 +155,35 @@ test "after a restart, nobody who has gone holds the floor or waits for it" {
     kill()
     start([])
     dial_in(["cy"])
-    expect send("cy", "REPLY") == "OK 3\nFLOOR cy@core reply"
+    expect send("cy", "REPLY") == "OK 3\nFLOOR cy@core reply 120000"
+  })
+}
+
+// ## Time
+
+test "a turn ends when its time is up, whatever happens to the date" {
+  with_server(() => {
+    dial_in(["ann", "bo"])
+    _ = send("ann", "QUESTION")
+    _ = send("bo", "REPLY")
+    move_clock(each(0s, 1h, -1h))
+    wait(59s)
+    expect hear("ann") == ""
+    wait(1s)
+    expect hear("ann") == "ENDED ann@acme time\nFLOOR bo@bolt reply 120000"
+    expect send("ann", "SAY one more thing") == "ERR not_your_floor"
+  })
+}
+
+test "an organization's time on the floor outlasts a restart" {
+  with_server(() => {
+    dial_in(["ann"])
+    _ = send("ann", "REPLY")
+    _ = send("ann", "DONE")
+    kill()
+    start([])
+    dial_in(["al", "bo", "cy"])
+    for name in ["cy", "al", "bo"] { _ = send(name, "REPLY") }
+    expect send("cy", "DONE").ends_with("FLOOR bo@bolt reply 120000")
   })
 }

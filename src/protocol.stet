@@ -38,7 +38,7 @@ pub fn announce(event: Event) -> Text {
   match event {
     :joined(member) => "JOINED {member}"
     :left(member) => "LEFT {member}"
-    :granted(turn) => "FLOOR {turn.member} {turn.kind.name}"
+    :granted(turn) => "FLOOR {turn.member} {turn.kind.name} {turn.ms_left}"
     :said(turn, words) => "SAID {turn.member} {words}"
     :ended(turn, ending) => "ENDED {turn.member} {ending.name}"
   }

@@ -3,7 +3,7 @@
 import server/saved_state
 import server/store
 import ./events { Event }
-import ./floor { Action, Floor }
+import ./floor { Action, Floor, TurnLengths }
 import ./member { Member }
 import ./refusal { Refusal }
 
@@ -20,6 +20,7 @@ pub data Attendee { joined_at: Position? }
 
 pub type State {
   pub readonly floor: Floor = Floor.new(),
+  clock_ms: Int = 0,  // The timekeeper's reading, up to which the floor's time has been counted.
   pub readonly record: store.Table<Position, Entry> = store.Table(),
   pub readonly attendees: store.Table<Member, Attendee> = store.Table(),
 }
@@ -43,6 +44,15 @@ pub fn State.end(self) -> Position { @record.size() }
 fn State.write_down(edit self, events: [Event], at: Moment) {
   for event in events { @record.insert(@end(), Entry { at, event }) }
 }
+
+pub fn State.advance_clock(edit self, now_ms: Int, at: Moment) {
+  elapsed = Size.of(now_ms - @clock_ms) else panic("the steady clock never goes back")
+  @clock_ms = now_ms
+  @write_down(@floor.pass_time(elapsed), at)
+}
+
+// The timekeeper's reading at which the current turn will run out.
+pub fn State.deadline_ms(self) -> Int? { @floor.holder.map(turn => @clock_ms + turn.ms_left) }
 
 // Replaces the member's earlier session, if they have one. They keep their turn and their requests.
 pub fn State.join(edit self, member: Member, at: Moment) -> Session {
@@ -70,8 +80,9 @@ pub fn State.leave(edit self, session: Session, at: Moment) {
 }
 
 // No connection outlives the server, so this ends the sessions that its last run left behind.
-pub fn State.reconvene(edit self, at: Moment) {
-  @write_down(@floor.recess(), at)
+pub fn State.reconvene(edit self, lengths: TurnLengths, at: Moment) {
+  @clock_ms = 0
+  @write_down(@floor.reconvene(lengths), at)
   for (member, attendee) in @attendees.all().to_list() {
     if attendee.joined_at is some(joined_at) { @leave(Session { member, joined_at }, at) }
   }

@@ -5,13 +5,13 @@ import net
 import server/auth_throttle
 import server/config
 import server/listener
-import server/rules
 import ./commands
 import ./floor { Action }
 import ./member { Member }
 import ./protocol
 import ./refusal { Refusal }
 import ./state { database, Position, Session }
+import ./timekeeper { Timekeeper }
 
 const max_line_size = 2_048
 const entries_per_write = 32
@@ -24,7 +24,7 @@ pub const options: listener.Options = listener.Options {
 }
 
 // However a connection ends, its Seat is dropped, and the member leaves.
-unique type Seat { session: Session } cleanup leave(session)
+unique type Seat { session: Session, keeper: Timekeeper } cleanup leave(session, keeper)
 
 // A member's connection, and how much of the record it has been sent.
 type Line { seat: Seat, heard: Position }
@@ -32,7 +32,11 @@ type Line { seat: Seat, heard: Position }
 // The member has signed in on another connection.
 data Replaced {}
 
-pub fn handle_connection(edit connection: listener.Connection, tokens: config.Tokens) {
+pub fn handle_connection(
+  edit connection: listener.Connection,
+  tokens: config.Tokens,
+  keeper: Timekeeper,
+) {
   connection.mark_idle()
   token = protocol.parse_hello(connection.read_line(max_line_size))
     else return connection.send("BYE hello_first\n")
@@ -43,7 +47,7 @@ pub fn handle_connection(edit connection: listener.Connection, tokens: config.To
     :try_later => return connection.send("BYE try_later\n")
   }
 
-  attend(edit connection, member) catch e {
+  attend(edit connection, member, keeper) catch e {
     match e {
       listener.EndReason(reason) => fail reason
       Replaced(_) => connection.send("BYE replaced\n")
@@ -55,9 +59,9 @@ pub fn handle_connection(edit connection: listener.Connection, tokens: config.To
   }
 }
 
-fn attend(edit connection: listener.Connection, member: Member) {
-  session = database.change(rules.no_caller(), (state, tx) => state.join(member, tx.now))
-  var line = Line { seat: Seat { session }, heard: session.joined_at }
+fn attend(edit connection: listener.Connection, member: Member, keeper: Timekeeper) {
+  session = keeper.change((state, tx) => state.join(member, tx.now))
+  var line = Line { seat: Seat { session, keeper }, heard: session.joined_at }
   connection.send("OK {member}\n")
 
   // A member may only listen. TCP keepalive drops a dead one.
@@ -88,7 +92,7 @@ fn Line.respond(edit self, edit connection: listener.Connection, command: [u8]) 
 // The reply comes after all that happened before the action, and before all that the action caused.
 fn Line.act(edit self, edit connection: listener.Connection, action: Action) {
   session = @seat.session
-  (position, reply) = database.change(rules.no_caller(), (state, tx) => {
+  (position, reply) = @seat.keeper.change((state, tx) => {
     (state.end(), commands.act(edit state, session, action, tx.now))
   }) catch e {
     if not e.had_no_effect() { fail e }
@@ -121,11 +125,11 @@ fn Line.catch_up(edit self, edit connection: listener.Connection, end: Position)
   }
 }
 
-fn leave(session: Session) {
+fn leave(session: Session, keeper: Timekeeper) {
   // In a shutdown everyone is leaving, and the next start records that.
   if listener.is_stopping() { return }
 
-  database.change(rules.no_caller(), (state, tx) => {
+  keeper.change((state, tx) => {
     tx.allow_when_full()
     state.leave(session, tx.now)
   }) catch e {

@@ -1,0 +1,50 @@
+// Runs the speakers' clock. Every change to the meeting goes through here, so that it's made on a
+// floor whose time is up to date.
+import error
+import tasks
+import server/rules
+import server/saved_state
+import ./floor { TurnLengths }
+import ./state { database, State }
+
+// Turns are timed by the steady clock, so setting the machine's date doesn't affect them.
+pub type Timekeeper { started: MonotonicTime }
+
+// Picks the meeting up from where the server's last run left it, and starts the clock from 0.
+pub fn start(lengths: TurnLengths) -> Timekeeper {
+  database.change(rules.no_caller(), (state, tx) => {
+    tx.allow_when_full()
+    state.reconvene(lengths, tx.now)
+  })
+
+  Timekeeper { started: Clock.monotonic() }
+}
+
+fn Timekeeper.now_ms(self) -> Int { (Clock.monotonic() - @started).ms() }
+
+// Returns once the change is on disk.
+pub fn Timekeeper.change<T: Copy + Owned>(self, apply: saved_state.Edit<State, T>) -> T {
+  database.change(rules.no_caller(), (state, tx) => {
+    state.advance_clock(@now_ms(), tx.now)
+    apply(edit state, edit tx)
+  })
+}
+
+// Ends each turn when its time runs out, even if nobody sends anything.
+pub fn Timekeeper.run(self) {
+  while not tasks.is_canceled() {
+    @await_deadline() catch e {
+      Log.line("can't end a turn: {e}")
+      _ = tasks.sleep(1s)
+    }
+  }
+}
+
+// Returns early if the deadline moves.
+fn Timekeeper.await_deadline(self) fails error.Error {
+  deadline = database.state().deadline_ms()
+  moved = database.watch(state => state.deadline_ms() != deadline)
+  timeout = if deadline is some(ms) { Duration.from_ms(ms - @now_ms()) } else { forever }
+  if moved.key.wait_until(timeout, () => moved.is_due()) or tasks.is_canceled() { return }
+  @change((_, tx) => tx.allow_when_full())
+}
