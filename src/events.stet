@@ -3,9 +3,10 @@ import ./member { Member }
 import ./words { Words }
 
 // Why a member wants the floor. A lower rank goes first.
-pub table Kind | rank: Int {
-  question     | 1
-  reply        | 2
+pub table Kind   | rank: Int {
+  point_of_order | 0
+  question       | 1
+  reply          | 2
 }
 
 // Requests are numbered from 1, in the order that they arrive.
@@ -29,4 +30,6 @@ pub type Event =
   | left(Member)
   | granted(Turn)
   | said(Turn, Words)
+  | paused(Turn)
+  | resumed(Turn)
   | ended(Turn, Ending)

@@ -8,10 +8,15 @@ import ./words { Words }
 
 pub type Action = ask(Kind) | withdraw(Ticket) | say(Words) | finish
 
-pub data TurnLengths { question: TurnMs = 60_000, reply: TurnMs = 120_000 }
+pub data TurnLengths {
+  point_of_order: TurnMs = 30_000,
+  question: TurnMs = 60_000,
+  reply: TurnMs = 120_000,
+}
 
 fn TurnLengths.of_kind(self, kind: Kind) -> TurnMs {
   match kind {
+    :point_of_order => @point_of_order
     :question => @question
     :reply => @reply
   }
@@ -20,6 +25,7 @@ fn TurnLengths.of_kind(self, kind: Kind) -> TurnMs {
 pub type Floor {
   pub readonly lengths: TurnLengths = TurnLengths {},
   pub readonly holder: Turn? = none,
+  pub readonly paused: Turn? = none,  // The turn that a point of order has interrupted.
   pub readonly waiting: List<Request> = [],
   pub readonly last_ticket: Ticket = 0,
   pub readonly ms_by_organization: Map<Label, Int> = Map(),
@@ -50,6 +56,7 @@ pub fn Floor.act(edit self, member: Member, action: Action) -> List<Event> fails
 pub fn Floor.leave(edit self, member: Member) -> List<Event> {
   var events = List<Event>()
   @waiting.retain(request => request.member != member)
+  if @paused?.member == member { @end_paused_turn(:left, edit events) }
   if @holder?.member == member { @end_turn(:left, edit events) }
   @call_next(edit events)
   events
@@ -71,6 +78,7 @@ pub fn Floor.reconvene(edit self, lengths: TurnLengths) -> List<Event> {
   var events = List<Event>()
   @lengths = lengths
   @waiting.clear()
+  @end_paused_turn(:left, edit events)
   @end_turn(:left, edit events)
   events
 }
@@ -78,6 +86,7 @@ pub fn Floor.reconvene(edit self, lengths: TurnLengths) -> List<Event> {
 // ## Waiting
 
 fn Floor.ask(edit self, member: Member, kind: Kind) {
+  if kind is :point_of_order and @holder?.member == member { fail Refusal.already_speaking }
   if @waiting.any(request => request.member == member and request.kind == kind) {
     fail Refusal.already_waiting
   }
@@ -112,11 +121,40 @@ fn Floor.end_turn(edit self, ending: Ending, edit events: List<Event>) {
   if @holder.take() is some(turn) { events.push(:ended(turn, ending)) }
 }
 
-// Gives the floor to whoever should have it now.
+fn Floor.end_paused_turn(edit self, ending: Ending, edit events: List<Event>) {
+  if @paused.take() is some(turn) { events.push(:ended(turn, ending)) }
+}
+
+// Gives the floor to whoever should have it now. That's a point of order, or else the speaker who
+// was interrupted, or else the first in line.
 fn Floor.call_next(edit self, edit events: List<Event>) {
+  if @waiting.any(request => request.kind is :point_of_order) {
+    @pause(edit events)
+  } else {
+    @resume(edit events)
+  }
+
   if @holder is not none { return }
   index = @waiting.find_min_by(request => @place(request)) else return
-  request = @waiting.remove(index)
+  @grant(@waiting.remove(index), edit events)
+}
+
+// One point of order doesn't interrupt another, so no more than one turn is ever paused.
+fn Floor.pause(edit self, edit events: List<Event>) {
+  if @holder is some(turn) and turn.kind is not :point_of_order {
+    events.push(:paused(turn))
+    @paused = @holder.take()
+  }
+}
+
+fn Floor.resume(edit self, edit events: List<Event>) {
+  if @holder is none and @paused is some(turn) {
+    events.push(:resumed(turn))
+    @holder = @paused.take()
+  }
+}
+
+fn Floor.grant(edit self, request: Request, edit events: List<Event>) {
   turn = Turn {
     member: request.member,
     kind: request.kind,

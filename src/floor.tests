@@ -80,3 +80,40 @@ test "having spoken less doesn't put a reply before a question" {
   floor.request(al, :question)
   expect floor.hear_everyone() == "ann al bo"
 }
+
+// ## Points of order
+
+test "a point of order interrupts, and the speaker resumes with the time they had left" {
+  var floor = Floor.new()
+  floor.request(ann, :reply)
+  floor.request(cy, :question)
+  _ = floor.pass_time(119_999)
+  expect floor.act(bo, :ask(:point_of_order)) is [:paused(_), :granted(_)]
+  expect floor.act(ann, :say("as I was saying")) fails :not_your_floor
+
+  expect floor.pass_time(45_000) is [:ended(_, :time), :resumed(turn)] and turn.ms_left == 1
+  expect floor.ms_spoken("acme") == 119_999
+  expect floor.hear_everyone() == "ann cy"
+}
+
+test "points of order wait for each other, and all go before the interrupted speaker" {
+  var floor = Floor.new()
+  floor.request(ann, :reply)
+  _ = floor.pass_time(1)
+  for member in [bo, al, cy] { floor.request(member, :point_of_order) }
+  expect floor.hear_everyone() == "bo cy al ann"
+}
+
+test "a speaker can't gain time by interrupting themselves" {
+  var floor = Floor.new()
+  floor.request(ann, each(Kind.all))
+  expect floor.act(ann, :ask(:point_of_order)) fails :already_speaking
+}
+
+test "an interrupted speaker who hangs up isn't resumed" {
+  var floor = Floor.new()
+  floor.request(ann, :reply)
+  floor.request(bo, :point_of_order)
+  expect floor.leave(ann) is [:ended(turn, :left)] and turn.member == ann
+  expect floor.hear_everyone() == "bo"
+}

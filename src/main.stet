@@ -18,12 +18,17 @@ import ./timekeeper { Timekeeper }
 data Options is cli.Cli {
   listen: net.Address,           // where members dial in
   data: cli.File?,               // the folder that holds this meeting (data by default)
-  question_time: Duration = 1m,  // the length of a turn for a clarifying question
+  order_time: Duration = 30s,    // the length of a turn for a point of order
+  question_time: Duration = 1m,  // the same for a clarifying question
   reply_time: Duration = 2m,     // the same for a reply
 }
 
 fn Options.turn_lengths(self) -> TurnLengths {
-  TurnLengths { question: turn_ms(@question_time), reply: turn_ms(@reply_time) }
+  TurnLengths {
+    point_of_order: turn_ms(@order_time),
+    question: turn_ms(@question_time),
+    reply: turn_ms(@reply_time),
+  }
 }
 
 fn turn_ms(length: Duration) -> TurnMs {

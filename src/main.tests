@@ -187,3 +187,22 @@ test "an organization's time on the floor outlasts a restart" {
     expect send("cy", "DONE").ends_with("FLOOR bo@bolt reply 120000")
   })
 }
+
+test "the clock stops for an interrupted speaker, and runs out after they resume" {
+  with_server(() => {
+    dial_in(["ann", "bo", "cy"])
+    _ = send("ann", "REPLY")
+    wait(100s)
+    _ = send("bo", "ORDER")
+    [_, paused, "FLOOR bo@bolt point_of_order 30000"] = hear("cy").lines() else panic("no pause")
+    ms_left = paused.trim_prefix("PAUSED ann@acme ").to_int() else panic("no time")
+    expect 19_800 <= ms_left <= 20_000  // Each `send` takes up to 200 ms.
+
+    wait(30s)
+    expect hear("cy") == "ENDED bo@bolt time\nRESUMED ann@acme {ms_left}"
+    wait(19s)
+    expect hear("cy") == ""
+    wait(1s)
+    expect hear("cy") == "ENDED ann@acme time"
+  })
+}

@@ -15,6 +15,7 @@ pub fn parse_command(line: [u8]) -> Action fails Refusal {
   (verb, after_verb) = text.trim().cut(' ')
   rest = (after_verb else "").trim()
   match verb.upper_ascii() {
+    "ORDER" => without_arguments(rest, :ask(:point_of_order))
     "QUESTION" => without_arguments(rest, :ask(:question))
     "REPLY" => without_arguments(rest, :ask(:reply))
     "WITHDRAW" => :withdraw(parse_number(rest))
@@ -40,6 +41,8 @@ pub fn announce(event: Event) -> Text {
     :left(member) => "LEFT {member}"
     :granted(turn) => "FLOOR {turn.member} {turn.kind.name} {turn.ms_left}"
     :said(turn, words) => "SAID {turn.member} {words}"
+    :paused(turn) => "PAUSED {turn.member} {turn.ms_left}"
+    :resumed(turn) => "RESUMED {turn.member} {turn.ms_left}"
     :ended(turn, ending) => "ENDED {turn.member} {ending.name}"
   }
 }
