@@ -1,23 +1,58 @@
 // What members ask for, and what can happen in a meeting.
 import ./member { Member }
-import ./words { Words }
+import ./words { Title, Words }
 
-// Why a member wants the floor. A lower rank goes first.
+// Topics are numbered from 1, in the order that they open.
+pub type TopicId = Int
+
+// The agenda is always open, below every other topic.
+pub const agenda: TopicId = 0
+
+// `parent` is the topic that was under discussion when this one opened. The agenda's depth is 0.
+pub data Topic { id: TopicId, title: Title, raised_by: Member, parent: TopicId, depth: Int }
+
+// A lower rank goes first.
 pub table Kind   | rank: Int {
   point_of_order | 0
   question       | 1
   reply          | 2
+  new_topic      | 3
+}
+
+// Why a member wants the floor.
+pub type Purpose =
+  | point_of_order
+  | question(on: TopicId)
+  | reply(to: TopicId)
+  | new_topic(under: TopicId, title: Title)
+
+pub fn Purpose.kind(self) -> Kind {
+  match self {
+    :point_of_order => :point_of_order
+    :question(_) => :question
+    :reply(_) => :reply
+    :new_topic(_, _) => :new_topic
+  }
+}
+
+// The topic in whose queue this waits. A point of order is about procedure, so it's in none.
+pub fn Purpose.topic(self) -> TopicId? {
+  match self {
+    :point_of_order => none
+    :question(id) | :reply(id) | :new_topic(id, _) => id
+  }
 }
 
 // Requests are numbered from 1, in the order that they arrive.
 pub type Ticket = Int
 
-pub data Request { ticket: Ticket, member: Member, kind: Kind }
+pub data Request { ticket: Ticket, member: Member, purpose: Purpose }
 
 // The time that a turn has to run, which is at most a day.
 pub type TurnMs = Int where 1 <= it <= 86_400_000
 
-pub data Turn { member: Member, kind: Kind, ms_left: TurnMs }
+// `topic` is the one that was under discussion when the turn began.
+pub data Turn { member: Member, kind: Kind, topic: TopicId, ms_left: TurnMs }
 
 // Why a turn ended.
 pub type Ending =
@@ -28,6 +63,7 @@ pub type Ending =
 pub type Event =
   | joined(Member)
   | left(Member)
+  | opened(Topic)
   | granted(Turn)
   | said(Turn, Words)
   | paused(Turn)

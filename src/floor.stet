@@ -1,17 +1,23 @@
 // The rules of the floor: who holds it, who is waiting, and who goes next. Nothing here uses a
 // port, and other modules can only change a Floor through its public methods.
 import server/store
-import ./events { Ending, Event, Kind, Request, Ticket, Turn, TurnMs }
+import ./events {
+  agenda, Ending, Event, Kind, Purpose, Request, Ticket, Topic, TopicId, Turn, TurnMs,
+}
 import ./member { Label, Member }
 import ./refusal { Refusal }
-import ./words { Words }
+import ./words { Title, Words }
 
-pub type Action = ask(Kind) | withdraw(Ticket) | say(Words) | finish
+const max_requests_per_member = 20
+const max_depth = 32
+
+pub type Action = ask(Purpose) | withdraw(Ticket) | say(Words) | finish
 
 pub data TurnLengths {
   point_of_order: TurnMs = 30_000,
   question: TurnMs = 60_000,
   reply: TurnMs = 120_000,
+  new_topic: TurnMs = 180_000,
 }
 
 fn TurnLengths.of_kind(self, kind: Kind) -> TurnMs {
@@ -19,14 +25,18 @@ fn TurnLengths.of_kind(self, kind: Kind) -> TurnMs {
     :point_of_order => @point_of_order
     :question => @question
     :reply => @reply
+    :new_topic => @new_topic
   }
 }
 
 pub type Floor {
   pub readonly lengths: TurnLengths = TurnLengths {},
   pub readonly holder: Turn? = none,
-  pub readonly paused: Turn? = none,  // The turn that a point of order has interrupted.
-  pub readonly waiting: List<Request> = [],
+  pub readonly paused: Turn? = none,         // The turn that a point of order has interrupted.
+  pub readonly waiting: List<Request> = [],  // Every topic's queue, and the points of order.
+  // The open topics above the agenda, with the current one last.
+  pub readonly stack: List<Topic> = [],
+  last_topic: TopicId = agenda,
   pub readonly last_ticket: Ticket = 0,
   pub readonly ms_by_organization: Map<Label, Int> = Map(),
 }
@@ -39,7 +49,7 @@ pub fn Floor.new() -> Floor { Floor {} }
 pub fn Floor.act(edit self, member: Member, action: Action) -> List<Event> fails Refusal {
   var events = List<Event>()
   match action {
-    :ask(kind) => @ask(member, kind)
+    :ask(purpose) => @ask(member, purpose)
     :withdraw(ticket) => @withdraw(member, ticket)
     :say(words) => events.push(:said(@turn_of(member), words))
     :finish => {
@@ -83,16 +93,42 @@ pub fn Floor.reconvene(edit self, lengths: TurnLengths) -> List<Event> {
   events
 }
 
+// ## Topics
+
+pub fn Floor.current_topic(self) -> TopicId { @stack.last()?.id else agenda }
+
+// Returns none unless the topic is open.
+fn Floor.depth_of(self, id: TopicId) -> Int? {
+  if id == agenda { 0 } else { @stack.first_where(topic => topic.id == id)?.depth }
+}
+
+fn Floor.open(edit self, title: Title, raised_by: Member, edit events: List<Event>) {
+  @last_topic += 1
+  depth = (@stack.last()?.depth else 0) + 1
+  topic = Topic { id: @last_topic, title, raised_by, parent: @current_topic(), depth }
+  @stack.push(topic)
+  events.push(:opened(topic))
+}
+
 // ## Waiting
 
-fn Floor.ask(edit self, member: Member, kind: Kind) {
-  if kind is :point_of_order and @holder?.member == member { fail Refusal.already_speaking }
-  if @waiting.any(request => request.member == member and request.kind == kind) {
+fn Floor.ask(edit self, member: Member, purpose: Purpose) {
+  if purpose.topic() is some(id) {
+    depth = @depth_of(id) else fail Refusal.no_such_topic
+    if purpose is :new_topic(_, _) and depth >= max_depth { fail Refusal.too_deep }
+  }
+
+  if purpose is :point_of_order and @holder?.member == member { fail Refusal.already_speaking }
+  if @waiting.any(request => request.member == member and request.purpose == purpose) {
     fail Refusal.already_waiting
   }
 
+  // A member who has filled their quota can still object.
+  has_quota = @waiting.count(request => request.member == member) < max_requests_per_member
+  if not has_quota and purpose is not :point_of_order { fail Refusal.too_many_requests }
+
   @last_ticket += 1
-  @waiting.push(Request { ticket: @last_ticket, member, kind })
+  @waiting.push(Request { ticket: @last_ticket, member, purpose })
 }
 
 fn Floor.withdraw(edit self, member: Member, ticket: Ticket) {
@@ -108,7 +144,18 @@ pub fn Floor.ms_spoken(self, organization: Label) -> Int {
 
 // Requests are called in this order, lowest first. It changes as people speak.
 fn Floor.place(self, request: Request) -> (Int, Int, Ticket) {
-  (request.kind.rank, @ms_spoken(request.member.organization), request.ticket)
+  (request.purpose.kind().rank, @ms_spoken(request.member.organization), request.ticket)
+}
+
+// A topic's queue is held while another topic is open above it.
+fn Floor.is_due(self, request: Request) -> Bool {
+  request.purpose.topic() is none or request.purpose.topic() == @current_topic()
+}
+
+// Returns a position in `waiting`.
+fn Floor.first_in_line(self) -> Size? {
+  index = try @waiting.find_min_by(request => (not @is_due(request), @place(request)))
+  if @is_due(@waiting[index]) { index } else { none }
 }
 
 // ## Turns
@@ -128,15 +175,15 @@ fn Floor.end_paused_turn(edit self, ending: Ending, edit events: List<Event>) {
 // Gives the floor to whoever should have it now. That's a point of order, or else the speaker who
 // was interrupted, or else the first in line.
 fn Floor.call_next(edit self, edit events: List<Event>) {
-  if @waiting.any(request => request.kind is :point_of_order) {
+  if @waiting.any(request => request.purpose is :point_of_order) {
     @pause(edit events)
   } else {
     @resume(edit events)
   }
 
-  if @holder is not none { return }
-  index = @waiting.find_min_by(request => @place(request)) else return
-  @grant(@waiting.remove(index), edit events)
+  if @holder is none and @first_in_line() is some(index) {
+    @grant(@waiting.remove(index), edit events)
+  }
 }
 
 // One point of order doesn't interrupt another, so no more than one turn is ever paused.
@@ -154,11 +201,16 @@ fn Floor.resume(edit self, edit events: List<Event>) {
   }
 }
 
+// A new topic's title is its proposer's words, so the room only hears it now.
 fn Floor.grant(edit self, request: Request, edit events: List<Event>) {
+  if request.purpose is :new_topic(_, title) { @open(title, request.member, edit events) }
+
+  kind = request.purpose.kind()
   turn = Turn {
     member: request.member,
-    kind: request.kind,
-    ms_left: @lengths.of_kind(request.kind),
+    kind,
+    topic: @current_topic(),
+    ms_left: @lengths.of_kind(kind),
   }
 
   @holder = turn

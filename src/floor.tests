@@ -3,7 +3,15 @@ const al = Member { name: "al", organization: "acme" }
 const bo = Member { name: "bo", organization: "bolt" }
 const cy = Member { name: "cy", organization: "core" }
 
-fn Floor.request(edit self, member: Member, kind: Kind) { _ = @act(member, :ask(kind)) }
+// Asks to speak to the current topic.
+fn Floor.request(edit self, member: Member, kind: Kind) {
+  _ = @act(member, :ask(match kind {
+    :point_of_order => :point_of_order
+    :question => :question(@current_topic())
+    :reply => :reply(@current_topic())
+    :new_topic => :new_topic(@current_topic(), "a title")
+  }))
+}
 
 // Has each speaker finish at once, and returns their names in the order that they spoke.
 fn Floor.hear_everyone(edit self) -> Text {
@@ -39,7 +47,7 @@ test "only the holder can speak or finish" {
 test "a member can't wait twice with one request, or withdraw another's" {
   var floor = Floor.new()
   for member in [ann, bo, cy] { floor.request(member, :reply) }
-  expect floor.act(bo, :ask(:reply)) fails :already_waiting
+  expect floor.act(bo, :ask(:reply(agenda))) fails :already_waiting
   expect floor.act(cy, :withdraw(2)) fails :no_such_request
   expect floor.act(bo, :withdraw(2)) == []
   expect floor.hear_everyone() == "ann cy"
@@ -115,5 +123,47 @@ test "an interrupted speaker who hangs up isn't resumed" {
   floor.request(ann, :reply)
   floor.request(bo, :point_of_order)
   expect floor.leave(ann) is [:ended(turn, :left)] and turn.member == ann
+  expect floor.hear_everyone() == "bo"
+}
+
+// ## Topics
+
+test "a new topic waits for the questions and replies, even those that come later" {
+  var floor = Floor.new()
+  floor.request(ann, :new_topic)
+  floor.request(bo, :new_topic)
+  floor.request(cy, :reply)
+  floor.request(al, :question)
+  expect floor.hear_everyone() == "ann al cy bo"
+  expect floor.stack.map(topic => (topic.id, topic.parent)) == [(1, agenda), (2, 1)]
+}
+
+test "a topic's queue is held while another is open above it" {
+  var floor = Floor.new()
+  floor.request(ann, :new_topic)
+  _ = floor.act(bo, :ask(:question(agenda)))
+  floor.request(cy, :reply)
+  expect floor.hear_everyone() == "ann cy"
+  expect floor.waiting.map(request => request.member) == [bo]
+}
+
+test "a member's requests are limited, but they can always raise a point of order" {
+  var floor = Floor.new()
+  floor.request(ann, :reply)
+  for i in 0..20 { _ = floor.act(bo, :ask(:new_topic(agenda, "item {i}"))) }
+  expect floor.act(bo, :ask(:reply(agenda))) fails :too_many_requests
+  floor.request(bo, :point_of_order)
+  expect floor.holder?.member == bo
+}
+
+test "topics nest 32 deep, and the deepest can still be discussed" {
+  var floor = Floor.new()
+  for _ in 0..32 {
+    floor.request(ann, :new_topic)
+    expect floor.hear_everyone() == "ann"
+  }
+
+  expect floor.request(bo, :new_topic) fails :too_deep
+  floor.request(bo, :reply)
   expect floor.hear_everyone() == "bo"
 }

@@ -21,6 +21,7 @@ data Options is cli.Cli {
   order_time: Duration = 30s,    // the length of a turn for a point of order
   question_time: Duration = 1m,  // the same for a clarifying question
   reply_time: Duration = 2m,     // the same for a reply
+  topic_time: Duration = 3m,     // the same for a new topic
 }
 
 fn Options.turn_lengths(self) -> TurnLengths {
@@ -28,6 +29,7 @@ fn Options.turn_lengths(self) -> TurnLengths {
     point_of_order: turn_ms(@order_time),
     question: turn_ms(@question_time),
     reply: turn_ms(@reply_time),
+    new_topic: turn_ms(@topic_time),
   }
 }
 

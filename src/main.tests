@@ -90,15 +90,15 @@ test "a shutdown says goodbye, and doesn't wait for the members" {
 test "only the floor holder's words reach the room" {
   with_server(() => {
     dial_in(["ann", "bo", "cy"])
-    expect send("ann", "REPLY") == "OK 1\nFLOOR ann@acme reply 120000"
-    expect send("bo", "QUESTION") == "FLOOR ann@acme reply 120000\nOK 2"
+    expect send("ann", "REPLY") == "OK 1\nFLOOR ann@acme reply #0 120000"
+    expect send("bo", "QUESTION") == "FLOOR ann@acme reply #0 120000\nOK 2"
     expect send("bo", "SAY me first") == "ERR not_your_floor"
     _ = send("ann", "SAY I agree\nDONE\nSAY and another thing")
     expect hear("cy") == """
-      FLOOR ann@acme reply 120000
+      FLOOR ann@acme reply #0 120000
       SAID ann@acme I agree
       ENDED ann@acme done
-      FLOOR bo@bolt question 60000
+      FLOOR bo@bolt question #0 60000
       """
   })
 }
@@ -112,7 +112,7 @@ test "when several members ask and speak at once, the room hears just one" {
 
     winner = replies.find_where(reply => reply.starts_with("OK 1")) else panic("nobody was first")
     expect hear("cy")
-      == "FLOOR {members[winner]} reply 120000\nSAID {members[winner]} I'm {names[winner]}"
+      == "FLOOR {members[winner]} reply #0 120000\nSAID {members[winner]} I'm {names[winner]}"
     expect replies.count(reply => reply.contains("ERR not_your_floor")) == 2
   })
 }
@@ -130,7 +130,7 @@ test "a speaker who hangs up passes the floor on, and one who dials in again kee
       SAID ann@acme still here
       LEFT ann@acme
       ENDED ann@acme left
-      FLOOR bo@bolt reply 120000
+      FLOOR bo@bolt reply #0 120000
       """
   })
 }
@@ -155,7 +155,7 @@ test "after a restart, nobody who has gone holds the floor or waits for it" {
     kill()
     start([])
     dial_in(["cy"])
-    expect send("cy", "REPLY") == "OK 3\nFLOOR cy@core reply 120000"
+    expect send("cy", "REPLY") == "OK 3\nFLOOR cy@core reply #0 120000"
   })
 }
 
@@ -170,7 +170,7 @@ test "a turn ends when its time is up, whatever happens to the date" {
     wait(59s)
     expect hear("ann") == ""
     wait(1s)
-    expect hear("ann") == "ENDED ann@acme time\nFLOOR bo@bolt reply 120000"
+    expect hear("ann") == "ENDED ann@acme time\nFLOOR bo@bolt reply #0 120000"
     expect send("ann", "SAY one more thing") == "ERR not_your_floor"
   })
 }
@@ -184,7 +184,7 @@ test "an organization's time on the floor outlasts a restart" {
     start([])
     dial_in(["al", "bo", "cy"])
     for name in ["cy", "al", "bo"] { _ = send(name, "REPLY") }
-    expect send("cy", "DONE").ends_with("FLOOR bo@bolt reply 120000")
+    expect send("cy", "DONE").ends_with("FLOOR bo@bolt reply #0 120000")
   })
 }
 
@@ -194,7 +194,7 @@ test "the clock stops for an interrupted speaker, and runs out after they resume
     _ = send("ann", "REPLY")
     wait(100s)
     _ = send("bo", "ORDER")
-    [_, paused, "FLOOR bo@bolt point_of_order 30000"] = hear("cy").lines() else panic("no pause")
+    [_, paused, "FLOOR bo@bolt point_of_order #0 30000"] = hear("cy").lines() else panic("no pause")
     ms_left = paused.trim_prefix("PAUSED ann@acme ").to_int() else panic("no time")
     expect 19_800 <= ms_left <= 20_000  // Each `send` takes up to 200 ms.
 
@@ -204,5 +204,28 @@ test "the clock stops for an interrupted speaker, and runs out after they resume
     expect hear("cy") == ""
     wait(1s)
     expect hear("cy") == "ENDED ann@acme time"
+  })
+}
+
+// ## Topics
+
+test "a topic's title stays private until its proposer has the floor" {
+  with_server(() => {
+    dial_in(["ann", "bo", "cy"])
+    _ = send("ann", "TOPIC Dates")
+    _ = send("bo", "TOPIC Leap seconds")
+    expect hear("cy") == "OPENED #1 #0 ann@acme Dates\nFLOOR ann@acme new_topic #1 180000"
+    _ = send("ann", "DONE")
+    expect hear("cy") == """
+      ENDED ann@acme done
+      OPENED #2 #1 bo@bolt Leap seconds
+      FLOOR bo@bolt new_topic #2 180000
+      """
+
+    expect send("cy", "REPLY #1") == "OK 3"
+    expect send("cy", "TOPIC #0 Money") == "OK 4"
+    expect send("cy", "QUESTION #3") == "ERR no_such_topic"
+    expect send("cy", "REPLY 1") == "ERR bad_argument"
+    expect send("cy", "TOPIC #0") == "ERR bad_text"
   })
 }

@@ -1,10 +1,13 @@
 // Why a command was refused. The member gets "ERR" and the case's name.
 pub type Refusal =
-  | unknown_command   // There's no such command.
-  | bad_argument      // An argument is missing, malformed or one too many.
-  | bad_text          // The text is blank, too long or not UTF-8, or has a control character.
-  | replaced          // The member has signed in on another connection.
-  | not_your_floor    // Someone else has the floor, or nobody has.
-  | already_speaking  // The holder can't interrupt themselves with a point of order.
-  | already_waiting   // The member is already waiting with the same request.
-  | no_such_request   // The member isn't waiting with that ticket.
+  | unknown_command    // There's no such command.
+  | bad_argument       // An argument is missing, malformed or one too many.
+  | bad_text           // The text is blank, too long or not UTF-8, or has a control character.
+  | replaced           // The member has signed in on another connection.
+  | not_your_floor     // Someone else has the floor, or nobody has.
+  | already_speaking   // The holder can't interrupt themselves with a point of order.
+  | already_waiting    // The member is already waiting with the same request.
+  | too_many_requests  // The member is waiting with as many requests as one may.
+  | no_such_topic      // No open topic has that number.
+  | too_deep           // The new topic would be nested too deeply.
+  | no_such_request    // The member isn't waiting with that ticket.

@@ -82,7 +82,7 @@ fn attend(edit connection: listener.Connection, member: Member, keeper: Timekeep
 }
 
 fn Line.respond(edit self, edit connection: listener.Connection, command: [u8]) {
-  action = protocol.parse_command(command) catch reason {
+  action = protocol.parse_command(command, database.state().floor.current_topic()) catch reason {
     return connection.send("ERR {reason.name}\n")
   }
 

@@ -1,6 +1,7 @@
 // Text that a member wrote and that others will read.
 
 pub type Words = Text where it.size <= 1_000 and is_printable(it)
+pub type Title = Text where it.size <= 200 and is_printable(it)
 
 // With a control character, such as CR, one member's text could pass for another's.
 fn is_printable(text: Str) -> Bool {
