@@ -56,14 +56,18 @@ pub data Turn { member: Member, kind: Kind, topic: TopicId, ms_left: TurnMs }
 
 // Why a turn ended.
 pub type Ending =
-  | done  // The speaker finished.
-  | time  // Their time ran out.
-  | left  // They hung up.
+  | done    // The speaker finished.
+  | time    // Their time ran out.
+  | left    // They hung up.
+  | cut     // A chair ended it.
+  | closed  // A chair closed its topic.
 
 pub type Event =
   | joined(Member)
   | left(Member)
   | opened(Topic)
+  | closed(topic: TopicId, chair: Member)
+  | dropped(member: Member, ticket: Ticket, topic: TopicId)  // The topic closed before their turn.
   | granted(Turn)
   | said(Turn, Words)
   | paused(Turn)

@@ -11,7 +11,13 @@ import ./words { Title, Words }
 const max_requests_per_member = 20
 const max_depth = 32
 
-pub type Action = ask(Purpose) | withdraw(Ticket) | say(Words) | finish
+pub type Action =
+  | ask(Purpose)
+  | withdraw(Ticket)
+  | say(Words)
+  | finish
+  | cut(Member)
+  | close(TopicId)
 
 pub data TurnLengths {
   point_of_order: TurnMs = 30_000,
@@ -29,8 +35,10 @@ fn TurnLengths.of_kind(self, kind: Kind) -> TurnMs {
   }
 }
 
+pub data Setup { chairs: List<Member> = [], lengths: TurnLengths = TurnLengths {} }
+
 pub type Floor {
-  pub readonly lengths: TurnLengths = TurnLengths {},
+  pub readonly setup: Setup = Setup {},
   pub readonly holder: Turn? = none,
   pub readonly paused: Turn? = none,         // The turn that a point of order has interrupted.
   pub readonly waiting: List<Request> = [],  // Every topic's queue, and the points of order.
@@ -56,10 +64,23 @@ pub fn Floor.act(edit self, member: Member, action: Action) -> List<Event> fails
       _ = @turn_of(member)
       @end_turn(:done, edit events)
     }
+    :cut(speaker) => {
+      @check_is_chair(member)
+      if @holder?.member != speaker { fail Refusal.not_speaking }
+      @end_turn(:cut, edit events)
+    }
+    :close(id) => {
+      @check_is_chair(member)
+      @close(id, member, edit events)
+    }
   }
 
   @call_next(edit events)
   events
+}
+
+fn Floor.check_is_chair(self, member: Member) {
+  if not @setup.chairs.has(member) { fail Refusal.not_chair }
 }
 
 // A member who hangs up gives up their turn and their requests.
@@ -84,9 +105,9 @@ pub fn Floor.pass_time(edit self, ms: Size) -> List<Event> {
 }
 
 // Clears the floor for a new sitting. Everyone has hung up at once, so nobody is called.
-pub fn Floor.reconvene(edit self, lengths: TurnLengths) -> List<Event> {
+pub fn Floor.reconvene(edit self, take setup: Setup) -> List<Event> {
   var events = List<Event>()
-  @lengths = lengths
+  @setup = setup
   @waiting.clear()
   @end_paused_turn(:left, edit events)
   @end_turn(:left, edit events)
@@ -108,6 +129,24 @@ fn Floor.open(edit self, title: Title, raised_by: Member, edit events: List<Even
   topic = Topic { id: @last_topic, title, raised_by, parent: @current_topic(), depth }
   @stack.push(topic)
   events.push(:opened(topic))
+}
+
+// Any topics above this one stay open. A point of order goes on, since it isn't about the topic.
+fn Floor.close(edit self, id: TopicId, chair: Member, edit events: List<Event>) {
+  if id == agenda { fail Refusal.agenda_stays_open }
+  if @depth_of(id) is none { fail Refusal.no_such_topic }
+
+  if @paused?.topic == id { @end_paused_turn(:closed, edit events) }
+  if @holder is some(turn) and turn.topic == id and turn.kind is not :point_of_order {
+    @end_turn(:closed, edit events)
+  }
+
+  @stack.retain(topic => topic.id != id)
+  events.push(:closed(id, chair))
+  events += @waiting
+    .filter(request => request.purpose.topic() == id)
+    .map(request => Event.dropped(request.member, request.ticket, id))
+  @waiting.retain(request => request.purpose.topic() != id)
 }
 
 // ## Waiting
@@ -210,7 +249,7 @@ fn Floor.grant(edit self, request: Request, edit events: List<Event>) {
     member: request.member,
     kind,
     topic: @current_topic(),
-    ms_left: @lengths.of_kind(kind),
+    ms_left: @setup.lengths.of_kind(kind),
   }
 
   @holder = turn

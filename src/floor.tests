@@ -167,3 +167,41 @@ test "topics nest 32 deep, and the deepest can still be discussed" {
   floor.request(bo, :reply)
   expect floor.hear_everyone() == "bo"
 }
+
+// ## The chair
+
+// Cy chairs. Topic 2 is open above topic 1, and Ann is speaking to it.
+fn in_side_argument() -> Floor {
+  var floor = Floor { setup: Setup { chairs: [cy] } }
+  floor.request(bo, :new_topic)
+  floor.request(ann, :new_topic)
+  _ = floor.act(bo, :finish)
+  floor
+}
+
+test "closing a buried topic leaves the topic above it, and its speaker, alone" {
+  var floor = in_side_argument()
+  _ = floor.act(al, :ask(:reply(1)))
+  _ = floor.act(bo, :ask(:reply(2)))
+  _ = floor.act(bo, :ask(:new_topic(1, "later")))
+  expect floor.act(cy, :close(1)) == [:closed(1, cy), :dropped(al, 3, 1), :dropped(bo, 5, 1)]
+  expect floor.hear_everyone() == "ann bo"
+
+  _ = floor.act(cy, :close(2))
+  expect floor.current_topic() == agenda
+}
+
+test "closing a topic ends its interrupted turn, but not a point of order" {
+  var floor = in_side_argument()
+  for member in [bo, al] { floor.request(member, :point_of_order) }
+  expect floor.act(cy, :close(2)) is [:ended(turn, :closed), :closed(2, _)] and turn.member == ann
+  expect floor.hear_everyone() == "bo al"
+}
+
+test "only a chair can close or cut, and only an open topic or the current speaker" {
+  var floor = in_side_argument()
+  expect floor.act(each(ann, bo), each(Action.close(2), :cut(ann))) fails :not_chair
+  expect floor.act(cy, :close(agenda)) fails :agenda_stays_open
+  expect floor.act(cy, :close(3)) fails :no_such_topic
+  expect floor.act(cy, :cut(bo)) fails :not_speaking
+}

@@ -1,4 +1,4 @@
-// MEMBERS=ann@acme:TOKEN,… floor-queue --listen HOST:PORT [--data DIR] [--reply-time 2m] …
+// MEMBERS=ann@acme:TOKEN,… floor-queue --listen HOST:PORT --chair MEMBER [--data DIR] …
 //
 // A meeting relay that carries one speaker at a time. README.md describes its protocol.
 import cli
@@ -9,19 +9,30 @@ import server/config
 import server/listener
 import server/saved_state
 import ./events { TurnMs }
-import ./floor { TurnLengths }
+import ./floor { Setup, TurnLengths }
 import ./member { Member }
 import ./state { database }
 import ./talk
 import ./timekeeper { Timekeeper }
 
-data Options is cli.Cli {
+data Options {
   listen: net.Address,           // where members dial in
+  chair: List<Text>,             // a member who may close topics and end turns
   data: cli.File?,               // the folder that holds this meeting (data by default)
   order_time: Duration = 30s,    // the length of a turn for a point of order
   question_time: Duration = 1m,  // the same for a clarifying question
   reply_time: Duration = 2m,     // the same for a reply
   topic_time: Duration = 3m,     // the same for a new topic
+}
+
+Options is cli.Cli { chair as "--chair" }
+
+fn Options.chairs(self, tokens: config.Tokens) -> List<Member> {
+  if @chair.is_empty() or not @chair.all(name => tokens.has(name)) {
+    fail config.exit_error(2, "--chair has to name someone in MEMBERS")
+  }
+
+  @chair.map(name => Member.parse(name) else panic("read_tokens checks every name"))
 }
 
 fn Options.turn_lengths(self) -> TurnLengths {
@@ -64,11 +75,11 @@ fn serve(address: net.Address, tokens: config.Tokens, keeper: Timekeeper) {
 fn main() {
   system.private_file_modes()  // so that this machine's other users can't read the record
   options = cli.read<Options>("floor-queue")
-  lengths = options.turn_lengths()
   tokens = read_tokens()
+  setup = Setup { chairs: options.chairs(tokens), lengths: options.turn_lengths() }
   data: Path = options.data?.path() else "data"
   with saved_state.Store = database.open_in(data, saved_state.Options {}) {
-    keeper = timekeeper.start(lengths)
+    keeper = timekeeper.start(setup)
     database.upkeep().run(() => serve(options.listen, tokens, keeper))
   }
 }

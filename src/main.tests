@@ -13,7 +13,11 @@ fn token_of(name: Str) -> Text { "a-token-for-tests-{name}" }
 
 fn with_server(scene: fn()) {
   roster = members.map(member => "{member}:{token_of(member.cut('@').0)}").join(",")
-  scenarios.run(main, settings: ["MEMBERS={roster}", "--listen", "127.0.0.1:8090"], scene)
+  scenarios.run(
+    main,
+    settings: ["MEMBERS={roster}", "--listen", "127.0.0.1:8090", "--chair", "cy@core"],
+    scene,
+  )
 }
 
 fn exchange(connection: Str, text: Str) -> Text {
@@ -227,5 +231,36 @@ test "a topic's title stays private until its proposer has the floor" {
     expect send("cy", "QUESTION #3") == "ERR no_such_topic"
     expect send("cy", "REPLY 1") == "ERR bad_argument"
     expect send("cy", "TOPIC #0") == "ERR bad_text"
+  })
+}
+
+test "closing a topic tells those waiting on it, and goes back to the queue below" {
+  with_server(() => {
+    dial_in(["ann", "al", "bo", "cy"])
+    _ = send("ann", "TOPIC Dates\nDONE\nTOPIC Leap seconds")
+    _ = send("bo", "REPLY #1")
+    _ = send("al", "QUESTION")
+    expect send("bo", "CLOSE #2") == "ERR not_chair"
+    _ = send("cy", "CLOSE #2")
+
+    closed = "ENDED ann@acme closed\nCLOSED #2 cy@core"
+    expect hear("al") == "{closed}\nDROPPED 4 #2\nFLOOR bo@bolt reply #1 120000"
+    expect hear("bo") == "{closed}\nFLOOR bo@bolt reply #1 120000"
+    expect send("cy", "CUT bo@bolt") == "OK\nENDED bo@bolt cut"
+    expect send("cy", "CLOSE") == "ERR bad_argument"
+  })
+}
+
+test "a request that races with the closing of its topic is refused or dropped, and never lost" {
+  with_server(() => {
+    dial_in(["ann", "bo", "cy"])
+    _ = send("ann", "TOPIC Dates")
+    (reply, _) = simulate(
+      only: [],
+      () => tasks.all(() => send("bo", "REPLY #1"), () => send("cy", "CLOSE #1")),
+    )
+    expect reply.ends_with(
+      if reply.contains("OK 2") { "DROPPED 2 #1" } else { "ERR no_such_topic" }
+    )
   })
 }

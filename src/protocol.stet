@@ -1,6 +1,7 @@
 // The lines that go over the wire. README.md describes them.
 import ./events { Event, TopicId }
 import ./floor { Action }
+import ./member { Member }
 import ./refusal { Refusal }
 import ./words { Title, Words }
 
@@ -16,15 +17,18 @@ pub fn parse_command(line: [u8], current: TopicId) -> Action fails Refusal {
   (verb, rest) = first_word(text)
   match verb.upper_ascii() {
     "ORDER" => without_arguments(rest, :ask(:point_of_order))
-    "QUESTION" => :ask(:question(parse_topic(rest, current)))
-    "REPLY" => :ask(:reply(parse_topic(rest, current)))
+    "QUESTION" => :ask(:question(parse_topic_or(rest, current)))
+    "REPLY" => :ask(:reply(parse_topic_or(rest, current)))
     "TOPIC" => {
       (under, title) = if rest.starts_with("#") { first_word(rest) } else { ("", rest) }
-      :ask(:new_topic(parse_topic(under, current), Title.of(title) else fail Refusal.bad_text))
+      :ask(:new_topic(parse_topic_or(under, current), Title.of(title) else fail Refusal.bad_text))
     }
     "WITHDRAW" => :withdraw(parse_number(rest))
     "SAY" => :say(Words.of(rest) else fail Refusal.bad_text)
     "DONE" => without_arguments(rest, :finish)
+    // These two have no default, since the meeting may move on while the chair is typing.
+    "CUT" => :cut(Member.parse(rest) else fail Refusal.bad_argument)
+    "CLOSE" => :close(parse_topic(rest))
     else => fail Refusal.unknown_command
   }
 }
@@ -34,8 +38,11 @@ fn first_word(text: Str) -> (Str, Str) {
   (word, (rest else "").trim())
 }
 
-fn parse_topic(text: Str, current: TopicId) -> TopicId {
-  if text.is_empty() { return current }
+fn parse_topic_or(text: Str, current: TopicId) -> TopicId {
+  if text.is_empty() { current } else { parse_topic(text) }
+}
+
+fn parse_topic(text: Str) -> TopicId {
   parse_number(text.strip_prefix("#") else fail Refusal.bad_argument)
 }
 
@@ -49,11 +56,14 @@ fn parse_number(text: Str) -> Int {
   Int.of(digits) else fail Refusal.bad_argument
 }
 
-pub fn announce(event: Event) -> Text {
+// Returns none if the event isn't for this listener.
+pub fn announce(event: Event, listener: Member) -> Text? {
   match event {
     :joined(member) => "JOINED {member}"
     :left(member) => "LEFT {member}"
     :opened(topic) => "OPENED #{topic.id} #{topic.parent} {topic.raised_by} {topic.title}"
+    :closed(id, chair) => "CLOSED #{id} {chair}"
+    :dropped(member, ticket, id) => if member == listener { "DROPPED {ticket} #{id}" } else { none }
     :granted(turn) => "FLOOR {turn.member} {turn.kind.name} #{turn.topic} {turn.ms_left}"
     :said(turn, words) => "SAID {turn.member} {words}"
     :paused(turn) => "PAUSED {turn.member} {turn.ms_left}"

@@ -11,3 +11,6 @@ pub type Refusal =
   | no_such_topic      // No open topic has that number.
   | too_deep           // The new topic would be nested too deeply.
   | no_such_request    // The member isn't waiting with that ticket.
+  | not_chair          // Only a chair may do that.
+  | not_speaking       // The member to be cut off doesn't have the floor.
+  | agenda_stays_open  // The agenda can't be closed.

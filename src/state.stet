@@ -3,7 +3,7 @@
 import server/saved_state
 import server/store
 import ./events { Event }
-import ./floor { Action, Floor, TurnLengths }
+import ./floor { Action, Floor, Setup }
 import ./member { Member }
 import ./refusal { Refusal }
 
@@ -80,9 +80,9 @@ pub fn State.leave(edit self, session: Session, at: Moment) {
 }
 
 // No connection outlives the server, so this ends the sessions that its last run left behind.
-pub fn State.reconvene(edit self, lengths: TurnLengths, at: Moment) {
+pub fn State.reconvene(edit self, setup: Setup, at: Moment) {
   @clock_ms = 0
-  @write_down(@floor.reconvene(lengths), at)
+  @write_down(@floor.reconvene(setup), at)
   for (member, attendee) in @attendees.all().to_list() {
     if attendee.joined_at is some(joined_at) { @leave(Session { member, joined_at }, at) }
   }

@@ -117,7 +117,7 @@ fn Line.catch_up(edit self, edit connection: listener.Connection, end: Position)
         fail Replaced {}
       }
 
-      text.add("{protocol.announce(entry.event)}\n")
+      if protocol.announce(entry.event, session.member) is some(news) { text.add("{news}\n") }
       @heard += 1
     }
 

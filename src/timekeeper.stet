@@ -4,17 +4,17 @@ import error
 import tasks
 import server/rules
 import server/saved_state
-import ./floor { TurnLengths }
+import ./floor { Setup }
 import ./state { database, State }
 
 // Turns are timed by the steady clock, so setting the machine's date doesn't affect them.
 pub type Timekeeper { started: MonotonicTime }
 
 // Picks the meeting up from where the server's last run left it, and starts the clock from 0.
-pub fn start(lengths: TurnLengths) -> Timekeeper {
+pub fn start(setup: Setup) -> Timekeeper {
   database.change(rules.no_caller(), (state, tx) => {
     tx.allow_when_full()
-    state.reconvene(lengths, tx.now)
+    state.reconvene(setup, tx.now)
   })
 
   Timekeeper { started: Clock.monotonic() }
