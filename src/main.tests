@@ -2,7 +2,7 @@
 // has their name.
 import tasks
 import server/scenarios {
-  checkpoint, close, kill, move_clock, send_sigterm, start, wait, write_bytes,
+  checkpoint, close, kill, move_clock, power_loss, send_sigterm, start, wait, write_bytes,
 }
 
 with scenarios
@@ -262,5 +262,87 @@ test "a request that races with the closing of its topic is refused or dropped, 
     expect reply.ends_with(
       if reply.contains("OK 2") { "DROPPED 2 #1" } else { "ERR no_such_topic" }
     )
+  })
+}
+
+// ## Minutes
+
+// Each timestamp is replaced by a T.
+fn minutes_for(name: Str) -> Text {
+  _ = hear(name)
+  send(name, "MINUTES")
+    .lines()
+    .map(line => {
+      stamp = line.words().first_where(word => word.starts_with("2027-03-01T09:"))
+      if stamp is some(text) { line.replace(text, "T") } else { "{line}" }
+    })
+    .join("\n")
+}
+
+test "the minutes are nested by topic" {
+  with_server(() => {
+    dial_in(["ann", "al", "bo", "cy"])
+    _ = send("ann", "TOPIC Dates\nSAY Use ISO 8601.\nDONE")
+    _ = send("bo", "TOPIC Leap seconds\nSAY They matter.")
+    _ = send("al", "QUESTION #1\nTOPIC Never heard\nORDER\nSAY Out of scope.\nDONE")
+    _ = send("cy", "TOPIC #0 Money\nCLOSE #2")
+    _ = send("al", "SAY Which edition?")
+    wait(1m)
+    _ = send("cy", "CLOSE #1")
+    expect minutes_for("ann") == """
+      | Attendance
+      |   acme, 1m00s on the floor: al, ann
+      |   bolt, 0m00s on the floor: bo
+      |   core, 0m00s on the floor: cy
+      | #0 Agenda
+      |   #1 Dates
+      |     T ann@acme raised the topic
+      |       ann@acme: Use ISO 8601.
+      |     #2 Leap seconds
+      |       T bo@bolt raised the topic
+      |         bo@bolt: They matter.
+      |       T bo@bolt was interrupted
+      |       T al@acme raised a point of order
+      |         al@acme: Out of scope.
+      |       T bo@bolt resumed
+      |       T bo@bolt was stopped by the chair
+      |       T cy@core closed the topic
+      |         al@acme was still waiting
+      |     T al@acme asked a clarifying question
+      |       al@acme: Which edition?
+      |     T al@acme ran out of time
+      |     T cy@core closed the topic
+      |   #3 Money
+      |     T cy@core raised the topic
+      OK
+      """
+  })
+}
+
+test "minutes of several pages have every line once, in order" {
+  with_server(() => {
+    dial_in(["ann"])
+    _ = send("ann", "TOPIC Counting\n" + List.filled_by(100, i => "SAY {i}").join("\n"))
+    wait(5s)
+    text = minutes_for("ann")
+    expect text.lines().filter_map(line => line.cut_text("ann@acme: ").1?.to_int())
+      == List.filled_by(100, i => i)
+  })
+}
+
+// This runs many times, with a crash, a power loss, a full disk or a failed sync at each write.
+test "whatever fails, what the room heard is in the minutes, and what was refused isn't" {
+  with_server(() => {
+    dial_in(["ann", "bo"])
+    _ = send("ann", "TOPIC Dates")
+    reply = simulate(() => send("ann", "SAY Use ISO 8601."))
+    was_heard = hear("bo").contains("Use ISO 8601.")
+
+    power_loss()
+    start([])
+    dial_in(["cy"])
+    is_minuted = minutes_for("cy").contains("|       ann@acme: Use ISO 8601.")
+    if was_heard or reply.starts_with("OK") { expect is_minuted }
+    if reply.starts_with("ERR") { expect not is_minuted }
   })
 }

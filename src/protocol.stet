@@ -5,6 +5,8 @@ import ./member { Member }
 import ./refusal { Refusal }
 import ./words { Title, Words }
 
+pub type Command = act(Action) | minutes
+
 // Returns the token from a connection's first line.
 pub fn parse_hello(line: [u8]) -> Text? {
   [verb, token] = (try line.utf8()).words().list() else return none
@@ -12,11 +14,18 @@ pub fn parse_hello(line: [u8]) -> Text? {
 }
 
 // A command that names no topic is about the `current` one.
-pub fn parse_command(line: [u8], current: TopicId) -> Action fails Refusal {
+pub fn parse_command(line: [u8], current: TopicId) -> Command fails Refusal {
   text = line.utf8() else fail Refusal.bad_text
   (verb, rest) = first_word(text)
   match verb.upper_ascii() {
-    "ORDER" => without_arguments(rest, :ask(:point_of_order))
+    "MINUTES" => without_arguments(rest, Command.minutes)
+    other => :act(parse_action(other, rest, current))
+  }
+}
+
+fn parse_action(verb: Str, rest: Str, current: TopicId) -> Action {
+  match verb {
+    "ORDER" => without_arguments(rest, Action.ask(:point_of_order))
     "QUESTION" => :ask(:question(parse_topic_or(rest, current)))
     "REPLY" => :ask(:reply(parse_topic_or(rest, current)))
     "TOPIC" => {
@@ -25,7 +34,7 @@ pub fn parse_command(line: [u8], current: TopicId) -> Action fails Refusal {
     }
     "WITHDRAW" => :withdraw(parse_number(rest))
     "SAY" => :say(Words.of(rest) else fail Refusal.bad_text)
-    "DONE" => without_arguments(rest, :finish)
+    "DONE" => without_arguments(rest, Action.finish)
     // These two have no default, since the meeting may move on while the chair is typing.
     "CUT" => :cut(Member.parse(rest) else fail Refusal.bad_argument)
     "CLOSE" => :close(parse_topic(rest))
@@ -46,9 +55,9 @@ fn parse_topic(text: Str) -> TopicId {
   parse_number(text.strip_prefix("#") else fail Refusal.bad_argument)
 }
 
-fn without_arguments(rest: Str, take action: Action) -> Action {
+fn without_arguments<T: Owned>(rest: Str, take command: T) -> T {
   if not rest.is_empty() { fail Refusal.bad_argument }
-  action
+  command
 }
 
 fn parse_number(text: Str) -> Int {
@@ -71,3 +80,6 @@ pub fn announce(event: Event, listener: Member) -> Text? {
     :ended(turn, ending) => "ENDED {turn.member} {ending.name}"
   }
 }
+
+// The mark keeps a listing's lines from being taken for replies or events.
+pub fn listing(lines: [Text]) -> Text { lines.map(line => "| {line}\n").join("") }

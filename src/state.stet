@@ -2,7 +2,7 @@
 // what they find there, so the room never hears anything that a crash could lose.
 import server/saved_state
 import server/store
-import ./events { Event }
+import ./events { Event, TopicId }
 import ./floor { Action, Floor, Setup }
 import ./member { Member }
 import ./refusal { Refusal }
@@ -11,6 +11,14 @@ import ./refusal { Refusal }
 pub type Position = Size
 
 pub data Entry { at: Moment, event: Event }
+
+pub data EntryIndexes { topic: store.Index<TopicId> }
+
+pub EntryIndexes is store.Indexes<Position, Entry> {
+  fn add_keys(edit self, _position: Position, entry: Entry) {
+    if entry.event.topic() is some(id) { @topic.add(id) }
+  }
+}
 
 // One member's connection, from when they signed in.
 pub data Session { member: Member, joined_at: Position }
@@ -21,7 +29,7 @@ pub data Attendee { joined_at: Position? }
 pub type State {
   pub readonly floor: Floor = Floor.new(),
   clock_ms: Int = 0,  // The timekeeper's reading, up to which the floor's time has been counted.
-  pub readonly record: store.Table<Position, Entry> = store.Table(),
+  pub readonly record: store.Table<Position, Entry, store.InMemory, EntryIndexes> = store.Table(),
   pub readonly attendees: store.Table<Member, Attendee> = store.Table(),
 }
 
@@ -40,6 +48,18 @@ pub State is saved_state.Stored {
 
 // The position that the next entry will have.
 pub fn State.end(self) -> Position { @record.size() }
+
+// Returns the topic's first entry from `start` up to `end`.
+pub fn State.next_on_topic(
+  self,
+  id: TopicId,
+  start: Position,
+  end: Position,
+) -> (Position, Entry)? {
+  var rows = @record.all_with_key(it => it.topic, id).from(start).before(end)
+  row = try rows.next()
+  (row.key(), row.value())
+}
 
 fn State.write_down(edit self, events: [Event], at: Moment) {
   for event in events { @record.insert(@end(), Entry { at, event }) }

@@ -8,6 +8,7 @@ import server/listener
 import ./commands
 import ./floor { Action }
 import ./member { Member }
+import ./minutes { Minutes }
 import ./protocol
 import ./refusal { Refusal }
 import ./state { database, Position, Session }
@@ -77,16 +78,19 @@ fn attend(edit connection: listener.Connection, member: Member, keeper: Timekeep
       continue
     }
 
-    if input is some(command) { line.respond(edit connection, command) }
+    if input is some(text) { line.respond(edit connection, text) }
   }
 }
 
-fn Line.respond(edit self, edit connection: listener.Connection, command: [u8]) {
-  action = protocol.parse_command(command, database.state().floor.current_topic()) catch reason {
+fn Line.respond(edit self, edit connection: listener.Connection, text: [u8]) {
+  command = protocol.parse_command(text, database.state().floor.current_topic()) catch reason {
     return connection.send("ERR {reason.name}\n")
   }
 
-  @act(edit connection, action)
+  match command {
+    :act(action) => @act(edit connection, action)
+    :minutes => @send_minutes(edit connection)
+  }
 }
 
 // The reply comes after all that happened before the action, and before all that the action caused.
@@ -101,6 +105,21 @@ fn Line.act(edit self, edit connection: listener.Connection, action: Action) {
 
   @catch_up(edit connection, position)
   connection.send("{reply}\n")
+}
+
+fn Line.send_minutes(edit self, edit connection: listener.Connection) {
+  end = database.state().end()
+  heading = minutes.heading(database.state())
+  @catch_up(edit connection, end)
+  connection.send(protocol.listing(heading))
+
+  var pages = Minutes(end)
+  while not pages.is_finished() {
+    page = pages.next_page(database.state(), entries_per_write)
+    connection.send(protocol.listing(page))
+  }
+
+  connection.send("OK\n")
 }
 
 // Sends what happened before `end`. A slow client only falls behind in the record, so it holds up

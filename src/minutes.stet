@@ -1,0 +1,77 @@
+// Writes the record out as minutes, with each topic nested at the point where it was raised.
+import time
+import ./events { agenda, Ending, Kind, TopicId }
+import ./state { Entry, Position, State }
+
+// A topic whose entries have been written up to `next`.
+data Section { topic: TopicId, next: Position = 0 }
+
+// The minutes can be long, so they're written a page at a time. They stop at `end`, and entries
+// never change, so the pages fit together even though the meeting goes on.
+pub type Minutes { end: Position, open_sections: List<Section> }
+
+pub fn Minutes.new(end: Position) -> Minutes {
+  Minutes { end, open_sections: [Section { topic: agenda }] }
+}
+
+pub fn Minutes.is_finished(self) -> Bool { @open_sections.is_empty() }
+
+// The lines that come before the first page.
+pub fn heading(state: State) -> List<Text> {
+  var lines: List<Text> = ["Attendance"]
+  by_organization = state.attendees.all().keys().group_by(member => member.organization)
+  for organization in by_organization.keys().sorted() {
+    names = by_organization[organization].map(member => member.name).join(", ")
+    seconds = state.floor.ms_spoken(organization) / 1_000
+    lines.push(
+      "  {organization}, {seconds / 60}m{(seconds % 60).zero_pad(2)}s on the floor: {names}"
+    )
+  }
+
+  lines + ["#{agenda} Agenda"]
+}
+
+pub fn Minutes.next_page(edit self, state: State, max_entries: Size) -> List<Text> {
+  var lines = List<Text>()
+  for _ in 0..max_entries {
+    section = @open_sections.pop() else break
+    (position, entry) = state.next_on_topic(section.topic, section.next, @end) else continue
+    @open_sections.push(Section { ..section, next: position + 1 })
+    if describe(entry) is some(line) { lines.push("  ".repeat(@open_sections.size) + line) }
+    if entry.event is :opened(topic) { @open_sections.push(Section { topic: topic.id }) }
+  }
+
+  lines
+}
+
+// Returns none for what goes without saying.
+fn describe(entry: Entry) -> Text? {
+  at = time.format(Moment.from_seconds(entry.at.seconds()))
+  match entry.event {
+    :opened(topic) => "#{topic.id} {topic.title}"
+    :granted(turn) => "{at} {turn.member} {introduction(turn.kind)}"
+    :said(turn, words) => "  {turn.member}: {words}"
+    :paused(turn) => "{at} {turn.member} was interrupted"
+    :resumed(turn) => "{at} {turn.member} resumed"
+    :ended(turn, ending) => "{at} {turn.member} {try conclusion(ending)}"
+    :closed(_, chair) => "{at} {chair} closed the topic"
+    :dropped(member, _, _) => "  {member} was still waiting"
+    :joined(_) | :left(_) => none
+  }
+}
+
+table introduction(kind: Kind) -> Str {
+  :point_of_order => "raised a point of order"
+  :question       => "asked a clarifying question"
+  :reply          => "replied"
+  :new_topic      => "raised the topic"
+}
+
+fn conclusion(ending: Ending) -> Text? {
+  match ending {
+    :done => none
+    :time => "ran out of time"
+    :left => "was disconnected"
+    :cut | :closed => "was stopped by the chair"
+  }
+}
