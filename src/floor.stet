@@ -191,6 +191,11 @@ fn Floor.is_due(self, request: Request) -> Bool {
   request.purpose.topic() is none or request.purpose.topic() == @current_topic()
 }
 
+// The points of order if `topic` is none. They're in the order that they'd be called now.
+pub fn Floor.queue(self, topic: TopicId?) -> List<Request> {
+  @waiting.filter(request => request.purpose.topic() == topic).sorted_by(request => @place(request))
+}
+
 // Returns a position in `waiting`.
 fn Floor.first_in_line(self) -> Size? {
   index = try @waiting.find_min_by(request => (not @is_due(request), @place(request)))

@@ -265,6 +265,16 @@ test "a request that races with the closing of its topic is refused or dropped, 
   })
 }
 
+test "a latecomer can ask where the meeting has got to" {
+  with_server(() => {
+    dial_in(["ann"])
+    _ = send("ann", "TOPIC Dates\nDONE")
+    close("ann")
+    dial_in(["bo"])
+    expect send("bo", "STATUS") == "| present bo@bolt\n| topic #1 Dates\n| topic #0 Agenda\nOK"
+  })
+}
+
 // ## Minutes
 
 // Each timestamp is replaced by a T.

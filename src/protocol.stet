@@ -5,7 +5,7 @@ import ./member { Member }
 import ./refusal { Refusal }
 import ./words { Title, Words }
 
-pub type Command = act(Action) | minutes
+pub type Command = act(Action) | status | minutes
 
 // Returns the token from a connection's first line.
 pub fn parse_hello(line: [u8]) -> Text? {
@@ -18,6 +18,7 @@ pub fn parse_command(line: [u8], current: TopicId) -> Command fails Refusal {
   text = line.utf8() else fail Refusal.bad_text
   (verb, rest) = first_word(text)
   match verb.upper_ascii() {
+    "STATUS" => without_arguments(rest, Command.status)
     "MINUTES" => without_arguments(rest, Command.minutes)
     other => :act(parse_action(other, rest, current))
   }

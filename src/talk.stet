@@ -89,6 +89,7 @@ fn Line.respond(edit self, edit connection: listener.Connection, text: [u8]) {
 
   match command {
     :act(action) => @act(edit connection, action)
+    :status => @send_status(edit connection)
     :minutes => @send_minutes(edit connection)
   }
 }
@@ -105,6 +106,13 @@ fn Line.act(edit self, edit connection: listener.Connection, action: Action) {
 
   @catch_up(edit connection, position)
   connection.send("{reply}\n")
+}
+
+fn Line.send_status(edit self, edit connection: listener.Connection) {
+  end = database.state().end()
+  lines = commands.status(database.state(), @seat.keeper.now_ms())
+  @catch_up(edit connection, end)
+  connection.send("{protocol.listing(lines)}OK\n")
 }
 
 fn Line.send_minutes(edit self, edit connection: listener.Connection) {

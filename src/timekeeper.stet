@@ -20,7 +20,7 @@ pub fn start(setup: Setup) -> Timekeeper {
   Timekeeper { started: Clock.monotonic() }
 }
 
-fn Timekeeper.now_ms(self) -> Int { (Clock.monotonic() - @started).ms() }
+pub fn Timekeeper.now_ms(self) -> Int { (Clock.monotonic() - @started).ms() }
 
 // Returns once the change is on disk.
 pub fn Timekeeper.change<T: Copy + Owned>(self, apply: saved_state.Edit<State, T>) -> T {
