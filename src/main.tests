@@ -2,7 +2,8 @@
 // has their name.
 import tasks
 import server/scenarios {
-  checkpoint, close, kill, move_clock, power_loss, send_sigterm, start, wait, write_bytes,
+  checkpoint, close, kill, move_clock, power_loss, send_sigterm, set_disk_fault, start, wait,
+  write_bytes,
 }
 
 with scenarios
@@ -354,5 +355,49 @@ test "whatever fails, what the room heard is in the minutes, and what was refuse
     is_minuted = minutes_for("cy").contains("|       ann@acme: Use ISO 8601.")
     if was_heard or reply.starts_with("OK") { expect is_minuted }
     if reply.starts_with("ERR") { expect not is_minuted }
+  })
+}
+
+// ## Trouble
+
+test "a member who floods the room is slowed down, and can still be interrupted" {
+  with_server(() => {
+    dial_in(["ann", "bo"])
+    _ = send("ann", "REPLY\n" + "SAY again\n".repeat(400))
+    wait(2s)
+    heard = send("bo", "ORDER")
+    expect 200 <= heard.count("SAID ann@acme again") <= 260
+    expect heard.ends_with("FLOOR bo@bolt point_of_order #0 30000")
+  })
+}
+
+test "a member who stops reading holds up nobody, and misses nothing" {
+  with_server(() => {
+    dial_in(["ann", "bo"])
+    speech = List.filled_by(100, i => "{i.zero_pad(3)}{"x".repeat(997)}")
+    _ = send("ann", "REPLY")
+    for words in speech {
+      expect send("ann", "SAY {words}") == "OK\nSAID ann@acme {words}"
+    }
+
+    expect hear("bo").lines()[1..].join("\n")
+      == speech.map(words => "SAID ann@acme {words}").join("\n")
+  })
+}
+
+test "words that can't be saved aren't heard, and the meeting goes on once they can be" {
+  with_server(() => {
+    dial_in(["ann", "bo"])
+    _ = send("ann", "QUESTION")
+    _ = send("bo", "REPLY")
+    _ = hear("ann")
+    set_disk_fault(:full)
+    expect send("ann", "SAY lost") == "ERR not_saved"
+    wait(70s)
+    expect hear("bo") == ""
+
+    set_disk_fault(:ok)
+    wait(5s)
+    expect hear("bo") == "ENDED ann@acme time\nFLOOR bo@bolt reply #0 120000"
   })
 }

@@ -2,9 +2,11 @@
 // as that grows.
 import error
 import net
+import tasks
 import server/auth_throttle
 import server/config
 import server/listener
+import server/rate
 import ./commands
 import ./floor { Action }
 import ./member { Member }
@@ -16,6 +18,9 @@ import ./timekeeper { Timekeeper }
 
 const max_line_size = 2_048
 const entries_per_write = 32
+
+// Nobody talks this fast, and it keeps one member from flooding the room or filling the record.
+const pace = rate.Rate { name: "commands", n: 20, per: 1s, burst: 200 }
 
 pub const options: listener.Options = listener.Options {
   idle_timeout: 30s,  // This is only the time to sign in.
@@ -61,6 +66,7 @@ pub fn handle_connection(
 }
 
 fn attend(edit connection: listener.Connection, member: Member, keeper: Timekeeper) {
+  keep_pace(edit connection, member)
   session = keeper.change((state, tx) => state.join(member, tx.now))
   var line = Line { seat: Seat { session, keeper }, heard: session.joined_at }
   connection.send("OK {member}\n")
@@ -83,6 +89,7 @@ fn attend(edit connection: listener.Connection, member: Member, keeper: Timekeep
 }
 
 fn Line.respond(edit self, edit connection: listener.Connection, text: [u8]) {
+  keep_pace(edit connection, @seat.session.member)
   command = protocol.parse_command(text, database.state().floor.current_topic()) catch reason {
     return connection.send("ERR {reason.name}\n")
   }
@@ -91,6 +98,14 @@ fn Line.respond(edit self, edit connection: listener.Connection, text: [u8]) {
     :act(action) => @act(edit connection, action)
     :status => @send_status(edit connection)
     :minutes => @send_minutes(edit connection)
+  }
+}
+
+// A member who sends too fast is slowed down and not refused, so that a long paste loses no lines.
+fn keep_pace(edit connection: listener.Connection, member: Member) {
+  while not rate.spend(pace, "{member}", 1) {
+    connection.flush()
+    if tasks.sleep(pace.per / pace.n) is not :woke { fail listener.EndReason.aborted }
   }
 }
 
@@ -125,6 +140,7 @@ fn Line.send_minutes(edit self, edit connection: listener.Connection) {
   while not pages.is_finished() {
     page = pages.next_page(database.state(), entries_per_write)
     connection.send(protocol.listing(page))
+    if not tasks.yield_now() { fail listener.EndReason.aborted }  // The meeting goes on meanwhile.
   }
 
   connection.send("OK\n")
