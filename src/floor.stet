@@ -5,6 +5,10 @@ import ./events {
   agenda, Ending, Event, Kind, Purpose, Request, Ticket, Topic, TopicId, Turn, TurnMs,
 }
 import ./member { Label, Member }
+import ./promises {
+  can_be_called, has_turn, holds, is_next, is_point_of_order, is_settled, is_wordless, time_used,
+  waits_on,
+}
 import ./refusal { Refusal }
 import ./words { Title, Words }
 
@@ -48,6 +52,9 @@ pub type Floor {
   pub readonly last_ticket: Ticket = 0,
   pub readonly ms_by_organization: Map<Label, Int> = Map(),
 }
+  // Only a point of order is heard while a turn is paused, and it's never paused itself.
+  claim @paused is none or @holder is none or is_point_of_order(@holder)
+  claim not is_point_of_order(@paused)
 
 pub Floor is store.Row
 
@@ -55,6 +62,23 @@ pub fn Floor.new() -> Floor { Floor {} }
 
 // Does what a member asks, and returns what happened.
 pub fn Floor.act(edit self, member: Member, action: Action) -> List<Event> fails Refusal {
+  claim if fails { identical(self, old self) }
+  claim if succeeds { is_settled(self) }
+
+  // The holder's words are always relayed, as theirs, and nobody else's ever are.
+  claim if action is :say(_) { succeeds == holds(old self, member) }
+  claim if succeeds {
+    if action is :say(words) {
+      result.size >= 1
+        and result[0] is :said(turn, relayed)
+        and turn.member == member
+        and relayed == words
+        and is_wordless(result[1..], self)
+    } else {
+      is_wordless(result, self)
+    }
+  }
+
   var events = List<Event>()
   match action {
     :ask(purpose) => @ask(member, purpose)
@@ -85,6 +109,8 @@ fn Floor.check_is_chair(self, member: Member) {
 
 // A member who hangs up gives up their turn and their requests.
 pub fn Floor.leave(edit self, member: Member) -> List<Event> {
+  claim is_settled(self), is_wordless(result, self)
+
   var events = List<Event>()
   @waiting.retain(request => request.member != member)
   if @paused?.member == member { @end_paused_turn(:left, edit events) }
@@ -96,6 +122,9 @@ pub fn Floor.leave(edit self, member: Member) -> List<Event> {
 // Counts this much time against the holder. If that ends their turn, the rest counts against
 // nobody, since the next speaker hasn't been told yet.
 pub fn Floor.pass_time(edit self, ms: Size) -> List<Event> {
+  claim if is_settled(old self) { is_settled(self) }
+  claim is_wordless(result, self)
+
   var events = List<Event>()
   edit turn = @holder else return events
   @ms_by_organization.get_or_insert(turn.member.organization, 0) += min(ms, turn.ms_left)
@@ -106,6 +135,8 @@ pub fn Floor.pass_time(edit self, ms: Size) -> List<Event> {
 
 // Clears the floor for a new sitting. Everyone has hung up at once, so nobody is called.
 pub fn Floor.reconvene(edit self, take setup: Setup) -> List<Event> {
+  claim is_settled(self), is_wordless(result, self)
+
   var events = List<Event>()
   @setup = setup
   @waiting.clear()
@@ -198,6 +229,11 @@ pub fn Floor.queue(self, topic: TopicId?) -> List<Request> {
 
 // Returns a position in `waiting`.
 fn Floor.first_in_line(self) -> Size? {
+  claim match result {
+    some(index) => index < @waiting.size and is_next(self, @waiting[index])
+    none => every request in @waiting { not can_be_called(self, request) }
+  }
+
   index = try @waiting.find_min_by(request => (not @is_due(request), @place(request)))
   if @is_due(@waiting[index]) { index } else { none }
 }
@@ -247,6 +283,8 @@ fn Floor.resume(edit self, edit events: List<Event>) {
 
 // A new topic's title is its proposer's words, so the room only hears it now.
 fn Floor.grant(edit self, request: Request, edit events: List<Event>) {
+  proved require @holder is none, @paused is none or request.purpose is :point_of_order
+
   if request.purpose is :new_topic(_, title) { @open(title, request.member, edit events) }
 
   kind = request.purpose.kind()
