@@ -6,8 +6,8 @@ import ./events {
 }
 import ./member { Label, Member }
 import ./promises {
-  can_be_called, has_turn, holds, is_next, is_point_of_order, is_settled, is_wordless, time_used,
-  waits_on,
+  can_be_called, has_turn, is_waiting_or_called, time_used, waits_on, holds, is_next,
+  is_point_of_order, is_settled, is_wordless, time_used, waits_on,
 }
 import ./refusal { Refusal }
 import ./words { Title, Words }
@@ -79,6 +79,43 @@ pub fn Floor.act(edit self, member: Member, action: Action) -> List<Event> fails
     }
   }
 
+  // A turn keeps exactly the time that it has, unless its speaker or a chair ends it.
+  spec by_chair = (old @setup).chairs.has(member)
+  claim if old @holder is some(turn) {
+    has_turn(self, turn)
+      or (action == :finish and member == turn.member)
+      or (by_chair and (action == :cut(turn.member) or action == :close(turn.topic)))
+  }
+
+  claim if old @paused is some(turn) {
+    has_turn(self, turn) or (by_chair and action == :close(turn.topic))
+  }
+
+  claim identical(@ms_by_organization, old @ms_by_organization)
+
+  // A point of order from anyone but the holder is taken up, or is already waiting.
+  claim if action == :ask(:point_of_order)
+      and is_settled(old self)
+      and not holds(old self, member) {
+    is_point_of_order(@holder)
+  }
+
+  // A request never vanishes. It waits until it's called or withdrawn, or its member is told.
+  claim if succeeds and action is :ask(purpose) {
+    is_waiting_or_called(self, Request { ticket: @last_ticket, member, purpose }, result)
+  }
+
+  claim if succeeds {
+    every request in old @waiting {
+      if action is :close(id) and waits_on(request, id) {
+        result.has(:dropped(request.member, request.ticket, id)) and not @waiting.has(request)
+      } else {
+        is_waiting_or_called(self, request, result)
+          or (action == :withdraw(request.ticket) and member == request.member)
+      }
+    }
+  }
+
   var events = List<Event>()
   match action {
     :ask(purpose) => @ask(member, purpose)
@@ -111,6 +148,15 @@ fn Floor.check_is_chair(self, member: Member) {
 pub fn Floor.leave(edit self, member: Member) -> List<Event> {
   claim is_settled(self), is_wordless(result, self)
 
+  // Nobody else loses anything.
+  claim if old @holder is some(turn) and turn.member != member { has_turn(self, turn) }
+  claim if old @paused is some(turn) and turn.member != member { has_turn(self, turn) }
+  claim every request in old @waiting {
+    request.member == member or is_waiting_or_called(self, request, result)
+  }
+
+  claim identical(@ms_by_organization, old @ms_by_organization)
+
   var events = List<Event>()
   @waiting.retain(request => request.member != member)
   if @paused?.member == member { @end_paused_turn(:left, edit events) }
@@ -124,6 +170,29 @@ pub fn Floor.leave(edit self, member: Member) -> List<Event> {
 pub fn Floor.pass_time(edit self, ms: Size) -> List<Event> {
   claim if is_settled(old self) { is_settled(self) }
   claim is_wordless(result, self)
+  claim every request in old @waiting { is_waiting_or_called(self, request, result) }
+
+  // The clock runs for the holder, and stands still for a speaker who was interrupted.
+  claim if old @holder is some(turn) {
+    if ms < turn.ms_left {
+      has_turn(self, Turn { ..turn, ms_left: turn.ms_left - ms })
+    } else {
+      result.has(:ended(turn, :time))
+    }
+  }
+
+  claim if old @paused is some(turn) { has_turn(self, turn) }
+
+  // Only the holder's organization is charged, and only for time that they had the floor.
+  claim every member: Member {
+    charge = if old @holder is some(turn) and turn.member.organization == member.organization {
+      min(ms, turn.ms_left)
+    } else {
+      0
+    }
+
+    time_used(self, member) == time_used(old self, member) + charge
+  }
 
   var events = List<Event>()
   edit turn = @holder else return events
@@ -164,6 +233,13 @@ fn Floor.open(edit self, title: Title, raised_by: Member, edit events: List<Even
 
 // Any topics above this one stay open. A point of order goes on, since it isn't about the topic.
 fn Floor.close(edit self, id: TopicId, chair: Member, edit events: List<Event>) {
+  // Any open topic but the agenda can be closed, and the other topics and queues stay as they were.
+  claim succeeds == (id != 0 and (old @stack).any(topic => topic.id == id))
+  claim if succeeds {
+    @stack == (old @stack).filter(topic => topic.id != id)
+      and @waiting == (old @waiting).filter(request => not waits_on(request, id))
+  }
+
   if id == agenda { fail Refusal.agenda_stays_open }
   if @depth_of(id) is none { fail Refusal.no_such_topic }
 
@@ -284,6 +360,7 @@ fn Floor.resume(edit self, edit events: List<Event>) {
 // A new topic's title is its proposer's words, so the room only hears it now.
 fn Floor.grant(edit self, request: Request, edit events: List<Event>) {
   proved require @holder is none, @paused is none or request.purpose is :point_of_order
+  proved require is_next(self, request)  // Every turn begins here, so nobody jumps the queue.
 
   if request.purpose is :new_topic(_, title) { @open(title, request.member, edit events) }
 

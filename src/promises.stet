@@ -60,6 +60,20 @@ pub spec fn is_next(floor: Floor, request: Request) -> Bool {
   }
 }
 
+pub spec fn is_waiting_or_called(floor: Floor, request: Request, events: [Event]) -> Bool {
+  floor.waiting.has(request)
+    or (floor.holder is some(turn) and events.has(:granted(turn)) and is_for(turn, request))
+}
+
+spec fn is_for(turn: Turn, request: Request) -> Bool {
+  turn.member == request.member and match request.purpose {
+    :point_of_order => turn.kind is :point_of_order
+    :question(id) => turn.kind is :question and turn.topic == id
+    :reply(id) => turn.kind is :reply and turn.topic == id
+    :new_topic(_, _) => turn.kind is :new_topic
+  }
+}
+
 pub spec fn is_point_of_order(turn: Turn?) -> Bool {
   turn is some(it) and it.kind is :point_of_order
 }
