@@ -1,0 +1,130 @@
+#!/usr/bin/env python3
+# Runs the built server, for what a simulation can't show: real sockets, a real clock, a real kill
+# and a large meeting. The test runner sets PROGRAM and PORT.
+import os
+import socket
+import subprocess
+import time
+
+PORT = int(os.environ["PORT"])
+NAMES = [f"m{i}@org{i % 20}" for i in range(100)]
+TOKENS = {name: os.urandom(16).hex() for name in NAMES}
+ROSTER = ",".join(f"{name}:{token}" for name, token in TOKENS.items())
+CHAIR = NAMES[0]
+COMMAND = [os.environ["PROGRAM"], "--listen", f"127.0.0.1:{PORT}"]
+
+
+class Member:
+    def __init__(self, name):
+        self.name = name
+        self.socket = socket.create_connection(("127.0.0.1", PORT), timeout=120)
+        self.input = self.socket.makefile(encoding="utf-8")
+        self.command(f"HELLO {TOKENS[name]}")
+
+    def send(self, line):
+        self.socket.sendall(f"{line}\n".encode())
+
+    def read_through(self, prefix):
+        lines = []
+        while not lines or not lines[-1].startswith(prefix):
+            line = self.input.readline()
+            assert line and not line.startswith(("ERR", "BYE")), f"{self.name} got {line!r}"
+            lines.append(line.rstrip("\n"))
+        return lines
+
+    def command(self, line):
+        self.send(line)
+        return self.read_through("OK")
+
+    def listing(self, line):
+        return [each[2:] for each in self.command(line) if each.startswith("| ")]
+
+
+class Server:
+    def __init__(self, *flags):
+        self.flags = flags
+
+    def __enter__(self):
+        self.process = subprocess.Popen(
+            [*COMMAND, "--chair", CHAIR, *self.flags],
+            env={**os.environ, "MEMBERS": ROSTER},
+            stdout=subprocess.PIPE,
+        )
+        assert self.process.stdout.readline().startswith(b"listening on"), "it didn't start"
+        return self.process
+
+    def __exit__(self, *_):
+        self.process.kill()
+        self.process.wait()
+
+
+def bad_settings_are_refused():
+    for roster, flags in [
+        (ROSTER, []),
+        (ROSTER, ["--chair", "nobody@org0"]),
+        (ROSTER, ["--chair", CHAIR, "--reply-time", "0s"]),
+        (ROSTER, ["--chair", CHAIR, "--topic-time", "25h"]),
+        (f"{ROSTER},ann:{'x' * 32}", ["--chair", CHAIR]),
+    ]:
+        run = subprocess.run([*COMMAND, *flags], env={**os.environ, "MEMBERS": roster}, timeout=30)
+        assert run.returncode == 2, f"{flags} exited with {run.returncode}"
+
+
+def turns_run_out_on_the_real_clock():
+    with Server("--data", "timed", "--reply-time", "1s") as server:
+        member = Member(NAMES[1])
+        asked_at = time.monotonic()
+        member.command("REPLY")
+        assert member.read_through("ENDED") == [
+            f"FLOOR {member.name} reply #0 1000",
+            f"ENDED {member.name} time",
+        ]
+        assert time.monotonic() - asked_at >= 0.999  # The server counts whole milliseconds.
+
+        server.terminate()
+        assert member.input.readline() == "BYE shutdown\n"
+        assert server.wait(30) == 0
+
+
+# The topics are nested as deeply as they may be, everyone has as many requests waiting as they may,
+# and each title and line is as long as it may be.
+def a_full_meeting_is_heard_and_outlasts_a_kill():
+    with Server("--data", "full", "--topic-time", "1h"):
+        members = [Member(name) for name in NAMES]
+        chair, speaker = members[:2]
+        for depth in range(1, 33):
+            speaker.command(f"TOPIC {depth:t<200}")
+            if depth < 32:
+                speaker.command("DONE")
+
+        for member in members:
+            member.send("\n".join(f"TOPIC #1 {i:w<200}" for i in range(20)))
+        tickets = {
+            member: [member.read_through("OK")[-1].split()[1] for _ in range(20)]
+            for member in members
+        }
+        assert sum(line.startswith("waiting") for line in chair.listing("STATUS")) == 2000
+
+        speech = [f"{i:x<1000}" for i in range(50)]
+        for words in speech:
+            speaker.command(f"SAY {words}")
+
+        chair.send("CLOSE #1")
+        for member in members:
+            lines = member.read_through(f"DROPPED {tickets[member][-1]} ")
+            dropped = [line.split()[1] for line in lines if line.startswith("DROPPED")]
+            assert dropped == tickets[member]
+            if member is not speaker:
+                assert [line.split()[2] for line in lines if line.startswith("SAID")] == speech
+
+    with Server("--data", "full"):
+        minutes = Member(CHAIR).listing("MINUTES")
+        prefix = f"{'  ' * 34}{NAMES[1]}: "
+        assert [line[len(prefix):] for line in minutes if line.startswith(prefix)] == speech
+        assert sum(line.endswith("was still waiting") for line in minutes) == 2000
+        assert not any("www" in line for line in minutes), "a title that was never heard"
+
+
+bad_settings_are_refused()
+turns_run_out_on_the_real_clock()
+a_full_meeting_is_heard_and_outlasts_a_kill()
