@@ -401,3 +401,17 @@ test "words that can't be saved aren't heard, and the meeting goes on once they 
     expect hear("bo") == "ENDED ann@acme time\nFLOOR bo@bolt reply #0 120000"
   })
 }
+
+test "a member who is on the line can fetch the minutes while the disk is full" {
+  with_server(() => {
+    dial_in(["ann"])
+    _ = send("ann", "TOPIC Dates\nSAY Use ISO 8601.")
+    set_disk_fault(:full)
+    expect send("ann", "SAY lost") == "ERR not_saved"
+    expect minutes_for("ann").ends_with("ann@acme: Use ISO 8601.\nOK")
+
+    // Joining has to be recorded, and this disk takes no write at all, even from the store's
+    // reserve.
+    expect send("bo", "HELLO {token_of("bo")}") == "BYE down"
+  })
+}

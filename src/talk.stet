@@ -67,7 +67,11 @@ pub fn handle_connection(
 
 fn attend(edit connection: listener.Connection, member: Member, keeper: Timekeeper) {
   keep_pace(edit connection, member)
-  session = keeper.change((state, tx) => state.join(member, tx.now))
+  session = keeper.change((state, tx) => {
+    tx.allow_when_full()  // If the record fills memory, members can still fetch it.
+    state.join(member, tx.now)
+  })
+
   var line = Line { seat: Seat { session, keeper }, heard: session.joined_at }
   connection.send("OK {member}\n")
 
