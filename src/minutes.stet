@@ -46,7 +46,7 @@ pub fn Minutes.next_page(edit self, state: State, max_entries: Size) -> List<Tex
 
 // Returns none for what goes without saying.
 fn describe(entry: Entry) -> Text? {
-  at = time.format(Moment.from_seconds(entry.at.seconds()))
+  at = to_the_second(entry.at)
   match entry.event {
     :opened(topic) => "#{topic.id} {topic.title}"
     :granted(turn) => "{at} {turn.member} {introduction(turn.kind)}"
@@ -59,6 +59,10 @@ fn describe(entry: Entry) -> Text? {
     :joined(_) | :left(_) => none
   }
 }
+
+fn to_the_second(at: Moment) -> Text { "{time.format(at).cut('.').0}Z" }
+
+expect to_the_second(Moment.from_ms(each(60_000, 60_999))) == "1970-01-01T00:01:00Z"
 
 table introduction(kind: Kind) -> Str {
   :point_of_order => "raised a point of order"
