@@ -4,6 +4,7 @@
 - **Who may close a topic?** The spec doesn't say. Only a chair may, since anyone else could use it to silence the replies. A chair may also end a turn, which is the remedy for a point of order that isn't one.
 - **What interrupts a speaker?** Only a point of order. A clarifying question waits, at the front of its topic's queue. One point of order doesn't interrupt another.
 - **Does an interrupted speaker resume if their topic is closed meanwhile, or they hang up?** No. Their turn ends, and the room is told.
+- **Can points of order be rationed?** The spec says that they go first, so they aren't. A member who keeps raising them can hold up the meeting, until they're taken out of MEMBERS.
 - **What is "spoken least"?** The time that an organization's members have held the floor in this meeting, for any reason. It only orders requests of the same kind.
 - **What becomes of the topics above a closed one?** They stay open, with their queues.
 
@@ -15,3 +16,17 @@
 5. Closing a topic tells everyone still waiting on it, and leaves other topics' queues untouched.
 6. The floor is never left empty while someone is waiting to speak to the current topic.
 7. Whatever the room heard is in the minutes, under its topic, even after a crash.
+
+## Other rules
+- A name and an organization each have 1 to 32 lower-case letters, digits, `-`, `.` or `_`. They come from MEMBERS, so nobody can pick an organization to move up the queue.
+- A connection that stays silent for 30 seconds before HELLO is closed, as is one that stops taking its output for a minute. A member who only listens can stay for any time.
+- A member who hangs up loses their turn and their requests. One who dials in again before the old connection ends keeps them, and the old one is closed.
+- A restart counts as everyone hanging up. The open topics, the minutes and each organization's time are kept, apart from time since the last saved command.
+- A latecomer isn't sent earlier events, and can ask for STATUS or MINUTES.
+- The room isn't told of requests, but STATUS shows them, without their titles. A title that never got the floor isn't in the minutes either.
+- A line of speech has at most 1,000 bytes, and a title 200. Neither can be blank, or have a control character or a mark that changes the direction of text.
+- A member can't wait twice with the same request, or with more than 20, though a point of order is allowed beyond that. The holder can't raise one.
+- Topics nest at most 32 deep, and the agenda can't be closed.
+- Closing a topic ends the turn of whoever is speaking to it. Points of order belong to no topic's queue, so they go on, and each is minuted under the topic that was current when it began.
+- A member who sends more than 20 commands a second, after a burst of 200, is slowed down.
+- While nothing can be saved, nothing is relayed, nobody can join, and the speaker's clock still runs. A member who hangs up then stays listed as present until they dial in again or the server restarts, and their turns run out by time.
