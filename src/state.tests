@@ -13,3 +13,15 @@ test "the record can grow, but an entry can't be changed" {
   saved_state.run_rules(before, after, edit tx)
   expect tx.broken_rule is not none
 }
+
+test "a session that was replaced can't speak for its member, or hang up for them" {
+  at = Moment.epoch()
+  var state = State.new()
+  first = state.join(ann, at)
+  state.act(first, :ask(:point_of_order), at)
+  second = state.join(ann, at)
+  expect state.act(first, :say("hello"), at) fails :replaced
+
+  state.leave(first, at)
+  state.act(second, :say("hello"), at)
+}
