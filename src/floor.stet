@@ -93,6 +93,11 @@ pub fn Floor.act(edit self, member: Member, action: Action) -> List<Event> fails
 
   claim identical(@ms_by_organization, old @ms_by_organization)
 
+  // A topic stays open until a chair closes it.
+  claim every topic in old @stack {
+    @stack.has(topic) or (by_chair and action == :close(topic.id))
+  }
+
   // A point of order from anyone but the holder is taken up, or is already waiting.
   claim if action == :ask(:point_of_order)
       and is_settled(old self)

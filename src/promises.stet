@@ -62,15 +62,21 @@ pub spec fn is_next(floor: Floor, request: Request) -> Bool {
 
 pub spec fn is_waiting_or_called(floor: Floor, request: Request, events: [Event]) -> Bool {
   floor.waiting.has(request)
-    or (floor.holder is some(turn) and events.has(:granted(turn)) and is_for(turn, request))
+    or (floor.holder is some(turn) and events.has(:granted(turn)) and is_for(floor, turn, request))
 }
 
-spec fn is_for(turn: Turn, request: Request) -> Bool {
+spec fn is_for(floor: Floor, turn: Turn, request: Request) -> Bool {
   turn.member == request.member and match request.purpose {
     :point_of_order => turn.kind is :point_of_order
     :question(id) => turn.kind is :question and turn.topic == id
     :reply(id) => turn.kind is :reply and turn.topic == id
-    :new_topic(_, _) => turn.kind is :new_topic
+    :new_topic(under, title) => {
+      turn.kind is :new_topic
+        and floor.stack.last() is some(topic)
+        and topic.id == turn.topic
+        and topic.parent == under
+        and topic.title == title
+    }
   }
 }
 
