@@ -33,7 +33,7 @@ table turn_length(kind: Kind) -> Int {
 }
 
 data Waiter { ticket: Int, who: Who, kind: Kind }
-data Discussion { id: Int, queue: List<Waiter> = [] }
+data Discussion { id: Int, depth: Int = 0, queue: List<Waiter> = [] }
 data Speaker { who: Who, kind: Kind, topic: Int, ms_left: Int }
 
 type Model {
@@ -51,6 +51,11 @@ fn Model.level(self, below: Int) -> Int { @top() - below % @discussions.size }
 
 fn Model.ask(edit self, who: Who, kind: Kind, level: Int) -> Bool {
   if kind is :point_of_order and @speakers.last()?.who == who { return false }
+  if kind is :new_topic and @discussions[level].depth == 32 { return false }
+  if kind is not :point_of_order and @waiters().count(waiter => waiter.who == who) >= 20 {
+    return false
+  }
+
   edit queue = if kind is :point_of_order { @objections } else { @discussions[level].queue }
   if queue.any(waiter => waiter.who == who and waiter.kind == kind) { return false }
   @tickets += 1
@@ -99,7 +104,7 @@ fn Model.call_next(edit self) {
   @remove_waiters(waiter => waiter.ticket == ticket)
   if kind is :new_topic {
     @topics += 1
-    @discussions.push(Discussion { id: @topics })
+    @discussions.push(Discussion { id: @topics, depth: @discussions[@top()].depth + 1 })
   }
 
   @speakers.push(Speaker { who, kind, topic: @discussions[@top()].id, ms_left: turn_length(kind) })
@@ -152,7 +157,7 @@ fn take_step(edit floor: Floor, edit model: Model, step: Step) -> List<Event> {
     :close(below) => {
       level = model.level(below)
       if level == 0 { return attempt(edit floor, :cy, :close(0), false) }
-      Discussion { id, queue } = model.discussions.remove(level)
+      Discussion { id, queue, .. } = model.discussions.remove(level)
       model.speakers.retain(speaker => speaker.topic != id or speaker.kind is :point_of_order)
       events = attempt(edit floor, :cy, :close(id), true)
       expect events.filter(event => event is :dropped(_, _, _))
