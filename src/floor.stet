@@ -6,8 +6,8 @@ import ./events {
 }
 import ./member { Label, Member }
 import ./promises {
-  can_be_called, has_turn, is_waiting_or_called, time_used, waits_on, holds, is_next,
-  is_point_of_order, is_settled, is_wordless, time_used, waits_on,
+  after_time, can_be_called, has_turn, holds, is_next, is_point_of_order, is_settled,
+  is_waiting_or_called, is_wordless, tells_of_turns, time_used, waits_on,
 }
 import ./refusal { Refusal }
 import ./words { Title, Words }
@@ -91,7 +91,8 @@ pub fn Floor.act(edit self, member: Member, action: Action) -> List<Event> fails
     has_turn(self, turn) or (by_chair and action == :close(turn.topic))
   }
 
-  claim identical(@ms_by_organization, old @ms_by_organization)
+  claim if succeeds { tells_of_turns(old @holder, old @paused, self, result) }
+  claim identical(@ms_by_organization, old @ms_by_organization), @setup == old @setup
 
   // A topic stays open until a chair closes it.
   claim every topic in old @stack {
@@ -160,7 +161,8 @@ pub fn Floor.leave(edit self, member: Member) -> List<Event> {
     request.member == member or is_waiting_or_called(self, request, result)
   }
 
-  claim identical(@ms_by_organization, old @ms_by_organization)
+  claim tells_of_turns(old @holder, old @paused, self, result)
+  claim identical(@ms_by_organization, old @ms_by_organization), @setup == old @setup
 
   var events = List<Event>()
   @waiting.retain(request => request.member != member)
@@ -187,6 +189,8 @@ pub fn Floor.pass_time(edit self, ms: Size) -> List<Event> {
   }
 
   claim if old @paused is some(turn) { has_turn(self, turn) }
+  claim tells_of_turns(after_time(old @holder, ms), old @paused, self, result)
+  claim @setup == old @setup
 
   // Only the holder's organization is charged, and only for time that they had the floor.
   claim every member: Member {
@@ -210,6 +214,7 @@ pub fn Floor.pass_time(edit self, ms: Size) -> List<Event> {
 // Clears the floor for a new sitting. Everyone has hung up at once, so nobody is called.
 pub fn Floor.reconvene(edit self, take setup: Setup) -> List<Event> {
   claim is_settled(self), is_wordless(result, self)
+  claim tells_of_turns(old @holder, old @paused, self, result)
 
   var events = List<Event>()
   @setup = setup

@@ -1,7 +1,7 @@
 // The terms in which floor.stet's claims state the spec's rules. They're written from the spec, and
 // call none of the code that they judge.
 import ./events { Event, Kind, Purpose, Request, TopicId, Turn }
-import ./floor { Floor }
+import ./floor { Floor, TurnLengths }
 import ./member { Member }
 
 // ## Who is heard
@@ -99,4 +99,53 @@ pub spec fn is_settled(floor: Floor) -> Bool {
 // This very turn, with the same time left, is either running or paused.
 pub spec fn has_turn(floor: Floor, turn: Turn) -> Bool {
   floor.holder == turn or floor.paused == turn
+}
+
+// The holder's turn once this much time has passed. One that has run out is left as it was.
+pub spec fn after_time(holder: Turn?, ms: Size) -> Turn? {
+  if holder is some(turn) and ms < turn.ms_left {
+    Turn { ..turn, ms_left: turn.ms_left - ms }
+  } else {
+    holder
+  }
+}
+
+// ## What the room is told
+
+// The events are true to the turns, and leave out no change to them. `holder` and `paused` are the
+// turns from before. Whole turns are compared, so each time in an event is the one on the floor.
+pub spec fn tells_of_turns(holder: Turn?, paused: Turn?, after: Floor, events: [Event]) -> Bool {
+  (every event in events { is_true_of_turns(event, holder, paused, after) })
+    and (if after.holder is some(turn) and holder != turn {
+      events.has(:granted(turn)) or events.has(:resumed(turn))
+    })
+    and (if after.paused is some(turn) and paused != turn { events.has(:paused(turn)) })
+    and (if holder is some(turn) and not has_turn(after, turn) { tells_of_end(events, turn) })
+    and (if paused is some(turn) and not has_turn(after, turn) { tells_of_end(events, turn) })
+}
+
+spec fn is_true_of_turns(event: Event, holder: Turn?, paused: Turn?, after: Floor) -> Bool {
+  match event {
+    :granted(turn) =>
+      after.holder == turn and turn.ms_left == whole_length(after.setup.lengths, turn.kind)
+    :said(turn, _) => holder == turn
+    :paused(turn) => holder == turn and after.paused == turn
+    :resumed(turn) => paused == turn and after.holder == turn
+    :ended(turn, _) => holder == turn or paused == turn
+    :joined(_) | :left(_) => false
+    :opened(_) | :closed(_, _) | :dropped(_, _, _) => true
+  }
+}
+
+spec fn tells_of_end(events: [Event], turn: Turn) -> Bool {
+  any event in events { event is :ended(ended, _) and ended == turn }
+}
+
+spec fn whole_length(lengths: TurnLengths, kind: Kind) -> Int {
+  match kind {
+    :point_of_order => lengths.point_of_order
+    :question => lengths.question
+    :reply => lengths.reply
+    :new_topic => lengths.new_topic
+  }
 }

@@ -68,6 +68,14 @@ fn parse_number(text: Str) -> Int {
 
 // Returns none if the event isn't for this listener.
 pub fn announce(event: Event, listener: Member) -> Text? {
+  // Everyone is told of everything, apart from a notice that's for another member.
+  claim (result is none) == (event is :dropped(member, _, _) and member != listener)
+
+  // The time that the room is told is the time that the turn has.
+  claim if event is :paused(turn) { result == "PAUSED {turn.member} {turn.ms_left}" }
+  claim if event is :resumed(turn) { result == "RESUMED {turn.member} {turn.ms_left}" }
+  claim if event is :granted(turn) { result is some(line) and line.ends_with(" {turn.ms_left}") }
+
   match event {
     :joined(member) => "JOINED {member}"
     :left(member) => "LEFT {member}"
