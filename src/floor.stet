@@ -6,8 +6,9 @@ import ./events {
 }
 import ./member { Label, Member }
 import ./promises {
-  after_time, can_be_called, has_turn, holds, is_next, is_point_of_order, is_settled,
-  is_waiting_or_called, is_wordless, tells_of_turns, time_used, waits_on,
+  after_time, calls_from, can_be_called, has_distinct_tickets, has_turn, holds, in_line_after,
+  is_next, is_point_of_order, is_settled, is_waiting_or_called, is_wordless, notices, notices_for,
+  tells_of_turns, time_used, waits_on,
 }
 import ./refusal { Refusal }
 import ./words { Title, Words }
@@ -122,6 +123,19 @@ pub fn Floor.act(edit self, member: Member, action: Action) -> List<Event> fails
     }
   }
 
+  // No request appears unasked, and one that's called leaves its queue.
+  claim if succeeds {
+    calls_from(in_line_after(old self, member, action), self, result)
+      and @last_ticket == old @last_ticket + if action is :ask(_) { 1 } else { 0 }
+  }
+
+  claim if has_distinct_tickets(old self) { has_distinct_tickets(self) }
+
+  // There's one notice for each request that was waiting on a topic as it closed, and no other.
+  claim if succeeds {
+    notices(result) == if action is :close(id) { notices_for(old @waiting, id) } else { [] }
+  }
+
   var events = List<Event>()
   match action {
     :ask(purpose) => @ask(member, purpose)
@@ -153,6 +167,7 @@ fn Floor.check_is_chair(self, member: Member) {
 // A member who hangs up gives up their turn and their requests.
 pub fn Floor.leave(edit self, member: Member) -> List<Event> {
   claim is_settled(self), is_wordless(result, self)
+  claim @holder?.member != member, @paused?.member != member
 
   // Nobody else loses anything.
   claim if old @holder is some(turn) and turn.member != member { has_turn(self, turn) }
@@ -161,6 +176,9 @@ pub fn Floor.leave(edit self, member: Member) -> List<Event> {
     request.member == member or is_waiting_or_called(self, request, result)
   }
 
+  claim calls_from((old @waiting).filter(request => request.member != member), self, result)
+  claim if has_distinct_tickets(old self) { has_distinct_tickets(self) }
+  claim notices(result) == [], @last_ticket == old @last_ticket
   claim tells_of_turns(old @holder, old @paused, self, result)
   claim identical(@ms_by_organization, old @ms_by_organization), @setup == old @setup
 
@@ -178,6 +196,9 @@ pub fn Floor.pass_time(edit self, ms: Size) -> List<Event> {
   claim if is_settled(old self) { is_settled(self) }
   claim is_wordless(result, self)
   claim every request in old @waiting { is_waiting_or_called(self, request, result) }
+  claim calls_from(old @waiting, self, result)
+  claim if has_distinct_tickets(old self) { has_distinct_tickets(self) }
+  claim notices(result) == [], @last_ticket == old @last_ticket
 
   // The clock runs for the holder, and stands still for a speaker who was interrupted.
   claim if old @holder is some(turn) {
@@ -215,6 +236,7 @@ pub fn Floor.pass_time(edit self, ms: Size) -> List<Event> {
 pub fn Floor.reconvene(edit self, take setup: Setup) -> List<Event> {
   claim is_settled(self), is_wordless(result, self)
   claim tells_of_turns(old @holder, old @paused, self, result)
+  claim @waiting == [], notices(result) == [], @last_ticket == old @last_ticket
 
   var events = List<Event>()
   @setup = setup
@@ -250,6 +272,12 @@ fn Floor.close(edit self, id: TopicId, chair: Member, edit events: List<Event>) 
       and @waiting == (old @waiting).filter(request => not waits_on(request, id))
   }
 
+  claim if succeeds {
+    notices(events) == notices(old events) + notices_for(old @waiting, id)
+  }
+
+  claim if has_distinct_tickets(old self) { has_distinct_tickets(self) }
+
   if id == agenda { fail Refusal.agenda_stays_open }
   if @depth_of(id) is none { fail Refusal.no_such_topic }
 
@@ -269,6 +297,8 @@ fn Floor.close(edit self, id: TopicId, chair: Member, edit events: List<Event>) 
 // ## Waiting
 
 fn Floor.ask(edit self, member: Member, purpose: Purpose) {
+  claim if has_distinct_tickets(old self) { has_distinct_tickets(self) }
+
   if purpose.topic() is some(id) {
     depth = @depth_of(id) else fail Refusal.no_such_topic
     if purpose is :new_topic(_, _) and depth >= max_depth { fail Refusal.too_deep }
@@ -288,6 +318,8 @@ fn Floor.ask(edit self, member: Member, purpose: Purpose) {
 }
 
 fn Floor.withdraw(edit self, member: Member, ticket: Ticket) {
+  claim if has_distinct_tickets(old self) { has_distinct_tickets(self) }
+
   index = @waiting.find_where(request => request.ticket == ticket and request.member == member)
     else fail Refusal.no_such_request
   _ = @waiting.remove(index)
@@ -341,6 +373,10 @@ fn Floor.end_paused_turn(edit self, ending: Ending, edit events: List<Event>) {
 // Gives the floor to whoever should have it now. That's a point of order, or else the speaker who
 // was interrupted, or else the first in line.
 fn Floor.call_next(edit self, edit events: List<Event>) {
+  claim notices(events) == notices(old events)
+  claim (old events).is_prefix_of(events), is_wordless(events[(old events).size..], self)
+  claim if has_distinct_tickets(old self) { has_distinct_tickets(self) }
+
   if @waiting.any(request => request.purpose is :point_of_order) {
     @pause(edit events)
   } else {

@@ -1,7 +1,7 @@
 // The terms in which floor.stet's claims state the spec's rules. They're written from the spec, and
 // call none of the code that they judge.
 import ./events { Event, Kind, Purpose, Request, TopicId, Turn }
-import ./floor { Floor, TurnLengths }
+import ./floor { Action, Floor, TurnLengths }
 import ./member { Member }
 
 // ## Who is heard
@@ -92,6 +92,51 @@ pub spec fn is_settled(floor: Floor) -> Bool {
     and (floor.paused is none or is_point_of_order(floor.holder))
     and (floor.holder is not none
       or every request in floor.waiting { not can_be_called(floor, request) })
+}
+
+// ## The queues
+
+// Each request has a ticket of its own, and a later one has a higher number. This is true from the
+// moment that a sitting opens, since nobody is waiting then.
+pub spec fn has_distinct_tickets(floor: Floor) -> Bool {
+  every i in 0..floor.waiting.size {
+    floor.waiting[i].ticket <= floor.last_ticket
+      and every earlier in 0..i { floor.waiting[earlier].ticket < floor.waiting[i].ticket }
+  }
+}
+
+// The requests that an accepted action leaves in line, before anyone is called.
+pub spec fn in_line_after(floor: Floor, member: Member, action: Action) -> [Request] {
+  match action {
+    :ask(purpose) => floor.waiting + [Request { ticket: floor.last_ticket + 1, member, purpose }]
+    :withdraw(ticket) => {
+      index = floor.waiting.find_where(it => it.ticket == ticket and it.member == member)
+      if index is some(i) { floor.waiting.without(i) } else { floor.waiting }
+    }
+    :close(id) => floor.waiting.filter(request => not waits_on(request, id))
+    :say(_) | :finish | :cut(_) => floor.waiting
+  }
+}
+
+// Those in `line` are still waiting, in the same order, apart from the one that a new turn is for.
+pub spec fn calls_from(line: [Request], after: Floor, events: [Event]) -> Bool {
+  match events.count(event => event is :granted(_)) {
+    0 => after.waiting == line
+    1 => after.holder is some(turn) and any i in 0..line.size {
+      is_for(after, turn, line[i]) and after.waiting == line.without(i)
+    }
+    else => false
+  }
+}
+
+pub spec fn notices(events: [Event]) -> [Event] {
+  events.filter(event => event is :dropped(_, _, _))
+}
+
+pub spec fn notices_for(waiting: [Request], id: TopicId) -> [Event] {
+  waiting
+    .filter(request => waits_on(request, id))
+    .map(request => Event.dropped(request.member, request.ticket, id))
 }
 
 // ## Interruptions
