@@ -7,8 +7,8 @@ import ./events {
 import ./member { Label, Member }
 import ./promises {
   after_time, calls_from, can_be_called, has_distinct_tickets, has_turn, holds, in_line_after,
-  is_next, is_point_of_order, is_settled, is_waiting_or_called, is_wordless, notices, notices_for,
-  tells_of_turns, time_used, waits_on,
+  is_next, is_point_of_order, is_settled, is_waiting_or_called, is_wordless, keeps_topics, notices,
+  notices_for, tells_of_turns, time_used, waits_on,
 }
 import ./refusal { Refusal }
 import ./words { Title, Words }
@@ -100,6 +100,10 @@ pub fn Floor.act(edit self, member: Member, action: Action) -> List<Event> fails
     @stack.has(topic) or (by_chair and action == :close(topic.id))
   }
 
+  claim if succeeds {
+    keeps_topics(old self, if action is :close(id) { (id, member) } else { none }, self, result)
+  }
+
   // A point of order from anyone but the holder is taken up, or is already waiting.
   claim if action == :ask(:point_of_order)
       and is_settled(old self)
@@ -136,6 +140,25 @@ pub fn Floor.act(edit self, member: Member, action: Action) -> List<Event> fails
     notices(result) == if action is :close(id) { notices_for(old @waiting, id) } else { [] }
   }
 
+  events = @carry_out(member, action)
+  events + @call_next()
+}
+
+// Does just what was asked, which may leave the floor empty or a point of order waiting.
+fn Floor.carry_out(edit self, member: Member, action: Action) -> List<Event> fails Refusal {
+  claim if has_distinct_tickets(old self) { has_distinct_tickets(self) }
+  claim if succeeds {
+    @waiting == in_line_after(old self, member, action)
+      and result.count(event => event is :granted(_)) == 0
+      and @last_topic == old @last_topic
+  }
+
+  claim if succeeds {
+    keeps_topics(old self, if action is :close(id) { (id, member) } else { none }, self, result)
+  }
+
+  claim if succeeds { tells_of_turns(old @holder, old @paused, self, result) }
+
   var events = List<Event>()
   match action {
     :ask(purpose) => @ask(member, purpose)
@@ -156,7 +179,6 @@ pub fn Floor.act(edit self, member: Member, action: Action) -> List<Event> fails
     }
   }
 
-  @call_next(edit events)
   events
 }
 
@@ -179,6 +201,7 @@ pub fn Floor.leave(edit self, member: Member) -> List<Event> {
   claim calls_from((old @waiting).filter(request => request.member != member), self, result)
   claim if has_distinct_tickets(old self) { has_distinct_tickets(self) }
   claim notices(result) == [], @last_ticket == old @last_ticket
+  claim keeps_topics(old self, none, self, result)
   claim tells_of_turns(old @holder, old @paused, self, result)
   claim identical(@ms_by_organization, old @ms_by_organization), @setup == old @setup
 
@@ -186,8 +209,7 @@ pub fn Floor.leave(edit self, member: Member) -> List<Event> {
   @waiting.retain(request => request.member != member)
   if @paused?.member == member { @end_paused_turn(:left, edit events) }
   if @holder?.member == member { @end_turn(:left, edit events) }
-  @call_next(edit events)
-  events
+  events + @call_next()
 }
 
 // Counts this much time against the holder. If that ends their turn, the rest counts against
@@ -199,6 +221,7 @@ pub fn Floor.pass_time(edit self, ms: Size) -> List<Event> {
   claim calls_from(old @waiting, self, result)
   claim if has_distinct_tickets(old self) { has_distinct_tickets(self) }
   claim notices(result) == [], @last_ticket == old @last_ticket
+  claim keeps_topics(old self, none, self, result)
 
   // The clock runs for the holder, and stands still for a speaker who was interrupted.
   claim if old @holder is some(turn) {
@@ -228,15 +251,23 @@ pub fn Floor.pass_time(edit self, ms: Size) -> List<Event> {
   edit turn = @holder else return events
   @ms_by_organization.get_or_insert(turn.member.organization, 0) += min(ms, turn.ms_left)
   if ms < turn.ms_left { turn.ms_left -= ms } else { @end_turn(:time, edit events) }
-  @call_next(edit events)
-  events
+  events + @call_next()
 }
 
 // Clears the floor for a new sitting. Everyone has hung up at once, so nobody is called.
 pub fn Floor.reconvene(edit self, take setup: Setup) -> List<Event> {
   claim is_settled(self), is_wordless(result, self)
   claim tells_of_turns(old @holder, old @paused, self, result)
-  claim @waiting == [], notices(result) == [], @last_ticket == old @last_ticket
+  claim every event in result { event is :ended(_, :left) }
+
+  // The open topics, each organization's time and the numbering are all kept.
+  claim identical(self, Floor {
+    ..old self,
+    setup: old setup,
+    holder: none,
+    paused: none,
+    waiting: [],
+  })
 
   var events = List<Event>()
   @setup = setup
@@ -249,6 +280,8 @@ pub fn Floor.reconvene(edit self, take setup: Setup) -> List<Event> {
 // ## Topics
 
 pub fn Floor.current_topic(self) -> TopicId { @stack.last()?.id else agenda }
+
+pub spec fn Floor.topics_opened(self) -> Int { @last_topic }
 
 // Returns none unless the topic is open.
 fn Floor.depth_of(self, id: TopicId) -> Int? {
@@ -372,11 +405,14 @@ fn Floor.end_paused_turn(edit self, ending: Ending, edit events: List<Event>) {
 
 // Gives the floor to whoever should have it now. That's a point of order, or else the speaker who
 // was interrupted, or else the first in line.
-fn Floor.call_next(edit self, edit events: List<Event>) {
-  claim notices(events) == notices(old events)
-  claim (old events).is_prefix_of(events), is_wordless(events[(old events).size..], self)
+fn Floor.call_next(edit self) -> List<Event> {
+  claim is_settled(self), is_wordless(result, self)
+  claim calls_from(old @waiting, self, result), notices(result) == []
   claim if has_distinct_tickets(old self) { has_distinct_tickets(self) }
+  claim keeps_topics(old self, none, self, result)
+  claim tells_of_turns(old @holder, old @paused, self, result)
 
+  var events = List<Event>()
   if @waiting.any(request => request.purpose is :point_of_order) {
     @pause(edit events)
   } else {
@@ -386,6 +422,8 @@ fn Floor.call_next(edit self, edit events: List<Event>) {
   if @holder is none and @first_in_line() is some(index) {
     @grant(@waiting.remove(index), edit events)
   }
+
+  events
 }
 
 // One point of order doesn't interrupt another, so no more than one turn is ever paused.

@@ -1,6 +1,6 @@
 // The terms in which floor.stet's claims state the spec's rules. They're written from the spec, and
 // call none of the code that they judge.
-import ./events { Event, Kind, Purpose, Request, TopicId, Turn }
+import ./events { Event, Kind, Purpose, Request, Topic, TopicId, Turn }
 import ./floor { Action, Floor, TurnLengths }
 import ./member { Member }
 
@@ -27,8 +27,7 @@ pub spec fn waits_on(request: Request, id: TopicId) -> Bool {
 }
 
 pub spec fn can_be_called(floor: Floor, request: Request) -> Bool {
-  top = if floor.stack.size == 0 { 0 } else { floor.stack[floor.stack.size - 1].id }
-  request.purpose is :point_of_order or waits_on(request, top)
+  request.purpose is :point_of_order or waits_on(request, top_of(floor.stack))
 }
 
 spec fn urgency(purpose: Purpose) -> Int {
@@ -137,6 +136,43 @@ pub spec fn notices_for(waiting: [Request], id: TopicId) -> [Event] {
   waiting
     .filter(request => waits_on(request, id))
     .map(request => Event.dropped(request.member, request.ticket, id))
+}
+
+// ## Topics
+
+spec fn top_of(stack: [Topic]) -> TopicId {
+  if stack.size == 0 { 0 } else { stack[stack.size - 1].id }
+}
+
+// Every topic stays open, and in its place, but for the one that a chair is `closing`. At most one
+// opens, on top, with a new number, and the room is told of just those changes.
+pub spec fn keeps_topics(
+  before: Floor,
+  closing: (TopicId, Member)?,
+  after: Floor,
+  events: [Event],
+) -> Bool {
+  kept = if closing is some((id, _)) {
+    before.stack.filter(it => it.id != id)
+  } else {
+    before.stack
+  }
+
+  news = events.filter(event => event is :opened(_) | :closed(_, _))
+  closed = if closing is some((id, chair)) { [Event.closed(id, chair)] } else { [] }
+  if after.topics_opened() == before.topics_opened() {
+    return after.stack == kept and news == closed
+  }
+
+  after.stack.last() is some(topic)
+    and after.stack == kept + [topic]
+    and news == closed + [:opened(topic)]
+    and topic.id == after.topics_opened() == before.topics_opened() + 1
+    and topic.parent == top_of(kept)
+    and after.holder is some(turn)
+    and turn.kind is :new_topic
+    and turn.topic == topic.id
+    and events.has(:granted(turn))
 }
 
 // ## Interruptions
