@@ -118,13 +118,28 @@ pub spec fn in_line_after(floor: Floor, member: Member, action: Action) -> [Requ
 }
 
 // Those in `line` are still waiting, in the same order, apart from the one that a new turn is for.
+// That one was first in its queue.
 pub spec fn calls_from(line: [Request], after: Floor, events: [Event]) -> Bool {
   match events.count(event => event is :granted(_)) {
     0 => after.waiting == line
     1 => after.holder is some(turn) and any i in 0..line.size {
-      is_for(after, turn, line[i]) and after.waiting == line.without(i)
+      is_for(after, turn, line[i])
+        and after.waiting == line.without(i)
+        and jumps_nobody(after, line[i])
     }
     else => false
+  }
+}
+
+// No point of order, and nobody in the same queue, is still waiting who should have gone first.
+spec fn jumps_nobody(floor: Floor, called: Request) -> Bool {
+  every other in floor.waiting {
+    is_rival = match other.purpose {
+      :point_of_order => true
+      :question(id) | :reply(id) | :new_topic(id, _) => waits_on(called, id)
+    }
+
+    not (is_rival and goes_before(floor, other, called))
   }
 }
 
@@ -207,8 +222,9 @@ pub spec fn tells_of_turns(holder: Turn?, paused: Turn?, after: Floor, events: [
 
 spec fn is_true_of_turns(event: Event, holder: Turn?, paused: Turn?, after: Floor) -> Bool {
   match event {
-    :granted(turn) =>
-      after.holder == turn and turn.ms_left == whole_length(after.setup.lengths, turn.kind)
+    :granted(turn) => after.holder == turn
+      and turn.topic == top_of(after.stack)
+      and turn.ms_left == whole_length(after.setup.lengths, turn.kind)
     :said(turn, _) => holder == turn
     :paused(turn) => holder == turn and after.paused == turn
     :resumed(turn) => paused == turn and after.holder == turn
