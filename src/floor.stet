@@ -7,8 +7,8 @@ import ./events {
 import ./member { Label, Member }
 import ./promises {
   after_time, calls_from, can_be_called, has_distinct_tickets, has_turn, holds, in_line_after,
-  is_next, is_point_of_order, is_settled, is_waiting_or_called, is_wordless, keeps_topics, notices,
-  notices_for, tells_of_turns, time_used, waits_on,
+  is_allowed, is_next, is_point_of_order, is_settled, is_waiting_or_called, is_wordless,
+  keeps_topics, notices, notices_for, tells_of_turns, time_used, waits_on,
 }
 import ./refusal { Refusal }
 import ./words { Title, Words }
@@ -63,6 +63,7 @@ pub fn Floor.new() -> Floor { Floor {} }
 
 // Does what a member asks, and returns what happened.
 pub fn Floor.act(edit self, member: Member, action: Action) -> List<Event> fails Refusal {
+  claim succeeds == is_allowed(old self, member, action)
   claim if fails { identical(self, old self) }
   claim if succeeds { is_settled(self) }
 
@@ -146,6 +147,7 @@ pub fn Floor.act(edit self, member: Member, action: Action) -> List<Event> fails
 
 // Does just what was asked, which may leave the floor empty or a point of order waiting.
 fn Floor.carry_out(edit self, member: Member, action: Action) -> List<Event> fails Refusal {
+  claim succeeds == is_allowed(old self, member, action)
   claim if has_distinct_tickets(old self) { has_distinct_tickets(self) }
   claim if succeeds {
     @waiting == in_line_after(old self, member, action)

@@ -17,6 +17,32 @@ pub spec fn is_wordless(events: [Event], after: Floor) -> Bool {
   }
 }
 
+// ## What's allowed
+
+pub spec fn is_allowed(floor: Floor, member: Member, action: Action) -> Bool {
+  is_chair = floor.setup.chairs.has(member)
+  match action {
+    :ask(purpose) => may_ask(floor, member, purpose)
+    :withdraw(ticket) => floor.waiting.any(it => it.ticket == ticket and it.member == member)
+    :say(_) | :finish => holds(floor, member)
+    :cut(speaker) => is_chair and holds(floor, speaker)
+    :close(id) => is_chair and id != 0 and floor.stack.any(topic => topic.id == id)
+  }
+}
+
+// Only the member's own requests count, so nobody can be crowded out of a queue.
+spec fn may_ask(floor: Floor, member: Member, purpose: Purpose) -> Bool {
+  is_repeat = floor.waiting.any(it => it.member == member and it.purpose == purpose)
+  has_quota = floor.waiting.count(it => it.member == member) < 20
+  not is_repeat and match purpose {
+    :point_of_order => not holds(floor, member)
+    :question(id) | :reply(id) => has_quota and (id == 0 or floor.stack.any(it => it.id == id))
+    :new_topic(id, _) => has_quota
+      and (id == 0
+        or floor.stack.first_where(it => it.id == id) is some(parent) and parent.depth < 32)
+  }
+}
+
 // ## Who goes next
 
 pub spec fn waits_on(request: Request, id: TopicId) -> Bool {
@@ -184,6 +210,7 @@ pub spec fn keeps_topics(
     and news == closed + [:opened(topic)]
     and topic.id == after.topics_opened() == before.topics_opened() + 1
     and topic.parent == top_of(kept)
+    and topic.depth == 1 + if kept.size == 0 { 0 } else { kept[kept.size - 1].depth }
     and after.holder is some(turn)
     and turn.kind is :new_topic
     and turn.topic == topic.id
