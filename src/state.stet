@@ -5,6 +5,7 @@ import server/store
 import ./events { Event, TopicId }
 import ./floor { Action, Floor, Setup }
 import ./member { Member }
+import ./promises { is_allowed }
 import ./refusal { Refusal }
 
 // A place in the record, counting from 0.
@@ -42,7 +43,9 @@ pub fn State.new() -> State { State {} }
 pub State is saved_state.Stored {
   fn rules(before: State, after: State, edit tx: saved_state.Tx) {
     record_is_fixed = after.record.all_old_rows(before.record, _ => false)
-    tx.guard_rule("an entry in the record is never changed or removed", record_is_fixed)
+    kept_record_is_fixed =
+      tx.keeps_rule("an entry in the record is never changed or removed", record_is_fixed)
+    proved require kept_record_is_fixed
   }
 }
 
@@ -61,11 +64,35 @@ pub fn State.next_on_topic(
   (row.key(), row.value())
 }
 
+// The record has grown by just these events, in this order.
+spec fn has_added(before: State, after: State, events: [Event]) -> Bool {
+  after.end() == before.end() + events.size
+    and (every i in 0..events.size { after.record.row(before.end() + i)?.event == events[i] })
+    and keeps_entries(before, after)
+}
+
+spec fn keeps_entries(before: State, after: State) -> Bool {
+  every position: Position {
+    before.record.row(position) is none
+      or identical(after.record.row(position), before.record.row(position))
+  }
+}
+
 fn State.write_down(edit self, events: [Event], at: Moment) {
-  for event in events { @record.insert(@end(), Entry { at, event }) }
+  claim has_added(old self, self, events)
+
+  for done, event in events {
+    invariant has_added(old self, self, events[..done])
+
+    @record.insert(@end(), Entry { at, event })
+  }
 }
 
 pub fn State.advance_clock(edit self, now_ms: Int, at: Moment) {
+  claim Floor.pass_time.calls.size == 1, @clock_ms == now_ms
+  claim before Floor.pass_time(_, ms) { ms == now_ms - old @clock_ms }
+  claim last Floor.pass_time returned events and has_added(old self, self, events)
+
   elapsed = Size.of(now_ms - @clock_ms) else panic("the steady clock never goes back")
   @clock_ms = now_ms
   @write_down(@floor.pass_time(elapsed), at)
@@ -87,12 +114,30 @@ fn State.is_current(self, session: Session) -> Bool {
 }
 
 pub fn State.act(edit self, session: Session, action: Action, at: Moment) fails Refusal {
+  // Only a member's latest session acts for them, and the record gets just what came of it.
+  claim succeeds
+    == (old @attendees.row(session.member)?.joined_at == session.joined_at
+      and is_allowed(old @floor, session.member, action))
+  claim before Floor.act(_, member, asked) { member == session.member and asked == action }
+  claim if succeeds {
+    last Floor.act returned events and has_added(old self, self, events)
+  }
+
+  claim if fails { identical(self, old self) }
+
   if not @is_current(session) { fail Refusal.replaced }
   @write_down(@floor.act(session.member, action), at)
 }
 
 // Does nothing if the session has already ended or been replaced.
 pub fn State.leave(edit self, session: Session, at: Moment) {
+  claim if old @attendees.row(session.member)?.joined_at == session.joined_at {
+    last Floor.leave(member: session.member) returned events
+      and has_added(old self, self, [:left(session.member)] + events)
+  } else {
+    identical(self, old self)
+  }
+
   if not @is_current(session) { return }
   @attendees.put(session.member, Attendee { joined_at: none })
   @write_down([:left(session.member)], at)
@@ -101,9 +146,16 @@ pub fn State.leave(edit self, session: Session, at: Moment) {
 
 // No connection outlives the server, so this ends the sessions that its last run left behind.
 pub fn State.reconvene(edit self, setup: Setup, at: Moment) {
+  claim keeps_entries(old self, self)
+  claim @floor.stack == old @floor.stack,
+    identical(@floor.ms_by_organization, old @floor.ms_by_organization)
+
   @clock_ms = 0
   @write_down(@floor.reconvene(setup), at)
   for (member, attendee) in @attendees.all().to_list() {
+    invariant keeps_entries(old self, self)
+    invariant @floor.waiting == [] and @floor.stack == old @floor.stack
+
     if attendee.joined_at is some(joined_at) { @leave(Session { member, joined_at }, at) }
   }
 }
