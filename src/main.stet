@@ -9,11 +9,14 @@ import server/config
 import server/listener
 import server/saved_state
 import ./events { TurnMs }
-import ./floor { Setup, TurnLengths }
+import ./floor { Floor, Setup, TurnLengths }
 import ./member { Member }
-import ./state { database }
+import ./state { database, State }
 import ./talk
 import ./timekeeper { Timekeeper }
+
+// No command is judged on a floor whose clock is behind, even if the timekeeper is late.
+claim before Floor.act inside Timekeeper.change { State.advance_clock returned _ }
 
 data Options {
   listen: net.Address,           // where members dial in

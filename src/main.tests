@@ -3,7 +3,7 @@
 import tasks
 import server/scenarios {
   checkpoint, close, kill, move_clock, power_loss, send_sigterm, set_disk_fault, start, wait,
-  write_bytes,
+  write_bytes, write_bytes_until,
 }
 
 with scenarios
@@ -209,6 +209,62 @@ test "the clock stops for an interrupted speaker, and runs out after they resume
     expect hear("cy") == ""
     wait(1s)
     expect hear("cy") == "ENDED ann@acme time"
+  })
+}
+
+// Ann's minute is up, but `fault` keeps its end from being recorded. Bo is next.
+fn overrun_turn(fault: scenarios.DiskFault) {
+  dial_in(["ann", "bo", "cy"])
+  _ = send("ann", "QUESTION")
+  _ = send("bo", "REPLY")
+  for name in ["ann", "cy"] { _ = hear(name) }
+  set_disk_fault(fault)
+  wait(60s)
+
+  // The disk has recovered, but the timekeeper hasn't got through to it yet.
+  set_disk_fault(:ok)
+  expect send("cy", "STATUS").contains("| speaking ann@acme question #0 0\n")
+}
+
+test "words that come after the time is up aren't heard, even if its end isn't recorded yet" {
+  with_server(() => {
+    overrun_turn(each(:full, :slow(2s)))
+    reply = write_bytes_until("ann", "SAY too late\n", 10s, it => it.bytes().contains("ERR"))
+    handover = "ENDED ann@acme time\nFLOOR bo@bolt reply #0 120000"
+    expect reply.bytes() == "{handover}\nERR not_your_floor\n"
+    expect hear("cy") == handover
+
+    minutes = minutes_for("cy")
+    expect minutes.contains("acme, 1m00s on the floor") and not minutes.contains("too late")
+  })
+}
+
+test "a point of order doesn't revive a turn whose time is up" {
+  with_server(() => {
+    overrun_turn(:full)
+    expect send("cy", "ORDER") == """
+      ENDED ann@acme time
+      FLOOR bo@bolt reply #0 120000
+      OK 3
+      PAUSED bo@bolt 120000
+      FLOOR cy@core point_of_order #0 30000
+      """
+  })
+}
+
+test "words that come in time are heard, even if the time is up before they're saved" {
+  with_server(() => {
+    dial_in(["ann", "bo"])
+    _ = send("ann", "QUESTION")
+    wait(59s)
+    set_disk_fault(:slow(2s))
+    expect send("ann", "SAY just in time") == ""
+    wait(10s)
+    expect hear("bo") == """
+      FLOOR ann@acme question #0 60000
+      SAID ann@acme just in time
+      ENDED ann@acme time
+      """
   })
 }
 

@@ -25,3 +25,17 @@ test "a session that was replaced can't speak for its member, or hang up for the
   state.leave(first, at)
   state.act(second, :say("hello"), at)
 }
+
+test "a turn's last millisecond is the speaker's, and the next one isn't" {
+  at = Moment.epoch()
+  var state = State.new()
+  session = state.join(ann, at)
+  state.advance_clock(500, at)
+  state.act(session, :ask(:point_of_order), at)
+  expect state.deadline_ms() == 30_500
+
+  state.advance_clock(30_499, at)
+  state.act(session, :say("in time"), at)
+  state.advance_clock(30_500, at)
+  expect state.act(session, :say("too late"), at) fails :not_your_floor
+}
