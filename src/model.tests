@@ -1,217 +1,273 @@
-// Compares the floor with a plain model of the spec, which calls none of its code.
-import ./events { Event, Kind, Purpose }
-import ./floor { Action, Floor, Setup, TurnLengths }
+// A plain model of the spec and of README.md's protocol. It shares the program's types for actions,
+// and calls none of its code. model_floor.tests compares the floor with it.
+import ./events { Kind, Purpose }
+import ./floor { Action }
 import ./member { Member }
 
 // There are few members and topics, and turns are short, so that steps often meet and often tie.
-table Who | organization: Str {
-  ann     | "acme"
-  al      | "acme"
-  bo      | "bolt"
-  cy      | "core"
+pub table Who | organization: Str {
+  al          | "acme"
+  ann         | "acme"
+  bo          | "bolt"
+  cy          | "core"
 }
 
-type Small = Int where 0 <= it <= 3
+pub const chair = Who.cy
 
+pub fn Who.member(self) -> Member { Member { name: @name, organization: @organization } }
+
+pub fn Who.label(self) -> Text { "{@name}@{@organization}" }
+
+pub type Small = Int where 0 <= it <= 3
+
+// Most commands are worked out from where the meeting has got to, so that they're often accepted.
 // `below` counts down the stack from the current topic.
-type Step =
+pub type Step =
   | ask(Who, Kind, below: Small)
   | ask_now(Who, Kind)
+  | ask_by_number(Who, Kind, topic: Small)
+  | propose(Who, title: Small)
   | withdraw(Who, age: Small)
   | say(Who)
+  | speak
   | finish
   | cut
   | close(below: Small)
-  | hang_up(Who)
-  | wait(ms: Small)
+  | meddle(Who, Meddling)
+  | wait(ticks: Small)
+  | mishap(Mishap)
 
-table turn_length(kind: Kind) -> Int {
+// These share one step, since a meeting that had them often would never get far.
+pub type Mishap = hang_up(Who) | drop_speaker | restart
+
+// What only the speaker or the chair may do.
+pub type Meddling = finish | cut(Who) | close(topic: Small)
+
+pub data Waiter { ticket: Int, who: Who, kind: Kind, title: Text }
+pub data Discussion { id: Int, title: Text, depth: Int = 0, queue: List<Waiter> = [] }
+pub data Speaker { who: Who, kind: Kind, topic: Int, ms_left: Int, is_paused: Bool = false }
+
+// A line that the room is sent, or only one member.
+pub data News { line: Text, only_for: Who? = none }
+
+pub data Model {
+  tick_ms: Int,  // A point of order lasts two ticks, and each kind after it lasts one more.
+  discussions: List<Discussion> = [Discussion { id: 0, title: "Agenda" }],
+  objections: List<Waiter> = [],
+  speakers: List<Speaker> = [],  // The last has the floor, and any before it was interrupted.
+  spoken: Map<Text, Int> = Map(),
+  tickets: Int = 0,
+  topics: Int = 0,
+  speeches: Int = 0,
+  news: List<News> = [],
+}
+
+table ticks_for(kind: Kind) -> Int {
   :point_of_order => 2
   :question       => 3
   :reply          => 4
   :new_topic      => 5
 }
 
-data Waiter { ticket: Int, who: Who, kind: Kind }
-data Discussion { id: Int, depth: Int = 0, queue: List<Waiter> = [] }
-data Speaker { who: Who, kind: Kind, topic: Int, ms_left: Int }
+// ## What a step stands for
 
-type Model {
-  discussions: List<Discussion> = [Discussion { id: 0 }],
-  objections: List<Waiter> = [],
-  speakers: List<Speaker> = [],  // The last has the floor, and any before it was interrupted.
-  spoken: List<Who> = [],        // Who had the floor in each millisecond.
-  tickets: Int = 0,
-  topics: Int = 0,
+pub type Deed = send(Who, Action) | wait(ms: Size) | hang_up(Who) | restart
+
+pub fn Model.choose(self, step: Step) -> Deed {
+  speaker = @speakers.last()?.who else Who.ann
+  match step {
+    :ask(who, kind, below) => :send(who, :ask(purpose_of(kind, @topic_below(below))))
+    :ask_now(who, kind) => :send(who, :ask(purpose_of(kind, @topic_below(0))))
+    :ask_by_number(who, kind, topic) => :send(who, :ask(purpose_of(kind, topic)))
+    :propose(who, title) => :send(who, :ask(:new_topic(@topic_below(0), "title {title}")))
+    :withdraw(who, age) => :send(who, :withdraw(max(@tickets - age, 0)))
+    :say(who) => :send(who, :say("speech {@speeches}"))
+    :speak => :send(speaker, :say("speech {@speeches}"))
+    :finish => :send(speaker, :finish)
+    :cut => :send(chair, :cut(speaker.member()))
+    :close(below) => :send(chair, :close(@topic_below(below)))
+    :meddle(who, :finish) => :send(who, :finish)
+    :meddle(who, :cut(other)) => :send(who, :cut(other.member()))
+    :meddle(who, :close(topic)) => :send(who, :close(topic))
+    :wait(ticks) => :wait(ticks * @tick_ms)
+    :mishap(:hang_up(who)) => :hang_up(who)
+    :mishap(:drop_speaker) => :hang_up(speaker)
+    :mishap(:restart) => :restart
+  }
 }
 
-fn Model.top(self) -> Int { @discussions.size - 1 }
+pub fn Model.topic_below(self, below: Int) -> Int {
+  @discussions[@discussions.size - 1 - below % @discussions.size].id
+}
 
-fn Model.level(self, below: Int) -> Int { @top() - below % @discussions.size }
+table purpose_of(kind: Kind, topic: Int) -> Purpose {
+  :point_of_order | _ => :point_of_order
+  :question       | _ => :question(topic)
+  :reply          | _ => :reply(topic)
+  :new_topic      | _ => :new_topic(topic, "title 0")
+}
 
-fn Model.ask(edit self, who: Who, kind: Kind, level: Int) -> Bool {
-  if kind is :point_of_order and @speakers.last()?.who == who { return false }
-  if kind is :new_topic and @discussions[level].depth == 32 { return false }
-  if kind is not :point_of_order and @waiters().count(waiter => waiter.who == who) >= 20 {
-    return false
+// ## Acting
+
+// Returns the reply.
+pub fn Model.act(edit self, who: Who, action: Action) -> Text {
+  speaker = @speakers.last()?.who
+  match action {
+    :ask(:point_of_order) => return @object(who)
+    :ask(:question(topic)) => return @ask(who, :question, topic, "")
+    :ask(:reply(topic)) => return @ask(who, :reply, topic, "")
+    :ask(:new_topic(topic, title)) => return @ask(who, :new_topic, topic, title)
+    :withdraw(ticket) => {
+      if not @waiters().any(it => it.ticket == ticket and it.who == who) {
+        return "ERR no_such_request"
+      }
+
+      @remove_waiters(it => it.ticket == ticket)
+    }
+    :say(words) => {
+      if speaker != who { return "ERR not_your_floor" }
+      @speeches += 1
+      @tell("SAID {who.label()} {words}")
+    }
+    :finish => {
+      if speaker != who { return "ERR not_your_floor" }
+      @end_turn("done")
+    }
+    :cut(member) => {
+      if who != chair { return "ERR not_chair" }
+      if speaker?.member() != member { return "ERR not_speaking" }
+      @end_turn("cut")
+    }
+    :close(topic) => {
+      if who != chair { return "ERR not_chair" }
+      if topic == 0 { return "ERR agenda_stays_open" }
+      @close(@discussions.find_where(it => it.id == topic) else return "ERR no_such_topic")
+    }
   }
 
-  edit queue = if kind is :point_of_order { @objections } else { @discussions[level].queue }
-  if queue.any(waiter => waiter.who == who and waiter.kind == kind) { return false }
-  @tickets += 1
-  queue.push(Waiter { ticket: @tickets, who, kind })
-  true
+  @call_next()
+  "OK"
 }
+
+fn Model.object(edit self, who: Who) -> Text {
+  if @speakers.last()?.who == who { return "ERR already_speaking" }
+  if @objections.any(it => it.who == who) { return "ERR already_waiting" }
+  @tickets += 1
+  @objections.push(Waiter { ticket: @tickets, who, kind: :point_of_order, title: "" })
+  @call_next()
+  "OK {@tickets}"
+}
+
+fn Model.ask(edit self, who: Who, kind: Kind, topic: Int, title: Str) -> Text {
+  level = @discussions.find_where(it => it.id == topic) else return "ERR no_such_topic"
+  if kind is :new_topic and @discussions[level].depth == 32 { return "ERR too_deep" }
+  if @discussions[level].queue.any(it => it.who == who and it.kind == kind and it.title == title) {
+    return "ERR already_waiting"
+  }
+
+  if @waiters().count(it => it.who == who) >= 20 { return "ERR too_many_requests" }
+  @tickets += 1
+  @discussions[level].queue.push(Waiter { ticket: @tickets, who, kind, title })
+  @call_next()
+  "OK {@tickets}"
+}
+
+fn Model.close(edit self, level: Size) {
+  Discussion { id, queue, .. } = @discussions.remove(level)
+  @end_turns("closed", it => it.topic == id and it.kind is not :point_of_order)
+  @tell("CLOSED #{id} {chair.label()}")
+  for waiter in queue {
+    @news.push(News { line: "DROPPED {waiter.ticket} #{id}", only_for: waiter.who })
+  }
+}
+
+pub fn Model.hang_up(edit self, who: Who) {
+  @remove_waiters(it => it.who == who)
+  @end_turns("left", it => it.who == who)
+  @call_next()
+}
+
+pub fn Model.restart(edit self) {
+  @remove_waiters(_ => true)
+  @end_turns("left", _ => true)
+}
+
+// Returns early if a turn runs out.
+pub fn Model.wait(edit self, ms: Int) {
+  for _ in 0..ms {
+    edit speaker = @speakers.last() else return
+    @spoken.increment(speaker.who.organization)
+    speaker.ms_left -= 1
+    if speaker.ms_left == 0 {
+      @end_turn("time")
+      return @call_next()
+    }
+  }
+}
+
+// ## Turns
+
+pub fn Model.waiters(self) -> List<Waiter> { @objections + @discussions.flat_map(it => it.queue) }
 
 fn Model.remove_waiters(edit self, matches: fn(Waiter) -> Bool) {
   @objections.retain(waiter => not matches(waiter))
   for edit discussion in @discussions { discussion.queue.retain(waiter => not matches(waiter)) }
 }
 
-fn Model.waiters(self) -> List<Waiter> { @objections + @discussions.flat_map(each => each.queue) }
-
-fn Model.wait(edit self, ms: Int) {
-  for _ in 0..ms {
-    edit speaker = @speakers.last() else return
-    @spoken.push(speaker.who)
-    speaker.ms_left -= 1
-    if speaker.ms_left == 0 {
-      _ = @speakers.pop()
-      return
-    }
-  }
+fn Model.end_turn(edit self, why: Str) {
+  holder = @speakers.last()
+  @end_turns(why, it => it == holder)
 }
 
-fn Model.least_heard(self, queue: [Waiter], kind: Kind) -> Waiter? {
-  queue
-    .filter(waiter => waiter.kind == kind)
-    .sorted_by(waiter => @spoken.count(who => who.organization == waiter.who.organization))
-    .first()
+fn Model.end_turns(edit self, why: Str, matches: fn(Speaker) -> Bool) {
+  for speaker in @speakers.filter(matches) { @tell("ENDED {speaker.who.label()} {why}") }
+  @speakers.retain(speaker => not matches(speaker))
 }
 
-fn Model.next_waiter(self) -> Waiter? {
-  if @speakers.last()?.kind == Kind.point_of_order { return none }
-  if @least_heard(@objections, :point_of_order) is some(objector) { return objector }
-  if not @speakers.is_empty() { return none }
-  queue = @discussions[@top()].queue
-  @least_heard(queue, :question)
-    else @least_heard(queue, :reply)
-    else @least_heard(queue, :new_topic)
+fn in_calling_order(queue: [Waiter], spoken: Map<Text, Int>) -> List<Waiter> {
+  [Kind.point_of_order, :question, :reply, :new_topic].flat_map(kind => {
+    queue.filter(it => it.kind == kind).sorted_by(it => spoken.get(it.who.organization) else 0)
+  })
 }
 
 fn Model.call_next(edit self) {
-  Waiter { ticket, who, kind } = @next_waiter() else return
-  @remove_waiters(waiter => waiter.ticket == ticket)
+  if @speakers.last()?.kind == Kind.point_of_order { return }
+  if in_calling_order(@objections, @spoken).first() is some(objector) {
+    if edit @speakers.last() is some(speaker) and not speaker.is_paused {
+      speaker.is_paused = true
+      @news.push(News { line: "PAUSED {speaker.who.label()} {speaker.ms_left}" })
+    }
+
+    @call(objector)
+  } else if edit @speakers.last() is some(speaker) {
+    if replace(edit speaker.is_paused, false) {
+      @news.push(News { line: "RESUMED {speaker.who.label()} {speaker.ms_left}" })
+    }
+  } else if in_calling_order(@discussions[@discussions.size - 1].queue, @spoken).first()
+      is some(next) {
+    @call(next)
+  }
+}
+
+fn Model.call(edit self, waiter: Waiter) {
+  Waiter { ticket, who, kind, title } = waiter
+  @remove_waiters(it => it.ticket == ticket)
   if kind is :new_topic {
+    parent = @discussions[@discussions.size - 1]
     @topics += 1
-    @discussions.push(Discussion { id: @topics, depth: @discussions[@top()].depth + 1 })
+    @tell("OPENED #{@topics} #{parent.id} {who.label()} {title}")
+    @discussions.push(Discussion { id: @topics, title, depth: parent.depth + 1 })
   }
 
-  @speakers.push(Speaker { who, kind, topic: @discussions[@top()].id, ms_left: turn_length(kind) })
+  speaker = Speaker { who, kind, topic: @topic_below(0), ms_left: ticks_for(kind) * @tick_ms }
+  @speakers.push(speaker)
+  @tell("FLOOR {who.label()} {kind.name} #{speaker.topic} {speaker.ms_left}")
 }
 
-fn Who.member(self) -> Member { Member { name: @name, organization: @organization } }
+// ## What's announced
 
-table purpose(kind: Kind, topic: Int) -> Purpose {
-  :point_of_order | _ => :point_of_order
-  :question       | _ => :question(topic)
-  :reply          | _ => :reply(topic)
-  :new_topic      | _ => :new_topic(topic, "a title")
-}
+fn Model.tell(edit self, line: Text) { @news.push(News { line }) }
 
-// Has the member act, and expects that to be refused unless it `is_allowed`.
-fn attempt(edit floor: Floor, who: Who, action: Action, is_allowed: Bool) -> List<Event> {
-  events = floor.act(who.member(), action) catch _ {
-    expect not is_allowed
-    return []
-  }
-
-  expect is_allowed
-  events
-}
-
-// Takes the step in both, and returns the floor's events.
-fn take_step(edit floor: Floor, edit model: Model, step: Step) -> List<Event> {
-  match step {
-    :ask_now(who, kind) => take_step(edit floor, edit model, :ask(who, kind, 0))
-    :ask(who, kind, below) => {
-      level = model.level(below)
-      action = Action.ask(purpose(kind, model.discussions[level].id))
-      attempt(edit floor, who, action, model.ask(who, kind, level))
-    }
-    :withdraw(who, age) => {
-      ticket = model.tickets - age
-      is_theirs = model.waiters().any(waiter => waiter.ticket == ticket and waiter.who == who)
-      if is_theirs { model.remove_waiters(waiter => waiter.ticket == ticket) }
-      attempt(edit floor, who, :withdraw(ticket), is_theirs)
-    }
-    :say(who) => attempt(edit floor, who, :say("hello"), model.speakers.last()?.who == who)
-    :finish => {
-      speaker = model.speakers.pop()
-      attempt(edit floor, speaker?.who else :ann, :finish, speaker is not none)
-    }
-    :cut => {
-      speaker = model.speakers.pop()
-      attempt(edit floor, :cy, :cut((speaker?.who else Who.ann).member()), speaker is not none)
-    }
-    :close(below) => {
-      level = model.level(below)
-      if level == 0 { return attempt(edit floor, :cy, :close(0), false) }
-      Discussion { id, queue, .. } = model.discussions.remove(level)
-      model.speakers.retain(speaker => speaker.topic != id or speaker.kind is :point_of_order)
-      events = attempt(edit floor, :cy, :close(id), true)
-      expect events.filter(event => event is :dropped(_, _, _))
-        == queue.map(waiter => Event.dropped(waiter.who.member(), waiter.ticket, id))
-      events
-    }
-    :hang_up(who) => {
-      model.remove_waiters(waiter => waiter.who == who)
-      model.speakers.retain(speaker => speaker.who != who)
-      floor.leave(who.member())
-    }
-    :wait(ms) => {
-      model.wait(ms)
-      floor.pass_time(ms)
-    }
-  }
-}
-
-// What a listener believes, going only by what's announced.
-type Room { speaking: events.Turn? = none, paused: events.Turn? = none }
-
-fn Room.hear(edit self, event: Event) {
-  match event {
-    :granted(turn) => expect replace(edit @speaking, turn) is none
-    :said(turn, _) => expect @speaking?.member == turn.member
-    :paused(turn) => {
-      expect @speaking.take()?.member == turn.member
-      expect replace(edit @paused, turn) is none
-    }
-    :resumed(turn) => {
-      expect @paused.take() == turn
-      expect replace(edit @speaking, turn) is none
-    }
-    :ended(turn, _) => {
-      if @paused == turn { @paused = none } else { expect @speaking.take()?.member == turn.member }
-    }
-    :joined(_) | :left(_) | :opened(_) | :closed(_, _) | :dropped(_, _, _) => {}
-  }
-}
-
-test "the floor agrees with the model, and the room can follow it" (steps: List<Step>) {
-  var floor = Floor.new(), model = Model {}, room = Room {}
-  lengths = TurnLengths { point_of_order: 2, question: 3, reply: 4, new_topic: 5 }
-  _ = floor.reconvene(Setup { chairs: [Who.cy.member()], lengths })
-  for step in steps {
-    for event in take_step(edit floor, edit model, step) { room.hear(event) }
-    model.call_next()
-
-    turns = [floor.paused, floor.holder].filter_map(turn => turn)
-    expect turns.map(turn => (turn.member, turn.kind, turn.topic, Int(turn.ms_left)))
-      == model.speakers.map(each => (each.who.member(), each.kind, each.topic, each.ms_left))
-    expect floor.stack.map(topic => topic.id) == model.discussions[1..].map(each => each.id)
-    expect floor.waiting.map(request => request.ticket)
-      == model.waiters().map(waiter => waiter.ticket).sorted()
-    expect room.speaking?.member == floor.holder?.member and room.paused == floor.paused
-  }
+pub fn lines_for(who: Who, news: [News]) -> List<Text> {
+  news.filter(it => it.only_for is none or it.only_for == who).map(it => it.line)
 }

@@ -1,0 +1,83 @@
+// Compares the floor, and what's announced of it, with the plain model in model.tests.
+import ./events { Event }
+import ./floor { Floor, Setup, TurnLengths }
+import ./model { chair, lines_for, Model, Step, Who }
+import ./protocol
+
+fn reconvene(edit floor: Floor) -> List<Event> {
+  lengths = TurnLengths { point_of_order: 2, question: 3, reply: 4, new_topic: 5 }
+  floor.reconvene(Setup { chairs: [chair.member()], lengths })
+}
+
+// Takes the step in both, and returns the floor's events.
+fn take_step(edit floor: Floor, edit model: Model, step: Step) -> List<Event> {
+  match model.choose(step) {
+    :send(who, action) => {
+      reply = model.act(who, action)
+      events = floor.act(who.member(), action) catch reason {
+        expect reply == "ERR {reason.name}"
+        return []
+      }
+
+      expect reply.starts_with("OK")
+      events
+    }
+    :hang_up(who) => {
+      model.hang_up(who)
+      floor.leave(who.member())
+    }
+    :wait(ms) => {
+      model.wait(ms)
+      floor.pass_time(ms)
+    }
+    :restart => {
+      model.restart()
+      reconvene(edit floor)
+    }
+  }
+}
+
+// What a listener believes, going only by what's announced.
+type Room { speaking: events.Turn? = none, paused: events.Turn? = none }
+
+fn Room.hear(edit self, event: Event) {
+  match event {
+    :granted(turn) => expect replace(edit @speaking, turn) is none
+    :said(turn, _) => expect @speaking?.member == turn.member
+    :paused(turn) => {
+      expect @speaking.take()?.member == turn.member
+      expect replace(edit @paused, turn) is none
+    }
+    :resumed(turn) => {
+      expect @paused.take() == turn
+      expect replace(edit @speaking, turn) is none
+    }
+    :ended(turn, _) => {
+      if @paused == turn { @paused = none } else { expect @speaking.take()?.member == turn.member }
+    }
+    :joined(_) | :left(_) | :opened(_) | :closed(_, _) | :dropped(_, _, _) => {}
+  }
+}
+
+test "the floor agrees with the model, and the room can follow it" (steps: List<Step>) {
+  var floor = Floor.new(), model = Model { tick_ms: 1 }, room = Room {}
+  _ = reconvene(edit floor)
+  for step in steps {
+    events = take_step(edit floor, edit model, step)
+    for event in events { room.hear(event) }
+
+    news = replace(edit model.news, [])
+    for who in Who.all {
+      expect events.filter_map(event => protocol.announce(event, who.member()))
+        == lines_for(who, news)
+    }
+
+    turns = [floor.paused, floor.holder].filter_map(turn => turn)
+    expect turns.map(turn => (turn.member, turn.kind, turn.topic, Int(turn.ms_left)))
+      == model.speakers.map(each => (each.who.member(), each.kind, each.topic, each.ms_left))
+    expect floor.stack.map(topic => topic.id) == model.discussions[1..].map(each => each.id)
+    expect floor.waiting.map(request => request.ticket)
+      == model.waiters().map(waiter => waiter.ticket).sorted()
+    expect room.speaking?.member == floor.holder?.member and room.paused == floor.paused
+  }
+}
