@@ -5,39 +5,9 @@ import server/scenarios {
   checkpoint, close, kill, move_clock, power_loss, send_sigterm, set_disk_fault, start, wait,
   write_bytes, write_bytes_until,
 }
+import ./scenes { dial_in, hear, members, send, token_of, with_server }
 
 with scenarios
-
-const members = ["ann@acme", "al@acme", "bo@bolt", "cy@core"]
-
-fn token_of(name: Str) -> Text { "a-token-for-tests-{name}" }
-
-fn with_server(scene: fn()) {
-  roster = members.map(member => "{member}:{token_of(member.cut('@').0)}").join(",")
-  scenarios.run(
-    main,
-    settings: ["MEMBERS={roster}", "--listen", "127.0.0.1:8090", "--chair", "cy@core"],
-    scene,
-  )
-}
-
-fn exchange(connection: Str, text: Str) -> Text {
-  write_bytes(connection, text, 100ms).bytes().utf8_lossy().trim_end()
-}
-
-// Sends a line, and returns all that has arrived on that connection since it was last read.
-fn send(connection: Str, line: Str) -> Text { exchange(connection, "{line}\n") }
-
-fn hear(connection: Str) -> Text { exchange(connection, "") }
-
-// Signs the members in, and skips what they hear of that.
-fn dial_in(names: [Str]) {
-  for name in names {
-    expect send(name, "HELLO {token_of(name)}").starts_with("OK {name}@")
-  }
-
-  for name in names { _ = hear(name) }
-}
 
 // ## Dialing in
 
@@ -319,6 +289,19 @@ test "a request that races with the closing of its topic is refused or dropped, 
     expect reply.ends_with(
       if reply.contains("OK 2") { "DROPPED 2 #1" } else { "ERR no_such_topic" }
     )
+  })
+}
+
+test "a request that names no topic isn't about one that the room hasn't heard of yet" {
+  with_server(() => {
+    dial_in(["ann", "bo", "cy"])
+    _ = send("ann", "QUESTION")
+    _ = send("bo", "TOPIC Dates")
+    set_disk_fault(:full)
+    wait(60s)
+    set_disk_fault(:ok)
+    expect send("cy", "REPLY").ends_with("FLOOR bo@bolt new_topic #1 180000\nOK 3")
+    expect send("cy", "STATUS").ends_with("| topic #0 Agenda\n| waiting cy@core reply 3\nOK")
   })
 }
 

@@ -1,5 +1,6 @@
 // A plain model of the spec and of README.md's protocol. It shares the program's types for actions,
-// and calls none of its code. model_floor.tests compares the floor with it.
+// and calls none of its code. model_floor.tests compares the floor with it, and
+// model_server.tests the whole server.
 import ./events { Kind, Purpose }
 import ./floor { Action }
 import ./member { Member }
@@ -38,7 +39,7 @@ pub type Step =
   | mishap(Mishap)
 
 // These share one step, since a meeting that had them often would never get far.
-pub type Mishap = hang_up(Who) | drop_speaker | restart
+pub type Mishap = hang_up(Who) | dial_in(Who) | drop_speaker | restart
 
 // What only the speaker or the chair may do.
 pub type Meddling = finish | cut(Who) | close(topic: Small)
@@ -52,6 +53,7 @@ pub data News { line: Text, only_for: Who? = none }
 
 pub data Model {
   tick_ms: Int,  // A point of order lasts two ticks, and each kind after it lasts one more.
+  now_ms: Int = 0,
   discussions: List<Discussion> = [Discussion { id: 0, title: "Agenda" }],
   objections: List<Waiter> = [],
   speakers: List<Speaker> = [],  // The last has the floor, and any before it was interrupted.
@@ -71,7 +73,7 @@ table ticks_for(kind: Kind) -> Int {
 
 // ## What a step stands for
 
-pub type Deed = send(Who, Action) | wait(ms: Size) | hang_up(Who) | restart
+pub type Deed = send(Who, Action) | wait(ms: Size) | dial_in(Who) | hang_up(Who) | restart
 
 pub fn Model.choose(self, step: Step) -> Deed {
   speaker = @speakers.last()?.who else Who.ann
@@ -91,6 +93,7 @@ pub fn Model.choose(self, step: Step) -> Deed {
     :meddle(who, :close(topic)) => :send(who, :close(topic))
     :wait(ticks) => :wait(ticks * @tick_ms)
     :mishap(:hang_up(who)) => :hang_up(who)
+    :mishap(:dial_in(who)) => :dial_in(who)
     :mishap(:drop_speaker) => :hang_up(speaker)
     :mishap(:restart) => :restart
   }
@@ -181,6 +184,8 @@ fn Model.close(edit self, level: Size) {
   }
 }
 
+pub fn Model.join(edit self, who: Who) { @tell("JOINED {who.label()}") }
+
 pub fn Model.hang_up(edit self, who: Who) {
   @remove_waiters(it => it.who == who)
   @end_turns("left", it => it.who == who)
@@ -195,6 +200,7 @@ pub fn Model.restart(edit self) {
 // Returns early if a turn runs out.
 pub fn Model.wait(edit self, ms: Int) {
   for _ in 0..ms {
+    @now_ms += 1
     edit speaker = @speakers.last() else return
     @spoken.increment(speaker.who.organization)
     speaker.ms_left -= 1
@@ -203,6 +209,11 @@ pub fn Model.wait(edit self, ms: Int) {
       return @call_next()
     }
   }
+}
+
+pub fn Model.wait_until(edit self, ms: Int) {
+  while @now_ms < ms and not @speakers.is_empty() { @wait(ms - @now_ms) }
+  @now_ms = ms
 }
 
 // ## Turns
@@ -266,7 +277,7 @@ fn Model.call(edit self, waiter: Waiter) {
 
 // ## What's announced
 
-fn Model.tell(edit self, line: Text) { @news.push(News { line }) }
+pub fn Model.tell(edit self, line: Text) { @news.push(News { line }) }
 
 pub fn lines_for(who: Who, news: [News]) -> List<Text> {
   news.filter(it => it.only_for is none or it.only_for == who).map(it => it.line)

@@ -22,6 +22,7 @@ fn take_step(edit floor: Floor, edit model: Model, step: Step) -> List<Event> {
       expect reply.starts_with("OK")
       events
     }
+    :dial_in(_) => []
     :hang_up(who) => {
       model.hang_up(who)
       floor.leave(who.member())

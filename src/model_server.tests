@@ -1,0 +1,156 @@
+// Plays generated meetings through the real main, and compares every line that each connection is
+// sent with the plain model in model.tests.
+import server/scenarios { checkpoint, close, power_loss, start, wait }
+import ./floor { Action }
+import ./main as program
+import ./model { lines_for, Model, Step, Who }
+import ./scenes { hear, send, token_of, usual_settings }
+
+with scenarios
+
+// Each step begins on a tick, so turns only run out on one, often just as a command arrives. The
+// connections are read between ticks.
+const tick_ms = 2_000
+
+const turn_flags: List<Text> = [
+  "--order-time", "4s", "--question-time", "6s", "--reply-time", "8s", "--topic-time", "10s",
+]
+
+// A line takes a few milliseconds to reach the server, and that varies. So the server's steady
+// clock moves in jumps, and the model can give every time exactly.
+const clock_jump_ms = 50
+
+type JumpingClock {}
+
+JumpingClock is Clock {
+  forward now
+
+  fn monotonic(self) -> MonotonicTime {
+    MonotonicTime.distant_past() + Duration.from_ms(jumping_ms())
+  }
+
+  fn monotonic_micros(self) -> Int { jumping_ms() * 1_000 }
+}
+
+fn jumping_ms() -> Int { Clock.now().ms() / clock_jump_ms * clock_jump_ms }
+
+fn main() -> u8 {
+  with Clock = JumpingClock {} { program.main() }
+}
+
+// A member's connection, with the lines that it's due and those that it has got.
+data Caller { who: Who, connection: Text, due: List<Text> = [], got: List<Text> = [] }
+
+type Meeting { model: Model, callers: List<Caller> = [], dials: Int = 0 }
+
+fn Meeting.new() -> Meeting {
+  Meeting { model: Model { tick_ms, now_ms: checkpoint().at } }
+}
+
+fn Meeting.is_on_line(self, who: Who) -> Bool { @callers.any(caller => caller.who == who) }
+
+fn Meeting.announce(edit self) {
+  news = replace(edit @model.news, [])
+  for edit caller in @callers { caller.due += lines_for(caller.who, news) }
+}
+
+// Lets the model's clock catch up with the scene's.
+fn Meeting.follow_clock(edit self) {
+  @model.wait_until(checkpoint().at)
+  @announce()
+}
+
+fn Meeting.await_tick(edit self) {
+  wait(Duration.from_ms(tick_ms - checkpoint().at % tick_ms))
+  @follow_clock()
+}
+
+// The reply is due after all that has happened so far, and before all that the command causes.
+fn Meeting.send(edit self, who: Who, line: Str, reply: [Text]) {
+  edit caller = @callers.first_where(it => it.who == who) else panic("{who} isn't on the line")
+  caller.due += reply
+  caller.got += lines_of(send(caller.connection, line))
+  @announce()
+}
+
+fn lines_of(text: Str) -> List<Text> { text.lines().map(line => "{line}") }
+
+fn Meeting.check_connections(edit self) {
+  for edit caller in @callers {
+    caller.got += lines_of(hear(caller.connection))
+    expect (caller.who, replace(edit caller.got, [])) == (caller.who, replace(edit caller.due, []))
+  }
+}
+
+fn Meeting.dial_in(edit self, who: Who) {
+  @await_tick()
+  earlier = @callers.first_where(it => it.who == who)
+  @callers.retain(it => it.who != who)
+  @dials += 1
+  @callers.push(Caller { who, connection: "{who.name} {@dials}" })
+  @model.join(who)
+  @send(who, "HELLO {token_of(who.name)}", ["OK {who.label()}"])
+  if earlier is some(caller) {
+    expect lines_of(hear(caller.connection)) == caller.due + ["BYE replaced"]
+  }
+
+  @check_connections()
+}
+
+fn line_for(action: Action, current: Int?) -> Text {
+  match action {
+    :ask(:point_of_order) => "ORDER"
+    :ask(:question(id)) => "QUESTION{topic_argument(id, current)}"
+    :ask(:reply(id)) => "REPLY{topic_argument(id, current)}"
+    :ask(:new_topic(id, title)) => "TOPIC{topic_argument(id, current)} {title}"
+    :withdraw(ticket) => "WITHDRAW {ticket}"
+    :say(words) => "SAY {words}"
+    :finish => "DONE"
+    :cut(member) => "CUT {member.name}@{member.organization}"
+    :close(id) => "CLOSE #{id}"
+  }
+}
+
+fn topic_argument(id: Int, current: Int?) -> Text {
+  if current == id { "" } else { " #{id}" }
+}
+
+fn Meeting.take_step(edit self, step: Step) {
+  match @model.choose(step) {
+    :send(who, action) => {
+      if not @is_on_line(who) { @dial_in(who) }
+      topics = @model.topics
+      @await_tick()
+
+      // If a topic opens at this very moment, either one may be the default, so the line says.
+      line = line_for(action, if @model.topics == topics { @model.topic_below(0) } else { none })
+      @send(who, line, [@model.act(who, action)])
+    }
+    :wait(ms) => for _ in 0..ms / tick_ms { @await_tick() }
+    :dial_in(who) => @dial_in(who)
+    :hang_up(who) => if @callers.find_where(it => it.who == who) is some(index) {
+      @await_tick()
+      close(@callers.remove(index).connection)
+      @model.tell("LEFT {who.label()}")
+      @model.hang_up(who)
+      @announce()
+    }
+    :restart => {
+      power_loss()
+      @callers.clear()
+      @model.restart()
+      @announce()
+      start([])
+    }
+  }
+
+  @check_connections()
+}
+
+test "each connection is sent just what the model says" (steps: [Step; 50]) {
+  scenarios.run(main, settings: usual_settings() + turn_flags, () => {
+    var meeting = Meeting.new()
+    for who in Who.all { meeting.dial_in(who) }
+    for step in steps { meeting.take_step(step) }
+  })
+}

@@ -1,0 +1,32 @@
+// Helpers for the tests that run the real main on a simulated network, disk and clock.
+import server/scenarios { write_bytes }
+import ./main
+
+pub const members = ["ann@acme", "al@acme", "bo@bolt", "cy@core"]
+
+pub fn token_of(name: Str) -> Text { "a-token-for-tests-{name}" }
+
+pub fn usual_settings() -> List<Text> {
+  roster = members.map(member => "{member}:{token_of(member.cut('@').0)}").join(",")
+  ["MEMBERS={roster}", "--listen", "127.0.0.1:8090", "--chair", "cy@core"]
+}
+
+pub fn with_server(scene: fn()) { scenarios.run(main.main, settings: usual_settings(), scene) }
+
+fn exchange(connection: Str, text: Str) -> Text {
+  write_bytes(connection, text, 100ms).bytes().utf8_lossy().trim_end()
+}
+
+// Sends a line, and returns all that has arrived on that connection since it was last read.
+pub fn send(connection: Str, line: Str) -> Text { exchange(connection, "{line}\n") }
+
+pub fn hear(connection: Str) -> Text { exchange(connection, "") }
+
+// Signs the members in, and skips what they hear of that.
+pub fn dial_in(names: [Str]) {
+  for name in names {
+    expect send(name, "HELLO {token_of(name)}").starts_with("OK {name}@")
+  }
+
+  for name in names { _ = hear(name) }
+}
