@@ -51,6 +51,9 @@ pub data Speaker { who: Who, kind: Kind, topic: Int, ms_left: Int, is_paused: Bo
 // A line that the room is sent, or only one member.
 pub data News { line: Text, only_for: Who? = none }
 
+// A line of the minutes, under a topic. If it `opens` another, that one's minutes come next.
+pub data Note { topic: Int, line: Text, opens: Int? = none }
+
 pub data Model {
   tick_ms: Int,  // A point of order lasts two ticks, and each kind after it lasts one more.
   now_ms: Int = 0,
@@ -58,10 +61,13 @@ pub data Model {
   objections: List<Waiter> = [],
   speakers: List<Speaker> = [],  // The last has the floor, and any before it was interrupted.
   spoken: Map<Text, Int> = Map(),
+  saved: Map<Text, Int> = Map(),  // The same times, as of the last thing that was saved.
+  attendees: Set<Who> = Set(),
   tickets: Int = 0,
   topics: Int = 0,
   speeches: Int = 0,
   news: List<News> = [],
+  notes: List<Note> = [],
 }
 
 table ticks_for(kind: Kind) -> Int {
@@ -114,6 +120,7 @@ table purpose_of(kind: Kind, topic: Int) -> Purpose {
 
 // Returns the reply.
 pub fn Model.act(edit self, who: Who, action: Action) -> Text {
+  @save()
   speaker = @speakers.last()?.who
   match action {
     :ask(:point_of_order) => return @object(who)
@@ -131,6 +138,8 @@ pub fn Model.act(edit self, who: Who, action: Action) -> Text {
       if speaker != who { return "ERR not_your_floor" }
       @speeches += 1
       @tell("SAID {who.label()} {words}")
+      topic = @speakers[@speakers.size - 1].topic
+      @notes.push(Note { topic, line: "  {who.label()}: {words}" })
     }
     :finish => {
       if speaker != who { return "ERR not_your_floor" }
@@ -179,20 +188,30 @@ fn Model.close(edit self, level: Size) {
   Discussion { id, queue, .. } = @discussions.remove(level)
   @end_turns("closed", it => it.topic == id and it.kind is not :point_of_order)
   @tell("CLOSED #{id} {chair.label()}")
+  @note(id, chair, "closed the topic")
   for waiter in queue {
+    @notes.push(Note { topic: id, line: "  {waiter.who.label()} was still waiting" })
     @news.push(News { line: "DROPPED {waiter.ticket} #{id}", only_for: waiter.who })
   }
 }
 
-pub fn Model.join(edit self, who: Who) { @tell("JOINED {who.label()}") }
+pub fn Model.save(edit self) { @saved = @spoken }
+
+pub fn Model.join(edit self, who: Who) {
+  @save()
+  @attendees.add(who)
+  @tell("JOINED {who.label()}")
+}
 
 pub fn Model.hang_up(edit self, who: Who) {
+  @save()
   @remove_waiters(it => it.who == who)
   @end_turns("left", it => it.who == who)
   @call_next()
 }
 
 pub fn Model.restart(edit self) {
+  @spoken = @saved
   @remove_waiters(_ => true)
   @end_turns("left", _ => true)
 }
@@ -205,6 +224,7 @@ pub fn Model.wait(edit self, ms: Int) {
     @spoken.increment(speaker.who.organization)
     speaker.ms_left -= 1
     if speaker.ms_left == 0 {
+      @save()
       @end_turn("time")
       return @call_next()
     }
@@ -231,7 +251,11 @@ fn Model.end_turn(edit self, why: Str) {
 }
 
 fn Model.end_turns(edit self, why: Str, matches: fn(Speaker) -> Bool) {
-  for speaker in @speakers.filter(matches) { @tell("ENDED {speaker.who.label()} {why}") }
+  for speaker in @speakers.filter(matches) {
+    @tell("ENDED {speaker.who.label()} {why}")
+    if why != "done" { @note(speaker.topic, speaker.who, how_it_ended(why)) }
+  }
+
   @speakers.retain(speaker => not matches(speaker))
 }
 
@@ -243,21 +267,23 @@ fn in_calling_order(queue: [Waiter], spoken: Map<Text, Int>) -> List<Waiter> {
 
 fn Model.call_next(edit self) {
   if @speakers.last()?.kind == Kind.point_of_order { return }
-  if in_calling_order(@objections, @spoken).first() is some(objector) {
-    if edit @speakers.last() is some(speaker) and not speaker.is_paused {
-      speaker.is_paused = true
-      @news.push(News { line: "PAUSED {speaker.who.label()} {speaker.ms_left}" })
-    }
-
-    @call(objector)
-  } else if edit @speakers.last() is some(speaker) {
-    if replace(edit speaker.is_paused, false) {
-      @news.push(News { line: "RESUMED {speaker.who.label()} {speaker.ms_left}" })
-    }
-  } else if in_calling_order(@discussions[@discussions.size - 1].queue, @spoken).first()
-      is some(next) {
-    @call(next)
+  objector = in_calling_order(@objections, @spoken).first()
+  @set_paused(objector is not none)
+  first_in_queue = in_calling_order(@discussions[@discussions.size - 1].queue, @spoken).first()
+  if objector is some(waiter) {
+    @call(waiter)
+  } else if @speakers.is_empty() and first_in_queue is some(waiter) {
+    @call(waiter)
   }
+}
+
+fn Model.set_paused(edit self, is_paused: Bool) {
+  speaker = @speakers.pop() else return
+  @speakers.push(Speaker { ..speaker, is_paused })
+  if speaker.is_paused == is_paused { return }
+  (event, note) = if is_paused { ("PAUSED", "was interrupted") } else { ("RESUMED", "resumed") }
+  @tell("{event} {speaker.who.label()} {speaker.ms_left}")
+  @note(speaker.topic, speaker.who, note)
 }
 
 fn Model.call(edit self, waiter: Waiter) {
@@ -267,12 +293,14 @@ fn Model.call(edit self, waiter: Waiter) {
     parent = @discussions[@discussions.size - 1]
     @topics += 1
     @tell("OPENED #{@topics} #{parent.id} {who.label()} {title}")
+    @notes.push(Note { topic: parent.id, line: "#{@topics} {title}", opens: @topics })
     @discussions.push(Discussion { id: @topics, title, depth: parent.depth + 1 })
   }
 
   speaker = Speaker { who, kind, topic: @topic_below(0), ms_left: ticks_for(kind) * @tick_ms }
   @speakers.push(speaker)
   @tell("FLOOR {who.label()} {kind.name} #{speaker.topic} {speaker.ms_left}")
+  @note(speaker.topic, who, how_it_began(kind))
 }
 
 // ## What's announced
@@ -281,4 +309,74 @@ pub fn Model.tell(edit self, line: Text) { @news.push(News { line }) }
 
 pub fn lines_for(who: Who, news: [News]) -> List<Text> {
   news.filter(it => it.only_for is none or it.only_for == who).map(it => it.line)
+}
+
+// ## STATUS
+
+pub fn Model.status(self, present: [Who]) -> List<Text> {
+  var lines = Who.all.filter(who => present.has(who)).map(who => "present {who.label()}")
+  for it in reverse @speakers {
+    state = if it.is_paused { "paused" } else { "speaking" }
+    lines.push("{state} {it.who.label()} {it.kind.name} #{it.topic} {it.ms_left}")
+  }
+
+  lines += @list_queue(@objections)
+  for it in reverse @discussions {
+    lines.push("topic #{it.id} {it.title}")
+    lines += @list_queue(it.queue)
+  }
+
+  lines
+}
+
+fn Model.list_queue(self, queue: [Waiter]) -> List<Text> {
+  in_calling_order(queue, @saved).map(it => "waiting {it.who.label()} {it.kind.name} {it.ticket}")
+}
+
+// ## MINUTES
+
+table how_it_began(kind: Kind) -> Str {
+  :point_of_order => "raised a point of order"
+  :question       => "asked a clarifying question"
+  :reply          => "replied"
+  :new_topic      => "raised the topic"
+}
+
+table how_it_ended(why: Str) -> Str {
+  "time" => "ran out of time"
+  "left" => "was disconnected"
+  else   => "was stopped by the chair"
+}
+
+// A scene's meeting is held just after nine o'clock.
+fn Model.note(edit self, topic: Int, who: Who, what: Str) {
+  (minute, second) = (@now_ms / 60_000 % 60, @now_ms / 1_000 % 60)
+  time = "2027-03-01T09:{minute.zero_pad(2)}:{second.zero_pad(2)}Z"
+  @notes.push(Note { topic, line: "{time} {who.label()} {what}" })
+}
+
+pub fn Model.minutes(self) -> List<Text> {
+  var lines: List<Text> = ["Attendance"]
+  for organization in ["acme", "bolt", "core"] {
+    names = Who.all
+      .filter(who => @attendees.has(who) and who.organization == organization)
+      .map(who => who.name)
+    seconds = (@saved.get(organization) else 0) / 1_000
+    time = "{seconds / 60}m{(seconds % 60).zero_pad(2)}s"
+    if not names.is_empty() {
+      lines.push("  {organization}, {time} on the floor: {names.join(", ")}")
+    }
+  }
+
+  lines + ["#0 Agenda"] + @minutes_of(0)
+}
+
+fn Model.minutes_of(self, topic: Int) -> List<Text> {
+  var lines = List<Text>()
+  for note in @notes.filter(it => it.topic == topic) {
+    lines.push(note.line)
+    if note.opens is some(inner) { lines += @minutes_of(inner) }
+  }
+
+  lines.map(line => "  {line}")
 }

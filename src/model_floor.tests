@@ -29,6 +29,7 @@ fn take_step(edit floor: Floor, edit model: Model, step: Step) -> List<Event> {
     }
     :wait(ms) => {
       model.wait(ms)
+      model.save()
       floor.pass_time(ms)
     }
     :restart => {

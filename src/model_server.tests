@@ -10,10 +10,10 @@ with scenarios
 
 // Each step begins on a tick, so turns only run out on one, often just as a command arrives. The
 // connections are read between ticks.
-const tick_ms = 2_000
+const tick_ms = 3_000
 
 const turn_flags: List<Text> = [
-  "--order-time", "4s", "--question-time", "6s", "--reply-time", "8s", "--topic-time", "10s",
+  "--order-time", "6s", "--question-time", "9s", "--reply-time", "12s", "--topic-time", "15s",
 ]
 
 // A line takes a few milliseconds to reach the server, and that varies. So the server's steady
@@ -54,16 +54,14 @@ fn Meeting.announce(edit self) {
   for edit caller in @callers { caller.due += lines_for(caller.who, news) }
 }
 
-// Lets the model's clock catch up with the scene's.
-fn Meeting.follow_clock(edit self) {
+// Waits for the time to be a round number, and lets the model's clock catch up.
+fn Meeting.await_multiple(edit self, ms: Int) {
+  wait(Duration.from_ms(ms - checkpoint().at % ms))
   @model.wait_until(checkpoint().at)
   @announce()
 }
 
-fn Meeting.await_tick(edit self) {
-  wait(Duration.from_ms(tick_ms - checkpoint().at % tick_ms))
-  @follow_clock()
-}
+fn Meeting.await_tick(edit self) { @await_multiple(tick_ms) }
 
 // The reply is due after all that has happened so far, and before all that the command causes.
 fn Meeting.send(edit self, who: Who, line: Str, reply: [Text]) {
@@ -97,6 +95,23 @@ fn Meeting.dial_in(edit self, who: Who) {
   @check_connections()
 }
 
+fn Meeting.hang_up(edit self, who: Who) {
+  @await_tick()
+  index = @callers.find_where(it => it.who == who) else return
+  close(@callers.remove(index).connection)
+  @model.tell("LEFT {who.label()}")
+  @model.hang_up(who)
+  @announce()
+}
+
+// The latest caller asks for a listing, between two ticks.
+fn Meeting.check_listing(edit self, command: Str, expected: fn(Model) -> List<Text>) {
+  who = @callers.last()?.who else return
+  @await_multiple(clock_jump_ms)
+  @send(who, command, expected(@model).map(line => "| {line}") + ["OK"])
+  @check_connections()
+}
+
 fn line_for(action: Action, current: Int?) -> Text {
   match action {
     :ask(:point_of_order) => "ORDER"
@@ -126,16 +141,12 @@ fn Meeting.take_step(edit self, step: Step) {
       line = line_for(action, if @model.topics == topics { @model.topic_below(0) } else { none })
       @send(who, line, [@model.act(who, action)])
     }
-    :wait(ms) => for _ in 0..ms / tick_ms { @await_tick() }
+    :wait(ms) => for _ in 0..max(ms / tick_ms, 1) { @await_tick() }
     :dial_in(who) => @dial_in(who)
-    :hang_up(who) => if @callers.find_where(it => it.who == who) is some(index) {
-      @await_tick()
-      close(@callers.remove(index).connection)
-      @model.tell("LEFT {who.label()}")
-      @model.hang_up(who)
-      @announce()
-    }
+    :hang_up(who) => @hang_up(who)
     :restart => {
+      @await_tick()
+      @await_multiple(1_000)  // The time since the last save is lost.
       power_loss()
       @callers.clear()
       @model.restart()
@@ -147,10 +158,17 @@ fn Meeting.take_step(edit self, step: Step) {
   @check_connections()
 }
 
-test "each connection is sent just what the model says" (steps: [Step; 50]) {
+test "each connection, STATUS and the minutes say just what the model does" (steps: [Step; 50]) {
   scenarios.run(main, settings: usual_settings() + turn_flags, () => {
     var meeting = Meeting.new()
     for who in Who.all { meeting.dial_in(who) }
-    for step in steps { meeting.take_step(step) }
+    for step in steps {
+      meeting.take_step(step)
+      present = meeting.callers.map(caller => caller.who)
+      meeting.check_listing("STATUS", model => model.status(present))
+    }
+
+    meeting.dial_in(:bo)
+    meeting.check_listing("MINUTES", model => model.minutes())
   })
 }
