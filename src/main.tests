@@ -5,7 +5,7 @@ import server/scenarios {
   checkpoint, close, kill, move_clock, power_loss, send_sigterm, set_disk_fault, start, wait,
   write_bytes, write_bytes_until,
 }
-import ./scenes { dial_in, hear, members, send, token_of, with_server }
+import ./scenes { dial_in, hear, hear_rest, members, send, token_of, with_server }
 
 with scenarios
 
@@ -82,8 +82,8 @@ test "when several members ask and speak at once, the room hears just one" {
   with_server(() => {
     names = ["ann", "al", "bo"]
     dial_in(["ann", "al", "bo", "cy"])
-    replies =
-      simulate(only: [], () => tasks.map(names, name => send(name, "REPLY\nSAY I'm {name}")))
+    so_far = simulate(only: [], () => tasks.map(names, name => send(name, "REPLY\nSAY I'm {name}")))
+    replies = List.filled_by(names.size, i => hear_rest(names[i], so_far[i]))
 
     winner = replies.find_where(reply => reply.starts_with("OK 1")) else panic("nobody was first")
     expect hear("cy")
@@ -282,10 +282,12 @@ test "a request that races with the closing of its topic is refused or dropped, 
   with_server(() => {
     dial_in(["ann", "bo", "cy"])
     _ = send("ann", "TOPIC Dates")
-    (reply, _) = simulate(
+    (so_far, _) = simulate(
       only: [],
       () => tasks.all(() => send("bo", "REPLY #1"), () => send("cy", "CLOSE #1")),
     )
+
+    reply = hear_rest("bo", so_far)
     expect reply.ends_with(
       if reply.contains("OK 2") { "DROPPED 2 #1" } else { "ERR no_such_topic" }
     )
@@ -394,6 +396,118 @@ test "whatever fails, what the room heard is in the minutes, and what was refuse
     is_minuted = minutes_for("cy").contains("|       ann@acme: Use ISO 8601.")
     if was_heard or reply.starts_with("OK") { expect is_minuted }
     if reply.starts_with("ERR") { expect not is_minuted }
+  })
+}
+
+// Each speech is like "#1 ann@acme: words", with the topic of the turn that it was part of.
+fn speeches_heard(transcript: Str) -> List<Text> {
+  var speeches = List<Text>(), topic_by_turn = List<Text>()  // A paused turn is below the holder's.
+  for line in transcript.lines() {
+    match line.words().list() {
+      ["FLOOR", _, _, topic, _] => topic_by_turn.push(topic)
+      ["ENDED", _, _] => _ = topic_by_turn.pop()
+      ["SAID", member, words] => speeches.push("{topic_by_turn.last() else "?"} {member}: {words}")
+      else => {}
+    }
+  }
+
+  speeches
+}
+
+// The same, going by how the lines are indented.
+fn speeches_minuted(minutes: Str) -> List<Text> {
+  var speeches = List<Text>(), headings = List<Text>()
+  for line in minutes.lines() {
+    text = line.strip_prefix("| ") else continue
+    depth = (text.size - text.trim_start().size) / 2
+    match text.words().list() {
+      [topic, ..] if topic.starts_with("#") => headings = headings[..depth] + [topic]
+      [member, words] if member.ends_with(":") =>
+        speeches.push("{headings[depth - 2]} {member} {words}")
+      else => {}
+    }
+  }
+
+  speeches
+}
+
+// Ann has the floor. Three members send five lines each, all at once, so some of those are refused.
+const crosstalk: List<(Text, Text)> = [
+  ("ann", "SAY a1\nSAY a2\nDONE\nREPLY\nSAY a3"),
+  ("bo", "ORDER\nSAY b1\nDONE\nTOPIC Zones\nSAY b2"),
+  ("al", "QUESTION\nSAY c1\nORDER\nSAY c2\nDONE"),
+]
+
+// Returns what each of them has been sent so far.
+fn talk_over_each_other() -> List<Text> {
+  replies = tasks.map(crosstalk, ((name, lines)) => send(name, lines))
+  wait(1s)
+  replies
+}
+
+fn whole_transcripts(so_far: [Text]) -> List<Text> {
+  List.filled_by(so_far.size, i => hear_rest(crosstalk[i].0, so_far[i]))
+}
+
+fn is_reply(line: Str) -> Bool { line.starts_with("OK") or line.starts_with("ERR") }
+
+test "when members talk over each other, all hear the same, and that's what is minuted" {
+  with_server(() => {
+    dial_in(["ann", "bo", "al", "cy"])
+    opening = send("ann", "TOPIC Dates").trim_prefix("OK 1\n")
+    for name in ["bo", "al", "cy"] { expect hear(name) == opening }
+    transcripts = whole_transcripts(simulate(only: [], () => talk_over_each_other()))
+
+    room = hear("cy")
+    for transcript in transcripts {
+      expect transcript.lines().count(line => is_reply(line)) == 5
+      expect transcript.lines().filter(line => not is_reply(line)).join("\n") == room
+    }
+
+    heard = speeches_heard("{opening}\n{room}")
+    expect not heard.is_empty() and speeches_minuted(minutes_for("cy")) == heard
+  })
+}
+
+// This too runs with each fault at each write. A crash may come between saving words and sending
+// them, so the minutes may have more than was heard.
+test "whatever fails in a busy meeting, what anyone heard is minuted once, in order and in place" {
+  with_server(() => {
+    dial_in(["ann", "bo", "al", "cy"])
+    opening = send("ann", "TOPIC Dates").trim_prefix("OK 1\n")
+    for name in ["bo", "al", "cy"] { _ = hear(name) }
+    transcripts = whole_transcripts(simulate(() => talk_over_each_other())) + [hear("cy")]
+
+    power_loss()
+    start([])
+    close("cy")
+    dial_in(["cy"])
+    minuted = speeches_minuted(minutes_for("cy"))
+    expect Set.of(minuted).size == minuted.size
+    for transcript in transcripts {
+      heard = speeches_heard("{opening}\n{transcript}")
+      expect minuted.first_items(heard.size) == heard
+    }
+  })
+}
+
+test "minutes that are sent while someone speaks hold just what was heard before them" {
+  with_server(() => {
+    dial_in(["ann", "bo"])
+    speech = List.filled_by(40, i => "SAY {i}")
+    _ = send("ann", "TOPIC Counting\n" + speech[..34].join("\n"))
+    wait(5s)
+    (reply, _) = simulate(
+      only: [],
+      () => tasks.all(() => send("bo", "MINUTES"), () => send("ann", speech[34..].join("\n"))),
+    )
+
+    transcript = hear_rest("bo", reply)
+    (before, listing) = transcript.cut_text("| Attendance\n")
+    (minutes, _) = (listing else "").cut_text("\nOK")
+    expect minutes.lines().all(line => line.starts_with("| "))
+    expect speeches_minuted(minutes) == speeches_heard(before)
+    expect speeches_heard(transcript) == List.filled_by(40, i => "#1 ann@acme: {i}")
   })
 }
 

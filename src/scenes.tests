@@ -1,5 +1,5 @@
 // Helpers for the tests that run the real main on a simulated network, disk and clock.
-import server/scenarios { write_bytes }
+import server/scenarios { wait, write_bytes }
 import ./main
 
 pub const members = ["ann@acme", "al@acme", "bo@bolt", "cy@core"]
@@ -21,6 +21,12 @@ fn exchange(connection: Str, text: Str) -> Text {
 pub fn send(connection: Str, line: Str) -> Text { exchange(connection, "{line}\n") }
 
 pub fn hear(connection: Str) -> Text { exchange(connection, "") }
+
+// A simulation may hold the server up for longer than `send` waits, so this adds what came later.
+pub fn hear_rest(connection: Str, so_far: Str) -> Text {
+  wait(1s)
+  "{so_far}\n{hear(connection)}".trim()
+}
 
 // Signs the members in, and skips what they hear of that.
 pub fn dial_in(names: [Str]) {
