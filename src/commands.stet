@@ -1,7 +1,8 @@
 // Carries out a member's commands. Nothing here waits.
-import ./events { agenda, TopicId }
-import ./floor { Action, Floor }
-import ./state { Session, State }
+import ./events { agenda, Topic, TopicId, Turn }
+import ./floor { Action, Waiter }
+import ./member { Member }
+import ./state { Attendee, Session, State }
 
 // Returns the reply.
 pub fn act(edit state: State, session: Session, action: Action, at: Moment) -> Text {
@@ -11,33 +12,44 @@ pub fn act(edit state: State, session: Session, action: Action, at: Moment) -> T
 
 // Who is here, who is speaking, and each queue from the top of the stack down.
 pub fn status(state: State, now_ms: Int) -> List<Text> {
-  var lines = List<Text>()
-  for (member, attendee) in state.attendees.all().to_list() {
-    if attendee.joined_at is not none { lines.push("present {member}") }
-  }
+  presence_lines(state.attendees.all().to_list())
+    + turn_lines(state.floor.holder, state.deadline_ms(), state.floor.paused, now_ms)
+    + topic_lines(state.floor.stack, state.floor.waiters())
+}
 
-  floor = state.floor
-  if floor.holder is some(turn) and state.deadline_ms() is some(deadline) {
+fn presence_lines(attendees: [(Member, Attendee)]) -> List<Text> {
+  attendees.filter(it => it.1.joined_at is not none).map(it => "present {it.0}")
+}
+
+fn turn_lines(holder: Turn?, deadline_ms: Int?, paused: Turn?, now_ms: Int) -> List<Text> {
+  var lines = List<Text>()
+  if holder is some(turn) and deadline_ms is some(deadline) {
     // The time may be up, and the end of the turn still on its way to the disk.
     ms_left = max(deadline - now_ms, 0)
     lines.push("speaking {turn.member} {turn.kind.name} #{turn.topic} {ms_left}")
   }
 
-  if floor.paused is some(turn) {
+  if paused is some(turn) {
     lines.push("paused {turn.member} {turn.kind.name} #{turn.topic} {turn.ms_left}")
   }
 
-  lines += queue_lines(floor, none)
-  for topic in reverse floor.stack {
-    lines.push("topic #{topic.id} {topic.title}")
-    lines += queue_lines(floor, topic.id)
-  }
-
-  lines + ["topic #{agenda} Agenda"] + queue_lines(floor, agenda)
+  lines
 }
 
-// These leave out a new topic's title, since its proposer doesn't have the floor.
-fn queue_lines(floor: Floor, topic: TopicId?) -> List<Text> {
-  floor.queue(topic)
-    .map(request => "waiting {request.member} {request.purpose.kind().name} {request.ticket}")
+fn topic_lines(stack: [Topic], waiters: [Waiter]) -> List<Text> {
+  var lines = queue_lines(waiters, none)
+  for topic in reverse stack {
+    lines.push("topic #{topic.id} {topic.title}")
+    lines += queue_lines(waiters, topic.id)
+  }
+
+  lines + ["topic #{agenda} Agenda"] + queue_lines(waiters, agenda)
+}
+
+// The points of order if `topic` is none. They're in the order that they'd be called now.
+fn queue_lines(waiters: [Waiter], topic: TopicId?) -> List<Text> {
+  waiters
+    .filter(waiter => waiter.topic == topic)
+    .sorted_by(waiter => waiter.place)
+    .map(waiter => "waiting {waiter.member} {waiter.kind.name} {waiter.ticket}")
 }

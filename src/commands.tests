@@ -1,5 +1,4 @@
 import ./floor { Setup }
-import ./member { Member }
 
 const ann = Member { name: "ann", organization: "acme" }
 const al = Member { name: "al", organization: "acme" }

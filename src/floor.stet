@@ -375,9 +375,23 @@ fn Floor.is_due(self, request: Request) -> Bool {
   request.purpose.topic() is none or request.purpose.topic() == @current_topic()
 }
 
-// The points of order if `topic` is none. They're in the order that they'd be called now.
-pub fn Floor.queue(self, topic: TopicId?) -> List<Request> {
-  @waiting.filter(request => request.purpose.topic() == topic).sorted_by(request => @place(request))
+// What the room may know of a request, which leaves out a new topic's title.
+pub data Waiter {
+  ticket: Ticket,
+  member: Member,
+  kind: Kind,
+  topic: TopicId?,
+  place: (Int, Int, Ticket),
+}
+
+pub fn Floor.waiters(self) -> List<Waiter> {
+  @waiting.map(request => Waiter {
+    ticket: request.ticket,
+    member: request.member,
+    kind: request.purpose.kind(),
+    topic: request.purpose.topic(),
+    place: @place(request),
+  })
 }
 
 // Returns a position in `waiting`.

@@ -11,6 +11,7 @@ import server/saved_state
 import ./events { TurnMs }
 import ./floor { Floor, Setup, TurnLengths }
 import ./member { Member }
+import ./privacy
 import ./state { database, State }
 import ./talk
 import ./timekeeper { Timekeeper }

@@ -1,7 +1,7 @@
 // Writes the record out as minutes, with each topic nested at the point where it was raised.
 import time
 import ./events { agenda, Ending, Kind, TopicId }
-import ./state { Entry, Position, State }
+import ./state { Entry, next_on_topic, Position, Record, State }
 
 // A topic whose entries have been written up to `next`.
 data Section { topic: TopicId, next: Position = 0 }
@@ -31,11 +31,12 @@ pub fn heading(state: State) -> List<Text> {
   lines + ["#{agenda} Agenda"]
 }
 
-pub fn Minutes.next_page(edit self, state: State, max_entries: Size) -> List<Text> {
+// This gets only the record, so it can't give away a title that's still waiting.
+pub fn Minutes.next_page(edit self, record: Record, max_entries: Size) -> List<Text> {
   var lines = List<Text>()
   for _ in 0..max_entries {
     section = @open_sections.pop() else break
-    (position, entry) = state.next_on_topic(section.topic, section.next, @end) else continue
+    (position, entry) = next_on_topic(record, section.topic, section.next, @end) else continue
     @open_sections.push(Section { ..section, next: position + 1 })
     if describe(entry) is some(line) { lines.push("  ".repeat(@open_sections.size) + line) }
     if entry.event is :opened(topic) { @open_sections.push(Section { topic: topic.id }) }

@@ -16,7 +16,7 @@ test "pages of any size fit together, and leave out what happens between them" {
   var pages = Minutes(state.end()), lines = List<Text>()
   while not pages.is_finished() {
     state.act(session, :say("meanwhile"), at)
-    lines += pages.next_page(state, page_size)
+    lines += pages.next_page(state.record, page_size)
   }
 
   expect lines == [

@@ -1,6 +1,6 @@
 // The terms in which floor.stet's claims state the spec's rules. They're written from the spec, and
 // call none of the code that they judge.
-import ./events { Event, Kind, Purpose, Request, Topic, TopicId, Turn }
+import ./events { Event, Kind, Purpose, Request, Ticket, Topic, TopicId, Turn }
 import ./floor { Action, Floor, TurnLengths }
 import ./member { Member }
 
@@ -272,4 +272,30 @@ spec fn whole_length(lengths: TurnLengths, kind: Kind) -> Int {
     :reply => lengths.reply
     :new_topic => lengths.new_topic
   }
+}
+
+// ## What's hidden
+
+// Which request's title is the secret.
+pub data Proposal { ticket: Ticket, proposer: Member }
+
+spec fn requests_look_alike(a: Request, b: Request, secret: Proposal) -> Bool {
+  a == b
+    or (a.ticket == b.ticket == secret.ticket
+      and a.member == b.member == secret.proposer
+      and a.purpose is :new_topic(under, _)
+      and b.purpose is :new_topic(also_under, _)
+      and under == also_under)
+}
+
+spec fn queues_look_alike(a: [Request], b: [Request], secret: Proposal) -> Bool {
+  a.size == b.size and every i in 0..a.size { requests_look_alike(a[i], b[i], secret) }
+}
+
+// The two are the same, except perhaps for that title.
+pub spec fn floors_look_alike(a: Floor, b: Floor, secret: Proposal) -> Bool {
+  queues_look_alike(a.waiting, b.waiting, secret)
+    and (a.setup, a.holder, a.paused, a.stack) == (b.setup, b.holder, b.paused, b.stack)
+    and (a.topics_opened(), a.last_ticket) == (b.topics_opened(), b.last_ticket)
+    and identical(a.ms_by_organization, b.ms_by_organization)
 }

@@ -49,17 +49,21 @@ pub State is saved_state.Stored {
   }
 }
 
+pub spec fn State.counted_ms(self) -> Int { @clock_ms }
+
 // The position that the next entry will have.
 pub fn State.end(self) -> Position { @record.size() }
 
+pub type Record = store.Table<Position, Entry, store.InMemory, EntryIndexes>
+
 // Returns the topic's first entry from `start` up to `end`.
-pub fn State.next_on_topic(
-  self,
+pub fn next_on_topic(
+  record: Record,
   id: TopicId,
   start: Position,
   end: Position,
 ) -> (Position, Entry)? {
-  var rows = @record.all_with_key(it => it.topic, id).from(start).before(end)
+  var rows = record.all_with_key(it => it.topic, id).from(start).before(end)
   row = try rows.next()
   (row.key(), row.value())
 }

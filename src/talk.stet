@@ -142,7 +142,7 @@ fn Line.send_minutes(edit self, edit connection: listener.Connection) {
 
   var pages = Minutes(end)
   while not pages.is_finished() {
-    page = pages.next_page(database.state(), entries_per_write)
+    page = pages.next_page(database.state().record, entries_per_write)
     connection.send(protocol.listing(page))
     if not tasks.yield_now() { fail listener.EndReason.aborted }  // The meeting goes on meanwhile.
   }

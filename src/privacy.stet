@@ -1,0 +1,25 @@
+// Proves that a waiting topic's title makes no difference to what anyone else is sent. Nothing
+// calls this code. Each proof compares two meetings that differ only in that title.
+import ./commands
+import ./minutes
+import ./promises { floors_look_alike, Proposal }
+import ./state { State }
+
+pub spec fn states_look_alike(a: State, b: State, secret: Proposal) -> Bool {
+  floors_look_alike(a.floor, b.floor, secret)
+    and a.counted_ms() == b.counted_ms()
+    and identical(a.record, b.record)
+    and identical(a.attendees, b.attendees)
+}
+
+pub proof fn status_hides_title(a: State, b: State, secret: Proposal, now_ms: Int) {
+  require states_look_alike(a, b, secret)
+
+  claim commands.status(a, now_ms) == commands.status(b, now_ms)
+}
+
+pub proof fn heading_hides_title(a: State, b: State, secret: Proposal) {
+  require states_look_alike(a, b, secret)
+
+  claim minutes.heading(a) == minutes.heading(b)
+}
