@@ -1,14 +1,17 @@
 // The rules of the floor: who holds it, who is waiting, and who goes next. Nothing here uses a
 // port, and other modules can only change a Floor through its public methods.
+part floor_privacy
+
 import server/store
 import ./events {
   agenda, Ending, Event, Kind, Purpose, Request, Ticket, Topic, TopicId, Turn, TurnMs,
 }
 import ./member { Label, Member }
 import ./promises {
-  after_time, calls_from, can_be_called, has_distinct_tickets, has_turn, holds, in_line_after,
-  is_allowed, is_next, is_point_of_order, is_settled, is_waiting_or_called, is_wordless,
-  keeps_topics, notices, notices_for, tells_of_turns, time_used, waits_on,
+  after_time, calls_from, can_be_called, floors_look_alike, has_distinct_tickets, has_turn, holds,
+  in_line_after, is_allowed, is_next, is_point_of_order, is_settled, is_waiting_or_called,
+  is_wordless, keeps_topics, notices, notices_for, Proposal, queues_look_alike, tells_of_turns,
+  time_used, waits_on,
 }
 import ./refusal { Refusal }
 import ./words { Title, Words }
@@ -141,6 +144,14 @@ pub fn Floor.act(edit self, member: Member, action: Action) -> List<Event> fails
     notices(result) == if action is :close(id) { notices_for(old @waiting, id) } else { [] }
   }
 
+  // This is for the proofs in floor_privacy.stet, which take the two halves in turn.
+  claim match before_calling(old self, :act(member, action)) {
+    :happened(halfway, first) => succeeds
+      and identical(self, after_calling(halfway).0)
+      and result == first + after_calling(halfway).1
+    :refused(reason) => fails given and given == reason
+  }
+
   events = @carry_out(member, action)
   events + @call_next()
 }
@@ -207,11 +218,16 @@ pub fn Floor.leave(edit self, member: Member) -> List<Event> {
   claim tells_of_turns(old @holder, old @paused, self, result)
   claim identical(@ms_by_organization, old @ms_by_organization), @setup == old @setup
 
+  events = @drop_member(member)
+  events + @call_next()
+}
+
+fn Floor.drop_member(edit self, member: Member) -> List<Event> {
   var events = List<Event>()
   @waiting.retain(request => request.member != member)
   if @paused?.member == member { @end_paused_turn(:left, edit events) }
   if @holder?.member == member { @end_turn(:left, edit events) }
-  events + @call_next()
+  events
 }
 
 // Counts this much time against the holder. If that ends their turn, the rest counts against
@@ -249,11 +265,17 @@ pub fn Floor.pass_time(edit self, ms: Size) -> List<Event> {
     time_used(self, member) == time_used(old self, member) + charge
   }
 
+  if @holder is none { return [] }
+  events = @charge_holder(ms)
+  events + @call_next()
+}
+
+fn Floor.charge_holder(edit self, ms: Size) -> List<Event> {
   var events = List<Event>()
   edit turn = @holder else return events
   @ms_by_organization.get_or_insert(turn.member.organization, 0) += min(ms, turn.ms_left)
   if ms < turn.ms_left { turn.ms_left -= ms } else { @end_turn(:time, edit events) }
-  events + @call_next()
+  events
 }
 
 // Clears the floor for a new sitting. Everyone has hung up at once, so nobody is called.

@@ -1,5 +1,6 @@
-// Proves that a waiting topic's title makes no difference to what anyone else is sent. Nothing
-// calls this code. Each proof compares two meetings that differ only in that title.
+// Proves that a waiting topic's title makes no difference to STATUS or the minutes' heading, by
+// comparing two meetings that differ only in that title. The rest of the minutes is made from the
+// record alone, and floor_privacy.stet covers what goes into that.
 import ./commands
 import ./minutes
 import ./promises { floors_look_alike, Proposal }

@@ -288,7 +288,7 @@ spec fn requests_look_alike(a: Request, b: Request, secret: Proposal) -> Bool {
       and under == also_under)
 }
 
-spec fn queues_look_alike(a: [Request], b: [Request], secret: Proposal) -> Bool {
+pub spec fn queues_look_alike(a: [Request], b: [Request], secret: Proposal) -> Bool {
   a.size == b.size and every i in 0..a.size { requests_look_alike(a[i], b[i], secret) }
 }
 
