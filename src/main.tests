@@ -2,8 +2,8 @@
 // has their name.
 import tasks
 import server/scenarios {
-  checkpoint, close, kill, move_clock, power_loss, send_sigterm, set_disk_fault, start, wait,
-  write_bytes, write_bytes_until,
+  checkpoint, close, count_writes_containing, kill, move_clock, power_loss, send_sigterm,
+  set_disk_fault, start, wait, write_bytes, write_bytes_until,
 }
 import ./scenes { dial_in, hear, hear_rest, members, send, token_of, with_server }
 
@@ -508,6 +508,62 @@ test "minutes that are sent while someone speaks hold just what was heard before
     expect minutes.lines().all(line => line.starts_with("| "))
     expect speeches_minuted(minutes) == speeches_heard(before)
     expect speeches_heard(transcript) == List.filled_by(40, i => "#1 ann@acme: {i}")
+  })
+}
+
+// ## Secrets
+
+test "no token is sent, logged or saved, even one that's wrong or out of place" {
+  with_server(() => {
+    since = checkpoint()
+    (token, guess) = (token_of("ann"), "{token_of("bo")}x")
+    var sent = send("cy", "HELLO {token_of("cy")}")
+    for i, line in [token, "HELLO {guess}", "HELLO {token} {token}", "SAY {token}"] {
+      sent += send("stranger {i}", line)
+    }
+
+    sent += send("ann", "HELLO {token}\nHELLO {token}\n{token}\nCUT {token}\nTOPIC Dates")
+    sent += send("phone", "HELLO {token}\nSAY a-public-remark") + hear("ann")
+    set_disk_fault(:full)
+    sent += send("bo", "HELLO {token_of("bo")}")
+    set_disk_fault(:ok)
+    sent += send("cy", "STATUS\nMINUTES")
+
+    // These show that the searches below look in the right places.
+    expect sent.contains("a-public-remark") and count_writes_containing("a-public-remark") > 0
+    expect since.places_reached("can't save a change") == [:log]
+
+    common_part = token_of("")
+    expect not sent.contains(common_part) and not since.output().contains(common_part)
+    expect count_writes_containing(common_part) == 0
+    expect since.places_reached(common_part) == []
+  })
+}
+
+test "a title that never gets the floor isn't sent or logged, however its request ends" {
+  with_server(() => {
+    since = checkpoint()
+    dial_in(["ann", "bo", "cy"])
+    _ = send("ann", "TOPIC Dates")
+    expect send("bo", "TOPIC Merger").ends_with("OK 2")
+    var sent = send("cy", "STATUS\nMINUTES")
+
+    // A right guess is treated like any other.
+    expect send("cy", "TOPIC Merger\nWITHDRAW 3\nWITHDRAW 2") == "OK 3\nOK\nERR no_such_request"
+    match each("withdraw", "close", "hang up", "crash") {
+      "withdraw" => sent += send("bo", "WITHDRAW 2")
+      "close" => sent += send("cy", "CLOSE #1")
+      "hang up" => close("bo")
+      else => {
+        kill()
+        start([])
+      }
+    }
+
+    wait(5m)
+    sent += hear("cy") + send("latecomer", "HELLO {token_of("al")}\nSTATUS\nMINUTES")
+    expect sent.contains("| waiting bo@bolt new_topic 2") and not sent.contains("Merger")
+    expect since.places_reached("Merger") == []
   })
 }
 

@@ -7,6 +7,7 @@ import server/auth_throttle
 import server/config
 import server/listener
 import server/rate
+import server/saved_state
 import ./commands
 import ./floor { Action }
 import ./member { Member }
@@ -43,16 +44,9 @@ pub fn handle_connection(
   tokens: config.Tokens,
   keeper: Timekeeper,
 ) {
-  connection.mark_idle()
-  token = protocol.parse_hello(connection.read_line(max_line_size))
-    else return connection.send("BYE hello_first\n")
+  claim before attend(_, member, _) { last sign_in returned signed_in and signed_in == member }
 
-  member = match auth_throttle.verify_token_text(connection.socket, token, tokens) {
-    :valid(name) => Member.parse(name) else panic("main checks every member's name")
-    :invalid => return connection.send("BYE bad_token\n")
-    :try_later => return connection.send("BYE try_later\n")
-  }
-
+  member = sign_in(edit connection, tokens) else return
   attend(edit connection, member, keeper) catch e {
     match e {
       listener.EndReason(reason) => fail reason
@@ -63,6 +57,38 @@ pub fn handle_connection(
       }
     }
   }
+}
+
+// Only this function has the token, and it passes on nothing but whose it is.
+fn sign_in(edit connection: listener.Connection, tokens: config.Tokens) -> Member? {
+  claim if succeeds and result is some(member) {
+    last auth_throttle.verify_token_text returned :valid(name) and Member.parse(name) == member
+  }
+
+  claim before listener.Connection.send(_, text) {
+    text == "BYE hello_first\n" or text == "BYE bad_token\n" or text == "BYE try_later\n"
+  }
+
+  claim never uses Log except [
+    auth_throttle.verify_token_text,
+    listener.Connection.read_line,
+    listener.Connection.send,
+  ]
+  claim never uses saved_state.Store
+
+  connection.mark_idle()
+  token = protocol.parse_hello(connection.read_line(max_line_size)) else {
+    connection.send("BYE hello_first\n")
+    return none
+  }
+
+  match auth_throttle.verify_token_text(connection.socket, token, tokens) {
+    :valid(name) => return Member.parse(name) else panic("main checks every member's name")
+    :invalid => connection.send("BYE bad_token\n")
+    :try_later => connection.send("BYE try_later\n")
+  }
+
+  none
 }
 
 fn attend(edit connection: listener.Connection, member: Member, keeper: Timekeeper) {
