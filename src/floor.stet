@@ -96,6 +96,11 @@ pub fn Floor.act(edit self, member: Member, action: Action) -> List<Event> fails
     has_turn(self, turn) or (by_chair and action == :close(turn.topic))
   }
 
+  claim if succeeds and old @holder is some(turn) {
+    (if action is :finish { result.has(:ended(turn, :done)) })
+      and if action is :cut(_) { result.has(:ended(turn, :cut)) }
+  }
+
   claim if succeeds { tells_of_turns(old @holder, old @paused, self, result) }
   claim identical(@ms_by_organization, old @ms_by_organization), @setup == old @setup
 

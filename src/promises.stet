@@ -239,6 +239,10 @@ pub spec fn after_time(holder: Turn?, ms: Size) -> Turn? {
 // turns from before. Whole turns are compared, so each time in an event is the one on the floor.
 pub spec fn tells_of_turns(holder: Turn?, paused: Turn?, after: Floor, events: [Event]) -> Bool {
   (every event in events { is_true_of_turns(event, holder, paused, after) })
+    and (every event in events {
+      // An ended turn is over, though the same member may begin another just like it.
+      if event is :ended(turn, _) and has_turn(after, turn) { events.has(:granted(turn)) }
+    })
     and (if after.holder is some(turn) and holder != turn {
       events.has(:granted(turn)) or events.has(:resumed(turn))
     })

@@ -161,6 +161,9 @@ fn Line.send_status(edit self, edit connection: listener.Connection) {
 }
 
 fn Line.send_minutes(edit self, edit connection: listener.Connection) {
+  // The minutes stop just where the events that the member was sent do.
+  claim before Minutes.new(stop) { last Line.catch_up(end: stop) returned _ }
+
   end = database.state().end()
   heading = minutes.heading(database.state())
   @catch_up(edit connection, end)
