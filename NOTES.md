@@ -16,6 +16,7 @@
 5. Closing a topic tells everyone still waiting on it, and leaves other topics' queues untouched.
 6. The floor is never left empty while someone is waiting to speak to the current topic.
 7. Whatever the room heard is in the minutes, under its topic, even after a crash.
+8. Nobody but its proposer learns a topic's title until it opens, and the token that a member signs in with is never sent on, logged or saved.
 
 ## Other rules
 - A name and an organization each have 1 to 32 lower-case letters, digits, `-`, `.` or `_`. They come from MEMBERS, so nobody can pick an organization to move up the queue.
@@ -26,6 +27,7 @@
 - A latecomer isn't sent earlier events, and can ask for STATUS or MINUTES.
 - The room isn't told of requests, but STATUS shows them, without their titles. A title that never got the floor isn't in the minutes either.
 - The order of a queue in STATUS, and the organizations' times in MINUTES, count the current turn only up to the last saved command.
+- A command is judged when the server takes it up. Words that come after a turn's time is up are refused, even if the room hasn't yet been told that it ended.
 - A line of speech has at most 1,000 bytes, and a title 200. Neither can be blank, or have a control character or a mark that changes the direction of text.
 - A member can't wait twice with the same request, or with more than 20, though a point of order is allowed beyond that. The holder can't raise one.
 - Topics nest at most 32 deep, and the agenda can't be closed.
