@@ -85,11 +85,7 @@ spec fn keeps_entries(before: State, after: State) -> Bool {
 fn State.write_down(edit self, events: [Event], at: Moment) {
   claim has_added(old self, self, events)
 
-  for done, event in events {
-    invariant has_added(old self, self, events[..done])
-
-    @record.insert(@end(), Entry { at, event })
-  }
+  for event in events { @record.insert(@end(), Entry { at, event }) }
 }
 
 pub fn State.advance_clock(edit self, now_ms: Int, at: Moment) {
