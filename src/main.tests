@@ -594,6 +594,15 @@ test "a member who stops reading holds up nobody, and misses nothing" {
   })
 }
 
+test "a member who is partway through a line that's too long still hears the room" {
+  with_server(() => {
+    dial_in(["ann", "bo"])
+    _ = write_bytes("bo", "SAY {"x".repeat(3_000)}", 100ms)
+    _ = send("ann", "REPLY\nSAY hello")
+    expect hear("bo") == "FLOOR ann@acme reply #0 120000\nSAID ann@acme hello"
+  })
+}
+
 test "words that can't be saved aren't heard, and the meeting goes on once they can be" {
   with_server(() => {
     dial_in(["ann", "bo"])
