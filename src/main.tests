@@ -603,6 +603,38 @@ test "a member who is partway through a line that's too long still hears the roo
   })
 }
 
+type PieceSize = Int where 1 <= it <= 5_000
+
+// Bo's line is all spaces until its last word, so any tail of it would pass for a command.
+test "however a line is cut up, its sender hears the room meanwhile, and gets one reply" (
+  sizes: [PieceSize; 3],
+) {
+  with_server(() => {
+    dial_in(["ann", "bo"])
+    _ = send("ann", "REPLY")
+    _ = hear("bo")
+    for size in sizes {
+      expect write_bytes("bo", " ".repeat(size), 100ms).bytes() == ""
+      _ = send("ann", "SAY {size}")
+      expect hear("bo") == "SAID ann@acme {size}"
+    }
+
+    fits = sizes.sum(size => Int(size)) + "REPLY".size <= 2_048
+    expect send("bo", "REPLY\nDONE")
+      == "{if fits { "OK 2" } else { "ERR bad_text" }}\nERR not_your_floor"
+  })
+}
+
+test "a connection that's replaced is closed, whatever it has left unfinished" (size: PieceSize) {
+  with_server(() => {
+    dial_in(["bo"])
+    _ = write_bytes("bo", "x".repeat(size), 100ms)
+    _ = send("phone", "HELLO {token_of("bo")}")
+    goodbye = write_bytes("bo", "", 1s)
+    expect goodbye.bytes() == "BYE replaced\n" and goodbye.is_closed()
+  })
+}
+
 test "words that can't be saved aren't heard, and the meeting goes on once they can be" {
   with_server(() => {
     dial_in(["ann", "bo"])
