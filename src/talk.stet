@@ -33,8 +33,9 @@ pub const options: listener.Options = listener.Options {
 // However a connection ends, its Seat is dropped, and the member leaves.
 unique type Seat { session: Session, keeper: Timekeeper } cleanup leave(session, keeper)
 
-// A member's connection, and how much of the record it has been sent.
-type Line { seat: Seat, heard: Position }
+// A member's connection, and how much of the record it has been sent. While `is_too_long` is set,
+// the start of the line that's arriving has been dropped.
+type Line { seat: Seat, heard: Position, is_too_long: Bool = false }
 
 // The member has signed in on another connection.
 data Replaced {}
@@ -109,8 +110,9 @@ fn attend(edit connection: listener.Connection, member: Member, keeper: Timekeep
     news = database.watch(state => state.end() > heard)
     connection.mark_idle()
     input = connection.read_line_or(max_line_size, news.key, () => news.is_due()) catch :too_long {
-      connection.skip_line()
-      connection.send("ERR {Refusal.bad_text.name}\n")
+      // Waiting for the line's end would hold up the events, so it's dropped a piece at a time.
+      connection.skip(max_line_size)
+      line.is_too_long = true
       continue
     }
 
@@ -120,6 +122,8 @@ fn attend(edit connection: listener.Connection, member: Member, keeper: Timekeep
 
 fn Line.respond(edit self, edit connection: listener.Connection, text: [u8]) {
   keep_pace(edit connection, @seat.session.member)
+  if replace(edit @is_too_long, false) { return connection.send("ERR {Refusal.bad_text.name}\n") }
+
   command = protocol.parse_command(text, database.state().floor.current_topic()) catch reason {
     return connection.send("ERR {reason.name}\n")
   }
