@@ -652,6 +652,23 @@ test "words that can't be saved aren't heard, and the meeting goes on once they 
   })
 }
 
+test "a member who hangs up while the disk is full loses their turn and requests once it isn't" {
+  with_server(() => {
+    dial_in(["ann", "bo"])
+    _ = send("ann", "REPLY\nTOPIC Merger")
+    _ = send("bo", "REPLY")
+    set_disk_fault(:full)
+    close("ann")
+    wait(5s)
+    expect hear("bo") == ""
+
+    set_disk_fault(:ok)
+    wait(5s)
+    expect hear("bo") == "LEFT ann@acme\nENDED ann@acme left\nFLOOR bo@bolt reply #0 120000"
+    expect send("bo", "DONE") == "OK\nENDED bo@bolt done"
+  })
+}
+
 test "a member who is on the line can fetch the minutes while the disk is full" {
   with_server(() => {
     dial_in(["ann"])
