@@ -669,6 +669,36 @@ test "a member who hangs up while the disk is full loses their turn and requests
   })
 }
 
+// The members that STATUS lists as present, speaking, paused or waiting.
+fn members_listed(status: Str) -> Set<Text> {
+  Set.of(status.lines().filter(line => line.starts_with("| ")).flat_map(line => {
+    line.words().filter(word => word.contains("@")).map(word => "{word}")
+  }))
+}
+
+// This runs with each fault at each write.
+test "whatever fails as members come and go, the meeting doesn't wait for anyone who has gone" {
+  with_server(() => {
+    dial_in(["ann", "bo"])
+    _ = send("ann", "REPLY\nREPLY")
+    _ = send("bo", "ORDER\nQUESTION")
+    simulate(() => {
+      _ = tasks.all(
+        () => send("phone", "HELLO {token_of("ann")}"),
+        () => send("al", "HELLO {token_of("al")}\nREPLY"),
+        () => close("bo"),
+      )
+
+      for connection in ["ann", "phone", "al"] { close(connection) }
+      wait(1s)
+    })
+
+    wait(10s)
+    dial_in(["cy"])
+    expect members_listed(send("cy", "STATUS")) == Set.of(["cy@core"])
+  })
+}
+
 test "a member who is on the line can fetch the minutes while the disk is full" {
   with_server(() => {
     dial_in(["ann"])
