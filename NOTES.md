@@ -33,4 +33,4 @@
 - Topics nest at most 32 deep, and the agenda can't be closed.
 - Closing a topic ends the turn of whoever is speaking to it. Points of order belong to no topic's queue, so they go on, and each is minuted under the topic that was current when it began.
 - A member who sends more than 20 commands a second, after a burst of 200, is slowed down.
-- While nothing can be saved, nothing is relayed, nobody can join, and the speaker's clock still runs. A member who hangs up then stays listed as present until they dial in again or the server restarts, and their turns run out by time.
+- While nothing can be saved, nothing is relayed, nobody can join, and the speaker's clock still runs. A hang-up takes effect within about a second of the disk's recovery. Until then that member can still be called.

@@ -10,6 +10,7 @@ import server/listener
 import server/saved_state
 import ./events { TurnMs }
 import ./floor { Floor, Setup, TurnLengths }
+import ./hang_ups
 import ./member { Member }
 import ./privacy
 import ./state { database, State }
@@ -69,7 +70,7 @@ fn serve(address: net.Address, tokens: config.Tokens, keeper: Timekeeper) {
     port => Console.line("listening on {address.line_with_port(port)}"),
     connection => talk.handle_connection(edit connection, tokens, keeper),
     talk.send_goodbye,
-    background: () => keeper.run(),
+    background: () => _ = tasks.all(() => keeper.run(), () => hang_ups.keep_saving(keeper)),
   )
   if not has_listened { tasks.quit(1) }
 }
@@ -82,7 +83,8 @@ fn main() {
   tokens = read_tokens()
   setup = Setup { chairs: options.chairs(tokens), lengths: options.turn_lengths() }
   data: Path = options.data?.path() else "data"
-  with saved_state.Store = database.open_in(data, saved_state.Options {}) {
+  with saved_state.Store = database.open_in(data, saved_state.Options {}),
+      hang_ups.Unsaved = hang_ups.new() {
     keeper = timekeeper.start(setup)
     database.upkeep().run(() => serve(options.listen, tokens, keeper))
   }

@@ -652,12 +652,12 @@ test "words that can't be saved aren't heard, and the meeting goes on once they 
   })
 }
 
-test "a member who hangs up while the disk is full loses their turn and requests once it isn't" {
+test "a member who hangs up while the disk is failing loses their turn and requests once it works" {
   with_server(() => {
     dial_in(["ann", "bo"])
     _ = send("ann", "REPLY\nTOPIC Merger")
     _ = send("bo", "REPLY")
-    set_disk_fault(:full)
+    set_disk_fault(each(:full, :error))
     close("ann")
     wait(5s)
     expect hear("bo") == ""

@@ -24,6 +24,9 @@ pub EntryIndexes is store.Indexes<Position, Entry> {
 // One member's connection, from when they signed in.
 pub data Session { member: Member, joined_at: Position }
 
+// A connection's own number. Unlike its session, that's known before it has joined.
+pub type CallId = Int
+
 // Someone who has joined. While they're on the line, `joined_at` is that of their session.
 pub data Attendee { joined_at: Position? }
 
@@ -32,6 +35,7 @@ pub type State {
   clock_ms: Int = 0,  // The timekeeper's reading, up to which the floor's time has been counted.
   pub readonly record: store.Table<Position, Entry, store.InMemory, EntryIndexes> = store.Table(),
   pub readonly attendees: store.Table<Member, Attendee> = store.Table(),
+  calls: store.Table<CallId, Session, store.Unsaved> = store.Table(),
 }
 
 pub State is store.Tables
@@ -142,6 +146,19 @@ pub fn State.leave(edit self, session: Session, at: Moment) {
   @attendees.put(session.member, Attendee { joined_at: none })
   @write_down([:left(session.member)], at)
   @write_down(@floor.leave(session.member), at)
+}
+
+pub fn State.begin_call(edit self, call: CallId, member: Member, at: Moment) -> Session {
+  session = @join(member, at)
+  @calls.insert(call, session)
+  session
+}
+
+// Does nothing if the call never began, or has already ended.
+pub fn State.end_call(edit self, call: CallId, at: Moment) {
+  session = @calls.get(call) else return
+  @calls.remove(call)
+  @leave(session, at)
 }
 
 // No connection outlives the server, so this ends the sessions that its last run left behind.

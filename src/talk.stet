@@ -10,11 +10,12 @@ import server/rate
 import server/saved_state
 import ./commands
 import ./floor { Action }
+import ./hang_ups
 import ./member { Member }
 import ./minutes { Minutes }
 import ./protocol
 import ./refusal { Refusal }
-import ./state { database, Position, Session }
+import ./state { CallId, database, Position, Session }
 import ./timekeeper { Timekeeper }
 
 const max_line_size = 2_048
@@ -31,11 +32,17 @@ pub const options: listener.Options = listener.Options {
 }
 
 // However a connection ends, its Seat is dropped, and the member leaves.
-unique type Seat { session: Session, keeper: Timekeeper } cleanup leave(session, keeper)
+unique type Seat { call: CallId } cleanup leave(call)
 
 // A member's connection, and how much of the record it has been sent. While `is_too_long` is set,
 // the start of the line that's arriving has been dropped.
-type Line { seat: Seat, heard: Position, is_too_long: Bool = false }
+type Line {
+  seat: Seat,
+  session: Session,
+  keeper: Timekeeper,
+  heard: Position,
+  is_too_long: Bool = false,
+}
 
 // The member has signed in on another connection.
 data Replaced {}
@@ -94,12 +101,16 @@ fn sign_in(edit connection: listener.Connection, tokens: config.Tokens) -> Membe
 
 fn attend(edit connection: listener.Connection, member: Member, keeper: Timekeeper) {
   keep_pace(edit connection, member)
+
+  // The Seat comes first, since the join may be saved even if this task is stopped while it waits.
+  call = Random.below(Int.max_value())
+  seat = Seat { call }
   session = keeper.change((state, tx) => {
     tx.allow_when_full()  // If the record fills memory, members can still fetch it.
-    state.join(member, tx.now)
+    state.begin_call(call, member, tx.now)
   })
 
-  var line = Line { seat: Seat { session, keeper }, heard: session.joined_at }
+  var line = Line { seat, session, keeper, heard: session.joined_at }
   connection.send("OK {member}\n")
 
   // A member may only listen. TCP keepalive drops a dead one.
@@ -121,7 +132,7 @@ fn attend(edit connection: listener.Connection, member: Member, keeper: Timekeep
 }
 
 fn Line.respond(edit self, edit connection: listener.Connection, text: [u8]) {
-  keep_pace(edit connection, @seat.session.member)
+  keep_pace(edit connection, @session.member)
   if replace(edit @is_too_long, false) { return connection.send("ERR {Refusal.bad_text.name}\n") }
 
   command = protocol.parse_command(text, database.state().floor.current_topic()) catch reason {
@@ -145,8 +156,8 @@ fn keep_pace(edit connection: listener.Connection, member: Member) {
 
 // The reply comes after all that happened before the action, and before all that the action caused.
 fn Line.act(edit self, edit connection: listener.Connection, action: Action) {
-  session = @seat.session
-  (position, reply) = @seat.keeper.change((state, tx) => {
+  session = @session
+  (position, reply) = @keeper.change((state, tx) => {
     (state.end(), commands.act(edit state, session, action, tx.now))
   }) catch e {
     if not e.had_no_effect() { fail e }
@@ -159,7 +170,7 @@ fn Line.act(edit self, edit connection: listener.Connection, action: Action) {
 
 fn Line.send_status(edit self, edit connection: listener.Connection) {
   end = database.state().end()
-  lines = commands.status(database.state(), @seat.keeper.now_ms())
+  lines = commands.status(database.state(), @keeper.now_ms())
   @catch_up(edit connection, end)
   connection.send("{protocol.listing(lines)}OK\n")
 }
@@ -186,7 +197,7 @@ fn Line.send_minutes(edit self, edit connection: listener.Connection) {
 // Sends what happened before `end`. A slow client only falls behind in the record, so it holds up
 // nobody else and needs no outbox.
 fn Line.catch_up(edit self, edit connection: listener.Connection, end: Position) {
-  session = @seat.session
+  session = @session
   while @heard < end {
     entries =
       database.state().record.all().from(@heard).before(end).limit(entries_per_write).values()
@@ -205,16 +216,9 @@ fn Line.catch_up(edit self, edit connection: listener.Connection, end: Position)
   }
 }
 
-fn leave(session: Session, keeper: Timekeeper) {
+fn leave(call: CallId) {
   // In a shutdown everyone is leaving, and the next start records that.
-  if listener.is_stopping() { return }
-
-  keeper.change((state, tx) => {
-    tx.allow_when_full()
-    state.leave(session, tx.now)
-  }) catch e {
-    Log.line("can't save that a member left: {e}")
-  }
+  if not listener.is_stopping() { hang_ups.add(call) }
 }
 
 // The listener calls this whenever a connection ends, unless handle_connection returned normally.
