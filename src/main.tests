@@ -580,6 +580,17 @@ test "a member who floods the room is slowed down, and can still be interrupted"
   })
 }
 
+test "a line of speech doesn't cost a write of the queues" {
+  with_server(() => {
+    dial_in(["ann", "bo"])
+    _ = send("ann", "REPLY")
+    _ = send("bo", "TOPIC Merger")
+    writes = count_writes_containing("Merger")
+    for _ in 0..10 { _ = send("ann", "SAY hello") }
+    expect count_writes_containing("Merger") == writes
+  })
+}
+
 test "a member who stops reading holds up nobody, and misses nothing" {
   with_server(() => {
     dial_in(["ann", "bo"])
