@@ -540,7 +540,7 @@ test "no token is sent, logged or saved, even one that's wrong or out of place" 
   })
 }
 
-test "a title that never gets the floor isn't sent or logged, however its request ends" {
+test "a title that never gets the floor isn't sent, logged or saved, however its request ends" {
   with_server(() => {
     since = checkpoint()
     dial_in(["ann", "bo", "cy"])
@@ -563,7 +563,7 @@ test "a title that never gets the floor isn't sent or logged, however its reques
     wait(5m)
     sent += hear("cy") + send("latecomer", "HELLO {token_of("al")}\nSTATUS\nMINUTES")
     expect sent.contains("| waiting bo@bolt new_topic 2") and not sent.contains("Merger")
-    expect since.places_reached("Merger") == []
+    expect since.places_reached("Merger") == [] and count_writes_containing("Merger") == 0
   })
 }
 

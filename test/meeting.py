@@ -86,6 +86,44 @@ def turns_run_out_on_the_real_clock():
         assert server.wait(30) == 0
 
 
+def bytes_written(server):
+    with open(f"/proc/{server.pid}/io") as counts:
+        return next(int(line.split()[1]) for line in counts if line.startswith("wchar"))
+
+
+def what_a_change_writes_doesnt_grow_with_the_queues():
+    with Server("--data", "queues", "--topic-time", "1h") as server:
+        chair, speaker, *others = [Member(name) for name in NAMES[:22]]
+        speaker.command("TOPIC Dates")
+        for member in others:
+            for i in range(20):
+                member.command(f"TOPIC #0 {i:w<200}")
+
+        def join_and_hang_up():
+            Member(NAMES[22]).socket.shutdown(socket.SHUT_RDWR)
+            chair.read_through("LEFT")
+
+        def get_refused():
+            chair.send("DONE")
+            assert chair.input.readline() == "ERR not_your_floor\n"
+
+        for what, change in {
+            "SAY": lambda: speaker.command("SAY hello"),
+            "REPLY": lambda: chair.command("REPLY"),
+            "WITHDRAW": lambda: chair.command("WITHDRAW 402"),
+            "a refusal": get_refused,
+            "ORDER": lambda: chair.command("ORDER"),
+            "DONE": lambda: chair.command("DONE"),
+            "a visit": join_and_hang_up,
+            "CUT": lambda: chair.command(f"CUT {speaker.name}"),
+            "CLOSE": lambda: chair.command("CLOSE #1"),
+        }.items():
+            before = bytes_written(server)
+            change()
+            written = bytes_written(server) - before
+            assert written < 20_000, f"{what} wrote {written} bytes"  # The titles are 80,000.
+
+
 # The topics are nested as deeply as they may be, everyone has as many requests waiting as they may,
 # and each title and line is as long as it may be.
 def a_full_meeting_is_heard_and_outlasts_a_kill():
@@ -127,4 +165,5 @@ def a_full_meeting_is_heard_and_outlasts_a_kill():
 
 bad_settings_are_refused()
 turns_run_out_on_the_real_clock()
+what_a_change_writes_doesnt_grow_with_the_queues()
 a_full_meeting_is_heard_and_outlasts_a_kill()
