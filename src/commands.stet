@@ -7,14 +7,14 @@ import ./state { Attendee, Session, State }
 // Returns the reply.
 pub fn act(edit state: State, session: Session, action: Action, at: Moment) -> Text {
   state.act(session, action, at) catch reason { return "ERR {reason.name}" }
-  if action is :ask(_) { "OK {state.floor.last_ticket}" } else { "OK" }
+  if action is :ask(_) { "OK {state.floor().last_ticket}" } else { "OK" }
 }
 
 // Who is here, who is speaking, and each queue from the top of the stack down.
 pub fn status(state: State, now_ms: Int) -> List<Text> {
   presence_lines(state.attendees.all().to_list())
-    + turn_lines(state.floor.holder, state.deadline_ms(), state.floor.paused, now_ms)
-    + topic_lines(state.floor.stack, state.floor.waiters())
+    + turn_lines(state.floor().holder, state.deadline_ms(), state.floor().paused, now_ms)
+    + topic_lines(state.floor().stack, state.floor().waiters())
 }
 
 fn presence_lines(attendees: [(Member, Attendee)]) -> List<Text> {

@@ -306,6 +306,8 @@ pub fn Floor.reconvene(edit self, take setup: Setup) -> List<Event> {
   events
 }
 
+pub fn Floor.without_queues(self) -> Floor { Floor { ..self, waiting: [] } }
+
 // ## Topics
 
 pub fn Floor.current_topic(self) -> TopicId { @stack.last()?.id else agenda }

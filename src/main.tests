@@ -663,6 +663,22 @@ test "words that can't be saved aren't heard, and the meeting goes on once they 
   })
 }
 
+// The queues are only in memory, so the store can't get them back from the disk.
+test "a change that can't be saved leaves the queues as they were" {
+  with_server(() => {
+    dial_in(["ann", "bo", "cy"])
+    _ = send("ann", "TOPIC Dates\nREPLY")
+    _ = send("bo", "TOPIC Merger")
+    set_disk_fault(each(:full, :error))
+    _ = send("cy", each("QUESTION", "CLOSE #1"))
+    wait(5s)
+    set_disk_fault(:ok)
+    wait(5s)
+    expect send("ann", "STATUS")
+      .contains("Dates\n| waiting ann@acme reply 2\n| waiting bo@bolt new_topic 3\n| topic #0")
+  })
+}
+
 test "a member who hangs up while the disk is failing loses their turn and requests once it works" {
   with_server(() => {
     dial_in(["ann", "bo"])

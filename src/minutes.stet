@@ -22,7 +22,7 @@ pub fn heading(state: State) -> List<Text> {
   by_organization = state.attendees.all().keys().group_by(member => member.organization)
   for organization in by_organization.keys().sorted() {
     names = by_organization[organization].map(member => member.name).join(", ")
-    seconds = state.floor.ms_spoken(organization) / 1_000
+    seconds = state.floor().ms_spoken(organization) / 1_000
     lines.push(
       "  {organization}, {seconds / 60}m{(seconds % 60).zero_pad(2)}s on the floor: {names}"
     )

@@ -31,14 +31,17 @@ pub type CallId = Int
 pub data Attendee { joined_at: Position? }
 
 pub type State {
-  pub readonly floor: Floor = Floor.new(),
+  // Each change writes all of `saved_floor`. So that leaves out the queues, which may be long, and
+  // which a restart empties anyway. The whole floor is the one row of `live_floor`.
+  saved_floor: Floor = Floor.new(),
+  live_floor: store.Table<Int, Frozen<Floor>, store.Unsaved> = store.Table(),
   clock_ms: Int = 0,  // The timekeeper's reading, up to which the floor's time has been counted.
   pub readonly record: store.Table<Position, Entry, store.InMemory, EntryIndexes> = store.Table(),
   pub readonly attendees: store.Table<Member, Attendee> = store.Table(),
   calls: store.Table<CallId, Session, store.Unsaved> = store.Table(),
 }
 
-pub State is store.Tables
+pub State is store.Tables { saved_floor as "floor" }
 
 pub const database = saved_state.Database<State>.new()
 
@@ -51,6 +54,29 @@ pub State is saved_state.Stored {
       tx.keeps_rule("an entry in the record is never changed or removed", record_is_fixed)
     proved require kept_record_is_fixed
   }
+}
+
+pub fn State.floor(self) -> Frozen<Floor> { @live_floor.get(0) else Frozen.of(@saved_floor) }
+
+fn State.set_floor(edit self, take floor: Floor) {
+  // All that a restart keeps is saved, and no waiting request is.
+  claim identical(@floor().value, old floor)
+  claim identical(@saved_floor, (old floor).without_queues()), @saved_floor.waiting == []
+
+  @saved_floor = floor.without_queues()
+  @live_floor.put(0, Frozen.of(floor))
+}
+
+// Keeps what `change` makes of the floor, and records its events.
+inline fn State.change_floor<E>(
+  edit self,
+  at: Moment,
+  change: fn(edit Floor) -> List<Event> fails E,
+) fails E {
+  var floor = @floor().into_owned()
+  events = change(edit floor)
+  @set_floor(floor)
+  @write_down(events, at)
 }
 
 pub spec fn State.counted_ms(self) -> Int { @clock_ms }
@@ -99,11 +125,11 @@ pub fn State.advance_clock(edit self, now_ms: Int, at: Moment) {
 
   elapsed = Size.of(now_ms - @clock_ms) else panic("the steady clock never goes back")
   @clock_ms = now_ms
-  @write_down(@floor.pass_time(elapsed), at)
+  @change_floor(at, floor => floor.pass_time(elapsed))
 }
 
 // The timekeeper's reading at which the current turn will run out.
-pub fn State.deadline_ms(self) -> Int? { @floor.holder.map(turn => @clock_ms + turn.ms_left) }
+pub fn State.deadline_ms(self) -> Int? { @floor().holder.map(turn => @clock_ms + turn.ms_left) }
 
 // Replaces the member's earlier session, if they have one. They keep their turn and their requests.
 pub fn State.join(edit self, member: Member, at: Moment) -> Session {
@@ -121,7 +147,7 @@ pub fn State.act(edit self, session: Session, action: Action, at: Moment) fails 
   // Only a member's latest session acts for them, and the record gets just what came of it.
   claim succeeds
     == (old @attendees.row(session.member)?.joined_at == session.joined_at
-      and is_allowed(old @floor, session.member, action))
+      and is_allowed((old self).floor(), session.member, action))
   claim before Floor.act(_, member, asked) { member == session.member and asked == action }
   claim if succeeds {
     last Floor.act returned events and has_added(old self, self, events)
@@ -130,7 +156,7 @@ pub fn State.act(edit self, session: Session, action: Action, at: Moment) fails 
   claim if fails { identical(self, old self) }
 
   if not @is_current(session) { fail Refusal.replaced }
-  @write_down(@floor.act(session.member, action), at)
+  @change_floor(at, floor => floor.act(session.member, action))
 }
 
 // Does nothing if the session has already ended or been replaced.
@@ -145,7 +171,7 @@ pub fn State.leave(edit self, session: Session, at: Moment) {
   if not @is_current(session) { return }
   @attendees.put(session.member, Attendee { joined_at: none })
   @write_down([:left(session.member)], at)
-  @write_down(@floor.leave(session.member), at)
+  @change_floor(at, floor => floor.leave(session.member))
 }
 
 pub fn State.begin_call(edit self, call: CallId, member: Member, at: Moment) -> Session {
@@ -164,14 +190,14 @@ pub fn State.end_call(edit self, call: CallId, at: Moment) {
 // No connection outlives the server, so this ends the sessions that its last run left behind.
 pub fn State.reconvene(edit self, setup: Setup, at: Moment) {
   claim keeps_entries(old self, self)
-  claim @floor.stack == old @floor.stack,
-    identical(@floor.ms_by_organization, old @floor.ms_by_organization)
+  claim @floor().stack == (old self).floor().stack,
+    identical(@floor().ms_by_organization, (old self).floor().ms_by_organization)
 
   @clock_ms = 0
-  @write_down(@floor.reconvene(setup), at)
+  @change_floor(at, floor => floor.reconvene(setup))
   for (member, attendee) in @attendees.all().to_list() {
     invariant keeps_entries(old self, self)
-    invariant @floor.waiting == [] and @floor.stack == old @floor.stack
+    invariant @floor().waiting == [] and @floor().stack == (old self).floor().stack
 
     if attendee.joined_at is some(joined_at) { @leave(Session { member, joined_at }, at) }
   }

@@ -135,7 +135,7 @@ fn Line.respond(edit self, edit connection: listener.Connection, text: [u8]) {
   keep_pace(edit connection, @session.member)
   if replace(edit @is_too_long, false) { return connection.send("ERR {Refusal.bad_text.name}\n") }
 
-  command = protocol.parse_command(text, database.state().floor.current_topic()) catch reason {
+  command = protocol.parse_command(text, database.state().floor().current_topic()) catch reason {
     return connection.send("ERR {reason.name}\n")
   }
 
