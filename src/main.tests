@@ -371,6 +371,21 @@ test "the minutes are nested by topic" {
   })
 }
 
+test "a turn that a shutdown cut short is minuted as ending then, and its time is counted" {
+  with_server(() => {
+    dial_in(["ann"])
+    _ = send("ann", "REPLY")
+    wait(100s)
+    send_sigterm()
+    wait(48h, jumps: 1)
+    start([])
+    dial_in(["cy"])
+    minutes = send("cy", "MINUTES")
+    expect minutes.ends_with("|   2027-03-01T09:01:40Z ann@acme was disconnected\nOK")
+    expect minutes.contains("acme, 1m40s on the floor")
+  })
+}
+
 test "minutes of several pages have every line once, in order" {
   with_server(() => {
     dial_in(["ann"])
