@@ -39,7 +39,8 @@ pub type Step =
   | mishap(Mishap)
 
 // These share one step, since a meeting that had them often would never get far.
-pub type Mishap = hang_up(Who) | dial_in(Who) | drop_speaker | restart
+pub type Mishap = hang_up(Who) | dial_in(Who) | drop_speaker | restart(Stop)
+pub type Stop = shutdown | power_loss
 
 // What only the speaker or the chair may do.
 pub type Meddling = finish | cut(Who) | close(topic: Small)
@@ -57,6 +58,7 @@ pub data Note { topic: Int, line: Text, opens: Int? = none }
 pub data Model {
   tick_ms: Int,  // A point of order lasts two ticks, and each kind after it lasts one more.
   now_ms: Int = 0,
+  last_news_ms: Int = 0,
   discussions: List<Discussion> = [Discussion { id: 0, title: "Agenda" }],
   objections: List<Waiter> = [],
   speakers: List<Speaker> = [],  // The last has the floor, and any before it was interrupted.
@@ -79,7 +81,7 @@ table ticks_for(kind: Kind) -> Int {
 
 // ## What a step stands for
 
-pub type Deed = send(Who, Action) | wait(ms: Size) | dial_in(Who) | hang_up(Who) | restart
+pub type Deed = send(Who, Action) | wait(ms: Size) | dial_in(Who) | hang_up(Who) | restart(Stop)
 
 pub fn Model.choose(self, step: Step) -> Deed {
   speaker = @speakers.last()?.who else Who.ann
@@ -101,7 +103,7 @@ pub fn Model.choose(self, step: Step) -> Deed {
     :mishap(:hang_up(who)) => :hang_up(who)
     :mishap(:dial_in(who)) => :dial_in(who)
     :mishap(:drop_speaker) => :hang_up(speaker)
-    :mishap(:restart) => :restart
+    :mishap(:restart(stop)) => :restart(stop)
   }
 }
 
@@ -210,10 +212,16 @@ pub fn Model.hang_up(edit self, who: Who) {
   @call_next()
 }
 
-pub fn Model.restart(edit self) {
+// After a power loss, the meeting is only known to have lasted until its last event.
+pub fn Model.restart(edit self, stop: Stop) {
+  if stop is :shutdown { @save() }
   @spoken = @saved
   @remove_waiters(_ => true)
+
+  now_ms = @now_ms
+  if stop is :power_loss { @now_ms = @last_news_ms }
   @end_turns("left", _ => true)
+  @now_ms = now_ms
 }
 
 // Returns early if a turn runs out.
@@ -305,7 +313,10 @@ fn Model.call(edit self, waiter: Waiter) {
 
 // ## What's announced
 
-pub fn Model.tell(edit self, line: Text) { @news.push(News { line }) }
+pub fn Model.tell(edit self, line: Text) {
+  @news.push(News { line })
+  @last_news_ms = @now_ms
+}
 
 pub fn lines_for(who: Who, news: [News]) -> List<Text> {
   news.filter(it => it.only_for is none or it.only_for == who).map(it => it.line)

@@ -32,8 +32,8 @@ fn take_step(edit floor: Floor, edit model: Model, step: Step) -> List<Event> {
       model.save()
       floor.pass_time(ms)
     }
-    :restart => {
-      model.restart()
+    :restart(stop) => {
+      model.restart(stop)
       reconvene(edit floor)
     }
   }

@@ -1,9 +1,9 @@
 // Plays generated meetings through the real main, and compares every line that each connection is
 // sent with the plain model in model.tests.
-import server/scenarios { checkpoint, close, power_loss, start, wait }
+import server/scenarios { checkpoint, close, power_loss, send_sigterm, start, wait }
 import ./floor { Action }
 import ./main as program
-import ./model { lines_for, Model, Step, Who }
+import ./model { lines_for, Model, Step, Stop, Who }
 import ./scenes { hear, send, token_of, usual_settings }
 
 with scenarios
@@ -144,13 +144,13 @@ fn Meeting.take_step(edit self, step: Step) {
     :wait(ms) => for _ in 0..max(ms / tick_ms, 1) { @await_tick() }
     :dial_in(who) => @dial_in(who)
     :hang_up(who) => @hang_up(who)
-    :restart => {
+    :restart(stop) => {
       @await_tick()
-      @await_multiple(1_000)  // The time since the last save is lost.
-      power_loss()
+      @await_multiple(1_000)  // A power loss loses the time since the last save.
+      if stop is :shutdown { send_sigterm() } else { power_loss() }
       @callers.clear()
-      @model.restart()
-      @announce()
+      @model.restart(stop)
+      @await_tick()
       start([])
     }
   }
@@ -158,7 +158,10 @@ fn Meeting.take_step(edit self, step: Step) {
   @check_connections()
 }
 
-test "each connection, STATUS and the minutes say just what the model does" (steps: [Step; 50]) {
+test "each connection, STATUS and the minutes say just what the model does" (
+  steps: [Step; 50],
+  stop: Stop,
+) {
   scenarios.run(main, settings: usual_settings() + turn_flags, () => {
     var meeting = Meeting.new()
     for who in Who.all { meeting.dial_in(who) }
@@ -168,6 +171,9 @@ test "each connection, STATUS and the minutes say just what the model does" (ste
       meeting.check_listing("STATUS", model => model.status(present))
     }
 
+    // Few meetings would be stopped during a turn by chance.
+    meeting.take_step(:ask_now(:al, :point_of_order))
+    meeting.take_step(:mishap(:restart(stop)))
     meeting.dial_in(:bo)
     meeting.check_listing("MINUTES", model => model.minutes())
   })
