@@ -73,6 +73,7 @@ fn serve(address: net.Address, tokens: config.Tokens, keeper: Timekeeper) {
     background: () => _ = tasks.all(() => keeper.run(), () => hang_ups.keep_saving(keeper)),
   )
   if not has_listened { tasks.quit(1) }
+  keeper.adjourn()
 }
 
 // The exit code is 2 for a bad setting, 3 if the data is in use, 4 if it's damaged, and 1 for any

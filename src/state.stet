@@ -84,6 +84,8 @@ pub spec fn State.counted_ms(self) -> Int { @clock_ms }
 // The position that the next entry will have.
 pub fn State.end(self) -> Position { @record.size() }
 
+pub fn State.last_event_at(self) -> Moment? { @record.get(try Position.of(@end() - 1))?.at }
+
 pub type Record = store.Table<Position, Entry, store.InMemory, EntryIndexes>
 
 // Returns the topic's first entry from `start` up to `end`.
@@ -187,7 +189,8 @@ pub fn State.end_call(edit self, call: CallId, at: Moment) {
   @leave(session, at)
 }
 
-// No connection outlives the server, so this ends the sessions that its last run left behind.
+// No connection outlives the server, so this ends every session as it stops, and again as it
+// starts.
 pub fn State.reconvene(edit self, setup: Setup, at: Moment) {
   claim keeps_entries(old self, self)
   claim @floor().stack == (old self).floor().stack,

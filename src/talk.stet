@@ -217,7 +217,7 @@ fn Line.catch_up(edit self, edit connection: listener.Connection, end: Position)
 }
 
 fn leave(call: CallId) {
-  // In a shutdown everyone is leaving, and the next start records that.
+  // In a shutdown everyone is leaving, and Timekeeper.adjourn records that.
   if not listener.is_stopping() { hang_ups.add(call) }
 }
 

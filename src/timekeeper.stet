@@ -14,10 +14,23 @@ pub type Timekeeper { started: MonotonicTime }
 pub fn start(setup: Setup) -> Timekeeper {
   database.change(rules.no_caller(), (state, tx) => {
     tx.allow_when_full()
-    state.reconvene(setup, tx.now)
+
+    // If that run crashed, the meeting is only known to have lasted until its last event.
+    state.reconvene(setup, state.last_event_at() else tx.now)
   })
 
   Timekeeper { started: Clock.monotonic() }
+}
+
+// Ends every turn and session, once the last connection has closed. If that can't be saved, it's
+// left to the next start.
+pub fn Timekeeper.adjourn(self) {
+  @change((state, tx) => {
+    tx.allow_when_full()
+    state.reconvene(state.floor().setup, tx.now)
+  }) catch e {
+    Log.line("can't save that the meeting stopped: {e}")
+  }
 }
 
 pub fn Timekeeper.now_ms(self) -> Int { (Clock.monotonic() - @started).ms() }
