@@ -163,6 +163,21 @@ test "an organization's time on the floor outlasts a restart" {
   })
 }
 
+test "STATUS and the minutes count the time of a speaker who has sent nothing for a while" {
+  with_server(() => {
+    dial_in(["ann", "al", "bo", "cy"])
+    _ = send("bo", "REPLY")
+    wait(10s)
+    _ = send("bo", "DONE")
+    for name in ["ann", "al", "bo"] { _ = send(name, "REPLY") }
+    wait(100s)
+    expect send("cy", "STATUS")
+      .ends_with("| waiting bo@bolt reply 4\n| waiting al@acme reply 3\nOK")
+    expect send("cy", "MINUTES").contains("acme, 1m40s on the floor")
+    expect send("ann", "DONE").ends_with("FLOOR bo@bolt reply #0 120000")
+  })
+}
+
 test "the clock stops for an interrupted speaker, and runs out after they resume" {
   with_server(() => {
     dial_in(["ann", "bo", "cy"])
