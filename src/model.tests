@@ -341,7 +341,7 @@ pub fn Model.status(self, present: [Who]) -> List<Text> {
 }
 
 fn Model.list_queue(self, queue: [Waiter]) -> List<Text> {
-  in_calling_order(queue, @saved).map(it => "waiting {it.who.label()} {it.kind.name} {it.ticket}")
+  in_calling_order(queue, @spoken).map(it => "waiting {it.who.label()} {it.kind.name} {it.ticket}")
 }
 
 // ## MINUTES
@@ -372,7 +372,7 @@ pub fn Model.minutes(self) -> List<Text> {
     names = Who.all
       .filter(who => @attendees.has(who) and who.organization == organization)
       .map(who => who.name)
-    seconds = (@saved.get(organization) else 0) / 1_000
+    seconds = (@spoken.get(organization) else 0) / 1_000
     time = "{seconds / 60}m{(seconds % 60).zero_pad(2)}s"
     if not names.is_empty() {
       lines.push("  {organization}, {time} on the floor: {names.join(", ")}")

@@ -171,8 +171,10 @@ test "each connection, STATUS and the minutes say just what the model does" (
       meeting.check_listing("STATUS", model => model.status(present))
     }
 
-    // Few meetings would be stopped during a turn by chance.
+    // Few meetings would be minuted and stopped during a quiet turn by chance.
     meeting.take_step(:ask_now(:al, :point_of_order))
+    meeting.await_multiple(1_000)
+    meeting.check_listing("MINUTES", model => model.minutes())
     meeting.take_step(:mishap(:restart(stop)))
     meeting.dial_in(:bo)
     meeting.check_listing("MINUTES", model => model.minutes())
