@@ -26,7 +26,7 @@
 - A request that names no topic is for the one that's current as the line is read. Another may open before the request is saved, and the room then hears of that before the reply.
 - A latecomer isn't sent earlier events, and can ask for STATUS or MINUTES.
 - The room isn't told of requests, but STATUS shows them, without their titles. A title that never got the floor isn't in the minutes either.
-- The order of a queue in STATUS, and the organizations' times in MINUTES, count the current turn only up to the last saved command.
+- The order of a queue in STATUS, and the organizations' times in MINUTES, count the current turn so far. So that order can change as the turn goes on.
 - A command is judged when the server takes it up. Words that come after a turn's time is up are refused, even if the room hasn't yet been told that it ended.
 - A line of speech has at most 1,000 bytes, and a title 200. Neither can be blank, or have a control character or a mark that changes the direction of text.
 - A member can't wait twice with the same request, or with more than 20, though a point of order is allowed beyond that. The holder can't raise one.

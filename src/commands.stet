@@ -12,9 +12,10 @@ pub fn act(edit state: State, session: Session, action: Action, at: Moment) -> T
 
 // Who is here, who is speaking, and each queue from the top of the stack down.
 pub fn status(state: State, now_ms: Int) -> List<Text> {
+  waiters = state.floor().charged(state.uncounted_ms(now_ms)).waiters()
   presence_lines(state.attendees.all().to_list())
     + turn_lines(state.floor().holder, state.deadline_ms(), state.floor().paused, now_ms)
-    + topic_lines(state.floor().stack, state.floor().waiters())
+    + topic_lines(state.floor().stack, waiters)
 }
 
 fn presence_lines(attendees: [(Member, Attendee)]) -> List<Text> {

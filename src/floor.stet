@@ -283,6 +283,14 @@ fn Floor.charge_holder(edit self, ms: Size) -> List<Event> {
   events
 }
 
+// A copy whose holder has been charged for this much more time. Nobody is called, so it's only for
+// listing the queues and the times.
+pub fn Floor.charged(self, ms: Size) -> Floor {
+  var floor = copy self
+  _ = floor.charge_holder(ms)
+  floor
+}
+
 // Clears the floor for a new sitting. Everyone has hung up at once, so nobody is called.
 pub fn Floor.reconvene(edit self, take setup: Setup) -> List<Event> {
   claim is_settled(self), is_wordless(result, self)

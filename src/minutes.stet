@@ -17,12 +17,13 @@ pub fn Minutes.new(end: Position) -> Minutes {
 pub fn Minutes.is_finished(self) -> Bool { @open_sections.is_empty() }
 
 // The lines that come before the first page.
-pub fn heading(state: State) -> List<Text> {
+pub fn heading(state: State, now_ms: Int) -> List<Text> {
+  floor = state.floor().charged(state.uncounted_ms(now_ms))
   var lines: List<Text> = ["Attendance"]
   by_organization = state.attendees.all().keys().group_by(member => member.organization)
   for organization in by_organization.keys().sorted() {
     names = by_organization[organization].map(member => member.name).join(", ")
-    seconds = state.floor().ms_spoken(organization) / 1_000
+    seconds = floor.ms_spoken(organization) / 1_000
     lines.push(
       "  {organization}, {seconds / 60}m{(seconds % 60).zero_pad(2)}s on the floor: {names}"
     )

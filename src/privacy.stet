@@ -19,8 +19,8 @@ pub proof fn status_hides_title(a: State, b: State, secret: Proposal, now_ms: In
   claim commands.status(a, now_ms) == commands.status(b, now_ms)
 }
 
-pub proof fn heading_hides_title(a: State, b: State, secret: Proposal) {
+pub proof fn heading_hides_title(a: State, b: State, secret: Proposal, now_ms: Int) {
   require states_look_alike(a, b, secret)
 
-  claim minutes.heading(a) == minutes.heading(b)
+  claim minutes.heading(a, now_ms) == minutes.heading(b, now_ms)
 }

@@ -120,12 +120,17 @@ fn State.write_down(edit self, events: [Event], at: Moment) {
   for event in events { @record.insert(@end(), Entry { at, event }) }
 }
 
+// The time that has passed since the last change.
+pub fn State.uncounted_ms(self, now_ms: Int) -> Size {
+  Size.of(now_ms - @clock_ms) else panic("the steady clock never goes back")
+}
+
 pub fn State.advance_clock(edit self, now_ms: Int, at: Moment) {
   claim Floor.pass_time.calls.size == 1, @clock_ms == now_ms
   claim before Floor.pass_time(_, ms) { ms == now_ms - old @clock_ms }
   claim last Floor.pass_time returned events and has_added(old self, self, events)
 
-  elapsed = Size.of(now_ms - @clock_ms) else panic("the steady clock never goes back")
+  elapsed = @uncounted_ms(now_ms)
   @clock_ms = now_ms
   @change_floor(at, floor => floor.pass_time(elapsed))
 }

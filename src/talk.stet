@@ -180,7 +180,7 @@ fn Line.send_minutes(edit self, edit connection: listener.Connection) {
   claim before Minutes.new(stop) { last Line.catch_up(end: stop) returned _ }
 
   end = database.state().end()
-  heading = minutes.heading(database.state())
+  heading = minutes.heading(database.state(), @keeper.now_ms())
   @catch_up(edit connection, end)
   connection.send(protocol.listing(heading))
 
