@@ -31,6 +31,14 @@ test "a stranger is turned away, and gets no second try" {
   })
 }
 
+test "a member whose token is several words can sign in" {
+  with_server(() => {
+    kill()
+    start(["MEMBERS=cy@core:correct horse battery staple"])
+    expect send("cy", "HELLO correct horse battery staple") == "OK cy@core\nJOINED cy@core"
+  })
+}
+
 test "dialing in again replaces the old connection" {
   with_server(() => {
     dial_in(["ann", "bo"])
