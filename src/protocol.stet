@@ -7,10 +7,11 @@ import ./words { Title, Words }
 
 pub type Command = act(Action) | status | minutes
 
-// Returns the token from a connection's first line.
+// Returns the token from a connection's first line, which is all that follows HELLO.
 pub fn parse_hello(line: [u8]) -> Text? {
-  [verb, token] = (try line.utf8()).words().list() else return none
-  if verb.equals_no_case_ascii("HELLO") { token } else { none }
+  text = (try line.utf8()).trim()
+  [verb, _, ..] = text.words().list() else return none
+  if verb.equals_no_case_ascii("HELLO") { text.trim_prefix(verb).trim() } else { none }
 }
 
 // A command that names no topic is about the `current` one.
