@@ -31,7 +31,7 @@ pub fn keep_saving(keeper: Timekeeper) {
 fn save(calls: [CallId], keeper: Timekeeper) -> Bool {
   keeper.change((state, tx) => {
     tx.allow_when_full()
-    for call in calls { state.end_call(call, tx.now) }
+    state.end_calls(calls, tx.now)
   }) catch e {
     Log.line("can't save that a member left: {e}")
     return false

@@ -1,6 +1,7 @@
 // Writes the record out as minutes, with each topic nested at the point where it was raised.
 import time
 import ./events { agenda, Ending, Kind, TopicId }
+import ./member { Label, Member }
 import ./state { Entry, next_on_topic, Position, Record, State }
 
 // A topic whose entries have been written up to `next`.
@@ -19,17 +20,21 @@ pub fn Minutes.is_finished(self) -> Bool { @open_sections.is_empty() }
 // The lines that come before the first page.
 pub fn heading(state: State, now_ms: Int) -> List<Text> {
   floor = state.floor().charged(state.uncounted_ms(now_ms))
+  attendance(state.attendees.all().keys(), floor.ms_by_organization) + ["#{agenda} Agenda"]
+}
+
+fn attendance(members: [Member], ms_by_organization: Map<Label, Int>) -> List<Text> {
   var lines: List<Text> = ["Attendance"]
-  by_organization = state.attendees.all().keys().group_by(member => member.organization)
+  by_organization = members.group_by(member => member.organization)
   for organization in by_organization.keys().sorted() {
     names = by_organization[organization].map(member => member.name).join(", ")
-    seconds = floor.ms_spoken(organization) / 1_000
+    seconds = (ms_by_organization.get(organization) else 0) / 1_000
     lines.push(
       "  {organization}, {seconds / 60}m{(seconds % 60).zero_pad(2)}s on the floor: {names}"
     )
   }
 
-  lines + ["#{agenda} Agenda"]
+  lines
 }
 
 // This gets only the record, so it can't give away a title that's still waiting.

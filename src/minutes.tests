@@ -1,5 +1,3 @@
-import ./member { Member }
-
 const ann = Member { name: "ann", organization: "acme" }
 
 test "pages of any size fit together, and leave out what happens between them" {

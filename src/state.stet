@@ -187,11 +187,17 @@ pub fn State.begin_call(edit self, call: CallId, member: Member, at: Moment) -> 
   session
 }
 
-// Does nothing if the call never began, or has already ended.
-pub fn State.end_call(edit self, call: CallId, at: Moment) {
-  session = @calls.get(call) else return
-  @calls.remove(call)
-  @leave(session, at)
+// Skips any call that never began, or has already ended.
+pub fn State.end_calls(edit self, calls: [CallId], at: Moment) {
+  claim keeps_entries(old self, self)
+
+  for call in calls {
+    invariant keeps_entries(old self, self)
+
+    session = @calls.get(call) else continue
+    @calls.remove(call)
+    @leave(session, at)
+  }
 }
 
 // No connection outlives the server, so this ends every session as it stops, and again as it
