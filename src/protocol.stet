@@ -72,6 +72,9 @@ pub fn announce(event: Event, listener: Member) -> Text? {
   // Everyone is told of everything, apart from a notice that's for another member.
   claim (result is none) == (event is :dropped(member, _, _) and member != listener)
 
+  // Words go out whole, under their speaker's name.
+  claim if event is :said(turn, words) { result == "SAID {turn.member} {words}" }
+
   // The time that the room is told is the time that the turn has.
   claim if event is :paused(turn) { result == "PAUSED {turn.member} {turn.ms_left}" }
   claim if event is :resumed(turn) { result == "RESUMED {turn.member} {turn.ms_left}" }

@@ -60,7 +60,7 @@ pub fn State.floor(self) -> Frozen<Floor> { @live_floor.get(0) else Frozen.of(@s
 
 fn State.set_floor(edit self, take floor: Floor) {
   // All that a restart keeps is saved, and no waiting request is.
-  claim identical(@floor().value, old floor)
+  claim has_floor(self, old floor)
   claim identical(@saved_floor, (old floor).without_queues()), @saved_floor.waiting == []
 
   @saved_floor = floor.without_queues()
@@ -114,6 +114,9 @@ spec fn keeps_entries(before: State, after: State) -> Bool {
   }
 }
 
+// The floor's claims are about one call. This ties each call to the floor that's kept between them.
+spec fn has_floor(state: State, floor: Floor) -> Bool { identical(state.floor().value, floor) }
+
 fn State.write_down(edit self, events: [Event], at: Moment) {
   claim has_added(old self, self, events)
 
@@ -127,7 +130,11 @@ pub fn State.uncounted_ms(self, now_ms: Int) -> Size {
 
 pub fn State.advance_clock(edit self, now_ms: Int, at: Moment) {
   claim Floor.pass_time.calls.size == 1, @clock_ms == now_ms
-  claim before Floor.pass_time(_, ms) { ms == now_ms - old @clock_ms }
+  claim before Floor.pass_time(floor, ms) {
+    has_floor(old self, floor) and ms == now_ms - old @clock_ms
+  }
+
+  claim every Floor.pass_time(floor, _) returned _ { has_floor(self, floor) }
   claim last Floor.pass_time returned events and has_added(old self, self, events)
 
   elapsed = @uncounted_ms(now_ms)
@@ -140,6 +147,11 @@ pub fn State.deadline_ms(self) -> Int? { @floor().holder.map(turn => @clock_ms +
 
 // Replaces the member's earlier session, if they have one. They keep their turn and their requests.
 pub fn State.join(edit self, member: Member, at: Moment) -> Session {
+  // No earlier session began at this place in the record, and only this one is now the member's.
+  claim result == Session { member, joined_at: (old self).end() }
+  claim @attendees.row(member)?.joined_at == result.joined_at
+  claim has_added(old self, self, [:joined(member)]), has_floor(self, (old self).floor())
+
   session = Session { member, joined_at: @end() }
   @attendees.put(member, Attendee { joined_at: session.joined_at })
   @write_down([:joined(member)], at)
@@ -155,7 +167,12 @@ pub fn State.act(edit self, session: Session, action: Action, at: Moment) fails 
   claim succeeds
     == (old @attendees.row(session.member)?.joined_at == session.joined_at
       and is_allowed((old self).floor(), session.member, action))
-  claim before Floor.act(_, member, asked) { member == session.member and asked == action }
+  claim before Floor.act(floor, member, asked) {
+    has_floor(old self, floor) and member == session.member and asked == action
+  }
+
+  claim Floor.act.calls.size <= 1
+  claim every Floor.act(floor, _, _) returned _ { has_floor(self, floor) }
   claim if succeeds {
     last Floor.act returned events and has_added(old self, self, events)
   }
@@ -174,6 +191,10 @@ pub fn State.leave(edit self, session: Session, at: Moment) {
   } else {
     identical(self, old self)
   }
+
+  claim Floor.leave.calls.size <= 1
+  claim before Floor.leave(floor, _) { has_floor(old self, floor) }
+  claim every Floor.leave(floor, _) returned _ { has_floor(self, floor) }
 
   if not @is_current(session) { return }
   @attendees.put(session.member, Attendee { joined_at: none })
