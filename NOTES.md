@@ -1,15 +1,5 @@
 # Notes
 
-## Open questions about the spec
-- **Who may close a topic?** The spec doesn't say. Only a chair may, since anyone else could use it to silence the replies. A chair may also end a turn, which is the remedy for a point of order that isn't one.
-- **What interrupts a speaker?** Only a point of order. A clarifying question waits, at the front of its topic's queue. One point of order doesn't interrupt another.
-- **Does an interrupted speaker resume if their topic is closed meanwhile, or they hang up?** No. Their turn ends, and the room is told.
-- **Can points of order be rationed?** The spec says that they go first, so they aren't. A member who keeps raising them can hold up the meeting, even if a chair cuts each one. Taking them out of MEMBERS needs a restart, which empties every queue. The alternative is a wait after a cut, or a way for a chair to remove a member.
-- **What is "spoken least"?** The time that an organization's members have held the floor in this meeting, for any reason. It only orders requests of the same kind. So pasting 150 prepared lines costs almost nothing. The alternative is to count words too.
-- **What becomes of the topics above a closed one?** They stay open, with their queues. The closed one still counts toward their depth, as it does in the minutes.
-- **Should a member who dials in again be sent what they missed?** They aren't. If their old line had died unnoticed, a DROPPED that was sent on it is lost, and only STATUS shows that the request has gone. The alternative is for HELLO to say how much the member has heard.
-- **Should one member's connections be limited?** They aren't. A member who keeps dialing in hundreds of times a second can fill the server's slots for as long as they go on, and others get `BYE full`. Strangers can't, and those on the line stay on. A limit could also refuse an honest redial.
-
 ## Rules that must always hold
 1. Only the floor holder's words reach the room.
 2. Points of order go first. After them come clarifying questions, then replies, then new topics.
@@ -19,8 +9,18 @@
 6. The floor is never left empty while someone is waiting to speak to the current topic.
 7. Whatever the room heard is in the minutes, under its topic, even after a crash.
 8. Nobody but its proposer learns a topic's title until it opens, and the token that a member signs in with is never sent on, logged or saved.
+9. A member who redials to replace a dead line is told of every request that a closing took from them meanwhile.
+10. One member's sign-ins never keep another member out.
+11. A barred member never holds the floor, or waits, with a point of order. Everyone else's still go first.
 
 ## Other rules
+- Only a chair may close a topic, end another's turn, or set or lift a bar.
+- Only a point of order interrupts a speaker. A clarifying question waits, at the front of its topic's queue.
+- A paused turn ends if its topic closes or its speaker hangs up, and the room is told.
+- "Spoken least" is the time that an organization's members have held the floor in this meeting, for any reason. Words aren't counted.
+- The topics above a closed one stay open, with their queues. The closed one still counts toward their depth, as it does in the minutes.
+- A bar takes away a member's points of order and nothing else. They may be absent, and it outlasts hang-ups and restarts until a chair lifts it.
+- A bar stays even if a restart makes its member a chair, or takes them out of MEMBERS. Any chair can still lift it, including that member.
 - A name and an organization each have 1 to 32 lower-case letters, digits, `-`, `.` or `_`. They come from MEMBERS, so nobody can pick an organization to move up the queue.
 - A token is all that follows HELLO, and may have spaces inside it. That line, like any other, has at most 2,048 bytes.
 - A connection that stays silent for 30 seconds before HELLO is closed, as is one that stops taking its output for a minute. A member who only listens can stay for any time.
