@@ -68,6 +68,76 @@ test "a shutdown says goodbye, and doesn't wait for the members" {
   })
 }
 
+// ## Redialing
+
+// Bo has the floor on #1, and Ann is waiting to reply with ticket 2.
+fn wait_to_reply() {
+  dial_in(["ann", "al", "bo", "cy"])
+  _ = send("bo", "TOPIC Dates")
+  expect send("ann", "REPLY").ends_with("OK 2")
+}
+
+// Signs Ann in on another connection.
+fn redial(connection: Str) -> Text { send(connection, "HELLO {token_of("ann")}") }
+
+test "a member who redials is told that their topic closed, each time, and nobody else is" {
+  with_server(() => {
+    wait_to_reply()
+    _ = send("cy", "CLOSE #1")
+    _ = hear("bo")
+    for connection in ["phone", "laptop"] {
+      expect redial(connection) == "OK ann@acme\nJOINED ann@acme\nDROPPED 2 #1"
+      expect hear("bo") == "JOINED ann@acme"
+    }
+
+    expect minutes_for("cy").count("ann@acme was still waiting") == 1
+  })
+}
+
+test "a member who has been absent since their topic closed isn't told again" {
+  with_server(() => {
+    wait_to_reply()
+    _ = send("cy", "CLOSE #1")
+    match each("hang up", "crash", "shutdown") {
+      "hang up" => {
+        close("ann")
+        expect hear("cy") == "LEFT ann@acme"
+      }
+      how => {
+        if how == "crash" { kill() } else { send_sigterm() }
+        start([])
+      }
+    }
+
+    for connection in ["phone", "laptop"] {
+      expect redial(connection) == "OK ann@acme\nJOINED ann@acme"
+    }
+  })
+}
+
+test "a member who redials is told that they hold the floor, and for how much longer" {
+  with_server(() => {
+    wait_to_reply()
+    _ = send("bo", "DONE")
+    wait(2s)
+    ms = redial("phone").trim_prefix("OK ann@acme\nJOINED ann@acme\nHOLDING reply #1 ")
+    expect ms.to_int() is some(ms_left) and 117_800 <= ms_left < 118_000  // `send` takes 200 ms.
+    _ = send("phone", "SAY Agreed")
+    expect hear("bo") == "JOINED ann@acme\nSAID ann@acme Agreed"
+  })
+}
+
+test "a member who redials while they're interrupted isn't told that they hold the floor" {
+  with_server(() => {
+    wait_to_reply()
+    _ = send("bo", "DONE")
+    _ = send("al", "ORDER")
+    expect redial("phone") == "OK ann@acme\nJOINED ann@acme"
+    _ = send("al", "DONE")
+    expect hear("phone").starts_with("ENDED al@acme done\nRESUMED ann@acme ")
+  })
+}
+
 // ## Speaking
 
 test "only the floor holder's words reach the room" {
