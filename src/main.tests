@@ -138,6 +138,60 @@ test "a member who redials while they're interrupted isn't told that they hold t
   })
 }
 
+// The chair closes a topic on which Ann has this many requests, and then her line has this fate.
+type Closing { requests: RequestCount, fate: Fate }
+type RequestCount = Int where 0 <= it <= 20
+type Fate = stays | is_replaced | hangs_up | crashes
+
+test "a redial repeats a member's own latest 20 notices since they were last absent" (
+  closings: [Closing; 4],
+) {
+  with_server(() => {
+    dial_in(["ann", "bo", "cy"])
+    var line = "ann", notices = List<Text>()
+    for i, closing in closings {
+      _ = send("cy", "TOPIC Dates")
+      _ = send("bo", "REPLY")
+      for n in 0..closing.requests {
+        ticket = send(line, "TOPIC {n}").cut_text("OK ").1 else panic("refused")
+        notices.push("DROPPED {ticket} #{i + 1}")
+      }
+
+      _ = send("cy", "CLOSE #{i + 1}")
+      match closing.fate {
+        :stays => continue
+        :is_replaced => {}
+        :hangs_up => {
+          close(line)
+          wait(1s)
+          notices.clear()
+        }
+        :crashes => {
+          kill()
+          start([])
+          for name in ["bo", "cy"] { close(name) }
+          dial_in(["bo", "cy"])
+          notices.clear()
+        }
+      }
+
+      line = "line {i}"
+      expect redial(line) == (["OK ann@acme\nJOINED ann@acme"] + notices.last_items(20)).join("\n")
+    }
+  })
+}
+
+test "a member who redials just as their topic closes is told once, whichever comes first" {
+  with_server(() => {
+    wait_to_reply()
+    (so_far, _) =
+      simulate(only: [], () => tasks.all(() => redial("phone"), () => send("cy", "CLOSE #1")))
+    heard = hear_rest("phone", so_far)
+    expect heard.starts_with("OK ann@acme\nJOINED ann@acme\n")
+    expect heard.count("DROPPED") == 1 and heard.ends_with("DROPPED 2 #1")
+  })
+}
+
 // ## Speaking
 
 test "only the floor holder's words reach the room" {

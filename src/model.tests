@@ -65,6 +65,7 @@ pub data Model {
   spoken: Map<Text, Int> = Map(),
   saved: Map<Text, Int> = Map(),  // The same times, as of the last thing that was saved.
   attendees: Set<Who> = Set(),
+  notices: Map<Who, List<Text>> = Map(),  // Each present member's DROPPED lines.
   tickets: Int = 0,
   topics: Int = 0,
   speeches: Int = 0,
@@ -193,7 +194,9 @@ fn Model.close(edit self, level: Size) {
   @note(id, chair, "closed the topic")
   for waiter in queue {
     @notes.push(Note { topic: id, line: "  {waiter.who.label()} was still waiting" })
-    @news.push(News { line: "DROPPED {waiter.ticket} #{id}", only_for: waiter.who })
+    line = "DROPPED {waiter.ticket} #{id}"
+    @news.push(News { line, only_for: waiter.who })
+    if edit @notices.get(waiter.who) is some(lines) { lines.push(line) }
   }
 }
 
@@ -203,10 +206,20 @@ pub fn Model.join(edit self, who: Who) {
   @save()
   @attendees.add(who)
   @tell("JOINED {who.label()}")
+  if not @notices.has(who) {
+    @notices[who] = []
+    return
+  }
+
+  for line in @notices[who].last_items(20) { @news.push(News { line, only_for: who }) }
+  if @speakers.last() is some(it) and it.who == who {
+    @news.push(News { line: "HOLDING {it.kind.name} #{it.topic} {it.ms_left}", only_for: who })
+  }
 }
 
 pub fn Model.hang_up(edit self, who: Who) {
   @save()
+  _ = @notices.swap_remove(who)
   @remove_waiters(it => it.who == who)
   @end_turns("left", it => it.who == who)
   @call_next()
@@ -216,6 +229,7 @@ pub fn Model.hang_up(edit self, who: Who) {
 pub fn Model.restart(edit self, stop: Stop) {
   if stop is :shutdown { @save() }
   @spoken = @saved
+  @notices.clear()
   @remove_waiters(_ => true)
 
   now_ms = @now_ms

@@ -171,6 +171,9 @@ test "each connection, STATUS and the minutes say just what the model does" (
       meeting.check_listing("STATUS", model => model.status(present))
     }
 
+    // Few members would redial by chance just when they had something to be told.
+    for who in Who.all { meeting.dial_in(who) }
+
     // Few meetings would be minuted and stopped during a quiet turn by chance.
     meeting.take_step(:ask_now(:al, :point_of_order))
     meeting.await_multiple(1_000)
