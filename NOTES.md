@@ -28,6 +28,7 @@
 - A restart counts as everyone hanging up. The open topics, the minutes and each organization's time are kept. After a crash, a turn that was under way is minuted as ending with the last recorded event, and its time since the last saved command isn't counted.
 - A request that names no topic is for the one that's current as the line is read. Another may open before the request is saved, and the room then hears of that before the reply.
 - A latecomer isn't sent earlier events, and can ask for STATUS or MINUTES.
+- A member is absent from when the room hears their LEFT, or the server restarts. A sign-in before that is a redial, even if they had closed the old connection.
 - The room isn't told of requests, but STATUS shows them, without their titles. A title that never got the floor isn't in the minutes either.
 - The order of a queue in STATUS, and the organizations' times in MINUTES, count the current turn so far. So that order can change as the turn goes on.
 - A command is judged when the server takes it up. Words that come after a turn's time is up are refused, even if the room hasn't yet been told that it ended.

@@ -2,12 +2,27 @@
 import ./events { agenda, Topic, TopicId, Turn }
 import ./floor { Action, Waiter }
 import ./member { Member }
+import ./protocol
 import ./state { Attendee, Session, State }
+
+const max_repeated_notices = 20
 
 // Returns the reply.
 pub fn act(edit state: State, session: Session, action: Action, at: Moment) -> Text {
   state.act(session, action, at) catch reason { return "ERR {reason.name}" }
   if action is :ask(_) { "OK {state.floor().last_ticket}" } else { "OK" }
+}
+
+// What a member who signs in now may have missed on the line that they're replacing. One who was
+// absent has no notices and no turn.
+pub fn reminders(state: State, member: Member) -> List<Text> {
+  var lines = state.latest_notices(member, max_repeated_notices)
+    .filter_map(notice => protocol.announce(notice, member))
+  if state.floor().holder is some(turn) and turn.member == member {
+    lines.push("HOLDING {turn.kind.name} #{turn.topic} {turn.ms_left}")
+  }
+
+  lines
 }
 
 // Who is here, who is speaking, and each queue from the top of the stack down.

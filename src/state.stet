@@ -13,11 +13,13 @@ pub type Position = Size
 
 pub data Entry { at: Moment, event: Event }
 
-pub data EntryIndexes { topic: store.Index<TopicId> }
+// `member` has each member's notices, and the hang-ups that come between them.
+pub data EntryIndexes { topic: store.Index<TopicId>, member: store.Index<Member> }
 
 pub EntryIndexes is store.Indexes<Position, Entry> {
   fn add_keys(edit self, _position: Position, entry: Entry) {
     if entry.event.topic() is some(id) { @topic.add(id) }
+    if entry.event is :dropped(member, _, _) | :left(member) { @member.add(member) }
   }
 }
 
@@ -98,6 +100,14 @@ pub fn next_on_topic(
   var rows = record.all_with_key(it => it.topic, id).from(start).before(end)
   row = try rows.next()
   (row.key(), row.value())
+}
+
+// The member's latest notices since they were last absent, oldest first. Every absence begins with
+// their LEFT, even one that a restart caused, so there are none for a member who is absent now.
+pub fn State.latest_notices(self, member: Member, max_count: Size) -> List<Event> {
+  latest = @record.all_with_key(it => it.member, member).reversed().limit(max_count).values()
+  count = latest.find_where(entry => entry.event is :left(_)) else latest.size
+  latest[..count].map(entry => entry.event).reversed()
 }
 
 // The record has grown by just these events, in this order.

@@ -105,13 +105,15 @@ fn attend(edit connection: listener.Connection, member: Member, keeper: Timekeep
   // The Seat comes first, since the join may be saved even if this task is stopped while it waits.
   call = Random.below(Int.max_value())
   seat = Seat { call }
-  session = keeper.change((state, tx) => {
+  (reminders, session) = keeper.change((state, tx) => {
     tx.allow_when_full()  // If the record fills memory, members can still fetch it.
-    state.begin_call(call, member, tx.now)
+    (commands.reminders(state, member), state.begin_call(call, member, tx.now))
   })
 
   var line = Line { seat, session, keeper, heard: session.joined_at }
   connection.send("OK {member}\n")
+  line.catch_up(edit connection, session.joined_at + 1)  // This is just their own JOINED.
+  for reminder in reminders { connection.send("{reminder}\n") }
 
   // A member may only listen. TCP keepalive drops a dead one.
   connection.idle_timeout = forever
