@@ -192,6 +192,53 @@ test "a member who redials just as their topic closes is told once, whichever co
   })
 }
 
+// ## Too many sign-ins
+
+// Ann signs in on this many connections at once. Returns the first line that each was sent.
+fn redial_at_once(prefix: Str, count: Size) -> List<Text> {
+  tasks.map_index(count, i => "{redial("{prefix} {i}").cut('\n').0}")
+}
+
+// Ann pastes some lines, signs in on several connections, and a second later on one more.
+type Spree { pasted: PasteSize, sign_ins: SignInCount }
+type PasteSize = Int where 0 <= it <= 300
+type SignInCount = Int where 0 <= it <= 15
+
+test "no sign-in is kept waiting, and only those that come within a second of another are refused" (
+  sprees: [Spree; 2],
+) {
+  with_server(() => {
+    var line = "ann"
+    dial_in([line])
+    for i, spree in sprees {
+      _ = write_bytes(line, "SHOUT\n".repeat(spree.pasted), 100ms)
+      for reply in redial_at_once("spree {i}", spree.sign_ins) {
+        expect reply == "OK ann@acme" or reply == "BYE try_later"
+      }
+
+      expect send("bo {i}", "HELLO {token_of("bo")}").starts_with("OK bo@bolt")
+      wait(800ms)  // The sends took the rest of the second.
+      line = "line {i}"
+      expect redial(line) == "OK ann@acme\nJOINED ann@acme"
+    }
+  })
+}
+
+test "a connection that's replaced gives up its slot, even if it's stuck on what it has to send" {
+  with_server(() => {
+    dial_in(["ann", "bo"])
+    _ = send("bo", "REPLY\n" + "SAY {"x".repeat(1_000)}\n".repeat(150))
+    wait(5s)
+    _ = redial("phone")
+    wait(11s)
+
+    // Reading would free the connection, if it were still there.
+    rest = write_bytes("ann", "", 1s)
+    expect rest.is_closed() and not rest.bytes().contains("BYE replaced")
+    expect send("phone", "REPLY") == "OK 2"
+  })
+}
+
 // ## Speaking
 
 test "only the floor holder's words reach the room" {

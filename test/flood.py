@@ -3,7 +3,9 @@
 # server gets few file descriptors, so that its slots are easy to fill.
 import collections
 import concurrent.futures
+import contextlib
 import os
+import random
 import resource
 import socket
 import subprocess
@@ -12,6 +14,8 @@ import time
 PORT = int(os.environ["PORT"])
 NAMES = ANN, BO, CY, DI = "ann@acme", "bo@bolt", "cy@core", "di@dyn"
 TOKENS = {name: os.urandom(16).hex() for name in NAMES}
+ROSTER = ",".join(f"{name}:{token}" for name, token in TOKENS.items())
+COMMAND = [os.environ["PROGRAM"], "--listen", f"127.0.0.1:{PORT}", "--chair", ANN]
 
 
 def dial(name):
@@ -25,44 +29,84 @@ def read_through(lines, prefix):
         assert line and not line.startswith(("ERR", "BYE")), f"got {line!r}, and not {prefix!r}"
 
 
+# What Cy does with the open connections, after each new one.
+def stays_silent(connections):
+    pass
+
+
+def pastes(connections):
+    offer(connections[-1], b"STATUS\n" * 300)
+
+
+def keeps_typing(connections):
+    for connection in random.choices(connections, k=10):
+        offer(connection, b"x")
+
+
+def hangs_up(connections):
+    connections[-1].close()
+
+
+def offer(connection, text):
+    with contextlib.suppress(OSError):  # The server may have hung up.
+        connection.send(text)
+
+
 # Signs Cy in 1,000 times a second for five seconds, and keeps the latest 600 connections open.
-def flood():
+def flood(habit):
     connections = collections.deque()
     start = time.monotonic()
     for i in range(5_000):
         time.sleep(max(start + i / 1_000 - time.monotonic(), 0))
         connections.append(dial(CY))
+        habit(connections)
         if len(connections) > 600:
             connections.popleft().close()
     for connection in connections:
         connection.close()
 
 
-def a_flood_of_sign_ins_keeps_nobody_out():
-    ann, bo = dial(ANN), dial(BO)
+# The lowest of a few counts, which leaves out sign-ins that the server is only now reading.
+def settled_descriptors(server):
+    counts = []
+    for _ in range(10):
+        counts.append(len(os.listdir(f"/proc/{server.pid}/fd")))
+        time.sleep(0.01)
+    return min(counts)
+
+
+def a_flood_of_sign_ins_keeps_nobody_out(server, habit):
+    ann = dial(ANN)
     heard = ann.makefile()
+    read_through(heard, "OK")
+    bo = dial(BO)
     bo.sendall(b"TOPIC Dates\n")
     read_through(heard, "FLOOR bo@bolt")
     with concurrent.futures.ThreadPoolExecutor() as threads:
-        flooding = threads.submit(flood)
+        flooding = threads.submit(flood, habit)
         while concurrent.futures.wait([flooding], timeout=1).not_done:
             with dial(DI) as di:
                 reply = di.makefile().readline()
-                assert reply == "OK di@dyn\n", f"Di got {reply!r}"
+                assert reply == "OK di@dyn\n", f"Di got {reply!r}, if Cy {habit.__name__}"
+
+            # Di might get in by luck, so this checks that most of the slots are free.
+            held = settled_descriptors(server)
+            assert held < 64, f"the server holds {held} descriptors, if Cy {habit.__name__}"
             bo.sendall(b"SAY As I was saying\n")
             read_through(heard, "SAID bo@bolt As I was saying")
         flooding.result()
 
 
-server = subprocess.Popen(
-    [os.environ["PROGRAM"], "--listen", f"127.0.0.1:{PORT}", "--chair", ANN],
-    env={**os.environ, "MEMBERS": ",".join(f"{name}:{token}" for name, token in TOKENS.items())},
-    stdout=subprocess.PIPE,
-    preexec_fn=lambda: resource.setrlimit(resource.RLIMIT_NOFILE, (256, 256)),
-)
-try:
-    assert server.stdout.readline().startswith(b"listening on"), "it didn't start"
-    a_flood_of_sign_ins_keeps_nobody_out()
-finally:
-    server.kill()
-    server.wait()
+for habit in [stays_silent, pastes, keeps_typing, hangs_up]:
+    server = subprocess.Popen(
+        [*COMMAND, "--data", habit.__name__],
+        env={**os.environ, "MEMBERS": ROSTER},
+        stdout=subprocess.PIPE,
+        preexec_fn=lambda: resource.setrlimit(resource.RLIMIT_NOFILE, (256, 256)),
+    )
+    try:
+        assert server.stdout.readline().startswith(b"listening on"), "it didn't start"
+        a_flood_of_sign_ins_keeps_nobody_out(server, habit)
+    finally:
+        server.kill()
+        server.wait()
