@@ -24,7 +24,7 @@
 - A name and an organization each have 1 to 32 lower-case letters, digits, `-`, `.` or `_`. They come from MEMBERS, so nobody can pick an organization to move up the queue.
 - A token is all that follows HELLO, and may have spaces inside it. That line, like any other, has at most 2,048 bytes.
 - A connection that stays silent for 30 seconds before HELLO is closed, as is one that stops taking its output for a minute. A member who only listens can stay for any time.
-- A member who hangs up loses their turn and their requests. One who dials in again before the old connection ends keeps them, and the old one is closed.
+- A member who hangs up loses their turn and their requests. One who dials in again before the old connection ends keeps them, and the old one is closed. If that one is too far behind to get to its `BYE replaced`, it's cut off after 5 to 10 seconds.
 - A restart counts as everyone hanging up. The open topics, the minutes and each organization's time are kept. After a crash, a turn that was under way is minuted as ending with the last recorded event, and its time since the last saved command isn't counted.
 - A request that names no topic is for the one that's current as the line is read. Another may open before the request is saved, and the room then hears of that before the reply.
 - A latecomer isn't sent earlier events, and can ask for STATUS or MINUTES.

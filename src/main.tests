@@ -199,6 +199,29 @@ fn redial_at_once(prefix: Str, count: Size) -> List<Text> {
   tasks.map_index(count, i => "{redial("{prefix} {i}").cut('\n').0}")
 }
 
+test "a member may sign in ten times at once, and then twice a second" {
+  with_server(() => {
+    expect redial_at_once("first", 12).count(reply => reply == "OK ann@acme") == 10
+    move_clock(each(0s, 1h, -1h))
+    wait(1s)
+    expect redial_at_once("later", 12).count(reply => reply == "OK ann@acme") == 2
+  })
+}
+
+test "a sign-in that's refused leaves the member's connection, turn and requests as they were" {
+  with_server(() => {
+    dial_in(["bo"])
+    _ = redial_at_once("earlier", 9)
+    _ = send("ann", "HELLO {token_of("ann")}\nREPLY\nQUESTION")
+    _ = hear("bo")
+    refusal = write_bytes("phone", "HELLO {token_of("ann")}\nDONE\n", 100ms)
+    expect refusal.bytes() == "BYE try_later\n" and refusal.is_closed()
+
+    expect send("ann", "DONE") == "OK\nENDED ann@acme done\nFLOOR ann@acme question #0 60000"
+    expect hear("bo") == "ENDED ann@acme done\nFLOOR ann@acme question #0 60000"
+  })
+}
+
 // Ann pastes some lines, signs in on several connections, and a second later on one more.
 type Spree { pasted: PasteSize, sign_ins: SignInCount }
 type PasteSize = Int where 0 <= it <= 300

@@ -168,7 +168,7 @@ pub fn State.join(edit self, member: Member, at: Moment) -> Session {
   session
 }
 
-fn State.is_current(self, session: Session) -> Bool {
+pub fn State.is_current(self, session: Session) -> Bool {
   @attendees.get(session.member) is some(attendee) and attendee.joined_at == session.joined_at
 }
 

@@ -24,6 +24,11 @@ const entries_per_write = 32
 // Nobody talks this fast, and it keeps one member from flooding the room or filling the record.
 const pace = rate.Rate { name: "commands", n: 20, per: 1s, burst: 200 }
 
+// Each connection takes one of the listener's slots, which everyone shares. These two limits keep a
+// member to a few dozen. An excess sign-in is refused, since it would hold a slot while it waited.
+const sign_ins = rate.Rate { name: "sign-ins", n: 2, per: 1s, burst: 10 }
+const time_to_finish = 5s
+
 pub const options: listener.Options = listener.Options {
   idle_timeout: 30s,  // This is only the time to sign in.
   shutdown_timeout: 4s,
@@ -58,7 +63,6 @@ pub fn handle_connection(
   attend(edit connection, member, keeper) catch e {
     match e {
       listener.EndReason(reason) => fail reason
-      Replaced(_) => connection.send("BYE replaced\n")
       error.Error(failure) => {
         Log.line("can't save a change: {failure}")
         connection.send("BYE down\n")
@@ -100,7 +104,7 @@ fn sign_in(edit connection: listener.Connection, tokens: config.Tokens) -> Membe
 }
 
 fn attend(edit connection: listener.Connection, member: Member, keeper: Timekeeper) {
-  keep_pace(edit connection, member)
+  if not rate.spend(sign_ins, "{member}", 1) { return turn_away(edit connection) }
 
   // The Seat comes first, since the join may be saved even if this task is stopped while it waits.
   call = Random.below(Int.max_value())
@@ -111,25 +115,51 @@ fn attend(edit connection: listener.Connection, member: Member, keeper: Timekeep
   })
 
   var line = Line { seat, session, keeper, heard: session.joined_at }
-  connection.send("OK {member}\n")
-  line.catch_up(edit connection, session.joined_at + 1)  // This is just their own JOINED.
+  tasks.cancel_when(
+    () => line.converse(edit connection, reminders) catch Replaced(_) {
+      connection.send("BYE replaced\n")
+      connection.flush()
+    },
+    () => await_overstay(session),
+  )
+}
+
+// The listener would keep the slot for some seconds if the client went on sending, so this closes
+// the socket itself.
+fn turn_away(edit connection: listener.Connection) {
+  connection.send("BYE try_later\n")
+  connection.flush()
+  Net.shutdown(connection.socket)
+  Net.close(connection.socket)
+}
+
+// Returns once the session has been replaced, and has had time to finish. Its connection may be
+// stuck behind a client that doesn't read, and would then never learn of it.
+fn await_overstay(session: Session) {
+  while tasks.sleep(time_to_finish) is :woke and database.state().is_current(session) {}
+  _ = tasks.sleep(time_to_finish)
+}
+
+fn Line.converse(edit self, edit connection: listener.Connection, reminders: [Text]) {
+  connection.send("OK {@session.member}\n")
+  @catch_up(edit connection, @session.joined_at + 1)  // This is just their own JOINED.
   for reminder in reminders { connection.send("{reminder}\n") }
 
   // A member may only listen. TCP keepalive drops a dead one.
   connection.idle_timeout = forever
   loop {
-    line.catch_up(edit connection, database.state().end())
-    heard = line.heard
+    @catch_up(edit connection, database.state().end())
+    heard = @heard
     news = database.watch(state => state.end() > heard)
     connection.mark_idle()
     input = connection.read_line_or(max_line_size, news.key, () => news.is_due()) catch :too_long {
       // Waiting for the line's end would hold up the events, so it's dropped a piece at a time.
       connection.skip(max_line_size)
-      line.is_too_long = true
+      @is_too_long = true
       continue
     }
 
-    if input is some(text) { line.respond(edit connection, text) }
+    if input is some(text) { @respond(edit connection, text) }
   }
 }
 
