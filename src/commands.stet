@@ -25,10 +25,11 @@ pub fn reminders(state: State, member: Member) -> List<Text> {
   lines
 }
 
-// Who is here, who is speaking, and each queue from the top of the stack down.
+// Who is here, who is barred, who is speaking, and each queue from the top of the stack down.
 pub fn status(state: State, now_ms: Int) -> List<Text> {
   waiters = state.floor().charged(state.uncounted_ms(now_ms)).waiters()
   presence_lines(state.attendees.all().to_list())
+    + state.floor().barred.sorted().map(member => "barred {member}")
     + turn_lines(state.floor().holder, state.deadline_ms(), state.floor().paused, now_ms)
     + topic_lines(state.floor().stack, waiters)
 }

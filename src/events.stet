@@ -73,13 +73,14 @@ pub type Event =
   | paused(Turn)
   | resumed(Turn)
   | ended(Turn, Ending)
+  | barred(member: Member, chair: Member, topic: TopicId)  // `topic` was the current one.
 
 // The topic under which this is minuted.
 pub fn Event.topic(self) -> TopicId? {
   match self {
     :joined(_) | :left(_) => none
     :opened(topic) => topic.parent
-    :closed(id, _) | :dropped(_, _, id) => id
+    :closed(id, _) | :dropped(_, _, id) | :barred(_, _, id) => id
     :granted(turn) | :said(turn, _) | :paused(turn) | :resumed(turn) | :ended(turn, _) => turn.topic
   }
 }

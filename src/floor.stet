@@ -26,6 +26,7 @@ pub type Action =
   | finish
   | cut(Member)
   | close(TopicId)
+  | bar(Member)
 
 pub data TurnLengths {
   point_of_order: TurnMs = 30_000,
@@ -43,7 +44,11 @@ fn TurnLengths.of_kind(self, kind: Kind) -> TurnMs {
   }
 }
 
-pub data Setup { chairs: List<Member> = [], lengths: TurnLengths = TurnLengths {} }
+pub data Setup {
+  members: Frozen<List<Member>> = Frozen.of([]),  // Each change copies the floor, but shares this.
+  chairs: List<Member> = [],
+  lengths: TurnLengths = TurnLengths {},
+}
 
 pub type Floor {
   pub readonly setup: Setup = Setup {},
@@ -55,6 +60,7 @@ pub type Floor {
   last_topic: TopicId = agenda,
   pub readonly last_ticket: Ticket = 0,
   pub readonly ms_by_organization: Map<Label, Int> = Map(),
+  pub readonly barred: List<Member> = [],  // Those who may not raise a point of order.
 }
   // Only a point of order is heard while a turn is paused, and it's never paused itself.
   claim @paused is none or @holder is none or is_point_of_order(@holder)
@@ -195,6 +201,10 @@ fn Floor.carry_out(edit self, member: Member, action: Action) -> List<Event> fai
       @check_is_chair(member)
       @close(id, member, edit events)
     }
+    :bar(target) => {
+      @check_is_chair(member)
+      @bar(target, member, edit events)
+    }
   }
 
   events
@@ -314,7 +324,10 @@ pub fn Floor.reconvene(edit self, take setup: Setup) -> List<Event> {
   events
 }
 
-pub fn Floor.without_queues(self) -> Floor { Floor { ..self, waiting: [] } }
+// Leaves out the queues and the list of members, which may be long. A restart replaces both.
+pub fn Floor.to_save(self) -> Floor {
+  Floor { ..self, setup: Setup { ..@setup, members: Frozen.of([]) }, waiting: [] }
+}
 
 // ## Topics
 
@@ -366,6 +379,22 @@ fn Floor.close(edit self, id: TopicId, chair: Member, edit events: List<Event>) 
   @waiting.retain(request => request.purpose.topic() != id)
 }
 
+// ## Bars
+
+fn Floor.bar(edit self, member: Member, chair: Member, edit events: List<Event>) {
+  if not @setup.members.has(member) { fail Refusal.no_such_member }
+  if @setup.chairs.has(member) { fail Refusal.is_chair }
+  if @barred.has(member) { fail Refusal.already_barred }
+
+  events.push(:barred(member, chair, @current_topic()))
+  @waiting.retain(request => request.member != member or request.purpose is not :point_of_order)
+  if @holder is some(turn) and turn.member == member and turn.kind is :point_of_order {
+    @end_turn(:cut, edit events)
+  }
+
+  @barred.push(member)
+}
+
 // ## Waiting
 
 fn Floor.ask(edit self, member: Member, purpose: Purpose) {
@@ -376,6 +405,7 @@ fn Floor.ask(edit self, member: Member, purpose: Purpose) {
     if purpose is :new_topic(_, _) and depth >= max_depth { fail Refusal.too_deep }
   }
 
+  if purpose is :point_of_order and @barred.has(member) { fail Refusal.barred }
   if purpose is :point_of_order and @holder?.member == member { fail Refusal.already_speaking }
   if @waiting.any(request => request.member == member and request.purpose == purpose) {
     fail Refusal.already_waiting

@@ -22,7 +22,7 @@ claim before Floor.act inside Timekeeper.change { State.advance_clock returned _
 
 data Options {
   listen: net.Address,           // where members dial in
-  chair: List<Text>,             // a member who may close topics and end turns
+  chair: List<Text>,             // a member who may close topics, end turns and bar members
   data: cli.File?,               // the folder that holds this meeting (data by default)
   order_time: Duration = 30s,    // the length of a turn for a point of order
   question_time: Duration = 1m,  // the same for a clarifying question
@@ -37,7 +37,11 @@ fn Options.chairs(self, tokens: config.Tokens) -> List<Member> {
     fail config.exit_error(2, "--chair has to name someone in MEMBERS")
   }
 
-  @chair.map(name => Member.parse(name) else panic("read_tokens checks every name"))
+  parse_members(@chair)
+}
+
+fn parse_members(names: [Text]) -> List<Member> {
+  names.map(name => Member.parse(name) else panic("read_tokens checks every name"))
 }
 
 fn Options.turn_lengths(self) -> TurnLengths {
@@ -82,7 +86,12 @@ fn main() {
   system.private_file_modes()  // so that this machine's other users can't read the record
   options = cli.read<Options>("floor-queue")
   tokens = read_tokens()
-  setup = Setup { chairs: options.chairs(tokens), lengths: options.turn_lengths() }
+  setup = Setup {
+    members: Frozen.of(parse_members(tokens.names())),
+    chairs: options.chairs(tokens),
+    lengths: options.turn_lengths(),
+  }
+
   data: Path = options.data?.path() else "data"
   with saved_state.Store = database.open_in(data, saved_state.Options {}),
       hang_ups.Unsaved = hang_ups.new() {

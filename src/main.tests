@@ -534,6 +534,79 @@ test "a latecomer can ask where the meeting has got to" {
   })
 }
 
+// ## Bars
+
+// Cy is the chair, and Bo has the floor on #1.
+fn discuss_dates() {
+  names = ["ann", "al", "bo", "cy"]
+  dial_in(names)
+  _ = send("bo", "TOPIC Dates")
+  for name in names { _ = hear(name) }
+}
+
+test "a bar ends the member's point of order, and they can't raise another" {
+  with_server(() => {
+    discuss_dates()
+    _ = send("ann", "ORDER")
+    ms = hear("cy").cut('\n').0.trim_prefix("PAUSED bo@bolt ").to_int() else panic("no pause")
+    _ = hear("al")
+    news = "BARRED ann@acme cy@core\nENDED ann@acme cut\nRESUMED bo@bolt {ms}"
+    expect send("cy", "BAR ann@acme") == "OK\n{news}"
+    expect send("ann", "ORDER") == "{news}\nERR barred"
+    expect hear("al") == news
+    expect minutes_for("cy").ends_with("""
+      |     T ann@acme raised a point of order
+      |     T cy@core barred ann@acme from points of order
+      |     T ann@acme was stopped by the chair
+      |     T bo@bolt resumed
+      OK
+      """)
+  })
+}
+
+test "a bar removes the member's waiting point of order, and leaves their other requests" {
+  with_server(() => {
+    discuss_dates()
+    _ = send("al", "ORDER")
+    expect send("ann", "ORDER\nREPLY").ends_with("OK 3\nOK 4")
+    _ = send("cy", "BAR ann@acme")
+    expect hear("ann") == "BARRED ann@acme cy@core"
+
+    status = send("cy", "STATUS")
+    expect status.contains("| present cy@core\n| barred ann@acme\n| speaking al@acme ")
+    expect status.lines().filter(line => line.contains("waiting")) == ["| waiting ann@acme reply 4"]
+    expect send("al", "DONE").contains("ENDED al@acme done\nRESUMED bo@bolt ")
+    expect send("bo", "DONE").ends_with("FLOOR ann@acme reply #1 120000")
+  })
+}
+
+test "BAR is for chairs, and of members who aren't, and leaves a turn of another kind alone" {
+  with_server(() => {
+    discuss_dates()
+    expect send("bo", "BAR ann") == "ERR bad_argument"
+    expect send("bo", "BAR {each("ann@acme", "zed@zinc", "cy@core")}") == "ERR not_chair"
+    expect send("cy", "BAR\nBAR ann@acme now") == "ERR bad_argument\nERR bad_argument"
+    expect send("cy", "BAR zed@zinc") == "ERR no_such_member"
+    expect send("cy", "BAR cy@core") == "ERR is_chair"
+    expect send("cy", "BAR bo@bolt") == "OK\nBARRED bo@bolt cy@core"
+    expect send("cy", "BAR bo@bolt") == "ERR already_barred"
+    expect send("bo", "ORDER\nSAY still here").ends_with("ERR barred\nOK\nSAID bo@bolt still here")
+  })
+}
+
+test "a point of order that races with a bar is refused or cut, and never keeps the floor" {
+  with_server(() => {
+    discuss_dates()
+    simulate(only: [], () => {
+      _ = tasks.all(() => send("ann", "ORDER\nDONE\nORDER"), () => send("cy", "BAR ann@acme"))
+    })
+
+    wait(1s)
+    status = send("al", "STATUS").cut_text("| barred ann@acme\n").1 else panic("not barred")
+    expect members_listed(status) == Set.of(["bo@bolt"]) and status.starts_with("| speaking")
+  })
+}
+
 // ## Minutes
 
 // Each timestamp is replaced by a T.

@@ -63,6 +63,7 @@ fn describe(entry: Entry) -> Text? {
     :ended(turn, ending) => "{at} {turn.member} {try conclusion(ending)}"
     :closed(_, chair) => "{at} {chair} closed the topic"
     :dropped(member, _, _) => "  {member} was still waiting"
+    :barred(member, chair, _) => "{at} {chair} barred {member} from points of order"
     :joined(_) | :left(_) => none
   }
 }

@@ -34,6 +34,7 @@ pub type Step =
   | finish
   | cut
   | close(below: Small)
+  | discipline(Discipline)
   | meddle(Who, Meddling)
   | wait(ticks: Small)
   | mishap(Mishap)
@@ -42,8 +43,11 @@ pub type Step =
 pub type Mishap = hang_up(Who) | dial_in(Who) | drop_speaker | restart(Stop)
 pub type Stop = shutdown | power_loss
 
+// What a chair does about points of order.
+pub type Discipline = bar(Who) | bar_speaker | bar_objector | bar_stranger
+
 // What only the speaker or the chair may do.
-pub type Meddling = finish | cut(Who) | close(topic: Small)
+pub type Meddling = finish | cut(Who) | close(topic: Small) | bar(Who)
 
 pub data Waiter { ticket: Int, who: Who, kind: Kind, title: Text }
 pub data Discussion { id: Int, title: Text, depth: Int = 0, queue: List<Waiter> = [] }
@@ -65,6 +69,7 @@ pub data Model {
   spoken: Map<Text, Int> = Map(),
   saved: Map<Text, Int> = Map(),  // The same times, as of the last thing that was saved.
   attendees: Set<Who> = Set(),
+  barred: Set<Who> = Set(),
   notices: Map<Who, List<Text>> = Map(),  // Each present member's DROPPED lines.
   tickets: Int = 0,
   topics: Int = 0,
@@ -97,6 +102,12 @@ pub fn Model.choose(self, step: Step) -> Deed {
     :finish => :send(speaker, :finish)
     :cut => :send(chair, :cut(speaker.member()))
     :close(below) => :send(chair, :close(@topic_below(below)))
+    :discipline(:bar(who)) => :send(chair, :bar(who.member()))
+    :discipline(:bar_speaker) => :send(chair, :bar(speaker.member()))
+    :discipline(:bar_objector) =>
+      :send(chair, :bar((@objections.last()?.who else speaker).member()))
+    :discipline(:bar_stranger) => :send(chair, :bar(Member { name: "ann", organization: "bolt" }))
+    :meddle(who, :bar(other)) => :send(who, :bar(other.member()))
     :meddle(who, :finish) => :send(who, :finish)
     :meddle(who, :cut(other)) => :send(who, :cut(other.member()))
     :meddle(who, :close(topic)) => :send(who, :close(topic))
@@ -158,6 +169,16 @@ pub fn Model.act(edit self, who: Who, action: Action) -> Text {
       if topic == 0 { return "ERR agenda_stays_open" }
       @close(@discussions.find_where(it => it.id == topic) else return "ERR no_such_topic")
     }
+    :bar(member) => {
+      if who != chair { return "ERR not_chair" }
+      target = Who.all.first_where(it => it.member() == member) else return "ERR no_such_member"
+      if target == chair { return "ERR is_chair" }
+      if not @barred.add(target) { return "ERR already_barred" }
+      @tell("BARRED {target.label()} {chair.label()}")
+      @note(@topic_below(0), chair, "barred {target.label()} from points of order")
+      @objections.retain(it => it.who != target)
+      @end_turns("cut", it => it.who == target and it.kind is :point_of_order)
+    }
   }
 
   @call_next()
@@ -165,6 +186,7 @@ pub fn Model.act(edit self, who: Who, action: Action) -> Text {
 }
 
 fn Model.object(edit self, who: Who) -> Text {
+  if @barred.has(who) { return "ERR barred" }
   if @speakers.last()?.who == who { return "ERR already_speaking" }
   if @objections.any(it => it.who == who) { return "ERR already_waiting" }
   @tickets += 1
@@ -340,6 +362,7 @@ pub fn lines_for(who: Who, news: [News]) -> List<Text> {
 
 pub fn Model.status(self, present: [Who]) -> List<Text> {
   var lines = Who.all.filter(who => present.has(who)).map(who => "present {who.label()}")
+  lines += Who.all.filter(who => @barred.has(who)).map(who => "barred {who.label()}")
   for it in reverse @speakers {
     state = if it.is_paused { "paused" } else { "speaking" }
     lines.push("{state} {it.who.label()} {it.kind.name} #{it.topic} {it.ms_left}")

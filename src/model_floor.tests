@@ -6,7 +6,8 @@ import ./protocol
 
 fn reconvene(edit floor: Floor) -> List<Event> {
   lengths = TurnLengths { point_of_order: 2, question: 3, reply: 4, new_topic: 5 }
-  floor.reconvene(Setup { chairs: [chair.member()], lengths })
+  members = Frozen.of(Who.all.map(who => who.member()))
+  floor.reconvene(Setup { members, chairs: [chair.member()], lengths })
 }
 
 // Takes the step in both, and returns the floor's events.
@@ -58,6 +59,7 @@ fn Room.hear(edit self, event: Event) {
       if @paused == turn { @paused = none } else { expect @speaking.take()?.member == turn.member }
     }
     :joined(_) | :left(_) | :opened(_) | :closed(_, _) | :dropped(_, _, _) => {}
+    :barred(_, _, _) => {}
   }
 }
 

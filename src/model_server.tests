@@ -123,6 +123,7 @@ fn line_for(action: Action, current: Int?) -> Text {
     :finish => "DONE"
     :cut(member) => "CUT {member.name}@{member.organization}"
     :close(id) => "CLOSE #{id}"
+    :bar(member) => "BAR {member.name}@{member.organization}"
   }
 }
 

@@ -27,6 +27,10 @@ pub spec fn is_allowed(floor: Floor, member: Member, action: Action) -> Bool {
     :say(_) | :finish => holds(floor, member)
     :cut(speaker) => is_chair and holds(floor, speaker)
     :close(id) => is_chair and id != 0 and floor.stack.any(topic => topic.id == id)
+    :bar(target) => is_chair
+      and floor.setup.members.has(target)
+      and not floor.setup.chairs.has(target)
+      and not floor.barred.has(target)
   }
 }
 
@@ -35,7 +39,7 @@ spec fn may_ask(floor: Floor, member: Member, purpose: Purpose) -> Bool {
   is_repeat = floor.waiting.any(it => it.member == member and it.purpose == purpose)
   has_quota = floor.waiting.count(it => it.member == member) < 20
   not is_repeat and match purpose {
-    :point_of_order => not holds(floor, member)
+    :point_of_order => not holds(floor, member) and not floor.barred.has(member)
     :question(id) | :reply(id) => has_quota and (id == 0 or floor.stack.any(it => it.id == id))
     :new_topic(id, _) => has_quota
       and (id == 0
@@ -139,6 +143,7 @@ pub spec fn in_line_after(floor: Floor, member: Member, action: Action) -> [Requ
       if index is some(i) { floor.waiting.without(i) } else { floor.waiting }
     }
     :close(id) => floor.waiting.filter(request => not waits_on(request, id))
+    :bar(target) => floor.waiting.filter(request => not is_objection_by(request, target))
     :say(_) | :finish | :cut(_) => floor.waiting
   }
 }
@@ -261,7 +266,7 @@ spec fn is_true_of_turns(event: Event, holder: Turn?, paused: Turn?, after: Floo
     :resumed(turn) => paused == turn and after.holder == turn
     :ended(turn, _) => holder == turn or paused == turn
     :joined(_) | :left(_) => false
-    :opened(_) | :closed(_, _) | :dropped(_, _, _) => true
+    :opened(_) | :closed(_, _) | :dropped(_, _, _) | :barred(_, _, _) => true
   }
 }
 
@@ -276,6 +281,12 @@ spec fn whole_length(lengths: TurnLengths, kind: Kind) -> Int {
     :reply => lengths.reply
     :new_topic => lengths.new_topic
   }
+}
+
+// ## Bars
+
+pub spec fn is_objection_by(request: Request, member: Member) -> Bool {
+  request.member == member and request.purpose is :point_of_order
 }
 
 // ## What's hidden

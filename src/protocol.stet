@@ -38,8 +38,9 @@ fn parse_action(verb: Str, rest: Str, current: TopicId) -> Action {
     "SAY" => :say(Words.of(rest) else fail Refusal.bad_text)
     "DONE" => without_arguments(rest, Action.finish)
     // These two have no default, since the meeting may move on while the chair is typing.
-    "CUT" => :cut(Member.parse(rest) else fail Refusal.bad_argument)
+    "CUT" => :cut(parse_member(rest))
     "CLOSE" => :close(parse_topic(rest))
+    "BAR" => :bar(parse_member(rest))
     else => fail Refusal.unknown_command
   }
 }
@@ -48,6 +49,8 @@ fn first_word(text: Str) -> (Str, Str) {
   (word, rest) = text.trim().cut(' ')
   (word, (rest else "").trim())
 }
+
+fn parse_member(text: Str) -> Member { Member.parse(text) else fail Refusal.bad_argument }
 
 fn parse_topic_or(text: Str, current: TopicId) -> TopicId {
   if text.is_empty() { current } else { parse_topic(text) }
@@ -91,6 +94,7 @@ pub fn announce(event: Event, listener: Member) -> Text? {
     :paused(turn) => "PAUSED {turn.member} {turn.ms_left}"
     :resumed(turn) => "RESUMED {turn.member} {turn.ms_left}"
     :ended(turn, ending) => "ENDED {turn.member} {ending.name}"
+    :barred(member, chair, _) => "BARRED {member} {chair}"
   }
 }
 

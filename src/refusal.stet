@@ -5,6 +5,7 @@ pub type Refusal =
   | bad_text           // The text is blank, too long or not UTF-8, or has a control character.
   | replaced           // The member has signed in on another connection.
   | not_your_floor     // Someone else has the floor, or nobody has.
+  | barred             // A chair has taken away the member's points of order.
   | already_speaking   // The holder can't interrupt themselves with a point of order.
   | already_waiting    // The member is already waiting with the same request.
   | too_many_requests  // The member is waiting with as many requests as one may.
@@ -14,3 +15,6 @@ pub type Refusal =
   | not_chair          // Only a chair may do that.
   | not_speaking       // The member to be cut off doesn't have the floor.
   | agenda_stays_open  // The agenda can't be closed.
+  | no_such_member     // The member to be barred isn't in MEMBERS.
+  | is_chair           // A chair can't be barred.
+  | already_barred     // The member to be barred already is.

@@ -33,8 +33,8 @@ pub type CallId = Int
 pub data Attendee { joined_at: Position? }
 
 pub type State {
-  // Each change writes all of `saved_floor`. So that leaves out the queues, which may be long, and
-  // which a restart empties anyway. The whole floor is the one row of `live_floor`.
+  // Each change writes all of `saved_floor`. So that leaves out what may be long, and isn't needed
+  // after a restart. The whole floor is the one row of `live_floor`.
   saved_floor: Floor = Floor.new(),
   live_floor: store.Table<Int, Frozen<Floor>, store.Unsaved> = store.Table(),
   clock_ms: Int = 0,  // The timekeeper's reading, up to which the floor's time has been counted.
@@ -63,9 +63,9 @@ pub fn State.floor(self) -> Frozen<Floor> { @live_floor.get(0) else Frozen.of(@s
 fn State.set_floor(edit self, take floor: Floor) {
   // All that a restart keeps is saved, and no waiting request is.
   claim has_floor(self, old floor)
-  claim identical(@saved_floor, (old floor).without_queues()), @saved_floor.waiting == []
+  claim identical(@saved_floor, (old floor).to_save()), @saved_floor.waiting == []
 
-  @saved_floor = floor.without_queues()
+  @saved_floor = floor.to_save()
   @live_floor.put(0, Frozen.of(floor))
 }
 
