@@ -74,13 +74,14 @@ pub type Event =
   | resumed(Turn)
   | ended(Turn, Ending)
   | barred(member: Member, chair: Member, topic: TopicId)  // `topic` was the current one.
+  | unbarred(member: Member, chair: Member, topic: TopicId)
 
 // The topic under which this is minuted.
 pub fn Event.topic(self) -> TopicId? {
   match self {
     :joined(_) | :left(_) => none
     :opened(topic) => topic.parent
-    :closed(id, _) | :dropped(_, _, id) | :barred(_, _, id) => id
+    :closed(id, _) | :dropped(_, _, id) | :barred(_, _, id) | :unbarred(_, _, id) => id
     :granted(turn) | :said(turn, _) | :paused(turn) | :resumed(turn) | :ended(turn, _) => turn.topic
   }
 }

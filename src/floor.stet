@@ -27,6 +27,7 @@ pub type Action =
   | cut(Member)
   | close(TopicId)
   | bar(Member)
+  | unbar(Member)
 
 pub data TurnLengths {
   point_of_order: TurnMs = 30_000,
@@ -204,6 +205,12 @@ fn Floor.carry_out(edit self, member: Member, action: Action) -> List<Event> fai
     :bar(target) => {
       @check_is_chair(member)
       @bar(target, member, edit events)
+    }
+    :unbar(target) => {
+      @check_is_chair(member)
+      if not @barred.has(target) { fail Refusal.not_barred }
+      @barred.retain(other => other != target)
+      events.push(:unbarred(target, member, @current_topic()))
     }
   }
 

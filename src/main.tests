@@ -594,6 +594,66 @@ test "BAR is for chairs, and of members who aren't, and leaves a turn of another
   })
 }
 
+test "a bar outlasts hang-ups and restarts, until a chair lifts it" {
+  with_server(() => {
+    discuss_dates()
+    close("ann")
+    expect hear("cy") == "LEFT ann@acme"
+    expect send("cy", "BAR ann@acme") == "OK\nBARRED ann@acme cy@core"
+    kill()
+    start([])
+    close("cy")
+    dial_in(["ann", "cy"])
+    expect send("ann", "ORDER") == "ERR barred"
+
+    expect send("ann", "UNBAR ann@acme") == "ERR not_chair"
+    expect send("cy", "UNBAR ann") == "ERR bad_argument"
+    expect send("cy", "UNBAR {each("bo@bolt", "cy@core", "zed@zinc")}") == "ERR not_barred"
+    expect send("cy", "UNBAR ann@acme") == "OK\nUNBARRED ann@acme cy@core"
+    expect send("ann", "ORDER")
+      == "UNBARRED ann@acme cy@core\nOK 2\nFLOOR ann@acme point_of_order #1 30000"
+    expect minutes_for("cy").contains("\n|     T cy@core lifted the bar on ann@acme\n")
+  })
+}
+
+test "a bar stays, and can be lifted, once its member is a chair or no longer a member" {
+  with_server(() => {
+    discuss_dates()
+    _ = send("cy", "BAR bo@bolt\nBAR ann@acme")
+    kill()
+    start([
+      "MEMBERS=ann@acme:{token_of("ann")}",
+      "--listen",
+      "127.0.0.1:8090",
+      "--chair",
+      "ann@acme",
+    ])
+    _ = redial("phone")
+    expect send("phone", "STATUS").contains("| barred ann@acme\n| barred bo@bolt\n")
+    expect send("phone", "ORDER\nBAR ann@acme\nBAR bo@bolt")
+      == "ERR barred\nERR is_chair\nERR no_such_member"
+    expect send("phone", "UNBAR ann@acme\nUNBAR bo@bolt")
+      == "OK\nUNBARRED ann@acme ann@acme\nOK\nUNBARRED bo@bolt ann@acme"
+  })
+}
+
+// This runs with each fault at each write.
+test "whatever fails, a bar holds if the room heard of it, and just if it's in the minutes" {
+  with_server(() => {
+    discuss_dates()
+    _ = send("ann", "ORDER")
+    simulate(() => _ = send("cy", "BAR ann@acme"))
+    was_heard = hear("bo").contains("BARRED")
+
+    power_loss()
+    start([])
+    _ = redial("phone")
+    is_barred = send("phone", "ORDER") == "ERR barred"
+    expect is_barred == minutes_for("phone").contains("barred ann@acme")
+    if was_heard { expect is_barred }
+  })
+}
+
 test "a point of order that races with a bar is refused or cut, and never keeps the floor" {
   with_server(() => {
     discuss_dates()

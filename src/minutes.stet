@@ -64,6 +64,7 @@ fn describe(entry: Entry) -> Text? {
     :closed(_, chair) => "{at} {chair} closed the topic"
     :dropped(member, _, _) => "  {member} was still waiting"
     :barred(member, chair, _) => "{at} {chair} barred {member} from points of order"
+    :unbarred(member, chair, _) => "{at} {chair} lifted the bar on {member}"
     :joined(_) | :left(_) => none
   }
 }

@@ -44,10 +44,10 @@ pub type Mishap = hang_up(Who) | dial_in(Who) | drop_speaker | restart(Stop)
 pub type Stop = shutdown | power_loss
 
 // What a chair does about points of order.
-pub type Discipline = bar(Who) | bar_speaker | bar_objector | bar_stranger
+pub type Discipline = bar(Who) | bar_speaker | bar_objector | bar_stranger | unbar(Who) | pardon
 
 // What only the speaker or the chair may do.
-pub type Meddling = finish | cut(Who) | close(topic: Small) | bar(Who)
+pub type Meddling = finish | cut(Who) | close(topic: Small) | bar(Who) | unbar(Who)
 
 pub data Waiter { ticket: Int, who: Who, kind: Kind, title: Text }
 pub data Discussion { id: Int, title: Text, depth: Int = 0, queue: List<Waiter> = [] }
@@ -107,6 +107,9 @@ pub fn Model.choose(self, step: Step) -> Deed {
     :discipline(:bar_objector) =>
       :send(chair, :bar((@objections.last()?.who else speaker).member()))
     :discipline(:bar_stranger) => :send(chair, :bar(Member { name: "ann", organization: "bolt" }))
+    :discipline(:unbar(who)) => :send(chair, :unbar(who.member()))
+    :discipline(:pardon) => :send(chair, :unbar((@barred.keys().first() else speaker).member()))
+    :meddle(who, :unbar(other)) => :send(who, :unbar(other.member()))
     :meddle(who, :bar(other)) => :send(who, :bar(other.member()))
     :meddle(who, :finish) => :send(who, :finish)
     :meddle(who, :cut(other)) => :send(who, :cut(other.member()))
@@ -178,6 +181,13 @@ pub fn Model.act(edit self, who: Who, action: Action) -> Text {
       @note(@topic_below(0), chair, "barred {target.label()} from points of order")
       @objections.retain(it => it.who != target)
       @end_turns("cut", it => it.who == target and it.kind is :point_of_order)
+    }
+    :unbar(member) => {
+      if who != chair { return "ERR not_chair" }
+      target = @barred.keys().first_where(it => it.member() == member) else return "ERR not_barred"
+      @barred.swap_remove(target)
+      @tell("UNBARRED {target.label()} {chair.label()}")
+      @note(@topic_below(0), chair, "lifted the bar on {target.label()}")
     }
   }
 

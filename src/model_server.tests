@@ -124,6 +124,7 @@ fn line_for(action: Action, current: Int?) -> Text {
     :cut(member) => "CUT {member.name}@{member.organization}"
     :close(id) => "CLOSE #{id}"
     :bar(member) => "BAR {member.name}@{member.organization}"
+    :unbar(member) => "UNBAR {member.name}@{member.organization}"
   }
 }
 

@@ -31,6 +31,7 @@ pub spec fn is_allowed(floor: Floor, member: Member, action: Action) -> Bool {
       and floor.setup.members.has(target)
       and not floor.setup.chairs.has(target)
       and not floor.barred.has(target)
+    :unbar(target) => is_chair and floor.barred.has(target)
   }
 }
 
@@ -144,7 +145,7 @@ pub spec fn in_line_after(floor: Floor, member: Member, action: Action) -> [Requ
     }
     :close(id) => floor.waiting.filter(request => not waits_on(request, id))
     :bar(target) => floor.waiting.filter(request => not is_objection_by(request, target))
-    :say(_) | :finish | :cut(_) => floor.waiting
+    :say(_) | :finish | :cut(_) | :unbar(_) => floor.waiting
   }
 }
 
@@ -266,7 +267,7 @@ spec fn is_true_of_turns(event: Event, holder: Turn?, paused: Turn?, after: Floo
     :resumed(turn) => paused == turn and after.holder == turn
     :ended(turn, _) => holder == turn or paused == turn
     :joined(_) | :left(_) => false
-    :opened(_) | :closed(_, _) | :dropped(_, _, _) | :barred(_, _, _) => true
+    :opened(_) | :closed(_, _) | :dropped(_, _, _) | :barred(_, _, _) | :unbarred(_, _, _) => true
   }
 }
 

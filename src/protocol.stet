@@ -41,6 +41,7 @@ fn parse_action(verb: Str, rest: Str, current: TopicId) -> Action {
     "CUT" => :cut(parse_member(rest))
     "CLOSE" => :close(parse_topic(rest))
     "BAR" => :bar(parse_member(rest))
+    "UNBAR" => :unbar(parse_member(rest))
     else => fail Refusal.unknown_command
   }
 }
@@ -95,6 +96,7 @@ pub fn announce(event: Event, listener: Member) -> Text? {
     :resumed(turn) => "RESUMED {turn.member} {turn.ms_left}"
     :ended(turn, ending) => "ENDED {turn.member} {ending.name}"
     :barred(member, chair, _) => "BARRED {member} {chair}"
+    :unbarred(member, chair, _) => "UNBARRED {member} {chair}"
   }
 }
 

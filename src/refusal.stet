@@ -18,3 +18,4 @@ pub type Refusal =
   | no_such_member     // The member to be barred isn't in MEMBERS.
   | is_chair           // A chair can't be barred.
   | already_barred     // The member to be barred already is.
+  | not_barred         // There's no bar to lift from that member.
