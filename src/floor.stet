@@ -9,9 +9,9 @@ import ./events {
 import ./member { Label, Member }
 import ./promises {
   after_time, calls_from, can_be_called, floors_look_alike, has_distinct_tickets, has_turn, holds,
-  in_line_after, is_allowed, is_next, is_point_of_order, is_settled, is_waiting_or_called,
-  is_wordless, keeps_topics, notices, notices_for, Proposal, queues_look_alike, tells_of_turns,
-  time_used, waits_on,
+  in_line_after, is_allowed, is_next, is_objection_by, keeps_bars, is_point_of_order, is_settled,
+  is_waiting_or_called, is_wordless, keeps_topics, notices, notices_for, Proposal,
+  queues_look_alike, tells_of_turns, time_used, waits_on,
 }
 import ./refusal { Refusal }
 import ./words { Title, Words }
@@ -67,6 +67,13 @@ pub type Floor {
   claim @paused is none or @holder is none or is_point_of_order(@holder)
   claim not is_point_of_order(@paused)
 
+  // A barred member never holds the floor, or waits, with a point of order.
+  claim if @holder is some(turn) and turn.kind is :point_of_order { not @barred.has(turn.member) }
+  // allow(slow-guard): it's only tested as a saved floor is read, and that has no requests.
+  claim every request in @waiting {
+    if request.purpose is :point_of_order { not @barred.has(request.member) }
+  }
+
 pub Floor is store.Row
 
 pub fn Floor.new() -> Floor { Floor {} }
@@ -97,6 +104,7 @@ pub fn Floor.act(edit self, member: Member, action: Action) -> List<Event> fails
     has_turn(self, turn)
       or (action == :finish and member == turn.member)
       or (by_chair and (action == :cut(turn.member) or action == :close(turn.topic)))
+      or (by_chair and action == :bar(turn.member) and turn.kind is :point_of_order)
   }
 
   claim if old @paused is some(turn) {
@@ -105,7 +113,10 @@ pub fn Floor.act(edit self, member: Member, action: Action) -> List<Event> fails
 
   claim if succeeds and old @holder is some(turn) {
     (if action is :finish { result.has(:ended(turn, :done)) })
-      and if action is :cut(_) { result.has(:ended(turn, :cut)) }
+      and (if action is :cut(_) { result.has(:ended(turn, :cut)) })
+      and if action == :bar(turn.member) and turn.kind is :point_of_order {
+        result.has(:ended(turn, :cut))
+      }
   }
 
   claim if succeeds { tells_of_turns(old @holder, old @paused, self, result) }
@@ -120,14 +131,20 @@ pub fn Floor.act(edit self, member: Member, action: Action) -> List<Event> fails
     keeps_topics(old self, if action is :close(id) { (id, member) } else { none }, self, result)
   }
 
-  // A point of order from anyone but the holder is taken up, or is already waiting.
+  // Only BAR and UNBAR change who is barred, and the room hears of that first.
+  claim if succeeds { keeps_bars(old self, member, action, self, result) }
+  claim if action == :ask(:point_of_order) and (old @barred).has(member) { fails Refusal.barred }
+
+  // A point of order from anyone else but the holder is taken up, or is already waiting.
   claim if action == :ask(:point_of_order)
+      and not (old @barred).has(member)
       and is_settled(old self)
       and not holds(old self, member) {
     is_point_of_order(@holder)
   }
 
-  // A request never vanishes. It waits until it's called or withdrawn, or its member is told.
+  // A request never vanishes. It waits until it's called, withdrawn or barred, or its member is
+  // told.
   claim if succeeds and action is :ask(purpose) {
     is_waiting_or_called(self, Request { ticket: @last_ticket, member, purpose }, result)
   }
@@ -139,6 +156,7 @@ pub fn Floor.act(edit self, member: Member, action: Action) -> List<Event> fails
       } else {
         is_waiting_or_called(self, request, result)
           or (action == :withdraw(request.ticket) and member == request.member)
+          or (action is :bar(target) and is_objection_by(request, target))
       }
     }
   }
@@ -239,6 +257,7 @@ pub fn Floor.leave(edit self, member: Member) -> List<Event> {
   claim keeps_topics(old self, none, self, result)
   claim tells_of_turns(old @holder, old @paused, self, result)
   claim identical(@ms_by_organization, old @ms_by_organization), @setup == old @setup
+  claim @barred == old @barred
 
   events = @drop_member(member)
   events + @call_next()
@@ -274,7 +293,7 @@ pub fn Floor.pass_time(edit self, ms: Size) -> List<Event> {
 
   claim if old @paused is some(turn) { has_turn(self, turn) }
   claim tells_of_turns(after_time(old @holder, ms), old @paused, self, result)
-  claim @setup == old @setup
+  claim @setup == old @setup, @barred == old @barred
 
   // Only the holder's organization is charged, and only for time that they had the floor.
   claim every member: Member {
@@ -314,7 +333,7 @@ pub fn Floor.reconvene(edit self, take setup: Setup) -> List<Event> {
   claim tells_of_turns(old @holder, old @paused, self, result)
   claim every event in result { event is :ended(_, :left) }
 
-  // The open topics, each organization's time and the numbering are all kept.
+  // The open topics, each organization's time, the bars and the numbering are all kept.
   claim identical(self, Floor {
     ..old self,
     setup: old setup,
@@ -333,6 +352,8 @@ pub fn Floor.reconvene(edit self, take setup: Setup) -> List<Event> {
 
 // Leaves out the queues and the list of members, which may be long. A restart replaces both.
 pub fn Floor.to_save(self) -> Floor {
+  claim identical(result, Floor { ..self, setup: result.setup, waiting: [] })
+
   Floor { ..self, setup: Setup { ..@setup, members: Frozen.of([]) }, waiting: [] }
 }
 
@@ -535,6 +556,7 @@ fn Floor.resume(edit self, edit events: List<Event>) {
 fn Floor.grant(edit self, request: Request, edit events: List<Event>) {
   proved require @holder is none, @paused is none or request.purpose is :point_of_order
   proved require is_next(self, request)  // Every turn begins here, so nobody jumps the queue.
+  proved require request.purpose is not :point_of_order or not @barred.has(request.member)
 
   if request.purpose is :new_topic(_, title) { @open(title, request.member, edit events) }
 

@@ -123,6 +123,8 @@ proof fn act_hides(a: Floor, b: Floor, secret: Proposal, member: Member, action:
 
   match action {
     :close(id) => close_hides(a, b, secret, member, id)
+    :bar(target) =>
+      filter_alike(a.waiting, b.waiting, secret, request => not is_objection_by(request, target))
     :ask(_) => {
       filter_alike(a.waiting, b.waiting, secret, request => request.member == member)
       prove is_allowed(a, member, action) == is_allowed(b, member, action)

@@ -290,6 +290,24 @@ pub spec fn is_objection_by(request: Request, member: Member) -> Bool {
   request.member == member and request.purpose is :point_of_order
 }
 
+// An accepted action sets or lifts just the bar that it names, and that's its first event.
+pub spec fn keeps_bars(
+  before: Floor,
+  member: Member,
+  action: Action,
+  after: Floor,
+  events: [Event],
+) -> Bool {
+  topic = top_of(before.stack)
+  match action {
+    :bar(target) => after.barred == before.barred + [target]
+      and events.first() == Event.barred(target, member, topic)
+    :unbar(target) => after.barred == before.barred.filter(other => other != target)
+      and events.first() == Event.unbarred(target, member, topic)
+    else => after.barred == before.barred
+  }
+}
+
 // ## What's hidden
 
 // Which request's title is the secret.
@@ -312,6 +330,7 @@ pub spec fn queues_look_alike(a: [Request], b: [Request], secret: Proposal) -> B
 pub spec fn floors_look_alike(a: Floor, b: Floor, secret: Proposal) -> Bool {
   queues_look_alike(a.waiting, b.waiting, secret)
     and (a.setup, a.holder, a.paused, a.stack) == (b.setup, b.holder, b.paused, b.stack)
+    and a.barred == b.barred
     and (a.topics_opened(), a.last_ticket) == (b.topics_opened(), b.last_ticket)
     and identical(a.ms_by_organization, b.ms_by_organization)
 }

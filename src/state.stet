@@ -236,7 +236,8 @@ pub fn State.end_calls(edit self, calls: [CallId], at: Moment) {
 pub fn State.reconvene(edit self, setup: Setup, at: Moment) {
   claim keeps_entries(old self, self)
   claim @floor().stack == (old self).floor().stack,
-    identical(@floor().ms_by_organization, (old self).floor().ms_by_organization)
+    identical(@floor().ms_by_organization, (old self).floor().ms_by_organization),
+    @floor().barred == (old self).floor().barred
 
   @clock_ms = 0
   @change_floor(at, floor => floor.reconvene(setup))
