@@ -115,6 +115,8 @@ def what_a_change_writes_doesnt_grow_with_the_queues():
             "ORDER": lambda: chair.command("ORDER"),
             "DONE": lambda: chair.command("DONE"),
             "a visit": join_and_hang_up,
+            "BAR": lambda: chair.command(f"BAR {speaker.name}"),
+            "UNBAR": lambda: chair.command(f"UNBAR {speaker.name}"),
             "CUT": lambda: chair.command(f"CUT {speaker.name}"),
             "CLOSE": lambda: chair.command("CLOSE #1"),
         }.items():
@@ -125,7 +127,7 @@ def what_a_change_writes_doesnt_grow_with_the_queues():
 
 
 # The topics are nested as deeply as they may be, everyone has as many requests waiting as they may,
-# and each title and line is as long as it may be.
+# each title and line is as long as it may be, and everyone is barred who may be.
 def a_full_meeting_is_heard_and_outlasts_a_kill():
     with Server("--data", "full", "--topic-time", "1h"):
         members = [Member(name) for name in NAMES]
@@ -143,6 +145,13 @@ def a_full_meeting_is_heard_and_outlasts_a_kill():
         }
         assert sum(line.startswith("waiting") for line in chair.listing("STATUS")) == 2000
 
+        for name in reversed(NAMES[1:]):
+            chair.command(f"BAR {name}")
+        status = [line.split() for line in chair.listing("STATUS")]
+        present = [words[1] for words in status if words[0] == "present"]
+        barred = [words[1] for words in status if words[0] == "barred"]
+        assert barred == [name for name in present if name != CHAIR] and len(barred) == 99
+
         speech = [f"{i:x<1000}" for i in range(50)]
         for words in speech:
             speaker.command(f"SAY {words}")
@@ -155,8 +164,15 @@ def a_full_meeting_is_heard_and_outlasts_a_kill():
             if member is not speaker:
                 assert [line.split()[2] for line in lines if line.startswith("SAID")] == speech
 
+        redialed = Member(speaker.name)
+        *repeats, holding = redialed.read_through("HOLDING")
+        assert repeats == [f"JOINED {speaker.name}"] + [f"DROPPED {n} #1" for n in tickets[speaker]]
+        assert holding.startswith("HOLDING new_topic #32 ")
+
     with Server("--data", "full"):
-        minutes = Member(CHAIR).listing("MINUTES")
+        chair = Member(CHAIR)
+        assert sum(line.startswith("barred") for line in chair.listing("STATUS")) == 99
+        minutes = chair.listing("MINUTES")
         prefix = f"{'  ' * 34}{NAMES[1]}: "
         assert [line[len(prefix):] for line in minutes if line.startswith(prefix)] == speech
         assert sum(line.endswith("was still waiting") for line in minutes) == 2000
