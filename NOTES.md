@@ -19,17 +19,18 @@
 - A paused turn ends if its topic closes or its speaker hangs up, and the room is told.
 - "Spoken least" is the time that an organization's members have held the floor in this meeting, for any reason. Words aren't counted.
 - The topics above a closed one stay open, with their queues. The closed one still counts toward their depth, as it does in the minutes.
-- A bar takes away a member's points of order and nothing else. They may be absent, and it outlasts hang-ups and restarts until a chair lifts it.
-- A bar stays even if a restart makes its member a chair, or takes them out of MEMBERS. Any chair can still lift it, including that member.
+- A member can be barred while they're absent. A bar stays even if a restart makes its member a chair, or takes them out of MEMBERS. Any chair can still lift it, including that member.
 - A name and an organization each have 1 to 32 lower-case letters, digits, `-`, `.` or `_`. They come from MEMBERS, so nobody can pick an organization to move up the queue.
 - A token is all that follows HELLO, and may have spaces inside it. That line, like any other, has at most 2,048 bytes.
 - A connection that stays silent for 30 seconds before HELLO is closed, as is one that stops taking its output for a minute. A member who only listens can stay for any time.
+- A connection is nobody's until its HELLO arrives, so no member's limit covers it. If such connections fill the server, a newcomer who sends HELLO at once gets in, but one who delays may get `BYE full`.
 - A member who hangs up loses their turn and their requests. One who dials in again before the old connection ends keeps them, and the old one is closed. If that one is too far behind to get to its `BYE replaced`, it's cut off after 5 to 10 seconds.
 - A restart counts as everyone hanging up. The open topics, the minutes and each organization's time are kept. After a crash, a turn that was under way is minuted as ending with the last recorded event, and its time since the last saved command isn't counted.
 - A request that names no topic is for the one that's current as the line is read. Another may open before the request is saved, and the room then hears of that before the reply.
 - A latecomer isn't sent earlier events, and can ask for STATUS or MINUTES.
 - A member is absent from when the room hears their LEFT, or the server restarts. A sign-in before that is a redial, even if they had closed the old connection.
 - The room isn't told of requests, but STATUS shows them, without their titles. A title that never got the floor isn't in the minutes either.
+- STATUS lists those present, and those barred, by the part of the name before the `@` and then by organization.
 - The order of a queue in STATUS, and the organizations' times in MINUTES, count the current turn so far. So that order can change as the turn goes on.
 - A command is judged when the server takes it up. Words that come after a turn's time is up are refused, even if the room hasn't yet been told that it ended.
 - A line of speech has at most 1,000 bytes, and a title 200. Neither can be blank, or have a control character or a mark that changes the direction of text.
