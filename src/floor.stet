@@ -183,6 +183,12 @@ pub fn Floor.act(edit self, member: Member, action: Action) -> List<Event> fails
   }
 
   events = @carry_out(member, action)
+
+  // This step spares the prover a long search.
+  prove if action is :bar(target) {
+    every request in old @waiting { is_objection_by(request, target) or @waiting.has(request) }
+  }
+
   events + @call_next()
 }
 
