@@ -1,6 +1,6 @@
 // Carries out a member's commands. Nothing here waits.
 import ./events { agenda, Topic, TopicId, Turn }
-import ./floor { Action, Waiter }
+import ./floor { Action, Floor, Waiter }
 import ./member { Member }
 import ./protocol
 import ./state { Attendee, Session, State }
@@ -10,7 +10,11 @@ const max_repeated_notices = 20
 // Returns the reply.
 pub fn act(edit state: State, session: Session, action: Action, at: Moment) -> Text {
   state.act(session, action, at) catch reason { return "ERR {reason.name}" }
-  if action is :ask(_) { "OK {state.floor().last_ticket}" } else { "OK" }
+  match action {
+    :ask(_) => "OK {state.floor().last_ticket}"
+    :list(_, _) => "OK {state.floor().last_item}"
+    else => "OK"
+  }
 }
 
 // What a member who signs in now may have missed on the line that they're replacing. One who was
@@ -25,17 +29,23 @@ pub fn reminders(state: State, member: Member) -> List<Text> {
   lines
 }
 
-// Who is here, who is barred, who is speaking, and each queue from the top of the stack down.
+// Who is here, who is barred, the items, who is speaking, and each queue from the top of the stack
+// down.
 pub fn status(state: State, now_ms: Int) -> List<Text> {
   waiters = state.floor().charged(state.uncounted_ms(now_ms)).waiters()
   presence_lines(state.attendees.all().to_list())
     + state.floor().barred.sorted().map(member => "barred {member}")
+    + item_lines(state.floor())
     + turn_lines(state.floor().holder, state.deadline_ms(), state.floor().paused, now_ms)
     + topic_lines(state.floor().stack, waiters)
 }
 
 fn presence_lines(attendees: [(Member, Attendee)]) -> List<Text> {
   attendees.filter(it => it.1.joined_at is not none).map(it => "present {it.0}")
+}
+
+fn item_lines(floor: Floor) -> List<Text> {
+  floor.upcoming.map(item => "upcoming {item.number} {item.ms} {item.title}")
 }
 
 fn turn_lines(holder: Turn?, deadline_ms: Int?, paused: Turn?, now_ms: Int) -> List<Text> {

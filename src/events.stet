@@ -62,6 +62,14 @@ pub type Ending =
   | cut     // A chair ended it.
   | closed  // A chair closed its topic.
 
+// The agenda's items are numbered from 1, in the order that they're listed.
+pub type ItemNumber = Int
+
+// The time that a chair gives an item, which is from a second to a day.
+pub type ItemMs = Int where 1_000 <= it <= 86_400_000
+
+pub data Item { number: ItemNumber, title: Title, listed_by: Member, ms: ItemMs }
+
 pub type Event =
   | joined(Member)
   | left(Member)
@@ -75,11 +83,13 @@ pub type Event =
   | ended(Turn, Ending)
   | barred(member: Member, chair: Member, topic: TopicId)  // `topic` was the current one.
   | unbarred(member: Member, chair: Member, topic: TopicId)
+  | listed(Item)
+  | struck(item: ItemNumber, chair: Member)
 
 // The topic under which this is minuted.
 pub fn Event.topic(self) -> TopicId? {
   match self {
-    :joined(_) | :left(_) => none
+    :joined(_) | :left(_) | :listed(_) | :struck(_, _) => none
     :opened(topic) => topic.parent
     :closed(id, _) | :dropped(_, _, id) | :barred(_, _, id) | :unbarred(_, _, id) => id
     :granted(turn) | :said(turn, _) | :paused(turn) | :resumed(turn) | :ended(turn, _) => turn.topic

@@ -1,10 +1,11 @@
 // The rules of the floor: who holds it, who is waiting, and who goes next. Nothing here uses a
 // port, and other modules can only change a Floor through its public methods.
-part floor_privacy
+part floor_items, floor_privacy
 
 import server/store
 import ./events {
-  agenda, Ending, Event, Kind, Purpose, Request, Ticket, Topic, TopicId, Turn, TurnMs,
+  agenda, Ending, Event, Item, ItemMs, ItemNumber, Kind, Purpose, Request, Ticket, Topic, TopicId,
+  Turn, TurnMs,
 }
 import ./member { Label, Member }
 import ./promises {
@@ -28,6 +29,8 @@ pub type Action =
   | close(TopicId)
   | bar(Member)
   | unbar(Member)
+  | list(ItemMs, Title)
+  | strike(ItemNumber)
 
 pub data TurnLengths {
   point_of_order: TurnMs = 30_000,
@@ -62,6 +65,8 @@ pub type Floor {
   pub readonly last_ticket: Ticket = 0,
   pub readonly ms_by_organization: Map<Label, Int> = Map(),
   pub readonly barred: List<Member> = [],  // Those who may not raise a point of order.
+  pub readonly upcoming: List<Item> = [],  // The items that have yet to open, in order.
+  pub readonly last_item: ItemNumber = 0,
 }
   // Only a point of order is heard while a turn is paused, and it's never paused itself.
   claim @paused is none or @holder is none or is_point_of_order(@holder)
@@ -235,6 +240,15 @@ fn Floor.carry_out(edit self, member: Member, action: Action) -> List<Event> fai
       if not @barred.has(target) { fail Refusal.not_barred }
       @barred.retain(other => other != target)
       events.push(:unbarred(target, member, @current_topic()))
+    }
+    :list(ms, title) => {
+      @check_is_chair(member)
+      events.push(:listed(@list(ms, title, member)))
+    }
+    :strike(number) => {
+      @check_is_chair(member)
+      _ = @remove_upcoming(number)
+      events.push(:struck(number, member))
     }
   }
 

@@ -5,7 +5,7 @@ import server/scenarios {
   checkpoint, close, count_writes_containing, kill, move_clock, power_loss, send_sigterm,
   set_disk_fault, start, wait, write_bytes, write_bytes_until,
 }
-import ./scenes { dial_in, hear, hear_rest, members, send, token_of, with_server }
+import ./scenes { dial_in, hear, hear_rest, members, minutes_for, send, token_of, with_server }
 
 with scenarios
 
@@ -668,18 +668,6 @@ test "a point of order that races with a bar is refused or cut, and never keeps 
 }
 
 // ## Minutes
-
-// Each timestamp is replaced by a T.
-fn minutes_for(name: Str) -> Text {
-  _ = hear(name)
-  send(name, "MINUTES")
-    .lines()
-    .map(line => {
-      stamp = line.words().first_where(word => word.starts_with("2027-03-01T09:"))
-      if stamp is some(text) { line.replace(text, "T") } else { "{line}" }
-    })
-    .join("\n")
-}
 
 test "the minutes are nested by topic" {
   with_server(() => {

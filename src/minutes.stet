@@ -23,6 +23,12 @@ pub fn heading(state: State, now_ms: Int) -> List<Text> {
   attendance(state.attendees.all().keys(), floor.ms_by_organization) + ["#{agenda} Agenda"]
 }
 
+// The lines that come after the last page.
+pub fn footer(state: State) -> List<Text> {
+  titles = state.floor().upcoming.map(item => "  {item.title}")
+  if titles.is_empty() { [] } else { ["Not reached"] + titles }
+}
+
 fn attendance(members: [Member], ms_by_organization: Map<Label, Int>) -> List<Text> {
   var lines: List<Text> = ["Attendance"]
   by_organization = members.group_by(member => member.organization)
@@ -65,7 +71,7 @@ fn describe(entry: Entry) -> Text? {
     :dropped(member, _, _) => "  {member} was still waiting"
     :barred(member, chair, _) => "{at} {chair} barred {member} from points of order"
     :unbarred(member, chair, _) => "{at} {chair} lifted the bar on {member}"
-    :joined(_) | :left(_) => none
+    :joined(_) | :left(_) | :listed(_) | :struck(_, _) => none
   }
 }
 

@@ -35,6 +35,7 @@ pub type Step =
   | cut
   | close(below: Small)
   | discipline(Discipline)
+  | plan(Planning)
   | meddle(Who, Meddling)
   | wait(ticks: Small)
   | mishap(Mishap)
@@ -46,12 +47,16 @@ pub type Stop = shutdown | power_loss
 // What a chair does about points of order.
 pub type Discipline = bar(Who) | bar_speaker | bar_objector | bar_stranger | unbar(Who) | pardon
 
+// What a chair does about the items. `place` counts along those that are upcoming.
+pub type Planning = list(ticks: Small) | strike(place: Small)
+
 // What only the speaker or the chair may do.
-pub type Meddling = finish | cut(Who) | close(topic: Small) | bar(Who) | unbar(Who)
+pub type Meddling = finish | cut(Who) | close(topic: Small) | bar(Who) | unbar(Who) | plan(Planning)
 
 pub data Waiter { ticket: Int, who: Who, kind: Kind, title: Text }
 pub data Discussion { id: Int, title: Text, depth: Int = 0, queue: List<Waiter> = [] }
 pub data Speaker { who: Who, kind: Kind, topic: Int, ms_left: Int, is_paused: Bool = false }
+pub data Business { number: Int, title: Text, ms: Int }
 
 // A line that the room is sent, or only one member.
 pub data News { line: Text, only_for: Who? = none }
@@ -71,6 +76,8 @@ pub data Model {
   attendees: Set<Who> = Set(),
   barred: Set<Who> = Set(),
   notices: Map<Who, List<Text>> = Map(),  // Each present member's DROPPED lines.
+  upcoming: List<Business> = [],
+  items: Int = 0,
   tickets: Int = 0,
   topics: Int = 0,
   speeches: Int = 0,
@@ -109,6 +116,8 @@ pub fn Model.choose(self, step: Step) -> Deed {
     :discipline(:bar_stranger) => :send(chair, :bar(Member { name: "ann", organization: "bolt" }))
     :discipline(:unbar(who)) => :send(chair, :unbar(who.member()))
     :discipline(:pardon) => :send(chair, :unbar((@barred.keys().first() else speaker).member()))
+    :plan(planning) => :send(chair, @action_for(planning))
+    :meddle(who, :plan(planning)) => :send(who, @action_for(planning))
     :meddle(who, :unbar(other)) => :send(who, :unbar(other.member()))
     :meddle(who, :bar(other)) => :send(who, :bar(other.member()))
     :meddle(who, :finish) => :send(who, :finish)
@@ -119,6 +128,13 @@ pub fn Model.choose(self, step: Step) -> Deed {
     :mishap(:dial_in(who)) => :dial_in(who)
     :mishap(:drop_speaker) => :hang_up(speaker)
     :mishap(:restart(stop)) => :restart(stop)
+  }
+}
+
+fn Model.action_for(self, planning: Planning) -> Action {
+  match planning {
+    :list(ticks) => :list((ticks + 1) * @tick_ms, "business {@items}")
+    :strike(place) => :strike(@upcoming.get(place)?.number else place)
   }
 }
 
@@ -188,6 +204,20 @@ pub fn Model.act(edit self, who: Who, action: Action) -> Text {
       @barred.swap_remove(target)
       @tell("UNBARRED {target.label()} {chair.label()}")
       @note(@topic_below(0), chair, "lifted the bar on {target.label()}")
+    }
+    :list(ms, title) => {
+      if who != chair { return "ERR not_chair" }
+      if @upcoming.size == 50 { return "ERR too_many_items" }
+      @items += 1
+      @upcoming.push(Business { number: @items, title, ms })
+      @tell("LISTED {@items} {ms} {title}")
+      return "OK {@items}"
+    }
+    :strike(number) => {
+      if who != chair { return "ERR not_chair" }
+      if not @upcoming.any(it => it.number == number) { return "ERR no_such_item" }
+      @upcoming.retain(it => it.number != number)
+      @tell("STRUCK {number} {chair.label()}")
     }
   }
 
@@ -373,6 +403,7 @@ pub fn lines_for(who: Who, news: [News]) -> List<Text> {
 pub fn Model.status(self, present: [Who]) -> List<Text> {
   var lines = Who.all.filter(who => present.has(who)).map(who => "present {who.label()}")
   lines += Who.all.filter(who => @barred.has(who)).map(who => "barred {who.label()}")
+  lines += @upcoming.map(it => "upcoming {it.number} {it.ms} {it.title}")
   for it in reverse @speakers {
     state = if it.is_paused { "paused" } else { "speaking" }
     lines.push("{state} {it.who.label()} {it.kind.name} #{it.topic} {it.ms_left}")
@@ -426,7 +457,9 @@ pub fn Model.minutes(self) -> List<Text> {
     }
   }
 
-  lines + ["#0 Agenda"] + @minutes_of(0)
+  lines += ["#0 Agenda"] + @minutes_of(0)
+  if not @upcoming.is_empty() { lines.push("Not reached") }
+  lines + @upcoming.map(it => "  {it.title}")
 }
 
 fn Model.minutes_of(self, topic: Int) -> List<Text> {

@@ -4,8 +4,17 @@ import ./floor { Floor, Setup, TurnLengths }
 import ./model { chair, lines_for, Model, Step, Who }
 import ./protocol
 
+// An item lasts at least a second.
+const tick_ms = 1_000
+
 fn reconvene(edit floor: Floor) -> List<Event> {
-  lengths = TurnLengths { point_of_order: 2, question: 3, reply: 4, new_topic: 5 }
+  lengths = TurnLengths {
+    point_of_order: 2 * tick_ms,
+    question: 3 * tick_ms,
+    reply: 4 * tick_ms,
+    new_topic: 5 * tick_ms,
+  }
+
   members = Frozen.of(Who.all.map(who => who.member()))
   floor.reconvene(Setup { members, chairs: [chair.member()], lengths })
 }
@@ -59,12 +68,12 @@ fn Room.hear(edit self, event: Event) {
       if @paused == turn { @paused = none } else { expect @speaking.take()?.member == turn.member }
     }
     :joined(_) | :left(_) | :opened(_) | :closed(_, _) | :dropped(_, _, _) => {}
-    :barred(_, _, _) | :unbarred(_, _, _) => {}
+    :barred(_, _, _) | :unbarred(_, _, _) | :listed(_) | :struck(_, _) => {}
   }
 }
 
 test "the floor agrees with the model, and the room can follow it" (steps: List<Step>) {
-  var floor = Floor.new(), model = Model { tick_ms: 1 }, room = Room {}
+  var floor = Floor.new(), model = Model { tick_ms }, room = Room {}
   _ = reconvene(edit floor)
   for step in steps {
     events = take_step(edit floor, edit model, step)

@@ -125,6 +125,8 @@ fn line_for(action: Action, current: Int?) -> Text {
     :close(id) => "CLOSE #{id}"
     :bar(member) => "BAR {member.name}@{member.organization}"
     :unbar(member) => "UNBAR {member.name}@{member.organization}"
+    :list(ms, title) => "ITEM {ms / 1_000}s {title}"
+    :strike(number) => "STRIKE {number}"
   }
 }
 

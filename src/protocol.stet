@@ -1,5 +1,5 @@
 // The lines that go over the wire. README.md describes them.
-import ./events { Event, TopicId }
+import ./events { Event, ItemMs, TopicId }
 import ./floor { Action }
 import ./member { Member }
 import ./refusal { Refusal }
@@ -42,6 +42,11 @@ fn parse_action(verb: Str, rest: Str, current: TopicId) -> Action {
     "CLOSE" => :close(parse_topic(rest))
     "BAR" => :bar(parse_member(rest))
     "UNBAR" => :unbar(parse_member(rest))
+    "ITEM" => {
+      (time, title) = first_word(rest)
+      :list(parse_time(time), Title.of(title) else fail Refusal.bad_text)
+    }
+    "STRIKE" => :strike(parse_number(rest))
     else => fail Refusal.unknown_command
   }
 }
@@ -71,6 +76,14 @@ fn parse_number(text: Str) -> Int {
   Int.of(digits) else fail Refusal.bad_argument
 }
 
+// Reads a time such as 90s or 10m.
+fn parse_time(text: Str) -> ItemMs {
+  (unit, unit_ms) = if text.ends_with("m") { ("m", 60_000) } else { ("s", 1_000) }
+  count = parse_number(text.strip_suffix(unit) else fail Refusal.bad_argument)
+  ms = count.checked_mul(unit_ms) else fail Refusal.bad_argument
+  ItemMs.of(ms) else fail Refusal.bad_argument
+}
+
 // Returns none if the event isn't for this listener.
 pub fn announce(event: Event, listener: Member) -> Text? {
   // Everyone is told of everything, apart from a notice that's for another member.
@@ -97,6 +110,8 @@ pub fn announce(event: Event, listener: Member) -> Text? {
     :ended(turn, ending) => "ENDED {turn.member} {ending.name}"
     :barred(member, chair, _) => "BARRED {member} {chair}"
     :unbarred(member, chair, _) => "UNBARRED {member} {chair}"
+    :listed(item) => "LISTED {item.number} {item.ms} {item.title}"
+    :struck(number, chair) => "STRUCK {number} {chair}"
   }
 }
 

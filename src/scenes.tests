@@ -6,9 +6,11 @@ pub const members = ["ann@acme", "al@acme", "bo@bolt", "cy@core"]
 
 pub fn token_of(name: Str) -> Text { "a-token-for-tests-{name}" }
 
-pub fn usual_settings() -> List<Text> {
-  roster = members.map(member => "{member}:{token_of(member.cut('@').0)}").join(",")
-  ["MEMBERS={roster}", "--listen", "127.0.0.1:8090", "--chair", "cy@core"]
+pub fn usual_settings() -> List<Text> { settings_for(members, "cy@core") }
+
+pub fn settings_for(everyone: [Str], chair: Str) -> List<Text> {
+  roster = everyone.map(member => "{member}:{token_of(member.cut('@').0)}").join(",")
+  ["MEMBERS={roster}", "--listen", "127.0.0.1:8090", "--chair", chair]
 }
 
 pub fn with_server(scene: fn()) { scenarios.run(main.main, settings: usual_settings(), scene) }
@@ -35,4 +37,16 @@ pub fn dial_in(names: [Str]) {
   }
 
   for name in names { _ = hear(name) }
+}
+
+// Each timestamp is replaced by a T.
+pub fn minutes_for(name: Str) -> Text {
+  _ = hear(name)
+  send(name, "MINUTES")
+    .lines()
+    .map(line => {
+      stamp = line.words().first_where(word => word.starts_with("2027-03-01T09:"))
+      if stamp is some(text) { line.replace(text, "T") } else { "{line}" }
+    })
+    .join("\n")
 }

@@ -213,6 +213,7 @@ fn Line.send_minutes(edit self, edit connection: listener.Connection) {
 
   end = database.state().end()
   heading = minutes.heading(database.state(), @keeper.now_ms())
+  footer = minutes.footer(database.state())
   @catch_up(edit connection, end)
   connection.send(protocol.listing(heading))
 
@@ -223,7 +224,7 @@ fn Line.send_minutes(edit self, edit connection: listener.Connection) {
     if not tasks.yield_now() { fail listener.EndReason.aborted }  // The meeting goes on meanwhile.
   }
 
-  connection.send("OK\n")
+  connection.send("{protocol.listing(footer)}OK\n")
 }
 
 // Sends what happened before `end`. A slow client only falls behind in the record, so it holds up
