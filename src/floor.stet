@@ -370,12 +370,16 @@ pub fn Floor.reconvene(edit self, take setup: Setup) -> List<Event> {
   events
 }
 
-// Leaves out the queues and the list of members, which may be long. A restart replaces both.
+// Leaves out what may be long. A restart replaces the queues and the list of members, and the
+// upcoming items are saved apart.
 pub fn Floor.to_save(self) -> Floor {
-  claim identical(result, Floor { ..self, setup: result.setup, waiting: [] })
+  claim identical(result, Floor { ..self, setup: result.setup, waiting: [], upcoming: [] })
 
-  Floor { ..self, setup: Setup { ..@setup, members: Frozen.of([]) }, waiting: [] }
+  Floor { ..self, setup: Setup { ..@setup, members: Frozen.of([]) }, waiting: [], upcoming: [] }
 }
+
+// Puts a saved floor and its items back together.
+pub fn Floor.with_upcoming(self, take upcoming: List<Item>) -> Floor { Floor { ..self, upcoming } }
 
 // ## Topics
 

@@ -1,5 +1,5 @@
 // Tests the agenda's items through the real main, on a simulated network, disk and clock.
-import server/scenarios { close, kill, start }
+import server/scenarios { close, count_writes_containing, kill, start }
 import ./main
 import ./scenes { dial_in, hear, minutes_for, send, settings_for }
 
@@ -56,6 +56,14 @@ test "items outlast a crash, and a struck one's number isn't used again" {
     dial_in(["ann"])
     expect send("ann", "item 90s Venue") == "OK 3\nLISTED 3 90000 Venue"
     expect items_for("ann") == ["upcoming 1 5000 Dates", "upcoming 3 90000 Venue"]
+  })
+}
+
+test "a line of speech doesn't cost a write of the upcoming items" {
+  with_items(() => {
+    writes = count_writes_containing("Budget")
+    _ = send("bo", "REPLY\nSAY hello\nDONE")
+    expect writes > 0 and count_writes_containing("Budget") == writes
   })
 }
 

@@ -2,7 +2,7 @@
 // what they find there, so the room never hears anything that a crash could lose.
 import server/saved_state
 import server/store
-import ./events { Event, TopicId }
+import ./events { Event, Item, TopicId }
 import ./floor { Action, Floor, Setup }
 import ./member { Member }
 import ./promises { is_allowed }
@@ -33,9 +33,10 @@ pub type CallId = Int
 pub data Attendee { joined_at: Position? }
 
 pub type State {
-  // Each change writes all of `saved_floor`. So that leaves out what may be long, and isn't needed
-  // after a restart. The whole floor is the one row of `live_floor`.
+  // Each change writes all of `saved_floor`. So that leaves out what may be long. The upcoming
+  // items are the one row of `saved_items`, and the whole floor is the one row of `live_floor`.
   saved_floor: Floor = Floor.new(),
+  saved_items: store.Table<Int, List<Item>> = store.Table(),
   live_floor: store.Table<Int, Frozen<Floor>, store.Unsaved> = store.Table(),
   clock_ms: Int = 0,  // The timekeeper's reading, up to which the floor's time has been counted.
   pub readonly record: store.Table<Position, Entry, store.InMemory, EntryIndexes> = store.Table(),
@@ -58,14 +59,20 @@ pub State is saved_state.Stored {
   }
 }
 
-pub fn State.floor(self) -> Frozen<Floor> { @live_floor.get(0) else Frozen.of(@saved_floor) }
+pub fn State.floor(self) -> Frozen<Floor> {
+  @live_floor.get(0) else Frozen.of(@saved_floor.with_upcoming(@saved_upcoming()))
+}
+
+fn State.saved_upcoming(self) -> List<Item> { @saved_items.get(0) else [] }
 
 fn State.set_floor(edit self, take floor: Floor) {
   // All that a restart keeps is saved, and no waiting request is.
   claim has_floor(self, old floor)
   claim identical(@saved_floor, (old floor).to_save()), @saved_floor.waiting == []
+  claim @saved_upcoming() == (old floor).upcoming
 
   @saved_floor = floor.to_save()
+  if floor.upcoming != @saved_upcoming() { @saved_items.put(0, floor.upcoming) }
   @live_floor.put(0, Frozen.of(floor))
 }
 
