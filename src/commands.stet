@@ -45,7 +45,12 @@ fn presence_lines(attendees: [(Member, Attendee)]) -> List<Text> {
 }
 
 fn item_lines(floor: Floor) -> List<Text> {
-  floor.upcoming.map(item => "upcoming {item.number} {item.ms} {item.title}")
+  var lines = List<Text>()
+  if floor.under_way is some(item) {
+    lines.push("item {item.number} #{item.topic} {item.ms_left} {item.title}")
+  }
+
+  lines + floor.upcoming.map(item => "upcoming {item.number} {item.ms} {item.title}")
 }
 
 fn turn_lines(holder: Turn?, deadline_ms: Int?, paused: Turn?, now_ms: Int) -> List<Text> {

@@ -70,6 +70,11 @@ pub type ItemMs = Int where 1_000 <= it <= 86_400_000
 
 pub data Item { number: ItemNumber, title: Title, listed_by: Member, ms: ItemMs }
 
+// The item that's under way. `topic` is the one that it opened as, which may have closed since.
+pub data OpenItem { number: ItemNumber, title: Title, topic: TopicId, ms_left: ItemMsLeft }
+
+pub type ItemMsLeft = Int where 0 <= it <= 86_400_000
+
 pub type Event =
   | joined(Member)
   | left(Member)
@@ -85,12 +90,14 @@ pub type Event =
   | unbarred(member: Member, chair: Member, topic: TopicId)
   | listed(Item)
   | struck(item: ItemNumber, chair: Member)
+  | begun(OpenItem)
 
 // The topic under which this is minuted.
 pub fn Event.topic(self) -> TopicId? {
   match self {
     :joined(_) | :left(_) | :listed(_) | :struck(_, _) => none
     :opened(topic) => topic.parent
+    :begun(item) => item.topic
     :closed(id, _) | :dropped(_, _, id) | :barred(_, _, id) | :unbarred(_, _, id) => id
     :granted(turn) | :said(turn, _) | :paused(turn) | :resumed(turn) | :ended(turn, _) => turn.topic
   }

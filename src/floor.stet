@@ -4,8 +4,8 @@ part floor_items, floor_privacy
 
 import server/store
 import ./events {
-  agenda, Ending, Event, Item, ItemMs, ItemNumber, Kind, Purpose, Request, Ticket, Topic, TopicId,
-  Turn, TurnMs,
+  agenda, Ending, Event, Item, ItemMs, ItemNumber, Kind, OpenItem, Purpose, Request, Ticket, Topic,
+  TopicId, Turn, TurnMs,
 }
 import ./member { Label, Member }
 import ./promises {
@@ -31,6 +31,7 @@ pub type Action =
   | unbar(Member)
   | list(ItemMs, Title)
   | strike(ItemNumber)
+  | begin(ItemNumber)
 
 pub data TurnLengths {
   point_of_order: TurnMs = 30_000,
@@ -66,6 +67,7 @@ pub type Floor {
   pub readonly ms_by_organization: Map<Label, Int> = Map(),
   pub readonly barred: List<Member> = [],  // Those who may not raise a point of order.
   pub readonly upcoming: List<Item> = [],  // The items that have yet to open, in order.
+  pub readonly under_way: OpenItem? = none,
   pub readonly last_item: ItemNumber = 0,
 }
   // Only a point of order is heard while a turn is paused, and it's never paused itself.
@@ -194,7 +196,7 @@ pub fn Floor.act(edit self, member: Member, action: Action) -> List<Event> fails
     every request in old @waiting { is_objection_by(request, target) or @waiting.has(request) }
   }
 
-  events + @call_next()
+  events + @go_on()
 }
 
 // Does just what was asked, which may leave the floor empty or a point of order waiting.
@@ -229,6 +231,8 @@ fn Floor.carry_out(edit self, member: Member, action: Action) -> List<Event> fai
     }
     :close(id) => {
       @check_is_chair(member)
+      if id == agenda { fail Refusal.agenda_stays_open }
+      if @depth_of(id) is none { fail Refusal.no_such_topic }
       @close(id, member, edit events)
     }
     :bar(target) => {
@@ -250,9 +254,19 @@ fn Floor.carry_out(edit self, member: Member, action: Action) -> List<Event> fai
       _ = @remove_upcoming(number)
       events.push(:struck(number, member))
     }
+    :begin(number) => {
+      @check_is_chair(member)
+      @begin(number, member, edit events)
+    }
   }
 
   events
+}
+
+// Ends every change. The agenda moves first, so that nobody is called to a topic that's closing.
+fn Floor.go_on(edit self) -> List<Event> {
+  events = @follow_agenda()
+  events + @call_next()
 }
 
 fn Floor.check_is_chair(self, member: Member) {
@@ -280,7 +294,7 @@ pub fn Floor.leave(edit self, member: Member) -> List<Event> {
   claim @barred == old @barred
 
   events = @drop_member(member)
-  events + @call_next()
+  events + @go_on()
 }
 
 fn Floor.drop_member(edit self, member: Member) -> List<Event> {
@@ -328,7 +342,7 @@ pub fn Floor.pass_time(edit self, ms: Size) -> List<Event> {
 
   if @holder is none { return [] }
   events = @charge_holder(ms)
-  events + @call_next()
+  events + @go_on()
 }
 
 fn Floor.charge_holder(edit self, ms: Size) -> List<Event> {
@@ -402,21 +416,12 @@ fn Floor.open(edit self, title: Title, raised_by: Member, edit events: List<Even
 
 // Any topics above this one stay open. A point of order goes on, since it isn't about the topic.
 fn Floor.close(edit self, id: TopicId, chair: Member, edit events: List<Event>) {
-  // Any open topic but the agenda can be closed, and the other topics and queues stay as they were.
-  claim succeeds == (id != 0 and (old @stack).any(topic => topic.id == id))
-  claim if succeeds {
-    @stack == (old @stack).filter(topic => topic.id != id)
-      and @waiting == (old @waiting).filter(request => not waits_on(request, id))
-  }
+  // The other topics and queues stay as they were.
+  claim @stack == (old @stack).filter(topic => topic.id != id)
+  claim @waiting == (old @waiting).filter(request => not waits_on(request, id))
 
-  claim if succeeds {
-    notices(events) == notices(old events) + notices_for(old @waiting, id)
-  }
-
+  claim notices(events) == notices(old events) + notices_for(old @waiting, id)
   claim if has_distinct_tickets(old self) { has_distinct_tickets(self) }
-
-  if id == agenda { fail Refusal.agenda_stays_open }
-  if @depth_of(id) is none { fail Refusal.no_such_topic }
 
   if @paused?.topic == id { @end_paused_turn(:closed, edit events) }
   if @holder is some(turn) and turn.topic == id and turn.kind is not :point_of_order {

@@ -181,7 +181,7 @@ proof fn filter_alike(a: [Request], b: [Request], secret: Proposal, keep: fn(Req
 
 fn after_calling(floor: Floor) -> (Floor, List<Event>) {
   var next = copy floor
-  events = next.call_next()
+  events = next.go_on()
   (next, events)
 }
 

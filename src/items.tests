@@ -69,9 +69,16 @@ test "a line of speech doesn't cost a write of the upcoming items" {
 
 test "an item's command is refused for its arguments, its text, its sender and then its item" {
   with_items(() => {
-    for line in ["ITEM 5m Logo", "STRIKE 9"] { expect send("bo", line) == "ERR not_chair" }
+    for line in ["ITEM 5m Logo", "STRIKE 9", "BEGIN 9"] {
+      expect send("bo", line) == "ERR not_chair"
+    }
+
     for name in ["ann", "bo"] {
-      for line in ["ITEM 5 Logo", "ITEM 0s Logo", "ITEM 1441m Logo", "ITEM", "STRIKE #1"] {
+      for line in ["ITEM 5 Logo", "ITEM 0s Logo", "ITEM 1441m Logo", "ITEM"] {
+        expect send(name, line) == "ERR bad_argument"
+      }
+
+      for line in ["STRIKE #1", "BEGIN", "BEGIN #1"] {
         expect send(name, line) == "ERR bad_argument"
       }
 
@@ -81,10 +88,51 @@ test "an item's command is refused for its arguments, its text, its sender and t
     }
 
     expect send("ann", "STRIKE 9") == "ERR no_such_item"
-    for number in 3..=50 {
+    _ = send("ann", "BEGIN 2")
+    expect send("ann", "BEGIN 2\nSTRIKE 2") == "ERR no_such_item\nERR no_such_item"
+    expect send("ann", "STATUS").contains("| topic #1 Budget\n")
+    for number in 3..=51 {
       expect send("ann", "ITEM 5m Logo").starts_with("OK {number}\n")
     }
 
     expect send("ann", "ITEM 5m Logo") == "ERR too_many_items"
+  })
+}
+
+// ## Opening and ending
+
+test "BEGIN clears the stack, and the next item goes before the agenda's own queue" {
+  with_items(() => {
+    expect send("bo", "TOPIC Gripes").ends_with("FLOOR bo@bolt new_topic #1 180000")
+    expect send("cy", "REPLY").ends_with("OK 2")
+    expect send("di", "TOPIC #0 Logo").ends_with("OK 3")
+    skip_news()
+    expect send("ann", "BEGIN 2").starts_with("OK\n")
+    expect hear("cy") == """
+      ENDED bo@bolt closed
+      CLOSED #1 ann@acme
+      DROPPED 2 #1
+      OPENED #2 #0 ann@acme Budget
+      BEGUN 2 #2 600000
+      """
+
+    _ = send("ann", "CLOSE #2")
+    expect hear("cy") == "CLOSED #2 ann@acme\nOPENED #3 #0 ann@acme Dates\nBEGUN 1 #3 5000"
+  })
+}
+
+test "a point of order, and a turn on the agenda itself, go on through a BEGIN" {
+  with_items(() => {
+    _ = send("bo", "REPLY")
+    _ = send("di", "ORDER")
+    skip_news()
+    expect send("ann", "BEGIN 2") == "OK\nOPENED #1 #0 ann@acme Budget\nBEGUN 2 #1 600000"
+    expect send("di", "DONE").contains("OK\nENDED di@dyn done\nRESUMED bo@bolt ")
+  })
+}
+
+test "closing the last topic opens nothing if no item was under way" {
+  with_items(() => {
+    expect send("ann", "TOPIC Gripes\nCLOSE #1").ends_with("CLOSED #1 ann@acme")
   })
 }

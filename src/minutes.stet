@@ -71,6 +71,7 @@ fn describe(entry: Entry) -> Text? {
     :dropped(member, _, _) => "  {member} was still waiting"
     :barred(member, chair, _) => "{at} {chair} barred {member} from points of order"
     :unbarred(member, chair, _) => "{at} {chair} lifted the bar on {member}"
+    :begun(item) => "{at} item {item.number} began"
     :joined(_) | :left(_) | :listed(_) | :struck(_, _) => none
   }
 }

@@ -48,7 +48,7 @@ pub type Stop = shutdown | power_loss
 pub type Discipline = bar(Who) | bar_speaker | bar_objector | bar_stranger | unbar(Who) | pardon
 
 // What a chair does about the items. `place` counts along those that are upcoming.
-pub type Planning = list(ticks: Small) | strike(place: Small)
+pub type Planning = list(ticks: Small) | strike(place: Small) | begin(place: Small)
 
 // What only the speaker or the chair may do.
 pub type Meddling = finish | cut(Who) | close(topic: Small) | bar(Who) | unbar(Who) | plan(Planning)
@@ -56,7 +56,7 @@ pub type Meddling = finish | cut(Who) | close(topic: Small) | bar(Who) | unbar(W
 pub data Waiter { ticket: Int, who: Who, kind: Kind, title: Text }
 pub data Discussion { id: Int, title: Text, depth: Int = 0, queue: List<Waiter> = [] }
 pub data Speaker { who: Who, kind: Kind, topic: Int, ms_left: Int, is_paused: Bool = false }
-pub data Business { number: Int, title: Text, ms: Int }
+pub data Business { number: Int, title: Text, ms: Int, topic: Int = 0 }
 
 // A line that the room is sent, or only one member.
 pub data News { line: Text, only_for: Who? = none }
@@ -77,6 +77,7 @@ pub data Model {
   barred: Set<Who> = Set(),
   notices: Map<Who, List<Text>> = Map(),  // Each present member's DROPPED lines.
   upcoming: List<Business> = [],
+  in_hand: Business? = none,  // The item under way, with the time that it has left.
   items: Int = 0,
   tickets: Int = 0,
   topics: Int = 0,
@@ -134,6 +135,7 @@ pub fn Model.choose(self, step: Step) -> Deed {
 fn Model.action_for(self, planning: Planning) -> Action {
   match planning {
     :list(ticks) => :list((ticks + 1) * @tick_ms, "business {@items}")
+    :begin(place) => :begin(@upcoming.get(place)?.number else place)
     :strike(place) => :strike(@upcoming.get(place)?.number else place)
   }
 }
@@ -218,6 +220,12 @@ pub fn Model.act(edit self, who: Who, action: Action) -> Text {
       if not @upcoming.any(it => it.number == number) { return "ERR no_such_item" }
       @upcoming.retain(it => it.number != number)
       @tell("STRUCK {number} {chair.label()}")
+    }
+    :begin(number) => {
+      if who != chair { return "ERR not_chair" }
+      place = @upcoming.find_where(it => it.number == number) else return "ERR no_such_item"
+      for level in reverse 1..@discussions.size { @close(level) }
+      @take_up(place)
     }
   }
 
@@ -320,6 +328,25 @@ pub fn Model.wait_until(edit self, ms: Int) {
   @now_ms = ms
 }
 
+// ## Items
+
+fn Model.take_up(edit self, place: Size) {
+  @topics += 1
+  item = Business { ..@upcoming.remove(place), topic: @topics }
+  @in_hand = item
+  @discussions.push(Discussion { id: item.topic, title: item.title, depth: 1 })
+  @tell("OPENED #{item.topic} #0 {chair.label()} {item.title}")
+  @tell("BEGUN {item.number} #{item.topic} {item.ms}")
+  @notes.push(Note { topic: 0, line: "#{item.topic} {item.title}", opens: item.topic })
+  @stamp(item.topic, "item {item.number} began")
+}
+
+fn Model.wrap_up(edit self) {
+  if @in_hand is none or @discussions.size > 1 { return }
+  @in_hand = none
+  if not @upcoming.is_empty() { @take_up(0) }
+}
+
 // ## Turns
 
 pub fn Model.waiters(self) -> List<Waiter> { @objections + @discussions.flat_map(it => it.queue) }
@@ -350,6 +377,7 @@ fn in_calling_order(queue: [Waiter], spoken: Map<Text, Int>) -> List<Waiter> {
 }
 
 fn Model.call_next(edit self) {
+  @wrap_up()
   if @speakers.last()?.kind == Kind.point_of_order { return }
   objector = in_calling_order(@objections, @spoken).first()
   @set_paused(objector is not none)
@@ -437,11 +465,13 @@ table how_it_ended(why: Str) -> Str {
   else   => "was stopped by the chair"
 }
 
+fn Model.note(edit self, topic: Int, who: Who, what: Str) { @stamp(topic, "{who.label()} {what}") }
+
 // A scene's meeting is held just after nine o'clock.
-fn Model.note(edit self, topic: Int, who: Who, what: Str) {
+fn Model.stamp(edit self, topic: Int, what: Str) {
   (minute, second) = (@now_ms / 60_000 % 60, @now_ms / 1_000 % 60)
   time = "2027-03-01T09:{minute.zero_pad(2)}:{second.zero_pad(2)}Z"
-  @notes.push(Note { topic, line: "{time} {who.label()} {what}" })
+  @notes.push(Note { topic, line: "{time} {what}" })
 }
 
 pub fn Model.minutes(self) -> List<Text> {

@@ -68,7 +68,7 @@ fn Room.hear(edit self, event: Event) {
       if @paused == turn { @paused = none } else { expect @speaking.take()?.member == turn.member }
     }
     :joined(_) | :left(_) | :opened(_) | :closed(_, _) | :dropped(_, _, _) => {}
-    :barred(_, _, _) | :unbarred(_, _, _) | :listed(_) | :struck(_, _) => {}
+    :barred(_, _, _) | :unbarred(_, _, _) | :listed(_) | :struck(_, _) | :begun(_) => {}
   }
 }
 

@@ -127,6 +127,7 @@ fn line_for(action: Action, current: Int?) -> Text {
     :unbar(member) => "UNBAR {member.name}@{member.organization}"
     :list(ms, title) => "ITEM {ms / 1_000}s {title}"
     :strike(number) => "STRIKE {number}"
+    :begin(number) => "BEGIN {number}"
   }
 }
 

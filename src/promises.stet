@@ -33,7 +33,8 @@ pub spec fn is_allowed(floor: Floor, member: Member, action: Action) -> Bool {
       and not floor.barred.has(target)
     :unbar(target) => is_chair and floor.barred.has(target)
     :list(_, _) => is_chair and floor.upcoming.size < 50
-    :strike(number) => is_chair and floor.upcoming.any(item => item.number == number)
+    :strike(number) | :begin(number) =>
+      is_chair and floor.upcoming.any(item => item.number == number)
   }
 }
 
@@ -147,7 +148,7 @@ pub spec fn in_line_after(floor: Floor, member: Member, action: Action) -> [Requ
     }
     :close(id) => floor.waiting.filter(request => not waits_on(request, id))
     :bar(target) => floor.waiting.filter(request => not is_objection_by(request, target))
-    :say(_) | :finish | :cut(_) | :unbar(_) | :list(_, _) | :strike(_) => floor.waiting
+    :say(_) | :finish | :cut(_) | :unbar(_) | :list(_, _) | :strike(_) | :begin(_) => floor.waiting
   }
 }
 
@@ -270,7 +271,7 @@ spec fn is_true_of_turns(event: Event, holder: Turn?, paused: Turn?, after: Floo
     :ended(turn, _) => holder == turn or paused == turn
     :joined(_) | :left(_) => false
     :opened(_) | :closed(_, _) | :dropped(_, _, _) | :barred(_, _, _) | :unbarred(_, _, _) => true
-    :listed(_) | :struck(_, _) => true
+    :listed(_) | :struck(_, _) | :begun(_) => true
   }
 }
 
@@ -334,7 +335,7 @@ pub spec fn floors_look_alike(a: Floor, b: Floor, secret: Proposal) -> Bool {
   queues_look_alike(a.waiting, b.waiting, secret)
     and (a.setup, a.holder, a.paused, a.stack) == (b.setup, b.holder, b.paused, b.stack)
     and a.barred == b.barred
-    and (a.upcoming, a.last_item) == (b.upcoming, b.last_item)
+    and (a.upcoming, a.under_way, a.last_item) == (b.upcoming, b.under_way, b.last_item)
     and (a.topics_opened(), a.last_ticket) == (b.topics_opened(), b.last_ticket)
     and identical(a.ms_by_organization, b.ms_by_organization)
 }

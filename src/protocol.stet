@@ -47,6 +47,7 @@ fn parse_action(verb: Str, rest: Str, current: TopicId) -> Action {
       :list(parse_time(time), Title.of(title) else fail Refusal.bad_text)
     }
     "STRIKE" => :strike(parse_number(rest))
+    "BEGIN" => :begin(parse_number(rest))
     else => fail Refusal.unknown_command
   }
 }
@@ -112,6 +113,7 @@ pub fn announce(event: Event, listener: Member) -> Text? {
     :unbarred(member, chair, _) => "UNBARRED {member} {chair}"
     :listed(item) => "LISTED {item.number} {item.ms} {item.title}"
     :struck(number, chair) => "STRUCK {number} {chair}"
+    :begun(item) => "BEGUN {item.number} #{item.topic} {item.ms_left}"
   }
 }
 
