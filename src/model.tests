@@ -53,6 +53,21 @@ pub type Planning = list(ticks: Small) | strike(place: Small) | begin(place: Sma
 // What only the speaker or the chair may do.
 pub type Meddling = finish | cut(Who) | close(topic: Small) | bar(Who) | unbar(Who) | plan(Planning)
 
+// Few meetings would get far into an agenda by chance. This puts steps under one, with the chair
+// listing two items and beginning one every ten steps.
+pub fn with_agenda(steps: [Step]) -> List<Step> {
+  var planned = List<Step>()
+  for i, step in steps {
+    if i % 10 == 0 {
+      planned += [:plan(:list(3)), :plan(:list(i / 10 % 4)), :plan(:begin(0))]
+    }
+
+    planned.push(step)
+  }
+
+  planned
+}
+
 pub data Waiter { ticket: Int, who: Who, kind: Kind, title: Text }
 pub data Discussion { id: Int, title: Text, depth: Int = 0, queue: List<Waiter> = [] }
 pub data Speaker { who: Who, kind: Kind, topic: Int, ms_left: Int, is_paused: Bool = false }
@@ -134,7 +149,7 @@ pub fn Model.choose(self, step: Step) -> Deed {
 
 fn Model.action_for(self, planning: Planning) -> Action {
   match planning {
-    :list(ticks) => :list((ticks + 1) * @tick_ms, "business {@items}")
+    :list(ticks) => :list((2 * ticks + 1) * @tick_ms, "business {@items}")
     :begin(place) => :begin(@upcoming.get(place)?.number else place)
     :strike(place) => :strike(@upcoming.get(place)?.number else place)
   }
@@ -431,6 +446,10 @@ pub fn lines_for(who: Who, news: [News]) -> List<Text> {
 pub fn Model.status(self, present: [Who]) -> List<Text> {
   var lines = Who.all.filter(who => present.has(who)).map(who => "present {who.label()}")
   lines += Who.all.filter(who => @barred.has(who)).map(who => "barred {who.label()}")
+  if @in_hand is some(it) {
+    lines.push("item {it.number} #{it.topic} {it.ms} {it.title}")
+  }
+
   lines += @upcoming.map(it => "upcoming {it.number} {it.ms} {it.title}")
   for it in reverse @speakers {
     state = if it.is_paused { "paused" } else { "speaking" }

@@ -1,7 +1,7 @@
 // Compares the floor, and what's announced of it, with the plain model in model.tests.
 import ./events { Event }
 import ./floor { Floor, Setup, TurnLengths }
-import ./model { chair, lines_for, Model, Step, Who }
+import ./model { chair, lines_for, Model, Step, Who, with_agenda }
 import ./protocol
 
 // An item lasts at least a second.
@@ -75,7 +75,7 @@ fn Room.hear(edit self, event: Event) {
 test "the floor agrees with the model, and the room can follow it" (steps: List<Step>) {
   var floor = Floor.new(), model = Model { tick_ms }, room = Room {}
   _ = reconvene(edit floor)
-  for step in steps {
+  for step in each(steps, with_agenda(steps)) {
     events = take_step(edit floor, edit model, step)
     for event in events { room.hear(event) }
 

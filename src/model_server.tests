@@ -3,7 +3,7 @@
 import server/scenarios { checkpoint, close, power_loss, send_sigterm, start, wait }
 import ./floor { Action }
 import ./main as program
-import ./model { lines_for, Model, Step, Stop, Who }
+import ./model { lines_for, Model, Step, Stop, Who, with_agenda }
 import ./scenes { hear, send, token_of, usual_settings }
 
 with scenarios
@@ -163,10 +163,7 @@ fn Meeting.take_step(edit self, step: Step) {
   @check_connections()
 }
 
-test "each connection, STATUS and the minutes say just what the model does" (
-  steps: [Step; 50],
-  stop: Stop,
-) {
+fn play(steps: [Step], stop: Stop) {
   scenarios.run(main, settings: usual_settings() + turn_flags, () => {
     var meeting = Meeting.new()
     for who in Who.all { meeting.dial_in(who) }
@@ -187,4 +184,15 @@ test "each connection, STATUS and the minutes say just what the model does" (
     meeting.dial_in(:bo)
     meeting.check_listing("MINUTES", model => model.minutes())
   })
+}
+
+test "each connection, STATUS and the minutes say just what the model does" (
+  steps: [Step; 50],
+  stop: Stop,
+) {
+  play(steps, stop)
+}
+
+test "they also do in a meeting that follows an agenda" (steps: [Step; 40], stop: Stop) {
+  play(with_agenda(steps), stop)
 }
