@@ -32,12 +32,12 @@ pub fn reminders(state: State, member: Member) -> List<Text> {
 // Who is here, who is barred, the items, who is speaking, and each queue from the top of the stack
 // down.
 pub fn status(state: State, now_ms: Int) -> List<Text> {
-  waiters = state.floor().charged(state.uncounted_ms(now_ms)).waiters()
+  charged = state.floor_at(now_ms)
   presence_lines(state.attendees.all().to_list())
     + state.floor().barred.sorted().map(member => "barred {member}")
-    + item_lines(state.floor())
+    + item_lines(charged)
     + turn_lines(state.floor().holder, state.deadline_ms(), state.floor().paused, now_ms)
-    + topic_lines(state.floor().stack, waiters)
+    + topic_lines(state.floor().stack, charged.waiters())
 }
 
 fn presence_lines(attendees: [(Member, Attendee)]) -> List<Text> {

@@ -79,7 +79,7 @@ pub type Event =
   | joined(Member)
   | left(Member)
   | opened(Topic)
-  | closed(topic: TopicId, chair: Member)
+  | closed(topic: TopicId, chair: Member?)  // With no chair, it was for lack of time.
   | dropped(member: Member, ticket: Ticket, topic: TopicId)  // The topic closed before their turn.
   | granted(Turn)
   | said(Turn, Words)
@@ -91,11 +91,12 @@ pub type Event =
   | listed(Item)
   | struck(item: ItemNumber, chair: Member)
   | begun(OpenItem)
+  | expired(item: ItemNumber)
 
 // The topic under which this is minuted.
 pub fn Event.topic(self) -> TopicId? {
   match self {
-    :joined(_) | :left(_) | :listed(_) | :struck(_, _) => none
+    :joined(_) | :left(_) | :listed(_) | :struck(_, _) | :expired(_) => none
     :opened(topic) => topic.parent
     :begun(item) => item.topic
     :closed(id, _) | :dropped(_, _, id) | :barred(_, _, id) | :unbarred(_, _, id) => id

@@ -305,9 +305,9 @@ fn Floor.drop_member(edit self, member: Member) -> List<Event> {
   events
 }
 
-// Counts this much time against the holder. If that ends their turn, the rest counts against
-// nobody, since the next speaker hasn't been told yet.
-pub fn Floor.pass_time(edit self, ms: Size) -> List<Event> {
+// Counts this much time against the holder and the item. If that ends the turn, the rest counts
+// against no member, since the next speaker hasn't been told yet.
+pub fn Floor.pass_time(edit self, ms: Size, is_attended: Bool) -> List<Event> {
   claim if is_settled(old self) { is_settled(self) }
   claim is_wordless(result, self)
   claim every request in old @waiting { is_waiting_or_called(self, request, result) }
@@ -340,9 +340,18 @@ pub fn Floor.pass_time(edit self, ms: Size) -> List<Event> {
     time_used(self, member) == time_used(old self, member) + charge
   }
 
-  if @holder is none { return [] }
-  events = @charge_holder(ms)
+  if @holder is none and @under_way is none { return [] }
+  events = @run_clocks(ms, is_attended)
   events + @go_on()
+}
+
+// If both clocks run out, the events are in the order that they did. The item's wins a tie.
+fn Floor.run_clocks(edit self, ms: Size, is_attended: Bool) -> List<Event> {
+  turn_is_shorter =
+    @holder is some(turn) and @under_way is some(item) and turn.ms_left < item.ms_left
+  expiry = @charge_item(ms, is_attended)
+  ending = @charge_holder(ms)
+  if turn_is_shorter { ending + expiry } else { expiry + ending }
 }
 
 fn Floor.charge_holder(edit self, ms: Size) -> List<Event> {
@@ -353,11 +362,11 @@ fn Floor.charge_holder(edit self, ms: Size) -> List<Event> {
   events
 }
 
-// A copy whose holder has been charged for this much more time. Nobody is called, so it's only for
-// listing the queues and the times.
-pub fn Floor.charged(self, ms: Size) -> Floor {
+// A copy whose holder and item have been charged for this much more time. Nobody is called, so it's
+// only for listing the queues and the times.
+pub fn Floor.charged(self, ms: Size, is_attended: Bool) -> Floor {
   var floor = copy self
-  _ = floor.charge_holder(ms)
+  _ = floor.run_clocks(ms, is_attended)
   floor
 }
 
@@ -381,7 +390,7 @@ pub fn Floor.reconvene(edit self, take setup: Setup) -> List<Event> {
   @waiting.clear()
   @end_paused_turn(:left, edit events)
   @end_turn(:left, edit events)
-  events
+  events + @follow_agenda()
 }
 
 // Leaves out what may be long. A restart replaces the queues and the list of members, and the
@@ -415,7 +424,7 @@ fn Floor.open(edit self, title: Title, raised_by: Member, edit events: List<Even
 }
 
 // Any topics above this one stay open. A point of order goes on, since it isn't about the topic.
-fn Floor.close(edit self, id: TopicId, chair: Member, edit events: List<Event>) {
+fn Floor.close(edit self, id: TopicId, chair: Member?, edit events: List<Event>) {
   // The other topics and queues stay as they were.
   claim @stack == (old @stack).filter(topic => topic.id != id)
   claim @waiting == (old @waiting).filter(request => not waits_on(request, id))

@@ -67,8 +67,8 @@ test "a turn lasts exactly its length, and a late clock takes nothing from the n
   var floor = Floor.new()
   floor.request(ann, :question)
   floor.request(bo, :reply)
-  expect floor.pass_time(59_999) == []
-  expect floor.pass_time(each(1, 5_000)) is [:ended(_, :time), :granted(_)]
+  expect floor.pass_time(59_999, is_attended: true) == []
+  expect floor.pass_time(each(1, 5_000), is_attended: true) is [:ended(_, :time), :granted(_)]
   expect floor.holder?.ms_left == 120_000
   expect floor.ms_spoken("acme") == 60_000 and floor.ms_spoken("bolt") == 0
 }
@@ -76,14 +76,14 @@ test "a turn lasts exactly its length, and a late clock takes nothing from the n
 test "an organization that has spoken less goes first, counting the turn that just ended" {
   var floor = Floor.new()
   for member in [ann, al, bo, cy] { floor.request(member, :reply) }
-  _ = floor.pass_time(1)
+  _ = floor.pass_time(1, is_attended: true)
   expect floor.hear_everyone() == "ann bo cy al"
 }
 
 test "having spoken less doesn't put a reply before a question" {
   var floor = Floor.new()
   floor.request(ann, :reply)
-  _ = floor.pass_time(100_000)
+  _ = floor.pass_time(100_000, is_attended: true)
   floor.request(bo, :reply)
   floor.request(al, :question)
   expect floor.hear_everyone() == "ann al bo"
@@ -95,11 +95,12 @@ test "a point of order interrupts, and the speaker resumes with the time they ha
   var floor = Floor.new()
   floor.request(ann, :reply)
   floor.request(cy, :question)
-  _ = floor.pass_time(119_999)
+  _ = floor.pass_time(119_999, is_attended: true)
   expect floor.act(bo, :ask(:point_of_order)) is [:paused(_), :granted(_)]
   expect floor.act(ann, :say("as I was saying")) fails :not_your_floor
 
-  expect floor.pass_time(45_000) is [:ended(_, :time), :resumed(turn)] and turn.ms_left == 1
+  expect floor.pass_time(45_000, is_attended: true) is [:ended(_, :time), :resumed(turn)]
+    and turn.ms_left == 1
   expect floor.ms_spoken("acme") == 119_999
   expect floor.hear_everyone() == "ann cy"
 }
@@ -107,7 +108,7 @@ test "a point of order interrupts, and the speaker resumes with the time they ha
 test "points of order wait for each other, and all go before the interrupted speaker" {
   var floor = Floor.new()
   floor.request(ann, :reply)
-  _ = floor.pass_time(1)
+  _ = floor.pass_time(1, is_attended: true)
   for member in [bo, al, cy] { floor.request(member, :point_of_order) }
   expect floor.hear_everyone() == "bo cy al ann"
 }
@@ -204,4 +205,46 @@ test "only a chair can close or cut, and only an open topic or the current speak
   expect floor.act(cy, :close(agenda)) fails :agenda_stays_open
   expect floor.act(cy, :close(3)) fails :no_such_topic
   expect floor.act(cy, :cut(bo)) fails :not_speaking
+}
+
+// ## Items
+
+// An item of this length has just begun, with another to come. Ann has a minute, and Bo is next.
+fn in_item(ms: ItemMs) -> Floor {
+  var floor = Floor { setup: Setup { chairs: [cy] } }
+  for action in [Action.list(ms, "Dates"), :list(5_000, "Budget"), :begin(1)] {
+    _ = floor.act(cy, action)
+  }
+
+  floor.request(ann, :question)
+  floor.request(bo, :reply)
+  floor
+}
+
+test "an item expires before a turn that runs out with it, and the next gets all of its time" {
+  var floor = in_item(each(59_999, 60_000))
+  expect floor.pass_time(each(60_000, 900_000), is_attended: true)
+    is [:expired(1), :ended(_, :time), :closed(1, none), :dropped(_, 2, 1), :opened(_), :begun(_)]
+  expect floor.under_way?.ms_left == 5_000
+}
+
+test "an item's last millisecond is enough for a whole turn" {
+  var floor = in_item(60_001)
+  expect floor.pass_time(60_000, is_attended: true) is [:ended(_, :time), :granted(_)]
+  expect floor.pass_time(119_999, is_attended: true) == [:expired(1)]
+  expect floor.holder?.member == bo
+}
+
+test "a late clock calls nobody to an item that has run out meanwhile" {
+  var floor = in_item(60_001)
+  expect floor.pass_time(60_001, is_attended: true)
+    is [:ended(_, :time), :expired(1), :closed(1, none), :dropped(_, 2, 1), :opened(_), :begun(_)]
+}
+
+test "an expired item waits for every point of order, and for the turn that they interrupted" {
+  var floor = in_item(1_000)
+  _ = floor.pass_time(1_000, is_attended: true)
+  for member in [cy, al] { floor.request(member, :point_of_order) }
+  expect floor.hear_everyone() == "cy al ann"
+  expect floor.under_way?.number == 2
 }

@@ -28,6 +28,7 @@ fn Floor.begin(edit self, number: ItemNumber, chair: Member, edit events: List<E
 // Ends the item that's under way if it's over, and then opens the next.
 fn Floor.follow_agenda(edit self) -> List<Event> {
   var events = List<Event>()
+  if @is_out_of_time() { @clear_stack(none, edit events) }
   if @under_way is not none and @stack.is_empty() {
     @under_way = none
     if not @upcoming.is_empty() { @open_item(@upcoming.remove(0), edit events) }
@@ -36,7 +37,16 @@ fn Floor.follow_agenda(edit self) -> List<Event> {
   events
 }
 
-fn Floor.clear_stack(edit self, chair: Member, edit events: List<Event>) {
+// Until this is true of an expired item, someone has the floor or is about to, so only a point of
+// order can be called.
+fn Floor.is_out_of_time(self) -> Bool {
+  @under_way?.ms_left == 0
+    and @holder is none
+    and @paused is none
+    and not @waiting.any(request => request.purpose is :point_of_order)
+}
+
+fn Floor.clear_stack(edit self, chair: Member?, edit events: List<Event>) {
   for topic in @stack.reversed() { @close(topic.id, chair, edit events) }
 }
 
@@ -45,4 +55,22 @@ fn Floor.open_item(edit self, item: Item, edit events: List<Event>) {
   begun = OpenItem { number: item.number, title: item.title, topic: @last_topic, ms_left: item.ms }
   @under_way = begun
   events.push(:begun(begun))
+}
+
+// ## The clock
+
+// Returns none unless an item's clock is running. `is_attended` says whether anyone is present.
+pub fn Floor.ms_to_expiry(self, is_attended: Bool) -> events.ItemMsLeft? {
+  item = try @under_way
+  is_running = is_attended and item.ms_left > 0 and @holder?.kind != Kind.point_of_order
+  if is_running { item.ms_left } else { none }
+}
+
+fn Floor.charge_item(edit self, ms: Size, is_attended: Bool) -> List<Event> {
+  if @ms_to_expiry(is_attended) is not none and edit @under_way is some(item) {
+    item.ms_left -= min(ms, item.ms_left)
+    if item.ms_left == 0 { return [:expired(item.number)] }
+  }
+
+  []
 }

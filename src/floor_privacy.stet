@@ -2,7 +2,7 @@
 // opens. Nothing calls this code. privacy.stet does the same for the listings.
 part of floor
 
-pub type Change = act(Member, Action) | leave(Member) | pass_time(Size)
+pub type Change = act(Member, Action) | leave(Member) | pass_time(ms: Size, is_attended: Bool)
 
 type Outcome = happened(Floor, List<Event>) | refused(Refusal)
 
@@ -20,7 +20,7 @@ pub fn change_hides_title(a: Floor, b: Floor, secret: Proposal, change: Change) 
     match change {
       :act(member, action) => act_hides(a, b, secret, member, action)
       :leave(member) => leave_hides(a, b, secret, member)
-      :pass_time(ms) => time_hides(a, b, secret, ms)
+      :pass_time(ms, is_attended) => time_hides(a, b, secret, ms, is_attended)
     }
   }
 
@@ -60,7 +60,7 @@ spec fn outcomes_look_alike(a: Outcome, b: Outcome, secret: Proposal) -> Bool {
 fn outcome_of(floor: Floor, change: Change) -> Outcome fails nothing {
   claim match before_calling(floor, change) {
     :happened(halfway, first) => result is :happened(after, events)
-      and if change is :pass_time(_) and floor.holder is none {
+      and if change is :pass_time(_, _) and floor.holder is none and floor.under_way is none {
         identical(after, floor) and events == []
       } else {
         identical(after, after_calling(halfway).0) and events == first + after_calling(halfway).1
@@ -72,7 +72,7 @@ fn outcome_of(floor: Floor, change: Change) -> Outcome fails nothing {
   events = match change {
     :act(member, action) => next.act(member, action) catch reason { return :refused(reason) }
     :leave(member) => next.leave(member)
-    :pass_time(ms) => next.pass_time(ms)
+    :pass_time(ms, is_attended) => next.pass_time(ms, is_attended)
   }
 
   :happened(next, events)
@@ -85,17 +85,17 @@ fn before_calling(floor: Floor, change: Change) -> Outcome fails nothing {
   events = match change {
     :act(member, action) => next.carry_out(member, action) catch reason { return :refused(reason) }
     :leave(member) => next.drop_member(member)
-    :pass_time(ms) => next.charge_holder(ms)
+    :pass_time(ms, is_attended) => next.run_clocks(ms, is_attended)
   }
 
   :happened(next, events)
 }
 
-proof fn time_hides(a: Floor, b: Floor, secret: Proposal, ms: Size) {
+proof fn time_hides(a: Floor, b: Floor, secret: Proposal, ms: Size, is_attended: Bool) {
   require floors_look_alike(a, b, secret), has_distinct_tickets(a)
   claim outcomes_look_alike(
-    before_calling(a, :pass_time(ms)),
-    before_calling(b, :pass_time(ms)),
+    before_calling(a, :pass_time(ms, is_attended)),
+    before_calling(b, :pass_time(ms, is_attended)),
     secret,
   )
 }

@@ -1,7 +1,9 @@
 // Tests the agenda's items through the real main, on a simulated network, disk and clock.
-import server/scenarios { close, count_writes_containing, kill, start }
+import server/scenarios {
+  close, count_writes_containing, kill, power_loss, send_sigterm, start, wait,
+}
 import ./main
-import ./scenes { dial_in, hear, minutes_for, send, settings_for }
+import ./scenes { dial_in, hear, minutes_for, send, settings_for, token_of }
 
 with scenarios
 
@@ -118,6 +120,15 @@ test "BEGIN clears the stack, and the next item goes before the agenda's own que
 
     _ = send("ann", "CLOSE #2")
     expect hear("cy") == "CLOSED #2 ann@acme\nOPENED #3 #0 ann@acme Dates\nBEGUN 1 #3 5000"
+    wait(4.5s)
+    expect hear("cy") == ""
+    wait(500ms)
+    expect hear("cy") == """
+      EXPIRED 1
+      CLOSED #3 time
+      OPENED #4 #0 di@dyn Logo
+      FLOOR di@dyn new_topic #4 180000
+      """
   })
 }
 
@@ -134,5 +145,121 @@ test "a point of order, and a turn on the agenda itself, go on through a BEGIN" 
 test "closing the last topic opens nothing if no item was under way" {
   with_items(() => {
     expect send("ann", "TOPIC Gripes\nCLOSE #1").ends_with("CLOSED #1 ann@acme")
+  })
+}
+
+// ## The clock
+
+// Dates has just begun. Bo has the floor on #2 above it, and Cy and Di wait on one topic each.
+fn stray_from_dates() {
+  _ = send("ann", "BEGIN 1")
+  expect send("bo", "TOPIC Zones").ends_with("FLOOR bo@bolt new_topic #2 180000")
+  expect send("cy", "REPLY").ends_with("OK 2")
+  expect send("di", "TOPIC #1 Leap seconds").ends_with("OK 3")
+  for name in names { expect not hear(name).contains("Leap seconds") }
+}
+
+fn await_expiry() {
+  wait(5s)
+  for name in names { expect hear(name) == "EXPIRED 1" }
+}
+
+fn ms_left_for_dates(name: Str) -> Int {
+  line = items_for(name)[0]
+  line.trim_prefix("item 1 #1 ").trim_suffix(" Dates").to_int() else panic("got {line}")
+}
+
+const budget_opens = "OPENED #3 #0 ann@acme Budget\nBEGUN 2 #3 600000"
+
+test "an expired item closes with its side topics, once its speaker has finished" {
+  with_items(() => {
+    stray_from_dates()
+    await_expiry()
+    expect items_for("cy") == ["item 1 #1 0 Dates", "upcoming 2 600000 Budget"]
+    _ = send("bo", "SAY Nearly done\nDONE")
+
+    first = "SAID bo@bolt Nearly done\nENDED bo@bolt done\nCLOSED #2 time"
+    expect hear("ann") == "{first}\nCLOSED #1 time\n{budget_opens}"
+    expect hear("cy") == "{first}\nDROPPED 2 #2\nCLOSED #1 time\n{budget_opens}"
+    expect hear("di") == "{first}\nCLOSED #1 time\nDROPPED 3 #1\n{budget_opens}"
+  })
+}
+
+test "an item's clock stands still for a point of order" {
+  with_items(() => {
+    _ = send("ann", "BEGIN 1")
+    wait(1s)
+    _ = send("di", "ORDER")
+    ms_left = ms_left_for_dates("cy")
+    expect 3_800 <= ms_left <= 4_000  // Each `send` takes up to 200 ms.
+    wait(10s)
+    expect ms_left_for_dates("cy") == ms_left
+
+    _ = send("di", "DONE")
+    wait(3.5s)
+    expect hear("di") == ""
+    wait(500ms)
+    expect hear("di").starts_with("EXPIRED 1\n")
+  })
+}
+
+test "a side topic that outlives the item's own stays on its clock" {
+  with_items(() => {
+    stray_from_dates()
+    _ = send("ann", "CLOSE #1")
+    expect hear("di") == "CLOSED #1 ann@acme\nDROPPED 3 #1"
+    status = send("cy", "STATUS")
+    expect status.contains("| speaking bo@bolt ") and status.contains("| waiting cy@core reply 2")
+    expect ms_left_for_dates("bo") > 0
+
+    await_expiry()
+    close("bo")
+    expect hear("cy")
+      == "LEFT bo@bolt\nENDED bo@bolt left\nCLOSED #2 time\nDROPPED 2 #2\n{budget_opens}"
+    expect send("phone", "HELLO {token_of("cy")}") == "OK cy@core\nJOINED cy@core\nDROPPED 2 #2"
+  })
+}
+
+test "an item's clock stands still while nobody is present, and outlasts a crash" {
+  with_items(() => {
+    _ = send("ann", "BEGIN 1")
+    wait(1s)
+    for name in names { close(name) }
+    wait(10s)
+    kill()
+    start([])
+    wait(10s)
+    _ = send("bo", "HELLO {token_of("bo")}")
+    expect 3_600 <= ms_left_for_dates("bo") <= 4_000  // Each `send` takes up to 200 ms.
+    expect items_for("bo")[1..] == ["upcoming 2 600000 Budget"]
+
+    wait(3s)
+    expect hear("bo") == ""
+    wait(1s)
+    expect hear("bo")
+      == "EXPIRED 1\nCLOSED #1 time\nOPENED #2 #0 ann@acme Budget\nBEGUN 2 #2 600000"
+    dial_in(["ann"])
+    expect send("ann", "ITEM 1m Logo").starts_with("OK 3\n")
+  })
+}
+
+test "an expired item ends at a restart" {
+  with_items(() => {
+    stray_from_dates()
+    await_expiry()
+    if each(true, false) { power_loss() } else { send_sigterm() }
+    start([])
+    wait(1h)
+    close("cy")
+    dial_in(["cy"])
+    expect items_for("cy") is [line] and line.starts_with("item 2 #3 599")
+    expect minutes_for("cy").ends_with("""
+      |       T bo@bolt was disconnected
+      |       T the topic was closed for lack of time
+      |     T the topic was closed for lack of time
+      |   #3 Budget
+      |     T item 2 began
+      OK
+      """)
   })
 }

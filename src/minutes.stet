@@ -19,7 +19,7 @@ pub fn Minutes.is_finished(self) -> Bool { @open_sections.is_empty() }
 
 // The lines that come before the first page.
 pub fn heading(state: State, now_ms: Int) -> List<Text> {
-  floor = state.floor().charged(state.uncounted_ms(now_ms))
+  floor = state.floor_at(now_ms)
   attendance(state.attendees.all().keys(), floor.ms_by_organization) + ["#{agenda} Agenda"]
 }
 
@@ -67,12 +67,13 @@ fn describe(entry: Entry) -> Text? {
     :paused(turn) => "{at} {turn.member} was interrupted"
     :resumed(turn) => "{at} {turn.member} resumed"
     :ended(turn, ending) => "{at} {turn.member} {try conclusion(ending)}"
-    :closed(_, chair) => "{at} {chair} closed the topic"
+    :closed(_, some(chair)) => "{at} {chair} closed the topic"
+    :closed(_, none) => "{at} the topic was closed for lack of time"
     :dropped(member, _, _) => "  {member} was still waiting"
     :barred(member, chair, _) => "{at} {chair} barred {member} from points of order"
     :unbarred(member, chair, _) => "{at} {chair} lifted the bar on {member}"
     :begun(item) => "{at} item {item.number} began"
-    :joined(_) | :left(_) | :listed(_) | :struck(_, _) => none
+    :joined(_) | :left(_) | :listed(_) | :struck(_, _) | :expired(_) => none
   }
 }
 

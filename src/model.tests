@@ -88,6 +88,7 @@ pub data Model {
   speakers: List<Speaker> = [],  // The last has the floor, and any before it was interrupted.
   spoken: Map<Text, Int> = Map(),
   saved: Map<Text, Int> = Map(),  // The same times, as of the last thing that was saved.
+  saved_item: Business? = none,   // The item under way, as of then too.
   attendees: Set<Who> = Set(),
   barred: Set<Who> = Set(),
   notices: Map<Who, List<Text>> = Map(),  // Each present member's DROPPED lines.
@@ -203,7 +204,8 @@ pub fn Model.act(edit self, who: Who, action: Action) -> Text {
     :close(topic) => {
       if who != chair { return "ERR not_chair" }
       if topic == 0 { return "ERR agenda_stays_open" }
-      @close(@discussions.find_where(it => it.id == topic) else return "ERR no_such_topic")
+      level = @discussions.find_where(it => it.id == topic) else return "ERR no_such_topic"
+      @close(level, chair.label())
     }
     :bar(member) => {
       if who != chair { return "ERR not_chair" }
@@ -239,7 +241,7 @@ pub fn Model.act(edit self, who: Who, action: Action) -> Text {
     :begin(number) => {
       if who != chair { return "ERR not_chair" }
       place = @upcoming.find_where(it => it.number == number) else return "ERR no_such_item"
-      for level in reverse 1..@discussions.size { @close(level) }
+      for level in reverse 1..@discussions.size { @close(level, chair.label()) }
       @take_up(place)
     }
   }
@@ -272,11 +274,14 @@ fn Model.ask(edit self, who: Who, kind: Kind, topic: Int, title: Str) -> Text {
   "OK {@tickets}"
 }
 
-fn Model.close(edit self, level: Size) {
+fn Model.close(edit self, level: Size, by: Str) {
   Discussion { id, queue, .. } = @discussions.remove(level)
   @end_turns("closed", it => it.topic == id and it.kind is not :point_of_order)
-  @tell("CLOSED #{id} {chair.label()}")
-  @note(id, chair, "closed the topic")
+  @tell("CLOSED #{id} {by}")
+  @stamp(
+    id,
+    if by == "time" { "the topic was closed for lack of time" } else { "{by} closed the topic" },
+  )
   for waiter in queue {
     @notes.push(Note { topic: id, line: "  {waiter.who.label()} was still waiting" })
     line = "DROPPED {waiter.ticket} #{id}"
@@ -285,7 +290,10 @@ fn Model.close(edit self, level: Size) {
   }
 }
 
-pub fn Model.save(edit self) { @saved = @spoken }
+pub fn Model.save(edit self) {
+  @saved = @spoken
+  @saved_item = @in_hand
+}
 
 pub fn Model.join(edit self, who: Who) {
   @save()
@@ -314,32 +322,50 @@ pub fn Model.hang_up(edit self, who: Who) {
 pub fn Model.restart(edit self, stop: Stop) {
   if stop is :shutdown { @save() }
   @spoken = @saved
+  @in_hand = @saved_item
   @notices.clear()
   @remove_waiters(_ => true)
 
   now_ms = @now_ms
   if stop is :power_loss { @now_ms = @last_news_ms }
   @end_turns("left", _ => true)
+  @wrap_up()
   @now_ms = now_ms
 }
 
-// Returns early if a turn runs out.
+pub fn Model.is_attended(self) -> Bool { not @notices.is_empty() }
+
+// The meeting only moves on once all this time has passed, as it does if the server is late.
 pub fn Model.wait(edit self, ms: Int) {
+  is_item_timed = @is_attended() and @speakers.last()?.kind != Kind.point_of_order
+  (speakers, lines) = (@speakers.size, @news.size)
   for _ in 0..ms {
     @now_ms += 1
-    edit speaker = @speakers.last() else return
-    @spoken.increment(speaker.who.organization)
-    speaker.ms_left -= 1
-    if speaker.ms_left == 0 {
-      @save()
-      @end_turn("time")
-      return @call_next()
-    }
+    if is_item_timed { @tick_item() }
+    if @speakers.size == speakers { @tick_turn() }
   }
+
+  if @news.size == lines { return }
+  @save()
+  @call_next()
+}
+
+fn Model.tick_item(edit self) {
+  edit item = @in_hand else return
+  if item.ms == 0 { return }
+  item.ms -= 1
+  if item.ms == 0 { @tell("EXPIRED {item.number}") }
+}
+
+fn Model.tick_turn(edit self) {
+  edit speaker = @speakers.last() else return
+  @spoken.increment(speaker.who.organization)
+  speaker.ms_left -= 1
+  if speaker.ms_left == 0 { @end_turn("time") }
 }
 
 pub fn Model.wait_until(edit self, ms: Int) {
-  while @now_ms < ms and not @speakers.is_empty() { @wait(ms - @now_ms) }
+  while @now_ms < ms and (@in_hand is not none or not @speakers.is_empty()) { @wait(1) }
   @now_ms = ms
 }
 
@@ -349,6 +375,7 @@ fn Model.take_up(edit self, place: Size) {
   @topics += 1
   item = Business { ..@upcoming.remove(place), topic: @topics }
   @in_hand = item
+  @save()
   @discussions.push(Discussion { id: item.topic, title: item.title, depth: 1 })
   @tell("OPENED #{item.topic} #0 {chair.label()} {item.title}")
   @tell("BEGUN {item.number} #{item.topic} {item.ms}")
@@ -357,8 +384,14 @@ fn Model.take_up(edit self, place: Size) {
 }
 
 fn Model.wrap_up(edit self) {
-  if @in_hand is none or @discussions.size > 1 { return }
+  item = @in_hand else return
+  if item.ms == 0 and @speakers.is_empty() and @objections.is_empty() {
+    for level in reverse 1..@discussions.size { @close(level, "time") }
+  }
+
+  if @discussions.size > 1 { return }
   @in_hand = none
+  @save()
   if not @upcoming.is_empty() { @take_up(0) }
 }
 
@@ -399,7 +432,7 @@ fn Model.call_next(edit self) {
   first_in_queue = in_calling_order(@discussions[@discussions.size - 1].queue, @spoken).first()
   if objector is some(waiter) {
     @call(waiter)
-  } else if @speakers.is_empty() and first_in_queue is some(waiter) {
+  } else if @speakers.is_empty() and @in_hand?.ms != 0 and first_in_queue is some(waiter) {
     @call(waiter)
   }
 }

@@ -19,10 +19,17 @@ fn reconvene(edit floor: Floor) -> List<Event> {
   floor.reconvene(Setup { members, chairs: [chair.member()], lengths })
 }
 
+// The floor has no events for a sign-in.
+fn arrive(edit model: Model, who: Who) {
+  model.join(who)
+  model.news.clear()
+}
+
 // Takes the step in both, and returns the floor's events.
 fn take_step(edit floor: Floor, edit model: Model, step: Step) -> List<Event> {
   match model.choose(step) {
     :send(who, action) => {
+      arrive(edit model, who)
       reply = model.act(who, action)
       events = floor.act(who.member(), action) catch reason {
         expect reply == "ERR {reason.name}"
@@ -32,7 +39,10 @@ fn take_step(edit floor: Floor, edit model: Model, step: Step) -> List<Event> {
       expect reply.starts_with("OK")
       events
     }
-    :dial_in(_) => []
+    :dial_in(who) => {
+      arrive(edit model, who)
+      []
+    }
     :hang_up(who) => {
       model.hang_up(who)
       floor.leave(who.member())
@@ -40,7 +50,7 @@ fn take_step(edit floor: Floor, edit model: Model, step: Step) -> List<Event> {
     :wait(ms) => {
       model.wait(ms)
       model.save()
-      floor.pass_time(ms)
+      floor.pass_time(ms, model.is_attended())
     }
     :restart(stop) => {
       model.restart(stop)
@@ -68,7 +78,8 @@ fn Room.hear(edit self, event: Event) {
       if @paused == turn { @paused = none } else { expect @speaking.take()?.member == turn.member }
     }
     :joined(_) | :left(_) | :opened(_) | :closed(_, _) | :dropped(_, _, _) => {}
-    :barred(_, _, _) | :unbarred(_, _, _) | :listed(_) | :struck(_, _) | :begun(_) => {}
+    :barred(_, _, _) | :unbarred(_, _, _) => {}
+    :listed(_) | :struck(_, _) | :begun(_) | :expired(_) => {}
   }
 }
 

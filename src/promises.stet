@@ -271,7 +271,7 @@ spec fn is_true_of_turns(event: Event, holder: Turn?, paused: Turn?, after: Floo
     :ended(turn, _) => holder == turn or paused == turn
     :joined(_) | :left(_) => false
     :opened(_) | :closed(_, _) | :dropped(_, _, _) | :barred(_, _, _) | :unbarred(_, _, _) => true
-    :listed(_) | :struck(_, _) | :begun(_) => true
+    :listed(_) | :struck(_, _) | :begun(_) | :expired(_) => true
   }
 }
 

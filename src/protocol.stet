@@ -102,7 +102,8 @@ pub fn announce(event: Event, listener: Member) -> Text? {
     :joined(member) => "JOINED {member}"
     :left(member) => "LEFT {member}"
     :opened(topic) => "OPENED #{topic.id} #{topic.parent} {topic.raised_by} {topic.title}"
-    :closed(id, chair) => "CLOSED #{id} {chair}"
+    :closed(id, some(chair)) => "CLOSED #{id} {chair}"
+    :closed(id, none) => "CLOSED #{id} time"
     :dropped(member, ticket, id) => if member == listener { "DROPPED {ticket} #{id}" } else { none }
     :granted(turn) => "FLOOR {turn.member} {turn.kind.name} #{turn.topic} {turn.ms_left}"
     :said(turn, words) => "SAID {turn.member} {words}"
@@ -114,6 +115,7 @@ pub fn announce(event: Event, listener: Member) -> Text? {
     :listed(item) => "LISTED {item.number} {item.ms} {item.title}"
     :struck(number, chair) => "STRUCK {number} {chair}"
     :begun(item) => "BEGUN {item.number} #{item.topic} {item.ms_left}"
+    :expired(number) => "EXPIRED {number}"
   }
 }
 

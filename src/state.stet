@@ -141,26 +141,42 @@ fn State.write_down(edit self, events: [Event], at: Moment) {
 }
 
 // The time that has passed since the last change.
-pub fn State.uncounted_ms(self, now_ms: Int) -> Size {
+fn State.uncounted_ms(self, now_ms: Int) -> Size {
   Size.of(now_ms - @clock_ms) else panic("the steady clock never goes back")
+}
+
+fn State.is_attended(self) -> Bool {
+  @attendees.all().any(row => row.value().joined_at is not none)
+}
+
+// The floor as it's listed, with the time since the last change counted.
+pub fn State.floor_at(self, now_ms: Int) -> Floor {
+  @floor().charged(@uncounted_ms(now_ms), @is_attended())
 }
 
 pub fn State.advance_clock(edit self, now_ms: Int, at: Moment) {
   claim Floor.pass_time.calls.size == 1, @clock_ms == now_ms
-  claim before Floor.pass_time(floor, ms) {
+  claim before Floor.pass_time(floor, ms, _) {
     has_floor(old self, floor) and ms == now_ms - old @clock_ms
   }
 
-  claim every Floor.pass_time(floor, _) returned _ { has_floor(self, floor) }
+  claim every Floor.pass_time(floor, _, _) returned _ { has_floor(self, floor) }
   claim last Floor.pass_time returned events and has_added(old self, self, events)
 
   elapsed = @uncounted_ms(now_ms)
+  is_attended = @is_attended()
   @clock_ms = now_ms
-  @change_floor(at, floor => floor.pass_time(elapsed))
+  @change_floor(at, floor => floor.pass_time(elapsed, is_attended))
 }
 
 // The timekeeper's reading at which the current turn will run out.
 pub fn State.deadline_ms(self) -> Int? { @floor().holder.map(turn => @clock_ms + turn.ms_left) }
+
+// The reading at which the current turn or the item will run out, whichever is first.
+pub fn State.alarm_ms(self) -> Int? {
+  expiry = @floor().ms_to_expiry(@is_attended()).map(ms => @clock_ms + ms)
+  [@deadline_ms(), expiry].filter_map(it => it).min()
+}
 
 // Replaces the member's earlier session, if they have one. They keep their turn and their requests.
 pub fn State.join(edit self, member: Member, at: Moment) -> Session {

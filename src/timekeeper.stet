@@ -1,5 +1,5 @@
-// Runs the speakers' clock. Every change to the meeting goes through here, so that it's made on a
-// floor whose time is up to date.
+// Runs the speakers' and the items' clocks. Every change to the meeting goes through here, so that
+// it's made on a floor whose time is up to date.
 import error
 import tasks
 import server/rules
@@ -43,11 +43,11 @@ pub fn Timekeeper.change<T: Copy + Owned>(self, apply: saved_state.Edit<State, T
   })
 }
 
-// Ends each turn when its time runs out, even if nobody sends anything.
+// Ends each turn and item when its time runs out, even if nobody sends anything.
 pub fn Timekeeper.run(self) {
   while not tasks.is_canceled() {
     @await_deadline() catch e {
-      Log.line("can't end a turn: {e}")
+      Log.line("can't end a turn or an item: {e}")
       _ = tasks.sleep(1s)
     }
   }
@@ -55,8 +55,8 @@ pub fn Timekeeper.run(self) {
 
 // Returns early if the deadline moves.
 fn Timekeeper.await_deadline(self) fails error.Error {
-  deadline = database.state().deadline_ms()
-  moved = database.watch(state => state.deadline_ms() != deadline)
+  deadline = database.state().alarm_ms()
+  moved = database.watch(state => state.alarm_ms() != deadline)
   timeout = if deadline is some(ms) { Duration.from_ms(ms - @now_ms()) } else { forever }
   if moved.key.wait_until(timeout, () => moved.is_due()) or tasks.is_canceled() { return }
   @change((_, tx) => tx.allow_when_full())
