@@ -92,6 +92,7 @@ pub type Event =
   | struck(item: ItemNumber, chair: Member)
   | begun(OpenItem)
   | expired(item: ItemNumber)
+  | extended(item: OpenItem, chair: Member, topic: TopicId)  // `topic` was the current one.
 
 // The topic under which this is minuted.
 pub fn Event.topic(self) -> TopicId? {
@@ -99,6 +100,7 @@ pub fn Event.topic(self) -> TopicId? {
     :joined(_) | :left(_) | :listed(_) | :struck(_, _) | :expired(_) => none
     :opened(topic) => topic.parent
     :begun(item) => item.topic
+    :extended(_, _, id) => id
     :closed(id, _) | :dropped(_, _, id) | :barred(_, _, id) | :unbarred(_, _, id) => id
     :granted(turn) | :said(turn, _) | :paused(turn) | :resumed(turn) | :ended(turn, _) => turn.topic
   }

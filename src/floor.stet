@@ -4,8 +4,8 @@ part floor_items, floor_privacy
 
 import server/store
 import ./events {
-  agenda, Ending, Event, Item, ItemMs, ItemNumber, Kind, OpenItem, Purpose, Request, Ticket, Topic,
-  TopicId, Turn, TurnMs,
+  agenda, Ending, Event, Item, ItemMs, ItemMsLeft, ItemNumber, Kind, OpenItem, Purpose, Request,
+  Ticket, Topic, TopicId, Turn, TurnMs,
 }
 import ./member { Label, Member }
 import ./promises {
@@ -32,6 +32,7 @@ pub type Action =
   | list(ItemMs, Title)
   | strike(ItemNumber)
   | begin(ItemNumber)
+  | extend(ItemNumber, ItemMs)
 
 pub data TurnLengths {
   point_of_order: TurnMs = 30_000,
@@ -257,6 +258,10 @@ fn Floor.carry_out(edit self, member: Member, action: Action) -> List<Event> fai
     :begin(number) => {
       @check_is_chair(member)
       @begin(number, member, edit events)
+    }
+    :extend(number, ms) => {
+      @check_is_chair(member)
+      events.push(:extended(@extend(number, ms), member, @current_topic()))
     }
   }
 

@@ -248,3 +248,10 @@ test "an expired item waits for every point of order, and for the turn that they
   expect floor.hear_everyone() == "cy al ann"
   expect floor.under_way?.number == 2
 }
+
+test "an item can be extended to a day, and no further" {
+  var floor = in_item(1_000)
+  expect floor.act(cy, :extend(1, 86_399_001)) fails :too_long
+  expect floor.act(cy, :extend(1, 86_399_000)) is [:extended(item, _, 1)]
+    and item.ms_left == 86_400_000
+}

@@ -60,7 +60,7 @@ fn Floor.open_item(edit self, item: Item, edit events: List<Event>) {
 // ## The clock
 
 // Returns none unless an item's clock is running. `is_attended` says whether anyone is present.
-pub fn Floor.ms_to_expiry(self, is_attended: Bool) -> events.ItemMsLeft? {
+pub fn Floor.ms_to_expiry(self, is_attended: Bool) -> ItemMsLeft? {
   item = try @under_way
   is_running = is_attended and item.ms_left > 0 and @holder?.kind != Kind.point_of_order
   if is_running { item.ms_left } else { none }
@@ -73,4 +73,11 @@ fn Floor.charge_item(edit self, ms: Size, is_attended: Bool) -> List<Event> {
   }
 
   []
+}
+
+fn Floor.extend(edit self, number: ItemNumber, ms: ItemMs) -> OpenItem {
+  edit item = @under_way else fail Refusal.no_such_item
+  if item.number != number { fail Refusal.no_such_item }
+  item.ms_left = ItemMsLeft.of(item.ms_left + ms) else fail Refusal.too_long
+  item
 }

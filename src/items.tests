@@ -1,9 +1,10 @@
 // Tests the agenda's items through the real main, on a simulated network, disk and clock.
+import tasks
 import server/scenarios {
   close, count_writes_containing, kill, power_loss, send_sigterm, start, wait,
 }
 import ./main
-import ./scenes { dial_in, hear, minutes_for, send, settings_for, token_of }
+import ./scenes { dial_in, hear, hear_rest, minutes_for, send, settings_for, token_of }
 
 with scenarios
 
@@ -71,7 +72,7 @@ test "a line of speech doesn't cost a write of the upcoming items" {
 
 test "an item's command is refused for its arguments, its text, its sender and then its item" {
   with_items(() => {
-    for line in ["ITEM 5m Logo", "STRIKE 9", "BEGIN 9"] {
+    for line in ["ITEM 5m Logo", "STRIKE 9", "BEGIN 9", "EXTEND 9 1m"] {
       expect send("bo", line) == "ERR not_chair"
     }
 
@@ -80,7 +81,7 @@ test "an item's command is refused for its arguments, its text, its sender and t
         expect send(name, line) == "ERR bad_argument"
       }
 
-      for line in ["STRIKE #1", "BEGIN", "BEGIN #1"] {
+      for line in ["STRIKE #1", "BEGIN", "BEGIN #1", "EXTEND 2", "EXTEND 2 1m more"] {
         expect send(name, line) == "ERR bad_argument"
       }
 
@@ -89,10 +90,11 @@ test "an item's command is refused for its arguments, its text, its sender and t
       }
     }
 
-    expect send("ann", "STRIKE 9") == "ERR no_such_item"
+    expect send("ann", "STRIKE 9\nEXTEND 2 1m") == "ERR no_such_item\nERR no_such_item"
     _ = send("ann", "BEGIN 2")
     expect send("ann", "BEGIN 2\nSTRIKE 2") == "ERR no_such_item\nERR no_such_item"
     expect send("ann", "STATUS").contains("| topic #1 Budget\n")
+    expect send("ann", "EXTEND 1 1440m\nEXTEND 2 1440m") == "ERR no_such_item\nERR too_long"
     for number in 3..=51 {
       expect send("ann", "ITEM 5m Logo").starts_with("OK {number}\n")
     }
@@ -259,6 +261,50 @@ test "an expired item ends at a restart" {
       |     T the topic was closed for lack of time
       |   #3 Budget
       |     T item 2 began
+      OK
+      """)
+  })
+}
+
+// ## Extending
+
+test "an expired item's speaker can be interrupted, and an extension lets the queue go on" {
+  with_items(() => {
+    stray_from_dates()
+    await_expiry()
+    _ = send("di", "ORDER")
+    [paused, "FLOOR di@dyn point_of_order #2 30000"] = hear("cy").lines() else panic("no pause")
+    ms_left = paused.trim_prefix("PAUSED bo@bolt ").to_int() else panic("no time")
+    _ = send("di", "DONE")
+    expect hear("cy") == "ENDED di@dyn done\nRESUMED bo@bolt {ms_left}"
+
+    wait(3s)
+    _ = send("ann", "EXTEND 1 2m")
+    expect hear("cy") == "EXTENDED 1 120000 ann@acme"
+    _ = send("bo", "DONE")
+    expect hear("cy") == "ENDED bo@bolt done\nFLOOR cy@core reply #2 120000"
+    wait(2m)
+    expect hear("cy").starts_with("EXPIRED 1\nENDED cy@core time\nCLOSED #2 time\n")
+  })
+}
+
+test "the minutes say when an item began, was extended and ran out, and what wasn't reached" {
+  with_items(() => {
+    expect send("ann", "ITEM 1m Logo").starts_with("OK 3\n")
+    expect send("ann", "STRIKE 3") == "OK\nSTRUCK 3 ann@acme"
+    expect send("ann", "ITEM 90s Venue").starts_with("OK 4\n")
+    _ = send("ann", "BEGIN 1\nEXTEND 1 1s")
+    wait(7s)
+    expect minutes_for("bo").ends_with("""
+      | #0 Agenda
+      |   #1 Dates
+      |     T item 1 began
+      |     T ann@acme extended item 1
+      |     T the topic was closed for lack of time
+      |   #2 Budget
+      |     T item 2 began
+      | Not reached
+      |   Venue
       OK
       """)
   })

@@ -22,7 +22,7 @@ claim before Floor.act inside Timekeeper.change { State.advance_clock returned _
 
 data Options {
   listen: net.Address,           // where members dial in
-  chair: List<Text>,             // a member who may close topics, end turns and bar members
+  chair: List<Text>,             // a member who runs the agenda, and may close, cut and bar
   data: cli.File?,               // the folder that holds this meeting (data by default)
   order_time: Duration = 30s,    // the length of a turn for a point of order
   question_time: Duration = 1m,  // the same for a clarifying question

@@ -73,6 +73,7 @@ fn describe(entry: Entry) -> Text? {
     :barred(member, chair, _) => "{at} {chair} barred {member} from points of order"
     :unbarred(member, chair, _) => "{at} {chair} lifted the bar on {member}"
     :begun(item) => "{at} item {item.number} began"
+    :extended(item, chair, _) => "{at} {chair} extended item {item.number}"
     :joined(_) | :left(_) | :listed(_) | :struck(_, _) | :expired(_) => none
   }
 }

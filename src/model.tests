@@ -48,7 +48,11 @@ pub type Stop = shutdown | power_loss
 pub type Discipline = bar(Who) | bar_speaker | bar_objector | bar_stranger | unbar(Who) | pardon
 
 // What a chair does about the items. `place` counts along those that are upcoming.
-pub type Planning = list(ticks: Small) | strike(place: Small) | begin(place: Small)
+pub type Planning =
+  | list(ticks: Small)
+  | strike(place: Small)
+  | begin(place: Small)
+  | extend(ticks: Small)
 
 // What only the speaker or the chair may do.
 pub type Meddling = finish | cut(Who) | close(topic: Small) | bar(Who) | unbar(Who) | plan(Planning)
@@ -152,6 +156,7 @@ fn Model.action_for(self, planning: Planning) -> Action {
   match planning {
     :list(ticks) => :list((2 * ticks + 1) * @tick_ms, "business {@items}")
     :begin(place) => :begin(@upcoming.get(place)?.number else place)
+    :extend(ticks) => :extend(@in_hand?.number else ticks, (ticks + 1) * @tick_ms)
     :strike(place) => :strike(@upcoming.get(place)?.number else place)
   }
 }
@@ -243,6 +248,16 @@ pub fn Model.act(edit self, who: Who, action: Action) -> Text {
       place = @upcoming.find_where(it => it.number == number) else return "ERR no_such_item"
       for level in reverse 1..@discussions.size { @close(level, chair.label()) }
       @take_up(place)
+    }
+    :extend(number, ms) => {
+      if who != chair { return "ERR not_chair" }
+      if @in_hand?.number != number { return "ERR no_such_item" }
+      left = (@in_hand?.ms else 0) + ms
+      if left > 24h.ms() { return "ERR too_long" }
+      @in_hand = @in_hand.map(it => Business { ..it, ms: left })
+      @save()
+      @tell("EXTENDED {number} {left} {chair.label()}")
+      @note(@topic_below(0), chair, "extended item {number}")
     }
   }
 

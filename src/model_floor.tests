@@ -79,7 +79,7 @@ fn Room.hear(edit self, event: Event) {
     }
     :joined(_) | :left(_) | :opened(_) | :closed(_, _) | :dropped(_, _, _) => {}
     :barred(_, _, _) | :unbarred(_, _, _) => {}
-    :listed(_) | :struck(_, _) | :begun(_) | :expired(_) => {}
+    :listed(_) | :struck(_, _) | :begun(_) | :expired(_) | :extended(_, _, _) => {}
   }
 }
 

@@ -8,8 +8,8 @@ import ./scenes { hear, send, token_of, usual_settings }
 
 with scenarios
 
-// Each step begins on a tick, so turns only run out on one, often just as a command arrives. The
-// connections are read between ticks.
+// Each step begins on a tick, so turns and items only run out on one, often just as a command
+// arrives. The connections are read between ticks.
 const tick_ms = 3_000
 
 const turn_flags: List<Text> = [
@@ -19,6 +19,9 @@ const turn_flags: List<Text> = [
 // A line takes a few milliseconds to reach the server, and that varies. So the server's steady
 // clock moves in jumps, and the model can give every time exactly.
 const clock_jump_ms = 50
+
+// In a shutdown, the listener waits this long for the connections to which it has said goodbye.
+const linger_ms = 50
 
 type JumpingClock {}
 
@@ -54,12 +57,14 @@ fn Meeting.announce(edit self) {
   for edit caller in @callers { caller.due += lines_for(caller.who, news) }
 }
 
-// Waits for the time to be a round number, and lets the model's clock catch up.
-fn Meeting.await_multiple(edit self, ms: Int) {
-  wait(Duration.from_ms(ms - checkpoint().at % ms))
+// Waits, and lets the model's clock catch up.
+fn Meeting.await_ms(edit self, ms: Int) {
+  wait(Duration.from_ms(ms))
   @model.wait_until(checkpoint().at)
   @announce()
 }
+
+fn Meeting.await_multiple(edit self, ms: Int) { @await_ms(ms - checkpoint().at % ms) }
 
 fn Meeting.await_tick(edit self) { @await_multiple(tick_ms) }
 
@@ -128,6 +133,7 @@ fn line_for(action: Action, current: Int?) -> Text {
     :list(ms, title) => "ITEM {ms / 1_000}s {title}"
     :strike(number) => "STRIKE {number}"
     :begin(number) => "BEGIN {number}"
+    :extend(number, ms) => "EXTEND {number} {ms / 1_000}s"
   }
 }
 
@@ -151,10 +157,14 @@ fn Meeting.take_step(edit self, step: Step) {
     :hang_up(who) => @hang_up(who)
     :restart(stop) => {
       @await_tick()
-      @await_multiple(1_000)  // A power loss loses the time since the last save.
+
+      // A power loss loses the time since the last save, and a shutdown lasts until the next tick.
+      @await_ms(tick_ms - linger_ms)
+      if stop is :shutdown { @model.wait_until(checkpoint().at + linger_ms) }
       if stop is :shutdown { send_sigterm() } else { power_loss() }
       @callers.clear()
       @model.restart(stop)
+      @await_ms(linger_ms)
       @await_tick()
       start([])
     }

@@ -33,6 +33,10 @@ pub spec fn is_allowed(floor: Floor, member: Member, action: Action) -> Bool {
       and not floor.barred.has(target)
     :unbar(target) => is_chair and floor.barred.has(target)
     :list(_, _) => is_chair and floor.upcoming.size < 50
+    :extend(number, ms) => is_chair
+      and floor.under_way is some(item)
+      and item.number == number
+      and item.ms_left + ms <= 24 * 60 * 60 * 1_000
     :strike(number) | :begin(number) =>
       is_chair and floor.upcoming.any(item => item.number == number)
   }
@@ -148,7 +152,8 @@ pub spec fn in_line_after(floor: Floor, member: Member, action: Action) -> [Requ
     }
     :close(id) => floor.waiting.filter(request => not waits_on(request, id))
     :bar(target) => floor.waiting.filter(request => not is_objection_by(request, target))
-    :say(_) | :finish | :cut(_) | :unbar(_) | :list(_, _) | :strike(_) | :begin(_) => floor.waiting
+    :say(_) | :finish | :cut(_) | :unbar(_) => floor.waiting
+    :list(_, _) | :strike(_) | :begin(_) | :extend(_, _) => floor.waiting
   }
 }
 
@@ -271,7 +276,7 @@ spec fn is_true_of_turns(event: Event, holder: Turn?, paused: Turn?, after: Floo
     :ended(turn, _) => holder == turn or paused == turn
     :joined(_) | :left(_) => false
     :opened(_) | :closed(_, _) | :dropped(_, _, _) | :barred(_, _, _) | :unbarred(_, _, _) => true
-    :listed(_) | :struck(_, _) | :begun(_) | :expired(_) => true
+    :listed(_) | :struck(_, _) | :begun(_) | :expired(_) | :extended(_, _, _) => true
   }
 }
 

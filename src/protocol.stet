@@ -48,6 +48,10 @@ fn parse_action(verb: Str, rest: Str, current: TopicId) -> Action {
     }
     "STRIKE" => :strike(parse_number(rest))
     "BEGIN" => :begin(parse_number(rest))
+    "EXTEND" => {
+      (number, time) = first_word(rest)
+      :extend(parse_number(number), parse_time(time))
+    }
     else => fail Refusal.unknown_command
   }
 }
@@ -116,6 +120,7 @@ pub fn announce(event: Event, listener: Member) -> Text? {
     :struck(number, chair) => "STRUCK {number} {chair}"
     :begun(item) => "BEGUN {item.number} #{item.topic} {item.ms_left}"
     :expired(number) => "EXPIRED {number}"
+    :extended(item, chair, _) => "EXTENDED {item.number} {item.ms_left} {chair}"
   }
 }
 

@@ -19,5 +19,6 @@ pub type Refusal =
   | is_chair           // A chair can't be barred.
   | already_barred     // The member to be barred already is.
   | not_barred         // There's no bar to lift from that member.
-  | no_such_item       // No upcoming item has that number.
+  | no_such_item       // That item isn't upcoming, or for EXTEND isn't under way.
   | too_many_items     // As many items are upcoming as may be.
+  | too_long           // The item would have more than a day left.
