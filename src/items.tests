@@ -1,7 +1,7 @@
 // Tests the agenda's items through the real main, on a simulated network, disk and clock.
 import tasks
 import server/scenarios {
-  close, count_writes_containing, kill, power_loss, send_sigterm, start, wait,
+  close, count_writes_containing, kill, power_loss, send_sigterm, set_disk_fault, start, wait,
 }
 import ./main
 import ./scenes { dial_in, hear, hear_rest, minutes_for, send, settings_for, token_of }
@@ -307,5 +307,58 @@ test "the minutes say when an item began, was extended and ran out, and what was
       |   Venue
       OK
       """)
+  })
+}
+
+// ## Races and faults
+
+test "an extension that races with the last speaker's DONE saves the item or is refused" {
+  with_items(() => {
+    stray_from_dates()
+    await_expiry()
+    (so_far, _) = simulate(
+      only: [],
+      () => tasks.all(() => send("ann", "EXTEND 1 2m"), () => send("bo", "DONE")),
+    )
+
+    expect [
+      "OK\nEXTENDED 1 120000 ann@acme\nENDED bo@bolt done\nFLOOR cy@core reply #2 120000",
+      "ENDED bo@bolt done\nCLOSED #2 time\nCLOSED #1 time\n{budget_opens}\nERR no_such_item",
+    ].has(hear_rest("ann", so_far))
+  })
+}
+
+test "an item that runs out while nothing can be saved ends once the disk works" {
+  with_items(() => {
+    _ = send("ann", "BEGIN 1")
+    set_disk_fault(each(:full, :error))
+    wait(1m)
+    expect hear("ann") == ""
+    set_disk_fault(:ok)
+    wait(10s)
+    expect hear("ann")
+      == "EXPIRED 1\nCLOSED #1 time\nOPENED #2 #0 ann@acme Budget\nBEGUN 2 #2 600000"
+  })
+}
+
+// This runs with each fault at each write.
+test "whatever fails, each item that the room heard of has opened or is upcoming, and not both" {
+  with_items(() => {
+    simulate(() => {
+      _ = send("ann", "ITEM 1m Logo\nBEGIN 1")
+      wait(6s)
+    })
+
+    heard = hear("bo")
+    power_loss()
+    start([])
+    close("cy")
+    dial_in(["cy"])
+    minutes = minutes_for("cy")
+    expect minutes.count("Dates") == 1 and minutes.count("Budget") == 1
+    if heard.contains("LISTED 3") { expect minutes.ends_with("|   Logo\nOK") }
+    for number in 1..=2 {
+      if heard.contains("BEGUN {number}") { expect minutes.contains("item {number} began") }
+    }
   })
 }

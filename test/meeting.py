@@ -179,7 +179,45 @@ def a_full_meeting_is_heard_and_outlasts_a_kill():
         assert not any("www" in line for line in minutes), "a title that was never heard"
 
 
+# The agenda is as long as it may be, and its first item runs out under as many side topics and
+# requests as there may be.
+def a_full_agenda_moves_on_and_outlasts_a_kill():
+    titles = [f"{number:i<200}" for number in range(1, 51)]
+    with Server("--data", "agenda", "--topic-time", "1h"):
+        members = [Member(name) for name in NAMES]
+        chair, speaker = members[:2]
+        for title in titles:
+            chair.command(f"ITEM {'10s' if title == titles[0] else '1440m'} {title}")
+        chair.command("BEGIN 1")
+        speaker.send("\nDONE\n".join(f"TOPIC {depth:t<200}" for depth in range(2, 33)))
+        speaker.read_through(f"FLOOR {speaker.name} new_topic #32 ")
+
+        topics = range(1, 21)
+        for member in members:
+            member.send("\n".join(f"TOPIC #{topic} {'w' * 200}" for topic in topics))
+        notices = {
+            member: [f"DROPPED {member.read_through('OK')[-1][3:]} #{topic}" for topic in topics]
+            for member in members
+        }
+        while f"item 1 #1 0 {titles[0]}" not in chair.listing("STATUS"):
+            time.sleep(0.2)
+
+        speaker.send("DONE")
+        for member in members:
+            lines = member.read_through("BEGUN 2 #33 86400000")
+            assert [line for line in lines if line.startswith("DROPPED")] == notices[member][::-1]
+            closings = [line for line in lines if line.startswith("CLOSED")]
+            assert closings == [f"CLOSED #{topic} time" for topic in range(32, 0, -1)]
+
+    with Server("--data", "agenda"):
+        minutes = Member(CHAIR).listing("MINUTES")
+        assert minutes[-49:] == ["Not reached"] + [f"  {title}" for title in titles[2:]]
+        assert sum(line.endswith("was still waiting") for line in minutes) == 2000
+        assert not any("www" in line for line in minutes), "a title that was never heard"
+
+
 bad_settings_are_refused()
 turns_run_out_on_the_real_clock()
 what_a_change_writes_doesnt_grow_with_the_queues()
 a_full_meeting_is_heard_and_outlasts_a_kill()
+a_full_agenda_moves_on_and_outlasts_a_kill()
