@@ -32,6 +32,16 @@ pub type CallId = Int
 // Someone who has joined. While they're on the line, `joined_at` is that of their session.
 pub data Attendee { joined_at: Position? }
 
+pub data AttendeeIndexes { present: store.Index<Member> }
+
+pub AttendeeIndexes is store.Indexes<Member, Attendee> {
+  fn add_keys(edit self, member: Member, attendee: Attendee) {
+    if attendee.joined_at is not none { @present.add(member) }
+  }
+}
+
+type Attendees = store.Table<Member, Attendee, store.InMemory, AttendeeIndexes>
+
 pub type State {
   // Each change writes all of `saved_floor`. So that leaves out what may be long. The upcoming
   // items are the one row of `saved_items`, and the whole floor is the one row of `live_floor`.
@@ -40,7 +50,7 @@ pub type State {
   live_floor: store.Table<Int, Frozen<Floor>, store.Unsaved> = store.Table(),
   clock_ms: Int = 0,  // The timekeeper's reading, up to which the floor's time has been counted.
   pub readonly record: store.Table<Position, Entry, store.InMemory, EntryIndexes> = store.Table(),
-  pub readonly attendees: store.Table<Member, Attendee> = store.Table(),
+  pub readonly attendees: Attendees = store.Table(),
   calls: store.Table<CallId, Session, store.Unsaved> = store.Table(),
 }
 
@@ -145,9 +155,7 @@ fn State.uncounted_ms(self, now_ms: Int) -> Size {
   Size.of(now_ms - @clock_ms) else panic("the steady clock never goes back")
 }
 
-fn State.is_attended(self) -> Bool {
-  @attendees.all().any(row => row.value().joined_at is not none)
-}
+fn State.is_attended(self) -> Bool { @attendees.all_by(it => it.present).first() is not none }
 
 // The floor as it's listed, with the time since the last change counted.
 pub fn State.floor_at(self, now_ms: Int) -> Floor {
