@@ -1,6 +1,6 @@
 // The rules of the floor: who holds it, who is waiting, and who goes next. Nothing here uses a
 // port, and other modules can only change a Floor through its public methods.
-part floor_items, floor_privacy
+part floor_items, floor_lemmas, floor_privacy
 
 import server/store
 import ./events {
@@ -9,10 +9,14 @@ import ./events {
 }
 import ./member { Label, Member }
 import ./promises {
-  after_time, calls_from, can_be_called, floors_look_alike, has_distinct_tickets, has_turn, holds,
-  in_line_after, is_allowed, is_next, is_objection_by, keeps_bars, is_point_of_order, is_settled,
-  is_waiting_or_called, is_wordless, keeps_topics, notices, notices_for, Proposal,
-  queues_look_alike, tells_of_turns, time_used, waits_on,
+  after_time, calls_from, calls_in_time, can_be_called, clearing, closing, closings,
+  floors_look_alike, has_distinct_tickets, has_turn, holds, in_line_after, is_allowed, is_expired,
+  is_idle, is_next, is_objection_by, is_on_schedule, is_point_of_order, is_settled,
+  is_waiting_or_called, is_wordless, item_after, item_after_time, keeps_bars, keeps_items,
+  keeps_queues, keeps_topics, left_in_line, moves_on, notices, notices_for, notices_for_all,
+  open_after, opens_item, Proposal, queues_look_alike, runs_out, speaks_to, is_fresh, is_begun_item,
+  tells_of_turns, time_used, topic_news, turn_left, turn_left_by_all, upcoming_after, waits_on,
+  was_dropped, tells_of_expiry, closed_by, notices_by, begins, tells_of_items,
 }
 import ./refusal { Refusal }
 import ./words { Title, Words }
@@ -82,6 +86,10 @@ pub type Floor {
     if request.purpose is :point_of_order { not @barred.has(request.member) }
   }
 
+  // A topic opens with a new number, so nobody is waiting on it yet.
+  claim @last_topic >= agenda and every topic in @stack { topic.id <= @last_topic }
+  claim every request in @waiting { (request.purpose.topic() else agenda) <= @last_topic }
+
 pub Floor is store.Row
 
 pub fn Floor.new() -> Floor { Floor {} }
@@ -90,7 +98,9 @@ pub fn Floor.new() -> Floor { Floor {} }
 pub fn Floor.act(edit self, member: Member, action: Action) -> List<Event> fails Refusal {
   claim succeeds == is_allowed(old self, member, action)
   claim if fails { identical(self, old self) }
-  claim if succeeds { is_settled(self) }
+  claim if succeeds {
+    is_settled(self) and is_on_schedule(self) and calls_in_time(result, self)
+  }
 
   // The holder's words are always relayed, as theirs, and nobody else's ever are.
   claim if action is :say(_) { succeeds == holds(old self, member) }
@@ -113,10 +123,13 @@ pub fn Floor.act(edit self, member: Member, action: Action) -> List<Event> fails
       or (action == :finish and member == turn.member)
       or (by_chair and (action == :cut(turn.member) or action == :close(turn.topic)))
       or (by_chair and action == :bar(turn.member) and turn.kind is :point_of_order)
+      or (by_chair and action is :begin(_) and speaks_to(turn, old @stack))
   }
 
   claim if old @paused is some(turn) {
-    has_turn(self, turn) or (by_chair and action == :close(turn.topic))
+    has_turn(self, turn)
+      or (by_chair and action == :close(turn.topic))
+      or (by_chair and action is :begin(_) and speaks_to(turn, old @stack))
   }
 
   claim if succeeds and old @holder is some(turn) {
@@ -130,13 +143,40 @@ pub fn Floor.act(edit self, member: Member, action: Action) -> List<Event> fails
   claim if succeeds { tells_of_turns(old @holder, old @paused, self, result) }
   claim identical(@ms_by_organization, old @ms_by_organization), @setup == old @setup
 
-  // A topic stays open until a chair closes it.
+  // A topic stays open until a chair closes it, or its item runs out of time.
   claim every topic in old @stack {
-    @stack.has(topic) or (by_chair and action == :close(topic.id))
+    @stack.has(topic)
+      or (by_chair and (action == :close(topic.id) or action is :begin(_)))
+      or (succeeds and runs_out(result) and is_expired(old @under_way))
   }
 
+  // These say just which topics close and open, and what becomes of the items.
+  claim if succeeds and action is :begin(number) { begins(old self, member, number, self, result) }
+  claim if succeeds and action is not :begin(_) {
+    moves_on(old self, open_after(old self, action), closed_by(member, action), self, result)
+  }
+
+  claim if succeeds and action is not :begin(_) {
+    keeps_items(
+      upcoming_after(old self, member, action),
+      item_after(old self, action),
+      open_after(old self, action),
+      self,
+      result,
+    )
+  }
+
+  claim if succeeds { tells_of_items(old self, member, action, self, result) }
+
+  // No item goes missing without the room being told why.
   claim if succeeds {
-    keeps_topics(old self, if action is :close(id) { (id, member) } else { none }, self, result)
+    every item in old @upcoming {
+      @upcoming.has(item)
+        or opens_item(item, self, result)
+        or (by_chair
+          and action == :strike(item.number)
+          and result.first() == Event.struck(item.number, member))
+    }
   }
 
   // Only BAR and UNBAR change who is barred, and the room hears of that first.
@@ -154,7 +194,8 @@ pub fn Floor.act(edit self, member: Member, action: Action) -> List<Event> fails
   // A request never vanishes. It waits until it's called, withdrawn or barred, or its member is
   // told.
   claim if succeeds and action is :ask(purpose) {
-    is_waiting_or_called(self, Request { ticket: @last_ticket, member, purpose }, result)
+    request = Request { ticket: @last_ticket, member, purpose }
+    is_waiting_or_called(self, request, result) or was_dropped(request, result)
   }
 
   claim if succeeds {
@@ -163,41 +204,72 @@ pub fn Floor.act(edit self, member: Member, action: Action) -> List<Event> fails
         result.has(:dropped(request.member, request.ticket, id)) and not @waiting.has(request)
       } else {
         is_waiting_or_called(self, request, result)
+          or was_dropped(request, result)
           or (action == :withdraw(request.ticket) and member == request.member)
           or (action is :bar(target) and is_objection_by(request, target))
       }
     }
   }
 
-  // No request appears unasked, and one that's called leaves its queue.
+  // No request appears unasked, and one that's called leaves its queue. There's one notice for each
+  // request that was waiting on a topic as it closed, and no other.
   claim if succeeds {
-    calls_from(in_line_after(old self, member, action), self, result)
-      and @last_ticket == old @last_ticket + if action is :ask(_) { 1 } else { 0 }
+    cleared = if action is :begin(_) or runs_out(result) {
+      open_after(old self, action)
+    } else {
+      []
+    }
+
+    keeps_queues(
+      in_line_after(old self, member, action),
+      notices_by(old self, action),
+      cleared,
+      self,
+      result,
+    )
+  }
+
+  claim if succeeds {
+    @last_ticket == old @last_ticket + if action is :ask(_) { 1 } else { 0 }
   }
 
   claim if has_distinct_tickets(old self) { has_distinct_tickets(self) }
 
-  // There's one notice for each request that was waiting on a topic as it closed, and no other.
-  claim if succeeds {
-    notices(result) == if action is :close(id) { notices_for(old @waiting, id) } else { [] }
-  }
-
   // This is for the proofs in floor_privacy.stet, which take the two halves in turn.
   claim match before_calling(old self, :act(member, action)) {
     :happened(halfway, first) => succeeds
-      and identical(self, after_calling(halfway).0)
-      and result == first + after_calling(halfway).1
+      and identical(self, after_going_on(halfway).0)
+      and result == first + after_going_on(halfway).1
     :refused(reason) => fails given and given == reason
   }
 
+  // carry_out's claims only have what's hard to see from its code.
+  proof unfold Floor.carry_out
   events = @carry_out(member, action)
 
-  // This step spares the prover a long search.
-  prove if action is :bar(target) {
-    every request in old @waiting { is_objection_by(request, target) or @waiting.has(request) }
+  // These two steps spare the prover a long search.
+  prove every request in old @waiting {
+    @waiting.has(request)
+      or was_dropped(request, events)
+      or (action == :withdraw(request.ticket) and member == request.member)
+      or (action is :bar(target) and is_objection_by(request, target))
   }
 
-  events + @go_on()
+  prove every item in old @upcoming {
+    @upcoming.has(item)
+      or (action is :begin(_) and opens_item(item, self, events))
+      or action == :strike(item.number)
+  }
+
+  spec halfway = self
+  rest = @go_on()
+  proof turns_follow(old @holder, old @paused, halfway, events, self, rest)
+  proof news_adds_up(events, rest)
+  proof items_follow(halfway, events, self, rest)
+  proof topics_follow(halfway, events, self, rest)
+  proof queues_follow(halfway, events, self, rest)
+  proof requests_follow(halfway, events, self, rest)
+  events + rest
 }
 
 // Does just what was asked, which may leave the floor empty or a point of order waiting.
@@ -205,16 +277,44 @@ fn Floor.carry_out(edit self, member: Member, action: Action) -> List<Event> fai
   claim succeeds == is_allowed(old self, member, action)
   claim if has_distinct_tickets(old self) { has_distinct_tickets(self) }
   claim if succeeds {
-    @waiting == in_line_after(old self, member, action)
-      and result.count(event => event is :granted(_)) == 0
-      and @last_topic == old @last_topic
+    result.count(event => event is :granted(_)) == 0 and not runs_out(result)
   }
 
-  claim if succeeds {
-    keeps_topics(old self, if action is :close(id) { (id, member) } else { none }, self, result)
+  claim if succeeds and action is :begin(number) {
+    begins(old self, member, number, self, result)
+      and @waiting == left_in_line(old @waiting, old @stack)
+      and notices(result) == notices_for_all(old @waiting, old @stack)
+      and is_fresh(self)
+      and @holder == turn_left_by_all(old @holder, old @stack)
+      and @paused == turn_left_by_all(old @paused, old @stack)
+      and every request in old @waiting { @waiting.has(request) or was_dropped(request, result) }
+  }
+
+  claim if succeeds and action is not :begin(_) {
+    @waiting == in_line_after(old self, member, action)
+      and notices(result) == notices_by(old self, action)
+      and @last_topic == old @last_topic
+      and @stack == open_after(old self, action)
+      and topic_news(result) == closed_by(member, action)
+      and @upcoming == upcoming_after(old self, member, action)
+      and @under_way == item_after(old self, action)
   }
 
   claim if succeeds { tells_of_turns(old @holder, old @paused, self, result) }
+  claim @holder is none or @holder == old @holder, @paused is none or @paused == old @paused
+  claim if succeeds and action is not :say(_) {
+    every event in result { event is not :said(_, _) }
+  }
+
+  claim if succeeds {
+    every event in result {
+      if event is :opened(topic) { action is :begin(_) and is_begun_item(topic, self, result) }
+    }
+  }
+
+  claim if succeeds {
+    every event in result { event is not :granted(_) | :paused(_) | :resumed(_) }
+  }
 
   var events = List<Event>()
   match action {
@@ -257,7 +357,7 @@ fn Floor.carry_out(edit self, member: Member, action: Action) -> List<Event> fai
     }
     :begin(number) => {
       @check_is_chair(member)
-      @begin(number, member, edit events)
+      events += @begin(number, member)
     }
     :extend(number, ms) => {
       @check_is_chair(member)
@@ -270,6 +370,37 @@ fn Floor.carry_out(edit self, member: Member, action: Action) -> List<Event> fai
 
 // Ends every change. The agenda moves first, so that nobody is called to a topic that's closing.
 fn Floor.go_on(edit self) -> List<Event> {
+  claim is_settled(self), is_on_schedule(self), is_wordless(result, self)
+  claim calls_in_time(result, self)
+  claim every request in old @waiting {
+    is_waiting_or_called(self, request, result) or was_dropped(request, result)
+  }
+
+  claim keeps_queues(old @waiting, [], if runs_out(result) { old @stack } else { [] }, self, result)
+  claim if has_distinct_tickets(old self) { has_distinct_tickets(self) }
+  claim moves_on(old self, old @stack, [], self, result)
+  claim keeps_items(old @upcoming, old @under_way, old @stack, self, result)
+  claim tells_of_turns(old @holder, old @paused, self, result)
+  claim if old @holder is some(turn) { has_turn(self, turn) }
+  claim if old @paused is some(turn) { has_turn(self, turn) }
+  claim every event in result { event is not :ended(_, _) | :expired(_) }
+  claim every request in @waiting { (old @waiting).has(request) }
+  claim if is_point_of_order(old @holder)
+      or (old @waiting).any(request => request.purpose is :point_of_order) {
+    is_point_of_order(@holder)
+  }
+
+  claim if is_idle(old self) { identical(self, old self) }
+  claim if is_fresh(old self) {
+    not runs_out(result)
+      and topic_news(result) == []
+      and (@stack, @last_topic) == (old @stack, old @last_topic)
+  }
+
+  // This is for the proofs in floor_privacy.stet.
+  claim identical(self, after_calling(after_agenda(old self).0).0)
+  claim result == after_agenda(old self).1 + after_calling(after_agenda(old self).0).1
+
   events = @follow_agenda()
   events + @call_next()
 }
@@ -280,20 +411,26 @@ fn Floor.check_is_chair(self, member: Member) {
 
 // A member who hangs up gives up their turn and their requests.
 pub fn Floor.leave(edit self, member: Member) -> List<Event> {
-  claim is_settled(self), is_wordless(result, self)
+  claim is_settled(self), is_on_schedule(self), is_wordless(result, self)
+  claim calls_in_time(result, self)
   claim @holder?.member != member, @paused?.member != member
 
   // Nobody else loses anything.
   claim if old @holder is some(turn) and turn.member != member { has_turn(self, turn) }
   claim if old @paused is some(turn) and turn.member != member { has_turn(self, turn) }
   claim every request in old @waiting {
-    request.member == member or is_waiting_or_called(self, request, result)
+    request.member == member
+      or is_waiting_or_called(self, request, result)
+      or was_dropped(request, result)
   }
 
-  claim calls_from((old @waiting).filter(request => request.member != member), self, result)
+  spec line = (old @waiting).filter(request => request.member != member)
+  claim keeps_queues(line, [], if runs_out(result) { old @stack } else { [] }, self, result)
   claim if has_distinct_tickets(old self) { has_distinct_tickets(self) }
-  claim notices(result) == [], @last_ticket == old @last_ticket
-  claim keeps_topics(old self, none, self, result)
+  claim @last_ticket == old @last_ticket, @last_item == old @last_item
+  claim moves_on(old self, old @stack, [], self, result)
+  claim keeps_items(old @upcoming, old @under_way, old @stack, self, result)
+  claim if is_idle(old self) { identical(self, old self) }
   claim tells_of_turns(old @holder, old @paused, self, result)
   claim identical(@ms_by_organization, old @ms_by_organization), @setup == old @setup
   claim @barred == old @barred
@@ -303,6 +440,8 @@ pub fn Floor.leave(edit self, member: Member) -> List<Event> {
 }
 
 fn Floor.drop_member(edit self, member: Member) -> List<Event> {
+  claim if is_idle(old self) { identical(self, old self) }
+
   var events = List<Event>()
   @waiting.retain(request => request.member != member)
   if @paused?.member == member { @end_paused_turn(:left, edit events) }
@@ -314,12 +453,21 @@ fn Floor.drop_member(edit self, member: Member) -> List<Event> {
 // against no member, since the next speaker hasn't been told yet.
 pub fn Floor.pass_time(edit self, ms: Size, is_attended: Bool) -> List<Event> {
   claim if is_settled(old self) { is_settled(self) }
-  claim is_wordless(result, self)
-  claim every request in old @waiting { is_waiting_or_called(self, request, result) }
-  claim calls_from(old @waiting, self, result)
+  claim is_on_schedule(self), is_wordless(result, self), calls_in_time(result, self)
+  claim every request in old @waiting {
+    is_waiting_or_called(self, request, result) or was_dropped(request, result)
+  }
+
+  claim keeps_queues(old @waiting, [], if runs_out(result) { old @stack } else { [] }, self, result)
   claim if has_distinct_tickets(old self) { has_distinct_tickets(self) }
-  claim notices(result) == [], @last_ticket == old @last_ticket
-  claim keeps_topics(old self, none, self, result)
+  claim @last_ticket == old @last_ticket, @last_item == old @last_item
+  claim moves_on(old self, old @stack, [], self, result)
+
+  // The item loses just the time for which its clock ran, and the room is told if that was the
+  // last.
+  spec item = item_after_time(old self, ms, is_attended)
+  claim keeps_items(old @upcoming, item, old @stack, self, result)
+  claim tells_of_expiry(old @under_way, item, result)
 
   // The clock runs for the holder, and stands still for a speaker who was interrupted.
   claim if old @holder is some(turn) {
@@ -347,7 +495,14 @@ pub fn Floor.pass_time(edit self, ms: Size, is_attended: Bool) -> List<Event> {
 
   if @holder is none and @under_way is none { return [] }
   events = @run_clocks(ms, is_attended)
-  events + @go_on()
+  spec halfway = self
+  prove @under_way == item
+  prove tells_of_expiry(old @under_way, item, events)
+  prove every event in events { event is :ended(_, _) | :expired(_) }
+  rest = @go_on()
+  prove rest.filter(event => event is :expired(_)) == []
+  proof turns_follow(after_time(old @holder, ms), old @paused, halfway, events, self, rest)
+  events + rest
 }
 
 // If both clocks run out, the events are in the order that they did. The item's wins a tie.
@@ -377,18 +532,20 @@ pub fn Floor.charged(self, ms: Size, is_attended: Bool) -> Floor {
 
 // Clears the floor for a new sitting. Everyone has hung up at once, so nobody is called.
 pub fn Floor.reconvene(edit self, take setup: Setup) -> List<Event> {
-  claim is_settled(self), is_wordless(result, self)
+  claim is_settled(self), is_idle(self), is_wordless(result, self)
   claim tells_of_turns(old @holder, old @paused, self, result)
-  claim every event in result { event is :ended(_, :left) }
 
-  // The open topics, each organization's time, the bars and the numbering are all kept.
-  claim identical(self, Floor {
-    ..old self,
-    setup: old setup,
-    holder: none,
-    paused: none,
-    waiting: [],
-  })
+  // Each organization's time, the bars and the numbering are all kept.
+  claim identical(@ms_by_organization, old @ms_by_organization), @barred == old @barred
+  claim @setup == old setup, @last_ticket == old @last_ticket, @last_item == old @last_item
+
+  // So are the open topics and the items, unless one had expired.
+  claim moves_on(old self, old @stack, [], self, result), notices(result) == []
+  claim keeps_items(old @upcoming, old @under_way, old @stack, self, result)
+  claim if is_on_schedule(old self) and not is_expired(old @under_way) {
+    identical(self, Floor { ..old self, setup: old setup, holder: none, paused: none, waiting: [] })
+      and every event in result { event is :ended(_, :left) }
+  }
 
   var events = List<Event>()
   @setup = setup
@@ -433,7 +590,9 @@ fn Floor.close(edit self, id: TopicId, chair: Member?, edit events: List<Event>)
   // The other topics and queues stay as they were.
   claim @stack == (old @stack).filter(topic => topic.id != id)
   claim @waiting == (old @waiting).filter(request => not waits_on(request, id))
-
+  claim @holder == turn_left(old @holder, id), @paused == turn_left(old @paused, id)
+  claim events == old events + closing(old @holder, old @paused, old @waiting, id, chair)
+  claim topic_news(events) == topic_news(old events) + [:closed(id, chair)]
   claim notices(events) == notices(old events) + notices_for(old @waiting, id)
   claim if has_distinct_tickets(old self) { has_distinct_tickets(self) }
 
@@ -563,7 +722,7 @@ fn Floor.call_next(edit self) -> List<Event> {
   claim is_settled(self), is_wordless(result, self)
   claim calls_from(old @waiting, self, result), notices(result) == []
   claim if has_distinct_tickets(old self) { has_distinct_tickets(self) }
-  claim keeps_topics(old self, none, self, result)
+  claim keeps_topics(old self, old @stack, [], self, result)
   claim tells_of_turns(old @holder, old @paused, self, result)
 
   var events = List<Event>()

@@ -19,16 +19,35 @@ fn Floor.remove_upcoming(edit self, number: ItemNumber) -> Item {
 
 // ## Opening and ending
 
-fn Floor.begin(edit self, number: ItemNumber, chair: Member, edit events: List<Event>) {
+fn Floor.begin(edit self, number: ItemNumber, chair: Member) -> List<Event> {
+  claim if succeeds {
+    begins(old self, chair, number, self, result)
+      and @waiting == left_in_line(old @waiting, old @stack)
+      and notices(result) == notices_for_all(old @waiting, old @stack)
+      and is_fresh(self)
+      and @holder == turn_left_by_all(old @holder, old @stack)
+      and @paused == turn_left_by_all(old @paused, old @stack)
+      and tells_of_turns(old @holder, old @paused, self, result)
+  }
+
   item = @remove_upcoming(number)
-  @clear_stack(chair, edit events)
+  var events = @clear_stack(chair)
   @open_item(item, edit events)
+  events
 }
 
 // Ends the item that's under way if it's over, and then opens the next.
 fn Floor.follow_agenda(edit self) -> List<Event> {
-  var events = List<Event>()
-  if @is_out_of_time() { @clear_stack(none, edit events) }
+  claim keeps_queues(old @waiting, [], if runs_out(result) { old @stack } else { [] }, self, result)
+  claim moves_on(old self, old @stack, [], self, result)
+  claim keeps_items(old @upcoming, old @under_way, old @stack, self, result)
+  claim @holder == old @holder, @paused == old @paused
+  claim if is_on_schedule(old self) { identical(self, old self) and result == [] }
+  claim every event in result {
+    event is :closed(_, _) | :dropped(_, _, _) | :opened(_) | :begun(_)
+  }
+
+  var events = if @is_out_of_time() { @clear_stack(none) } else { [] }
   if @under_way is not none and @stack.is_empty() {
     @under_way = none
     if not @upcoming.is_empty() { @open_item(@upcoming.remove(0), edit events) }
@@ -46,8 +65,42 @@ fn Floor.is_out_of_time(self) -> Bool {
     and not @waiting.any(request => request.purpose is :point_of_order)
 }
 
-fn Floor.clear_stack(edit self, chair: Member?, edit events: List<Event>) {
-  for topic in @stack.reversed() { @close(topic.id, chair, edit events) }
+fn Floor.clear_stack(edit self, chair: Member?) -> List<Event> {
+  claim @stack == [], @waiting == left_in_line(old @waiting, old @stack)
+  claim @holder == turn_left_by_all(old @holder, old @stack)
+  claim @paused == turn_left_by_all(old @paused, old @stack)
+  claim result == clearing(old @holder, old @paused, old @waiting, old @stack, chair)
+  claim notices(result) == notices_for_all(old @waiting, old @stack)
+  claim topic_news(result) == closings(old @stack, chair)
+  claim runs_out(result) == (chair is none and old @stack.size > 0)
+  claim every event in result { event is :ended(_, _) | :closed(_, _) | :dropped(_, _, _) }
+  claim every request in old @waiting { @waiting.has(request) or was_dropped(request, result) }
+  claim tells_of_turns(old @holder, old @paused, self, result)
+  claim if has_distinct_tickets(old self) { has_distinct_tickets(self) }
+
+  var events = List<Event>()
+  topics = copy @stack
+  for at, topic in reverse topics {
+    invariant every open in @stack { topics[..at].has(open) }
+    invariant @waiting == left_in_line(old @waiting, topics[at..])
+    invariant @holder == turn_left_by_all(old @holder, topics[at..])
+    invariant @paused == turn_left_by_all(old @paused, topics[at..])
+    invariant events == clearing(old @holder, old @paused, old @waiting, topics[at..], chair)
+    invariant notices(events) == notices_for_all(old @waiting, topics[at..])
+    invariant topic_news(events) == closings(topics[at..], chair)
+    invariant runs_out(events) == (chair is none and at < topics.size)
+    invariant every event in events { event is :ended(_, _) | :closed(_, _) | :dropped(_, _, _) }
+    invariant every request in old @waiting {
+      @waiting.has(request) or was_dropped(request, events)
+    }
+
+    invariant tells_of_turns(old @holder, old @paused, self, events)
+    invariant if has_distinct_tickets(old self) { has_distinct_tickets(self) }
+
+    @close(topic.id, chair, edit events)
+  }
+
+  events
 }
 
 fn Floor.open_item(edit self, item: Item, edit events: List<Event>) {

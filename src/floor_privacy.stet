@@ -25,8 +25,8 @@ pub fn change_hides_title(a: Floor, b: Floor, secret: Proposal, change: Change) 
   }
 
   if half_a is :happened(x, _) and half_b is :happened(y, _) {
-    _ = (after_calling(x), after_calling(y))
-    proof calling_hides(x, y, secret)
+    _ = (after_going_on(x), after_going_on(y))
+    going_on_hides(x, y, secret)
   }
 
   (of_a, of_b) = (outcome_of(a, change), outcome_of(b, change))
@@ -63,7 +63,7 @@ fn outcome_of(floor: Floor, change: Change) -> Outcome fails nothing {
       and if change is :pass_time(_, _) and floor.holder is none and floor.under_way is none {
         identical(after, floor) and events == []
       } else {
-        identical(after, after_calling(halfway).0) and events == first + after_calling(halfway).1
+        identical(after, after_going_on(halfway).0) and events == first + after_going_on(halfway).1
       }
     :refused(reason) => result is :refused(given) and given == reason
   }
@@ -123,6 +123,7 @@ proof fn act_hides(a: Floor, b: Floor, secret: Proposal, member: Member, action:
 
   match action {
     :close(id) => close_hides(a, b, secret, member, id)
+    :begin(_) => clearing_hides(a, b, secret, a.stack, member)
     :bar(target) =>
       filter_alike(a.waiting, b.waiting, secret, request => not is_objection_by(request, target))
     :ask(_) => {
@@ -141,33 +142,42 @@ proof fn close_hides(a: Floor, b: Floor, secret: Proposal, member: Member, id: T
     secret,
   )
 
-  filter_alike(a.waiting, b.waiting, secret, request => not waits_on(request, id))
-  filter_alike(a.waiting, b.waiting, secret, request => waits_on(request, id))
-  prove notices_for(a.waiting, id) == notices_for(b.waiting, id)
-  describe_close(a, member, id)
-  describe_close(b, member, id)
+  dropping_hides(a.waiting, b.waiting, secret, id)
 }
 
-proof fn describe_close(floor: Floor, chair: Member, id: TopicId) {
-  claim if before_calling(floor, :act(chair, :close(id))) is :happened(after, events) {
-    ends_paused = floor.paused?.topic == id
-    ends_holder = floor.holder?.topic == id and not is_point_of_order(floor.holder)
-    first = if ends_paused and floor.paused is some(turn) {
-      [Event.ended(turn, :closed)]
-    } else {
-      []
-    }
+proof fn clearing_hides(a: Floor, b: Floor, secret: Proposal, cleared: [Topic], chair: Member?) {
+  require floors_look_alike(a, b, secret)
+  claim queues_look_alike(
+    left_in_line(a.waiting, cleared),
+    left_in_line(b.waiting, cleared),
+    secret,
+  )
+  claim clearing(a.holder, a.paused, a.waiting, cleared, chair)
+    == clearing(b.holder, b.paused, b.waiting, cleared, chair)
 
-    second = if ends_holder and floor.holder is some(turn) {
-      [Event.ended(turn, :closed)]
-    } else {
-      []
-    }
-
-    events == first + second + [:closed(id, chair)] + notices_for(floor.waiting, id)
-      and after.paused == (if ends_paused { none } else { floor.paused })
-      and after.holder == (if ends_holder { none } else { floor.holder })
+  if cleared.size > 0 {
+    above = cleared[1..]
+    clearing_hides(a, b, secret, above, chair)
+    dropping_hides(
+      left_in_line(a.waiting, above),
+      left_in_line(b.waiting, above),
+      secret,
+      cleared[0].id,
+    )
   }
+}
+
+proof fn dropping_hides(a: [Request], b: [Request], secret: Proposal, id: TopicId) {
+  require queues_look_alike(a, b, secret)
+  claim notices_for(a, id) == notices_for(b, id)
+  claim queues_look_alike(
+    a.filter(request => not waits_on(request, id)),
+    b.filter(request => not waits_on(request, id)),
+    secret,
+  )
+
+  filter_alike(a, b, secret, request => not waits_on(request, id))
+  filter_alike(a, b, secret, request => waits_on(request, id))
 }
 
 proof fn filter_alike(a: [Request], b: [Request], secret: Proposal, keep: fn(Request) -> Bool) {
@@ -177,11 +187,45 @@ proof fn filter_alike(a: [Request], b: [Request], secret: Proposal, keep: fn(Req
   if a.size > 0 { filter_alike(a[..a.size - 1], b[..a.size - 1], secret, keep) }
 }
 
-// ## The second half, which calls the next speaker
+// ## The second half, which follows the agenda and then calls the next speaker
+
+fn after_going_on(floor: Floor) -> (Floor, List<Event>) {
+  var next = copy floor
+  events = next.go_on()
+  (next, events)
+}
+
+fn going_on_hides(a: Floor, b: Floor, secret: Proposal) {
+  proved require floors_look_alike(a, b, secret), has_distinct_tickets(a)
+  claim reveals(after_going_on(a).0, after_going_on(a).1, secret)
+    or (after_going_on(a).1 == after_going_on(b).1
+      and floors_look_alike(after_going_on(a).0, after_going_on(b).0, secret))
+
+  // This isn't a lemma, since the proof has to know that these calls return.
+  (x, y) = (after_agenda(a).0, after_agenda(b).0)
+  _ = (after_calling(x), after_calling(y), after_going_on(a), after_going_on(b))
+  proof agenda_hides(a, b, secret)
+  proof calling_hides(x, y, secret)
+}
+
+fn after_agenda(floor: Floor) -> (Floor, List<Event>) {
+  var next = copy floor
+  events = next.follow_agenda()
+  (next, events)
+}
+
+proof fn agenda_hides(a: Floor, b: Floor, secret: Proposal) {
+  require floors_look_alike(a, b, secret), has_distinct_tickets(a)
+  claim after_agenda(a).1 == after_agenda(b).1
+  claim floors_look_alike(after_agenda(a).0, after_agenda(b).0, secret)
+  claim has_distinct_tickets(after_agenda(a).0)
+
+  clearing_hides(a, b, secret, a.stack, none)
+}
 
 fn after_calling(floor: Floor) -> (Floor, List<Event>) {
   var next = copy floor
-  events = next.go_on()
+  events = next.call_next()
   (next, events)
 }
 

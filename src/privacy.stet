@@ -1,6 +1,6 @@
-// Proves that a waiting topic's title makes no difference to STATUS or the minutes' heading, by
-// comparing two meetings that differ only in that title. The rest of the minutes is made from the
-// record alone, and floor_privacy.stet covers what goes into that.
+// Proves that a waiting topic's title makes no difference to STATUS or the minutes' heading and
+// footer, by comparing two meetings that differ only in that title. The rest of the minutes is made
+// from the record alone, and floor_privacy.stet covers what goes into that.
 import ./commands
 import ./minutes
 import ./promises { floors_look_alike, Proposal }
@@ -23,4 +23,5 @@ pub proof fn heading_hides_title(a: State, b: State, secret: Proposal, now_ms: I
   require states_look_alike(a, b, secret)
 
   claim minutes.heading(a, now_ms) == minutes.heading(b, now_ms)
+  claim minutes.footer(a) == minutes.footer(b)
 }

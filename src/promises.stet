@@ -1,6 +1,10 @@
 // The terms in which floor.stet's claims state the spec's rules. They're written from the spec, and
 // call none of the code that they judge.
-import ./events { Event, Kind, Purpose, Request, Ticket, Topic, TopicId, Turn }
+part promises_items
+
+import ./events {
+  Event, Item, ItemNumber, Kind, OpenItem, Purpose, Request, Ticket, Topic, TopicId, Turn,
+}
 import ./floor { Action, Floor, TurnLengths }
 import ./member { Member }
 
@@ -10,10 +14,14 @@ pub spec fn holds(floor: Floor, member: Member) -> Bool {
   floor.holder is some(turn) and turn.member == member
 }
 
-// No words are relayed, apart from the title of a topic whose proposer now has the floor.
+// No words are relayed, apart from the title of an item, or of a topic whose proposer now has the
+// floor.
 pub spec fn is_wordless(events: [Event], after: Floor) -> Bool {
   every event in events {
-    event is not :said(_, _) and if event is :opened(topic) { holds(after, topic.raised_by) }
+    event is not :said(_, _)
+      and if event is :opened(topic) {
+        holds(after, topic.raised_by) or is_begun_item(topic, after, events)
+      }
   }
 }
 
@@ -193,28 +201,58 @@ pub spec fn notices_for(waiting: [Request], id: TopicId) -> [Event] {
     .map(request => Event.dropped(request.member, request.ticket, id))
 }
 
+pub spec fn notices_by(floor: Floor, action: Action) -> [Event] {
+  if action is :close(id) { notices_for(floor.waiting, id) } else { [] }
+}
+
+// The request's topic closed, and its member was told.
+pub spec fn was_dropped(request: Request, events: [Event]) -> Bool {
+  request.purpose is :question(id) | :reply(id) | :new_topic(id, _)
+    and events.has(:dropped(request.member, request.ticket, id))
+}
+
+// Those in `line` keep their places, unless their topic is one of those `cleared` from the stack.
+// Each of those gets a notice, and the only other notices are the `earlier` ones.
+pub spec fn keeps_queues(
+  line: [Request],
+  earlier: [Event],
+  cleared: [Topic],
+  after: Floor,
+  events: [Event],
+) -> Bool {
+  calls_from(left_in_line(line, cleared), after, events)
+    and notices(events) == earlier + notices_for_all(line, cleared)
+}
+
 // ## Topics
 
 spec fn top_of(stack: [Topic]) -> TopicId {
   if stack.size == 0 { 0 } else { stack[stack.size - 1].id }
 }
 
-// Every topic stays open, and in its place, but for the one that a chair is `closing`. At most one
-// opens, on top, with a new number, and the room is told of just those changes.
+pub spec fn topic_news(events: [Event]) -> [Event] {
+  events.filter(event => event is :opened(_) | :closed(_, _))
+}
+
+// The topics that an accepted action leaves open, before any clearing of the stack.
+pub spec fn open_after(floor: Floor, action: Action) -> [Topic] {
+  if action is :close(id) { floor.stack.filter(it => it.id != id) } else { floor.stack }
+}
+
+pub spec fn closed_by(member: Member, action: Action) -> [Event] {
+  if action is :close(id) { [Event.closed(id, member)] } else { [] }
+}
+
+// The topics that are `kept` stay open, and in their places. At most one opens, on top, with a new
+// number, and the room is told of just that and what `closed`.
 pub spec fn keeps_topics(
   before: Floor,
-  closing: (TopicId, Member)?,
+  kept: [Topic],
+  closed: [Event],
   after: Floor,
   events: [Event],
 ) -> Bool {
-  kept = if closing is some((id, _)) {
-    before.stack.filter(it => it.id != id)
-  } else {
-    before.stack
-  }
-
-  news = events.filter(event => event is :opened(_) | :closed(_, _))
-  closed = if closing is some((id, chair)) { [Event.closed(id, chair)] } else { [] }
+  news = topic_news(events)
   if after.topics_opened() == before.topics_opened() {
     return after.stack == kept and news == closed
   }
@@ -225,10 +263,26 @@ pub spec fn keeps_topics(
     and topic.id == after.topics_opened() == before.topics_opened() + 1
     and topic.parent == top_of(kept)
     and topic.depth == 1 + if kept.size == 0 { 0 } else { kept[kept.size - 1].depth }
-    and after.holder is some(turn)
-    and turn.kind is :new_topic
-    and turn.topic == topic.id
-    and events.has(:granted(turn))
+    and (is_begun_item(topic, after, events)
+      or (after.holder is some(turn)
+        and turn.kind is :new_topic
+        and turn.topic == topic.id
+        and events.has(:granted(turn))))
+}
+
+// The same, unless time runs out, which closes all that were still `open`.
+pub spec fn moves_on(
+  before: Floor,
+  open: [Topic],
+  closed: [Event],
+  after: Floor,
+  events: [Event],
+) -> Bool {
+  if runs_out(events) {
+    keeps_topics(before, [], closed + closings(open, none), after, events)
+  } else {
+    keeps_topics(before, open, closed, after, events)
+  }
 }
 
 // ## Interruptions

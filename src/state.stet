@@ -5,7 +5,7 @@ import server/store
 import ./events { Event, Item, TopicId }
 import ./floor { Action, Floor, Setup }
 import ./member { Member }
-import ./promises { is_allowed }
+import ./promises { is_allowed, is_idle }
 import ./refusal { Refusal }
 
 // A place in the record, counting from 0.
@@ -236,6 +236,7 @@ pub fn State.leave(edit self, session: Session, at: Moment) {
   claim Floor.leave.calls.size <= 1
   claim before Floor.leave(floor, _) { has_floor(old self, floor) }
   claim every Floor.leave(floor, _) returned _ { has_floor(self, floor) }
+  claim if is_idle((old self).floor()) { has_floor(self, (old self).floor()) }
 
   if not @is_current(session) { return }
   @attendees.put(session.member, Attendee { joined_at: none })
@@ -266,15 +267,18 @@ pub fn State.end_calls(edit self, calls: [CallId], at: Moment) {
 // starts.
 pub fn State.reconvene(edit self, setup: Setup, at: Moment) {
   claim keeps_entries(old self, self)
-  claim @floor().stack == (old self).floor().stack,
-    identical(@floor().ms_by_organization, (old self).floor().ms_by_organization),
-    @floor().barred == (old self).floor().barred
+
+  // The floor is left just as Floor.reconvene leaves it, whose claims say what's kept.
+  claim Floor.reconvene.calls.size == 1
+  claim before Floor.reconvene(floor, _) { has_floor(old self, floor) }
+  claim every Floor.reconvene(floor, _) returned _ { has_floor(self, floor) }
 
   @clock_ms = 0
   @change_floor(at, floor => floor.reconvene(setup))
+  spec cleared = @floor().value
   for (member, attendee) in @attendees.all().to_list() {
     invariant keeps_entries(old self, self)
-    invariant @floor().waiting == [] and @floor().stack == (old self).floor().stack
+    invariant has_floor(self, cleared)
 
     if attendee.joined_at is some(joined_at) { @leave(Session { member, joined_at }, at) }
   }

@@ -1,0 +1,229 @@
+// The terms for the rules of the timed agenda.
+part of promises
+
+// ## Clearing the stack
+// `cleared` has the topics that close, in the stack's order, so its first is the last to close.
+
+// What's left of a turn once this topic has closed.
+pub spec fn turn_left(turn: Turn?, id: TopicId) -> Turn? {
+  if turn?.topic == id and not is_point_of_order(turn) { none } else { turn }
+}
+
+pub spec fn speaks_to(turn: Turn, topics: [Topic]) -> Bool {
+  turn.kind is not :point_of_order and topics.any(topic => topic.id == turn.topic)
+}
+
+pub spec fn turn_left_by_all(turn: Turn?, cleared: [Topic]) -> Turn? {
+  claim result == if turn is some(it) and speaks_to(it, cleared) { none } else { turn }
+
+  if cleared.size == 0 { return turn }
+  turn_left(turn_left_by_all(turn, cleared[1..]), cleared[0].id)
+}
+
+pub spec fn left_in_line(line: [Request], cleared: [Topic]) -> [Request] {
+  claim every request in result { line.has(request) }
+
+  if cleared.size == 0 { return line }
+  left_in_line(line, cleared[1..]).filter(request => not waits_on(request, cleared[0].id))
+}
+
+pub spec fn notices_for_all(line: [Request], cleared: [Topic]) -> [Event] {
+  claim if line == [] { result == [] }
+
+  if cleared.size == 0 { return [] }
+  notices_for_all(line, cleared[1..]) + notices_for(left_in_line(line, cleared[1..]), cleared[0].id)
+}
+
+pub spec fn closings(cleared: [Topic], chair: Member?) -> [Event] {
+  if cleared.size == 0 { return [] }
+  closings(cleared[1..], chair) + [Event.closed(cleared[0].id, chair)]
+}
+
+spec fn ending(turn: Turn?, id: TopicId) -> [Event] {
+  if turn is some(it) and turn_left(turn, id) is none { [Event.ended(it, :closed)] } else { [] }
+}
+
+// All that's told of one topic's closing.
+pub spec fn closing(
+  holder: Turn?,
+  paused: Turn?,
+  line: [Request],
+  id: TopicId,
+  chair: Member?,
+) -> [Event] {
+  ending(paused, id) + ending(holder, id) + [:closed(id, chair)] + notices_for(line, id)
+}
+
+// The same for each topic in turn.
+pub spec fn clearing(
+  holder: Turn?,
+  paused: Turn?,
+  line: [Request],
+  cleared: [Topic],
+  chair: Member?,
+) -> [Event] {
+  if cleared.size == 0 { return [] }
+  above = cleared[1..]
+  clearing(holder, paused, line, above, chair) + closing(
+    turn_left_by_all(holder, above),
+    turn_left_by_all(paused, above),
+    left_in_line(line, above),
+    cleared[0].id,
+    chair,
+  )
+}
+
+// ## Listing
+
+// The items that an accepted action leaves upcoming, before any other opens.
+pub spec fn upcoming_after(floor: Floor, member: Member, action: Action) -> [Item] {
+  match action {
+    :list(ms, title) =>
+      floor.upcoming + [Item { number: floor.last_item + 1, title, listed_by: member, ms }]
+    :strike(number) | :begin(number) => {
+      index = floor.upcoming.find_where(item => item.number == number)
+      if index is some(i) { floor.upcoming.without(i) } else { floor.upcoming }
+    }
+    else => floor.upcoming
+  }
+}
+
+// The room first hears of what a chair did to an item. Only a listing uses up a number.
+pub spec fn tells_of_items(
+  before: Floor,
+  member: Member,
+  action: Action,
+  after: Floor,
+  events: [Event],
+) -> Bool {
+  after.last_item == before.last_item + (if action is :list(_, _) { 1 } else { 0 })
+    and match action {
+      :list(ms, title) => events.first()
+        == Event.listed(Item { number: after.last_item, title, listed_by: member, ms })
+      :strike(number) => events.first() == Event.struck(number, member)
+      :extend(_, _) => item_after(before, action) is some(item)
+        and events.first() == Event.extended(item, member, top_of(before.stack))
+      else => true
+    }
+}
+
+// ## Opening and ending
+
+pub spec fn is_begun_item(topic: Topic, after: Floor, events: [Event]) -> Bool {
+  after.under_way is some(item)
+    and item.topic == topic.id
+    and item.title == topic.title
+    and events.has(:begun(item))
+}
+
+// The item is under way with all of its time, as the one topic above the agenda.
+pub spec fn opens_item(item: Item, after: Floor, events: [Event]) -> Bool {
+  after.stack is [topic]
+    and topic.title == item.title
+    and topic.raised_by == item.listed_by
+    and after.under_way
+      == OpenItem { number: item.number, title: item.title, topic: topic.id, ms_left: item.ms }
+    and is_begun_item(topic, after, events)
+}
+
+// BEGIN closes every topic in the chair's name, and opens just the item that it names.
+pub spec fn begins(
+  before: Floor,
+  chair: Member,
+  number: ItemNumber,
+  after: Floor,
+  events: [Event],
+) -> Bool {
+  keeps_topics(before, [], closings(before.stack, chair), after, events)
+    and before.upcoming.find_where(item => item.number == number) is some(i)
+    and after.upcoming == before.upcoming.without(i)
+    and opens_item(before.upcoming[i], after, events)
+}
+
+// Some topic is closed for lack of time.
+pub spec fn runs_out(events: [Event]) -> Bool { events.any(event => event is :closed(_, none)) }
+
+// The items stay as they are until the one under way has no topic left `open`, and then the first
+// that's upcoming opens. Time only runs out on an expired item, when no turn is left to go on.
+pub spec fn keeps_items(
+  upcoming: [Item],
+  under_way: OpenItem?,
+  open: [Topic],
+  after: Floor,
+  events: [Event],
+) -> Bool {
+  (if runs_out(events) { is_expired(under_way) and starts_afresh(after, events) })
+    and if under_way is none or (open.size > 0 and not runs_out(events)) {
+      after.upcoming == upcoming and after.under_way == under_way
+    } else if upcoming.size == 0 {
+      after.upcoming == [] and after.under_way is none
+    } else {
+      after.upcoming == upcoming[1..] and opens_item(upcoming[0], after, events)
+    }
+}
+
+// If anyone has the floor, they've just been given it, and not for a point of order.
+spec fn starts_afresh(after: Floor, events: [Event]) -> Bool {
+  after.paused is none
+    and if after.holder is some(turn) {
+      turn.kind is not :point_of_order and events.has(:granted(turn))
+    }
+}
+
+// An item is only under way while a topic is open, and past its time while someone has the floor.
+pub spec fn is_on_schedule(floor: Floor) -> Bool {
+  (floor.under_way is none or floor.stack.size > 0)
+    and (floor.holder is not none or not is_expired(floor.under_way))
+}
+
+// This is true of an item that has just opened: it has time, and nobody is waiting on its topic.
+pub spec fn is_fresh(floor: Floor) -> Bool {
+  floor.stack.size > 0
+    and not is_expired(floor.under_way)
+    and every request in floor.waiting { not waits_on(request, top_of(floor.stack)) }
+}
+
+// Nobody is speaking or waiting, and no item is due to end.
+pub spec fn is_idle(floor: Floor) -> Bool {
+  floor.holder is none and floor.paused is none and floor.waiting == [] and is_on_schedule(floor)
+}
+
+// ## The clock
+
+pub spec fn is_expired(item: OpenItem?) -> Bool { item is some(it) and it.ms_left == 0 }
+
+// While an item's time is used up, no turn begins but a point of order.
+pub spec fn calls_in_time(events: [Event], after: Floor) -> Bool {
+  every event in events {
+    if event is :granted(turn) and is_expired(after.under_way) { turn.kind is :point_of_order }
+  }
+}
+
+// The item under way, with any time that an accepted action adds.
+pub spec fn item_after(floor: Floor, action: Action) -> OpenItem? {
+  if action is :extend(_, ms)
+      and floor.under_way is some(item)
+      and item.ms_left + ms <= 86_400_000 {
+    OpenItem { ..item, ms_left: item.ms_left + ms }
+  } else {
+    floor.under_way
+  }
+}
+
+pub spec fn item_after_time(floor: Floor, ms: Size, is_attended: Bool) -> OpenItem? {
+  if floor.under_way is some(item) and is_attended and not is_point_of_order(floor.holder) {
+    OpenItem { ..item, ms_left: max(item.ms_left - ms, 0) }
+  } else {
+    floor.under_way
+  }
+}
+
+// The room hears once that an item has expired, just as it does.
+pub spec fn tells_of_expiry(before: OpenItem?, after: OpenItem?, events: [Event]) -> Bool {
+  events.filter(event => event is :expired(_))
+    == if before is some(item) and item.ms_left > 0 and is_expired(after) {
+      [Event.expired(item.number)]
+    } else {
+      []
+    }
+}
