@@ -29,16 +29,12 @@ proof fn items_follow(halfway: Floor, first: [Event], after: Floor, rest: [Event
   claim every item in halfway.upcoming {
     after.upcoming.has(item) or opens_item(item, after, first + rest)
   }
-
-  news_adds_up(first, rest)
 }
 
 proof fn topics_follow(halfway: Floor, first: [Event], after: Floor, rest: [Event]) {
   require not runs_out(first)
   require moves_on(halfway, halfway.stack, [], after, rest)
   claim moves_on(halfway, halfway.stack, topic_news(first), after, first + rest)
-
-  news_adds_up(first, rest)
 }
 
 proof fn queues_follow(halfway: Floor, first: [Event], after: Floor, rest: [Event]) {
