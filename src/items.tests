@@ -341,6 +341,16 @@ test "an item that runs out while nothing can be saved ends once the disk works"
   })
 }
 
+test "a request that names no topic is refused if its item has run out, and isn't for the next" {
+  with_items(() => {
+    _ = send("ann", "BEGIN 1")
+    set_disk_fault(:full)
+    wait(5s)
+    set_disk_fault(:ok)
+    expect send("cy", "REPLY").ends_with("BEGUN 2 #2 600000\nERR no_such_topic")
+  })
+}
+
 // This runs with each fault at each write.
 test "whatever fails, each item that the room heard of has opened or is upcoming, and not both" {
   with_items(() => {

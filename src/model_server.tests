@@ -145,11 +145,11 @@ fn Meeting.take_step(edit self, step: Step) {
   match @model.choose(step) {
     :send(who, action) => {
       if not @is_on_line(who) { @dial_in(who) }
-      topics = @model.topics
+      current = @model.topic_below(0)
       @await_tick()
 
-      // If a topic opens at this very moment, either one may be the default, so the line says.
-      line = line_for(action, if @model.topics == topics { @model.topic_below(0) } else { none })
+      // If a topic opens or closes at this very moment, the default is in doubt, so the line says.
+      line = line_for(action, if @model.topic_below(0) == current { current } else { none })
       @send(who, line, [@model.act(who, action)])
     }
     :wait(ms) => for _ in 0..max(ms / tick_ms, 1) { @await_tick() }
