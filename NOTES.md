@@ -1,5 +1,8 @@
 # Notes
 
+## Open question
+Should LIMIT cut down a turn that a point of order has paused? Its ticket says that any turn "which has already begun" is cut down, but SPEC.md and rule 3 say that an interrupted speaker resumes with exactly the time that they had left, and the ticket doesn't name that rule. So the rule is kept: a paused turn gets no `SHORTENED`, and may resume with more than the limit. A chair can cut it down by sending the same LIMIT again once it has resumed. To have LIMIT reach a paused turn, the owner would have to give rule 3 an exception.
+
 ## Rules that must always hold
 1. Only the floor holder's words reach the room. An item's title is procedure, so it's public once a chair lists it.
 2. Points of order go first. After them come clarifying questions, then replies, then new topics.
@@ -15,9 +18,11 @@
 12. While an item's time is used up, no turn begins but a point of order.
 13. An item's clock never shortens a turn, running or paused.
 14. A listed item stays upcoming, in order, until it opens or a chair strikes it.
+15. No question, reply or new topic begins with more time than the limit.
+16. LIMIT itself never ends or lengthens a turn, and takes no request out of a queue.
 
 ## Other rules
-- Only a chair may close a topic, end another's turn, set or lift a bar, or list, strike, begin or extend an item.
+- Only a chair may close a topic, end another's turn, set or lift a bar or the limit on turns, or list, strike, begin or extend an item.
 - Only a point of order interrupts a speaker. A clarifying question waits, at the front of its topic's queue.
 - A paused turn ends if its topic closes or its speaker hangs up, and the room is told.
 - "Spoken least" is the time that an organization's members have held the floor in this meeting, for any reason. Words aren't counted.
@@ -28,13 +33,15 @@
 - A connection that stays silent for 30 seconds before HELLO is closed, as is one that stops taking its output for a minute. A member who only listens can stay for any time.
 - A connection is nobody's until its HELLO arrives, so no member's limit covers it. If such connections fill the server, a newcomer who sends HELLO at once gets in, but one who delays may get `BYE full`.
 - A member who hangs up loses their turn and their requests. One who dials in again before the old connection ends keeps them, and the old one is closed. If that one is too far behind to get to its `BYE replaced`, it's cut off after 5 to 10 seconds.
-- A restart counts as everyone hanging up. The minutes, the items and each organization's time are kept. So are the open topics, unless an item had expired: it ends, and the next opens. After a crash, a turn that was under way is minuted as ending with the last recorded event, and its time since the last saved command isn't counted.
+- A restart counts as everyone hanging up. The minutes, the items, the limit on turns and each organization's time are kept. So are the open topics, unless an item had expired: it ends, and the next opens. After a crash, a turn that was under way is minuted as ending with the last recorded event, and its time since the last saved command isn't counted.
 - A request that names no topic is for the one that's current as the line is read. Another may open before the request is saved, and the room then hears of that before the reply. If it closes meanwhile, even for lack of time, the request gets `no_such_topic`.
 - A latecomer isn't sent earlier events, and can ask for STATUS or MINUTES.
 - A member is absent from when the room hears their LEFT, or the server restarts. A sign-in before that is a redial, even if they had closed the old connection.
 - Only BEGIN, or the end of an item, opens an item. Closing the last topic while none is under way opens nothing.
 - A turn on #0 goes on through a BEGIN. It's minuted under #0, runs on the new item's clock, and keeps that item open if it expires.
 - An item opens in the name of the chair who listed it, even if a restart has since taken away their chair or their membership.
+- A running turn with exactly the limit left gets no `SHORTENED`. One with more is cut down even if the same limit was already set.
+- A limit is minuted under the topic that's current, even if the turn that it shortens is on another.
 - The `s` or `m` of a time is in lower case. An item's title has the limits of any other, and two items may share one.
 - A line that's too long, or isn't UTF-8, gets `bad_text` before its command or arguments are looked at.
 - Listing, striking and expiry aren't minuted, so a struck item isn't in the minutes at all.
