@@ -1,5 +1,5 @@
 // Carries out a member's commands. Nothing here waits.
-import ./events { agenda, Topic, TopicId, Turn }
+import ./events { agenda, LimitMs, Topic, TopicId, Turn }
 import ./floor { Action, Floor, Waiter }
 import ./member { Member }
 import ./protocol
@@ -29,12 +29,13 @@ pub fn reminders(state: State, member: Member) -> List<Text> {
   lines
 }
 
-// Who is here, who is barred, the items, who is speaking, and each queue from the top of the stack
-// down.
+// Who is here, who is barred, the limit, the items, who is speaking, and each queue from the top of
+// the stack down.
 pub fn status(state: State, now_ms: Int) -> List<Text> {
   charged = state.floor_at(now_ms)
   presence_lines(state.attendees.all().to_list())
     + state.floor().barred.sorted().map(member => "barred {member}")
+    + limit_lines(state.floor().limit)
     + item_lines(charged)
     + turn_lines(state.floor().holder, state.deadline_ms(), state.floor().paused, now_ms)
     + topic_lines(state.floor().stack, charged.waiters())
@@ -42,6 +43,10 @@ pub fn status(state: State, now_ms: Int) -> List<Text> {
 
 fn presence_lines(attendees: [(Member, Attendee)]) -> List<Text> {
   attendees.filter(it => it.1.joined_at is not none).map(it => "present {it.0}")
+}
+
+fn limit_lines(limit: LimitMs?) -> List<Text> {
+  if limit is some(ms) { ["limit {ms}"] } else { [] }
 }
 
 fn item_lines(floor: Floor) -> List<Text> {

@@ -54,6 +54,9 @@ pub type TurnMs = Int where 1 <= it <= 86_400_000
 // `topic` is the one that was under discussion when the turn began.
 pub data Turn { member: Member, kind: Kind, topic: TopicId, ms_left: TurnMs }
 
+// A chair's limit on the length of turns, which is from a second to a day.
+pub type LimitMs = Int where 1_000 <= it <= 86_400_000
+
 // Why a turn ended.
 pub type Ending =
   | done    // The speaker finished.
@@ -93,6 +96,8 @@ pub type Event =
   | begun(OpenItem)
   | expired(item: ItemNumber)
   | extended(item: OpenItem, chair: Member, topic: TopicId)  // `topic` was the current one.
+  | limited(ms: LimitMs, chair: Member, topic: TopicId)      // So it was for these two.
+  | unlimited(chair: Member, topic: TopicId)
 
 // The topic under which this is minuted.
 pub fn Event.topic(self) -> TopicId? {
@@ -100,7 +105,7 @@ pub fn Event.topic(self) -> TopicId? {
     :joined(_) | :left(_) | :listed(_) | :struck(_, _) | :expired(_) => none
     :opened(topic) => topic.parent
     :begun(item) => item.topic
-    :extended(_, _, id) => id
+    :extended(_, _, id) | :limited(_, _, id) | :unlimited(_, id) => id
     :closed(id, _) | :dropped(_, _, id) | :barred(_, _, id) | :unbarred(_, _, id) => id
     :granted(turn) | :said(turn, _) | :paused(turn) | :resumed(turn) | :ended(turn, _) => turn.topic
   }

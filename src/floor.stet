@@ -4,8 +4,8 @@ part floor_items, floor_lemmas, floor_privacy
 
 import server/store
 import ./events {
-  agenda, Ending, Event, Item, ItemMs, ItemMsLeft, ItemNumber, Kind, OpenItem, Purpose, Request,
-  Ticket, Topic, TopicId, Turn, TurnMs,
+  agenda, Ending, Event, Item, ItemMs, ItemMsLeft, ItemNumber, Kind, LimitMs, OpenItem, Purpose,
+  Request, Ticket, Topic, TopicId, Turn, TurnMs,
 }
 import ./member { Label, Member }
 import ./promises {
@@ -37,6 +37,8 @@ pub type Action =
   | strike(ItemNumber)
   | begin(ItemNumber)
   | extend(ItemNumber, ItemMs)
+  | limit(LimitMs)
+  | lift_limit
 
 pub data TurnLengths {
   point_of_order: TurnMs = 30_000,
@@ -74,6 +76,7 @@ pub type Floor {
   pub readonly upcoming: List<Item> = [],  // The items that have yet to open, in order.
   pub readonly under_way: OpenItem? = none,
   pub readonly last_item: ItemNumber = 0,
+  pub readonly limit: LimitMs? = none,  // On the length of any turn but a point of order.
 }
   // Only a point of order is heard while a turn is paused, and it's never paused itself.
   claim @paused is none or @holder is none or is_point_of_order(@holder)
@@ -363,6 +366,17 @@ fn Floor.carry_out(edit self, member: Member, action: Action) -> List<Event> fai
       @check_is_chair(member)
       events.push(:extended(@extend(number, ms), member, @current_topic()))
     }
+    :limit(ms) => {
+      @check_is_chair(member)
+      @limit = ms
+      events.push(:limited(ms, member, @current_topic()))
+    }
+    :lift_limit => {
+      @check_is_chair(member)
+      if @limit is none { fail Refusal.no_limit }
+      @limit = none
+      events.push(:unlimited(member, @current_topic()))
+    }
   }
 
   events
@@ -625,6 +639,14 @@ fn Floor.bar(edit self, member: Member, chair: Member, edit events: List<Event>)
   @barred.push(member)
 }
 
+// ## The limit on turns
+
+// The time that a turn of this kind would begin with.
+fn Floor.turn_length(self, kind: Kind) -> TurnMs {
+  usual = @setup.lengths.of_kind(kind)
+  if kind is not :point_of_order and @limit is some(ms) { min(usual, ms) } else { usual }
+}
+
 // ## Waiting
 
 fn Floor.ask(edit self, member: Member, purpose: Purpose) {
@@ -763,13 +785,7 @@ fn Floor.grant(edit self, request: Request, edit events: List<Event>) {
   if request.purpose is :new_topic(_, title) { @open(title, request.member, edit events) }
 
   kind = request.purpose.kind()
-  turn = Turn {
-    member: request.member,
-    kind,
-    topic: @current_topic(),
-    ms_left: @setup.lengths.of_kind(kind),
-  }
-
+  turn = Turn { member: request.member, kind, topic: @current_topic(), ms_left: @turn_length(kind) }
   @holder = turn
   events.push(:granted(turn))
 }

@@ -36,6 +36,7 @@ pub type Step =
   | close(below: Small)
   | discipline(Discipline)
   | plan(Planning)
+  | ration(Rationing)
   | meddle(Who, Meddling)
   | wait(ticks: Small)
   | mishap(Mishap)
@@ -54,8 +55,18 @@ pub type Planning =
   | begin(place: Small)
   | extend(ticks: Small)
 
+// What a chair does about the length of turns.
+pub type Rationing = limit(ticks: Small) | lift
+
 // What only the speaker or the chair may do.
-pub type Meddling = finish | cut(Who) | close(topic: Small) | bar(Who) | unbar(Who) | plan(Planning)
+pub type Meddling =
+  | finish
+  | cut(Who)
+  | close(topic: Small)
+  | bar(Who)
+  | unbar(Who)
+  | plan(Planning)
+  | ration(Rationing)
 
 // Few meetings would get far into an agenda by chance. This puts steps under one, with the chair
 // listing two items and beginning one every ten steps.
@@ -98,6 +109,7 @@ pub data Model {
   notices: Map<Who, List<Text>> = Map(),  // Each present member's DROPPED lines.
   upcoming: List<Business> = [],
   in_hand: Business? = none,  // The item under way, with the time that it has left.
+  limit_ms: Int? = none,
   items: Int = 0,
   tickets: Int = 0,
   topics: Int = 0,
@@ -138,6 +150,8 @@ pub fn Model.choose(self, step: Step) -> Deed {
     :discipline(:unbar(who)) => :send(chair, :unbar(who.member()))
     :discipline(:pardon) => :send(chair, :unbar((@barred.keys().first() else speaker).member()))
     :plan(planning) => :send(chair, @action_for(planning))
+    :ration(rationing) => :send(chair, @limit_for(rationing))
+    :meddle(who, :ration(rationing)) => :send(who, @limit_for(rationing))
     :meddle(who, :plan(planning)) => :send(who, @action_for(planning))
     :meddle(who, :unbar(other)) => :send(who, :unbar(other.member()))
     :meddle(who, :bar(other)) => :send(who, :bar(other.member()))
@@ -159,6 +173,10 @@ fn Model.action_for(self, planning: Planning) -> Action {
     :extend(ticks) => :extend(@in_hand?.number else ticks, (ticks + 1) * @tick_ms)
     :strike(place) => :strike(@upcoming.get(place)?.number else place)
   }
+}
+
+fn Model.limit_for(self, rationing: Rationing) -> Action {
+  if rationing is :limit(ticks) { :limit((ticks + 1) * @tick_ms) } else { :lift_limit }
 }
 
 pub fn Model.topic_below(self, below: Int) -> Int {
@@ -258,6 +276,18 @@ pub fn Model.act(edit self, who: Who, action: Action) -> Text {
       @save()
       @tell("EXTENDED {number} {left} {chair.label()}")
       @note(@topic_below(0), chair, "extended item {number}")
+    }
+    :limit(ms) => {
+      if who != chair { return "ERR not_chair" }
+      @limit_ms = ms
+      @tell("LIMITED {ms} {chair.label()}")
+      @note(@topic_below(0), chair, "limited turns to {ms / 1_000}s")
+    }
+    :lift_limit => {
+      if who != chair { return "ERR not_chair" }
+      if @limit_ms.take() is none { return "ERR no_limit" }
+      @tell("UNLIMITED {chair.label()}")
+      @note(@topic_below(0), chair, "lifted the limit on turns")
     }
   }
 
@@ -472,7 +502,12 @@ fn Model.call(edit self, waiter: Waiter) {
     @discussions.push(Discussion { id: @topics, title, depth: parent.depth + 1 })
   }
 
-  speaker = Speaker { who, kind, topic: @topic_below(0), ms_left: ticks_for(kind) * @tick_ms }
+  var ms_left = ticks_for(kind) * @tick_ms
+  if @limit_ms is some(ms) and ms < ms_left and kind is :question | :reply | :new_topic {
+    ms_left = ms
+  }
+
+  speaker = Speaker { who, kind, topic: @topic_below(0), ms_left }
   @speakers.push(speaker)
   @tell("FLOOR {who.label()} {kind.name} #{speaker.topic} {speaker.ms_left}")
   @note(speaker.topic, who, how_it_began(kind))
@@ -494,6 +529,7 @@ pub fn lines_for(who: Who, news: [News]) -> List<Text> {
 pub fn Model.status(self, present: [Who]) -> List<Text> {
   var lines = Who.all.filter(who => present.has(who)).map(who => "present {who.label()}")
   lines += Who.all.filter(who => @barred.has(who)).map(who => "barred {who.label()}")
+  if @limit_ms is some(ms) { lines.push("limit {ms}") }
   if @in_hand is some(it) {
     lines.push("item {it.number} #{it.topic} {it.ms} {it.title}")
   }

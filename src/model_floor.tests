@@ -78,7 +78,7 @@ fn Room.hear(edit self, event: Event) {
       if @paused == turn { @paused = none } else { expect @speaking.take()?.member == turn.member }
     }
     :joined(_) | :left(_) | :opened(_) | :closed(_, _) | :dropped(_, _, _) => {}
-    :barred(_, _, _) | :unbarred(_, _, _) => {}
+    :barred(_, _, _) | :unbarred(_, _, _) | :limited(_, _, _) | :unlimited(_, _) => {}
     :listed(_) | :struck(_, _) | :begun(_) | :expired(_) | :extended(_, _, _) => {}
   }
 }

@@ -134,6 +134,8 @@ fn line_for(action: Action, current: Int?) -> Text {
     :strike(number) => "STRIKE {number}"
     :begin(number) => "BEGIN {number}"
     :extend(number, ms) => "EXTEND {number} {ms / 1_000}s"
+    :limit(ms) => "LIMIT {ms / 1_000}s"
+    :lift_limit => "LIMIT off"
   }
 }
 

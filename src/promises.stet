@@ -40,6 +40,8 @@ pub spec fn is_allowed(floor: Floor, member: Member, action: Action) -> Bool {
       and not floor.setup.chairs.has(target)
       and not floor.barred.has(target)
     :unbar(target) => is_chair and floor.barred.has(target)
+    :limit(_) => is_chair
+    :lift_limit => is_chair and floor.limit is not none
     :list(_, _) => is_chair and floor.upcoming.size < 50
     :extend(number, ms) => is_chair
       and floor.under_way is some(item)
@@ -160,7 +162,7 @@ pub spec fn in_line_after(floor: Floor, member: Member, action: Action) -> [Requ
     }
     :close(id) => floor.waiting.filter(request => not waits_on(request, id))
     :bar(target) => floor.waiting.filter(request => not is_objection_by(request, target))
-    :say(_) | :finish | :cut(_) | :unbar(_) => floor.waiting
+    :say(_) | :finish | :cut(_) | :unbar(_) | :limit(_) | :lift_limit => floor.waiting
     :list(_, _) | :strike(_) | :begin(_) | :extend(_, _) => floor.waiting
   }
 }
@@ -331,6 +333,7 @@ spec fn is_true_of_turns(event: Event, holder: Turn?, paused: Turn?, after: Floo
     :joined(_) | :left(_) => false
     :opened(_) | :closed(_, _) | :dropped(_, _, _) | :barred(_, _, _) | :unbarred(_, _, _) => true
     :listed(_) | :struck(_, _) | :begun(_) | :expired(_) | :extended(_, _, _) => true
+    :limited(_, _, _) | :unlimited(_, _) => true
   }
 }
 

@@ -52,6 +52,7 @@ fn parse_action(verb: Str, rest: Str, current: TopicId) -> Action {
       (number, time) = first_word(rest)
       :extend(parse_number(number), parse_time(time))
     }
+    "LIMIT" => if rest == "off" { :lift_limit } else { :limit(parse_time(rest)) }
     else => fail Refusal.unknown_command
   }
 }
@@ -121,6 +122,8 @@ pub fn announce(event: Event, listener: Member) -> Text? {
     :begun(item) => "BEGUN {item.number} #{item.topic} {item.ms_left}"
     :expired(number) => "EXPIRED {number}"
     :extended(item, chair, _) => "EXTENDED {item.number} {item.ms_left} {chair}"
+    :limited(ms, chair, _) => "LIMITED {ms} {chair}"
+    :unlimited(chair, _) => "UNLIMITED {chair}"
   }
 }
 

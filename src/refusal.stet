@@ -22,3 +22,4 @@ pub type Refusal =
   | no_such_item       // That item isn't upcoming, or for EXTEND isn't under way.
   | too_many_items     // As many items are upcoming as may be.
   | too_long           // The item would have more than a day left.
+  | no_limit           // There's no limit on turns to lift.

@@ -1,0 +1,101 @@
+// Tests the limit on turns through the real main, on a simulated network, disk and clock.
+import server/scenarios { close, kill, start, wait }
+import ./main
+import ./scenes { dial_in, hear, minutes_for, send, settings_for }
+
+with scenarios
+
+const names = ["ann", "bo", "cy", "di"]
+
+// Ann is the chair, and everyone has signed in.
+fn with_meeting(scene: fn()) {
+  settings = settings_for(["ann@acme", "bo@bolt", "cy@core", "di@dyn"], "ann@acme")
+  scenarios.run(main.main, settings: settings, () => {
+    dial_in(names)
+    scene()
+  })
+}
+
+// Sends a command that has to be accepted, and returns what everyone then hears.
+fn news_of(name: Str, line: Str) -> Text {
+  (reply, rest) = send(name, line).cut('\n')
+  expect reply.starts_with("OK")
+  news = rest else ""
+  for other in names.filter(it => it != name) { expect hear(other) == news }
+  news
+}
+
+// ## Setting and lifting
+
+test "a turn begins with the limit or its usual length, whichever is shorter" {
+  with_meeting(() => {
+    expect send("ann", "LIMIT 90s") == "OK\nLIMITED 90000 ann@acme"
+    for name in names[1..] { expect hear(name) == "LIMITED 90000 ann@acme" }
+    expect send("bo", "STATUS").contains("\n| limit 90000\n")
+    expect news_of("bo", "TOPIC Zones")
+      == "OPENED #1 #0 bo@bolt Zones\nFLOOR bo@bolt new_topic #1 90000"
+    expect news_of("cy", "REPLY") == "" and news_of("di", "QUESTION") == ""
+    expect news_of("bo", "DONE") == "ENDED bo@bolt done\nFLOOR di@dyn question #1 60000"
+    expect news_of("di", "DONE") == "ENDED di@dyn done\nFLOOR cy@core reply #1 90000"
+  })
+}
+
+test "the limit doesn't apply to points of order" {
+  with_meeting(() => {
+    expect news_of("di", "ORDER") == "FLOOR di@dyn point_of_order #0 30000"
+    expect news_of("ann", "LIMIT 2s") == "LIMITED 2000 ann@acme"
+    wait(3s)
+    expect news_of("di", "SAY Still here") == "SAID di@dyn Still here"
+    expect news_of("di", "DONE") == "ENDED di@dyn done"
+    expect news_of("cy", "ORDER") == "FLOOR cy@core point_of_order #0 30000"
+  })
+}
+
+test "the limit outlasts an item and a crash, and is minuted under the current topic" {
+  with_meeting(() => {
+    for line in ["ITEM 10m Dates", "ITEM 10m Budget", "BEGIN 1", "LIMIT 1m", "CLOSE #1"] {
+      _ = news_of("ann", line)
+    }
+
+    kill()
+    start([])
+    for name in names { close(name) }
+    dial_in(["bo"])
+    ["| present bo@bolt", "| limit 60000", item, ..] =
+      send("bo", "STATUS").lines() else panic("no limit")
+    expect item.starts_with("| item 2 #2 ") and item.ends_with(" Budget")
+    expect send("bo", "REPLY") == "OK 1\nFLOOR bo@bolt reply #2 60000"
+
+    dial_in(["ann"])
+    expect send("ann", "LIMIT off") == "OK\nUNLIMITED ann@acme"
+    expect minutes_for("ann").ends_with("""
+      | #0 Agenda
+      |   #1 Dates
+      |     T item 1 began
+      |     T ann@acme limited turns to 60s
+      |     T ann@acme closed the topic
+      |   #2 Budget
+      |     T item 2 began
+      |     T bo@bolt replied
+      |     T ann@acme lifted the limit on turns
+      OK
+      """)
+  })
+}
+
+test "LIMIT is refused for its argument, its sender and then for there being none to lift" {
+  with_meeting(() => {
+    expect send("bo", "LIMIT 1m\nLIMIT off") == "ERR not_chair\nERR not_chair"
+    expect send("bo", "LIMIT soon") == "ERR bad_argument"
+    for argument in ["", " 60", " 0s", " 1441m", " OFF", " 1m each", " 1m 2m", " off now"] {
+      expect send("ann", "LIMIT{argument}") == "ERR bad_argument"
+    }
+
+    expect send("ann", "LIMIT off") == "ERR no_limit"
+    for _ in 0..2 {
+      expect news_of("ann", "LIMIT 1440m") == "LIMITED 86400000 ann@acme"
+    }
+
+    expect send("ann", "limit off\nLIMIT off") == "OK\nUNLIMITED ann@acme\nERR no_limit"
+  })
+}
