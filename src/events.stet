@@ -98,11 +98,12 @@ pub type Event =
   | extended(item: OpenItem, chair: Member, topic: TopicId)  // `topic` was the current one.
   | limited(ms: LimitMs, chair: Member, topic: TopicId)      // So it was for these two.
   | unlimited(chair: Member, topic: TopicId)
+  | shortened(Turn)
 
 // The topic under which this is minuted.
 pub fn Event.topic(self) -> TopicId? {
   match self {
-    :joined(_) | :left(_) | :listed(_) | :struck(_, _) | :expired(_) => none
+    :joined(_) | :left(_) | :listed(_) | :struck(_, _) | :expired(_) | :shortened(_) => none
     :opened(topic) => topic.parent
     :begun(item) => item.topic
     :extended(_, _, id) | :limited(_, _, id) | :unlimited(_, id) => id

@@ -368,8 +368,7 @@ fn Floor.carry_out(edit self, member: Member, action: Action) -> List<Event> fai
     }
     :limit(ms) => {
       @check_is_chair(member)
-      @limit = ms
-      events.push(:limited(ms, member, @current_topic()))
+      @set_limit(ms, member, edit events)
     }
     :lift_limit => {
       @check_is_chair(member)
@@ -640,6 +639,17 @@ fn Floor.bar(edit self, member: Member, chair: Member, edit events: List<Event>)
 }
 
 // ## The limit on turns
+
+// A paused turn isn't cut down, since its speaker has to resume with exactly the time that they
+// had.
+fn Floor.set_limit(edit self, ms: LimitMs, chair: Member, edit events: List<Event>) {
+  @limit = ms
+  events.push(:limited(ms, chair, @current_topic()))
+  if edit @holder is some(turn) and turn.kind is not :point_of_order and turn.ms_left > ms {
+    turn.ms_left = ms
+    events.push(:shortened(turn))
+  }
+}
 
 // The time that a turn of this kind would begin with.
 fn Floor.turn_length(self, kind: Kind) -> TurnMs {

@@ -255,3 +255,25 @@ test "an item can be extended to a day, and no further" {
   expect floor.act(cy, :extend(1, 86_399_000)) is [:extended(item, _, 1)]
     and item.ms_left == 86_400_000
 }
+
+// ## The limit on turns
+
+test "a turn is cut down only if it has more than the limit left" {
+  var floor = in_side_argument()
+  _ = floor.pass_time(119_999, is_attended: true)
+  expect floor.act(cy, :limit(60_001)) == [:limited(60_001, cy, 2)]
+  expect floor.act(cy, :limit(60_000)) is [:limited(_, _, _), :shortened(turn)]
+    and turn.ms_left == 60_000
+  expect floor.act(cy, :limit(60_000)) == [:limited(60_000, cy, 2)]
+  expect floor.pass_time(59_999, is_attended: true) == []
+  expect floor.pass_time(1, is_attended: true) is [:ended(_, :time)]
+  expect floor.ms_spoken("acme") == 179_999
+}
+
+test "a limit cuts down the last turn of an expired item, which then ends" {
+  var floor = in_item(1_000)
+  _ = floor.pass_time(1_000, is_attended: true)
+  expect floor.act(cy, :limit(2_000)) is [:limited(_, _, 1), :shortened(_)]
+  expect floor.pass_time(2_000, is_attended: true)
+    is [:ended(_, :time), :closed(1, none), :dropped(_, 2, 1), :opened(_), :begun(_)]
+}

@@ -1,7 +1,7 @@
 // Tests the limit on turns through the real main, on a simulated network, disk and clock.
 import server/scenarios { close, kill, start, wait }
 import ./main
-import ./scenes { dial_in, hear, minutes_for, send, settings_for }
+import ./scenes { dial_in, hear, minutes_for, send, settings_for, token_of }
 
 with scenarios
 
@@ -97,5 +97,89 @@ test "LIMIT is refused for its argument, its sender and then for there being non
     }
 
     expect send("ann", "limit off\nLIMIT off") == "OK\nUNLIMITED ann@acme\nERR no_limit"
+  })
+}
+
+// ## Turns that have begun
+
+// The time at the end of the line that has this start.
+fn ms_after(start: Str, text: Str) -> Int {
+  rest = text.cut_text(start).1 else panic("got {text}")
+  rest.cut('\n').0.to_int() else panic("got {text}")
+}
+
+test "the speaker is cut down to the limit, and is charged for the time that they had" {
+  with_meeting(() => {
+    _ = send("bo", "TOPIC Zones")
+    _ = send("cy", "REPLY")
+    wait(2s)
+    _ = hear("ann")
+    expect send("ann", "LIMIT 3s") == "OK\nLIMITED 3000 ann@acme\nSHORTENED bo@bolt 3000"
+    _ = send("bo", "SAY In short, UTC")
+    expect hear("di")
+      .ends_with("LIMITED 3000 ann@acme\nSHORTENED bo@bolt 3000\nSAID bo@bolt In short, UTC")
+
+    wait(2.3s)
+    expect hear("di") == ""
+    wait(500ms)
+    expect hear("di") == "ENDED bo@bolt time\nFLOOR cy@core reply #1 3000"
+
+    minutes = minutes_for("ann")
+    expect minutes.contains("|   bolt, 0m05s on the floor: bo\n")
+    expect minutes.ends_with("""
+      |     T bo@bolt raised the topic
+      |     T ann@acme limited turns to 3s
+      |       bo@bolt: In short, UTC
+      |     T bo@bolt ran out of time
+      |     T cy@core replied
+      OK
+      """)
+  })
+}
+
+test "raising or lifting the limit gives no time back" {
+  with_meeting(() => {
+    expect news_of("bo", "QUESTION") == "FLOOR bo@bolt question #0 60000"
+    _ = news_of("cy", "REPLY")
+    expect news_of("ann", "LIMIT 90s") == "LIMITED 90000 ann@acme"
+    expect news_of("ann", "LIMIT 20s") == "LIMITED 20000 ann@acme\nSHORTENED bo@bolt 20000"
+    if each(false, true) {
+      expect news_of("ann", "LIMIT 1m") == "LIMITED 60000 ann@acme"
+    }
+
+    expect news_of("ann", "LIMIT off") == "UNLIMITED ann@acme"
+
+    status = send("di", "STATUS")
+    expect not status.contains("limit")
+    expect ms_after("| speaking bo@bolt question #0 ", status) <= 20_000
+    expect news_of("bo", "DONE") == "ENDED bo@bolt done\nFLOOR cy@core reply #0 120000"
+  })
+}
+
+test "a speaker who redials is told of their shortened time, and not of the limit" {
+  with_meeting(() => {
+    _ = news_of("bo", "TOPIC Zones")
+    _ = send("ann", "LIMIT 30s")
+    wait(1s)
+    heard = send("phone", "HELLO {token_of("bo")}")
+    ms = ms_after("HOLDING new_topic #1 ", heard)
+    expect heard == "OK bo@bolt\nJOINED bo@bolt\nHOLDING new_topic #1 {ms}"
+    expect 28_800 <= ms <= 29_000  // Each `send` takes up to 200 ms.
+  })
+}
+
+test "an interrupted speaker resumes with all their time, and can then be cut down" {
+  with_meeting(() => {
+    _ = news_of("bo", "TOPIC Zones")
+    ms = ms_after("PAUSED bo@bolt ", news_of("di", "ORDER"))
+    expect news_of("ann", "LIMIT 10s") == "LIMITED 10000 ann@acme"
+    expect news_of("di", "DONE") == "ENDED di@dyn done\nRESUMED bo@bolt {ms}"
+    expect news_of("ann", "LIMIT 10s") == "LIMITED 10000 ann@acme\nSHORTENED bo@bolt 10000"
+
+    // Another interruption doesn't undo that.
+    shortened = ms_after("PAUSED bo@bolt ", news_of("di", "ORDER"))
+    expect shortened <= 10_000
+    _ = news_of("ann", "LIMIT off")
+    expect news_of("di", "DONE") == "ENDED di@dyn done\nRESUMED bo@bolt {shortened}"
   })
 }

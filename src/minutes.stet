@@ -76,7 +76,7 @@ fn describe(entry: Entry) -> Text? {
     :extended(item, chair, _) => "{at} {chair} extended item {item.number}"
     :limited(ms, chair, _) => "{at} {chair} limited turns to {ms / 1_000}s"
     :unlimited(chair, _) => "{at} {chair} lifted the limit on turns"
-    :joined(_) | :left(_) | :listed(_) | :struck(_, _) | :expired(_) => none
+    :joined(_) | :left(_) | :listed(_) | :struck(_, _) | :expired(_) | :shortened(_) => none
   }
 }
 

@@ -282,6 +282,11 @@ pub fn Model.act(edit self, who: Who, action: Action) -> Text {
       @limit_ms = ms
       @tell("LIMITED {ms} {chair.label()}")
       @note(@topic_below(0), chair, "limited turns to {ms / 1_000}s")
+      for i, it in copy @speakers {
+        if it.is_paused or it.kind is :point_of_order or it.ms_left <= ms { continue }
+        @speakers[i].ms_left = ms
+        @tell("SHORTENED {it.who.label()} {ms}")
+      }
     }
     :lift_limit => {
       if who != chair { return "ERR not_chair" }

@@ -65,7 +65,7 @@ type Room { speaking: events.Turn? = none, paused: events.Turn? = none }
 fn Room.hear(edit self, event: Event) {
   match event {
     :granted(turn) => expect replace(edit @speaking, turn) is none
-    :said(turn, _) => expect @speaking?.member == turn.member
+    :said(turn, _) | :shortened(turn) => expect @speaking?.member == turn.member
     :paused(turn) => {
       expect @speaking.take()?.member == turn.member
       expect replace(edit @paused, turn) is none

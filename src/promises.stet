@@ -326,7 +326,7 @@ spec fn is_true_of_turns(event: Event, holder: Turn?, paused: Turn?, after: Floo
     :granted(turn) => after.holder == turn
       and turn.topic == top_of(after.stack)
       and turn.ms_left == whole_length(after.setup.lengths, turn.kind)
-    :said(turn, _) => holder == turn
+    :said(turn, _) | :shortened(turn) => holder == turn
     :paused(turn) => holder == turn and after.paused == turn
     :resumed(turn) => paused == turn and after.holder == turn
     :ended(turn, _) => holder == turn or paused == turn

@@ -124,6 +124,7 @@ pub fn announce(event: Event, listener: Member) -> Text? {
     :extended(item, chair, _) => "EXTENDED {item.number} {item.ms_left} {chair}"
     :limited(ms, chair, _) => "LIMITED {ms} {chair}"
     :unlimited(chair, _) => "UNLIMITED {chair}"
+    :shortened(turn) => "SHORTENED {turn.member} {turn.ms_left}"
   }
 }
 
