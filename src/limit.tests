@@ -1,7 +1,8 @@
 // Tests the limit on turns through the real main, on a simulated network, disk and clock.
-import server/scenarios { close, kill, start, wait }
+import tasks
+import server/scenarios { close, kill, power_loss, start, wait }
 import ./main
-import ./scenes { dial_in, hear, minutes_for, send, settings_for, token_of }
+import ./scenes { dial_in, hear, hear_rest, minutes_for, send, settings_for, token_of }
 
 with scenarios
 
@@ -181,5 +182,41 @@ test "an interrupted speaker resumes with all their time, and can then be cut do
     expect shortened <= 10_000
     _ = news_of("ann", "LIMIT off")
     expect news_of("di", "DONE") == "ENDED di@dyn done\nRESUMED bo@bolt {shortened}"
+  })
+}
+
+// ## Races and faults
+
+test "a limit that races with the speaker's DONE holds for the next speaker either way" {
+  with_meeting(() => {
+    _ = news_of("bo", "REPLY")
+    _ = news_of("cy", "REPLY")
+    simulate(
+      only: [],
+      () => _ = tasks.all(() => send("ann", "LIMIT 20s"), () => send("bo", "DONE")),
+    )
+
+    (limited, done) = ("LIMITED 20000 ann@acme", "ENDED bo@bolt done\nFLOOR cy@core reply #0")
+    expect [
+      "{limited}\nSHORTENED bo@bolt 20000\n{done} 20000",
+      "{done} 120000\n{limited}\nSHORTENED cy@core 20000",
+    ].has(hear_rest("di", ""))
+  })
+}
+
+// This runs with each fault at each write.
+test "whatever fails, a limit holds if the room heard of it, and just if it's in the minutes" {
+  with_meeting(() => {
+    _ = news_of("bo", "REPLY")
+    simulate(() => _ = send("ann", "LIMIT 20s"))
+    was_heard = hear("di").contains("LIMITED")
+
+    power_loss()
+    start([])
+    close("cy")
+    dial_in(["cy"])
+    is_limited = minutes_for("cy").contains("limited turns to 20s")
+    expect send("cy", "REPLY").ends_with(if is_limited { " #0 20000" } else { " #0 120000" })
+    if was_heard { expect is_limited }
   })
 }

@@ -86,6 +86,21 @@ def turns_run_out_on_the_real_clock():
         assert server.wait(30) == 0
 
 
+def a_shortened_turn_runs_out_on_the_real_clock():
+    with Server("--data", "limited"):
+        chair, member = Member(CHAIR), Member(NAMES[1])
+        member.command("REPLY")
+        member.read_through("FLOOR")
+        limited_at = time.monotonic()
+        chair.command("LIMIT 1s")
+        assert member.read_through("ENDED") == [
+            f"LIMITED 1000 {CHAIR}",
+            f"SHORTENED {member.name} 1000",
+            f"ENDED {member.name} time",
+        ]
+        assert 0.999 <= time.monotonic() - limited_at < 60  # The turn began with two minutes.
+
+
 def bytes_written(server):
     with open(f"/proc/{server.pid}/io") as counts:
         return next(int(line.split()[1]) for line in counts if line.startswith("wchar"))
@@ -117,6 +132,8 @@ def what_a_change_writes_doesnt_grow_with_the_queues():
             "a visit": join_and_hang_up,
             "BAR": lambda: chair.command(f"BAR {speaker.name}"),
             "UNBAR": lambda: chair.command(f"UNBAR {speaker.name}"),
+            "LIMIT": lambda: chair.command("LIMIT 30m"),
+            "LIMIT off": lambda: chair.command("LIMIT off"),
             "CUT": lambda: chair.command(f"CUT {speaker.name}"),
             "CLOSE": lambda: chair.command("CLOSE #1"),
         }.items():
@@ -143,6 +160,8 @@ def a_full_meeting_is_heard_and_outlasts_a_kill():
             member: [member.read_through("OK")[-1].split()[1] for _ in range(20)]
             for member in members
         }
+        chair.command("LIMIT 30m")
+        assert chair.read_through("SHORTENED")[-1] == f"SHORTENED {speaker.name} 1800000"
         assert sum(line.startswith("waiting") for line in chair.listing("STATUS")) == 2000
 
         for name in reversed(NAMES[1:]):
@@ -171,7 +190,9 @@ def a_full_meeting_is_heard_and_outlasts_a_kill():
 
     with Server("--data", "full"):
         chair = Member(CHAIR)
-        assert sum(line.startswith("barred") for line in chair.listing("STATUS")) == 99
+        status = chair.listing("STATUS")
+        assert sum(line.startswith("barred") for line in status) == 99
+        assert status[100] == "limit 1800000"
         minutes = chair.listing("MINUTES")
         prefix = f"{'  ' * 34}{NAMES[1]}: "
         assert [line[len(prefix):] for line in minutes if line.startswith(prefix)] == speech
@@ -218,6 +239,7 @@ def a_full_agenda_moves_on_and_outlasts_a_kill():
 
 bad_settings_are_refused()
 turns_run_out_on_the_real_clock()
+a_shortened_turn_runs_out_on_the_real_clock()
 what_a_change_writes_doesnt_grow_with_the_queues()
 a_full_meeting_is_heard_and_outlasts_a_kill()
 a_full_agenda_moves_on_and_outlasts_a_kill()
