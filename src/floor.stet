@@ -16,7 +16,8 @@ import ./promises {
   keeps_queues, keeps_topics, left_in_line, moves_on, notices, notices_for, notices_for_all,
   open_after, opens_item, Proposal, queues_look_alike, runs_out, speaks_to, is_fresh, is_begun_item,
   tells_of_turns, time_used, topic_news, turn_left, turn_left_by_all, upcoming_after, waits_on,
-  was_dropped, tells_of_expiry, closed_by, notices_by, begins, tells_of_items,
+  was_dropped, tells_of_expiry, closed_by, notices_by, begins, tells_of_items, after_limit,
+  calls_within_limit, keeps_everyone, limit_after, limit_news,
 }
 import ./refusal { Refusal }
 import ./words { Title, Words }
@@ -119,10 +120,15 @@ pub fn Floor.act(edit self, member: Member, action: Action) -> List<Event> fails
     }
   }
 
-  // A turn keeps exactly the time that it has, unless its speaker or a chair ends it.
+  // A turn keeps exactly the time that it has, unless its speaker or a chair ends it, or LIMIT
+  // cuts it down while it's running.
   spec by_chair = (old @setup).chairs.has(member)
   claim if old @holder is some(turn) {
     has_turn(self, turn)
+      or (by_chair
+        and action is :limit(_)
+        and after_limit(turn, action) is some(cut)
+        and has_turn(self, cut))
       or (action == :finish and member == turn.member)
       or (by_chair and (action == :cut(turn.member) or action == :close(turn.topic)))
       or (by_chair and action == :bar(turn.member) and turn.kind is :point_of_order)
@@ -143,7 +149,10 @@ pub fn Floor.act(edit self, member: Member, action: Action) -> List<Event> fails
       }
   }
 
-  claim if succeeds { tells_of_turns(old @holder, old @paused, self, result) }
+  claim if succeeds {
+    tells_of_turns(after_limit(old @holder, action), old @paused, self, result)
+  }
+
   claim identical(@ms_by_organization, old @ms_by_organization), @setup == old @setup
 
   // A topic stays open until a chair closes it, or its item runs out of time.
@@ -185,6 +194,25 @@ pub fn Floor.act(edit self, member: Member, action: Action) -> List<Event> fails
   // Only BAR and UNBAR change who is barred, and the room hears of that first.
   claim if succeeds { keeps_bars(old self, member, action, self, result) }
   claim if action == :ask(:point_of_order) and (old @barred).has(member) { fails Refusal.barred }
+
+  // Only LIMIT changes the limit. On a floor that any change has left, it does nothing else but cut
+  // down the holder's turn.
+  claim if succeeds {
+    @limit == limit_after(old self, action) and calls_within_limit(result, self)
+  }
+
+  claim if succeeds
+      and action is :limit(_) | :lift_limit
+      and is_settled(old self)
+      and is_on_schedule(old self) {
+    keeps_everyone(old self, self)
+      and identical(self, Floor {
+        ..old self,
+        limit: @limit,
+        holder: after_limit(old @holder, action),
+      })
+      and result == limit_news(old self, member, action)
+  }
 
   // A point of order from anyone else but the holder is taken up, or is already waiting.
   claim if action == :ask(:point_of_order)
@@ -266,7 +294,7 @@ pub fn Floor.act(edit self, member: Member, action: Action) -> List<Event> fails
 
   spec halfway = self
   rest = @go_on()
-  proof turns_follow(old @holder, old @paused, halfway, events, self, rest)
+  proof turns_follow(after_limit(old @holder, action), old @paused, halfway, events, self, rest)
   proof news_adds_up(events, rest)
   proof items_follow(halfway, events, self, rest)
   proof topics_follow(halfway, events, self, rest)
@@ -303,8 +331,13 @@ fn Floor.carry_out(edit self, member: Member, action: Action) -> List<Event> fai
       and @under_way == item_after(old self, action)
   }
 
-  claim if succeeds { tells_of_turns(old @holder, old @paused, self, result) }
-  claim @holder is none or @holder == old @holder, @paused is none or @paused == old @paused
+  claim if succeeds {
+    tells_of_turns(after_limit(old @holder, action), old @paused, self, result)
+  }
+
+  claim @holder is none
+    or @holder == if succeeds { after_limit(old @holder, action) } else { old @holder }
+  claim @paused is none or @paused == old @paused
   claim if succeeds and action is not :say(_) {
     every event in result { event is not :said(_, _) }
   }
@@ -384,7 +417,7 @@ fn Floor.carry_out(edit self, member: Member, action: Action) -> List<Event> fai
 // Ends every change. The agenda moves first, so that nobody is called to a topic that's closing.
 fn Floor.go_on(edit self) -> List<Event> {
   claim is_settled(self), is_on_schedule(self), is_wordless(result, self)
-  claim calls_in_time(result, self)
+  claim calls_in_time(result, self), calls_within_limit(result, self)
   claim every request in old @waiting {
     is_waiting_or_called(self, request, result) or was_dropped(request, result)
   }
@@ -404,6 +437,10 @@ fn Floor.go_on(edit self) -> List<Event> {
   }
 
   claim if is_idle(old self) { identical(self, old self) }
+  claim if is_settled(old self) and is_on_schedule(old self) {
+    identical(self, old self) and result == []
+  }
+
   claim if is_fresh(old self) {
     not runs_out(result)
       and topic_news(result) == []
@@ -425,7 +462,7 @@ fn Floor.check_is_chair(self, member: Member) {
 // A member who hangs up gives up their turn and their requests.
 pub fn Floor.leave(edit self, member: Member) -> List<Event> {
   claim is_settled(self), is_on_schedule(self), is_wordless(result, self)
-  claim calls_in_time(result, self)
+  claim calls_in_time(result, self), calls_within_limit(result, self)
   claim @holder?.member != member, @paused?.member != member
 
   // Nobody else loses anything.
@@ -446,7 +483,7 @@ pub fn Floor.leave(edit self, member: Member) -> List<Event> {
   claim if is_idle(old self) { identical(self, old self) }
   claim tells_of_turns(old @holder, old @paused, self, result)
   claim identical(@ms_by_organization, old @ms_by_organization), @setup == old @setup
-  claim @barred == old @barred
+  claim @barred == old @barred, @limit == old @limit
 
   events = @drop_member(member)
   events + @go_on()
@@ -494,6 +531,7 @@ pub fn Floor.pass_time(edit self, ms: Size, is_attended: Bool) -> List<Event> {
   claim if old @paused is some(turn) { has_turn(self, turn) }
   claim tells_of_turns(after_time(old @holder, ms), old @paused, self, result)
   claim @setup == old @setup, @barred == old @barred
+  claim @limit == old @limit, calls_within_limit(result, self)
 
   // Only the holder's organization is charged, and only for time that they had the floor.
   claim every member: Member {
@@ -548,9 +586,10 @@ pub fn Floor.reconvene(edit self, take setup: Setup) -> List<Event> {
   claim is_settled(self), is_idle(self), is_wordless(result, self)
   claim tells_of_turns(old @holder, old @paused, self, result)
 
-  // Each organization's time, the bars and the numbering are all kept.
+  // Each organization's time, the bars, the limit and the numbering are all kept.
   claim identical(@ms_by_organization, old @ms_by_organization), @barred == old @barred
   claim @setup == old setup, @last_ticket == old @last_ticket, @last_item == old @last_item
+  claim @limit == old @limit
 
   // So are the open topics and the items, unless one had expired.
   claim moves_on(old self, old @stack, [], self, result), notices(result) == []

@@ -28,6 +28,7 @@ fn Floor.begin(edit self, number: ItemNumber, chair: Member) -> List<Event> {
       and @holder == turn_left_by_all(old @holder, old @stack)
       and @paused == turn_left_by_all(old @paused, old @stack)
       and tells_of_turns(old @holder, old @paused, self, result)
+      and every request in old @waiting { @waiting.has(request) or was_dropped(request, result) }
   }
 
   item = @remove_upcoming(number)

@@ -268,7 +268,7 @@ spec fn is_call(floor: Floor, index: Size?, after: Floor, events: [Event]) -> Bo
         and after.holder is some(turn)
         and turn.member == request.member
         and turn.kind == request.purpose.kind()
-        and turn.ms_left == floor.setup.lengths.of_kind(turn.kind)
+        and turn.ms_left == floor.turn_length(turn.kind)
         and turn.topic == after.current_topic()
         and if request.purpose is :new_topic(_, title) {
           after.stack.last() is some(topic)

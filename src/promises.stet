@@ -3,7 +3,7 @@
 part promises_items
 
 import ./events {
-  Event, Item, ItemNumber, Kind, OpenItem, Purpose, Request, Ticket, Topic, TopicId, Turn,
+  Event, Item, ItemNumber, Kind, LimitMs, OpenItem, Purpose, Request, Ticket, Topic, TopicId, Turn,
 }
 import ./floor { Action, Floor, TurnLengths }
 import ./member { Member }
@@ -325,7 +325,7 @@ spec fn is_true_of_turns(event: Event, holder: Turn?, paused: Turn?, after: Floo
   match event {
     :granted(turn) => after.holder == turn
       and turn.topic == top_of(after.stack)
-      and turn.ms_left == whole_length(after.setup.lengths, turn.kind)
+      and turn.ms_left == starting_length(after, turn.kind)
     :said(turn, _) | :shortened(turn) => holder == turn
     :paused(turn) => holder == turn and after.paused == turn
     :resumed(turn) => paused == turn and after.holder == turn
@@ -347,6 +347,63 @@ spec fn whole_length(lengths: TurnLengths, kind: Kind) -> Int {
     :question => lengths.question
     :reply => lengths.reply
     :new_topic => lengths.new_topic
+  }
+}
+
+// ## The limit on turns
+
+spec fn starting_length(floor: Floor, kind: Kind) -> Int {
+  usual = whole_length(floor.setup.lengths, kind)
+  match floor.limit {
+    some(limit) if kind is :question | :reply | :new_topic and limit < usual => limit
+    else => usual
+  }
+}
+
+// No question, reply or new topic begins with more time than the limit.
+pub spec fn calls_within_limit(events: [Event], after: Floor) -> Bool {
+  every event in events {
+    if event is :granted(turn) and after.limit is some(limit) {
+      turn.ms_left <= limit or turn.kind is :point_of_order
+    }
+  }
+}
+
+pub spec fn limit_after(floor: Floor, action: Action) -> LimitMs? {
+  match action {
+    :limit(ms) => ms
+    :lift_limit => none
+    else => floor.limit
+  }
+}
+
+// The holder's turn once an accepted action has cut it down, if it does.
+pub spec fn after_limit(holder: Turn?, action: Action) -> Turn? {
+  if action is :limit(ms) and holder is some(turn) and not is_point_of_order(holder) {
+    Turn { ..turn, ms_left: min(turn.ms_left, ms) }
+  } else {
+    holder
+  }
+}
+
+// All that the room is told of an accepted LIMIT.
+pub spec fn limit_news(floor: Floor, chair: Member, action: Action) -> [Event] {
+  topic = top_of(floor.stack)
+  :limit(ms) = action else return [Event.unlimited(chair, topic)]
+  if after_limit(floor.holder, action) is some(turn) and floor.holder != turn {
+    [Event.limited(ms, chair, topic), :shortened(turn)]
+  } else {
+    [Event.limited(ms, chair, topic)]
+  }
+}
+
+// Nobody loses their turn or their place in line, and nobody gains time.
+pub spec fn keeps_everyone(before: Floor, after: Floor) -> Bool {
+  after.waiting == before.waiting and after.paused == before.paused and match before.holder {
+    some(was) => after.holder is some(turn)
+      and (turn.member, turn.kind, turn.topic) == (was.member, was.kind, was.topic)
+      and turn.ms_left <= was.ms_left
+    none => after.holder is none
   }
 }
 
@@ -396,7 +453,7 @@ pub spec fn queues_look_alike(a: [Request], b: [Request], secret: Proposal) -> B
 pub spec fn floors_look_alike(a: Floor, b: Floor, secret: Proposal) -> Bool {
   queues_look_alike(a.waiting, b.waiting, secret)
     and (a.setup, a.holder, a.paused, a.stack) == (b.setup, b.holder, b.paused, b.stack)
-    and a.barred == b.barred
+    and (a.barred, a.limit) == (b.barred, b.limit)
     and (a.upcoming, a.under_way, a.last_item) == (b.upcoming, b.under_way, b.last_item)
     and (a.topics_opened(), a.last_ticket) == (b.topics_opened(), b.last_ticket)
     and identical(a.ms_by_organization, b.ms_by_organization)

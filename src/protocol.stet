@@ -101,6 +101,7 @@ pub fn announce(event: Event, listener: Member) -> Text? {
   // The time that the room is told is the time that the turn has.
   claim if event is :paused(turn) { result == "PAUSED {turn.member} {turn.ms_left}" }
   claim if event is :resumed(turn) { result == "RESUMED {turn.member} {turn.ms_left}" }
+  claim if event is :shortened(turn) { result == "SHORTENED {turn.member} {turn.ms_left}" }
   claim if event is :granted(turn) { result is some(line) and line.ends_with(" {turn.ms_left}") }
 
   match event {
