@@ -3,12 +3,9 @@ import tasks
 import server/scenarios {
   close, count_writes_containing, kill, power_loss, send_sigterm, set_disk_fault, start, wait,
 }
-import ./main
-import ./scenes { dial_in, hear, hear_rest, minutes_for, send, settings_for, token_of }
+import ./scenes { dial_in, hear, hear_rest, minutes_for, names, send, token_of, with_meeting }
 
 with scenarios
-
-const names = ["ann", "bo", "cy", "di"]
 
 fn skip_news() {
   for name in names { _ = hear(name) }
@@ -16,9 +13,7 @@ fn skip_news() {
 
 // Ann is the chair, and has listed two items.
 fn with_items(scene: fn()) {
-  settings = settings_for(["ann@acme", "bo@bolt", "cy@core", "di@dyn"], "ann@acme")
-  scenarios.run(main.main, settings: settings, () => {
-    dial_in(names)
+  with_meeting(() => {
     expect send("ann", "ITEM 5s Dates\nITEM 10m Budget")
       == "OK 1\nLISTED 1 5000 Dates\nOK 2\nLISTED 2 600000 Budget"
     for name in names[1..] {
@@ -141,6 +136,67 @@ test "a point of order, and a turn on the agenda itself, go on through a BEGIN" 
     skip_news()
     expect send("ann", "BEGIN 2") == "OK\nOPENED #1 #0 ann@acme Budget\nBEGUN 2 #1 600000"
     expect send("di", "DONE").contains("OK\nENDED di@dyn done\nRESUMED bo@bolt ")
+  })
+}
+
+test "words spoken on the agenda after a BEGIN aren't minuted as part of the item" {
+  with_meeting(() => {
+    _ = send("ann", "ITEM 10m Budget")
+    _ = send("bo", "REPLY\nSAY Before we start:")
+    _ = send("ann", "BEGIN 1")
+    wait(1s)
+    _ = send("bo", "SAY I object.\nSAY Strongly.\nDONE")
+    wait(2s)
+    _ = send("cy", "REPLY\nSAY I move that we adopt it.\nDONE")
+    _ = send("ann", "CLOSE #1")
+    expect minutes_for("di").ends_with("""
+      | #0 Agenda
+      |   T bo@bolt replied
+      |     bo@bolt: Before we start:
+      |   #1 Budget
+      |     T item 1 began
+      |     T cy@core replied
+      |       cy@core: I move that we adopt it.
+      |     T ann@acme closed the topic
+      |   T bo@bolt continued
+      |     bo@bolt: I object.
+      |     bo@bolt: Strongly.
+      OK
+      """)
+
+    minutes = send("di", "MINUTES")
+    expect time_of("item 1 began", minutes) < time_of("bo@bolt continued", minutes)
+    expect time_of("bo@bolt continued", minutes) < time_of("cy@core replied", minutes)
+  })
+}
+
+fn time_of(entry: Str, minutes: Str) -> Text {
+  line = minutes.lines().first_where(it => it.ends_with(entry)) else panic("no {entry}")
+  line.trim_prefix("|").trim_suffix(entry).trim()
+}
+
+test "nor is a point of order, and a speaker who resumes after it needs no other introduction" {
+  with_meeting(() => {
+    _ = send("ann", "ITEM 10m Budget")
+    _ = send("bo", "REPLY\nSAY One")
+    _ = send("di", "ORDER")
+    _ = send("ann", "BEGIN 1")
+    _ = send("di", "SAY Thanks.\nDONE")
+    _ = send("bo", "SAY Two")
+    expect minutes_for("cy").ends_with("""
+      | #0 Agenda
+      |   T bo@bolt replied
+      |     bo@bolt: One
+      |   T bo@bolt was interrupted
+      |   T di@dyn raised a point of order
+      |   #1 Budget
+      |     T item 1 began
+      |   T di@dyn continued
+      |     di@dyn: Thanks.
+      |   T bo@bolt resumed
+      |     bo@bolt: Two
+      OK
+      """)
   })
 }
 

@@ -1,21 +1,9 @@
 // Tests the limit on turns through the real main, on a simulated network, disk and clock.
 import tasks
 import server/scenarios { close, kill, power_loss, start, wait }
-import ./main
-import ./scenes { dial_in, hear, hear_rest, minutes_for, send, settings_for, token_of }
+import ./scenes { dial_in, hear, hear_rest, minutes_for, names, send, token_of, with_meeting }
 
 with scenarios
-
-const names = ["ann", "bo", "cy", "di"]
-
-// Ann is the chair, and everyone has signed in.
-fn with_meeting(scene: fn()) {
-  settings = settings_for(["ann@acme", "bo@bolt", "cy@core", "di@dyn"], "ann@acme")
-  scenarios.run(main.main, settings: settings, () => {
-    dial_in(names)
-    scene()
-  })
-}
 
 // Sends a command that has to be accepted, and returns what everyone then hears.
 fn news_of(name: Str, line: Str) -> Text {

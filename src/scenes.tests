@@ -15,6 +15,17 @@ pub fn settings_for(everyone: [Str], chair: Str) -> List<Text> {
 
 pub fn with_server(scene: fn()) { scenarios.run(main.main, settings: usual_settings(), scene) }
 
+pub const names = ["ann", "bo", "cy", "di"]
+
+// Ann is the chair, and everyone in `names` has signed in.
+pub fn with_meeting(scene: fn()) {
+  settings = settings_for(["ann@acme", "bo@bolt", "cy@core", "di@dyn"], "ann@acme")
+  scenarios.run(main.main, settings: settings, () => {
+    dial_in(names)
+    scene()
+  })
+}
+
 fn exchange(connection: Str, text: Str) -> Text {
   write_bytes(connection, text, 100ms).bytes().utf8_lossy().trim_end()
 }
@@ -31,12 +42,12 @@ pub fn hear_rest(connection: Str, so_far: Str) -> Text {
 }
 
 // Signs the members in, and skips what they hear of that.
-pub fn dial_in(names: [Str]) {
-  for name in names {
+pub fn dial_in(callers: [Str]) {
+  for name in callers {
     expect send(name, "HELLO {token_of(name)}").starts_with("OK {name}@")
   }
 
-  for name in names { _ = hear(name) }
+  for name in callers { _ = hear(name) }
 }
 
 // Each timestamp is replaced by a T.
