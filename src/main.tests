@@ -5,6 +5,7 @@ import server/scenarios {
   checkpoint, close, count_writes_containing, kill, move_clock, power_loss, send_sigterm,
   set_disk_fault, start, wait, write_bytes, write_bytes_until,
 }
+import ./outline { speeches_minuted }
 import ./scenes { dial_in, hear, hear_rest, members, minutes_for, send, token_of, with_server }
 
 with scenarios
@@ -760,23 +761,6 @@ fn speeches_heard(transcript: Str) -> List<Text> {
       ["FLOOR", _, _, topic, _] => topic_by_turn.push(topic)
       ["ENDED", _, _] => _ = topic_by_turn.pop()
       ["SAID", member, words] => speeches.push("{topic_by_turn.last() else "?"} {member}: {words}")
-      else => {}
-    }
-  }
-
-  speeches
-}
-
-// The same, going by how the lines are indented.
-fn speeches_minuted(minutes: Str) -> List<Text> {
-  var speeches = List<Text>(), headings = List<Text>()
-  for line in minutes.lines() {
-    text = line.strip_prefix("| ") else continue
-    depth = (text.size - text.trim_start().size) / 2
-    match text.words().list() {
-      [topic, ..] if topic.starts_with("#") => headings = headings[..depth] + [topic]
-      [member, words] if member.ends_with(":") =>
-        speeches.push("{headings[depth - 2]} {member} {words}")
       else => {}
     }
   }

@@ -213,6 +213,10 @@ pub fn Model.act(edit self, who: Who, action: Action) -> Text {
       @speeches += 1
       @tell("SAID {who.label()} {words}")
       topic = @speakers[@speakers.size - 1].topic
+      if @notes.last_where(it => it.topic == topic)?.opens is not none {
+        @note(topic, who, "continued")
+      }
+
       @notes.push(Note { topic, line: "  {who.label()}: {words}" })
     }
     :finish => {
