@@ -20,6 +20,7 @@ Should LIMIT cut down a turn that a point of order has paused? Its ticket says t
 14. A listed item stays upcoming, in order, until it opens or a chair strikes it.
 15. No question, reply or new topic begins with more time than the limit.
 16. LIMIT itself never ends or lengthens a turn, and takes no request out of a queue.
+17. Read as an outline, the minutes put every line of speech under the topic of its turn.
 
 ## Other rules
 - Only a chair may close a topic, end another's turn, set or lift a bar or the limit on turns, or list, strike, begin or extend an item.

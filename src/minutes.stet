@@ -4,8 +4,9 @@ import ./events { agenda, Ending, Kind, TopicId }
 import ./member { Label, Member }
 import ./state { Entry, next_on_topic, Position, Record, State }
 
-// A topic whose entries have been written up to `next`.
-data Section { topic: TopicId, next: Position = 0 }
+// A topic whose entries have been written up to `next`. While `ends_in_nested` is set, its latest
+// lines are those of a topic that's nested in it.
+data Section { topic: TopicId, next: Position = 0, ends_in_nested: Bool = false }
 
 // The minutes can be long, so they're written a page at a time. They stop at `end`, and entries
 // never change, so the pages fit together even though the meeting goes on.
@@ -47,10 +48,22 @@ fn attendance(members: [Member], ms_by_organization: Map<Label, Int>) -> List<Te
 pub fn Minutes.next_page(edit self, record: Record, max_entries: Size) -> List<Text> {
   var lines = List<Text>()
   for _ in 0..max_entries {
-    section = @open_sections.pop() else break
+    var section = @open_sections.pop() else break
     (position, entry) = next_on_topic(record, section.topic, section.next, @end) else continue
-    @open_sections.push(Section { ..section, next: position + 1 })
-    if describe(entry) is some(line) { lines.push("  ".repeat(@open_sections.size) + line) }
+    section.next = position + 1
+    indent = "  ".repeat(@open_sections.size + 1)
+
+    // Speech is indented as a nested topic's own lines are, so it would pass for one of those.
+    if section.ends_in_nested and entry.event is :said(turn, _) {
+      lines.push("{indent}{to_the_second(entry.at)} {turn.member} continued")
+    }
+
+    if describe(entry) is some(line) {
+      lines.push(indent + line)
+      section.ends_in_nested = entry.event is :opened(_)
+    }
+
+    @open_sections.push(section)
     if entry.event is :opened(topic) { @open_sections.push(Section { topic: topic.id }) }
   }
 
