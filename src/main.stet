@@ -20,6 +20,12 @@ import ./timekeeper { Timekeeper }
 // No command is judged on a floor whose clock is behind, even if the timekeeper is late.
 claim before Floor.act inside Timekeeper.change { State.advance_clock returned _ }
 
+// Once the server is told to stop, no tick, command, sign-in or hang-up is taken up.
+claim before Floor.pass_time inside Timekeeper.change { listener.is_stopping returned false }
+claim before Floor.act inside Timekeeper.change { listener.is_stopping returned false }
+claim before State.join inside Timekeeper.change { listener.is_stopping returned false }
+claim before State.end_calls inside Timekeeper.change { listener.is_stopping returned false }
+
 data Options {
   listen: net.Address,           // where members dial in
   chair: List<Text>,             // a member who runs the agenda, and may close, cut and bar

@@ -43,7 +43,10 @@ pub type Step =
 
 // These share one step, since a meeting that had them often would never get far.
 pub type Mishap = hang_up(Who) | dial_in(Who) | drop_speaker | restart(Stop)
-pub type Stop = shutdown | power_loss
+pub type Stop = shutdown | power_loss | held_up(Afterthought)
+
+// Everyone is partway through this line as the server is told to stop, and then may finish it.
+pub type Afterthought = done | order | status | hang_up | silence
 
 // What a chair does about points of order.
 pub type Discipline = bar(Who) | bar_speaker | bar_objector | bar_stranger | unbar(Who) | pardon
@@ -372,9 +375,10 @@ pub fn Model.hang_up(edit self, who: Who) {
   @call_next()
 }
 
-// After a power loss, the meeting is only known to have lasted until its last event.
+// After a power loss, the meeting is only known to have lasted until its last event. Otherwise it
+// lasted until the server was told to stop, whatever anyone did after that.
 pub fn Model.restart(edit self, stop: Stop) {
-  if stop is :shutdown { @save() }
+  if stop is not :power_loss { @save() }
   @spoken = @saved
   @in_hand = @saved_item
   @notices.clear()

@@ -1,9 +1,10 @@
 // Plays generated meetings through the real main, and compares every line that each connection is
 // sent with the plain model in model.tests.
-import server/scenarios { checkpoint, close, power_loss, send_sigterm, start, wait }
+import tasks
+import server/scenarios { checkpoint, close, power_loss, send_sigterm, start, wait, write_bytes }
 import ./floor { Action }
 import ./main as program
-import ./model { lines_for, Model, Step, Stop, Who, with_agenda }
+import ./model { Afterthought, lines_for, Model, Step, Stop, Who, with_agenda }
 import ./scenes { hear, send, token_of, usual_settings }
 
 with scenarios
@@ -19,9 +20,6 @@ const turn_flags: List<Text> = [
 // A line takes a few milliseconds to reach the server, and that varies. So the server's steady
 // clock moves in jumps, and the model can give every time exactly.
 const clock_jump_ms = 50
-
-// In a shutdown, the listener waits this long for the connections to which it has said goodbye.
-const linger_ms = 50
 
 type JumpingClock {}
 
@@ -159,20 +157,45 @@ fn Meeting.take_step(edit self, step: Step) {
     :hang_up(who) => @hang_up(who)
     :restart(stop) => {
       @await_tick()
+      if stop is :held_up(late) { @begin_lines(late) }
 
-      // A power loss loses the time since the last save, and a shutdown lasts until the next tick.
-      @await_ms(tick_ms - linger_ms)
-      if stop is :shutdown { @model.wait_until(checkpoint().at + linger_ms) }
-      if stop is :shutdown { send_sigterm() } else { power_loss() }
+      // A power loss loses the time since the last save, and a shutdown lasts past the next tick.
+      @await_ms(tick_ms - clock_jump_ms - checkpoint().at % tick_ms)
+      match stop {
+        :shutdown => send_sigterm()
+        :power_loss => power_loss()
+        :held_up(late) => _ = tasks.all(() => @finish_lines(late), () => send_sigterm())
+      }
+
       @callers.clear()
       @model.restart(stop)
-      @await_ms(linger_ms)
+      @await_ms(clock_jump_ms)
       @await_tick()
       start([])
     }
   }
 
   @check_connections()
+}
+
+fn Meeting.begin_lines(edit self, late: Afterthought) {
+  for edit caller in @callers {
+    caller.got += lines_of(write_bytes(caller.connection, late.name, 100ms).bytes().utf8_lossy())
+  }
+
+  @check_connections()
+}
+
+// The server has been told to stop, so nobody hears of anything else.
+fn Meeting.finish_lines(self, late: Afterthought) {
+  wait(1s)
+  for caller in @callers {
+    match late {
+      :done | :order | :status => expect send(caller.connection, "") == "BYE shutdown"
+      :hang_up => close(caller.connection)
+      :silence => expect hear(caller.connection) == ""
+    }
+  }
 }
 
 fn play(steps: [Step], stop: Stop) {
