@@ -21,6 +21,7 @@ Should LIMIT cut down a turn that a point of order has paused? Its ticket says t
 15. No question, reply or new topic begins with more time than the limit.
 16. LIMIT itself never ends or lengthens a turn, and takes no request out of a queue.
 17. Read as an outline, the minutes put every line of speech under the topic of its turn.
+18. Once the server is told to stop, no turn begins and no clock runs.
 
 ## Other rules
 - Only a chair may close a topic, end another's turn, set or lift a bar or the limit on turns, or list, strike, begin or extend an item.
@@ -35,6 +36,7 @@ Should LIMIT cut down a turn that a point of order has paused? Its ticket says t
 - A connection is nobody's until its HELLO arrives, so no member's limit covers it. If such connections fill the server, a newcomer who sends HELLO at once gets in, but one who delays may get `BYE full`.
 - A member who hangs up loses their turn and their requests. One who dials in again before the old connection ends keeps them, and the old one is closed. If that one is too far behind to get to its `BYE replaced`, it's cut off after 5 to 10 seconds.
 - A restart counts as everyone hanging up. The minutes, the items, the limit on turns and each organization's time are kept. So are the open topics, unless an item had expired: it ends, and the next opens. After a crash, a turn that was under way is minuted as ending with the last recorded event, and its time since the last saved command isn't counted.
+- A shutdown is minuted at the time of the signal, however long the server then takes to exit. If a turn or an item had run out by then, and that wasn't saved yet, it's minuted as having run out, and nobody is called.
 - A request that names no topic is for the one that's current as the line is read. Another may open before the request is saved, and the room then hears of that before the reply. If it closes meanwhile, even for lack of time, the request gets `no_such_topic`.
 - A latecomer isn't sent earlier events, and can ask for STATUS or MINUTES.
 - A member is absent from when the room hears their LEFT, or the server restarts. A sign-in before that is a redial, even if they had closed the old connection.

@@ -17,7 +17,7 @@ import ./promises {
   open_after, opens_item, Proposal, queues_look_alike, runs_out, speaks_to, is_fresh, is_begun_item,
   tells_of_turns, time_used, topic_news, turn_left, turn_left_by_all, upcoming_after, waits_on,
   was_dropped, tells_of_expiry, closed_by, notices_by, begins, tells_of_items, after_limit,
-  calls_within_limit, keeps_everyone, limit_after, limit_news,
+  calls_within_limit, keeps_everyone, limit_after, limit_news, charges_holder,
 }
 import ./refusal { Refusal }
 import ./words { Title, Words }
@@ -532,17 +532,7 @@ pub fn Floor.pass_time(edit self, ms: Size, is_attended: Bool) -> List<Event> {
   claim tells_of_turns(after_time(old @holder, ms), old @paused, self, result)
   claim @setup == old @setup, @barred == old @barred
   claim @limit == old @limit, calls_within_limit(result, self)
-
-  // Only the holder's organization is charged, and only for time that they had the floor.
-  claim every member: Member {
-    charge = if old @holder is some(turn) and turn.member.organization == member.organization {
-      min(ms, turn.ms_left)
-    } else {
-      0
-    }
-
-    time_used(self, member) == time_used(old self, member) + charge
-  }
+  claim charges_holder(old self, ms, self)
 
   if @holder is none and @under_way is none { return [] }
   events = @run_clocks(ms, is_attended)
@@ -605,6 +595,25 @@ pub fn Floor.reconvene(edit self, take setup: Setup) -> List<Event> {
   @end_paused_turn(:left, edit events)
   @end_turn(:left, edit events)
   events + @follow_agenda()
+}
+
+// Counts the last of a sitting's time, and clears the floor. Nobody is called, even if that time
+// ends a turn.
+pub fn Floor.adjourn(edit self, ms: Size, is_attended: Bool) -> List<Event> {
+  claim is_settled(self), is_idle(self), is_wordless(result, self)
+  claim every event in result { event is not :granted(_) | :resumed(_) }
+  claim tells_of_turns(after_time(old @holder, ms), old @paused, self, result)
+
+  // The time is counted as for any tick, and the same is kept as for any restart.
+  spec item = item_after_time(old self, ms, is_attended)
+  claim keeps_items(old @upcoming, item, old @stack, self, result)
+  claim moves_on(old self, old @stack, [], self, result), notices(result) == []
+  claim charges_holder(old self, ms, self)
+  claim @barred == old @barred, @limit == old @limit, @setup == old @setup
+  claim @last_ticket == old @last_ticket, @last_item == old @last_item
+
+  events = @run_clocks(ms, is_attended)
+  events + @reconvene(@setup)
 }
 
 // Leaves out what may be long. A restart replaces the queues and the list of members, and the

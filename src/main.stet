@@ -83,7 +83,6 @@ fn serve(address: net.Address, tokens: config.Tokens, keeper: Timekeeper) {
     background: () => _ = tasks.all(() => keeper.run(), () => hang_ups.keep_saving(keeper)),
   )
   if not has_listened { tasks.quit(1) }
-  keeper.adjourn()
 }
 
 // The exit code is 2 for a bad setting, 3 if the data is in use, 4 if it's damaged, and 1 for any
@@ -102,6 +101,6 @@ fn main() {
   with saved_state.Store = database.open_in(data, saved_state.Options {}),
       hang_ups.Unsaved = hang_ups.new() {
     keeper = timekeeper.start(setup)
-    database.upkeep().run(() => serve(options.listen, tokens, keeper))
+    database.upkeep().run(() => keeper.sit(() => serve(options.listen, tokens, keeper)))
   }
 }

@@ -66,6 +66,12 @@ fn Meeting.await_multiple(edit self, ms: Int) { @await_ms(ms - checkpoint().at %
 
 fn Meeting.await_tick(edit self) { @await_multiple(tick_ms) }
 
+// The server has acted on the tick by then, and its clock has yet to jump again.
+fn Meeting.await_end_of_tick(edit self) {
+  @await_tick()
+  wait(Duration.from_ms(clock_jump_ms - 5))
+}
+
 // The reply is due after all that has happened so far, and before all that the command causes.
 fn Meeting.send(edit self, who: Who, line: Str, reply: [Text]) {
   edit caller = @callers.first_where(it => it.who == who) else panic("{who} isn't on the line")
@@ -159,8 +165,8 @@ fn Meeting.take_step(edit self, step: Step) {
       @await_tick()
       if stop is :held_up(late) { @begin_lines(late) }
 
-      // A power loss loses the time since the last save, and a shutdown lasts past the next tick.
-      @await_ms(tick_ms - clock_jump_ms - checkpoint().at % tick_ms)
+      // A power loss loses the time since the last save, and a shutdown keeps it.
+      if stop is :power_loss { @await_ms(tick_ms - clock_jump_ms) } else { @await_end_of_tick() }
       match stop {
         :shutdown => send_sigterm()
         :power_loss => power_loss()
@@ -186,14 +192,15 @@ fn Meeting.begin_lines(edit self, late: Afterthought) {
   @check_connections()
 }
 
-// The server has been told to stop, so nobody hears of anything else.
+// The server has been told to stop, so nobody hears of anything that wasn't already due.
 fn Meeting.finish_lines(self, late: Afterthought) {
   wait(1s)
   for caller in @callers {
     match late {
-      :done | :order | :status => expect send(caller.connection, "") == "BYE shutdown"
+      :done | :order | :status =>
+        expect lines_of(send(caller.connection, "")) == caller.due + ["BYE shutdown"]
       :hang_up => close(caller.connection)
-      :silence => expect hear(caller.connection) == ""
+      :silence => expect lines_of(hear(caller.connection)) == caller.due
     }
   }
 }

@@ -91,6 +91,19 @@ pub spec fn time_used(floor: Floor, member: Member) -> Int {
   floor.ms_by_organization.get(member.organization) else 0
 }
 
+// Only the holder's organization is charged, and only for time that they had the floor.
+pub spec fn charges_holder(before: Floor, ms: Size, after: Floor) -> Bool {
+  every member: Member {
+    charge = if before.holder is some(turn) and turn.member.organization == member.organization {
+      min(ms, turn.ms_left)
+    } else {
+      0
+    }
+
+    time_used(after, member) == time_used(before, member) + charge
+  }
+}
+
 spec fn goes_before(floor: Floor, a: Request, b: Request) -> Bool {
   if urgency(a.purpose) != urgency(b.purpose) {
     urgency(a.purpose) > urgency(b.purpose)

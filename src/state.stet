@@ -273,6 +273,9 @@ pub fn State.reconvene(edit self, setup: Setup, at: Moment) {
   claim before Floor.reconvene(floor, _) { has_floor(old self, floor) }
   claim every Floor.reconvene(floor, _) returned _ { has_floor(self, floor) }
 
+  // The floor is cleared first, so that no member's leaving passes it to another.
+  claim before Floor.leave(floor, _) { is_idle(floor) }
+
   @clock_ms = 0
   @change_floor(at, floor => floor.reconvene(setup))
   spec cleared = @floor().value
@@ -282,4 +285,22 @@ pub fn State.reconvene(edit self, setup: Setup, at: Moment) {
 
     if attendee.joined_at is some(joined_at) { @leave(Session { member, joined_at }, at) }
   }
+}
+
+// Ends the sitting as of the timekeeper's reading `stop_ms`.
+pub fn State.adjourn(edit self, stop_ms: Int, at: Moment) {
+  claim keeps_entries(old self, self)
+
+  // Just the time up to the stop is counted, and in the one way that calls nobody.
+  claim Floor.adjourn.calls.size == 1
+  claim never uses Floor.pass_time
+  claim before Floor.adjourn(floor, ms, _) {
+    has_floor(old self, floor) and old @clock_ms + ms == max(stop_ms, old @clock_ms)
+  }
+
+  // One last change may have begun between the signal and the listener's learning of it.
+  elapsed = max(stop_ms - @clock_ms, 0)
+  is_attended = @is_attended()
+  @change_floor(at, floor => floor.adjourn(elapsed, is_attended))
+  @reconvene(@floor().setup, at)
 }

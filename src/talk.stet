@@ -16,7 +16,7 @@ import ./minutes { Minutes }
 import ./protocol
 import ./refusal { Refusal }
 import ./state { CallId, database, Position, Session }
-import ./timekeeper { Timekeeper }
+import ./timekeeper { check_not_stopping, Stopping, Timekeeper }
 
 const max_line_size = 2_048
 const entries_per_write = 32
@@ -37,7 +37,7 @@ pub const options: listener.Options = listener.Options {
 }
 
 // However a connection ends, its Seat is dropped, and the member leaves.
-unique type Seat { call: CallId } cleanup leave(call)
+unique type Seat { call: CallId } cleanup hang_ups.add(call)
 
 // A member's connection, and how much of the record it has been sent. While `is_too_long` is set,
 // the start of the line that's arriving has been dropped.
@@ -63,6 +63,7 @@ pub fn handle_connection(
   attend(edit connection, member, keeper) catch e {
     match e {
       listener.EndReason(reason) => fail reason
+      Stopping(_) => connection.send("BYE shutdown\n")
       error.Error(failure) => {
         Log.line("can't save a change: {failure}")
         connection.send("BYE down\n")
@@ -165,6 +166,7 @@ fn Line.converse(edit self, edit connection: listener.Connection, reminders: [Te
 
 fn Line.respond(edit self, edit connection: listener.Connection, text: [u8]) {
   keep_pace(edit connection, @session.member)
+  check_not_stopping()
   if replace(edit @is_too_long, false) { return connection.send("ERR {Refusal.bad_text.name}\n") }
 
   command = protocol.parse_command(text, database.state().floor().current_topic()) catch reason {
@@ -191,7 +193,7 @@ fn Line.act(edit self, edit connection: listener.Connection, action: Action) {
   session = @session
   (position, reply) = @keeper.change((state, tx) => {
     (state.end(), commands.act(edit state, session, action, tx.now))
-  }) catch e {
+  }) catch error.Error(e) {
     if not e.had_no_effect() { fail e }
     return connection.send("ERR not_saved\n")
   }
@@ -247,11 +249,6 @@ fn Line.catch_up(edit self, edit connection: listener.Connection, end: Position)
 
     connection.send(text)
   }
-}
-
-fn leave(call: CallId) {
-  // In a shutdown everyone is leaving, and Timekeeper.adjourn records that.
-  if not listener.is_stopping() { hang_ups.add(call) }
 }
 
 // The listener calls this whenever a connection ends, unless handle_connection returned normally.

@@ -1,7 +1,8 @@
 // Runs the speakers' and the items' clocks. Every change to the meeting goes through here, so that
-// it's made on a floor whose time is up to date.
+// it's made on a floor whose time is up to date, and never after the server is told to stop.
 import error
 import tasks
+import server/listener
 import server/rules
 import server/saved_state
 import ./floor { Setup }
@@ -9,6 +10,9 @@ import ./state { database, State }
 
 // Turns are timed by the steady clock, so setting the machine's date doesn't affect them.
 pub type Timekeeper { started: MonotonicTime }
+
+// The server has been told to stop, so the meeting stands still.
+pub data Stopping {}
 
 // Picks the meeting up from where the server's last run left it, and starts the clock from 0.
 pub fn start(setup: Setup) -> Timekeeper {
@@ -22,21 +26,35 @@ pub fn start(setup: Setup) -> Timekeeper {
   Timekeeper { started: Clock.monotonic() }
 }
 
-// Ends every turn and session, once the last connection has closed. If that can't be saved, it's
-// left to the next start.
-pub fn Timekeeper.adjourn(self) {
-  @change((state, tx) => {
+// Holds the meeting while `serve` runs, and then ends every turn and session as of when the server
+// was told to stop. If that can't be saved, it's left to the next start.
+pub fn Timekeeper.sit(self, serve: concurrent fn()) {
+  (stop_ms, stopped_at) = tasks.cancel_when(() => @note_stop(), serve)
+  database.change(rules.no_caller(), (state, tx) => {
     tx.allow_when_full()
-    state.reconvene(state.floor().setup, tx.now)
+    state.adjourn(stop_ms, stopped_at)
   }) catch e {
     Log.line("can't save that the meeting stopped: {e}")
   }
+}
+
+// Waits until it's canceled, and returns both clocks' readings from when the signal to stop came.
+fn Timekeeper.note_stop(self) -> (Int, Moment) {
+  _ = Signal.wait_for_term()
+  readings = (@now_ms(), Clock.now())
+  _ = tasks.sleep(forever)
+  readings
+}
+
+pub fn check_not_stopping() fails Stopping {
+  if listener.is_stopping() { fail Stopping {} }
 }
 
 pub fn Timekeeper.now_ms(self) -> Int { (Clock.monotonic() - @started).ms() }
 
 // Returns once the change is on disk.
 pub fn Timekeeper.change<T: Copy + Owned>(self, apply: saved_state.Edit<State, T>) -> T {
+  check_not_stopping()
   database.change(rules.no_caller(), (state, tx) => {
     state.advance_clock(@now_ms(), tx.now)
     apply(edit state, edit tx)
@@ -47,14 +65,15 @@ pub fn Timekeeper.change<T: Copy + Owned>(self, apply: saved_state.Edit<State, T
 pub fn Timekeeper.run(self) {
   while not tasks.is_canceled() {
     @await_deadline() catch e {
-      Log.line("can't end a turn or an item: {e}")
+      error.Error(failure) = e else return  // The server is stopping.
+      Log.line("can't end a turn or an item: {failure}")
       _ = tasks.sleep(1s)
     }
   }
 }
 
 // Returns early if the deadline moves.
-fn Timekeeper.await_deadline(self) fails error.Error {
+fn Timekeeper.await_deadline(self) fails error.Error | Stopping {
   deadline = database.state().alarm_ms()
   moved = database.watch(state => state.alarm_ms() != deadline)
   timeout = if deadline is some(ms) { Duration.from_ms(ms - @now_ms()) } else { forever }

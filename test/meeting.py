@@ -101,6 +101,25 @@ def a_shortened_turn_runs_out_on_the_real_clock():
         assert 0.999 <= time.monotonic() - limited_at < 60  # The turn began with two minutes.
 
 
+def a_paste_goes_no_further_once_the_server_is_told_to_stop():
+    with Server("--data", "stopped") as server:
+        speaker, proposer = Member(NAMES[1]), Member(NAMES[2])
+        speaker.command("REPLY")
+        proposer.command("TOPIC Secret")
+        speaker.send("SAY xxx\n" * 1_000 + "DONE")  # This would take 40 seconds.
+        proposer.read_through("SAID")
+        time.sleep(0.2)
+        server.terminate()
+        lines = speaker.input.read().splitlines()
+        assert lines[-1] == "BYE shutdown" and server.wait(30) == 0
+
+    with Server("--data", "stopped"):
+        minutes = Member(CHAIR).listing("MINUTES")
+        assert sum(line.endswith(": xxx") for line in minutes) == lines.count("OK")
+        assert minutes[-1].endswith(f"Z {speaker.name} was disconnected")
+        assert not any("Secret" in line for line in minutes)
+
+
 def bytes_written(server):
     with open(f"/proc/{server.pid}/io") as counts:
         return next(int(line.split()[1]) for line in counts if line.startswith("wchar"))
@@ -240,6 +259,7 @@ def a_full_agenda_moves_on_and_outlasts_a_kill():
 bad_settings_are_refused()
 turns_run_out_on_the_real_clock()
 a_shortened_turn_runs_out_on_the_real_clock()
+a_paste_goes_no_further_once_the_server_is_told_to_stop()
 what_a_change_writes_doesnt_grow_with_the_queues()
 a_full_meeting_is_heard_and_outlasts_a_kill()
 a_full_agenda_moves_on_and_outlasts_a_kill()
