@@ -17,7 +17,7 @@ import ./promises {
   open_after, opens_item, Proposal, queues_look_alike, runs_out, speaks_to, is_fresh, is_begun_item,
   tells_of_turns, time_used, topic_news, turn_left, turn_left_by_all, upcoming_after, waits_on,
   was_dropped, tells_of_expiry, closed_by, notices_by, begins, tells_of_items, after_limit,
-  calls_within_limit, keeps_everyone, limit_after, limit_news, charges_holder,
+  calls_within_limit, keeps_everyone, limit_after, limit_news, charges_holder, has_turn_on,
 }
 import ./refusal { Refusal }
 import ./words { Title, Words }
@@ -220,6 +220,13 @@ pub fn Floor.act(edit self, member: Member, action: Action) -> List<Event> fails
       and is_settled(old self)
       and not holds(old self, member) {
     is_point_of_order(@holder)
+  }
+
+  // Nobody joins the queue for a question or a reply behind their own turn on that topic.
+  claim every request in @waiting {
+    if request.purpose is :question(id) | :reply(id) and has_turn_on(old self, request.member, id) {
+      (old @waiting).has(request)
+    }
   }
 
   // A request never vanishes. It waits until it's called, withdrawn or barred, or its member is

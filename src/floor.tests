@@ -61,6 +61,34 @@ test "a member who hangs up loses their turn and their place" {
   expect floor.hear_everyone() == "cy"
 }
 
+// What a member may send to stay on the current topic.
+type Ploy = question | reply | object | finish
+
+test "one member can't keep another waiting by asking again and again" (
+  first: Kind,
+  waiting: Kind,
+  ploys: List<Ploy>,
+) {
+  var floor = Floor.new(), turns_ended = 0
+  floor.request(bo, first)
+  floor.request(cy, waiting)
+  for ploy in ploys {
+    if floor.holder?.member == cy { return }
+    match ploy {
+      :question => floor.request(bo, :question) catch _ {}
+      :reply => floor.request(bo, :reply) catch _ {}
+      :object => floor.request(bo, :point_of_order) catch _ {}
+      :finish => {
+        _ = floor.act(bo, :finish)
+        turns_ended += 1
+      }
+    }
+
+    // During a point of order, he may still ask for one question and one reply.
+    expect floor.holder?.member == cy or turns_ended <= if first is :point_of_order { 2 } else { 0 }
+  }
+}
+
 // ## Time
 
 test "a turn lasts exactly its length, and a late clock takes nothing from the next" {

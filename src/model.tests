@@ -320,6 +320,8 @@ fn Model.object(edit self, who: Who) -> Text {
 fn Model.ask(edit self, who: Who, kind: Kind, topic: Int, title: Str) -> Text {
   level = @discussions.find_where(it => it.id == topic) else return "ERR no_such_topic"
   if kind is :new_topic and @discussions[level].depth == 32 { return "ERR too_deep" }
+  turns = @speakers.filter(it => it.who == who and it.kind is not :point_of_order)
+  if kind is not :new_topic and turns.any(it => it.topic == topic) { return "ERR already_speaking" }
   if @discussions[level].queue.any(it => it.who == who and it.kind == kind and it.title == title) {
     return "ERR already_waiting"
   }

@@ -58,11 +58,24 @@ spec fn may_ask(floor: Floor, member: Member, purpose: Purpose) -> Bool {
   has_quota = floor.waiting.count(it => it.member == member) < 20
   not is_repeat and match purpose {
     :point_of_order => not holds(floor, member) and not floor.barred.has(member)
-    :question(id) | :reply(id) => has_quota and (id == 0 or floor.stack.any(it => it.id == id))
+    :question(id) | :reply(id) => has_quota
+      and (id == 0 or floor.stack.any(it => it.id == id))
+      and not has_turn_on(floor, member, id)
     :new_topic(id, _) => has_quota
       and (id == 0
         or floor.stack.first_where(it => it.id == id) is some(parent) and parent.depth < 32)
   }
+}
+
+// The turn may be running or paused, and isn't a point of order.
+pub spec fn has_turn_on(floor: Floor, member: Member, id: TopicId) -> Bool {
+  is_turn_on(floor.holder, member, id) or is_turn_on(floor.paused, member, id)
+}
+
+spec fn is_turn_on(turn: Turn?, member: Member, id: TopicId) -> Bool {
+  turn is some(it)
+    and (it.member, it.topic) == (member, id)
+    and it.kind is :question | :reply | :new_topic
 }
 
 // ## Who goes next
