@@ -22,6 +22,7 @@ Should LIMIT cut down a turn that a point of order has paused? Its ticket says t
 16. LIMIT itself never ends or lengthens a turn, and takes no request out of a queue.
 17. Read as an outline, the minutes put every line of speech under the topic of its turn.
 18. Once the server is told to stop, no turn begins and no clock runs.
+19. Nobody joins the queue for a question or a reply behind their own turn on that topic, unless that turn is a point of order.
 
 ## Other rules
 - Only a chair may close a topic, end another's turn, set or lift a bar or the limit on turns, or list, strike, begin or extend an item.

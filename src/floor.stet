@@ -724,6 +724,10 @@ fn Floor.ask(edit self, member: Member, purpose: Purpose) {
 
   if purpose is :point_of_order and @barred.has(member) { fail Refusal.barred }
   if purpose is :point_of_order and @holder?.member == member { fail Refusal.already_speaking }
+  if purpose is :question(id) | :reply(id) and @is_speaking_to(member, id) {
+    fail Refusal.already_speaking
+  }
+
   if @waiting.any(request => request.member == member and request.purpose == purpose) {
     fail Refusal.already_waiting
   }
@@ -793,6 +797,12 @@ fn Floor.first_in_line(self) -> Size? {
 
 fn Floor.turn_of(self, member: Member) -> Turn {
   if @holder is some(turn) and turn.member == member { turn } else { fail Refusal.not_your_floor }
+}
+
+// A paused turn counts, but a point of order doesn't, since it isn't about the topic.
+fn Floor.is_speaking_to(self, member: Member, id: TopicId) -> Bool {
+  turn = @paused else @holder else return false
+  turn.member == member and turn.topic == id and turn.kind is not :point_of_order
 }
 
 fn Floor.end_turn(edit self, ending: Ending, edit events: List<Event>) {

@@ -55,7 +55,8 @@ test "a member can't wait twice with one request, or withdraw another's" {
 
 test "a member who hangs up loses their turn and their place" {
   var floor = Floor.new()
-  for member in [ann, ann, bo, cy] { floor.request(member, :reply) }
+  for member in [ann, bo, cy] { floor.request(member, :reply) }
+  floor.request(ann, :new_topic)
   expect floor.leave(bo) == []
   expect floor.leave(ann) is [:ended(_, :left), :granted(_)]
   expect floor.hear_everyone() == "cy"

@@ -213,7 +213,7 @@ test "a sign-in that's refused leaves the member's connection, turn and requests
   with_server(() => {
     dial_in(["bo"])
     _ = redial_at_once("earlier", 9)
-    _ = send("ann", "HELLO {token_of("ann")}\nREPLY\nQUESTION")
+    _ = send("ann", "HELLO {token_of("ann")}\nORDER\nQUESTION")
     _ = hear("bo")
     refusal = write_bytes("phone", "HELLO {token_of("ann")}\nDONE\n", 100ms)
     expect refusal.bytes() == "BYE try_later\n" and refusal.is_closed()
@@ -1003,8 +1003,9 @@ test "words that can't be saved aren't heard, and the meeting goes on once they 
 // The queues are only in memory, so the store can't get them back from the disk.
 test "a change that can't be saved leaves the queues as they were" {
   with_server(() => {
-    dial_in(["ann", "bo", "cy"])
-    _ = send("ann", "TOPIC Dates\nREPLY")
+    dial_in(["ann", "al", "bo", "cy"])
+    _ = send("ann", "TOPIC Dates")
+    _ = send("al", "REPLY")
     _ = send("bo", "TOPIC Merger")
     set_disk_fault(each(:full, :error))
     _ = send("cy", each("QUESTION", "CLOSE #1"))
@@ -1012,7 +1013,7 @@ test "a change that can't be saved leaves the queues as they were" {
     set_disk_fault(:ok)
     wait(5s)
     expect send("ann", "STATUS")
-      .contains("Dates\n| waiting ann@acme reply 2\n| waiting bo@bolt new_topic 3\n| topic #0")
+      .contains("Dates\n| waiting al@acme reply 2\n| waiting bo@bolt new_topic 3\n| topic #0")
   })
 }
 
@@ -1044,7 +1045,7 @@ fn members_listed(status: Str) -> Set<Text> {
 test "whatever fails as members come and go, the meeting doesn't wait for anyone who has gone" {
   with_server(() => {
     dial_in(["ann", "bo"])
-    _ = send("ann", "REPLY\nREPLY")
+    _ = send("ann", "REPLY\nTOPIC Merger")
     _ = send("bo", "ORDER\nQUESTION")
     simulate(() => {
       _ = tasks.all(

@@ -6,7 +6,7 @@ pub type Refusal =
   | replaced           // The member has signed in on another connection.
   | not_your_floor     // Someone else has the floor, or nobody has.
   | barred             // A chair has taken away the member's points of order.
-  | already_speaking   // The holder can't interrupt themselves with a point of order.
+  | already_speaking   // The member's own turn is in the way of that request.
   | already_waiting    // The member is already waiting with the same request.
   | too_many_requests  // The member is waiting with as many requests as one may.
   | no_such_topic      // No open topic has that number.
