@@ -1,6 +1,7 @@
 #!/usr/bin/env python3
-# Has one member flood the built server with sign-ins, and checks that the others don't notice. The
-# server gets few file descriptors, so that its slots are easy to fill.
+# Has one member flood the built server with sign-ins, and then strangers with bad first lines, and
+# checks that the others don't notice. The server gets few file descriptors, so that its slots are
+# easy to fill.
 import collections
 import concurrent.futures
 import contextlib
@@ -18,10 +19,14 @@ ROSTER = ",".join(f"{name}:{token}" for name, token in TOKENS.items())
 COMMAND = [os.environ["PROGRAM"], "--listen", f"127.0.0.1:{PORT}", "--chair", ANN]
 
 
-def dial(name):
+def call(first_line):
     connection = socket.create_connection(("127.0.0.1", PORT), timeout=30)
-    connection.sendall(f"HELLO {TOKENS[name]}\n".encode())
+    connection.sendall(first_line)
     return connection
+
+
+def dial(name):
+    return call(f"HELLO {TOKENS[name]}\n".encode())
 
 
 def read_through(lines, prefix):
@@ -97,16 +102,64 @@ def a_flood_of_sign_ins_keeps_nobody_out(server, habit):
         flooding.result()
 
 
-for habit in [stays_silent, pastes, keeps_typing, hangs_up]:
+# Opens 200 connections a second for eight seconds. Each sends one of the lines, and then a byte four
+# times a second, for as long as the server takes them.
+def intrude(first_lines):
+    connections = []
+    start = time.monotonic()
+    for i in range(1_600):
+        time.sleep(max(start + i / 200 - time.monotonic(), 0))
+        connections.append(call(random.choice(first_lines)))
+        if i % 50 == 0:
+            connections = [each for each in connections if takes_a_byte(each)]
+
+
+def takes_a_byte(connection):
+    with contextlib.suppress(OSError):
+        return connection.send(b"x")
+    connection.close()
+
+
+def strangers_keep_nobody_out(goodbyes):
+    ann = dial(ANN)
+    heard = ann.makefile()
+    read_through(heard, "OK")
+    with concurrent.futures.ThreadPoolExecutor() as threads:
+        intruding = threads.submit(intrude, list(goodbyes))
+        while concurrent.futures.wait([intruding], timeout=1).not_done:
+            with dial(DI) as di:
+                reply = di.makefile().readline()
+                assert reply == "OK di@dyn\n", f"Di got {reply!r}"
+        intruding.result()
+
+    ann.sendall(b"STATUS\n")
+    read_through(heard, "OK")
+    for first_line, goodbye in goodbyes.items():
+        with call(first_line) as stranger:
+            reply = stranger.makefile().read()
+            assert reply == goodbye, f"{first_line[:20]} got {reply!r}"
+
+
+@contextlib.contextmanager
+def serving(data, descriptors):
     server = subprocess.Popen(
-        [*COMMAND, "--data", habit.__name__],
+        [*COMMAND, "--data", data],
         env={**os.environ, "MEMBERS": ROSTER},
         stdout=subprocess.PIPE,
-        preexec_fn=lambda: resource.setrlimit(resource.RLIMIT_NOFILE, (256, 256)),
+        preexec_fn=lambda: resource.setrlimit(resource.RLIMIT_NOFILE, (descriptors, descriptors)),
     )
     try:
         assert server.stdout.readline().startswith(b"listening on"), "it didn't start"
-        a_flood_of_sign_ins_keeps_nobody_out(server, habit)
+        yield server
     finally:
         server.kill()
         server.wait()
+
+
+for habit in [stays_silent, pastes, keeps_typing, hangs_up]:
+    with serving(habit.__name__, 256) as server:
+        a_flood_of_sign_ins_keeps_nobody_out(server, habit)
+
+for goodbyes in [{b"hi\n": "BYE hello_first\n"}, {b"HELLO nope\n": "BYE bad_token\n"}]:
+    with serving("strangers", 1_024):
+        strangers_keep_nobody_out(goodbyes)
