@@ -59,6 +59,10 @@ pub fn handle_connection(
 ) {
   claim before attend(_, member, _) { last sign_in returned signed_in and signed_in == member }
 
+  // A caller who is refused isn't left to the listener, which would wait for them to stop sending.
+  claim if succeeds { attend called or Net.close called }
+  claim not fails listener.EndReason.too_long or attend called
+
   member = sign_in(edit connection, tokens) else return
   attend(edit connection, member, keeper) catch e {
     match e {

@@ -120,7 +120,7 @@ def takes_a_byte(connection):
     connection.close()
 
 
-def strangers_keep_nobody_out(goodbyes):
+def strangers_keep_nobody_out(server, goodbyes):
     ann = dial(ANN)
     heard = ann.makefile()
     read_through(heard, "OK")
@@ -130,6 +130,9 @@ def strangers_keep_nobody_out(goodbyes):
             with dial(DI) as di:
                 reply = di.makefile().readline()
                 assert reply == "OK di@dyn\n", f"Di got {reply!r}"
+
+            held = settled_descriptors(server)
+            assert held < 64, f"the server holds {held} descriptors"
         intruding.result()
 
     ann.sendall(b"STATUS\n")
@@ -160,6 +163,16 @@ for habit in [stays_silent, pastes, keeps_typing, hangs_up]:
     with serving(habit.__name__, 256) as server:
         a_flood_of_sign_ins_keeps_nobody_out(server, habit)
 
-for goodbyes in [{b"hi\n": "BYE hello_first\n"}, {b"HELLO nope\n": "BYE bad_token\n"}]:
-    with serving("strangers", 1_024):
-        strangers_keep_nobody_out(goodbyes)
+EVERY_REFUSAL = {
+    b"\n": "BYE hello_first\n",
+    b"\xff\n": "BYE hello_first\n",
+    b"STATUS\n" * 100: "BYE hello_first\n",
+    b"HELLO a-guess-of-over-sixteen-bytes\n": "BYE bad_token\n",
+    b"x" * 3_000: "",
+    b"HELLO " + b"x" * 3_000 + b"\n": "",
+    b"GET / HTTP/1.1\r\n": "",
+}
+
+for goodbyes in [{b"hi\n": "BYE hello_first\n"}, {b"HELLO nope\n": "BYE bad_token\n"}, EVERY_REFUSAL]:
+    with serving("strangers", 1_024) as server:
+        strangers_keep_nobody_out(server, goodbyes)
