@@ -13,7 +13,7 @@ Should LIMIT cut down a turn that a point of order has paused? Its ticket says t
 7. Whatever the room heard is in the minutes, under its topic, even after a crash.
 8. Nobody but its proposer learns a proposed topic's title until it opens, and the token that a member signs in with is never sent on, logged or saved.
 9. A member who redials to replace a dead line is told of every request that a closing took from them meanwhile.
-10. One member's sign-ins never keep another member out.
+10. One member's sign-ins never keep another member out. Nor do callers who were refused, whatever they go on sending.
 11. A barred member never holds the floor, or waits, with a point of order. Everyone else's still go first.
 12. While an item's time is used up, no turn begins but a point of order.
 13. An item's clock never shortens a turn, running or paused.
@@ -35,6 +35,7 @@ Should LIMIT cut down a turn that a point of order has paused? Its ticket says t
 - A token is all that follows HELLO, and may have spaces inside it. That line, like any other, has at most 2,048 bytes.
 - A connection that stays silent for 30 seconds before HELLO is closed, as is one that stops taking its output for a minute. A member who only listens can stay for any time.
 - A connection is nobody's until its HELLO arrives, so no member's limit covers it. If such connections fill the server, a newcomer who sends HELLO at once gets in, but one who delays may get `BYE full`.
+- A caller who is refused is cut off at once. One who has gone on sending may get a reset, and miss their `BYE`. A first line that's too long gets no `BYE`.
 - A member who hangs up loses their turn and their requests. One who dials in again before the old connection ends keeps them, and the old one is closed. If that one is too far behind to get to its `BYE replaced`, it's cut off after 5 to 10 seconds.
 - A restart counts as everyone hanging up. The minutes, the items, the limit on turns and each organization's time are kept. So are the open topics, unless an item had expired: it ends, and the next opens. After a crash, a turn that was under way is minuted as ending with the last recorded event, and its time since the last saved command isn't counted.
 - A shutdown is minuted at the time of the signal, however long the server then takes to exit. If a turn or an item had run out by then, and that wasn't saved yet, it's minuted as having run out, and nobody is called.

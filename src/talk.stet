@@ -63,7 +63,9 @@ pub fn handle_connection(
   claim if succeeds { attend called or Net.close called }
   claim not fails listener.EndReason.too_long or attend called
 
-  member = sign_in(edit connection, tokens) else return
+  // A first line that's too long, or that's a browser's, is refused with no goodbye.
+  caller = sign_in(edit connection, tokens) catch :too_long | :closed { none }
+  member = caller else return turn_away(edit connection)
   attend(edit connection, member, keeper) catch e {
     match e {
       listener.EndReason(reason) => fail reason
@@ -109,7 +111,10 @@ fn sign_in(edit connection: listener.Connection, tokens: config.Tokens) -> Membe
 }
 
 fn attend(edit connection: listener.Connection, member: Member, keeper: Timekeeper) {
-  if not rate.spend(sign_ins, "{member}", 1) { return turn_away(edit connection) }
+  if not rate.spend(sign_ins, "{member}", 1) {
+    connection.send("BYE try_later\n")
+    return turn_away(edit connection)
+  }
 
   // The Seat comes first, since the join may be saved even if this task is stopped while it waits.
   call = Random.below(Int.max_value())
@@ -132,7 +137,6 @@ fn attend(edit connection: listener.Connection, member: Member, keeper: Timekeep
 // The listener would keep the slot for some seconds if the client went on sending, so this closes
 // the socket itself.
 fn turn_away(edit connection: listener.Connection) {
-  connection.send("BYE try_later\n")
   connection.flush()
   Net.shutdown(connection.socket)
   Net.close(connection.socket)
