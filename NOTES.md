@@ -1,8 +1,5 @@
 # Notes
 
-## Open question
-Should LIMIT cut down a turn that a point of order has paused? Its ticket says that any turn "which has already begun" is cut down, but SPEC.md and rule 3 say that an interrupted speaker resumes with exactly the time that they had left, and the ticket doesn't name that rule. So the rule is kept: a paused turn gets no `SHORTENED`, and may resume with more than the limit. A chair can cut it down by sending the same LIMIT again once it has resumed. To have LIMIT reach a paused turn, the owner would have to give rule 3 an exception.
-
 ## Rules that must always hold
 1. Only the floor holder's words reach the room. An item's title is procedure, so it's public once a chair lists it.
 2. Points of order go first. After them come clarifying questions, then replies, then new topics.
