@@ -298,6 +298,11 @@ pub fn State.adjourn(edit self, stop_ms: Int, at: Moment) {
     has_floor(old self, floor) and old @clock_ms + ms == max(stop_ms, old @clock_ms)
   }
 
+  claim every Floor.adjourn(floor, _, _) returned _ { has_floor(self, floor) }
+  claim before State.reconvene(state, _, _) {
+    last Floor.adjourn returned events and has_added(old self, state, events)
+  }
+
   // One last change may have begun between the signal and the listener's learning of it.
   elapsed = max(stop_ms - @clock_ms, 0)
   is_attended = @is_attended()
