@@ -8,7 +8,7 @@ import ./state { State }
 
 pub spec fn states_look_alike(a: State, b: State, secret: Proposal) -> Bool {
   floors_look_alike(a.floor(), b.floor(), secret)
-    and a.counted_ms() == b.counted_ms()
+    and a.clock_ms == b.clock_ms
     and identical(a.record, b.record)
     and identical(a.attendees, b.attendees)
 }

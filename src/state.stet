@@ -48,7 +48,8 @@ pub type State {
   saved_floor: Floor = Floor.new(),
   saved_items: store.Table<Int, List<Item>> = store.Table(),
   live_floor: store.Table<Int, Frozen<Floor>, store.Unsaved> = store.Table(),
-  clock_ms: Int = 0,  // The timekeeper's reading, up to which the floor's time has been counted.
+  // The timekeeper's reading, up to which the floor's time has been counted.
+  pub readonly clock_ms: Int = 0,
   pub readonly record: store.Table<Position, Entry, store.InMemory, EntryIndexes> = store.Table(),
   pub readonly attendees: Attendees = store.Table(),
   calls: store.Table<CallId, Session, store.Unsaved> = store.Table(),
@@ -97,8 +98,6 @@ inline fn State.change_floor<E>(
   @set_floor(floor)
   @write_down(events, at)
 }
-
-pub spec fn State.counted_ms(self) -> Int { @clock_ms }
 
 // The position that the next entry will have.
 pub fn State.end(self) -> Position { @record.size() }
@@ -303,7 +302,7 @@ pub fn State.adjourn(edit self, stop_ms: Int, at: Moment) {
     last Floor.adjourn returned events and has_added(old self, state, events)
   }
 
-  // One last change may have begun between the signal and the listener's learning of it.
+  // A change may have been taken up in the instant before the listener learned of the signal.
   elapsed = max(stop_ms - @clock_ms, 0)
   is_attended = @is_attended()
   @change_floor(at, floor => floor.adjourn(elapsed, is_attended))

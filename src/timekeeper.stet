@@ -54,9 +54,12 @@ pub fn Timekeeper.now_ms(self) -> Int { (Clock.monotonic() - @started).ms() }
 
 // Returns once the change is on disk.
 pub fn Timekeeper.change<T: Copy + Owned>(self, apply: saved_state.Edit<State, T>) -> T {
+  // The clock is read here, since the change may wait behind others until after a stop. One that
+  // was taken up later may also get ahead of it.
   check_not_stopping()
+  taken_up_ms = @now_ms()
   database.change(rules.no_caller(), (state, tx) => {
-    state.advance_clock(@now_ms(), tx.now)
+    state.advance_clock(max(taken_up_ms, state.clock_ms), tx.now)
     apply(edit state, edit tx)
   })
 }
