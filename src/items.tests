@@ -3,7 +3,9 @@ import tasks
 import server/scenarios {
   close, count_writes_containing, kill, power_loss, send_sigterm, set_disk_fault, start, wait,
 }
-import ./scenes { dial_in, hear, hear_rest, minutes_for, names, send, token_of, with_meeting }
+import ./scenes {
+  dial_in, hear, hear_rest, minutes_for, names, send, settings_for, token_of, with_meeting,
+}
 
 with scenarios
 
@@ -200,9 +202,53 @@ test "nor is a point of order, and a speaker who resumes after it needs no other
   })
 }
 
+test "a turn on the agenda that outlasts two items is continued after each" {
+  with_meeting(() => {
+    _ = send("ann", "ITEM 10m Dates\nITEM 10m Budget")
+    _ = send("bo", "REPLY")
+    _ = send("ann", "BEGIN 1\nLIMIT 1m")
+    expect hear("cy").ends_with("SHORTENED bo@bolt 60000")
+    _ = send("bo", "SAY One")
+    _ = send("ann", "CLOSE #1")
+    _ = send("bo", "SAY Two")
+    expect minutes_for("cy").ends_with("""
+      | #0 Agenda
+      |   T bo@bolt replied
+      |   #1 Dates
+      |     T item 1 began
+      |     T ann@acme limited turns to 60s
+      |     T ann@acme closed the topic
+      |   T bo@bolt continued
+      |     bo@bolt: One
+      |   #2 Budget
+      |     T item 2 began
+      |   T bo@bolt continued
+      |     bo@bolt: Two
+      OK
+      """)
+  })
+}
+
 test "closing the last topic opens nothing if no item was under way" {
   with_items(() => {
     expect send("ann", "TOPIC Gripes\nCLOSE #1").ends_with("CLOSED #1 ann@acme")
+  })
+}
+
+test "an item opens in the name of the chair who listed it, even once they're no longer a member" {
+  with_meeting(() => {
+    start(settings_for(["ann@acme", "bo@bolt", "cy@core", "di@dyn"], ["ann@acme", "di@dyn"]))
+    for name in names { close(name) }
+    dial_in(names)
+    _ = send("ann", "ITEM 10m Dates\nITEM 10m Budget")
+    skip_news()
+    expect send("di", "BEGIN 1") == "OK\nOPENED #1 #0 ann@acme Dates\nBEGUN 1 #1 600000"
+
+    start(settings_for(["bo@bolt", "cy@core", "di@dyn"], ["di@dyn"]))
+    close("di")
+    dial_in(["di"])
+    expect send("di", "CLOSE #1")
+      == "OK\nCLOSED #1 di@dyn\nOPENED #2 #0 ann@acme Budget\nBEGUN 2 #2 600000"
   })
 }
 

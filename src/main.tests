@@ -6,7 +6,9 @@ import server/scenarios {
   set_disk_fault, start, wait, write_bytes, write_bytes_until,
 }
 import ./outline { speeches_minuted }
-import ./scenes { dial_in, hear, hear_rest, members, minutes_for, send, token_of, with_server }
+import ./scenes {
+  dial_in, hear, hear_rest, members, minutes_for, send, token_of, with_meeting, with_server,
+}
 
 with scenarios
 
@@ -522,6 +524,18 @@ test "a request that names no topic isn't about one that the room hasn't heard o
     set_disk_fault(:ok)
     expect send("cy", "REPLY").ends_with("FLOOR bo@bolt new_topic #1 180000\nOK 3")
     expect send("cy", "STATUS").ends_with("| topic #0 Agenda\n| waiting cy@core reply 3\nOK")
+  })
+}
+
+test "closed topics count toward the depth of those above them" {
+  with_meeting(() => {
+    for _ in 0..32 { _ = send("bo", "TOPIC Zones\nDONE") }
+    for id in 1..=31 { _ = send("ann", "CLOSE #{id}") }
+    expect send("bo", "STATUS").lines().filter(line => line.starts_with("| topic "))
+      == ["| topic #32 Zones", "| topic #0 Agenda"]
+    expect send("bo", "TOPIC Dates\nTOPIC #0 Dates") == "ERR too_deep\nOK 33"
+    expect send("ann", "CLOSE #32")
+      == "OK\nCLOSED #32 ann@acme\nOPENED #33 #0 bo@bolt Dates\nFLOOR bo@bolt new_topic #33 180000"
   })
 }
 

@@ -6,11 +6,13 @@ pub const members = ["ann@acme", "al@acme", "bo@bolt", "cy@core"]
 
 pub fn token_of(name: Str) -> Text { "a-token-for-tests-{name}" }
 
-pub fn usual_settings() -> List<Text> { settings_for(members, "cy@core") }
+pub fn usual_settings() -> List<Text> { settings_for(members, ["cy@core"]) }
 
-pub fn settings_for(everyone: [Str], chair: Str) -> List<Text> {
+pub fn settings_for(everyone: [Str], chairs: [Str]) -> List<Text> {
   roster = everyone.map(member => "{member}:{token_of(member.cut('@').0)}").join(",")
-  ["MEMBERS={roster}", "--listen", "127.0.0.1:8090", "--chair", chair]
+  var settings: List<Text> = ["MEMBERS={roster}", "--listen", "127.0.0.1:8090"]
+  for chair in chairs { settings += ["--chair", chair] }
+  settings
 }
 
 pub fn with_server(scene: fn()) { scenarios.run(main.main, settings: usual_settings(), scene) }
@@ -19,7 +21,7 @@ pub const names = ["ann", "bo", "cy", "di"]
 
 // Ann is the chair, and everyone in `names` has signed in.
 pub fn with_meeting(scene: fn()) {
-  settings = settings_for(["ann@acme", "bo@bolt", "cy@core", "di@dyn"], "ann@acme")
+  settings = settings_for(["ann@acme", "bo@bolt", "cy@core", "di@dyn"], ["ann@acme"])
   scenarios.run(main.main, settings: settings, () => {
     dial_in(names)
     scene()

@@ -1,5 +1,5 @@
 // Tests through the real main that a member can't queue behind their own turn.
-import server/scenarios
+import server/scenarios { close }
 import ./scenes { hear, send, with_meeting }
 
 with scenarios
@@ -50,5 +50,45 @@ test "a speaker whose requests are at their limit is told first that they're spe
     _ = send("bo", "REPLY\n" + List.filled_by(20, i => "TOPIC {i}").join("\n"))
     expect reply_to("bo", "TOPIC One more") == "ERR too_many_requests"
     expect reply_to("bo", "QUESTION") == "ERR already_speaking"
+  })
+}
+
+// ## A member with two turns
+
+// Bo's turn on #1 is paused, and he has the floor for a point of order of his own. Returns the time
+// that the paused turn has left.
+fn give_bo_two_turns() -> Int {
+  _ = send("bo", "TOPIC Zones")
+  _ = send("cy", "ORDER")
+  ms = hear("bo").cut('\n').0.trim_prefix("PAUSED bo@bolt ").to_int() else panic("no pause")
+  expect send("bo", "ORDER") == "OK 3"
+  _ = send("cy", "DONE")
+  for name in ["ann", "bo", "di"] {
+    expect hear(name).ends_with("FLOOR bo@bolt point_of_order #1 30000")
+  }
+
+  ms
+}
+
+test "CUT ends the point of order of a member with two turns, and the other resumes" {
+  with_meeting(() => {
+    ms = give_bo_two_turns()
+    expect send("ann", "CUT bo@bolt") == "OK\nENDED bo@bolt cut\nRESUMED bo@bolt {ms}"
+  })
+}
+
+test "CLOSE ends the paused turn of a member with two, and their point of order goes on" {
+  with_meeting(() => {
+    _ = give_bo_two_turns()
+    expect send("ann", "CLOSE #1") == "OK\nENDED bo@bolt closed\nCLOSED #1 ann@acme"
+    expect reply_to("bo", "SAY Still here") == "OK"
+  })
+}
+
+test "a member with two turns who hangs up loses both" {
+  with_meeting(() => {
+    _ = give_bo_two_turns()
+    close("bo")
+    expect hear("di") == "LEFT bo@bolt\nENDED bo@bolt left\nENDED bo@bolt left"
   })
 }

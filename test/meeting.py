@@ -2,6 +2,7 @@
 # Runs the built server, for what a simulation can't show: real sockets, a real clock, a real kill
 # and a large meeting. The test runner sets PROGRAM and PORT.
 import os
+import signal
 import socket
 import subprocess
 import time
@@ -70,6 +71,18 @@ def bad_settings_are_refused():
         assert run.returncode == 2, f"{flags} exited with {run.returncode}"
 
 
+def a_second_server_cant_take_data_thats_in_use():
+    with Server("--data", "shared"):
+        member = Member(NAMES[1])
+        second = subprocess.run(
+            [os.environ["PROGRAM"], "--listen", f"127.0.0.1:{PORT + 1}", "--chair", CHAIR, "--data", "shared"],
+            env={**os.environ, "MEMBERS": ROSTER},
+            timeout=60,
+        )
+        assert second.returncode == 3, f"it exited with {second.returncode}"
+        assert member.command("REPLY")[-1] == "OK 1"
+
+
 def turns_run_out_on_the_real_clock():
     with Server("--data", "timed", "--reply-time", "1s") as server:
         member = Member(NAMES[1])
@@ -118,6 +131,25 @@ def a_paste_goes_no_further_once_the_server_is_told_to_stop():
         assert sum(line.endswith(": xxx") for line in minutes) == lines.count("OK")
         assert minutes[-1].endswith(f"Z {speaker.name} was disconnected")
         assert not any("Secret" in line for line in minutes)
+
+
+def ctrl_c_stops_the_meeting_as_of_the_signal():
+    with Server("--data", "interrupted") as server:
+        speaker, proposer = Member(NAMES[1]), Member(NAMES[2])
+        asked_at = time.monotonic()
+        speaker.command("REPLY")
+        proposer.command("TOPIC Secret")
+        time.sleep(1.5)
+        server.send_signal(signal.SIGINT)
+        assert proposer.input.readline() == "BYE shutdown\n"
+        seconds = int(time.monotonic() - asked_at)  # This is 1, unless the machine is very busy.
+        assert server.wait(30) == 0
+
+    with Server("--data", "interrupted"):
+        minutes = Member(CHAIR).listing("MINUTES")
+        assert any(f"  org1, 0m{n:02}s on the floor: m1" in minutes for n in range(1, seconds + 1))
+        entries = [line.partition("Z ")[2] for line in minutes[minutes.index("#0 Agenda") + 1:]]
+        assert entries == [f"{speaker.name} replied", f"{speaker.name} was disconnected"]
 
 
 def bytes_written(server):
@@ -257,9 +289,11 @@ def a_full_agenda_moves_on_and_outlasts_a_kill():
 
 
 bad_settings_are_refused()
+a_second_server_cant_take_data_thats_in_use()
 turns_run_out_on_the_real_clock()
 a_shortened_turn_runs_out_on_the_real_clock()
 a_paste_goes_no_further_once_the_server_is_told_to_stop()
+ctrl_c_stops_the_meeting_as_of_the_signal()
 what_a_change_writes_doesnt_grow_with_the_queues()
 a_full_meeting_is_heard_and_outlasts_a_kill()
 a_full_agenda_moves_on_and_outlasts_a_kill()
