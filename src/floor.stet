@@ -14,10 +14,11 @@ import ./promises {
   is_idle, is_next, is_objection_by, is_on_schedule, is_point_of_order, is_settled,
   is_waiting_or_called, is_wordless, item_after, item_after_time, keeps_bars, keeps_items,
   keeps_queues, keeps_topics, left_in_line, moves_on, notices, notices_for, notices_for_all,
-  open_after, opens_item, Proposal, queues_look_alike, runs_out, speaks_to, is_fresh, is_begun_item,
-  tells_of_turns, time_used, topic_news, turn_left, turn_left_by_all, upcoming_after, waits_on,
-  was_dropped, tells_of_expiry, closed_by, notices_by, begins, tells_of_items, after_limit,
-  calls_within_limit, keeps_everyone, limit_after, limit_news, charges_holder, has_turn_on,
+  open_after, opens_item, Proposal, queues_look_alike, runs_out, is_about_any, is_fresh,
+  is_begun_item, tells_of_turns, time_used, topic_news, turn_left, turn_left_by_all, upcoming_after,
+  waits_on, was_dropped, tells_of_expiry, closed_by, notices_by, begins, tells_of_items,
+  after_limit, calls_within_limit, keeps_everyone, limit_after, limit_news, charges_holder,
+  has_turn_on,
 }
 import ./refusal { Refusal }
 import ./words { Title, Words }
@@ -132,13 +133,13 @@ pub fn Floor.act(edit self, member: Member, action: Action) -> List<Event> fails
       or (action == :finish and member == turn.member)
       or (by_chair and (action == :cut(turn.member) or action == :close(turn.topic)))
       or (by_chair and action == :bar(turn.member) and turn.kind is :point_of_order)
-      or (by_chair and action is :begin(_) and speaks_to(turn, old @stack))
+      or (by_chair and action is :begin(_) and is_about_any(turn, old @stack))
   }
 
   claim if old @paused is some(turn) {
     has_turn(self, turn)
       or (by_chair and action == :close(turn.topic))
-      or (by_chair and action is :begin(_) and speaks_to(turn, old @stack))
+      or (by_chair and action is :begin(_) and is_about_any(turn, old @stack))
   }
 
   claim if succeeds and old @holder is some(turn) {
@@ -664,11 +665,8 @@ fn Floor.close(edit self, id: TopicId, chair: Member?, edit events: List<Event>)
   claim notices(events) == notices(old events) + notices_for(old @waiting, id)
   claim if has_distinct_tickets(old self) { has_distinct_tickets(self) }
 
-  if @paused?.topic == id { @end_paused_turn(:closed, edit events) }
-  if @holder is some(turn) and turn.topic == id and turn.kind is not :point_of_order {
-    @end_turn(:closed, edit events)
-  }
-
+  if subject_of(@paused) == id { @end_paused_turn(:closed, edit events) }
+  if subject_of(@holder) == id { @end_turn(:closed, edit events) }
   @stack.retain(topic => topic.id != id)
   events.push(:closed(id, chair))
   events += @waiting
@@ -799,10 +797,15 @@ fn Floor.turn_of(self, member: Member) -> Turn {
   if @holder is some(turn) and turn.member == member { turn } else { fail Refusal.not_your_floor }
 }
 
-// A paused turn counts, but a point of order doesn't, since it isn't about the topic.
+// The topic that a turn speaks to. A point of order is about procedure, so it has none.
+fn subject_of(turn: Turn?) -> TopicId? {
+  if turn?.kind == Kind.point_of_order { none } else { turn?.topic }
+}
+
+// A paused turn counts too.
 fn Floor.is_speaking_to(self, member: Member, id: TopicId) -> Bool {
-  turn = @paused else @holder else return false
-  turn.member == member and turn.topic == id and turn.kind is not :point_of_order
+  (@holder?.member == member and subject_of(@holder) == id)
+    or (@paused?.member == member and subject_of(@paused) == id)
 }
 
 fn Floor.end_turn(edit self, ending: Ending, edit events: List<Event>) {

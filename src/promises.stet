@@ -67,15 +67,15 @@ spec fn may_ask(floor: Floor, member: Member, purpose: Purpose) -> Bool {
   }
 }
 
-// The turn may be running or paused, and isn't a point of order.
-pub spec fn has_turn_on(floor: Floor, member: Member, id: TopicId) -> Bool {
-  is_turn_on(floor.holder, member, id) or is_turn_on(floor.paused, member, id)
+// A point of order is about procedure, whichever topic was current when it began.
+pub spec fn is_about(turn: Turn, id: TopicId) -> Bool {
+  turn.topic == id and turn.kind is :question | :reply | :new_topic
 }
 
-spec fn is_turn_on(turn: Turn?, member: Member, id: TopicId) -> Bool {
-  turn is some(it)
-    and (it.member, it.topic) == (member, id)
-    and it.kind is :question | :reply | :new_topic
+// The turn may be running or paused.
+pub spec fn has_turn_on(floor: Floor, member: Member, id: TopicId) -> Bool {
+  (floor.holder is some(turn) and turn.member == member and is_about(turn, id))
+    or (floor.paused is some(turn) and turn.member == member and is_about(turn, id))
 }
 
 // ## Who goes next

@@ -6,15 +6,15 @@ part of promises
 
 // What's left of a turn once this topic has closed.
 pub spec fn turn_left(turn: Turn?, id: TopicId) -> Turn? {
-  if turn?.topic == id and not is_point_of_order(turn) { none } else { turn }
+  if turn is some(it) and is_about(it, id) { none } else { turn }
 }
 
-pub spec fn speaks_to(turn: Turn, topics: [Topic]) -> Bool {
-  turn.kind is not :point_of_order and topics.any(topic => topic.id == turn.topic)
+pub spec fn is_about_any(turn: Turn, topics: [Topic]) -> Bool {
+  topics.any(topic => is_about(turn, topic.id))
 }
 
 pub spec fn turn_left_by_all(turn: Turn?, cleared: [Topic]) -> Turn? {
-  claim result == if turn is some(it) and speaks_to(it, cleared) { none } else { turn }
+  claim result == if turn is some(it) and is_about_any(it, cleared) { none } else { turn }
 
   if cleared.size == 0 { return turn }
   turn_left(turn_left_by_all(turn, cleared[1..]), cleared[0].id)
