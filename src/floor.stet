@@ -9,16 +9,16 @@ import ./events {
 }
 import ./member { Label, Member }
 import ./promises {
-  after_time, calls_from, calls_in_time, can_be_called, clearing, closing, closings,
-  floors_look_alike, has_distinct_tickets, has_turn, holds, in_line_after, is_allowed, is_expired,
-  is_idle, is_next, is_objection_by, is_on_schedule, is_point_of_order, is_settled,
-  is_waiting_or_called, is_wordless, item_after, item_after_time, keeps_bars, keeps_items,
-  keeps_queues, keeps_topics, left_in_line, moves_on, notices, notices_for, notices_for_all,
-  open_after, opens_item, Proposal, queues_look_alike, runs_out, is_about_any, is_fresh,
-  is_begun_item, tells_of_turns, time_used, topic_news, turn_left, turn_left_by_all, upcoming_after,
-  waits_on, was_dropped, tells_of_expiry, closed_by, notices_by, begins, tells_of_items,
-  after_limit, calls_within_limit, keeps_everyone, limit_after, limit_news, charges_holder,
-  has_turn_on,
+  after_limit, after_time, begins, calls_from, can_be_called, charges_holder, clearing, closed_by,
+  closed_for_time, closing, closings, floors_look_alike, has_distinct_tickets, has_turn,
+  has_turn_on, holds, in_line_after, is_about_any, is_accounted_for, is_allowed, is_begun_item,
+  is_expired, is_fresh, is_idle, is_next, is_objection_by, is_on_schedule, is_point_of_order,
+  is_settled, is_wordless, item_after, item_after_time, keeps_bars, keeps_everyone, keeps_items,
+  keeps_queues, keeps_rulings_and_numbers, keeps_time, keeps_topics, keeps_topics_in_time,
+  left_in_line, limit_after, limit_news, notices, notices_by, notices_for, notices_for_all,
+  only_moves_on, open_after, opens_item, Proposal, queues_look_alike, runs_out, tells_of_expiry,
+  tells_of_items, tells_of_turns, time_used, topic_news, turn_left, turn_left_by_all,
+  upcoming_after, waits_on, was_dropped,
 }
 import ./refusal { Refusal }
 import ./words { Title, Words }
@@ -103,9 +103,7 @@ pub fn Floor.new() -> Floor { Floor {} }
 pub fn Floor.act(edit self, member: Member, action: Action) -> List<Event> fails Refusal {
   claim succeeds == is_allowed(old self, member, action)
   claim if fails { identical(self, old self) }
-  claim if succeeds {
-    is_settled(self) and is_on_schedule(self) and calls_in_time(result, self)
-  }
+  claim if succeeds { is_settled(self) and keeps_time(self, result) }
 
   // The holder's words are always relayed, as theirs, and nobody else's ever are.
   claim if action is :say(_) { succeeds == holds(old self, member) }
@@ -166,7 +164,13 @@ pub fn Floor.act(edit self, member: Member, action: Action) -> List<Event> fails
   // These say just which topics close and open, and what becomes of the items.
   claim if succeeds and action is :begin(number) { begins(old self, member, number, self, result) }
   claim if succeeds and action is not :begin(_) {
-    moves_on(old self, open_after(old self, action), closed_by(member, action), self, result)
+    keeps_topics_in_time(
+      old self,
+      open_after(old self, action),
+      closed_by(member, action),
+      self,
+      result,
+    )
   }
 
   claim if succeeds and action is not :begin(_) {
@@ -198,9 +202,7 @@ pub fn Floor.act(edit self, member: Member, action: Action) -> List<Event> fails
 
   // Only LIMIT changes the limit. On a floor that any change has left, it does nothing else but cut
   // down the holder's turn.
-  claim if succeeds {
-    @limit == limit_after(old self, action) and calls_within_limit(result, self)
-  }
+  claim if succeeds { @limit == limit_after(old self, action) }
 
   claim if succeeds
       and action is :limit(_) | :lift_limit
@@ -234,7 +236,7 @@ pub fn Floor.act(edit self, member: Member, action: Action) -> List<Event> fails
   // told.
   claim if succeeds and action is :ask(purpose) {
     request = Request { ticket: @last_ticket, member, purpose }
-    is_waiting_or_called(self, request, result) or was_dropped(request, result)
+    is_accounted_for(request, self, result)
   }
 
   claim if succeeds {
@@ -242,8 +244,7 @@ pub fn Floor.act(edit self, member: Member, action: Action) -> List<Event> fails
       if action is :close(id) and waits_on(request, id) {
         result.has(:dropped(request.member, request.ticket, id)) and not @waiting.has(request)
       } else {
-        is_waiting_or_called(self, request, result)
-          or was_dropped(request, result)
+        is_accounted_for(request, self, result)
           or (action == :withdraw(request.ticket) and member == request.member)
           or (action is :bar(target) and is_objection_by(request, target))
       }
@@ -302,12 +303,7 @@ pub fn Floor.act(edit self, member: Member, action: Action) -> List<Event> fails
 
   spec halfway = self
   rest = @go_on()
-  proof turns_follow(after_limit(old @holder, action), old @paused, halfway, events, self, rest)
-  proof news_adds_up(events, rest)
-  proof items_follow(halfway, events, self, rest)
-  proof topics_follow(halfway, events, self, rest)
-  proof queues_follow(halfway, events, self, rest)
-  proof requests_follow(halfway, events, self, rest)
+  proof halves_add_up(after_limit(old @holder, action), old @paused, halfway, events, self, rest)
   events + rest
 }
 
@@ -320,13 +316,7 @@ fn Floor.carry_out(edit self, member: Member, action: Action) -> List<Event> fai
   }
 
   claim if succeeds and action is :begin(number) {
-    begins(old self, member, number, self, result)
-      and @waiting == left_in_line(old @waiting, old @stack)
-      and notices(result) == notices_for_all(old @waiting, old @stack)
-      and is_fresh(self)
-      and @holder == turn_left_by_all(old @holder, old @stack)
-      and @paused == turn_left_by_all(old @paused, old @stack)
-      and every request in old @waiting { @waiting.has(request) or was_dropped(request, result) }
+    has_just_begun(old self, member, number, self, result)
   }
 
   claim if succeeds and action is not :begin(_) {
@@ -424,16 +414,10 @@ fn Floor.carry_out(edit self, member: Member, action: Action) -> List<Event> fai
 
 // Ends every change. The agenda moves first, so that nobody is called to a topic that's closing.
 fn Floor.go_on(edit self) -> List<Event> {
-  claim is_settled(self), is_on_schedule(self), is_wordless(result, self)
-  claim calls_in_time(result, self), calls_within_limit(result, self)
-  claim every request in old @waiting {
-    is_waiting_or_called(self, request, result) or was_dropped(request, result)
-  }
-
-  claim keeps_queues(old @waiting, [], if runs_out(result) { old @stack } else { [] }, self, result)
+  claim is_settled(self), keeps_time(self, result), is_wordless(result, self)
+  claim only_moves_on(old self, old @waiting, old @under_way, self, result)
+  claim every request in old @waiting { is_accounted_for(request, self, result) }
   claim if has_distinct_tickets(old self) { has_distinct_tickets(self) }
-  claim moves_on(old self, old @stack, [], self, result)
-  claim keeps_items(old @upcoming, old @under_way, old @stack, self, result)
   claim tells_of_turns(old @holder, old @paused, self, result)
   claim if old @holder is some(turn) { has_turn(self, turn) }
   claim if old @paused is some(turn) { has_turn(self, turn) }
@@ -469,36 +453,36 @@ fn Floor.check_is_chair(self, member: Member) {
 
 // A member who hangs up gives up their turn and their requests.
 pub fn Floor.leave(edit self, member: Member) -> List<Event> {
-  claim is_settled(self), is_on_schedule(self), is_wordless(result, self)
-  claim calls_in_time(result, self), calls_within_limit(result, self)
   claim @holder?.member != member, @paused?.member != member
+  spec line = (old @waiting).filter(request => request.member != member)
+  claim only_moves_on(old self, line, old @under_way, self, result)
 
   // Nobody else loses anything.
   claim if old @holder is some(turn) and turn.member != member { has_turn(self, turn) }
   claim if old @paused is some(turn) and turn.member != member { has_turn(self, turn) }
   claim every request in old @waiting {
-    request.member == member
-      or is_waiting_or_called(self, request, result)
-      or was_dropped(request, result)
+    request.member == member or is_accounted_for(request, self, result)
   }
 
-  spec line = (old @waiting).filter(request => request.member != member)
-  claim keeps_queues(line, [], if runs_out(result) { old @stack } else { [] }, self, result)
-  claim if has_distinct_tickets(old self) { has_distinct_tickets(self) }
-  claim @last_ticket == old @last_ticket, @last_item == old @last_item
-  claim moves_on(old self, old @stack, [], self, result)
-  claim keeps_items(old @upcoming, old @under_way, old @stack, self, result)
   claim if is_idle(old self) { identical(self, old self) }
+
+  // The rest is as for any change.
+  claim is_settled(self), keeps_time(self, result), is_wordless(result, self)
   claim tells_of_turns(old @holder, old @paused, self, result)
-  claim identical(@ms_by_organization, old @ms_by_organization), @setup == old @setup
-  claim @barred == old @barred, @limit == old @limit
+  claim keeps_rulings_and_numbers(old self, self), @setup == old @setup
+  claim identical(@ms_by_organization, old @ms_by_organization)
+  claim if has_distinct_tickets(old self) { has_distinct_tickets(self) }
 
   events = @drop_member(member)
-  events + @go_on()
+  spec halfway = self
+  rest = @go_on()
+  proof halves_add_up(old @holder, old @paused, halfway, events, self, rest)
+  events + rest
 }
 
 fn Floor.drop_member(edit self, member: Member) -> List<Event> {
   claim if is_idle(old self) { identical(self, old self) }
+  claim if has_distinct_tickets(old self) { has_distinct_tickets(self) }
 
   var events = List<Event>()
   @waiting.retain(request => request.member != member)
@@ -510,23 +494,6 @@ fn Floor.drop_member(edit self, member: Member) -> List<Event> {
 // Counts this much time against the holder and the item. If that ends the turn, the rest counts
 // against no member, since the next speaker hasn't been told yet.
 pub fn Floor.pass_time(edit self, ms: Size, is_attended: Bool) -> List<Event> {
-  claim if is_settled(old self) { is_settled(self) }
-  claim is_on_schedule(self), is_wordless(result, self), calls_in_time(result, self)
-  claim every request in old @waiting {
-    is_waiting_or_called(self, request, result) or was_dropped(request, result)
-  }
-
-  claim keeps_queues(old @waiting, [], if runs_out(result) { old @stack } else { [] }, self, result)
-  claim if has_distinct_tickets(old self) { has_distinct_tickets(self) }
-  claim @last_ticket == old @last_ticket, @last_item == old @last_item
-  claim moves_on(old self, old @stack, [], self, result)
-
-  // The item loses just the time for which its clock ran, and the room is told if that was the
-  // last.
-  spec item = item_after_time(old self, ms, is_attended)
-  claim keeps_items(old @upcoming, item, old @stack, self, result)
-  claim tells_of_expiry(old @under_way, item, result)
-
   // The clock runs for the holder, and stands still for a speaker who was interrupted.
   claim if old @holder is some(turn) {
     if ms < turn.ms_left {
@@ -537,10 +504,21 @@ pub fn Floor.pass_time(edit self, ms: Size, is_attended: Bool) -> List<Event> {
   }
 
   claim if old @paused is some(turn) { has_turn(self, turn) }
-  claim tells_of_turns(after_time(old @holder, ms), old @paused, self, result)
-  claim @setup == old @setup, @barred == old @barred
-  claim @limit == old @limit, calls_within_limit(result, self)
   claim charges_holder(old self, ms, self)
+
+  // The item loses just the time for which its clock ran, and the room is told if that was the
+  // last.
+  spec item = item_after_time(old self, ms, is_attended)
+  claim only_moves_on(old self, old @waiting, item, self, result)
+  claim tells_of_expiry(old @under_way, item, result)
+
+  // The rest is as for any change.
+  claim if is_settled(old self) { is_settled(self) }
+  claim keeps_time(self, result), is_wordless(result, self)
+  claim tells_of_turns(after_time(old @holder, ms), old @paused, self, result)
+  claim keeps_rulings_and_numbers(old self, self), @setup == old @setup
+  claim every request in old @waiting { is_accounted_for(request, self, result) }
+  claim if has_distinct_tickets(old self) { has_distinct_tickets(self) }
 
   if @holder is none and @under_way is none { return [] }
   events = @run_clocks(ms, is_attended)
@@ -550,7 +528,7 @@ pub fn Floor.pass_time(edit self, ms: Size, is_attended: Bool) -> List<Event> {
   prove every event in events { event is :ended(_, _) | :expired(_) }
   rest = @go_on()
   prove rest.filter(event => event is :expired(_)) == []
-  proof turns_follow(after_time(old @holder, ms), old @paused, halfway, events, self, rest)
+  proof halves_add_up(after_time(old @holder, ms), old @paused, halfway, events, self, rest)
   events + rest
 }
 
@@ -585,13 +563,11 @@ pub fn Floor.reconvene(edit self, take setup: Setup) -> List<Event> {
   claim tells_of_turns(old @holder, old @paused, self, result)
 
   // Each organization's time, the bars, the limit and the numbering are all kept.
-  claim identical(@ms_by_organization, old @ms_by_organization), @barred == old @barred
-  claim @setup == old setup, @last_ticket == old @last_ticket, @last_item == old @last_item
-  claim @limit == old @limit
+  claim identical(@ms_by_organization, old @ms_by_organization)
+  claim keeps_rulings_and_numbers(old self, self), @setup == old setup
 
   // So are the open topics and the items, unless one had expired.
-  claim moves_on(old self, old @stack, [], self, result), notices(result) == []
-  claim keeps_items(old @upcoming, old @under_way, old @stack, self, result)
+  claim only_moves_on(old self, [], old @under_way, self, result)
   claim if is_on_schedule(old self) and not is_expired(old @under_way) {
     identical(self, Floor { ..old self, setup: old setup, holder: none, paused: none, waiting: [] })
       and every event in result { event is :ended(_, :left) }
@@ -614,11 +590,9 @@ pub fn Floor.adjourn(edit self, ms: Size, is_attended: Bool) -> List<Event> {
 
   // The time is counted as for any tick, and the same is kept as for any restart.
   spec item = item_after_time(old self, ms, is_attended)
-  claim keeps_items(old @upcoming, item, old @stack, self, result)
-  claim moves_on(old self, old @stack, [], self, result), notices(result) == []
+  claim only_moves_on(old self, [], item, self, result)
   claim charges_holder(old self, ms, self)
-  claim @barred == old @barred, @limit == old @limit, @setup == old @setup
-  claim @last_ticket == old @last_ticket, @last_item == old @last_item
+  claim keeps_rulings_and_numbers(old self, self), @setup == old @setup
 
   events = @run_clocks(ms, is_attended)
   events + @reconvene(@setup)

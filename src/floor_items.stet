@@ -20,16 +20,7 @@ fn Floor.remove_upcoming(edit self, number: ItemNumber) -> Item {
 // ## Opening and ending
 
 fn Floor.begin(edit self, number: ItemNumber, chair: Member) -> List<Event> {
-  claim if succeeds {
-    begins(old self, chair, number, self, result)
-      and @waiting == left_in_line(old @waiting, old @stack)
-      and notices(result) == notices_for_all(old @waiting, old @stack)
-      and is_fresh(self)
-      and @holder == turn_left_by_all(old @holder, old @stack)
-      and @paused == turn_left_by_all(old @paused, old @stack)
-      and tells_of_turns(old @holder, old @paused, self, result)
-      and every request in old @waiting { @waiting.has(request) or was_dropped(request, result) }
-  }
+  claim if succeeds { has_just_begun(old self, chair, number, self, result) }
 
   item = @remove_upcoming(number)
   var events = @clear_stack(chair)
@@ -39,9 +30,7 @@ fn Floor.begin(edit self, number: ItemNumber, chair: Member) -> List<Event> {
 
 // Ends the item that's under way if it's over, and then opens the next.
 fn Floor.follow_agenda(edit self) -> List<Event> {
-  claim keeps_queues(old @waiting, [], if runs_out(result) { old @stack } else { [] }, self, result)
-  claim moves_on(old self, old @stack, [], self, result)
-  claim keeps_items(old @upcoming, old @under_way, old @stack, self, result)
+  claim only_moves_on(old self, old @waiting, old @under_way, self, result)
   claim @holder == old @holder, @paused == old @paused
   claim if is_on_schedule(old self) { identical(self, old self) and result == [] }
   claim every event in result {

@@ -2,13 +2,28 @@
 // `rest`. These lemmas carry what's known of each half over to the whole.
 part of floor
 
-proof fn news_adds_up(first: [Event], rest: [Event]) {
-  claim runs_out(first + rest) == (runs_out(first) or runs_out(rest))
-  claim topic_news(first + rest) == topic_news(first) + topic_news(rest)
-  claim notices(first + rest) == notices(first) + notices(rest)
+// BEGIN has cleared the stack and opened its item, and nobody has been called yet.
+spec fn has_just_begun(
+  before: Floor,
+  chair: Member,
+  number: ItemNumber,
+  after: Floor,
+  events: [Event],
+) -> Bool {
+  begins(before, chair, number, after, events)
+    and after.waiting == left_in_line(before.waiting, before.stack)
+    and notices(events) == notices_for_all(before.waiting, before.stack)
+    and is_fresh(after)
+    and after.holder == turn_left_by_all(before.holder, before.stack)
+    and after.paused == turn_left_by_all(before.paused, before.stack)
+    and tells_of_turns(before.holder, before.paused, after, events)
+    and every request in before.waiting {
+      after.waiting.has(request) or was_dropped(request, events)
+    }
 }
 
-proof fn turns_follow(
+// `holder` and `paused` are the turns from before the change.
+proof fn halves_add_up(
   holder: Turn?,
   paused: Turn?,
   halfway: Floor,
@@ -16,55 +31,27 @@ proof fn turns_follow(
   after: Floor,
   rest: [Event],
 ) {
-  require tells_of_turns(holder, paused, halfway, first)
+  require tells_of_turns(holder, paused, halfway, first), not runs_out(first)
   require every event in first { event is not :granted(_) | :paused(_) | :resumed(_) }
   require tells_of_turns(halfway.holder, halfway.paused, after, rest)
-  claim tells_of_turns(holder, paused, after, first + rest)
-}
+  require only_moves_on(halfway, halfway.waiting, halfway.under_way, after, rest)
+  require every request in halfway.waiting { is_accounted_for(request, after, rest) }
 
-proof fn items_follow(halfway: Floor, first: [Event], after: Floor, rest: [Event]) {
-  require not runs_out(first)
-  require keeps_items(halfway.upcoming, halfway.under_way, halfway.stack, after, rest)
-  claim keeps_items(halfway.upcoming, halfway.under_way, halfway.stack, after, first + rest)
+  spec events = first + rest
+  claim tells_of_turns(holder, paused, after, events)
+  claim runs_out(events) == runs_out(rest)
+  claim topic_news(events) == topic_news(first) + topic_news(rest)
+  claim notices(events) == notices(first) + notices(rest)
+  claim keeps_topics_in_time(halfway, halfway.stack, topic_news(first), after, events)
+  claim keeps_items(halfway.upcoming, halfway.under_way, halfway.stack, after, events)
   claim every item in halfway.upcoming {
-    after.upcoming.has(item) or opens_item(item, after, first + rest)
-  }
-}
-
-proof fn topics_follow(halfway: Floor, first: [Event], after: Floor, rest: [Event]) {
-  require not runs_out(first)
-  require moves_on(halfway, halfway.stack, [], after, rest)
-  claim moves_on(halfway, halfway.stack, topic_news(first), after, first + rest)
-}
-
-proof fn queues_follow(halfway: Floor, first: [Event], after: Floor, rest: [Event]) {
-  require first.count(event => event is :granted(_)) == 0
-  require keeps_queues(
-    halfway.waiting,
-    [],
-    if runs_out(rest) { halfway.stack } else { [] },
-    after,
-    rest,
-  )
-  claim keeps_queues(
-    halfway.waiting,
-    notices(first),
-    if runs_out(rest) { halfway.stack } else { [] },
-    after,
-    first + rest,
-  )
-}
-
-proof fn requests_follow(halfway: Floor, first: [Event], after: Floor, rest: [Event]) {
-  require every request in halfway.waiting {
-    is_waiting_or_called(after, request, rest) or was_dropped(request, rest)
+    after.upcoming.has(item) or opens_item(item, after, events)
   }
 
-  claim every request in halfway.waiting {
-    is_waiting_or_called(after, request, first + rest) or was_dropped(request, first + rest)
-  }
-
+  spec cleared = closed_for_time(halfway.stack, rest)
+  claim keeps_queues(halfway.waiting, notices(first), cleared, after, events)
+  claim every request in halfway.waiting { is_accounted_for(request, after, events) }
   claim every request: Request {
-    if was_dropped(request, first) { was_dropped(request, first + rest) }
+    if was_dropped(request, first) { was_dropped(request, events) }
   }
 }

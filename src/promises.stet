@@ -8,6 +8,34 @@ import ./events {
 import ./floor { Action, Floor, TurnLengths }
 import ./member { Member }
 
+// ## What every change has in common
+
+// Nothing happens to the requests in `line`, the topics or the items but what the meeting does by
+// itself: an item that's over ends, the next one opens, and the first in line is called. `item` is
+// the one that was under way, with the time that it now has.
+pub spec fn only_moves_on(
+  before: Floor,
+  line: [Request],
+  item: OpenItem?,
+  after: Floor,
+  events: [Event],
+) -> Bool {
+  keeps_queues(line, [], closed_for_time(before.stack, events), after, events)
+    and keeps_topics_in_time(before, before.stack, [], after, events)
+    and keeps_items(before.upcoming, item, before.stack, after, events)
+}
+
+// No item is left overdue, and no turn begins that the item's clock or the limit rules out.
+pub spec fn keeps_time(after: Floor, events: [Event]) -> Bool {
+  is_on_schedule(after) and calls_in_time(events, after) and calls_within_limit(events, after)
+}
+
+// The bars and the limit are as they were, and no ticket or item's number is used up.
+pub spec fn keeps_rulings_and_numbers(before: Floor, after: Floor) -> Bool {
+  (after.barred, after.limit) == (before.barred, before.limit)
+    and (after.last_ticket, after.last_item) == (before.last_ticket, before.last_item)
+}
+
 // ## Who is heard
 
 pub spec fn holds(floor: Floor, member: Member) -> Bool {
@@ -133,7 +161,7 @@ pub spec fn is_next(floor: Floor, request: Request) -> Bool {
   }
 }
 
-pub spec fn is_waiting_or_called(floor: Floor, request: Request, events: [Event]) -> Bool {
+spec fn is_waiting_or_called(floor: Floor, request: Request, events: [Event]) -> Bool {
   floor.waiting.has(request)
     or (floor.holder is some(turn) and events.has(:granted(turn)) and is_for(floor, turn, request))
 }
@@ -239,6 +267,11 @@ pub spec fn was_dropped(request: Request, events: [Event]) -> Bool {
     and events.has(:dropped(request.member, request.ticket, id))
 }
 
+// The request is still waiting, has been given the floor, or was dropped with a notice.
+pub spec fn is_accounted_for(request: Request, after: Floor, events: [Event]) -> Bool {
+  is_waiting_or_called(after, request, events) or was_dropped(request, events)
+}
+
 // Those in `line` keep their places, unless their topic is one of those `cleared` from the stack.
 // Each of those gets a notice, and the only other notices are the `earlier` ones.
 pub spec fn keeps_queues(
@@ -299,7 +332,7 @@ pub spec fn keeps_topics(
 }
 
 // The same, unless time runs out, which closes all that were still `open`.
-pub spec fn moves_on(
+pub spec fn keeps_topics_in_time(
   before: Floor,
   open: [Topic],
   closed: [Event],

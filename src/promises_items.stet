@@ -143,6 +143,11 @@ pub spec fn begins(
 // Some topic is closed for lack of time.
 pub spec fn runs_out(events: [Event]) -> Bool { events.any(event => event is :closed(_, none)) }
 
+// If time runs out, it closes all the topics that were `open`.
+pub spec fn closed_for_time(open: [Topic], events: [Event]) -> [Topic] {
+  if runs_out(events) { open } else { [] }
+}
+
 // The items stay as they are until the one under way has no topic left `open`, and then the first
 // that's upcoming opens. Time only runs out on an expired item, when no turn is left to go on.
 pub spec fn keeps_items(
