@@ -4,21 +4,30 @@ part floor_items, floor_lemmas, floor_privacy
 
 import server/store
 import ./events {
-  agenda, Ending, Event, Item, ItemMs, ItemMsLeft, ItemNumber, Kind, LimitMs, OpenItem, Purpose,
-  Request, Ticket, Topic, TopicId, Turn, TurnMs,
+  agenda, Ending, Event, Item, ItemMs, ItemNumber, Kind, LimitMs, OpenItem, Purpose, Request,
+  Ticket, Topic, TopicId, Turn, TurnMs,
 }
 import ./member { Label, Member }
-import ./promises {
-  after_limit, after_time, begins, calls_from, can_be_called, charges_holder, clearing, closed_by,
-  closed_for_time, closing, closings, floors_look_alike, has_distinct_tickets, has_turn,
-  has_turn_on, holds, in_line_after, is_about_any, is_accounted_for, is_allowed, is_begun_item,
-  is_expired, is_fresh, is_idle, is_next, is_objection_by, is_on_schedule, is_point_of_order,
-  is_settled, is_wordless, item_after, item_after_time, keeps_bars, keeps_everyone, keeps_items,
-  keeps_queues, keeps_rulings_and_numbers, keeps_time, keeps_topics, keeps_topics_in_time,
-  left_in_line, limit_after, limit_news, notices, notices_by, notices_for, notices_for_all,
-  only_moves_on, open_after, opens_item, Proposal, queues_look_alike, runs_out, tells_of_expiry,
-  tells_of_items, tells_of_turns, time_used, topic_news, turn_left, turn_left_by_all,
-  upcoming_after, waits_on, was_dropped,
+import ./promises/allowed { is_allowed }
+import ./promises/bars { is_objection_by, keeps_bars }
+import ./promises/changes {
+  is_idle, is_settled, keeps_rulings_and_numbers, keeps_time, only_moves_on,
+}
+import ./promises/clearing { closing, turn_left }
+import ./promises/items {
+  begins, is_begun_item, is_expired, is_fresh, is_on_schedule, item_after, item_after_time,
+  keeps_items, opens_item, runs_out, tells_of_expiry, tells_of_items, upcoming_after,
+}
+import ./promises/limit { after_limit, keeps_everyone, limit_after, limit_news }
+import ./promises/queues {
+  calls_from, can_be_called, has_distinct_tickets, in_line_after, is_accounted_for, is_next,
+  keeps_queues, notices, notices_by, notices_for, waits_on, was_dropped,
+}
+import ./promises/speech { holds, is_wordless }
+import ./promises/topics { closed_by, keeps_topics, keeps_topics_in_time, open_after, topic_news }
+import ./promises/turns {
+  after_time, charges_holder, has_turn, has_turn_on, is_about_any, is_point_of_order,
+  tells_of_turns,
 }
 import ./refusal { Refusal }
 import ./words { Title, Words }

@@ -2,6 +2,15 @@
 // `rest`. These lemmas carry what's known of each half over to the whole.
 part of floor
 
+import ./events { Event, ItemNumber, Request, Turn }
+import ./member { Member }
+import ./promises/changes { only_moves_on }
+import ./promises/clearing { left_in_line, notices_for_all, turn_left_by_all }
+import ./promises/items { begins, closed_for_time, is_fresh, keeps_items, opens_item, runs_out }
+import ./promises/queues { is_accounted_for, keeps_queues, notices, was_dropped }
+import ./promises/topics { keeps_topics_in_time, topic_news }
+import ./promises/turns { tells_of_turns }
+
 // BEGIN has cleared the stack and opened its item, and nobody has been called yet.
 spec fn has_just_begun(
   before: Floor,

@@ -3,7 +3,7 @@
 // from the record alone, and floor_privacy.stet covers what goes into that.
 import ./commands
 import ./minutes
-import ./promises { floors_look_alike, Proposal }
+import ./promises/secrets { floors_look_alike, Proposal }
 import ./state { State }
 
 pub spec fn states_look_alike(a: State, b: State, secret: Proposal) -> Bool {

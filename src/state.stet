@@ -5,7 +5,8 @@ import server/store
 import ./events { Event, Item, TopicId }
 import ./floor { Action, Floor, Setup }
 import ./member { Member }
-import ./promises { is_allowed, is_idle }
+import ./promises/allowed { is_allowed }
+import ./promises/changes { is_idle }
 import ./refusal { Refusal }
 
 // A place in the record, counting from 0.

@@ -1,77 +1,11 @@
-// The terms for the rules of the timed agenda.
-part of promises
-
-// ## Clearing the stack
-// `cleared` has the topics that close, in the stack's order, so its first is the last to close.
-
-// What's left of a turn once this topic has closed.
-pub spec fn turn_left(turn: Turn?, id: TopicId) -> Turn? {
-  if turn is some(it) and is_about(it, id) { none } else { turn }
-}
-
-pub spec fn is_about_any(turn: Turn, topics: [Topic]) -> Bool {
-  topics.any(topic => is_about(turn, topic.id))
-}
-
-pub spec fn turn_left_by_all(turn: Turn?, cleared: [Topic]) -> Turn? {
-  claim result == if turn is some(it) and is_about_any(it, cleared) { none } else { turn }
-
-  if cleared.size == 0 { return turn }
-  turn_left(turn_left_by_all(turn, cleared[1..]), cleared[0].id)
-}
-
-pub spec fn left_in_line(line: [Request], cleared: [Topic]) -> [Request] {
-  claim every request in result { line.has(request) }
-
-  if cleared.size == 0 { return line }
-  left_in_line(line, cleared[1..]).filter(request => not waits_on(request, cleared[0].id))
-}
-
-pub spec fn notices_for_all(line: [Request], cleared: [Topic]) -> [Event] {
-  claim if line == [] { result == [] }
-
-  if cleared.size == 0 { return [] }
-  notices_for_all(line, cleared[1..]) + notices_for(left_in_line(line, cleared[1..]), cleared[0].id)
-}
-
-pub spec fn closings(cleared: [Topic], chair: Member?) -> [Event] {
-  if cleared.size == 0 { return [] }
-  closings(cleared[1..], chair) + [Event.closed(cleared[0].id, chair)]
-}
-
-spec fn ending(turn: Turn?, id: TopicId) -> [Event] {
-  if turn is some(it) and turn_left(turn, id) is none { [Event.ended(it, :closed)] } else { [] }
-}
-
-// All that's told of one topic's closing.
-pub spec fn closing(
-  holder: Turn?,
-  paused: Turn?,
-  line: [Request],
-  id: TopicId,
-  chair: Member?,
-) -> [Event] {
-  ending(paused, id) + ending(holder, id) + [:closed(id, chair)] + notices_for(line, id)
-}
-
-// The same for each topic in turn.
-pub spec fn clearing(
-  holder: Turn?,
-  paused: Turn?,
-  line: [Request],
-  cleared: [Topic],
-  chair: Member?,
-) -> [Event] {
-  if cleared.size == 0 { return [] }
-  above = cleared[1..]
-  clearing(holder, paused, line, above, chair) + closing(
-    turn_left_by_all(holder, above),
-    turn_left_by_all(paused, above),
-    left_in_line(line, above),
-    cleared[0].id,
-    chair,
-  )
-}
+// The agenda's timed items.
+import ../events { Event, Item, ItemNumber, OpenItem, Topic }
+import ../floor { Action, Floor }
+import ../member { Member }
+import ./clearing { closings }
+import ./queues { waits_on }
+import ./topics { keeps_topics, top_of }
+import ./turns { is_point_of_order }
 
 // ## Listing
 
@@ -186,11 +120,6 @@ pub spec fn is_fresh(floor: Floor) -> Bool {
   floor.stack.size > 0
     and not is_expired(floor.under_way)
     and every request in floor.waiting { not waits_on(request, top_of(floor.stack)) }
-}
-
-// Nobody is speaking or waiting, and no item is due to end.
-pub spec fn is_idle(floor: Floor) -> Bool {
-  floor.holder is none and floor.paused is none and floor.waiting == [] and is_on_schedule(floor)
 }
 
 // ## The clock
