@@ -9,25 +9,23 @@ import ./events {
 }
 import ./member { Label, Member }
 import ./promises/allowed { is_allowed }
-import ./promises/bars { is_objection_by, keeps_bars }
+import ./promises/bars { obeys_bar_rules }
 import ./promises/changes {
-  is_idle, is_settled, keeps_rulings_and_numbers, keeps_time, only_moves_on,
+  Act, is_idle, is_settled, keeps_rulings_and_numbers, keeps_time, only_moves_on,
 }
 import ./promises/clearing { closing, turn_left }
 import ./promises/items {
-  begins, is_begun_item, is_expired, is_fresh, is_on_schedule, item_after, item_after_time,
-  keeps_items, opens_item, runs_out, tells_of_expiry, tells_of_items, upcoming_after,
+  is_expired, is_on_schedule, item_after_time, obeys_item_rules, tells_of_expiry,
 }
-import ./promises/limit { after_limit, keeps_everyone, limit_after, limit_news }
+import ./promises/limit { obeys_limit_rules }
 import ./promises/queues {
-  calls_from, can_be_called, has_distinct_tickets, in_line_after, is_accounted_for, is_next,
-  keeps_queues, notices, notices_by, notices_for, waits_on, was_dropped,
+  calls_from, can_be_called, has_distinct_tickets, is_accounted_for, is_next, notices, notices_for,
+  obeys_queue_rules, waits_on,
 }
-import ./promises/speech { holds, is_wordless }
-import ./promises/topics { closed_by, keeps_topics, keeps_topics_in_time, open_after, topic_news }
+import ./promises/speech { holds, is_wordless, obeys_speech_rules }
+import ./promises/topics { keeps_topics, obeys_topic_rules, topic_news }
 import ./promises/turns {
-  after_time, charges_holder, has_turn, has_turn_on, is_about_any, is_point_of_order,
-  tells_of_turns,
+  after_time, charges_holder, has_turn, is_point_of_order, obeys_turn_rules, tells_of_turns,
 }
 import ./refusal { Refusal }
 import ./words { Title, Words }
@@ -110,123 +108,16 @@ pub fn Floor.new() -> Floor { Floor {} }
 
 // Does what a member asks, and returns what happened.
 pub fn Floor.act(edit self, member: Member, action: Action) -> List<Event> fails Refusal {
+  // A command is accepted exactly when the rules allow it, and a refused one changes nothing.
   claim succeeds == is_allowed(old self, member, action)
   claim if fails { identical(self, old self) }
-  claim if succeeds { is_settled(self) and keeps_time(self, result) }
 
-  // The holder's words are always relayed, as theirs, and nobody else's ever are.
+  // The holder may always speak, and nobody else may.
   claim if action is :say(_) { succeeds == holds(old self, member) }
-  claim if succeeds {
-    if action is :say(words) {
-      result.size >= 1
-        and result[0] is :said(turn, relayed)
-        and turn.member == member
-        and relayed == words
-        and is_wordless(result[1..], self)
-    } else {
-      is_wordless(result, self)
-    }
-  }
 
-  // A turn keeps exactly the time that it has, unless its speaker or a chair ends it, or LIMIT
-  // cuts it down while it's running.
-  spec by_chair = (old @setup).chairs.has(member)
-  claim if old @holder is some(turn) {
-    has_turn(self, turn)
-      or (by_chair
-        and action is :limit(_)
-        and after_limit(turn, action) is some(cut)
-        and has_turn(self, cut))
-      or (action == :finish and member == turn.member)
-      or (by_chair and (action == :cut(turn.member) or action == :close(turn.topic)))
-      or (by_chair and action == :bar(turn.member) and turn.kind is :point_of_order)
-      or (by_chair and action is :begin(_) and is_about_any(turn, old @stack))
-  }
-
-  claim if old @paused is some(turn) {
-    has_turn(self, turn)
-      or (by_chair and action == :close(turn.topic))
-      or (by_chair and action is :begin(_) and is_about_any(turn, old @stack))
-  }
-
-  claim if succeeds and old @holder is some(turn) {
-    (if action is :finish { result.has(:ended(turn, :done)) })
-      and (if action is :cut(_) { result.has(:ended(turn, :cut)) })
-      and if action == :bar(turn.member) and turn.kind is :point_of_order {
-        result.has(:ended(turn, :cut))
-      }
-  }
-
-  claim if succeeds {
-    tells_of_turns(after_limit(old @holder, action), old @paused, self, result)
-  }
-
-  claim identical(@ms_by_organization, old @ms_by_organization), @setup == old @setup
-
-  // A topic stays open until a chair closes it, or its item runs out of time.
-  claim every topic in old @stack {
-    @stack.has(topic)
-      or (by_chair and (action == :close(topic.id) or action is :begin(_)))
-      or (succeeds and runs_out(result) and is_expired(old @under_way))
-  }
-
-  // These say just which topics close and open, and what becomes of the items.
-  claim if succeeds and action is :begin(number) { begins(old self, member, number, self, result) }
-  claim if succeeds and action is not :begin(_) {
-    keeps_topics_in_time(
-      old self,
-      open_after(old self, action),
-      closed_by(member, action),
-      self,
-      result,
-    )
-  }
-
-  claim if succeeds and action is not :begin(_) {
-    keeps_items(
-      upcoming_after(old self, member, action),
-      item_after(old self, action),
-      open_after(old self, action),
-      self,
-      result,
-    )
-  }
-
-  claim if succeeds { tells_of_items(old self, member, action, self, result) }
-
-  // No item goes missing without the room being told why.
-  claim if succeeds {
-    every item in old @upcoming {
-      @upcoming.has(item)
-        or opens_item(item, self, result)
-        or (by_chair
-          and action == :strike(item.number)
-          and result.first() == Event.struck(item.number, member))
-    }
-  }
-
-  // Only BAR and UNBAR change who is barred, and the room hears of that first.
-  claim if succeeds { keeps_bars(old self, member, action, self, result) }
+  // A barred member's point of order is refused. Anyone else's is taken up or waits for another,
+  // unless they have the floor.
   claim if action == :ask(:point_of_order) and (old @barred).has(member) { fails Refusal.barred }
-
-  // Only LIMIT changes the limit. On a floor that any change has left, it does nothing else but cut
-  // down the holder's turn.
-  claim if succeeds { @limit == limit_after(old self, action) }
-
-  claim if succeeds
-      and action is :limit(_) | :lift_limit
-      and is_settled(old self)
-      and is_on_schedule(old self) {
-    keeps_everyone(old self, self)
-      and identical(self, Floor {
-        ..old self,
-        limit: @limit,
-        holder: after_limit(old @holder, action),
-      })
-      and result == limit_news(old self, member, action)
-  }
-
-  // A point of order from anyone else but the holder is taken up, or is already waiting.
   claim if action == :ask(:point_of_order)
       and not (old @barred).has(member)
       and is_settled(old self)
@@ -234,55 +125,18 @@ pub fn Floor.act(edit self, member: Member, action: Action) -> List<Event> fails
     is_point_of_order(@holder)
   }
 
-  // Nobody joins the queue for a question or a reply behind their own turn on that topic.
-  claim every request in @waiting {
-    if request.purpose is :question(id) | :reply(id) and has_turn_on(old self, request.member, id) {
-      (old @waiting).has(request)
-    }
-  }
+  // An accepted command obeys the rules of each subject.
+  claim fails or obeys_speech_rules(Act(old self, member, action, self, result))
+  claim fails or obeys_turn_rules(Act(old self, member, action, self, result))
+  claim fails or obeys_queue_rules(Act(old self, member, action, self, result))
+  claim fails or obeys_topic_rules(Act(old self, member, action, self, result))
+  claim fails or obeys_item_rules(Act(old self, member, action, self, result))
+  claim fails or obeys_bar_rules(Act(old self, member, action, self, result))
+  claim fails or obeys_limit_rules(Act(old self, member, action, self, result))
 
-  // A request never vanishes. It waits until it's called, withdrawn or barred, or its member is
-  // told.
-  claim if succeeds and action is :ask(purpose) {
-    request = Request { ticket: @last_ticket, member, purpose }
-    is_accounted_for(request, self, result)
-  }
-
-  claim if succeeds {
-    every request in old @waiting {
-      if action is :close(id) and waits_on(request, id) {
-        result.has(:dropped(request.member, request.ticket, id)) and not @waiting.has(request)
-      } else {
-        is_accounted_for(request, self, result)
-          or (action == :withdraw(request.ticket) and member == request.member)
-          or (action is :bar(target) and is_objection_by(request, target))
-      }
-    }
-  }
-
-  // No request appears unasked, and one that's called leaves its queue. There's one notice for each
-  // request that was waiting on a topic as it closed, and no other.
-  claim if succeeds {
-    cleared = if action is :begin(_) or runs_out(result) {
-      open_after(old self, action)
-    } else {
-      []
-    }
-
-    keeps_queues(
-      in_line_after(old self, member, action),
-      notices_by(old self, action),
-      cleared,
-      self,
-      result,
-    )
-  }
-
-  claim if succeeds {
-    @last_ticket == old @last_ticket + if action is :ask(_) { 1 } else { 0 }
-  }
-
-  claim if has_distinct_tickets(old self) { has_distinct_tickets(self) }
+  // The rest is as for any change.
+  claim if succeeds { is_settled(self) and keeps_time(self, result) }
+  claim @setup == old @setup
 
   // This is for the proofs in floor_privacy.stet, which take the two halves in turn.
   claim match before_calling(old self, :act(member, action)) {
@@ -292,72 +146,19 @@ pub fn Floor.act(edit self, member: Member, action: Action) -> List<Event> fails
     :refused(reason) => fails given and given == reason
   }
 
-  // carry_out's claims only have what's hard to see from its code.
-  proof unfold Floor.carry_out
   events = @carry_out(member, action)
-
-  // These two steps spare the prover a long search.
-  prove every request in old @waiting {
-    @waiting.has(request)
-      or was_dropped(request, events)
-      or (action == :withdraw(request.ticket) and member == request.member)
-      or (action is :bar(target) and is_objection_by(request, target))
-  }
-
-  prove every item in old @upcoming {
-    @upcoming.has(item)
-      or (action is :begin(_) and opens_item(item, self, events))
-      or action == :strike(item.number)
-  }
-
-  spec halfway = self
+  spec half = Act(old self, member, action, self, events)
   rest = @go_on()
-  proof halves_add_up(after_limit(old @holder, action), old @paused, halfway, events, self, rest)
+  proof rules_carry_over(half, self, rest)
   events + rest
 }
 
 // Does just what was asked, which may leave the floor empty or a point of order waiting.
 fn Floor.carry_out(edit self, member: Member, action: Action) -> List<Event> fails Refusal {
   claim succeeds == is_allowed(old self, member, action)
-  claim if has_distinct_tickets(old self) { has_distinct_tickets(self) }
-  claim if succeeds {
-    result.count(event => event is :granted(_)) == 0 and not runs_out(result)
-  }
-
-  claim if succeeds and action is :begin(number) {
-    has_just_begun(old self, member, number, self, result)
-  }
-
-  claim if succeeds and action is not :begin(_) {
-    @waiting == in_line_after(old self, member, action)
-      and notices(result) == notices_by(old self, action)
-      and @last_topic == old @last_topic
-      and @stack == open_after(old self, action)
-      and topic_news(result) == closed_by(member, action)
-      and @upcoming == upcoming_after(old self, member, action)
-      and @under_way == item_after(old self, action)
-  }
-
-  claim if succeeds {
-    tells_of_turns(after_limit(old @holder, action), old @paused, self, result)
-  }
-
-  claim @holder is none
-    or @holder == if succeeds { after_limit(old @holder, action) } else { old @holder }
-  claim @paused is none or @paused == old @paused
-  claim if succeeds and action is not :say(_) {
-    every event in result { event is not :said(_, _) }
-  }
-
-  claim if succeeds {
-    every event in result {
-      if event is :opened(topic) { action is :begin(_) and is_begun_item(topic, self, result) }
-    }
-  }
-
-  claim if succeeds {
-    every event in result { event is not :granted(_) | :paused(_) | :resumed(_) }
-  }
+  claim fails or meets_rules_already(Act(old self, member, action, self, result))
+  claim fails or has_queues_halfway(Act(old self, member, action, self, result))
+  claim fails or has_agenda_halfway(Act(old self, member, action, self, result))
 
   var events = List<Event>()
   match action {
@@ -425,28 +226,7 @@ fn Floor.carry_out(edit self, member: Member, action: Action) -> List<Event> fai
 fn Floor.go_on(edit self) -> List<Event> {
   claim is_settled(self), keeps_time(self, result), is_wordless(result, self)
   claim only_moves_on(old self, old @waiting, old @under_way, self, result)
-  claim every request in old @waiting { is_accounted_for(request, self, result) }
-  claim if has_distinct_tickets(old self) { has_distinct_tickets(self) }
-  claim tells_of_turns(old @holder, old @paused, self, result)
-  claim if old @holder is some(turn) { has_turn(self, turn) }
-  claim if old @paused is some(turn) { has_turn(self, turn) }
-  claim every event in result { event is not :ended(_, _) | :expired(_) }
-  claim every request in @waiting { (old @waiting).has(request) }
-  claim if is_point_of_order(old @holder)
-      or (old @waiting).any(request => request.purpose is :point_of_order) {
-    is_point_of_order(@holder)
-  }
-
-  claim if is_idle(old self) { identical(self, old self) }
-  claim if is_settled(old self) and is_on_schedule(old self) {
-    identical(self, old self) and result == []
-  }
-
-  claim if is_fresh(old self) {
-    not runs_out(result)
-      and topic_news(result) == []
-      and (@stack, @last_topic) == (old @stack, old @last_topic)
-  }
+  claim takes_nothing_away(old self, self, result), does_just_what_is_due(old self, self, result)
 
   // This is for the proofs in floor_privacy.stet.
   claim identical(self, after_calling(after_agenda(old self).0).0)
@@ -623,6 +403,10 @@ pub fn Floor.with_upcoming(self, take upcoming: List<Item>) -> Floor { Floor { .
 pub fn Floor.current_topic(self) -> TopicId { @stack.last()?.id else agenda }
 
 pub spec fn Floor.topics_opened(self) -> Int { @last_topic }
+
+pub spec fn Floor.differs_only_in_limit_and_holder(self, other: Floor) -> Bool {
+  identical(self, Floor { ..other, limit: @limit, holder: @holder })
+}
 
 // Returns none unless the topic is open.
 fn Floor.depth_of(self, id: TopicId) -> Int? {

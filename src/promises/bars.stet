@@ -1,21 +1,15 @@
 // Bars on points of order.
 import ../events { Event, Request }
-import ../floor { Action, Floor }
 import ../member { Member }
+import ./changes { Act }
 import ./topics { top_of }
 
-pub spec fn is_objection_by(request: Request, member: Member) -> Bool {
-  request.member == member and request.purpose is :point_of_order
-}
+// ## Rules
 
-// An accepted action sets or lifts just the bar that it names, and that's its first event.
-pub spec fn keeps_bars(
-  before: Floor,
-  member: Member,
-  action: Action,
-  after: Floor,
-  events: [Event],
-) -> Bool {
+// Only BAR and UNBAR change who is barred. Each changes just the member that it names, and the room
+// hears of that first.
+pub spec fn obeys_bar_rules(act: Act) -> Bool {
+  Act { before, member, action, after, events } = act
   topic = top_of(before.stack)
   match action {
     :bar(target) => after.barred == before.barred + [target]
@@ -24,4 +18,10 @@ pub spec fn keeps_bars(
       and events.first() == Event.unbarred(target, member, topic)
     else => after.barred == before.barred
   }
+}
+
+// ## Terms
+
+pub spec fn is_objection_by(request: Request, member: Member) -> Bool {
+  request.member == member and request.purpose is :point_of_order
 }

@@ -1,14 +1,31 @@
 // What every change to the floor has in common.
 //
-// The modules in this folder hold the terms in which floor.stet's claims state the spec's rules.
-// They're written from the spec, and call none of the code that they judge.
+// This folder states the rules that floor.stet claims, with a module for each subject. Each has its
+// rules for a command first, and then its terms. They're written from the spec, and call none of
+// the code that they judge.
 import ../events { Event, OpenItem, Request }
-import ../floor { Floor }
+import ../floor { Action, Floor }
+import ../member { Member }
 import ./items { calls_in_time, closed_for_time, is_on_schedule, keeps_items }
 import ./limit { calls_within_limit }
 import ./queues { can_be_called, keeps_queues }
 import ./topics { keeps_topics_in_time }
 import ./turns { is_point_of_order }
+
+// An action that a member asked for and the floor accepted, with all that came of it.
+pub spec data Act { before: Floor, member: Member, action: Action, after: Floor, events: [Event] }
+
+pub spec fn Act.new(
+  before: Floor,
+  member: Member,
+  action: Action,
+  after: Floor,
+  events: [Event],
+) -> Act {
+  Act { before, member, action, after, events }
+}
+
+pub spec fn Act.is_by_chair(self) -> Bool { @before.setup.chairs.has(@member) }
 
 // Nothing happens to the requests in `line`, the topics or the items but what the meeting does by
 // itself: an item that's over ends, the next one opens, and the first in line is called. `item` is

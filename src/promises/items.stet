@@ -2,10 +2,53 @@
 import ../events { Event, Item, ItemNumber, OpenItem, Topic }
 import ../floor { Action, Floor }
 import ../member { Member }
-import ./clearing { closings }
+import ./changes { Act }
 import ./queues { waits_on }
-import ./topics { keeps_topics, top_of }
+import ./topics { open_after, top_of }
 import ./turns { is_point_of_order }
+
+// ## Rules
+
+pub spec fn obeys_item_rules(act: Act) -> Bool {
+  opens_items_in_order(act) and loses_no_item(act) and tells_of_items(act) and numbers_items(act)
+}
+
+// BEGIN opens the item that it names. Otherwise an item only opens as the one before it ends.
+spec fn opens_items_in_order(act: Act) -> Bool {
+  Act { before, member, action, after, events } = act
+  if action is :begin(number) { return begins(number, before, after, events) }
+  upcoming = upcoming_after(before, member, action)
+  keeps_items(upcoming, item_after(before, action), open_after(before, action), after, events)
+}
+
+// An item stays upcoming until it opens, or the room hears that a chair struck it.
+pub spec fn loses_no_item(act: Act) -> Bool {
+  every item in act.before.upcoming {
+    act.after.upcoming.has(item)
+      or opens_item(item, act.after, act.events)
+      or (act.is_by_chair()
+        and act.action == :strike(item.number)
+        and act.events.first() == Event.struck(item.number, act.member))
+  }
+}
+
+// The room first hears of what a chair did to an item.
+pub spec fn tells_of_items(act: Act) -> Bool {
+  Act { before, member, action, after, events } = act
+  match action {
+    :list(ms, title) =>
+      events.first() == Event.listed(Item { number: after.last_item, title, listed_by: member, ms })
+    :strike(number) => events.first() == Event.struck(number, member)
+    :extend(_, _) => item_after(before, action) is some(item)
+      and events.first() == Event.extended(item, member, top_of(before.stack))
+    else => true
+  }
+}
+
+// Only a listing uses up a number.
+pub spec fn numbers_items(act: Act) -> Bool {
+  act.after.last_item == act.before.last_item + if act.action is :list(_, _) { 1 } else { 0 }
+}
 
 // ## Listing
 
@@ -20,25 +63,6 @@ pub spec fn upcoming_after(floor: Floor, member: Member, action: Action) -> [Ite
     }
     else => floor.upcoming
   }
-}
-
-// The room first hears of what a chair did to an item. Only a listing uses up a number.
-pub spec fn tells_of_items(
-  before: Floor,
-  member: Member,
-  action: Action,
-  after: Floor,
-  events: [Event],
-) -> Bool {
-  after.last_item == before.last_item + (if action is :list(_, _) { 1 } else { 0 })
-    and match action {
-      :list(ms, title) => events.first()
-        == Event.listed(Item { number: after.last_item, title, listed_by: member, ms })
-      :strike(number) => events.first() == Event.struck(number, member)
-      :extend(_, _) => item_after(before, action) is some(item)
-        and events.first() == Event.extended(item, member, top_of(before.stack))
-      else => true
-    }
 }
 
 // ## Opening and ending
@@ -60,16 +84,9 @@ pub spec fn opens_item(item: Item, after: Floor, events: [Event]) -> Bool {
     and is_begun_item(topic, after, events)
 }
 
-// BEGIN closes every topic in the chair's name, and opens just the item that it names.
-pub spec fn begins(
-  before: Floor,
-  chair: Member,
-  number: ItemNumber,
-  after: Floor,
-  events: [Event],
-) -> Bool {
-  keeps_topics(before, [], closings(before.stack, chair), after, events)
-    and before.upcoming.find_where(item => item.number == number) is some(i)
+// The item with this number has left the list and opened, and the others are still upcoming.
+pub spec fn begins(number: ItemNumber, before: Floor, after: Floor, events: [Event]) -> Bool {
+  before.upcoming.find_where(item => item.number == number) is some(i)
     and after.upcoming == before.upcoming.without(i)
     and opens_item(before.upcoming[i], after, events)
 }

@@ -1,9 +1,39 @@
 // The limit on turns.
-import ../events { Event, LimitMs, Turn }
+import ../events { Event, Turn }
 import ../floor { Action, Floor }
 import ../member { Member }
+import ./changes { Act, is_settled }
+import ./items { is_on_schedule }
 import ./topics { top_of }
 import ./turns { is_point_of_order }
+
+// ## Rules
+
+pub spec fn obeys_limit_rules(act: Act) -> Bool {
+  changes_limit_when_asked(act) and limit_only_shortens(act)
+}
+
+// Only LIMIT changes the limit.
+spec fn changes_limit_when_asked(act: Act) -> Bool {
+  match act.action {
+    :limit(ms) => act.after.limit == ms
+    :lift_limit => act.after.limit is none
+    else => act.after.limit == act.before.limit
+  }
+}
+
+// On a floor that any change has left, LIMIT does nothing else but cut down the holder's turn.
+spec fn limit_only_shortens(act: Act) -> Bool {
+  Act { before, member, action, after, events } = act
+  if action is :limit(_) | :lift_limit and is_settled(before) and is_on_schedule(before) {
+    keeps_everyone(before, after)
+      and after.holder == after_limit(before.holder, action)
+      and after.differs_only_in_limit_and_holder(before)
+      and events == limit_news(before, member, action)
+  }
+}
+
+// ## Terms
 
 // No question, reply or new topic begins with more time than the limit.
 pub spec fn calls_within_limit(events: [Event], after: Floor) -> Bool {
@@ -11,14 +41,6 @@ pub spec fn calls_within_limit(events: [Event], after: Floor) -> Bool {
     if event is :granted(turn) and after.limit is some(limit) {
       turn.ms_left <= limit or turn.kind is :point_of_order
     }
-  }
-}
-
-pub spec fn limit_after(floor: Floor, action: Action) -> LimitMs? {
-  match action {
-    :limit(ms) => ms
-    :lift_limit => none
-    else => floor.limit
   }
 }
 
@@ -32,7 +54,7 @@ pub spec fn after_limit(holder: Turn?, action: Action) -> Turn? {
 }
 
 // All that the room is told of an accepted LIMIT.
-pub spec fn limit_news(floor: Floor, chair: Member, action: Action) -> [Event] {
+spec fn limit_news(floor: Floor, chair: Member, action: Action) -> [Event] {
   topic = top_of(floor.stack)
   :limit(ms) = action else return [Event.unlimited(chair, topic)]
   if after_limit(floor.holder, action) is some(turn) and floor.holder != turn {
@@ -43,7 +65,7 @@ pub spec fn limit_news(floor: Floor, chair: Member, action: Action) -> [Event] {
 }
 
 // Nobody loses their turn or their place in line, and nobody gains time.
-pub spec fn keeps_everyone(before: Floor, after: Floor) -> Bool {
+spec fn keeps_everyone(before: Floor, after: Floor) -> Bool {
   after.waiting == before.waiting and after.paused == before.paused and match before.holder {
     some(was) => after.holder is some(turn)
       and (turn.member, turn.kind, turn.topic) == (was.member, was.kind, was.topic)

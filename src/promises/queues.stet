@@ -3,9 +3,71 @@ import ../events { Event, Purpose, Request, Topic, TopicId, Turn }
 import ../floor { Action, Floor }
 import ../member { Member }
 import ./bars { is_objection_by }
+import ./changes { Act }
 import ./clearing { left_in_line, notices_for_all }
-import ./topics { top_of }
-import ./turns { time_used }
+import ./items { closed_for_time }
+import ./topics { open_after, top_of }
+import ./turns { has_turn_on, time_used }
+
+// ## Rules
+
+pub spec fn obeys_queue_rules(act: Act) -> Bool {
+  takes_new_request(act)
+    and loses_no_request(act)
+    and keeps_places(act)
+    and queues_nobody_behind_own_turn(act)
+    and numbers_requests(act)
+}
+
+// A request that's accepted joins its queue, and leaves it only as any other would.
+spec fn takes_new_request(act: Act) -> Bool {
+  :ask(purpose) = act.action else return true
+  request = Request { ticket: act.after.last_ticket, member: act.member, purpose }
+  is_accounted_for(request, act.after, act.events)
+}
+
+// A request never vanishes. It waits until it's called, withdrawn or barred, or until its topic
+// closes and its member is told.
+spec fn loses_no_request(act: Act) -> Bool {
+  every request in act.before.waiting {
+    if act.action is :close(id) and waits_on(request, id) {
+      act.events.has(:dropped(request.member, request.ticket, id))
+        and not act.after.waiting.has(request)
+    } else {
+      is_accounted_for(request, act.after, act.events)
+        or (act.action == :withdraw(request.ticket) and act.member == request.member)
+        or (act.action is :bar(target) and is_objection_by(request, target))
+    }
+  }
+}
+
+// No request appears unasked or changes its place, and one that's called leaves its queue. There's
+// one notice for each request that was waiting on a topic as it closed, and no other.
+spec fn keeps_places(act: Act) -> Bool {
+  Act { before, member, action, after, events } = act
+  open = open_after(before, action)
+  cleared = if action is :begin(_) { open } else { closed_for_time(open, events) }
+  line = in_line_after(before, member, action)
+  keeps_queues(line, notices_by(before, action), cleared, after, events)
+}
+
+// Nobody joins the queue for a question or a reply behind their own turn on that topic.
+spec fn queues_nobody_behind_own_turn(act: Act) -> Bool {
+  every request in act.after.waiting {
+    if request.purpose is :question(id) | :reply(id)
+        and has_turn_on(act.before, request.member, id) {
+      act.before.waiting.has(request)
+    }
+  }
+}
+
+// Each request takes the next ticket, so no two share one.
+spec fn numbers_requests(act: Act) -> Bool {
+  act.after.last_ticket == act.before.last_ticket + (if act.action is :ask(_) { 1 } else { 0 })
+    and if has_distinct_tickets(act.before) { has_distinct_tickets(act.after) }
+}
+
+// ## Waiting
 
 pub spec fn waits_on(request: Request, id: TopicId) -> Bool {
   match request.purpose {

@@ -2,8 +2,37 @@
 import ../events { Event, Topic, TopicId }
 import ../floor { Action, Floor }
 import ../member { Member }
+import ./changes { Act }
 import ./clearing { closings }
-import ./items { is_begun_item, runs_out }
+import ./items { is_begun_item, is_expired, runs_out }
+
+// ## Rules
+
+pub spec fn obeys_topic_rules(act: Act) -> Bool {
+  closes_topics_only_for_cause(act) and tells_of_each_topic(act)
+}
+
+// A topic stays open until a chair closes it, or its item runs out of time.
+spec fn closes_topics_only_for_cause(act: Act) -> Bool {
+  every topic in act.before.stack {
+    act.after.stack.has(topic)
+      or (act.is_by_chair() and (act.action == :close(topic.id) or act.action is :begin(_)))
+      or (runs_out(act.events) and is_expired(act.before.under_way))
+  }
+}
+
+// The room hears of just the topics that close and open. BEGIN closes them all in the chair's name.
+spec fn tells_of_each_topic(act: Act) -> Bool {
+  Act { before, member, action, after, events } = act
+  if action is :begin(_) {
+    keeps_topics(before, [], closings(before.stack, member), after, events)
+  } else {
+    open = open_after(before, action)
+    keeps_topics_in_time(before, open, closed_by(member, action), after, events)
+  }
+}
+
+// ## Terms
 
 pub spec fn top_of(stack: [Topic]) -> TopicId {
   if stack.size == 0 { 0 } else { stack[stack.size - 1].id }

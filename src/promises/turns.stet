@@ -2,7 +2,71 @@
 import ../events { Event, Kind, Topic, TopicId, Turn }
 import ../floor { Floor, TurnLengths }
 import ../member { Member }
+import ./changes { Act }
+import ./limit { after_limit }
 import ./topics { top_of }
+
+// ## Rules
+
+pub spec fn obeys_turn_rules(act: Act) -> Bool {
+  keeps_running_turn(act)
+    and keeps_paused_turn(act)
+    and ends_turn_when_asked(act)
+    and tells_of_each_turn(act)
+    and charges_nobody(act)
+}
+
+// The holder keeps exactly the time that they have, unless they or a chair end the turn, or LIMIT
+// cuts it down.
+spec fn keeps_running_turn(act: Act) -> Bool {
+  turn = act.before.holder else return true
+  has_turn(act.after, turn)
+    or (act.action == :finish and act.member == turn.member)
+    or (act.is_by_chair() and match act.action {
+      :cut(speaker) => speaker == turn.member
+      :close(id) => id == turn.topic
+      :bar(target) => target == turn.member and turn.kind is :point_of_order
+      :begin(_) => is_about_any(turn, act.before.stack)
+      :limit(_) => after_limit(turn, act.action) is some(cut) and has_turn(act.after, cut)
+      else => false
+    })
+}
+
+// An interrupted speaker keeps exactly the time that they have, unless a chair closes their topic.
+spec fn keeps_paused_turn(act: Act) -> Bool {
+  turn = act.before.paused else return true
+  has_turn(act.after, turn)
+    or (act.is_by_chair() and match act.action {
+      :close(id) => id == turn.topic
+      :begin(_) => is_about_any(turn, act.before.stack)
+      else => false
+    })
+}
+
+// DONE and CUT end the holder's turn, and so does barring them during their point of order.
+spec fn ends_turn_when_asked(act: Act) -> Bool {
+  turn = act.before.holder else return true
+  match act.action {
+    :finish => act.events.has(:ended(turn, :done))
+    :cut(_) => act.events.has(:ended(turn, :cut))
+    :bar(target) if target == turn.member and turn.kind is :point_of_order =>
+      act.events.has(:ended(turn, :cut))
+    else => true
+  }
+}
+
+// The room hears of every turn that begins, pauses, resumes or ends, with its true time.
+spec fn tells_of_each_turn(act: Act) -> Bool {
+  holder = after_limit(act.before.holder, act.action)
+  tells_of_turns(holder, act.before.paused, act.after, act.events)
+}
+
+// Only the clock adds to an organization's time.
+spec fn charges_nobody(act: Act) -> Bool {
+  identical(act.after.ms_by_organization, act.before.ms_by_organization)
+}
+
+// ## Turns
 
 pub spec fn is_point_of_order(turn: Turn?) -> Bool {
   turn is some(it) and it.kind is :point_of_order
