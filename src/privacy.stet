@@ -1,6 +1,6 @@
 // Proves that a waiting topic's title makes no difference to STATUS or the minutes' heading and
 // footer, by comparing two meetings that differ only in that title. The rest of the minutes is made
-// from the record alone, and floor_privacy.stet covers what goes into that.
+// from the record alone, and floor/privacy.stet covers what goes into that.
 import ./commands
 import ./minutes
 import ./promises/secrets { floors_look_alike, Proposal }

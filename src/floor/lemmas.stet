@@ -2,27 +2,27 @@
 // `rest`. These lemmas carry what's known of each half over to the whole.
 part of floor
 
-import ./events { Event, Item, ItemNumber, Request, Turn }
-import ./member { Member }
-import ./promises/allowed { is_allowed }
-import ./promises/bars { obeys_bar_rules }
-import ./promises/changes { Act, is_settled, keeps_rulings_and_numbers, only_moves_on }
-import ./promises/clearing { closings, left_in_line, notices_for_all, turn_left_by_all }
-import ./promises/items {
+import ../events { Event, Item, ItemNumber, Request, Turn }
+import ../member { Member }
+import ../promises/allowed { is_allowed }
+import ../promises/bars { obeys_bar_rules }
+import ../promises/changes { Act, is_settled, keeps_rulings_and_numbers, only_moves_on }
+import ../promises/clearing { closings, left_in_line, notices_for_all, turn_left_by_all }
+import ../promises/items {
   begins, closed_for_time, is_begun_item, is_fresh, is_on_schedule, item_after, keeps_items,
   loses_no_item, numbers_items, obeys_item_rules, opens_item, runs_out, tells_of_items,
   upcoming_after,
 }
-import ./promises/limit { after_limit, obeys_limit_rules }
-import ./promises/queues {
+import ../promises/limit { after_limit, obeys_limit_rules }
+import ../promises/queues {
   has_distinct_tickets, in_line_after, is_accounted_for, keeps_queues, notices, notices_by,
   obeys_queue_rules, was_dropped,
 }
-import ./promises/speech { is_wordless, obeys_speech_rules }
-import ./promises/topics {
+import ../promises/speech { is_wordless, obeys_speech_rules }
+import ../promises/topics {
   closed_by, keeps_topics, keeps_topics_in_time, obeys_topic_rules, open_after, topic_news,
 }
-import ./promises/turns { has_turn, is_point_of_order, obeys_turn_rules, tells_of_turns }
+import ../promises/turns { has_turn, is_point_of_order, obeys_turn_rules, tells_of_turns }
 
 // ## The first half
 

@@ -1,15 +1,15 @@
 // Proves that a waiting topic's title makes no difference to what the floor does, until that topic
-// opens. Nothing calls this code. privacy.stet does the same for the listings.
+// opens. Nothing calls this code. src/privacy.stet does the same for the listings.
 part of floor
 
-import ./events { Event, Kind, Request, Topic, TopicId }
-import ./member { Member }
-import ./promises/allowed { is_allowed }
-import ./promises/bars { is_objection_by }
-import ./promises/clearing { clearing, left_in_line }
-import ./promises/queues { has_distinct_tickets, notices_for, waits_on }
-import ./promises/secrets { floors_look_alike, Proposal, queues_look_alike }
-import ./refusal { Refusal }
+import ../events { Event, Kind, Request, Topic, TopicId }
+import ../member { Member }
+import ../promises/allowed { is_allowed }
+import ../promises/bars { is_objection_by }
+import ../promises/clearing { clearing, left_in_line }
+import ../promises/queues { has_distinct_tickets, notices_for, waits_on }
+import ../promises/secrets { floors_look_alike, Proposal, queues_look_alike }
+import ../refusal { Refusal }
 
 pub type Change = act(Member, Action) | leave(Member) | pass_time(ms: Size, is_attended: Bool)
 

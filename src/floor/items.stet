@@ -1,16 +1,16 @@
 // The agenda's timed items.
 part of floor
 
-import ./events { Event, Item, ItemMs, ItemMsLeft, ItemNumber, Kind, OpenItem }
-import ./member { Member }
-import ./promises/changes { only_moves_on }
-import ./promises/clearing { clearing, closings, left_in_line, notices_for_all, turn_left_by_all }
-import ./promises/items { is_on_schedule, runs_out }
-import ./promises/queues { has_distinct_tickets, notices, was_dropped }
-import ./promises/topics { topic_news }
-import ./promises/turns { tells_of_turns }
-import ./refusal { Refusal }
-import ./words { Title }
+import ../events { Event, Item, ItemMs, ItemMsLeft, ItemNumber, Kind, OpenItem }
+import ../member { Member }
+import ../promises/changes { only_moves_on }
+import ../promises/clearing { clearing, closings, left_in_line, notices_for_all, turn_left_by_all }
+import ../promises/items { is_on_schedule, runs_out }
+import ../promises/queues { has_distinct_tickets, notices, was_dropped }
+import ../promises/topics { topic_news }
+import ../promises/turns { tells_of_turns }
+import ../refusal { Refusal }
+import ../words { Title }
 
 const max_upcoming = 50
 
