@@ -1,8 +1,8 @@
 // The floor: who holds it, who is waiting, and who goes next. Nothing here uses a port, and other
 // modules can only change a Floor through its public methods.
 //
-// The claims on the type, on those methods and on `grant` state the rules, in the terms of
-// src/promises. Any other claim only serves a proof, as does all of the last two parts.
+// The rules are the claims on the type and its public methods, whose terms are in src/promises, and
+// what Floor.grant requires. A private method's claims only serve the proofs.
 part floor/actions, floor/items, floor/queues, floor/topics, floor/turns
 part floor/lemmas, floor/privacy
 
@@ -128,7 +128,7 @@ pub fn Floor.act(edit self, member: Member, action: Action) -> List<Event> fails
   claim if succeeds { is_settled(self) and keeps_time(self, result) }
   claim @setup == old @setup
 
-  // This is for the proofs in floor/privacy.stet, which take the two halves in turn.
+  // This is no rule. It's for the proofs in floor/privacy.stet, which take the two halves in turn.
   claim match before_calling(old self, :act(member, action)) {
     :happened(halfway, first) => succeeds
       and identical(self, after_going_on(halfway).0)
@@ -254,13 +254,13 @@ pub fn Floor.adjourn(edit self, ms: Size, is_attended: Bool) -> List<Event> {
   events + @reconvene(@setup)
 }
 
-// Ends every change. The agenda moves first, so that nobody is called to a topic that's closing.
+// The second half of a command, a hang-up or a tick. The agenda moves first, so that nobody is
+// called to a topic that's closing.
 fn Floor.go_on(edit self) -> List<Event> {
   claim is_settled(self), keeps_time(self, result), is_wordless(result, self)
   claim only_moves_on(old self, old @waiting, old @under_way, self, result)
-  claim takes_nothing_away(old self, self, result), does_just_what_is_due(old self, self, result)
-
-  // This is for the proofs in floor/privacy.stet.
+  claim takes_nothing_away(old self, self, result)
+  claim does_just_what_is_due(old self, self, result)
   claim identical(self, after_calling(after_agenda(old self).0).0)
   claim result == after_agenda(old self).1 + after_calling(after_agenda(old self).0).1
 

@@ -1,4 +1,4 @@
-// The first half of a command, which does just what was asked.
+// What each command does. The claims here only serve the proofs of those in floor.stet.
 part of floor
 
 import ../events { agenda, Event, LimitMs }

@@ -1,14 +1,10 @@
-// The agenda's timed items.
+// The agenda's timed items. The claims here only serve the proofs of those in floor.stet.
 part of floor
 
 import ../events { Event, Item, ItemMs, ItemMsLeft, ItemNumber, Kind, OpenItem }
 import ../member { Member }
 import ../promises/changes { only_moves_on }
-import ../promises/clearing { clearing, closings, left_in_line, notices_for_all, turn_left_by_all }
-import ../promises/items { is_on_schedule, runs_out }
-import ../promises/queues { has_distinct_tickets, notices, was_dropped }
-import ../promises/topics { topic_news }
-import ../promises/turns { tells_of_turns }
+import ../promises/items { is_on_schedule }
 import ../refusal { Refusal }
 import ../words { Title }
 
@@ -42,7 +38,7 @@ fn Floor.begin(edit self, number: ItemNumber, chair: Member) -> List<Event> {
 // Ends the item that's under way if it's over, and then opens the next.
 fn Floor.follow_agenda(edit self) -> List<Event> {
   claim only_moves_on(old self, old @waiting, old @under_way, self, result)
-  claim @holder == old @holder, @paused == old @paused
+  claim takes_nothing_away(old self, self, result), @holder == old @holder, @paused == old @paused
   claim if is_on_schedule(old self) { identical(self, old self) and result == [] }
   claim every event in result {
     event is :closed(_, _) | :dropped(_, _, _) | :opened(_) | :begun(_)
@@ -67,36 +63,15 @@ fn Floor.is_out_of_time(self) -> Bool {
 }
 
 fn Floor.clear_stack(edit self, chair: Member?) -> List<Event> {
-  claim @stack == [], @waiting == left_in_line(old @waiting, old @stack)
-  claim @holder == turn_left_by_all(old @holder, old @stack)
-  claim @paused == turn_left_by_all(old @paused, old @stack)
-  claim result == clearing(old @holder, old @paused, old @waiting, old @stack, chair)
-  claim notices(result) == notices_for_all(old @waiting, old @stack)
-  claim topic_news(result) == closings(old @stack, chair)
-  claim runs_out(result) == (chair is none and old @stack.size > 0)
-  claim every event in result { event is :ended(_, _) | :closed(_, _) | :dropped(_, _, _) }
-  claim every request in old @waiting { @waiting.has(request) or was_dropped(request, result) }
-  claim tells_of_turns(old @holder, old @paused, self, result)
-  claim if has_distinct_tickets(old self) { has_distinct_tickets(self) }
+  claim @stack == [], has_cleared(old self, old @stack, chair, self, result)
+  claim keeps_track(old self, self, result)
 
   var events = List<Event>()
   topics = copy @stack
   for at, topic in reverse topics {
     invariant every open in @stack { topics[..at].has(open) }
-    invariant @waiting == left_in_line(old @waiting, topics[at..])
-    invariant @holder == turn_left_by_all(old @holder, topics[at..])
-    invariant @paused == turn_left_by_all(old @paused, topics[at..])
-    invariant events == clearing(old @holder, old @paused, old @waiting, topics[at..], chair)
-    invariant notices(events) == notices_for_all(old @waiting, topics[at..])
-    invariant topic_news(events) == closings(topics[at..], chair)
-    invariant runs_out(events) == (chair is none and at < topics.size)
-    invariant every event in events { event is :ended(_, _) | :closed(_, _) | :dropped(_, _, _) }
-    invariant every request in old @waiting {
-      @waiting.has(request) or was_dropped(request, events)
-    }
-
-    invariant tells_of_turns(old @holder, old @paused, self, events)
-    invariant if has_distinct_tickets(old self) { has_distinct_tickets(self) }
+    invariant has_cleared(old self, topics[at..], chair, self, events)
+    invariant keeps_track(old self, self, events)
 
     @close(topic.id, chair, edit events)
   }

@@ -1,13 +1,14 @@
 // A change does what was asked, with the events `first`, and then goes on from `halfway`, with the
-// `rest`. These lemmas carry what's known of each half over to the whole.
+// `rest`. Here are the terms for what's known of each half, and the lemmas that carry that over to
+// the whole. None of it states a rule.
 part of floor
 
-import ../events { Event, Item, ItemNumber, Request, Turn }
+import ../events { Event, Item, ItemNumber, Request, Topic, Turn }
 import ../member { Member }
 import ../promises/allowed { is_allowed }
 import ../promises/bars { obeys_bar_rules }
 import ../promises/changes { Act, is_settled, keeps_rulings_and_numbers, only_moves_on }
-import ../promises/clearing { closings, left_in_line, notices_for_all, turn_left_by_all }
+import ../promises/clearing { clearing, closings, left_in_line, notices_for_all, turn_left_by_all }
 import ../promises/items {
   begins, closed_for_time, is_begun_item, is_fresh, is_on_schedule, item_after, keeps_items,
   loses_no_item, numbers_items, obeys_item_rules, opens_item, runs_out, tells_of_items,
@@ -85,7 +86,33 @@ spec fn has_just_begun(
     and is_fresh(after)
     and after.holder == turn_left_by_all(before.holder, before.stack)
     and after.paused == turn_left_by_all(before.paused, before.stack)
-    and tells_of_turns(before.holder, before.paused, after, events)
+    and keeps_track(before, after, events)
+}
+
+// ## Clearing the stack
+
+// These topics have closed, from the top down, and nothing else has happened.
+spec fn has_cleared(
+  before: Floor,
+  cleared: [Topic],
+  chair: Member?,
+  after: Floor,
+  events: [Event],
+) -> Bool {
+  after.waiting == left_in_line(before.waiting, cleared)
+    and after.holder == turn_left_by_all(before.holder, cleared)
+    and after.paused == turn_left_by_all(before.paused, cleared)
+    and events == clearing(before.holder, before.paused, before.waiting, cleared, chair)
+    and notices(events) == notices_for_all(before.waiting, cleared)
+    and topic_news(events) == closings(cleared, chair)
+    and runs_out(events) == (chair is none and cleared.size > 0)
+    and every event in events { event is :ended(_, _) | :closed(_, _) | :dropped(_, _, _) }
+}
+
+// Each turn and request that has gone has its event, and no two that are left share a ticket.
+spec fn keeps_track(before: Floor, after: Floor, events: [Event]) -> Bool {
+  tells_of_turns(before.holder, before.paused, after, events)
+    and (if has_distinct_tickets(before) { has_distinct_tickets(after) })
     and every request in before.waiting {
       after.waiting.has(request) or was_dropped(request, events)
     }

@@ -1,4 +1,4 @@
-// Who is waiting, and in what order.
+// Who is waiting, and in what order. The claims here only serve the proofs of those in floor.stet.
 part of floor
 
 import ../events { Kind, Purpose, Request, Ticket, TopicId }

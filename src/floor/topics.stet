@@ -1,4 +1,4 @@
-// The stack of open topics.
+// The stack of open topics. The claims here only serve the proofs of those in floor.stet.
 part of floor
 
 import ../events { agenda, Event, Topic, TopicId }
@@ -23,9 +23,8 @@ fn Floor.open(edit self, title: Title, raised_by: Member, edit events: List<Even
   events.push(:opened(topic))
 }
 
-// Any topics above this one stay open. A point of order goes on, since it isn't about the topic.
+// Any topics above this one stay open, and every other queue stays as it was.
 fn Floor.close(edit self, id: TopicId, chair: Member?, edit events: List<Event>) {
-  // The other topics and queues stay as they were.
   claim @stack == (old @stack).filter(topic => topic.id != id)
   claim @waiting == (old @waiting).filter(request => not waits_on(request, id))
   claim @holder == turn_left(old @holder, id), @paused == turn_left(old @paused, id)

@@ -1,4 +1,5 @@
-// Who has the floor, and for how long.
+// Who has the floor, and for how long. The claims here only serve the proofs of those in
+// floor.stet.
 part of floor
 
 import ../events { Ending, Event, Kind, Request, TopicId, Turn, TurnMs }
@@ -7,7 +8,6 @@ import ../promises/changes { is_idle, is_settled }
 import ../promises/queues { calls_from, has_distinct_tickets, is_next, notices }
 import ../promises/speech { is_wordless }
 import ../promises/topics { keeps_topics }
-import ../promises/turns { tells_of_turns }
 import ../refusal { Refusal }
 
 fn Floor.turn_of(self, member: Member) -> Turn {
@@ -32,9 +32,9 @@ fn Floor.is_speaking_to(self, member: Member, id: TopicId) -> Bool {
 fn Floor.call_next(edit self) -> List<Event> {
   claim is_settled(self), is_wordless(result, self)
   claim calls_from(old @waiting, self, result), notices(result) == []
-  claim if has_distinct_tickets(old self) { has_distinct_tickets(self) }
   claim keeps_topics(old self, old @stack, [], self, result)
-  claim tells_of_turns(old @holder, old @paused, self, result)
+  claim takes_nothing_away(old self, self, result)
+  claim does_just_what_is_due(old self, self, result)
 
   var events = List<Event>()
   if @waiting.any(request => request.purpose is :point_of_order) {
