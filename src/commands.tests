@@ -1,8 +1,5 @@
+import ./cast { al, ann, bo }
 import ./floor { Setup }
-
-const ann = Member { name: "ann", organization: "acme" }
-const al = Member { name: "al", organization: "acme" }
-const bo = Member { name: "bo", organization: "bolt" }
 
 test "the status has each queue in order, and the time left, but no title that's waiting" {
   at = Moment.epoch()

@@ -1,7 +1,4 @@
-const ann = Member { name: "ann", organization: "acme" }
-const al = Member { name: "al", organization: "acme" }
-const bo = Member { name: "bo", organization: "bolt" }
-const cy = Member { name: "cy", organization: "core" }
+import ./cast { al, ann, bo, cy }
 
 // Asks to speak to the current topic.
 fn Floor.request(edit self, member: Member, kind: Kind) {
@@ -200,11 +197,11 @@ test "topics nest 32 deep, and the deepest can still be discussed" {
 
 // ## The chair
 
-// Cy chairs. Topic 2 is open above topic 1, and Ann is speaking to it.
+// Topic 2 is open above topic 1, and Cy is speaking to it.
 fn in_side_argument() -> Floor {
-  var floor = Floor { setup: Setup { chairs: [cy] } }
+  var floor = Floor { setup: Setup { chairs: [ann] } }
   floor.request(bo, :new_topic)
-  floor.request(ann, :new_topic)
+  floor.request(cy, :new_topic)
   _ = floor.act(bo, :finish)
   floor
 }
@@ -214,38 +211,38 @@ test "closing a buried topic leaves the topic above it, and its speaker, alone" 
   _ = floor.act(al, :ask(:reply(1)))
   _ = floor.act(bo, :ask(:reply(2)))
   _ = floor.act(bo, :ask(:new_topic(1, "later")))
-  expect floor.act(cy, :close(1)) == [:closed(1, cy), :dropped(al, 3, 1), :dropped(bo, 5, 1)]
-  expect floor.hear_everyone() == "ann bo"
+  expect floor.act(ann, :close(1)) == [:closed(1, ann), :dropped(al, 3, 1), :dropped(bo, 5, 1)]
+  expect floor.hear_everyone() == "cy bo"
 
-  _ = floor.act(cy, :close(2))
+  _ = floor.act(ann, :close(2))
   expect floor.current_topic() == agenda
 }
 
 test "closing a topic ends its interrupted turn, but not a point of order" {
   var floor = in_side_argument()
   for member in [bo, al] { floor.request(member, :point_of_order) }
-  expect floor.act(cy, :close(2)) is [:ended(turn, :closed), :closed(2, _)] and turn.member == ann
+  expect floor.act(ann, :close(2)) is [:ended(turn, :closed), :closed(2, _)] and turn.member == cy
   expect floor.hear_everyone() == "bo al"
 }
 
 test "only a chair can close or cut, and only an open topic or the current speaker" {
   var floor = in_side_argument()
-  expect floor.act(each(ann, bo), each(Action.close(2), :cut(ann))) fails :not_chair
-  expect floor.act(cy, :close(agenda)) fails :agenda_stays_open
-  expect floor.act(cy, :close(3)) fails :no_such_topic
-  expect floor.act(cy, :cut(bo)) fails :not_speaking
+  expect floor.act(each(cy, bo), each(Action.close(2), :cut(cy))) fails :not_chair
+  expect floor.act(ann, :close(agenda)) fails :agenda_stays_open
+  expect floor.act(ann, :close(3)) fails :no_such_topic
+  expect floor.act(ann, :cut(bo)) fails :not_speaking
 }
 
 // ## Items
 
-// An item of this length has just begun, with another to come. Ann has a minute, and Bo is next.
+// An item of this length has just begun, with another to come. Cy has a minute, and Bo is next.
 fn in_item(ms: ItemMs) -> Floor {
-  var floor = Floor { setup: Setup { chairs: [cy] } }
+  var floor = Floor { setup: Setup { chairs: [ann] } }
   for action in [Action.list(ms, "Dates"), :list(5_000, "Budget"), :begin(1)] {
-    _ = floor.act(cy, action)
+    _ = floor.act(ann, action)
   }
 
-  floor.request(ann, :question)
+  floor.request(cy, :question)
   floor.request(bo, :reply)
   floor
 }
@@ -273,15 +270,15 @@ test "a late clock calls nobody to an item that has run out meanwhile" {
 test "an expired item waits for every point of order, and for the turn that they interrupted" {
   var floor = in_item(1_000)
   _ = floor.pass_time(1_000, is_attended: true)
-  for member in [cy, al] { floor.request(member, :point_of_order) }
-  expect floor.hear_everyone() == "cy al ann"
+  for member in [ann, al] { floor.request(member, :point_of_order) }
+  expect floor.hear_everyone() == "ann al cy"
   expect floor.under_way?.number == 2
 }
 
 test "an item can be extended to a day, and no further" {
   var floor = in_item(1_000)
-  expect floor.act(cy, :extend(1, 86_399_001)) fails :too_long
-  expect floor.act(cy, :extend(1, 86_399_000)) is [:extended(item, _, 1)]
+  expect floor.act(ann, :extend(1, 86_399_001)) fails :too_long
+  expect floor.act(ann, :extend(1, 86_399_000)) is [:extended(item, _, 1)]
     and item.ms_left == 86_400_000
 }
 
@@ -290,19 +287,19 @@ test "an item can be extended to a day, and no further" {
 test "a turn is cut down only if it has more than the limit left" {
   var floor = in_side_argument()
   _ = floor.pass_time(119_999, is_attended: true)
-  expect floor.act(cy, :limit(60_001)) == [:limited(60_001, cy, 2)]
-  expect floor.act(cy, :limit(60_000)) is [:limited(_, _, _), :shortened(turn)]
+  expect floor.act(ann, :limit(60_001)) == [:limited(60_001, ann, 2)]
+  expect floor.act(ann, :limit(60_000)) is [:limited(_, _, _), :shortened(turn)]
     and turn.ms_left == 60_000
-  expect floor.act(cy, :limit(60_000)) == [:limited(60_000, cy, 2)]
+  expect floor.act(ann, :limit(60_000)) == [:limited(60_000, ann, 2)]
   expect floor.pass_time(59_999, is_attended: true) == []
   expect floor.pass_time(1, is_attended: true) is [:ended(_, :time)]
-  expect floor.ms_spoken("acme") == 179_999
+  expect floor.ms_spoken("core") == 179_999
 }
 
 test "a limit cuts down the last turn of an expired item, which then ends" {
   var floor = in_item(1_000)
   _ = floor.pass_time(1_000, is_attended: true)
-  expect floor.act(cy, :limit(2_000)) is [:limited(_, _, 1), :shortened(_)]
+  expect floor.act(ann, :limit(2_000)) is [:limited(_, _, 1), :shortened(_)]
   expect floor.pass_time(2_000, is_attended: true)
     is [:ended(_, :time), :closed(1, none), :dropped(_, 2, 1), :opened(_), :begun(_)]
 }

@@ -3,22 +3,24 @@ import tasks
 import server/scenarios {
   close, count_writes_containing, kill, power_loss, send_sigterm, set_disk_fault, start, wait,
 }
+import ./cast { ann, bo, cy, di }
 import ./scenes {
-  dial_in, hear, hear_rest, minutes_for, names, send, settings_for, token_of, with_meeting,
+  dial_in, hear, hear_rest, minutes_for, regulars, send, settings_for, sign_in, token_of,
+  with_regulars,
 }
 
 with scenarios
 
 fn skip_news() {
-  for name in names { _ = hear(name) }
+  for name in regulars { _ = hear(name) }
 }
 
-// Ann is the chair, and has listed two items.
+// Ann has listed two items.
 fn with_items(scene: fn()) {
-  with_meeting(() => {
+  with_regulars(() => {
     expect send("ann", "ITEM 5s Dates\nITEM 10m Budget")
       == "OK 1\nLISTED 1 5000 Dates\nOK 2\nLISTED 2 600000 Budget"
-    for name in names[1..] {
+    for name in regulars[1..] {
       expect hear(name) == "LISTED 1 5000 Dates\nLISTED 2 600000 Budget"
     }
 
@@ -142,7 +144,7 @@ test "a point of order, and a turn on the agenda itself, go on through a BEGIN" 
 }
 
 test "words spoken on the agenda after a BEGIN aren't minuted as part of the item" {
-  with_meeting(() => {
+  with_regulars(() => {
     _ = send("ann", "ITEM 10m Budget")
     _ = send("bo", "REPLY\nSAY Before we start:")
     _ = send("ann", "BEGIN 1")
@@ -178,7 +180,7 @@ fn time_of(entry: Str, minutes: Str) -> Text {
 }
 
 test "nor is a point of order, and a speaker who resumes after it needs no other introduction" {
-  with_meeting(() => {
+  with_regulars(() => {
     _ = send("ann", "ITEM 10m Budget")
     _ = send("bo", "REPLY\nSAY One")
     _ = send("di", "ORDER")
@@ -203,7 +205,7 @@ test "nor is a point of order, and a speaker who resumes after it needs no other
 }
 
 test "a turn on the agenda that outlasts two items is continued after each" {
-  with_meeting(() => {
+  with_regulars(() => {
     _ = send("ann", "ITEM 10m Dates\nITEM 10m Budget")
     _ = send("bo", "REPLY")
     _ = send("ann", "BEGIN 1\nLIMIT 1m")
@@ -236,15 +238,15 @@ test "closing the last topic opens nothing if no item was under way" {
 }
 
 test "an item opens in the name of the chair who listed it, even once they're no longer a member" {
-  with_meeting(() => {
-    start(settings_for(["ann@acme", "bo@bolt", "cy@core", "di@dyn"], ["ann@acme", "di@dyn"]))
-    for name in names { close(name) }
-    dial_in(names)
+  with_regulars(() => {
+    start(settings_for([ann, bo, cy, di], chairs: [ann, di]))
+    for name in regulars { close(name) }
+    dial_in(regulars)
     _ = send("ann", "ITEM 10m Dates\nITEM 10m Budget")
     skip_news()
     expect send("di", "BEGIN 1") == "OK\nOPENED #1 #0 ann@acme Dates\nBEGUN 1 #1 600000"
 
-    start(settings_for(["bo@bolt", "cy@core", "di@dyn"], ["di@dyn"]))
+    start(settings_for([bo, cy, di], chairs: [di]))
     close("di")
     dial_in(["di"])
     expect send("di", "CLOSE #1")
@@ -260,12 +262,12 @@ fn stray_from_dates() {
   expect send("bo", "TOPIC Zones").ends_with("FLOOR bo@bolt new_topic #2 180000")
   expect send("cy", "REPLY").ends_with("OK 2")
   expect send("di", "TOPIC #1 Leap seconds").ends_with("OK 3")
-  for name in names { expect not hear(name).contains("Leap seconds") }
+  for name in regulars { expect not hear(name).contains("Leap seconds") }
 }
 
 fn await_expiry() {
   wait(5s)
-  for name in names { expect hear(name) == "EXPIRED 1" }
+  for name in regulars { expect hear(name) == "EXPIRED 1" }
 }
 
 fn ms_left_for_dates(name: Str) -> Int {
@@ -320,7 +322,7 @@ test "a side topic that outlives the item's own stays on its clock" {
     close("bo")
     expect hear("cy")
       == "LEFT bo@bolt\nENDED bo@bolt left\nCLOSED #2 time\nDROPPED 2 #2\n{budget_opens}"
-    expect send("phone", "HELLO {token_of("cy")}") == "OK cy@core\nJOINED cy@core\nDROPPED 2 #2"
+    expect sign_in("phone", "cy") == "OK cy@core\nJOINED cy@core\nDROPPED 2 #2"
   })
 }
 
@@ -328,12 +330,12 @@ test "an item's clock stands still while nobody is present, and outlasts a crash
   with_items(() => {
     _ = send("ann", "BEGIN 1")
     wait(1s)
-    for name in names { close(name) }
+    for name in regulars { close(name) }
     wait(10s)
     kill()
     start([])
     wait(10s)
-    _ = send("bo", "HELLO {token_of("bo")}")
+    _ = sign_in("bo", "bo")
     expect 3_600 <= ms_left_for_dates("bo") <= 4_000  // Each `send` takes up to 200 ms.
     expect items_for("bo")[1..] == ["upcoming 2 600000 Budget"]
 

@@ -1,7 +1,9 @@
 // Tests the limit on turns through the real main, on a simulated network, disk and clock.
 import tasks
 import server/scenarios { close, kill, power_loss, start, wait }
-import ./scenes { dial_in, hear, hear_rest, minutes_for, names, send, token_of, with_meeting }
+import ./scenes {
+  dial_in, hear, hear_rest, minutes_for, regulars, send, sign_in, token_of, with_regulars,
+}
 
 with scenarios
 
@@ -10,16 +12,16 @@ fn news_of(name: Str, line: Str) -> Text {
   (reply, rest) = send(name, line).cut('\n')
   expect reply.starts_with("OK")
   news = rest else ""
-  for other in names.filter(it => it != name) { expect hear(other) == news }
+  for other in regulars.filter(it => it != name) { expect hear(other) == news }
   news
 }
 
 // ## Setting and lifting
 
 test "a turn begins with the limit or its usual length, whichever is shorter" {
-  with_meeting(() => {
+  with_regulars(() => {
     expect send("ann", "LIMIT 90s") == "OK\nLIMITED 90000 ann@acme"
-    for name in names[1..] { expect hear(name) == "LIMITED 90000 ann@acme" }
+    for name in regulars[1..] { expect hear(name) == "LIMITED 90000 ann@acme" }
     expect send("bo", "STATUS").contains("\n| limit 90000\n")
     expect news_of("bo", "TOPIC Zones")
       == "OPENED #1 #0 bo@bolt Zones\nFLOOR bo@bolt new_topic #1 90000"
@@ -30,7 +32,7 @@ test "a turn begins with the limit or its usual length, whichever is shorter" {
 }
 
 test "the limit doesn't apply to points of order" {
-  with_meeting(() => {
+  with_regulars(() => {
     expect news_of("di", "ORDER") == "FLOOR di@dyn point_of_order #0 30000"
     expect news_of("ann", "LIMIT 2s") == "LIMITED 2000 ann@acme"
     wait(3s)
@@ -41,14 +43,14 @@ test "the limit doesn't apply to points of order" {
 }
 
 test "the limit outlasts an item and a crash, and is minuted under the current topic" {
-  with_meeting(() => {
+  with_regulars(() => {
     for line in ["ITEM 10m Dates", "ITEM 10m Budget", "BEGIN 1", "LIMIT 1m", "CLOSE #1"] {
       _ = news_of("ann", line)
     }
 
     kill()
     start([])
-    for name in names { close(name) }
+    for name in regulars { close(name) }
     dial_in(["bo"])
     ["| present bo@bolt", "| limit 60000", item, ..] =
       send("bo", "STATUS").lines() else panic("no limit")
@@ -73,7 +75,7 @@ test "the limit outlasts an item and a crash, and is minuted under the current t
 }
 
 test "LIMIT is refused for its argument, its sender and then for there being none to lift" {
-  with_meeting(() => {
+  with_regulars(() => {
     expect send("bo", "LIMIT 1m\nLIMIT off") == "ERR not_chair\nERR not_chair"
     expect send("bo", "LIMIT soon") == "ERR bad_argument"
     for argument in ["", " 60", " 0s", " 1441m", " OFF", " 1m each", " 1m 2m", " off now"] {
@@ -98,7 +100,7 @@ fn ms_after(start: Str, text: Str) -> Int {
 }
 
 test "the speaker is cut down to the limit, and is charged for the time that they had" {
-  with_meeting(() => {
+  with_regulars(() => {
     _ = send("bo", "TOPIC Zones")
     _ = send("cy", "REPLY")
     wait(2s)
@@ -127,7 +129,7 @@ test "the speaker is cut down to the limit, and is charged for the time that the
 }
 
 test "raising or lifting the limit gives no time back" {
-  with_meeting(() => {
+  with_regulars(() => {
     expect news_of("bo", "QUESTION") == "FLOOR bo@bolt question #0 60000"
     _ = news_of("cy", "REPLY")
     expect news_of("ann", "LIMIT 90s") == "LIMITED 90000 ann@acme"
@@ -146,11 +148,11 @@ test "raising or lifting the limit gives no time back" {
 }
 
 test "a speaker who redials is told of their shortened time, and not of the limit" {
-  with_meeting(() => {
+  with_regulars(() => {
     _ = news_of("bo", "TOPIC Zones")
     _ = send("ann", "LIMIT 30s")
     wait(1s)
-    heard = send("phone", "HELLO {token_of("bo")}")
+    heard = sign_in("phone", "bo")
     ms = ms_after("HOLDING new_topic #1 ", heard)
     expect heard == "OK bo@bolt\nJOINED bo@bolt\nHOLDING new_topic #1 {ms}"
     expect 28_800 <= ms <= 29_000  // Each `send` takes up to 200 ms.
@@ -158,7 +160,7 @@ test "a speaker who redials is told of their shortened time, and not of the limi
 }
 
 test "an interrupted speaker resumes with all their time, and can then be cut down" {
-  with_meeting(() => {
+  with_regulars(() => {
     _ = news_of("bo", "TOPIC Zones")
     ms = ms_after("PAUSED bo@bolt ", news_of("di", "ORDER"))
     expect news_of("ann", "LIMIT 10s") == "LIMITED 10000 ann@acme"
@@ -176,7 +178,7 @@ test "an interrupted speaker resumes with all their time, and can then be cut do
 // ## Races and faults
 
 test "a limit that races with the speaker's DONE holds for the next speaker either way" {
-  with_meeting(() => {
+  with_regulars(() => {
     _ = news_of("bo", "REPLY")
     _ = news_of("cy", "REPLY")
     simulate(
@@ -194,7 +196,7 @@ test "a limit that races with the speaker's DONE holds for the next speaker eith
 
 // This runs with each fault at each write.
 test "whatever fails, a limit holds if the room heard of it, and just if it's in the minutes" {
-  with_meeting(() => {
+  with_regulars(() => {
     _ = news_of("bo", "REPLY")
     simulate(() => _ = send("ann", "LIMIT 20s"))
     was_heard = hear("di").contains("LIMITED")

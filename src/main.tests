@@ -5,9 +5,11 @@ import server/scenarios {
   checkpoint, close, count_writes_containing, kill, move_clock, power_loss, send_sigterm,
   set_disk_fault, start, wait, write_bytes, write_bytes_until,
 }
+import ./cast { al, ann, bo, cy }
 import ./outline { speeches_minuted }
 import ./scenes {
-  dial_in, hear, hear_rest, members, minutes_for, send, token_of, with_meeting, with_server,
+  dial_in, hear, hear_rest, minutes_for, send, settings_for, sign_in, token_of, with_regulars,
+  with_empty_room,
 }
 
 with scenarios
@@ -15,8 +17,8 @@ with scenarios
 // ## Dialing in
 
 test "the room hears who joins and who leaves" {
-  with_server(() => {
-    expect send("ann", "HELLO {token_of("ann")}") == "OK ann@acme\nJOINED ann@acme"
+  with_empty_room(() => {
+    expect sign_in("ann", "ann") == "OK ann@acme\nJOINED ann@acme"
     dial_in(["bo"])
     close("bo")
     expect hear("ann") == "JOINED bo@bolt\nLEFT bo@bolt"
@@ -24,7 +26,7 @@ test "the room hears who joins and who leaves" {
 }
 
 test "a stranger is turned away, and gets no second try" {
-  with_server(() => {
+  with_empty_room(() => {
     dial_in(["ann"])
     (line, goodbye) = each(("HELLO guess", "BYE bad_token\n"), ("SAY hi", "BYE hello_first\n"))
     reply = write_bytes("stranger", "{line}\nHELLO {token_of("bo")}\n", 1s)
@@ -35,24 +37,24 @@ test "a stranger is turned away, and gets no second try" {
 }
 
 test "a member whose token is several words can sign in" {
-  with_server(() => {
+  with_empty_room(() => {
     kill()
-    start(["MEMBERS=cy@core:correct horse battery staple"])
-    expect send("cy", "HELLO correct horse battery staple") == "OK cy@core\nJOINED cy@core"
+    start(["MEMBERS=ann@acme:correct horse battery staple"])
+    expect send("ann", "HELLO correct horse battery staple") == "OK ann@acme\nJOINED ann@acme"
   })
 }
 
 test "dialing in again replaces the old connection" {
-  with_server(() => {
+  with_empty_room(() => {
     dial_in(["ann", "bo"])
-    expect send("phone", "HELLO {token_of("ann")}") == "OK ann@acme\nJOINED ann@acme"
+    expect sign_in("phone", "ann") == "OK ann@acme\nJOINED ann@acme"
     expect hear("ann") == "BYE replaced"
     expect hear("bo") == "JOINED ann@acme"
   })
 }
 
 test "a member who only listens stays on the line" {
-  with_server(() => {
+  with_empty_room(() => {
     dial_in(["ann"])
     wait(3h)
     dial_in(["bo"])
@@ -61,7 +63,7 @@ test "a member who only listens stays on the line" {
 }
 
 test "a shutdown says goodbye, and doesn't wait for the members" {
-  with_server(() => {
+  with_empty_room(() => {
     dial_in(["ann"])
     since = checkpoint()
     send_sigterm()
@@ -73,38 +75,35 @@ test "a shutdown says goodbye, and doesn't wait for the members" {
 
 // ## Redialing
 
-// Bo has the floor on #1, and Ann is waiting to reply with ticket 2.
+// Bo has the floor on #1, and Cy is waiting to reply with ticket 2.
 fn wait_to_reply() {
   dial_in(["ann", "al", "bo", "cy"])
   _ = send("bo", "TOPIC Dates")
-  expect send("ann", "REPLY").ends_with("OK 2")
+  expect send("cy", "REPLY").ends_with("OK 2")
 }
 
-// Signs Ann in on another connection.
-fn redial(connection: Str) -> Text { send(connection, "HELLO {token_of("ann")}") }
-
 test "a member who redials is told that their topic closed, each time, and nobody else is" {
-  with_server(() => {
+  with_empty_room(() => {
     wait_to_reply()
-    _ = send("cy", "CLOSE #1")
+    _ = send("ann", "CLOSE #1")
     _ = hear("bo")
     for connection in ["phone", "laptop"] {
-      expect redial(connection) == "OK ann@acme\nJOINED ann@acme\nDROPPED 2 #1"
-      expect hear("bo") == "JOINED ann@acme"
+      expect sign_in(connection, "cy") == "OK cy@core\nJOINED cy@core\nDROPPED 2 #1"
+      expect hear("bo") == "JOINED cy@core"
     }
 
-    expect minutes_for("cy").count("ann@acme was still waiting") == 1
+    expect minutes_for("ann").count("cy@core was still waiting") == 1
   })
 }
 
 test "a member who has been absent since their topic closed isn't told again" {
-  with_server(() => {
+  with_empty_room(() => {
     wait_to_reply()
-    _ = send("cy", "CLOSE #1")
+    _ = send("ann", "CLOSE #1")
     match each("hang up", "crash", "shutdown") {
       "hang up" => {
-        close("ann")
-        expect hear("cy") == "LEFT ann@acme"
+        close("cy")
+        expect hear("ann") == "LEFT cy@core"
       }
       how => {
         if how == "crash" { kill() } else { send_sigterm() }
@@ -113,35 +112,35 @@ test "a member who has been absent since their topic closed isn't told again" {
     }
 
     for connection in ["phone", "laptop"] {
-      expect redial(connection) == "OK ann@acme\nJOINED ann@acme"
+      expect sign_in(connection, "cy") == "OK cy@core\nJOINED cy@core"
     }
   })
 }
 
 test "a member who redials is told that they hold the floor, and for how much longer" {
-  with_server(() => {
+  with_empty_room(() => {
     wait_to_reply()
     _ = send("bo", "DONE")
     wait(2s)
-    ms = redial("phone").trim_prefix("OK ann@acme\nJOINED ann@acme\nHOLDING reply #1 ")
+    ms = sign_in("phone", "cy").trim_prefix("OK cy@core\nJOINED cy@core\nHOLDING reply #1 ")
     expect ms.to_int() is some(ms_left) and 117_800 <= ms_left < 118_000  // `send` takes 200 ms.
     _ = send("phone", "SAY Agreed")
-    expect hear("bo") == "JOINED ann@acme\nSAID ann@acme Agreed"
+    expect hear("bo") == "JOINED cy@core\nSAID cy@core Agreed"
   })
 }
 
 test "a member who redials while they're interrupted isn't told that they hold the floor" {
-  with_server(() => {
+  with_empty_room(() => {
     wait_to_reply()
     _ = send("bo", "DONE")
     _ = send("al", "ORDER")
-    expect redial("phone") == "OK ann@acme\nJOINED ann@acme"
+    expect sign_in("phone", "cy") == "OK cy@core\nJOINED cy@core"
     _ = send("al", "DONE")
-    expect hear("phone").starts_with("ENDED al@acme done\nRESUMED ann@acme ")
+    expect hear("phone").starts_with("ENDED al@acme done\nRESUMED cy@core ")
   })
 }
 
-// The chair closes a topic on which Ann has this many requests, and then her line has this fate.
+// The chair closes a topic on which Cy has this many requests, and then Cy's line has this fate.
 type Closing { requests: RequestCount, fate: Fate }
 type RequestCount = Int where 0 <= it <= 20
 type Fate = stays | is_replaced | hangs_up | crashes
@@ -149,18 +148,18 @@ type Fate = stays | is_replaced | hangs_up | crashes
 test "a redial repeats a member's own latest 20 notices since they were last absent" (
   closings: [Closing; 4],
 ) {
-  with_server(() => {
+  with_empty_room(() => {
     dial_in(["ann", "bo", "cy"])
-    var line = "ann", notices = List<Text>()
+    var line = "cy", notices = List<Text>()
     for i, closing in closings {
-      _ = send("cy", "TOPIC Dates")
+      _ = send("ann", "TOPIC Dates")
       _ = send("bo", "REPLY")
       for n in 0..closing.requests {
         ticket = send(line, "TOPIC {n}").cut_text("OK ").1 else panic("refused")
         notices.push("DROPPED {ticket} #{i + 1}")
       }
 
-      _ = send("cy", "CLOSE #{i + 1}")
+      _ = send("ann", "CLOSE #{i + 1}")
       match closing.fate {
         :stays => continue
         :is_replaced => {}
@@ -172,25 +171,28 @@ test "a redial repeats a member's own latest 20 notices since they were last abs
         :crashes => {
           kill()
           start([])
-          for name in ["bo", "cy"] { close(name) }
-          dial_in(["bo", "cy"])
+          for name in ["ann", "bo"] { close(name) }
+          dial_in(["ann", "bo"])
           notices.clear()
         }
       }
 
       line = "line {i}"
-      expect redial(line) == (["OK ann@acme\nJOINED ann@acme"] + notices.last_items(20)).join("\n")
+      expect sign_in(line, "cy")
+        == (["OK cy@core\nJOINED cy@core"] + notices.last_items(20)).join("\n")
     }
   })
 }
 
 test "a member who redials just as their topic closes is told once, whichever comes first" {
-  with_server(() => {
+  with_empty_room(() => {
     wait_to_reply()
-    (so_far, _) =
-      simulate(only: [], () => tasks.all(() => redial("phone"), () => send("cy", "CLOSE #1")))
+    (so_far, _) = simulate(
+      only: [],
+      () => tasks.all(() => sign_in("phone", "cy"), () => send("ann", "CLOSE #1")),
+    )
     heard = hear_rest("phone", so_far)
-    expect heard.starts_with("OK ann@acme\nJOINED ann@acme\n")
+    expect heard.starts_with("OK cy@core\nJOINED cy@core\n")
     expect heard.count("DROPPED") == 1 and heard.ends_with("DROPPED 2 #1")
   })
 }
@@ -199,11 +201,11 @@ test "a member who redials just as their topic closes is told once, whichever co
 
 // Ann signs in on this many connections at once. Returns the first line that each was sent.
 fn redial_at_once(prefix: Str, count: Size) -> List<Text> {
-  tasks.map_index(count, i => "{redial("{prefix} {i}").cut('\n').0}")
+  tasks.map_index(count, i => "{sign_in("{prefix} {i}", "ann").cut('\n').0}")
 }
 
 test "a member may sign in ten times at once, and then twice a second" {
-  with_server(() => {
+  with_empty_room(() => {
     expect redial_at_once("first", 12).count(reply => reply == "OK ann@acme") == 10
     move_clock(each(0s, 1h, -1h))
     wait(1s)
@@ -212,7 +214,7 @@ test "a member may sign in ten times at once, and then twice a second" {
 }
 
 test "a sign-in that's refused leaves the member's connection, turn and requests as they were" {
-  with_server(() => {
+  with_empty_room(() => {
     dial_in(["bo"])
     _ = redial_at_once("earlier", 9)
     _ = send("ann", "HELLO {token_of("ann")}\nORDER\nQUESTION")
@@ -233,7 +235,7 @@ type SignInCount = Int where 0 <= it <= 15
 test "no sign-in is kept waiting, and only those that come within a second of another are refused" (
   sprees: [Spree; 2],
 ) {
-  with_server(() => {
+  with_empty_room(() => {
     var line = "ann"
     dial_in([line])
     for i, spree in sprees {
@@ -242,20 +244,20 @@ test "no sign-in is kept waiting, and only those that come within a second of an
         expect reply == "OK ann@acme" or reply == "BYE try_later"
       }
 
-      expect send("bo {i}", "HELLO {token_of("bo")}").starts_with("OK bo@bolt")
+      expect sign_in("bo {i}", "bo").starts_with("OK bo@bolt")
       wait(800ms)  // The sends took the rest of the second.
       line = "line {i}"
-      expect redial(line) == "OK ann@acme\nJOINED ann@acme"
+      expect sign_in(line, "ann") == "OK ann@acme\nJOINED ann@acme"
     }
   })
 }
 
 test "a connection that's replaced gives up its slot, even if it's stuck on what it has to send" {
-  with_server(() => {
+  with_empty_room(() => {
     dial_in(["ann", "bo"])
     _ = send("bo", "REPLY\n" + "SAY {"x".repeat(1_000)}\n".repeat(150))
     wait(5s)
-    _ = redial("phone")
+    _ = sign_in("phone", "ann")
     wait(11s)
 
     // Reading would free the connection, if it were still there.
@@ -268,7 +270,7 @@ test "a connection that's replaced gives up its slot, even if it's stuck on what
 // ## Speaking
 
 test "only the floor holder's words reach the room" {
-  with_server(() => {
+  with_empty_room(() => {
     dial_in(["ann", "bo", "cy"])
     expect send("ann", "REPLY") == "OK 1\nFLOOR ann@acme reply #0 120000"
     expect send("bo", "QUESTION") == "FLOOR ann@acme reply #0 120000\nOK 2"
@@ -284,8 +286,9 @@ test "only the floor holder's words reach the room" {
 }
 
 test "when several members ask and speak at once, the room hears just one" {
-  with_server(() => {
-    names = ["ann", "al", "bo"]
+  with_empty_room(() => {
+    members = [ann, al, bo]
+    names = members.map(member => member.name)
     dial_in(["ann", "al", "bo", "cy"])
     so_far = simulate(only: [], () => tasks.map(names, name => send(name, "REPLY\nSAY I'm {name}")))
     replies = List.filled_by(names.size, i => hear_rest(names[i], so_far[i]))
@@ -298,7 +301,7 @@ test "when several members ask and speak at once, the room hears just one" {
 }
 
 test "a speaker who hangs up passes the floor on, and one who dials in again keeps it" {
-  with_server(() => {
+  with_empty_room(() => {
     dial_in(["ann", "bo"])
     _ = send("ann", "REPLY")
     _ = send("bo", "REPLY")
@@ -316,7 +319,7 @@ test "a speaker who hangs up passes the floor on, and one who dials in again kee
 }
 
 test "a mistyped line is refused, and doesn't cost the speaker the floor" {
-  with_server(() => {
+  with_empty_room(() => {
     dial_in(["ann"])
     _ = send("ann", "reply")
     expect send("ann", "SHOUT hello") == "ERR unknown_command"
@@ -329,7 +332,7 @@ test "a mistyped line is refused, and doesn't cost the speaker the floor" {
 }
 
 test "after a restart, nobody who has gone holds the floor or waits for it" {
-  with_server(() => {
+  with_empty_room(() => {
     dial_in(["ann", "bo"])
     for name in ["ann", "bo"] { _ = send(name, "REPLY") }
     kill()
@@ -342,7 +345,7 @@ test "after a restart, nobody who has gone holds the floor or waits for it" {
 // ## Time
 
 test "a turn ends when its time is up, whatever happens to the date" {
-  with_server(() => {
+  with_empty_room(() => {
     dial_in(["ann", "bo"])
     _ = send("ann", "QUESTION")
     _ = send("bo", "REPLY")
@@ -356,7 +359,7 @@ test "a turn ends when its time is up, whatever happens to the date" {
 }
 
 test "an organization's time on the floor outlasts a restart" {
-  with_server(() => {
+  with_empty_room(() => {
     dial_in(["ann"])
     _ = send("ann", "REPLY")
     _ = send("ann", "DONE")
@@ -369,7 +372,7 @@ test "an organization's time on the floor outlasts a restart" {
 }
 
 test "STATUS and the minutes count the time of a speaker who has sent nothing for a while" {
-  with_server(() => {
+  with_empty_room(() => {
     dial_in(["ann", "al", "bo", "cy"])
     _ = send("bo", "REPLY")
     wait(10s)
@@ -384,7 +387,7 @@ test "STATUS and the minutes count the time of a speaker who has sent nothing fo
 }
 
 test "the clock stops for an interrupted speaker, and runs out after they resume" {
-  with_server(() => {
+  with_empty_room(() => {
     dial_in(["ann", "bo", "cy"])
     _ = send("ann", "REPLY")
     wait(100s)
@@ -417,7 +420,7 @@ fn overrun_turn(fault: scenarios.DiskFault) {
 }
 
 test "words that come after the time is up aren't heard, even if its end isn't recorded yet" {
-  with_server(() => {
+  with_empty_room(() => {
     overrun_turn(each(:full, :slow(2s)))
     reply = write_bytes_until("ann", "SAY too late\n", 10s, it => it.bytes().contains("ERR"))
     handover = "ENDED ann@acme time\nFLOOR bo@bolt reply #0 120000"
@@ -430,7 +433,7 @@ test "words that come after the time is up aren't heard, even if its end isn't r
 }
 
 test "a point of order doesn't revive a turn whose time is up" {
-  with_server(() => {
+  with_empty_room(() => {
     overrun_turn(:full)
     expect send("cy", "ORDER") == """
       ENDED ann@acme time
@@ -443,7 +446,7 @@ test "a point of order doesn't revive a turn whose time is up" {
 }
 
 test "words that come in time are heard, even if the time is up before they're saved" {
-  with_server(() => {
+  with_empty_room(() => {
     dial_in(["ann", "bo"])
     _ = send("ann", "QUESTION")
     wait(59s)
@@ -461,7 +464,7 @@ test "words that come in time are heard, even if the time is up before they're s
 // ## Topics
 
 test "a topic's title stays private until its proposer has the floor" {
-  with_server(() => {
+  with_empty_room(() => {
     dial_in(["ann", "bo", "cy"])
     _ = send("ann", "TOPIC Dates")
     _ = send("bo", "TOPIC Leap seconds")
@@ -482,29 +485,29 @@ test "a topic's title stays private until its proposer has the floor" {
 }
 
 test "closing a topic tells those waiting on it, and goes back to the queue below" {
-  with_server(() => {
+  with_empty_room(() => {
     dial_in(["ann", "al", "bo", "cy"])
-    _ = send("ann", "TOPIC Dates\nDONE\nTOPIC Leap seconds")
+    _ = send("cy", "TOPIC Dates\nDONE\nTOPIC Leap seconds")
     _ = send("bo", "REPLY #1")
     _ = send("al", "QUESTION")
     expect send("bo", "CLOSE #2") == "ERR not_chair"
-    _ = send("cy", "CLOSE #2")
+    _ = send("ann", "CLOSE #2")
 
-    closed = "ENDED ann@acme closed\nCLOSED #2 cy@core"
+    closed = "ENDED cy@core closed\nCLOSED #2 ann@acme"
     expect hear("al") == "{closed}\nDROPPED 4 #2\nFLOOR bo@bolt reply #1 120000"
     expect hear("bo") == "{closed}\nFLOOR bo@bolt reply #1 120000"
-    expect send("cy", "CUT bo@bolt") == "OK\nENDED bo@bolt cut"
-    expect send("cy", "CLOSE") == "ERR bad_argument"
+    expect send("ann", "CUT bo@bolt") == "OK\nENDED bo@bolt cut"
+    expect send("ann", "CLOSE") == "ERR bad_argument"
   })
 }
 
 test "a request that races with the closing of its topic is refused or dropped, and never lost" {
-  with_server(() => {
+  with_empty_room(() => {
     dial_in(["ann", "bo", "cy"])
-    _ = send("ann", "TOPIC Dates")
+    _ = send("cy", "TOPIC Dates")
     (so_far, _) = simulate(
       only: [],
-      () => tasks.all(() => send("bo", "REPLY #1"), () => send("cy", "CLOSE #1")),
+      () => tasks.all(() => send("bo", "REPLY #1"), () => send("ann", "CLOSE #1")),
     )
 
     reply = hear_rest("bo", so_far)
@@ -515,7 +518,7 @@ test "a request that races with the closing of its topic is refused or dropped, 
 }
 
 test "a request that names no topic isn't about one that the room hasn't heard of yet" {
-  with_server(() => {
+  with_empty_room(() => {
     dial_in(["ann", "bo", "cy"])
     _ = send("ann", "QUESTION")
     _ = send("bo", "TOPIC Dates")
@@ -528,7 +531,7 @@ test "a request that names no topic isn't about one that the room hasn't heard o
 }
 
 test "closed topics count toward the depth of those above them" {
-  with_meeting(() => {
+  with_regulars(() => {
     for _ in 0..32 { _ = send("bo", "TOPIC Zones\nDONE") }
     for id in 1..=31 { _ = send("ann", "CLOSE #{id}") }
     expect send("bo", "STATUS").lines().filter(line => line.starts_with("| topic "))
@@ -540,7 +543,7 @@ test "closed topics count toward the depth of those above them" {
 }
 
 test "a latecomer can ask where the meeting has got to" {
-  with_server(() => {
+  with_empty_room(() => {
     dial_in(["ann"])
     _ = send("ann", "TOPIC Dates\nDONE")
     close("ann")
@@ -551,7 +554,7 @@ test "a latecomer can ask where the meeting has got to" {
 
 // ## Bars
 
-// Cy is the chair, and Bo has the floor on #1.
+// Bo has the floor on #1.
 fn discuss_dates() {
   names = ["ann", "al", "bo", "cy"]
   dial_in(names)
@@ -560,19 +563,19 @@ fn discuss_dates() {
 }
 
 test "a bar ends the member's point of order, and they can't raise another" {
-  with_server(() => {
+  with_empty_room(() => {
     discuss_dates()
-    _ = send("ann", "ORDER")
-    ms = hear("cy").cut('\n').0.trim_prefix("PAUSED bo@bolt ").to_int() else panic("no pause")
+    _ = send("cy", "ORDER")
+    ms = hear("ann").cut('\n').0.trim_prefix("PAUSED bo@bolt ").to_int() else panic("no pause")
     _ = hear("al")
-    news = "BARRED ann@acme cy@core\nENDED ann@acme cut\nRESUMED bo@bolt {ms}"
-    expect send("cy", "BAR ann@acme") == "OK\n{news}"
-    expect send("ann", "ORDER") == "{news}\nERR barred"
+    news = "BARRED cy@core ann@acme\nENDED cy@core cut\nRESUMED bo@bolt {ms}"
+    expect send("ann", "BAR cy@core") == "OK\n{news}"
+    expect send("cy", "ORDER") == "{news}\nERR barred"
     expect hear("al") == news
-    expect minutes_for("cy").ends_with("""
-      |     T ann@acme raised a point of order
-      |     T cy@core barred ann@acme from points of order
-      |     T ann@acme was stopped by the chair
+    expect minutes_for("ann").ends_with("""
+      |     T cy@core raised a point of order
+      |     T ann@acme barred cy@core from points of order
+      |     T cy@core was stopped by the chair
       |     T bo@bolt resumed
       OK
       """)
@@ -580,104 +583,98 @@ test "a bar ends the member's point of order, and they can't raise another" {
 }
 
 test "a bar removes the member's waiting point of order, and leaves their other requests" {
-  with_server(() => {
+  with_empty_room(() => {
     discuss_dates()
     _ = send("al", "ORDER")
-    expect send("ann", "ORDER\nREPLY").ends_with("OK 3\nOK 4")
-    _ = send("cy", "BAR ann@acme")
-    expect hear("ann") == "BARRED ann@acme cy@core"
+    expect send("cy", "ORDER\nREPLY").ends_with("OK 3\nOK 4")
+    _ = send("ann", "BAR cy@core")
+    expect hear("cy") == "BARRED cy@core ann@acme"
 
-    status = send("cy", "STATUS")
-    expect status.contains("| present cy@core\n| barred ann@acme\n| speaking al@acme ")
-    expect status.lines().filter(line => line.contains("waiting")) == ["| waiting ann@acme reply 4"]
+    status = send("ann", "STATUS")
+    expect status.contains("| present cy@core\n| barred cy@core\n| speaking al@acme ")
+    expect status.lines().filter(line => line.contains("waiting")) == ["| waiting cy@core reply 4"]
     expect send("al", "DONE").contains("ENDED al@acme done\nRESUMED bo@bolt ")
-    expect send("bo", "DONE").ends_with("FLOOR ann@acme reply #1 120000")
+    expect send("bo", "DONE").ends_with("FLOOR cy@core reply #1 120000")
   })
 }
 
 test "BAR is for chairs, and of members who aren't, and leaves a turn of another kind alone" {
-  with_server(() => {
+  with_empty_room(() => {
     discuss_dates()
-    expect send("bo", "BAR ann") == "ERR bad_argument"
-    expect send("bo", "BAR {each("ann@acme", "zed@zinc", "cy@core")}") == "ERR not_chair"
-    expect send("cy", "BAR\nBAR ann@acme now") == "ERR bad_argument\nERR bad_argument"
-    expect send("cy", "BAR zed@zinc") == "ERR no_such_member"
-    expect send("cy", "BAR cy@core") == "ERR is_chair"
-    expect send("cy", "BAR bo@bolt") == "OK\nBARRED bo@bolt cy@core"
-    expect send("cy", "BAR bo@bolt") == "ERR already_barred"
+    expect send("bo", "BAR cy") == "ERR bad_argument"
+    expect send("bo", "BAR {each("cy@core", "zed@zinc", "ann@acme")}") == "ERR not_chair"
+    expect send("ann", "BAR\nBAR cy@core now") == "ERR bad_argument\nERR bad_argument"
+    expect send("ann", "BAR zed@zinc") == "ERR no_such_member"
+    expect send("ann", "BAR ann@acme") == "ERR is_chair"
+    expect send("ann", "BAR bo@bolt") == "OK\nBARRED bo@bolt ann@acme"
+    expect send("ann", "BAR bo@bolt") == "ERR already_barred"
     expect send("bo", "ORDER\nSAY still here").ends_with("ERR barred\nOK\nSAID bo@bolt still here")
   })
 }
 
 test "a bar outlasts hang-ups and restarts, until a chair lifts it" {
-  with_server(() => {
+  with_empty_room(() => {
     discuss_dates()
-    close("ann")
-    expect hear("cy") == "LEFT ann@acme"
-    expect send("cy", "BAR ann@acme") == "OK\nBARRED ann@acme cy@core"
+    close("cy")
+    expect hear("ann") == "LEFT cy@core"
+    expect send("ann", "BAR cy@core") == "OK\nBARRED cy@core ann@acme"
     kill()
     start([])
-    close("cy")
+    close("ann")
     dial_in(["ann", "cy"])
-    expect send("ann", "ORDER") == "ERR barred"
+    expect send("cy", "ORDER") == "ERR barred"
 
-    expect send("ann", "UNBAR ann@acme") == "ERR not_chair"
-    expect send("cy", "UNBAR ann") == "ERR bad_argument"
-    expect send("cy", "UNBAR {each("bo@bolt", "cy@core", "zed@zinc")}") == "ERR not_barred"
-    expect send("cy", "UNBAR ann@acme") == "OK\nUNBARRED ann@acme cy@core"
-    expect send("ann", "ORDER")
-      == "UNBARRED ann@acme cy@core\nOK 2\nFLOOR ann@acme point_of_order #1 30000"
-    expect minutes_for("cy").contains("\n|     T cy@core lifted the bar on ann@acme\n")
+    expect send("cy", "UNBAR cy@core") == "ERR not_chair"
+    expect send("ann", "UNBAR cy") == "ERR bad_argument"
+    expect send("ann", "UNBAR {each("bo@bolt", "ann@acme", "zed@zinc")}") == "ERR not_barred"
+    expect send("ann", "UNBAR cy@core") == "OK\nUNBARRED cy@core ann@acme"
+    expect send("cy", "ORDER")
+      == "UNBARRED cy@core ann@acme\nOK 2\nFLOOR cy@core point_of_order #1 30000"
+    expect minutes_for("ann").contains("\n|     T ann@acme lifted the bar on cy@core\n")
   })
 }
 
 test "a bar stays, and can be lifted, once its member is a chair or no longer a member" {
-  with_server(() => {
+  with_empty_room(() => {
     discuss_dates()
-    _ = send("cy", "BAR bo@bolt\nBAR ann@acme")
+    _ = send("ann", "BAR bo@bolt\nBAR cy@core")
     kill()
-    start([
-      "MEMBERS=ann@acme:{token_of("ann")}",
-      "--listen",
-      "127.0.0.1:8090",
-      "--chair",
-      "ann@acme",
-    ])
-    _ = redial("phone")
-    expect send("phone", "STATUS").contains("| barred ann@acme\n| barred bo@bolt\n")
-    expect send("phone", "ORDER\nBAR ann@acme\nBAR bo@bolt")
+    start(settings_for([cy], chairs: [cy]))
+    _ = sign_in("phone", "cy")
+    expect send("phone", "STATUS").contains("| barred bo@bolt\n| barred cy@core\n")
+    expect send("phone", "ORDER\nBAR cy@core\nBAR bo@bolt")
       == "ERR barred\nERR is_chair\nERR no_such_member"
-    expect send("phone", "UNBAR ann@acme\nUNBAR bo@bolt")
-      == "OK\nUNBARRED ann@acme ann@acme\nOK\nUNBARRED bo@bolt ann@acme"
+    expect send("phone", "UNBAR cy@core\nUNBAR bo@bolt")
+      == "OK\nUNBARRED cy@core cy@core\nOK\nUNBARRED bo@bolt cy@core"
   })
 }
 
 // This runs with each fault at each write.
 test "whatever fails, a bar holds if the room heard of it, and just if it's in the minutes" {
-  with_server(() => {
+  with_empty_room(() => {
     discuss_dates()
-    _ = send("ann", "ORDER")
-    simulate(() => _ = send("cy", "BAR ann@acme"))
+    _ = send("cy", "ORDER")
+    simulate(() => _ = send("ann", "BAR cy@core"))
     was_heard = hear("bo").contains("BARRED")
 
     power_loss()
     start([])
-    _ = redial("phone")
+    _ = sign_in("phone", "cy")
     is_barred = send("phone", "ORDER") == "ERR barred"
-    expect is_barred == minutes_for("phone").contains("barred ann@acme")
+    expect is_barred == minutes_for("phone").contains("barred cy@core")
     if was_heard { expect is_barred }
   })
 }
 
 test "a point of order that races with a bar is refused or cut, and never keeps the floor" {
-  with_server(() => {
+  with_empty_room(() => {
     discuss_dates()
     simulate(only: [], () => {
-      _ = tasks.all(() => send("ann", "ORDER\nDONE\nORDER"), () => send("cy", "BAR ann@acme"))
+      _ = tasks.all(() => send("cy", "ORDER\nDONE\nORDER"), () => send("ann", "BAR cy@core"))
     })
 
     wait(1s)
-    status = send("al", "STATUS").cut_text("| barred ann@acme\n").1 else panic("not barred")
+    status = send("al", "STATUS").cut_text("| barred cy@core\n").1 else panic("not barred")
     expect members_listed(status) == Set.of(["bo@bolt"]) and status.starts_with("| speaking")
   })
 }
@@ -685,24 +682,24 @@ test "a point of order that races with a bar is refused or cut, and never keeps 
 // ## Minutes
 
 test "the minutes are nested by topic" {
-  with_server(() => {
+  with_empty_room(() => {
     dial_in(["ann", "al", "bo", "cy"])
-    _ = send("ann", "TOPIC Dates\nSAY Use ISO 8601.\nDONE")
+    _ = send("cy", "TOPIC Dates\nSAY Use ISO 8601.\nDONE")
     _ = send("bo", "TOPIC Leap seconds\nSAY They matter.")
     _ = send("al", "QUESTION #1\nTOPIC Never heard\nORDER\nSAY Out of scope.\nDONE")
-    _ = send("cy", "TOPIC #0 Money\nCLOSE #2")
+    _ = send("ann", "TOPIC #0 Money\nCLOSE #2")
     _ = send("al", "SAY Which edition?")
     wait(1m)
-    _ = send("cy", "CLOSE #1")
-    expect minutes_for("ann") == """
+    _ = send("ann", "CLOSE #1")
+    expect minutes_for("cy") == """
       | Attendance
       |   acme, 1m00s on the floor: al, ann
       |   bolt, 0m00s on the floor: bo
       |   core, 0m00s on the floor: cy
       | #0 Agenda
       |   #1 Dates
-      |     T ann@acme raised the topic
-      |       ann@acme: Use ISO 8601.
+      |     T cy@core raised the topic
+      |       cy@core: Use ISO 8601.
       |     #2 Leap seconds
       |       T bo@bolt raised the topic
       |         bo@bolt: They matter.
@@ -711,21 +708,21 @@ test "the minutes are nested by topic" {
       |         al@acme: Out of scope.
       |       T bo@bolt resumed
       |       T bo@bolt was stopped by the chair
-      |       T cy@core closed the topic
+      |       T ann@acme closed the topic
       |         al@acme was still waiting
       |     T al@acme asked a clarifying question
       |       al@acme: Which edition?
       |     T al@acme ran out of time
-      |     T cy@core closed the topic
+      |     T ann@acme closed the topic
       |   #3 Money
-      |     T cy@core raised the topic
+      |     T ann@acme raised the topic
       OK
       """
   })
 }
 
 test "a turn that a shutdown cut short is minuted as ending then, and its time is counted" {
-  with_server(() => {
+  with_empty_room(() => {
     dial_in(["ann"])
     _ = send("ann", "REPLY")
     wait(100s)
@@ -740,7 +737,7 @@ test "a turn that a shutdown cut short is minuted as ending then, and its time i
 }
 
 test "minutes of several pages have every line once, in order" {
-  with_server(() => {
+  with_empty_room(() => {
     dial_in(["ann"])
     _ = send("ann", "TOPIC Counting\n" + List.filled_by(100, i => "SAY {i}").join("\n"))
     wait(5s)
@@ -752,7 +749,7 @@ test "minutes of several pages have every line once, in order" {
 
 // This runs many times, with a crash, a power loss, a full disk or a failed sync at each write.
 test "whatever fails, what the room heard is in the minutes, and what was refused isn't" {
-  with_server(() => {
+  with_empty_room(() => {
     dial_in(["ann", "bo"])
     _ = send("ann", "TOPIC Dates")
     reply = simulate(() => send("ann", "SAY Use ISO 8601."))
@@ -803,7 +800,7 @@ fn whole_transcripts(so_far: [Text]) -> List<Text> {
 fn is_reply(line: Str) -> Bool { line.starts_with("OK") or line.starts_with("ERR") }
 
 test "when members talk over each other, all hear the same, and that's what is minuted" {
-  with_server(() => {
+  with_empty_room(() => {
     dial_in(["ann", "bo", "al", "cy"])
     opening = send("ann", "TOPIC Dates").trim_prefix("OK 1\n")
     for name in ["bo", "al", "cy"] { expect hear(name) == opening }
@@ -823,7 +820,7 @@ test "when members talk over each other, all hear the same, and that's what is m
 // This too runs with each fault at each write. A crash may come between saving words and sending
 // them, so the minutes may have more than was heard.
 test "whatever fails in a busy meeting, what anyone heard is minuted once, in order and in place" {
-  with_server(() => {
+  with_empty_room(() => {
     dial_in(["ann", "bo", "al", "cy"])
     opening = send("ann", "TOPIC Dates").trim_prefix("OK 1\n")
     for name in ["bo", "al", "cy"] { _ = hear(name) }
@@ -843,7 +840,7 @@ test "whatever fails in a busy meeting, what anyone heard is minuted once, in or
 }
 
 test "minutes that are sent while someone speaks hold just what was heard before them" {
-  with_server(() => {
+  with_empty_room(() => {
     dial_in(["ann", "bo"])
     speech = List.filled_by(40, i => "SAY {i}")
     _ = send("ann", "TOPIC Counting\n" + speech[..34].join("\n"))
@@ -865,10 +862,10 @@ test "minutes that are sent while someone speaks hold just what was heard before
 // ## Secrets
 
 test "no token is sent, logged or saved, even one that's wrong or out of place" {
-  with_server(() => {
+  with_empty_room(() => {
     since = checkpoint()
     (token, guess) = (token_of("ann"), "{token_of("bo")}x")
-    var sent = send("cy", "HELLO {token_of("cy")}")
+    var sent = sign_in("cy", "cy")
     for i, line in [token, "HELLO {guess}", "HELLO {token} {token}", "SAY {token}"] {
       sent += send("stranger {i}", line)
     }
@@ -876,7 +873,7 @@ test "no token is sent, logged or saved, even one that's wrong or out of place" 
     sent += send("ann", "HELLO {token}\nHELLO {token}\n{token}\nCUT {token}\nTOPIC Dates")
     sent += send("phone", "HELLO {token}\nSAY a-public-remark") + hear("ann")
     set_disk_fault(:full)
-    sent += send("bo", "HELLO {token_of("bo")}")
+    sent += sign_in("bo", "bo")
     set_disk_fault(:ok)
     sent += send("cy", "STATUS\nMINUTES")
 
@@ -892,18 +889,18 @@ test "no token is sent, logged or saved, even one that's wrong or out of place" 
 }
 
 test "a title that never gets the floor isn't sent, logged or saved, however its request ends" {
-  with_server(() => {
+  with_empty_room(() => {
     since = checkpoint()
     dial_in(["ann", "bo", "cy"])
-    _ = send("ann", "TOPIC Dates")
+    _ = send("cy", "TOPIC Dates")
     expect send("bo", "TOPIC Merger").ends_with("OK 2")
-    var sent = send("cy", "STATUS\nMINUTES")
+    var sent = send("ann", "STATUS\nMINUTES")
 
     // A right guess is treated like any other.
-    expect send("cy", "TOPIC Merger\nWITHDRAW 3\nWITHDRAW 2") == "OK 3\nOK\nERR no_such_request"
+    expect send("ann", "TOPIC Merger\nWITHDRAW 3\nWITHDRAW 2") == "OK 3\nOK\nERR no_such_request"
     match each("withdraw", "close", "hang up", "crash") {
       "withdraw" => sent += send("bo", "WITHDRAW 2")
-      "close" => sent += send("cy", "CLOSE #1")
+      "close" => sent += send("ann", "CLOSE #1")
       "hang up" => close("bo")
       else => {
         kill()
@@ -912,7 +909,7 @@ test "a title that never gets the floor isn't sent, logged or saved, however its
     }
 
     wait(5m)
-    sent += hear("cy") + send("latecomer", "HELLO {token_of("al")}\nSTATUS\nMINUTES")
+    sent += hear("ann") + send("latecomer", "HELLO {token_of("al")}\nSTATUS\nMINUTES")
     expect sent.contains("| waiting bo@bolt new_topic 2") and not sent.contains("Merger")
     expect since.places_reached("Merger") == [] and count_writes_containing("Merger") == 0
   })
@@ -921,7 +918,7 @@ test "a title that never gets the floor isn't sent, logged or saved, however its
 // ## Trouble
 
 test "a member who floods the room is slowed down, and can still be interrupted" {
-  with_server(() => {
+  with_empty_room(() => {
     dial_in(["ann", "bo"])
     _ = send("ann", "REPLY\n" + "SAY again\n".repeat(400))
     wait(2s)
@@ -932,7 +929,7 @@ test "a member who floods the room is slowed down, and can still be interrupted"
 }
 
 test "a line of speech doesn't cost a write of the queues" {
-  with_server(() => {
+  with_empty_room(() => {
     dial_in(["ann", "bo"])
     _ = send("ann", "REPLY")
     _ = send("bo", "TOPIC Merger")
@@ -943,7 +940,7 @@ test "a line of speech doesn't cost a write of the queues" {
 }
 
 test "a member who stops reading holds up nobody, and misses nothing" {
-  with_server(() => {
+  with_empty_room(() => {
     dial_in(["ann", "bo"])
     speech = List.filled_by(100, i => "{i.zero_pad(3)}{"x".repeat(997)}")
     _ = send("ann", "REPLY")
@@ -957,7 +954,7 @@ test "a member who stops reading holds up nobody, and misses nothing" {
 }
 
 test "a member who is partway through a line that's too long still hears the room" {
-  with_server(() => {
+  with_empty_room(() => {
     dial_in(["ann", "bo"])
     _ = write_bytes("bo", "SAY {"x".repeat(3_000)}", 100ms)
     _ = send("ann", "REPLY\nSAY hello")
@@ -971,7 +968,7 @@ type PieceSize = Int where 1 <= it <= 5_000
 test "however a line is cut up, its sender hears the room meanwhile, and gets one reply" (
   sizes: [PieceSize; 3],
 ) {
-  with_server(() => {
+  with_empty_room(() => {
     dial_in(["ann", "bo"])
     _ = send("ann", "REPLY")
     _ = hear("bo")
@@ -988,17 +985,17 @@ test "however a line is cut up, its sender hears the room meanwhile, and gets on
 }
 
 test "a connection that's replaced is closed, whatever it has left unfinished" (size: PieceSize) {
-  with_server(() => {
+  with_empty_room(() => {
     dial_in(["bo"])
     _ = write_bytes("bo", "x".repeat(size), 100ms)
-    _ = send("phone", "HELLO {token_of("bo")}")
+    _ = sign_in("phone", "bo")
     goodbye = write_bytes("bo", "", 1s)
     expect goodbye.bytes() == "BYE replaced\n" and goodbye.is_closed()
   })
 }
 
 test "words that can't be saved aren't heard, and the meeting goes on once they can be" {
-  with_server(() => {
+  with_empty_room(() => {
     dial_in(["ann", "bo"])
     _ = send("ann", "QUESTION")
     _ = send("bo", "REPLY")
@@ -1016,23 +1013,23 @@ test "words that can't be saved aren't heard, and the meeting goes on once they 
 
 // The queues are only in memory, so the store can't get them back from the disk.
 test "a change that can't be saved leaves the queues as they were" {
-  with_server(() => {
+  with_empty_room(() => {
     dial_in(["ann", "al", "bo", "cy"])
-    _ = send("ann", "TOPIC Dates")
+    _ = send("cy", "TOPIC Dates")
     _ = send("al", "REPLY")
     _ = send("bo", "TOPIC Merger")
     set_disk_fault(each(:full, :error))
-    _ = send("cy", each("QUESTION", "CLOSE #1"))
+    _ = send("ann", each("QUESTION", "CLOSE #1"))
     wait(5s)
     set_disk_fault(:ok)
     wait(5s)
-    expect send("ann", "STATUS")
+    expect send("cy", "STATUS")
       .contains("Dates\n| waiting al@acme reply 2\n| waiting bo@bolt new_topic 3\n| topic #0")
   })
 }
 
 test "a member who hangs up while the disk is failing loses their turn and requests once it works" {
-  with_server(() => {
+  with_empty_room(() => {
     dial_in(["ann", "bo"])
     _ = send("ann", "REPLY\nTOPIC Merger")
     _ = send("bo", "REPLY")
@@ -1057,13 +1054,13 @@ fn members_listed(status: Str) -> Set<Text> {
 
 // This runs with each fault at each write.
 test "whatever fails as members come and go, the meeting doesn't wait for anyone who has gone" {
-  with_server(() => {
+  with_empty_room(() => {
     dial_in(["ann", "bo"])
     _ = send("ann", "REPLY\nTOPIC Merger")
     _ = send("bo", "ORDER\nQUESTION")
     simulate(() => {
       _ = tasks.all(
-        () => send("phone", "HELLO {token_of("ann")}"),
+        () => sign_in("phone", "ann"),
         () => send("al", "HELLO {token_of("al")}\nREPLY"),
         () => close("bo"),
       )
@@ -1079,7 +1076,7 @@ test "whatever fails as members come and go, the meeting doesn't wait for anyone
 }
 
 test "a member who is on the line can fetch the minutes while the disk is full" {
-  with_server(() => {
+  with_empty_room(() => {
     dial_in(["ann"])
     _ = send("ann", "TOPIC Dates\nSAY Use ISO 8601.")
     set_disk_fault(:full)
@@ -1088,6 +1085,6 @@ test "a member who is on the line can fetch the minutes while the disk is full" 
 
     // Joining has to be recorded, and this disk takes no write at all, even from the store's
     // reserve.
-    expect send("bo", "HELLO {token_of("bo")}") == "BYE down"
+    expect sign_in("bo", "bo") == "BYE down"
   })
 }

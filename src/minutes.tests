@@ -1,9 +1,7 @@
+import ./cast { ann, bo }
 import ./floor { Action, Setup }
 import ./outline { speeches_minuted }
 import ./protocol
-
-const ann = Member { name: "ann", organization: "acme" }
-const bo = Member { name: "bo", organization: "bolt" }
 
 test "pages of any size fit together, and leave out what happens between them" {
   at = Moment.epoch()
@@ -35,7 +33,7 @@ test "pages of any size fit together, and leave out what happens between them" {
   ]
 }
 
-// Ann chairs, and Bo asks for most turns. Whoever then has the floor speaks after every move.
+// Bo asks for most turns. Whoever then has the floor speaks after every move.
 type Move = ask(Kind) | object | finish | begin | close_top | close_bottom | limit | wait
 type PageSize = Int where 1 <= it <= 5
 

@@ -13,7 +13,7 @@ pub table Who | organization: Str {
   cy          | "core"
 }
 
-pub const chair = Who.cy
+pub const chair = Who.ann
 
 pub fn Who.member(self) -> Member { Member { name: @name, organization: @organization } }
 
@@ -133,7 +133,7 @@ table ticks_for(kind: Kind) -> Int {
 pub type Deed = send(Who, Action) | wait(ms: Size) | dial_in(Who) | hang_up(Who) | restart(Stop)
 
 pub fn Model.choose(self, step: Step) -> Deed {
-  speaker = @speakers.last()?.who else Who.ann
+  speaker = @speakers.last()?.who else Who.cy
   match step {
     :ask(who, kind, below) => :send(who, :ask(purpose_of(kind, @topic_below(below))))
     :ask_now(who, kind) => :send(who, :ask(purpose_of(kind, @topic_below(0))))

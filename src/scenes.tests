@@ -1,29 +1,30 @@
 // Helpers for the tests that run the real main on a simulated network, disk and clock.
 import server/scenarios { wait, write_bytes }
+import ./cast { al, ann, bo, cy, di }
 import ./main
+import ./member { Member }
 
-pub const members = ["ann@acme", "al@acme", "bo@bolt", "cy@core"]
+// A member's usual connection has their name. These are in most meetings, and Al only in some.
+pub const regulars = ["ann", "bo", "cy", "di"]
 
 pub fn token_of(name: Str) -> Text { "a-token-for-tests-{name}" }
 
-pub fn usual_settings() -> List<Text> { settings_for(members, ["cy@core"]) }
-
-pub fn settings_for(everyone: [Str], chairs: [Str]) -> List<Text> {
-  roster = everyone.map(member => "{member}:{token_of(member.cut('@').0)}").join(",")
+pub fn settings_for(members: [Member], chairs: [Member]) -> List<Text> {
+  roster = members.map(member => "{member}:{token_of(member.name)}").join(",")
   var settings: List<Text> = ["MEMBERS={roster}", "--listen", "127.0.0.1:8090"]
-  for chair in chairs { settings += ["--chair", chair] }
+  for chair in chairs { settings += ["--chair", "{chair}"] }
   settings
 }
 
-pub fn with_server(scene: fn()) { scenarios.run(main.main, settings: usual_settings(), scene) }
+pub fn usual_settings() -> List<Text> { settings_for([ann, al, bo, cy, di], chairs: [ann]) }
 
-pub const names = ["ann", "bo", "cy", "di"]
+// The server has started, and nobody has signed in.
+pub fn with_empty_room(scene: fn()) { scenarios.run(main.main, settings: usual_settings(), scene) }
 
-// Ann is the chair, and everyone in `names` has signed in.
-pub fn with_meeting(scene: fn()) {
-  settings = settings_for(["ann@acme", "bo@bolt", "cy@core", "di@dyn"], ["ann@acme"])
-  scenarios.run(main.main, settings: settings, () => {
-    dial_in(names)
+// The server has started, and the regulars have signed in.
+pub fn with_regulars(scene: fn()) {
+  with_empty_room(() => {
+    dial_in(regulars)
     scene()
   })
 }
@@ -43,13 +44,13 @@ pub fn hear_rest(connection: Str, so_far: Str) -> Text {
   "{so_far}\n{hear(connection)}".trim()
 }
 
-// Signs the members in, and skips what they hear of that.
-pub fn dial_in(callers: [Str]) {
-  for name in callers {
-    expect send(name, "HELLO {token_of(name)}").starts_with("OK {name}@")
-  }
+// Signs a member in on this connection, and returns all that it's sent.
+pub fn sign_in(connection: Str, name: Str) -> Text { send(connection, "HELLO {token_of(name)}") }
 
-  for name in callers { _ = hear(name) }
+// Signs the members in on their usual connections, and skips what they hear of that.
+pub fn dial_in(names: [Str]) {
+  for name in names { expect sign_in(name, name).starts_with("OK {name}@") }
+  for name in names { _ = hear(name) }
 }
 
 // Each timestamp is replaced by a T.

@@ -3,7 +3,7 @@ import tasks
 import server/scenarios {
   checkpoint, close, send_sigterm, set_disk_fault, start, wait, write_bytes,
 }
-import ./scenes { hear, minutes_for, send, token_of, with_meeting }
+import ./scenes { hear, minutes_for, send, token_of, with_regulars }
 
 with scenarios
 
@@ -26,7 +26,7 @@ fn restart() -> Text {
 const nothing_is_open = "| present ann@acme\n| topic #0 Agenda\nOK"
 
 test "the rest of a paste isn't carried out, and all that got OK is kept" {
-  with_meeting(() => {
+  with_regulars(() => {
     wait_with_secret()
     since = checkpoint()
     (start_of_paste, _) = tasks.all(
@@ -48,7 +48,7 @@ test "the rest of a paste isn't carried out, and all that got OK is kept" {
 }
 
 test "no clock runs while an unfinished line holds up the stop" {
-  with_meeting(() => {
+  with_regulars(() => {
     _ = send("ann", "ITEM 2s Dates\nITEM 1s Budget\nBEGIN 1")
     wait_with_secret()
     _ = send("ann", "LIMIT 1s")
@@ -68,7 +68,7 @@ test "no clock runs while an unfinished line holds up the stop" {
 }
 
 test "a turn that had run out, though that couldn't be saved, ends with nobody being called" {
-  with_meeting(() => {
+  with_regulars(() => {
     wait_with_secret()
     set_disk_fault(:full)
     wait(120.5s)
@@ -83,7 +83,7 @@ test "a turn that had run out, though that couldn't be saved, ends with nobody b
 }
 
 test "a hang-up that couldn't be saved before the stop doesn't pass the floor on after it" {
-  with_meeting(() => {
+  with_regulars(() => {
     wait_with_secret()
     set_disk_fault(:full)
     close("bo")
@@ -96,7 +96,7 @@ test "a hang-up that couldn't be saved before the stop doesn't pass the floor on
 }
 
 test "a line that's finished after the stop gets a goodbye, and no OK" {
-  with_meeting(() => {
+  with_regulars(() => {
     (connection, line) = each(
       ("di", "ORDER"),
       ("di", "STATUS"),
@@ -119,7 +119,7 @@ test "a line that's finished after the stop gets a goodbye, and no OK" {
 }
 
 test "a command that's being saved as the server is told to stop gets its OK, and is kept" {
-  with_meeting(() => {
+  with_regulars(() => {
     wait_with_secret()
     set_disk_fault(:slow(500ms))
     expect send("bo", "SAY Goodbye") == ""

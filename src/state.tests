@@ -1,4 +1,4 @@
-const ann = Member { name: "ann", organization: "acme" }
+import ./cast { ann }
 
 test "the record can grow, but an entry can't be changed" {
   var before = State.new()

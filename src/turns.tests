@@ -1,6 +1,6 @@
 // Tests through the real main that a member can't queue behind their own turn.
 import server/scenarios { close }
-import ./scenes { hear, send, with_meeting }
+import ./scenes { hear, send, with_regulars }
 
 with scenarios
 
@@ -11,7 +11,7 @@ fn reply_to(name: Str, line: Str) -> Text {
 }
 
 test "a speaker can ask for a question or a reply on their topic only once their turn has ended" {
-  with_meeting(() => {
+  with_regulars(() => {
     expect send("bo", "QUESTION") == "OK 1\nFLOOR bo@bolt question #0 60000"
     expect reply_to("cy", "REPLY") == "OK 2"
     expect reply_to("bo", "QUESTION") == "ERR already_speaking"
@@ -23,7 +23,7 @@ test "a speaker can ask for a question or a reply on their topic only once their
 }
 
 test "a paused turn counts, but not a point of order, and other requests are as they were" {
-  with_meeting(() => {
+  with_regulars(() => {
     expect send("bo", "TOPIC Zones")
       == "OK 1\nOPENED #1 #0 bo@bolt Zones\nFLOOR bo@bolt new_topic #1 180000"
     expect reply_to("bo", "REPLY") == "ERR already_speaking"
@@ -36,7 +36,7 @@ test "a paused turn counts, but not a point of order, and other requests are as 
 }
 
 test "a request that was made before the turn keeps its place" {
-  with_meeting(() => {
+  with_regulars(() => {
     _ = send("cy", "REPLY")
     expect reply_to("bo", "REPLY") == "OK 2" and reply_to("bo", "QUESTION") == "OK 3"
     expect send("cy", "DONE").ends_with("FLOOR bo@bolt question #0 60000")
@@ -46,7 +46,7 @@ test "a request that was made before the turn keeps its place" {
 }
 
 test "a speaker whose requests are at their limit is told first that they're speaking" {
-  with_meeting(() => {
+  with_regulars(() => {
     _ = send("bo", "REPLY\n" + List.filled_by(20, i => "TOPIC {i}").join("\n"))
     expect reply_to("bo", "TOPIC One more") == "ERR too_many_requests"
     expect reply_to("bo", "QUESTION") == "ERR already_speaking"
@@ -71,14 +71,14 @@ fn give_bo_two_turns() -> Int {
 }
 
 test "CUT ends the point of order of a member with two turns, and the other resumes" {
-  with_meeting(() => {
+  with_regulars(() => {
     ms = give_bo_two_turns()
     expect send("ann", "CUT bo@bolt") == "OK\nENDED bo@bolt cut\nRESUMED bo@bolt {ms}"
   })
 }
 
 test "CLOSE ends the paused turn of a member with two, and their point of order goes on" {
-  with_meeting(() => {
+  with_regulars(() => {
     _ = give_bo_two_turns()
     expect send("ann", "CLOSE #1") == "OK\nENDED bo@bolt closed\nCLOSED #1 ann@acme"
     expect reply_to("bo", "SAY Still here") == "OK"
@@ -86,7 +86,7 @@ test "CLOSE ends the paused turn of a member with two, and their point of order 
 }
 
 test "a member with two turns who hangs up loses both" {
-  with_meeting(() => {
+  with_regulars(() => {
     _ = give_bo_two_turns()
     close("bo")
     expect hear("di") == "LEFT bo@bolt\nENDED bo@bolt left\nENDED bo@bolt left"
