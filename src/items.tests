@@ -1,19 +1,13 @@
 // Tests the agenda's items through the real main, on a simulated network, disk and clock.
 import tasks
-import server/scenarios {
-  close, count_writes_containing, kill, power_loss, send_sigterm, set_disk_fault, start, wait,
-}
+import server/scenarios { close, count_writes_containing, set_disk_fault, wait }
 import ./cast { ann, bo, cy, di }
 import ./scenes {
-  dial_in, hear, hear_rest, minutes_for, regulars, send, settings_for, sign_in, token_of,
-  with_regulars,
+  dial_in, hear, hear_rest, minutes_for, ms_after, regulars, restart, send, settings_for, sign_in,
+  skip_news, Stop, with_regulars,
 }
 
 with scenarios
-
-fn skip_news() {
-  for name in regulars { _ = hear(name) }
-}
 
 // Ann has listed two items.
 fn with_items(scene: fn()) {
@@ -52,9 +46,7 @@ test "upcoming items are in STATUS and at the end of the minutes, until they're 
 test "items outlast a crash, and a struck one's number isn't used again" {
   with_items(() => {
     _ = send("ann", "STRIKE 2")
-    kill()
-    start([])
-    close("ann")
+    restart(:crash)
     dial_in(["ann"])
     expect send("ann", "item 90s Venue") == "OK 3\nLISTED 3 90000 Venue"
     expect items_for("ann") == ["upcoming 1 5000 Dates", "upcoming 3 90000 Venue"]
@@ -109,7 +101,7 @@ test "BEGIN clears the stack, and the next item goes before the agenda's own que
     expect send("bo", "TOPIC Gripes").ends_with("FLOOR bo@bolt new_topic #1 180000")
     expect send("cy", "REPLY").ends_with("OK 2")
     expect send("di", "TOPIC #0 Logo").ends_with("OK 3")
-    skip_news()
+    skip_news(regulars)
     expect send("ann", "BEGIN 2").starts_with("OK\n")
     expect hear("cy") == """
       ENDED bo@bolt closed
@@ -137,7 +129,7 @@ test "a point of order, and a turn on the agenda itself, go on through a BEGIN" 
   with_items(() => {
     _ = send("bo", "REPLY")
     _ = send("di", "ORDER")
-    skip_news()
+    skip_news(regulars)
     expect send("ann", "BEGIN 2") == "OK\nOPENED #1 #0 ann@acme Budget\nBEGUN 2 #1 600000"
     expect send("di", "DONE").contains("OK\nENDED di@dyn done\nRESUMED bo@bolt ")
   })
@@ -239,15 +231,13 @@ test "closing the last topic opens nothing if no item was under way" {
 
 test "an item opens in the name of the chair who listed it, even once they're no longer a member" {
   with_regulars(() => {
-    start(settings_for([ann, bo, cy, di], chairs: [ann, di]))
-    for name in regulars { close(name) }
+    restart(:shutdown, settings_for([ann, bo, cy, di], chairs: [ann, di]))
     dial_in(regulars)
     _ = send("ann", "ITEM 10m Dates\nITEM 10m Budget")
-    skip_news()
+    skip_news(regulars)
     expect send("di", "BEGIN 1") == "OK\nOPENED #1 #0 ann@acme Dates\nBEGUN 1 #1 600000"
 
-    start(settings_for([bo, cy, di], chairs: [di]))
-    close("di")
+    restart(:shutdown, settings_for([bo, cy, di], chairs: [di]))
     dial_in(["di"])
     expect send("di", "CLOSE #1")
       == "OK\nCLOSED #1 di@dyn\nOPENED #2 #0 ann@acme Budget\nBEGUN 2 #2 600000"
@@ -271,8 +261,7 @@ fn await_expiry() {
 }
 
 fn ms_left_for_dates(name: Str) -> Int {
-  line = items_for(name)[0]
-  line.trim_prefix("item 1 #1 ").trim_suffix(" Dates").to_int() else panic("got {line}")
+  ms_after("item 1 #1 ", items_for(name)[0], until: " Dates")
 }
 
 const budget_opens = "OPENED #3 #0 ann@acme Budget\nBEGUN 2 #3 600000"
@@ -332,8 +321,7 @@ test "an item's clock stands still while nobody is present, and outlasts a crash
     wait(1s)
     for name in regulars { close(name) }
     wait(10s)
-    kill()
-    start([])
+    restart(:crash)
     wait(10s)
     _ = sign_in("bo", "bo")
     expect 3_600 <= ms_left_for_dates("bo") <= 4_000  // Each `send` takes up to 200 ms.
@@ -353,10 +341,8 @@ test "an expired item ends at a restart" {
   with_items(() => {
     stray_from_dates()
     await_expiry()
-    if each(true, false) { power_loss() } else { send_sigterm() }
-    start([])
+    restart(each(Stop.power_loss, :shutdown))
     wait(1h)
-    close("cy")
     dial_in(["cy"])
     expect items_for("cy") is [line] and line.starts_with("item 2 #3 599")
     expect minutes_for("cy").ends_with("""
@@ -378,7 +364,7 @@ test "an expired item's speaker can be interrupted, and an extension lets the qu
     await_expiry()
     _ = send("di", "ORDER")
     [paused, "FLOOR di@dyn point_of_order #2 30000"] = hear("cy").lines() else panic("no pause")
-    ms_left = paused.trim_prefix("PAUSED bo@bolt ").to_int() else panic("no time")
+    ms_left = ms_after("PAUSED bo@bolt ", paused)
     _ = send("di", "DONE")
     expect hear("cy") == "ENDED di@dyn done\nRESUMED bo@bolt {ms_left}"
 
@@ -464,9 +450,7 @@ test "whatever fails, each item that the room heard of has opened or is upcoming
     })
 
     heard = hear("bo")
-    power_loss()
-    start([])
-    close("cy")
+    restart(:power_loss)
     dial_in(["cy"])
     minutes = minutes_for("cy")
     expect minutes.count("Dates") == 1 and minutes.count("Budget") == 1

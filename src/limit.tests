@@ -1,27 +1,18 @@
 // Tests the limit on turns through the real main, on a simulated network, disk and clock.
 import tasks
-import server/scenarios { close, kill, power_loss, start, wait }
+import server/scenarios { wait }
 import ./scenes {
-  dial_in, hear, hear_rest, minutes_for, regulars, send, sign_in, token_of, with_regulars,
+  dial_in, hear, hear_rest, minutes_for, ms_after, news_of, restart, send, sign_in, skip_news,
+  with_regulars,
 }
 
 with scenarios
-
-// Sends a command that has to be accepted, and returns what everyone then hears.
-fn news_of(name: Str, line: Str) -> Text {
-  (reply, rest) = send(name, line).cut('\n')
-  expect reply.starts_with("OK")
-  news = rest else ""
-  for other in regulars.filter(it => it != name) { expect hear(other) == news }
-  news
-}
 
 // ## Setting and lifting
 
 test "a turn begins with the limit or its usual length, whichever is shorter" {
   with_regulars(() => {
-    expect send("ann", "LIMIT 90s") == "OK\nLIMITED 90000 ann@acme"
-    for name in regulars[1..] { expect hear(name) == "LIMITED 90000 ann@acme" }
+    expect news_of("ann", "LIMIT 90s") == "LIMITED 90000 ann@acme"
     expect send("bo", "STATUS").contains("\n| limit 90000\n")
     expect news_of("bo", "TOPIC Zones")
       == "OPENED #1 #0 bo@bolt Zones\nFLOOR bo@bolt new_topic #1 90000"
@@ -48,9 +39,7 @@ test "the limit outlasts an item and a crash, and is minuted under the current t
       _ = news_of("ann", line)
     }
 
-    kill()
-    start([])
-    for name in regulars { close(name) }
+    restart(:crash)
     dial_in(["bo"])
     ["| present bo@bolt", "| limit 60000", item, ..] =
       send("bo", "STATUS").lines() else panic("no limit")
@@ -93,18 +82,12 @@ test "LIMIT is refused for its argument, its sender and then for there being non
 
 // ## Turns that have begun
 
-// The time at the end of the line that has this start.
-fn ms_after(start: Str, text: Str) -> Int {
-  rest = text.cut_text(start).1 else panic("got {text}")
-  rest.cut('\n').0.to_int() else panic("got {text}")
-}
-
 test "the speaker is cut down to the limit, and is charged for the time that they had" {
   with_regulars(() => {
     _ = send("bo", "TOPIC Zones")
     _ = send("cy", "REPLY")
     wait(2s)
-    _ = hear("ann")
+    skip_news(["ann"])
     expect send("ann", "LIMIT 3s") == "OK\nLIMITED 3000 ann@acme\nSHORTENED bo@bolt 3000"
     _ = send("bo", "SAY In short, UTC")
     expect hear("di")
@@ -201,9 +184,7 @@ test "whatever fails, a limit holds if the room heard of it, and just if it's in
     simulate(() => _ = send("ann", "LIMIT 20s"))
     was_heard = hear("di").contains("LIMITED")
 
-    power_loss()
-    start([])
-    close("cy")
+    restart(:power_loss)
     dial_in(["cy"])
     is_limited = minutes_for("cy").contains("limited turns to 20s")
     expect send("cy", "REPLY").ends_with(if is_limited { " #0 20000" } else { " #0 120000" })

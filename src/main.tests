@@ -2,14 +2,14 @@
 // has their name.
 import tasks
 import server/scenarios {
-  checkpoint, close, count_writes_containing, kill, move_clock, power_loss, send_sigterm,
-  set_disk_fault, start, wait, write_bytes, write_bytes_until,
+  checkpoint, close, count_writes_containing, move_clock, send_sigterm, set_disk_fault, wait,
+  write_bytes, write_bytes_until,
 }
 import ./cast { al, ann, bo, cy }
 import ./outline { speeches_minuted }
 import ./scenes {
-  dial_in, hear, hear_rest, minutes_for, send, settings_for, sign_in, token_of, with_regulars,
-  with_empty_room,
+  dial_in, everyone, hear, hear_rest, members_listed, minutes_for, ms_after, news_of, restart, send,
+  settings_for, sign_in, skip_news, start_again, token_of, with_empty_room, with_regulars,
 }
 
 with scenarios
@@ -38,8 +38,7 @@ test "a stranger is turned away, and gets no second try" {
 
 test "a member whose token is several words can sign in" {
   with_empty_room(() => {
-    kill()
-    start(["MEMBERS=ann@acme:correct horse battery staple"])
+    restart(:crash, ["MEMBERS=ann@acme:correct horse battery staple"])
     expect send("ann", "HELLO correct horse battery staple") == "OK ann@acme\nJOINED ann@acme"
   })
 }
@@ -86,7 +85,7 @@ test "a member who redials is told that their topic closed, each time, and nobod
   with_empty_room(() => {
     wait_to_reply()
     _ = send("ann", "CLOSE #1")
-    _ = hear("bo")
+    skip_news(["bo"])
     for connection in ["phone", "laptop"] {
       expect sign_in(connection, "cy") == "OK cy@core\nJOINED cy@core\nDROPPED 2 #1"
       expect hear("bo") == "JOINED cy@core"
@@ -105,10 +104,8 @@ test "a member who has been absent since their topic closed isn't told again" {
         close("cy")
         expect hear("ann") == "LEFT cy@core"
       }
-      how => {
-        if how == "crash" { kill() } else { send_sigterm() }
-        start([])
-      }
+      "crash" => restart(:crash)
+      else => restart(:shutdown)
     }
 
     for connection in ["phone", "laptop"] {
@@ -122,8 +119,10 @@ test "a member who redials is told that they hold the floor, and for how much lo
     wait_to_reply()
     _ = send("bo", "DONE")
     wait(2s)
-    ms = sign_in("phone", "cy").trim_prefix("OK cy@core\nJOINED cy@core\nHOLDING reply #1 ")
-    expect ms.to_int() is some(ms_left) and 117_800 <= ms_left < 118_000  // `send` takes 200 ms.
+    heard = sign_in("phone", "cy")
+    ms = ms_after("HOLDING reply #1 ", heard)
+    expect heard == "OK cy@core\nJOINED cy@core\nHOLDING reply #1 {ms}"
+    expect 117_800 <= ms < 118_000  // `send` takes 200 ms.
     _ = send("phone", "SAY Agreed")
     expect hear("bo") == "JOINED cy@core\nSAID cy@core Agreed"
   })
@@ -169,9 +168,7 @@ test "a redial repeats a member's own latest 20 notices since they were last abs
           notices.clear()
         }
         :crashes => {
-          kill()
-          start([])
-          for name in ["ann", "bo"] { close(name) }
+          restart(:crash)
           dial_in(["ann", "bo"])
           notices.clear()
         }
@@ -218,7 +215,7 @@ test "a sign-in that's refused leaves the member's connection, turn and requests
     dial_in(["bo"])
     _ = redial_at_once("earlier", 9)
     _ = send("ann", "HELLO {token_of("ann")}\nORDER\nQUESTION")
-    _ = hear("bo")
+    skip_news(["bo"])
     refusal = write_bytes("phone", "HELLO {token_of("ann")}\nDONE\n", 100ms)
     expect refusal.bytes() == "BYE try_later\n" and refusal.is_closed()
 
@@ -335,8 +332,7 @@ test "after a restart, nobody who has gone holds the floor or waits for it" {
   with_empty_room(() => {
     dial_in(["ann", "bo"])
     for name in ["ann", "bo"] { _ = send(name, "REPLY") }
-    kill()
-    start([])
+    restart(:crash)
     dial_in(["cy"])
     expect send("cy", "REPLY") == "OK 3\nFLOOR cy@core reply #0 120000"
   })
@@ -363,8 +359,7 @@ test "an organization's time on the floor outlasts a restart" {
     dial_in(["ann"])
     _ = send("ann", "REPLY")
     _ = send("ann", "DONE")
-    kill()
-    start([])
+    restart(:crash)
     dial_in(["al", "bo", "cy"])
     for name in ["cy", "al", "bo"] { _ = send(name, "REPLY") }
     expect send("cy", "DONE").ends_with("FLOOR bo@bolt reply #0 120000")
@@ -393,7 +388,7 @@ test "the clock stops for an interrupted speaker, and runs out after they resume
     wait(100s)
     _ = send("bo", "ORDER")
     [_, paused, "FLOOR bo@bolt point_of_order #0 30000"] = hear("cy").lines() else panic("no pause")
-    ms_left = paused.trim_prefix("PAUSED ann@acme ").to_int() else panic("no time")
+    ms_left = ms_after("PAUSED ann@acme ", paused)
     expect 19_800 <= ms_left <= 20_000  // Each `send` takes up to 200 ms.
 
     wait(30s)
@@ -410,7 +405,7 @@ fn overrun_turn(fault: scenarios.DiskFault) {
   dial_in(["ann", "bo", "cy"])
   _ = send("ann", "QUESTION")
   _ = send("bo", "REPLY")
-  for name in ["ann", "cy"] { _ = hear(name) }
+  skip_news(["ann", "cy"])
   set_disk_fault(fault)
   wait(60s)
 
@@ -556,18 +551,14 @@ test "a latecomer can ask where the meeting has got to" {
 
 // Bo has the floor on #1.
 fn discuss_dates() {
-  names = ["ann", "al", "bo", "cy"]
-  dial_in(names)
-  _ = send("bo", "TOPIC Dates")
-  for name in names { _ = hear(name) }
+  dial_in(everyone)
+  _ = news_of("bo", "TOPIC Dates", everyone)
 }
 
 test "a bar ends the member's point of order, and they can't raise another" {
   with_empty_room(() => {
     discuss_dates()
-    _ = send("cy", "ORDER")
-    ms = hear("ann").cut('\n').0.trim_prefix("PAUSED bo@bolt ").to_int() else panic("no pause")
-    _ = hear("al")
+    ms = ms_after("PAUSED bo@bolt ", news_of("cy", "ORDER", everyone))
     news = "BARRED cy@core ann@acme\nENDED cy@core cut\nRESUMED bo@bolt {ms}"
     expect send("ann", "BAR cy@core") == "OK\n{news}"
     expect send("cy", "ORDER") == "{news}\nERR barred"
@@ -591,7 +582,7 @@ test "a bar removes the member's waiting point of order, and leaves their other 
     expect hear("cy") == "BARRED cy@core ann@acme"
 
     status = send("ann", "STATUS")
-    expect status.contains("| present cy@core\n| barred cy@core\n| speaking al@acme ")
+    expect status.contains("| present di@dyn\n| barred cy@core\n| speaking al@acme ")
     expect status.lines().filter(line => line.contains("waiting")) == ["| waiting cy@core reply 4"]
     expect send("al", "DONE").contains("ENDED al@acme done\nRESUMED bo@bolt ")
     expect send("bo", "DONE").ends_with("FLOOR cy@core reply #1 120000")
@@ -618,9 +609,7 @@ test "a bar outlasts hang-ups and restarts, until a chair lifts it" {
     close("cy")
     expect hear("ann") == "LEFT cy@core"
     expect send("ann", "BAR cy@core") == "OK\nBARRED cy@core ann@acme"
-    kill()
-    start([])
-    close("ann")
+    restart(:crash)
     dial_in(["ann", "cy"])
     expect send("cy", "ORDER") == "ERR barred"
 
@@ -638,8 +627,7 @@ test "a bar stays, and can be lifted, once its member is a chair or no longer a 
   with_empty_room(() => {
     discuss_dates()
     _ = send("ann", "BAR bo@bolt\nBAR cy@core")
-    kill()
-    start(settings_for([cy], chairs: [cy]))
+    restart(:crash, settings_for([cy], chairs: [cy]))
     _ = sign_in("phone", "cy")
     expect send("phone", "STATUS").contains("| barred bo@bolt\n| barred cy@core\n")
     expect send("phone", "ORDER\nBAR cy@core\nBAR bo@bolt")
@@ -657,8 +645,7 @@ test "whatever fails, a bar holds if the room heard of it, and just if it's in t
     simulate(() => _ = send("ann", "BAR cy@core"))
     was_heard = hear("bo").contains("BARRED")
 
-    power_loss()
-    start([])
+    restart(:power_loss)
     _ = sign_in("phone", "cy")
     is_barred = send("phone", "ORDER") == "ERR barred"
     expect is_barred == minutes_for("phone").contains("barred cy@core")
@@ -728,7 +715,7 @@ test "a turn that a shutdown cut short is minuted as ending then, and its time i
     wait(100s)
     send_sigterm()
     wait(48h, jumps: 1)
-    start([])
+    start_again()
     dial_in(["cy"])
     minutes = send("cy", "MINUTES")
     expect minutes.ends_with("|   2027-03-01T09:01:40Z ann@acme was disconnected\nOK")
@@ -755,8 +742,7 @@ test "whatever fails, what the room heard is in the minutes, and what was refuse
     reply = simulate(() => send("ann", "SAY Use ISO 8601."))
     was_heard = hear("bo").contains("Use ISO 8601.")
 
-    power_loss()
-    start([])
+    restart(:power_loss)
     dial_in(["cy"])
     is_minuted = minutes_for("cy").contains("|       ann@acme: Use ISO 8601.")
     if was_heard or reply.starts_with("OK") { expect is_minuted }
@@ -801,9 +787,8 @@ fn is_reply(line: Str) -> Bool { line.starts_with("OK") or line.starts_with("ERR
 
 test "when members talk over each other, all hear the same, and that's what is minuted" {
   with_empty_room(() => {
-    dial_in(["ann", "bo", "al", "cy"])
-    opening = send("ann", "TOPIC Dates").trim_prefix("OK 1\n")
-    for name in ["bo", "al", "cy"] { expect hear(name) == opening }
+    dial_in(everyone)
+    opening = news_of("ann", "TOPIC Dates", everyone)
     transcripts = whole_transcripts(simulate(only: [], () => talk_over_each_other()))
 
     room = hear("cy")
@@ -821,14 +806,11 @@ test "when members talk over each other, all hear the same, and that's what is m
 // them, so the minutes may have more than was heard.
 test "whatever fails in a busy meeting, what anyone heard is minuted once, in order and in place" {
   with_empty_room(() => {
-    dial_in(["ann", "bo", "al", "cy"])
-    opening = send("ann", "TOPIC Dates").trim_prefix("OK 1\n")
-    for name in ["bo", "al", "cy"] { _ = hear(name) }
+    dial_in(everyone)
+    opening = news_of("ann", "TOPIC Dates", everyone)
     transcripts = whole_transcripts(simulate(() => talk_over_each_other())) + [hear("cy")]
 
-    power_loss()
-    start([])
-    close("cy")
+    restart(:power_loss)
     dial_in(["cy"])
     minuted = speeches_minuted(minutes_for("cy"))
     expect Set.of(minuted).size == minuted.size
@@ -902,10 +884,7 @@ test "a title that never gets the floor isn't sent, logged or saved, however its
       "withdraw" => sent += send("bo", "WITHDRAW 2")
       "close" => sent += send("ann", "CLOSE #1")
       "hang up" => close("bo")
-      else => {
-        kill()
-        start([])
-      }
+      else => restart(:crash)
     }
 
     wait(5m)
@@ -971,7 +950,7 @@ test "however a line is cut up, its sender hears the room meanwhile, and gets on
   with_empty_room(() => {
     dial_in(["ann", "bo"])
     _ = send("ann", "REPLY")
-    _ = hear("bo")
+    skip_news(["bo"])
     for size in sizes {
       expect write_bytes("bo", " ".repeat(size), 100ms).bytes() == ""
       _ = send("ann", "SAY {size}")
@@ -999,7 +978,7 @@ test "words that can't be saved aren't heard, and the meeting goes on once they 
     dial_in(["ann", "bo"])
     _ = send("ann", "QUESTION")
     _ = send("bo", "REPLY")
-    _ = hear("ann")
+    skip_news(["ann"])
     set_disk_fault(:full)
     expect send("ann", "SAY lost") == "ERR not_saved"
     wait(70s)
@@ -1043,13 +1022,6 @@ test "a member who hangs up while the disk is failing loses their turn and reque
     expect hear("bo") == "LEFT ann@acme\nENDED ann@acme left\nFLOOR bo@bolt reply #0 120000"
     expect send("bo", "DONE") == "OK\nENDED bo@bolt done"
   })
-}
-
-// The members that STATUS lists as present, speaking, paused or waiting.
-fn members_listed(status: Str) -> Set<Text> {
-  Set.of(status.lines().filter(line => line.starts_with("| ")).flat_map(line => {
-    line.words().filter(word => word.contains("@")).map(word => "{word}")
-  }))
 }
 
 // This runs with each fault at each write.

@@ -1,11 +1,14 @@
 // Helpers for the tests that run the real main on a simulated network, disk and clock.
-import server/scenarios { wait, write_bytes }
+import server/scenarios { close, kill, power_loss, send_sigterm, start, wait, write_bytes }
 import ./cast { al, ann, bo, cy, di }
 import ./main
 import ./member { Member }
 
-// A member's usual connection has their name. These are in most meetings, and Al only in some.
+// A member's usual connection has their name. The regulars are in most meetings, and Al in some.
+pub const everyone = ["ann", "al", "bo", "cy", "di"]
 pub const regulars = ["ann", "bo", "cy", "di"]
+
+// ## Starting and stopping
 
 pub fn token_of(name: Str) -> Text { "a-token-for-tests-{name}" }
 
@@ -29,6 +32,31 @@ pub fn with_regulars(scene: fn()) {
   })
 }
 
+pub type Stop = crash | power_loss | shutdown
+
+// Nobody is signed in afterward. Any `settings` replace the earlier ones.
+pub fn restart(stop: Stop, settings: [Text] = []) {
+  match stop {
+    :crash => kill()
+    :power_loss => power_loss()
+    :shutdown => send_sigterm()
+  }
+
+  start_again(settings)
+}
+
+// For a server that has stopped. Each member's usual connection is freed, so that they can dial in.
+pub fn start_again(settings: [Text] = []) {
+  for name in everyone {
+    _ = hear(name)  // `close` refuses a connection that was never tried.
+    close(name)
+  }
+
+  start(settings)
+}
+
+// ## Talking
+
 fn exchange(connection: Str, text: Str) -> Text {
   write_bytes(connection, text, 100ms).bytes().utf8_lossy().trim_end()
 }
@@ -50,12 +78,46 @@ pub fn sign_in(connection: Str, name: Str) -> Text { send(connection, "HELLO {to
 // Signs the members in on their usual connections, and skips what they hear of that.
 pub fn dial_in(names: [Str]) {
   for name in names { expect sign_in(name, name).starts_with("OK {name}@") }
+  skip_news(names)
+}
+
+pub fn skip_news(names: [Str]) {
   for name in names { _ = hear(name) }
+}
+
+// Sends a command, and returns its reply alone.
+pub fn reply_to(name: Str, line: Str) -> Text {
+  skip_news([name])
+  send(name, line).cut('\n').0
+}
+
+// Sends a command that has to be accepted, and returns what all those in the `room` then hear.
+pub fn news_of(name: Str, line: Str, room: [Str] = regulars) -> Text {
+  (reply, rest) = send(name, line).cut('\n')
+  expect reply.starts_with("OK")
+  news = rest else ""
+  for other in room.filter(it => it != name) { expect hear(other) == news }
+  news
+}
+
+// ## Reading what was sent
+
+// The milliseconds that come straight after `start`, and run up to `until` or the end of the text.
+pub fn ms_after(start: Str, text: Str, until: Str = "\n") -> Int {
+  rest = text.cut_text(start).1 else panic("got {text}")
+  rest.cut_text(until).0.to_int() else panic("got {text}")
+}
+
+// The members that STATUS lists as present, speaking, paused or waiting.
+pub fn members_listed(status: Str) -> Set<Text> {
+  Set.of(status.lines().filter(line => line.starts_with("| ")).flat_map(line => {
+    line.words().filter(word => word.contains("@")).map(word => "{word}")
+  }))
 }
 
 // Each timestamp is replaced by a T.
 pub fn minutes_for(name: Str) -> Text {
-  _ = hear(name)
+  skip_news([name])
   send(name, "MINUTES")
     .lines()
     .map(line => {

@@ -1,9 +1,7 @@
 // Tests through the real main that the meeting stands still once the server is told to stop.
 import tasks
-import server/scenarios {
-  checkpoint, close, send_sigterm, set_disk_fault, start, wait, write_bytes,
-}
-import ./scenes { hear, minutes_for, send, token_of, with_regulars }
+import server/scenarios { checkpoint, close, send_sigterm, set_disk_fault, wait, write_bytes }
+import ./scenes { hear, minutes_for, ms_after, send, start_again, token_of, with_regulars }
 
 with scenarios
 
@@ -16,10 +14,9 @@ fn wait_with_secret() {
 // The server waits some seconds for the end of Di's line before it exits.
 fn hold_up_the_stop() { _ = write_bytes("di", "STA", 100ms) }
 
-// Starts the server again, and signs Ann in. Returns her STATUS.
-fn restart() -> Text {
-  start([])
-  close("ann")
+// Ann asks as she signs in, since an item's clock runs from then.
+fn status_once_started_again() -> Text {
+  start_again()
   send("ann", "HELLO {token_of("ann")}\nSTATUS").trim_prefix("OK ann@acme\nJOINED ann@acme\n")
 }
 
@@ -39,7 +36,7 @@ test "the rest of a paste isn't carried out, and all that got OK is kept" {
 
     expect since.exit_codes() == [0]
     replies = "{start_of_paste}\n{hear("bo")}".lines().count(line => line == "OK")
-    expect restart() == nothing_is_open
+    expect status_once_started_again() == nothing_is_open
     minutes = minutes_for("ann")
     expect 0 < replies < 230 and minutes.count("bo@bolt: xxx") == replies
     expect minutes.ends_with("|   T bo@bolt was disconnected\nOK")
@@ -55,8 +52,8 @@ test "no clock runs while an unfinished line holds up the stop" {
     hold_up_the_stop()
     send_sigterm()
 
-    status = restart().lines().map(line => "{line}")
-    ms = status[2].trim_prefix("| item 1 #1 ").trim_suffix(" Dates").to_int() else panic("no item")
+    status = status_once_started_again().lines().map(line => "{line}")
+    ms = ms_after("| item 1 #1 ", status[2], until: " Dates")
     expect 1_400 <= ms <= 1_500  // Five lines have been sent since, and each takes over 100 ms.
     expect status[3] == "| upcoming 2 1000 Budget"
 
@@ -74,7 +71,7 @@ test "a turn that had run out, though that couldn't be saved, ends with nobody b
     wait(120.5s)
     set_disk_fault(:ok)
     send_sigterm()
-    expect restart() == nothing_is_open
+    expect status_once_started_again() == nothing_is_open
 
     minutes = minutes_for("ann")
     expect minutes.ends_with("|   T bo@bolt replied\n|   T bo@bolt ran out of time\nOK")
@@ -90,7 +87,7 @@ test "a hang-up that couldn't be saved before the stop doesn't pass the floor on
     hold_up_the_stop()
     set_disk_fault(:ok)
     send_sigterm()
-    expect restart() == nothing_is_open
+    expect status_once_started_again() == nothing_is_open
     expect minutes_for("ann").ends_with("|   T bo@bolt replied\n|   T bo@bolt was disconnected\nOK")
   })
 }
@@ -113,7 +110,7 @@ test "a line that's finished after the stop gets a goodbye, and no OK" {
     )
 
     expect reply == "BYE shutdown"
-    expect restart() == nothing_is_open
+    expect status_once_started_again() == nothing_is_open
     expect minutes_for("ann").ends_with("| #0 Agenda\nOK")
   })
 }
@@ -127,7 +124,7 @@ test "a command that's being saved as the server is told to stop gets its OK, an
     expect hear("bo") == "OK\nSAID bo@bolt Goodbye\nBYE shutdown"
 
     set_disk_fault(:ok)
-    expect restart() == nothing_is_open
+    expect status_once_started_again() == nothing_is_open
     expect minutes_for("ann").ends_with("bo@bolt: Goodbye\n|   T bo@bolt was disconnected\nOK")
   })
 }

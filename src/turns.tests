@@ -1,14 +1,8 @@
 // Tests through the real main that a member can't queue behind their own turn.
 import server/scenarios { close }
-import ./scenes { hear, send, with_regulars }
+import ./scenes { hear, ms_after, news_of, reply_to, send, with_regulars }
 
 with scenarios
-
-// Returns the reply alone.
-fn reply_to(name: Str, line: Str) -> Text {
-  _ = hear(name)
-  send(name, line).cut('\n').0
-}
 
 test "a speaker can ask for a question or a reply on their topic only once their turn has ended" {
   with_regulars(() => {
@@ -58,15 +52,10 @@ test "a speaker whose requests are at their limit is told first that they're spe
 // Bo's turn on #1 is paused, and he has the floor for a point of order of his own. Returns the time
 // that the paused turn has left.
 fn give_bo_two_turns() -> Int {
-  _ = send("bo", "TOPIC Zones")
-  _ = send("cy", "ORDER")
-  ms = hear("bo").cut('\n').0.trim_prefix("PAUSED bo@bolt ").to_int() else panic("no pause")
-  expect send("bo", "ORDER") == "OK 3"
-  _ = send("cy", "DONE")
-  for name in ["ann", "bo", "di"] {
-    expect hear(name).ends_with("FLOOR bo@bolt point_of_order #1 30000")
-  }
-
+  _ = news_of("bo", "TOPIC Zones")
+  ms = ms_after("PAUSED bo@bolt ", news_of("cy", "ORDER"))
+  expect reply_to("bo", "ORDER") == "OK 3"
+  expect news_of("cy", "DONE") == "ENDED cy@core done\nFLOOR bo@bolt point_of_order #1 30000"
   ms
 }
 
