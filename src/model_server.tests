@@ -5,7 +5,7 @@ import server/scenarios { checkpoint, close, power_loss, send_sigterm, start, wa
 import ./floor { Action }
 import ./main as program
 import ./model { Afterthought, lines_for, Model, Step, Stop, Who, with_agenda }
-import ./scenes { hear, send, token_of, usual_settings }
+import ./scenes/helpers { hear, send, token_of, usual_settings }
 
 with scenarios
 

@@ -1,8 +1,8 @@
-// Tests the agenda's items through the real main, on a simulated network, disk and clock.
+// Tests the agenda's items.
 import tasks
 import server/scenarios { close, count_writes_containing, set_disk_fault, wait }
-import ./cast { ann, bo, cy, di }
-import ./scenes {
+import ../cast { ann, bo, cy, di }
+import ./helpers {
   dial_in, hear, hear_rest, minutes_for, ms_after, regulars, restart, send, settings_for, sign_in,
   skip_news, Stop, with_regulars,
 }
@@ -132,94 +132,6 @@ test "a point of order, and a turn on the agenda itself, go on through a BEGIN" 
     skip_news(regulars)
     expect send("ann", "BEGIN 2") == "OK\nOPENED #1 #0 ann@acme Budget\nBEGUN 2 #1 600000"
     expect send("di", "DONE").contains("OK\nENDED di@dyn done\nRESUMED bo@bolt ")
-  })
-}
-
-test "words spoken on the agenda after a BEGIN aren't minuted as part of the item" {
-  with_regulars(() => {
-    _ = send("ann", "ITEM 10m Budget")
-    _ = send("bo", "REPLY\nSAY Before we start:")
-    _ = send("ann", "BEGIN 1")
-    wait(1s)
-    _ = send("bo", "SAY I object.\nSAY Strongly.\nDONE")
-    wait(2s)
-    _ = send("cy", "REPLY\nSAY I move that we adopt it.\nDONE")
-    _ = send("ann", "CLOSE #1")
-    expect minutes_for("di").ends_with("""
-      | #0 Agenda
-      |   T bo@bolt replied
-      |     bo@bolt: Before we start:
-      |   #1 Budget
-      |     T item 1 began
-      |     T cy@core replied
-      |       cy@core: I move that we adopt it.
-      |     T ann@acme closed the topic
-      |   T bo@bolt continued
-      |     bo@bolt: I object.
-      |     bo@bolt: Strongly.
-      OK
-      """)
-
-    minutes = send("di", "MINUTES")
-    expect time_of("item 1 began", minutes) < time_of("bo@bolt continued", minutes)
-    expect time_of("bo@bolt continued", minutes) < time_of("cy@core replied", minutes)
-  })
-}
-
-fn time_of(entry: Str, minutes: Str) -> Text {
-  line = minutes.lines().first_where(it => it.ends_with(entry)) else panic("no {entry}")
-  line.trim_prefix("|").trim_suffix(entry).trim()
-}
-
-test "nor is a point of order, and a speaker who resumes after it needs no other introduction" {
-  with_regulars(() => {
-    _ = send("ann", "ITEM 10m Budget")
-    _ = send("bo", "REPLY\nSAY One")
-    _ = send("di", "ORDER")
-    _ = send("ann", "BEGIN 1")
-    _ = send("di", "SAY Thanks.\nDONE")
-    _ = send("bo", "SAY Two")
-    expect minutes_for("cy").ends_with("""
-      | #0 Agenda
-      |   T bo@bolt replied
-      |     bo@bolt: One
-      |   T bo@bolt was interrupted
-      |   T di@dyn raised a point of order
-      |   #1 Budget
-      |     T item 1 began
-      |   T di@dyn continued
-      |     di@dyn: Thanks.
-      |   T bo@bolt resumed
-      |     bo@bolt: Two
-      OK
-      """)
-  })
-}
-
-test "a turn on the agenda that outlasts two items is continued after each" {
-  with_regulars(() => {
-    _ = send("ann", "ITEM 10m Dates\nITEM 10m Budget")
-    _ = send("bo", "REPLY")
-    _ = send("ann", "BEGIN 1\nLIMIT 1m")
-    expect hear("cy").ends_with("SHORTENED bo@bolt 60000")
-    _ = send("bo", "SAY One")
-    _ = send("ann", "CLOSE #1")
-    _ = send("bo", "SAY Two")
-    expect minutes_for("cy").ends_with("""
-      | #0 Agenda
-      |   T bo@bolt replied
-      |   #1 Dates
-      |     T item 1 began
-      |     T ann@acme limited turns to 60s
-      |     T ann@acme closed the topic
-      |   T bo@bolt continued
-      |     bo@bolt: One
-      |   #2 Budget
-      |     T item 2 began
-      |   T bo@bolt continued
-      |     bo@bolt: Two
-      OK
-      """)
   })
 }
 

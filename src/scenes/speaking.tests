@@ -1,8 +1,87 @@
-// Tests through the real main that a member can't queue behind their own turn.
+// Tests who is heard, and what a member may ask for during a turn of their own.
+import tasks
 import server/scenarios { close }
-import ./scenes { hear, ms_after, news_of, reply_to, send, with_regulars }
+import ../cast { al, ann, bo }
+import ./helpers {
+  dial_in, hear, hear_rest, ms_after, news_of, reply_to, restart, send, token_of, with_empty_room,
+  with_regulars,
+}
 
 with scenarios
+
+test "only the floor holder's words reach the room" {
+  with_empty_room(() => {
+    dial_in(["ann", "bo", "cy"])
+    expect send("ann", "REPLY") == "OK 1\nFLOOR ann@acme reply #0 120000"
+    expect send("bo", "QUESTION") == "FLOOR ann@acme reply #0 120000\nOK 2"
+    expect send("bo", "SAY me first") == "ERR not_your_floor"
+    _ = send("ann", "SAY I agree\nDONE\nSAY and another thing")
+    expect hear("cy") == """
+      FLOOR ann@acme reply #0 120000
+      SAID ann@acme I agree
+      ENDED ann@acme done
+      FLOOR bo@bolt question #0 60000
+      """
+  })
+}
+
+test "when several members ask and speak at once, the room hears just one" {
+  with_empty_room(() => {
+    members = [ann, al, bo]
+    names = members.map(member => member.name)
+    dial_in(["ann", "al", "bo", "cy"])
+    so_far = simulate(only: [], () => tasks.map(names, name => send(name, "REPLY\nSAY I'm {name}")))
+    replies = List.filled_by(names.size, i => hear_rest(names[i], so_far[i]))
+
+    winner = replies.find_where(reply => reply.starts_with("OK 1")) else panic("nobody was first")
+    expect hear("cy")
+      == "FLOOR {members[winner]} reply #0 120000\nSAID {members[winner]} I'm {names[winner]}"
+    expect replies.count(reply => reply.contains("ERR not_your_floor")) == 2
+  })
+}
+
+test "a speaker who hangs up passes the floor on, and one who dials in again keeps it" {
+  with_empty_room(() => {
+    dial_in(["ann", "bo"])
+    _ = send("ann", "REPLY")
+    _ = send("bo", "REPLY")
+    _ = send("phone", "HELLO {token_of("ann")}\nSAY still here")
+    close("ann")
+    close("phone")
+    expect hear("bo") == """
+      JOINED ann@acme
+      SAID ann@acme still here
+      LEFT ann@acme
+      ENDED ann@acme left
+      FLOOR bo@bolt reply #0 120000
+      """
+  })
+}
+
+test "a mistyped line is refused, and doesn't cost the speaker the floor" {
+  with_empty_room(() => {
+    dial_in(["ann"])
+    _ = send("ann", "reply")
+    expect send("ann", "SHOUT hello") == "ERR unknown_command"
+    expect send("ann", "DONE now") == "ERR bad_argument"
+    expect send("ann", "WITHDRAW 99999999999999999999") == "ERR bad_argument"
+    expect send("ann", "SAY a\rSAID bo@bolt b") == "ERR bad_text"
+    expect send("ann", "SAY {"a".repeat(5_000)}") == "ERR bad_text"
+    expect send("ann", "say hello") == "OK\nSAID ann@acme hello"
+  })
+}
+
+test "after a restart, nobody who has gone holds the floor or waits for it" {
+  with_empty_room(() => {
+    dial_in(["ann", "bo"])
+    for name in ["ann", "bo"] { _ = send(name, "REPLY") }
+    restart(:crash)
+    dial_in(["cy"])
+    expect send("cy", "REPLY") == "OK 3\nFLOOR cy@core reply #0 120000"
+  })
+}
+
+// ## Asking during one's own turn
 
 test "a speaker can ask for a question or a reply on their topic only once their turn has ended" {
   with_regulars(() => {

@@ -1,7 +1,7 @@
-// Tests the limit on turns through the real main, on a simulated network, disk and clock.
+// Tests the limit on turns.
 import tasks
 import server/scenarios { wait }
-import ./scenes {
+import ./helpers {
   dial_in, hear, hear_rest, minutes_for, ms_after, news_of, restart, send, sign_in, skip_news,
   with_regulars,
 }

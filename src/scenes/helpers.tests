@@ -1,8 +1,9 @@
-// Helpers for the tests that run the real main on a simulated network, disk and clock.
+// Helpers for the tests in this folder, which run the real main on a simulated network, disk and
+// clock.
 import server/scenarios { close, kill, power_loss, send_sigterm, start, wait, write_bytes }
-import ./cast { al, ann, bo, cy, di }
-import ./main
-import ./member { Member }
+import ../cast { al, ann, bo, cy, di }
+import ../main
+import ../member { Member }
 
 // A member's usual connection has their name. The regulars are in most meetings, and Al in some.
 pub const everyone = ["ann", "al", "bo", "cy", "di"]

@@ -1,7 +1,9 @@
-// Tests through the real main that the meeting stands still once the server is told to stop.
+// Tests that the meeting stands still once the server is told to stop.
 import tasks
 import server/scenarios { checkpoint, close, send_sigterm, set_disk_fault, wait, write_bytes }
-import ./scenes { hear, minutes_for, ms_after, send, start_again, token_of, with_regulars }
+import ./helpers {
+  dial_in, hear, minutes_for, ms_after, send, start_again, token_of, with_empty_room, with_regulars,
+}
 
 with scenarios
 
@@ -21,6 +23,32 @@ fn status_once_started_again() -> Text {
 }
 
 const nothing_is_open = "| present ann@acme\n| topic #0 Agenda\nOK"
+
+test "a shutdown says goodbye, and doesn't wait for the members" {
+  with_empty_room(() => {
+    dial_in(["ann"])
+    since = checkpoint()
+    send_sigterm()
+    expect since.exit_codes() == [0]
+    expect checkpoint().at - since.at < 1000
+    expect hear("ann") == "BYE shutdown"
+  })
+}
+
+test "a turn that a shutdown cut short is minuted as ending then, and its time is counted" {
+  with_empty_room(() => {
+    dial_in(["ann"])
+    _ = send("ann", "REPLY")
+    wait(100s)
+    send_sigterm()
+    wait(48h, jumps: 1)
+    start_again()
+    dial_in(["cy"])
+    minutes = send("cy", "MINUTES")
+    expect minutes.ends_with("|   2027-03-01T09:01:40Z ann@acme was disconnected\nOK")
+    expect minutes.contains("acme, 1m40s on the floor")
+  })
+}
 
 test "the rest of a paste isn't carried out, and all that got OK is kept" {
   with_regulars(() => {
