@@ -7,31 +7,9 @@ import concurrent.futures
 import contextlib
 import os
 import random
-import resource
-import socket
-import subprocess
 import time
 
-PORT = int(os.environ["PORT"])
-NAMES = ANN, BO, CY, DI = "ann@acme", "bo@bolt", "cy@core", "di@dyn"
-TOKENS = {name: os.urandom(16).hex() for name in NAMES}
-ROSTER = ",".join(f"{name}:{token}" for name, token in TOKENS.items())
-COMMAND = [os.environ["PROGRAM"], "--listen", f"127.0.0.1:{PORT}", "--chair", ANN]
-
-
-def call(first_line):
-    connection = socket.create_connection(("127.0.0.1", PORT), timeout=30)
-    connection.sendall(first_line)
-    return connection
-
-
-def dial(name):
-    return call(f"HELLO {TOKENS[name]}\n".encode())
-
-
-def read_through(lines, prefix):
-    while not (line := lines.readline()).startswith(prefix):
-        assert line and not line.startswith(("ERR", "BYE")), f"got {line!r}, and not {prefix!r}"
+from harness import ANN, BO, CY, DI, Connection, dial, serving, sign_in
 
 
 # What Cy does with the open connections, after each new one.
@@ -54,7 +32,7 @@ def hangs_up(connections):
 
 def offer(connection, text):
     with contextlib.suppress(OSError):  # The server may have hung up.
-        connection.send(text)
+        connection.socket.send(text)
 
 
 # Signs Cy in 1,000 times a second for five seconds, and keeps the latest 600 connections open.
@@ -80,25 +58,25 @@ def settled_descriptors(server):
     return min(counts)
 
 
+def di_gets_in_and_most_slots_are_free(server):
+    sign_in(DI).close()
+
+    # Di might get in by luck.
+    held = settled_descriptors(server)
+    assert held < 64, f"the server holds {held} descriptors"
+
+
 def a_flood_of_sign_ins_keeps_nobody_out(server, habit):
-    ann = dial(ANN)
-    heard = ann.makefile()
-    read_through(heard, "OK")
-    bo = dial(BO)
-    bo.sendall(b"TOPIC Dates\n")
-    read_through(heard, "FLOOR bo@bolt")
+    print(f"Cy {habit.__name__}", flush=True)  # This says which flood a failure came in.
+    ann, bo = sign_in(ANN), sign_in(BO)
+    bo.send("TOPIC Dates")
+    ann.read_through("FLOOR bo@bolt")
     with concurrent.futures.ThreadPoolExecutor() as threads:
         flooding = threads.submit(flood, habit)
         while concurrent.futures.wait([flooding], timeout=1).not_done:
-            with dial(DI) as di:
-                reply = di.makefile().readline()
-                assert reply == "OK di@dyn\n", f"Di got {reply!r}, if Cy {habit.__name__}"
-
-            # Di might get in by luck, so this checks that most of the slots are free.
-            held = settled_descriptors(server)
-            assert held < 64, f"the server holds {held} descriptors, if Cy {habit.__name__}"
-            bo.sendall(b"SAY As I was saying\n")
-            read_through(heard, "SAID bo@bolt As I was saying")
+            di_gets_in_and_most_slots_are_free(server)
+            bo.send("SAY As I was saying")
+            ann.read_through("SAID bo@bolt As I was saying")
         flooding.result()
 
 
@@ -109,58 +87,33 @@ def intrude(first_lines):
     start = time.monotonic()
     for i in range(1_600):
         time.sleep(max(start + i / 200 - time.monotonic(), 0))
-        connections.append(call(random.choice(first_lines)))
+        connections.append(Connection(random.choice(first_lines)))
         if i % 50 == 0:
             connections = [each for each in connections if takes_a_byte(each)]
 
 
 def takes_a_byte(connection):
     with contextlib.suppress(OSError):
-        return connection.send(b"x")
+        return connection.socket.send(b"x")
     connection.close()
 
 
 def strangers_keep_nobody_out(server, goodbyes):
-    ann = dial(ANN)
-    heard = ann.makefile()
-    read_through(heard, "OK")
+    ann = sign_in(ANN)
     with concurrent.futures.ThreadPoolExecutor() as threads:
         intruding = threads.submit(intrude, list(goodbyes))
         while concurrent.futures.wait([intruding], timeout=1).not_done:
-            with dial(DI) as di:
-                reply = di.makefile().readline()
-                assert reply == "OK di@dyn\n", f"Di got {reply!r}"
-
-            held = settled_descriptors(server)
-            assert held < 64, f"the server holds {held} descriptors"
+            di_gets_in_and_most_slots_are_free(server)
         intruding.result()
 
-    ann.sendall(b"STATUS\n")
-    read_through(heard, "OK")
+    ann.command("STATUS")
     for first_line, goodbye in goodbyes.items():
-        with call(first_line) as stranger:
-            reply = stranger.makefile().read()
-            assert reply == goodbye, f"{first_line[:20]} got {reply!r}"
-
-
-@contextlib.contextmanager
-def serving(data, descriptors):
-    server = subprocess.Popen(
-        [*COMMAND, "--data", data],
-        env={**os.environ, "MEMBERS": ROSTER},
-        stdout=subprocess.PIPE,
-        preexec_fn=lambda: resource.setrlimit(resource.RLIMIT_NOFILE, (descriptors, descriptors)),
-    )
-    try:
-        assert server.stdout.readline().startswith(b"listening on"), "it didn't start"
-        yield server
-    finally:
-        server.kill()
-        server.wait()
+        reply = Connection(first_line).input.read()
+        assert reply == goodbye, f"{first_line[:20]} got {reply!r}"
 
 
 for habit in [stays_silent, pastes, keeps_typing, hangs_up]:
-    with serving(habit.__name__, 256) as server:
+    with serving(habit.__name__, descriptors=256) as server:
         a_flood_of_sign_ins_keeps_nobody_out(server, habit)
 
 EVERY_REFUSAL = {
@@ -174,5 +127,5 @@ EVERY_REFUSAL = {
 }
 
 for goodbyes in [{b"hi\n": "BYE hello_first\n"}, {b"HELLO nope\n": "BYE bad_token\n"}, EVERY_REFUSAL]:
-    with serving("strangers", 1_024) as server:
+    with serving("strangers", descriptors=1_024) as server:
         strangers_keep_nobody_out(server, goodbyes)

@@ -1,91 +1,41 @@
 #!/usr/bin/env python3
 # Runs the built server, for what a simulation can't show: real sockets, a real clock, a real kill
-# and a large meeting. The test runner sets PROGRAM and PORT.
-import os
+# and a large meeting.
 import signal
 import socket
-import subprocess
 import time
 
-PORT = int(os.environ["PORT"])
-NAMES = [f"m{i}@org{i % 20}" for i in range(100)]
-TOKENS = {name: os.urandom(16).hex() for name in NAMES}
-ROSTER = ",".join(f"{name}:{token}" for name, token in TOKENS.items())
-CHAIR = NAMES[0]
-COMMAND = [os.environ["PROGRAM"], "--listen", f"127.0.0.1:{PORT}"]
+from harness import ANN, BO, CY, NAMES, PORT, ROSTER, exit_code, serving, sign_in
 
 
-class Member:
-    def __init__(self, name):
-        self.name = name
-        self.socket = socket.create_connection(("127.0.0.1", PORT), timeout=120)
-        self.input = self.socket.makefile(encoding="utf-8")
-        self.command(f"HELLO {TOKENS[name]}")
-
-    def send(self, line):
-        self.socket.sendall(f"{line}\n".encode())
-
-    def read_through(self, prefix):
-        lines = []
-        while not lines or not lines[-1].startswith(prefix):
-            line = self.input.readline()
-            assert line and not line.startswith(("ERR", "BYE")), f"{self.name} got {line!r}"
-            lines.append(line.rstrip("\n"))
-        return lines
-
-    def command(self, line):
-        self.send(line)
-        return self.read_through("OK")
-
-    def listing(self, line):
-        return [each[2:] for each in self.command(line) if each.startswith("| ")]
-
-
-class Server:
-    def __init__(self, *flags):
-        self.flags = flags
-
-    def __enter__(self):
-        self.process = subprocess.Popen(
-            [*COMMAND, "--chair", CHAIR, *self.flags],
-            env={**os.environ, "MEMBERS": ROSTER},
-            stdout=subprocess.PIPE,
-        )
-        assert self.process.stdout.readline().startswith(b"listening on"), "it didn't start"
-        return self.process
-
-    def __exit__(self, *_):
-        self.process.kill()
-        self.process.wait()
+# A full meeting's replies may be slow on a busy machine.
+def sign_everyone_in():
+    return [sign_in(name, timeout=120) for name in NAMES]
 
 
 def bad_settings_are_refused():
     for roster, flags in [
         (ROSTER, []),
-        (ROSTER, ["--chair", "nobody@org0"]),
-        (ROSTER, ["--chair", CHAIR, "--reply-time", "0s"]),
-        (ROSTER, ["--chair", CHAIR, "--topic-time", "25h"]),
-        (f"{ROSTER},ann:{'x' * 32}", ["--chair", CHAIR]),
+        (ROSTER, ["--chair", "nobody@acme"]),
+        (ROSTER, ["--chair", ANN, "--reply-time", "0s"]),
+        (ROSTER, ["--chair", ANN, "--topic-time", "25h"]),
+        (f"{ROSTER},ann:{'x' * 32}", ["--chair", ANN]),
     ]:
-        run = subprocess.run([*COMMAND, *flags], env={**os.environ, "MEMBERS": roster}, timeout=30)
-        assert run.returncode == 2, f"{flags} exited with {run.returncode}"
+        code = exit_code(flags, roster=roster)
+        assert code == 2, f"{flags} exited with {code}"
 
 
 def a_second_server_cant_take_data_thats_in_use():
-    with Server("--data", "shared"):
-        member = Member(NAMES[1])
-        second = subprocess.run(
-            [os.environ["PROGRAM"], "--listen", f"127.0.0.1:{PORT + 1}", "--chair", CHAIR, "--data", "shared"],
-            env={**os.environ, "MEMBERS": ROSTER},
-            timeout=60,
-        )
-        assert second.returncode == 3, f"it exited with {second.returncode}"
+    with serving("shared"):
+        member = sign_in(BO)
+        code = exit_code(["--chair", ANN, "--data", "shared"], port=PORT + 1)
+        assert code == 3, f"it exited with {code}"
         assert member.command("REPLY")[-1] == "OK 1"
 
 
 def turns_run_out_on_the_real_clock():
-    with Server("--data", "timed", "--reply-time", "1s") as server:
-        member = Member(NAMES[1])
+    with serving("timed", "--reply-time", "1s") as server:
+        member = sign_in(BO)
         asked_at = time.monotonic()
         member.command("REPLY")
         assert member.read_through("ENDED") == [
@@ -100,14 +50,14 @@ def turns_run_out_on_the_real_clock():
 
 
 def a_shortened_turn_runs_out_on_the_real_clock():
-    with Server("--data", "limited"):
-        chair, member = Member(CHAIR), Member(NAMES[1])
+    with serving("limited"):
+        chair, member = sign_in(ANN), sign_in(BO)
         member.command("REPLY")
         member.read_through("FLOOR")
         limited_at = time.monotonic()
         chair.command("LIMIT 1s")
         assert member.read_through("ENDED") == [
-            f"LIMITED 1000 {CHAIR}",
+            f"LIMITED 1000 {ANN}",
             f"SHORTENED {member.name} 1000",
             f"ENDED {member.name} time",
         ]
@@ -115,8 +65,8 @@ def a_shortened_turn_runs_out_on_the_real_clock():
 
 
 def a_paste_goes_no_further_once_the_server_is_told_to_stop():
-    with Server("--data", "stopped") as server:
-        speaker, proposer = Member(NAMES[1]), Member(NAMES[2])
+    with serving("stopped") as server:
+        speaker, proposer = sign_in(BO), sign_in(CY)
         speaker.command("REPLY")
         proposer.command("TOPIC Secret")
         speaker.send("SAY xxx\n" * 1_000 + "DONE")  # This would take 40 seconds.
@@ -126,16 +76,16 @@ def a_paste_goes_no_further_once_the_server_is_told_to_stop():
         lines = speaker.input.read().splitlines()
         assert lines[-1] == "BYE shutdown" and server.wait(30) == 0
 
-    with Server("--data", "stopped"):
-        minutes = Member(CHAIR).listing("MINUTES")
+    with serving("stopped"):
+        minutes = sign_in(ANN).listing("MINUTES")
         assert sum(line.endswith(": xxx") for line in minutes) == lines.count("OK")
         assert minutes[-1].endswith(f"Z {speaker.name} was disconnected")
         assert not any("Secret" in line for line in minutes)
 
 
 def ctrl_c_stops_the_meeting_as_of_the_signal():
-    with Server("--data", "interrupted") as server:
-        speaker, proposer = Member(NAMES[1]), Member(NAMES[2])
+    with serving("interrupted") as server:
+        speaker, proposer = sign_in(BO), sign_in(CY)
         asked_at = time.monotonic()
         speaker.command("REPLY")
         proposer.command("TOPIC Secret")
@@ -145,9 +95,9 @@ def ctrl_c_stops_the_meeting_as_of_the_signal():
         seconds = int(time.monotonic() - asked_at)  # This is 1, unless the machine is very busy.
         assert server.wait(30) == 0
 
-    with Server("--data", "interrupted"):
-        minutes = Member(CHAIR).listing("MINUTES")
-        assert any(f"  org1, 0m{n:02}s on the floor: m1" in minutes for n in range(1, seconds + 1))
+    with serving("interrupted"):
+        minutes = sign_in(ANN).listing("MINUTES")
+        assert any(f"  bolt, 0m{n:02}s on the floor: bo" in minutes for n in range(1, seconds + 1))
         entries = [line.partition("Z ")[2] for line in minutes[minutes.index("#0 Agenda") + 1:]]
         assert entries == [f"{speaker.name} replied", f"{speaker.name} was disconnected"]
 
@@ -158,15 +108,15 @@ def bytes_written(server):
 
 
 def what_a_change_writes_doesnt_grow_with_the_queues():
-    with Server("--data", "queues", "--topic-time", "1h") as server:
-        chair, speaker, *others = [Member(name) for name in NAMES[:22]]
+    with serving("queues", "--topic-time", "1h") as server:
+        chair, speaker, *others = [sign_in(name) for name in NAMES[:22]]
         speaker.command("TOPIC Dates")
         for member in others:
             for i in range(20):
                 member.command(f"TOPIC #0 {i:w<200}")
 
         def join_and_hang_up():
-            Member(NAMES[22]).socket.shutdown(socket.SHUT_RDWR)
+            sign_in(NAMES[22]).socket.shutdown(socket.SHUT_RDWR)
             chair.read_through("LEFT")
 
         def get_refused():
@@ -197,8 +147,8 @@ def what_a_change_writes_doesnt_grow_with_the_queues():
 # The topics are nested as deeply as they may be, everyone has as many requests waiting as they may,
 # each title and line is as long as it may be, and everyone is barred who may be.
 def a_full_meeting_is_heard_and_outlasts_a_kill():
-    with Server("--data", "full", "--topic-time", "1h"):
-        members = [Member(name) for name in NAMES]
+    with serving("full", "--topic-time", "1h"):
+        members = sign_everyone_in()
         chair, speaker = members[:2]
         for depth in range(1, 33):
             speaker.command(f"TOPIC {depth:t<200}")
@@ -220,7 +170,7 @@ def a_full_meeting_is_heard_and_outlasts_a_kill():
         status = [line.split() for line in chair.listing("STATUS")]
         present = [words[1] for words in status if words[0] == "present"]
         barred = [words[1] for words in status if words[0] == "barred"]
-        assert barred == [name for name in present if name != CHAIR] and len(barred) == 99
+        assert barred == [name for name in present if name != ANN] and len(barred) == 99
 
         speech = [f"{i:x<1000}" for i in range(50)]
         for words in speech:
@@ -234,18 +184,18 @@ def a_full_meeting_is_heard_and_outlasts_a_kill():
             if member is not speaker:
                 assert [line.split()[2] for line in lines if line.startswith("SAID")] == speech
 
-        redialed = Member(speaker.name)
+        redialed = sign_in(speaker.name)
         *repeats, holding = redialed.read_through("HOLDING")
         assert repeats == [f"JOINED {speaker.name}"] + [f"DROPPED {n} #1" for n in tickets[speaker]]
         assert holding.startswith("HOLDING new_topic #32 ")
 
-    with Server("--data", "full"):
-        chair = Member(CHAIR)
+    with serving("full"):
+        chair = sign_in(ANN)
         status = chair.listing("STATUS")
         assert sum(line.startswith("barred") for line in status) == 99
         assert status[100] == "limit 1800000"
         minutes = chair.listing("MINUTES")
-        prefix = f"{'  ' * 34}{NAMES[1]}: "
+        prefix = f"{'  ' * 34}{BO}: "
         assert [line[len(prefix):] for line in minutes if line.startswith(prefix)] == speech
         assert sum(line.endswith("was still waiting") for line in minutes) == 2000
         assert not any("www" in line for line in minutes), "a title that was never heard"
@@ -255,8 +205,8 @@ def a_full_meeting_is_heard_and_outlasts_a_kill():
 # requests as there may be.
 def a_full_agenda_moves_on_and_outlasts_a_kill():
     titles = [f"{number:i<200}" for number in range(1, 51)]
-    with Server("--data", "agenda", "--topic-time", "1h"):
-        members = [Member(name) for name in NAMES]
+    with serving("agenda", "--topic-time", "1h"):
+        members = sign_everyone_in()
         chair, speaker = members[:2]
         for title in titles:
             chair.command(f"ITEM {'10s' if title == titles[0] else '1440m'} {title}")
@@ -281,8 +231,8 @@ def a_full_agenda_moves_on_and_outlasts_a_kill():
             closings = [line for line in lines if line.startswith("CLOSED")]
             assert closings == [f"CLOSED #{topic} time" for topic in range(32, 0, -1)]
 
-    with Server("--data", "agenda"):
-        minutes = Member(CHAIR).listing("MINUTES")
+    with serving("agenda"):
+        minutes = sign_in(ANN).listing("MINUTES")
         assert minutes[-49:] == ["Not reached"] + [f"  {title}" for title in titles[2:]]
         assert sum(line.endswith("was still waiting") for line in minutes) == 2000
         assert not any("www" in line for line in minutes), "a title that was never heard"
