@@ -213,7 +213,7 @@ pub fn Floor.pass_time(edit self, ms: Size, is_attended: Bool) -> List<Event> {
   events + rest
 }
 
-// Clears the floor for a new sitting. Everyone has hung up at once, so nobody is called.
+// Begins a sitting. The last one may have ended in a crash, so this clears the floor too.
 pub fn Floor.reconvene(edit self, take setup: Setup) -> List<Event> {
   claim is_settled(self), is_idle(self), is_wordless(result, self)
   claim tells_of_turns(old @holder, old @paused, self, result)
@@ -229,16 +229,12 @@ pub fn Floor.reconvene(edit self, take setup: Setup) -> List<Event> {
       and every event in result { event is :ended(_, :left) }
   }
 
-  var events = List<Event>()
   @setup = setup
-  @waiting.clear()
-  @end_paused_turn(:left, edit events)
-  @end_turn(:left, edit events)
-  events + @follow_agenda()
+  @clear()
 }
 
-// Counts the last of a sitting's time, and clears the floor. Nobody is called, even if that time
-// ends a turn.
+// Ends a sitting, by counting the last of its time and clearing the floor. Nobody is called, even
+// if that time ends a turn.
 pub fn Floor.adjourn(edit self, ms: Size, is_attended: Bool) -> List<Event> {
   claim is_settled(self), is_idle(self), is_wordless(result, self)
   claim every event in result { event is not :granted(_) | :resumed(_) }
@@ -251,7 +247,21 @@ pub fn Floor.adjourn(edit self, ms: Size, is_attended: Bool) -> List<Event> {
   claim keeps_rulings_and_numbers(old self, self), @setup == old @setup
 
   events = @run_clocks(ms, is_attended)
-  events + @reconvene(@setup)
+  events + @clear()
+}
+
+// ## What they share
+
+// Everyone has hung up at once, so nobody is called.
+fn Floor.clear(edit self) -> List<Event> {
+  claim is_idle(self), only_moves_on(old self, [], old @under_way, self, result)
+  claim tells_of_turns(old @holder, old @paused, self, result)
+
+  var events = List<Event>()
+  @waiting.clear()
+  @end_paused_turn(:left, edit events)
+  @end_turn(:left, edit events)
+  events + @follow_agenda()
 }
 
 // The second half of a command, a hang-up or a tick. The agenda moves first, so that nobody is

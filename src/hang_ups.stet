@@ -20,17 +20,22 @@ pub fn add(call: CallId) {
   if not queue.try_put(unsaved, call) { panic("the queue has no limit, and is never closed") }
 }
 
-// Runs until the server stops, when Timekeeper.sit records that everyone has left. Trying again is
-// always safe, since a call only ends once.
+// Runs until the server stops. Any that are left need no saving, since adjourning ends every
+// session.
 pub fn keep_saving(keeper: Timekeeper) {
   while queue.pop_many(unsaved, calls_per_change) is :ok(calls) {
-    while not (save(calls, keeper) catch Stopping(_) { return }) {
-      if tasks.sleep(1s) is not :woke { return }
-    }
+    save(calls, keeper) catch Stopping(_) { return }
   }
 }
 
-fn save(calls: [CallId], keeper: Timekeeper) -> Bool {
+// Tries once a second until it succeeds. That's always safe, since a call only ends once.
+fn save(calls: [CallId], keeper: Timekeeper) fails Stopping {
+  while not try_to_save(calls, keeper) {
+    if tasks.sleep(1s) is not :woke { fail Stopping {} }  // Only the server's end cancels this.
+  }
+}
+
+fn try_to_save(calls: [CallId], keeper: Timekeeper) -> Bool fails Stopping {
   keeper.change((state, tx) => {
     tx.allow_when_full()
     state.end_calls(calls, tx.now)

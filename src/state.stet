@@ -263,8 +263,10 @@ pub fn State.end_calls(edit self, calls: [CallId], at: Moment) {
   }
 }
 
-// No connection outlives the server, so this ends every session as it stops, and again as it
-// starts.
+// ## Sittings
+
+// Begins a sitting, with the timekeeper's reading at 0. If the last one wasn't adjourned, as after
+// a crash, its turns and sessions end here.
 pub fn State.reconvene(edit self, setup: Setup, at: Moment) {
   claim keeps_entries(old self, self)
 
@@ -278,13 +280,7 @@ pub fn State.reconvene(edit self, setup: Setup, at: Moment) {
 
   @clock_ms = 0
   @change_floor(at, floor => floor.reconvene(setup))
-  spec cleared = @floor().value
-  for (member, attendee) in @attendees.all().to_list() {
-    invariant keeps_entries(old self, self)
-    invariant has_floor(self, cleared)
-
-    if attendee.joined_at is some(joined_at) { @leave(Session { member, joined_at }, at) }
-  }
+  @end_sessions(at)
 }
 
 // Ends the sitting as of the timekeeper's reading `stop_ms`.
@@ -299,13 +295,30 @@ pub fn State.adjourn(edit self, stop_ms: Int, at: Moment) {
   }
 
   claim every Floor.adjourn(floor, _, _) returned _ { has_floor(self, floor) }
-  claim before State.reconvene(state, _, _) {
+  claim before State.end_sessions(state, _) {
     last Floor.adjourn returned events and has_added(old self, state, events)
   }
+
+  // The floor is cleared first, so that no member's leaving passes it to another.
+  claim before Floor.leave(floor, _) { is_idle(floor) }
 
   // A change may have been taken up in the instant before the listener learned of the signal.
   elapsed = max(stop_ms - @clock_ms, 0)
   is_attended = @is_attended()
+  @clock_ms += elapsed
   @change_floor(at, floor => floor.adjourn(elapsed, is_attended))
-  @reconvene(@floor().setup, at)
+  @end_sessions(at)
+}
+
+// No connection outlives a sitting, so everyone who is still present leaves.
+fn State.end_sessions(edit self, at: Moment) {
+  proved require is_idle(@floor())
+  claim keeps_entries(old self, self), has_floor(self, (old self).floor())
+
+  for (member, attendee) in @attendees.all().to_list() {
+    invariant keeps_entries(old self, self)
+    invariant has_floor(self, (old self).floor())
+
+    if attendee.joined_at is some(joined_at) { @leave(Session { member, joined_at }, at) }
+  }
 }

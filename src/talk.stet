@@ -174,6 +174,8 @@ fn Line.converse(edit self, edit connection: listener.Connection, reminders: [Te
 
 fn Line.respond(edit self, edit connection: listener.Connection, text: [u8]) {
   keep_pace(edit connection, @session.member)
+
+  // Timekeeper.change checks this too, but a listing or a line that's refused never gets there.
   check_not_stopping()
   if replace(edit @is_too_long, false) { return connection.send("ERR {Refusal.bad_text.name}\n") }
 

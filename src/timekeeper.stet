@@ -11,9 +11,6 @@ import ./state { database, State }
 // Turns are timed by the steady clock, so setting the machine's date doesn't affect them.
 pub type Timekeeper { started: MonotonicTime }
 
-// The server has been told to stop, so the meeting stands still.
-pub data Stopping {}
-
 // Picks the meeting up from where the server's last run left it, and starts the clock from 0.
 pub fn start(setup: Setup) -> Timekeeper {
   database.change(rules.no_caller(), (state, tx) => {
@@ -26,37 +23,14 @@ pub fn start(setup: Setup) -> Timekeeper {
   Timekeeper { started: Clock.monotonic() }
 }
 
-// Holds the meeting while `serve` runs, and then ends every turn and session as of when the server
-// was told to stop. If that can't be saved, it's left to the next start.
-pub fn Timekeeper.sit(self, serve: concurrent fn()) {
-  (stop_ms, stopped_at) = tasks.cancel_when(() => @note_stop(), serve)
-  database.change(rules.no_caller(), (state, tx) => {
-    tx.allow_when_full()
-    state.adjourn(stop_ms, stopped_at)
-  }) catch e {
-    Log.line("can't save that the meeting stopped: {e}")
-  }
-}
-
-// Waits until it's canceled, and returns both clocks' readings from when the signal to stop came.
-fn Timekeeper.note_stop(self) -> (Int, Moment) {
-  _ = Signal.wait_for_term()
-  readings = (@now_ms(), Clock.now())
-  _ = tasks.sleep(forever)
-  readings
-}
-
-pub fn check_not_stopping() fails Stopping {
-  if listener.is_stopping() { fail Stopping {} }
-}
-
 pub fn Timekeeper.now_ms(self) -> Int { (Clock.monotonic() - @started).ms() }
 
 // Returns once the change is on disk.
 pub fn Timekeeper.change<T: Copy + Owned>(self, apply: saved_state.Edit<State, T>) -> T {
+  check_not_stopping()
+
   // The clock is read here, since the change may wait behind others until after a stop. One that
   // was taken up later may also get ahead of it.
-  check_not_stopping()
   taken_up_ms = @now_ms()
   database.change(rules.no_caller(), (state, tx) => {
     state.advance_clock(max(taken_up_ms, state.clock_ms), tx.now)
@@ -82,4 +56,43 @@ fn Timekeeper.await_deadline(self) fails error.Error | Stopping {
   timeout = if deadline is some(ms) { Duration.from_ms(ms - @now_ms()) } else { forever }
   if moved.key.wait_until(timeout, () => moved.is_due()) or tasks.is_canceled() { return }
   @change((_, tx) => tx.allow_when_full())
+}
+
+// ## Stopping
+// A stop goes from the signal to the disk in four steps.
+// 1. SIGTERM or SIGINT arrives, and `note_stop` reads the clocks.
+// 2. From then on `check_not_stopping` fails, so nothing more is taken up. That ends the timer
+//    above and hang_ups.keep_saving, and a line that arrives gets `BYE shutdown` in talk.stet.
+// 3. The listener says goodbye to the other connections, and `serve` returns once all have ended.
+//    That may take some seconds.
+// 4. `sit` saves State.adjourn, which clears the floor and ends every session as of step 1.
+
+// The server has been told to stop, so the meeting stands still.
+pub data Stopping {}
+
+pub fn check_not_stopping() fails Stopping {
+  if listener.is_stopping() { fail Stopping {} }
+}
+
+// Holds the meeting while `serve` runs, and then adjourns it. If that can't be saved, the next
+// start clears the floor, as it does after a crash.
+pub fn Timekeeper.sit(self, serve: concurrent fn()) {
+  (stop_ms, stopped_at) = tasks.cancel_when(() => @note_stop(), serve)
+  database.change(rules.no_caller(), (state, tx) => {
+    tx.allow_when_full()
+    state.adjourn(stop_ms, stopped_at)
+  }) catch e {
+    Log.line("can't save that the meeting stopped: {e}")
+  }
+}
+
+// Returns both clocks' readings from when the signal came, but only once the end of `serve` cancels
+// it. If `serve` ends with no signal, that cancels the first wait too, and they're from then.
+fn Timekeeper.note_stop(self) -> (Int, Moment) {
+  _ = Signal.wait_for_term()
+  readings = (@now_ms(), Clock.now())
+
+  // To return now would cancel `serve`, and cut off the replies and goodbyes that are still due.
+  _ = tasks.sleep(forever)
+  readings
 }
