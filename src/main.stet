@@ -24,7 +24,7 @@ claim before Floor.act inside Timekeeper.change { State.advance_clock returned _
 claim before Floor.pass_time inside Timekeeper.change { listener.is_stopping returned false }
 claim before Floor.act inside Timekeeper.change { listener.is_stopping returned false }
 claim before State.join inside Timekeeper.change { listener.is_stopping returned false }
-claim before State.end_calls inside Timekeeper.change { listener.is_stopping returned false }
+claim before State.disconnect inside Timekeeper.change { listener.is_stopping returned false }
 
 data Options {
   listen: net.Address,           // where members dial in

@@ -40,19 +40,19 @@ fn main() -> u8 {
 }
 
 // A member's connection, with the lines that it's due and those that it has got.
-data Caller { who: Who, connection: Text, due: List<Text> = [], got: List<Text> = [] }
+data Client { who: Who, connection: Text, due: List<Text> = [], got: List<Text> = [] }
 
-type Meeting { model: Model, callers: List<Caller> = [], dials: Int = 0 }
+type Meeting { model: Model, clients: List<Client> = [], dials: Int = 0 }
 
 fn Meeting.new() -> Meeting {
   Meeting { model: Model { tick_ms, now_ms: checkpoint().at } }
 }
 
-fn Meeting.is_on_line(self, who: Who) -> Bool { @callers.any(caller => caller.who == who) }
+fn Meeting.is_on_line(self, who: Who) -> Bool { @clients.any(client => client.who == who) }
 
 fn Meeting.announce(edit self) {
   news = replace(edit @model.news, [])
-  for edit caller in @callers { caller.due += lines_for(caller.who, news) }
+  for edit client in @clients { client.due += lines_for(client.who, news) }
 }
 
 // Waits, and lets the model's clock catch up.
@@ -74,31 +74,31 @@ fn Meeting.await_end_of_tick(edit self) {
 
 // The reply is due after all that has happened so far, and before all that the command causes.
 fn Meeting.send(edit self, who: Who, line: Str, reply: [Text]) {
-  edit caller = @callers.first_where(it => it.who == who) else panic("{who} isn't on the line")
-  caller.due += reply
-  caller.got += lines_of(send(caller.connection, line))
+  edit client = @clients.first_where(it => it.who == who) else panic("{who} isn't on the line")
+  client.due += reply
+  client.got += lines_of(send(client.connection, line))
   @announce()
 }
 
 fn lines_of(text: Str) -> List<Text> { text.lines().map(line => "{line}") }
 
 fn Meeting.check_connections(edit self) {
-  for edit caller in @callers {
-    caller.got += lines_of(hear(caller.connection))
-    expect (caller.who, replace(edit caller.got, [])) == (caller.who, replace(edit caller.due, []))
+  for edit client in @clients {
+    client.got += lines_of(hear(client.connection))
+    expect (client.who, replace(edit client.got, [])) == (client.who, replace(edit client.due, []))
   }
 }
 
 fn Meeting.dial_in(edit self, who: Who) {
   @await_tick()
-  earlier = @callers.first_where(it => it.who == who)
-  @callers.retain(it => it.who != who)
+  earlier = @clients.first_where(it => it.who == who)
+  @clients.retain(it => it.who != who)
   @dials += 1
-  @callers.push(Caller { who, connection: "{who.name} {@dials}" })
+  @clients.push(Client { who, connection: "{who.name} {@dials}" })
   @model.join(who)
   @send(who, "HELLO {token_of(who.name)}", ["OK {who.label()}"])
-  if earlier is some(caller) {
-    expect lines_of(hear(caller.connection)) == caller.due + ["BYE replaced"]
+  if earlier is some(client) {
+    expect lines_of(hear(client.connection)) == client.due + ["BYE replaced"]
   }
 
   @check_connections()
@@ -106,16 +106,16 @@ fn Meeting.dial_in(edit self, who: Who) {
 
 fn Meeting.hang_up(edit self, who: Who) {
   @await_tick()
-  index = @callers.find_where(it => it.who == who) else return
-  close(@callers.remove(index).connection)
+  index = @clients.find_where(it => it.who == who) else return
+  close(@clients.remove(index).connection)
   @model.tell("LEFT {who.label()}")
   @model.hang_up(who)
   @announce()
 }
 
-// The latest caller asks for a listing, between two ticks.
+// The latest client asks for a listing, between two ticks.
 fn Meeting.check_listing(edit self, command: Str, expected: fn(Model) -> List<Text>) {
-  who = @callers.last()?.who else return
+  who = @clients.last()?.who else return
   @await_multiple(clock_jump_ms)
   @send(who, command, expected(@model).map(line => "| {line}") + ["OK"])
   @check_connections()
@@ -173,7 +173,7 @@ fn Meeting.take_step(edit self, step: Step) {
         :held_up(late) => _ = tasks.all(() => @finish_lines(late), () => send_sigterm())
       }
 
-      @callers.clear()
+      @clients.clear()
       @model.restart(stop)
       @await_ms(clock_jump_ms)
       @await_tick()
@@ -185,8 +185,8 @@ fn Meeting.take_step(edit self, step: Step) {
 }
 
 fn Meeting.begin_lines(edit self, late: Afterthought) {
-  for edit caller in @callers {
-    caller.got += lines_of(write_bytes(caller.connection, late.name, 100ms).bytes().utf8_lossy())
+  for edit client in @clients {
+    client.got += lines_of(write_bytes(client.connection, late.name, 100ms).bytes().utf8_lossy())
   }
 
   @check_connections()
@@ -195,12 +195,12 @@ fn Meeting.begin_lines(edit self, late: Afterthought) {
 // The server has been told to stop, so nobody hears of anything that wasn't already due.
 fn Meeting.finish_lines(self, late: Afterthought) {
   wait(1s)
-  for caller in @callers {
+  for client in @clients {
     match late {
       :done | :order | :status =>
-        expect lines_of(send(caller.connection, "")) == caller.due + ["BYE shutdown"]
-      :hang_up => close(caller.connection)
-      :silence => expect lines_of(hear(caller.connection)) == caller.due
+        expect lines_of(send(client.connection, "")) == client.due + ["BYE shutdown"]
+      :hang_up => close(client.connection)
+      :silence => expect lines_of(hear(client.connection)) == client.due
     }
   }
 }
@@ -211,7 +211,7 @@ fn play(steps: [Step], stop: Stop) {
     for who in Who.all { meeting.dial_in(who) }
     for step in steps {
       meeting.take_step(step)
-      present = meeting.callers.map(caller => caller.who)
+      present = meeting.clients.map(client => client.who)
       meeting.check_listing("STATUS", model => model.status(present))
     }
 

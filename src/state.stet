@@ -28,7 +28,7 @@ pub EntryIndexes is store.Indexes<Position, Entry> {
 pub data Session { member: Member, joined_at: Position }
 
 // A connection's own number. Unlike its session, that's known before it has joined.
-pub type CallId = Int
+pub type ConnectionId = Int
 
 // Someone who has joined. While they're on the line, `joined_at` is that of their session.
 pub data Attendee { joined_at: Position? }
@@ -53,7 +53,7 @@ pub type State {
   pub readonly clock_ms: Int = 0,
   pub readonly record: store.Table<Position, Entry, store.InMemory, EntryIndexes> = store.Table(),
   pub readonly attendees: Attendees = store.Table(),
-  calls: store.Table<CallId, Session, store.Unsaved> = store.Table(),
+  connections: store.Table<ConnectionId, Session, store.Unsaved> = store.Table(),
 }
 
 pub State is store.Tables { saved_floor as "floor" }
@@ -244,21 +244,21 @@ pub fn State.leave(edit self, session: Session, at: Moment) {
   @change_floor(at, floor => floor.leave(session.member))
 }
 
-pub fn State.begin_call(edit self, call: CallId, member: Member, at: Moment) -> Session {
+pub fn State.connect(edit self, id: ConnectionId, member: Member, at: Moment) -> Session {
   session = @join(member, at)
-  @calls.insert(call, session)
+  @connections.insert(id, session)
   session
 }
 
-// Skips any call that never began, or has already ended.
-pub fn State.end_calls(edit self, calls: [CallId], at: Moment) {
+// Skips any connection that never joined, or has already ended.
+pub fn State.disconnect(edit self, ids: [ConnectionId], at: Moment) {
   claim keeps_entries(old self, self)
 
-  for call in calls {
+  for id in ids {
     invariant keeps_entries(old self, self)
 
-    session = @calls.get(call) else continue
-    @calls.remove(call)
+    session = @connections.get(id) else continue
+    @connections.remove(id)
     @leave(session, at)
   }
 }

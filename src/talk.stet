@@ -1,5 +1,9 @@
 // Handles one connection: it signs the member in, answers their commands, and passes on the record
-// as that grows.
+// as that grows. Four things stand for a member who is on the line:
+// - Their Attendee is saved, and outlasts every connection. It says which Session is current.
+// - A Session begins as a connection joins, and acts for them until they leave or sign in again.
+// - The connection's Seat reports the hang-up that ends its Session, however its task ends.
+// - Its Conversation holds that Seat and Session, and reads and writes the lines.
 import error
 import net
 import tasks
@@ -15,7 +19,7 @@ import ./member { Member }
 import ./minutes { Minutes }
 import ./protocol
 import ./refusal { Refusal }
-import ./state { CallId, database, Position, Session }
+import ./state { ConnectionId, database, Position, Session }
 import ./timekeeper { check_not_stopping, Stopping, Timekeeper }
 
 const max_line_size = 2_048
@@ -37,11 +41,11 @@ pub const options: listener.Options = listener.Options {
 }
 
 // However a connection ends, its Seat is dropped, and the member leaves.
-unique type Seat { call: CallId } cleanup hang_ups.add(call)
+unique type Seat { id: ConnectionId } cleanup hang_ups.add(id)
 
-// A member's connection, and how much of the record it has been sent. While `is_too_long` is set,
-// the start of the line that's arriving has been dropped.
-type Line {
+// `heard` is how much of the record the connection has been sent. While `is_too_long` is set, the
+// start of the line that's arriving has been dropped.
+type Conversation {
   seat: Seat,
   session: Session,
   keeper: Timekeeper,
@@ -57,15 +61,15 @@ pub fn handle_connection(
   tokens: config.Tokens,
   keeper: Timekeeper,
 ) {
-  claim before attend(_, member, _) { last sign_in returned signed_in and signed_in == member }
+  claim before attend(_, member, _) { last sign_in returned named and named == member }
 
-  // A caller who is refused isn't left to the listener, which would wait for them to stop sending.
+  // A client that is refused isn't left to the listener, which would wait for it to stop sending.
   claim if succeeds { attend called or Net.close called }
   claim not fails listener.EndReason.too_long or attend called
 
   // A first line that's too long, or that's a browser's, is refused with no goodbye.
-  caller = sign_in(edit connection, tokens) catch :too_long | :closed { none }
-  member = caller else return turn_away(edit connection)
+  signed_in = sign_in(edit connection, tokens) catch :too_long | :closed { none }
+  member = signed_in else return turn_away(edit connection)
   attend(edit connection, member, keeper) catch e {
     match e {
       listener.EndReason(reason) => fail reason
@@ -117,16 +121,16 @@ fn attend(edit connection: listener.Connection, member: Member, keeper: Timekeep
   }
 
   // The Seat comes first, since the join may be saved even if this task is stopped while it waits.
-  call = Random.below(Int.max_value())
-  seat = Seat { call }
+  id = Random.below(Int.max_value())
+  seat = Seat { id }
   (reminders, session) = keeper.change((state, tx) => {
     tx.allow_when_full()  // If the record fills memory, members can still fetch it.
-    (commands.reminders(state, member), state.begin_call(call, member, tx.now))
+    (commands.reminders(state, member), state.connect(id, member, tx.now))
   })
 
-  var line = Line { seat, session, keeper, heard: session.joined_at }
+  var conversation = Conversation { seat, session, keeper, heard: session.joined_at }
   tasks.cancel_when(
-    () => line.converse(edit connection, reminders) catch Replaced(_) {
+    () => conversation.run(edit connection, reminders) catch Replaced(_) {
       connection.send("BYE replaced\n")
       connection.flush()
     },
@@ -149,7 +153,7 @@ fn await_overstay(session: Session) {
   _ = tasks.sleep(time_to_finish)
 }
 
-fn Line.converse(edit self, edit connection: listener.Connection, reminders: [Text]) {
+fn Conversation.run(edit self, edit connection: listener.Connection, reminders: [Text]) {
   connection.send("OK {@session.member}\n")
   @catch_up(edit connection, @session.joined_at + 1)  // This is just their own JOINED.
   for reminder in reminders { connection.send("{reminder}\n") }
@@ -172,7 +176,7 @@ fn Line.converse(edit self, edit connection: listener.Connection, reminders: [Te
   }
 }
 
-fn Line.respond(edit self, edit connection: listener.Connection, text: [u8]) {
+fn Conversation.respond(edit self, edit connection: listener.Connection, text: [u8]) {
   keep_pace(edit connection, @session.member)
 
   // Timekeeper.change checks this too, but a listing or a line that's refused never gets there.
@@ -199,7 +203,7 @@ fn keep_pace(edit connection: listener.Connection, member: Member) {
 }
 
 // The reply comes after all that happened before the action, and before all that the action caused.
-fn Line.act(edit self, edit connection: listener.Connection, action: Action) {
+fn Conversation.act(edit self, edit connection: listener.Connection, action: Action) {
   session = @session
   (position, reply) = @keeper.change((state, tx) => {
     (state.end(), commands.act(edit state, session, action, tx.now))
@@ -212,16 +216,16 @@ fn Line.act(edit self, edit connection: listener.Connection, action: Action) {
   connection.send("{reply}\n")
 }
 
-fn Line.send_status(edit self, edit connection: listener.Connection) {
+fn Conversation.send_status(edit self, edit connection: listener.Connection) {
   end = database.state().end()
   lines = commands.status(database.state(), @keeper.now_ms())
   @catch_up(edit connection, end)
   connection.send("{protocol.listing(lines)}OK\n")
 }
 
-fn Line.send_minutes(edit self, edit connection: listener.Connection) {
+fn Conversation.send_minutes(edit self, edit connection: listener.Connection) {
   // The minutes stop just where the events that the member was sent do.
-  claim before Minutes.new(stop) { last Line.catch_up(end: stop) returned _ }
+  claim before Minutes.new(stop) { last Conversation.catch_up(end: stop) returned _ }
 
   end = database.state().end()
   heading = minutes.heading(database.state(), @keeper.now_ms())
@@ -241,7 +245,7 @@ fn Line.send_minutes(edit self, edit connection: listener.Connection) {
 
 // Sends what happened before `end`. A slow client only falls behind in the record, so it holds up
 // nobody else and needs no outbox.
-fn Line.catch_up(edit self, edit connection: listener.Connection, end: Position) {
+fn Conversation.catch_up(edit self, edit connection: listener.Connection, end: Position) {
   session = @session
   while @heard < end {
     entries =
