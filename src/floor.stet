@@ -129,7 +129,7 @@ pub fn Floor.act(edit self, member: Member, action: Action) -> List<Event> fails
   claim @setup == old @setup
 
   // This is no rule. It's for the proofs in floor/privacy.stet, which take the two halves in turn.
-  claim match before_calling(old self, :act(member, action)) {
+  claim match before_going_on(old self, :act(member, action)) {
     :happened(halfway, first) => succeeds
       and identical(self, after_going_on(halfway).0)
       and result == first + after_going_on(halfway).1

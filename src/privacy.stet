@@ -23,5 +23,10 @@ pub proof fn heading_hides_title(a: State, b: State, secret: Proposal, now_ms: I
   require states_look_alike(a, b, secret)
 
   claim minutes.heading(a, now_ms) == minutes.heading(b, now_ms)
+}
+
+pub proof fn footer_hides_title(a: State, b: State, secret: Proposal) {
+  require states_look_alike(a, b, secret)
+
   claim minutes.footer(a) == minutes.footer(b)
 }

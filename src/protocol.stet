@@ -1,5 +1,5 @@
 // The lines that go over the wire. README.md describes them.
-import ./events { Event, ItemMs, TopicId }
+import ./events { Event, TopicId }
 import ./floor { Action }
 import ./member { Member }
 import ./refusal { Refusal }
@@ -82,12 +82,15 @@ fn parse_number(text: Str) -> Int {
   Int.of(digits) else fail Refusal.bad_argument
 }
 
+// The time that ITEM, EXTEND or LIMIT gives, which is from a second to a day.
+type TimeMs = Int where 1_000 <= it <= 86_400_000
+
 // Reads a time such as 90s or 10m.
-fn parse_time(text: Str) -> ItemMs {
+fn parse_time(text: Str) -> TimeMs {
   (unit, unit_ms) = if text.ends_with("m") { ("m", 60_000) } else { ("s", 1_000) }
   count = parse_number(text.strip_suffix(unit) else fail Refusal.bad_argument)
   ms = count.checked_mul(unit_ms) else fail Refusal.bad_argument
-  ItemMs.of(ms) else fail Refusal.bad_argument
+  TimeMs.of(ms) else fail Refusal.bad_argument
 }
 
 // Returns none if the event isn't for this listener.

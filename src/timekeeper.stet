@@ -41,7 +41,7 @@ pub fn Timekeeper.change<T: Copy + Owned>(self, apply: saved_state.Edit<State, T
 // Ends each turn and item when its time runs out, even if nobody sends anything.
 pub fn Timekeeper.run(self) {
   while not tasks.is_canceled() {
-    @await_deadline() catch e {
+    @await_alarm() catch e {
       error.Error(failure) = e else return  // The server is stopping.
       Log.line("can't end a turn or an item: {failure}")
       _ = tasks.sleep(1s)
@@ -49,11 +49,11 @@ pub fn Timekeeper.run(self) {
   }
 }
 
-// Returns early if the deadline moves.
-fn Timekeeper.await_deadline(self) fails error.Error | Stopping {
-  deadline = database.state().alarm_ms()
-  moved = database.watch(state => state.alarm_ms() != deadline)
-  timeout = if deadline is some(ms) { Duration.from_ms(ms - @now_ms()) } else { forever }
+// Waits until the turn or the item runs out, and saves that. Returns early if the alarm moves.
+fn Timekeeper.await_alarm(self) fails error.Error | Stopping {
+  alarm_ms = database.state().alarm_ms()
+  moved = database.watch(state => state.alarm_ms() != alarm_ms)
+  timeout = if alarm_ms is some(ms) { Duration.from_ms(ms - @now_ms()) } else { forever }
   if moved.key.wait_until(timeout, () => moved.is_due()) or tasks.is_canceled() { return }
   @change((_, tx) => tx.allow_when_full())
 }

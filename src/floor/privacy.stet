@@ -24,7 +24,7 @@ pub fn change_hides_title(a: Floor, b: Floor, secret: Proposal, change: Change) 
     not is_proposing(change, secret)
   claim result
 
-  (half_a, half_b) = (before_calling(a, change), before_calling(b, change))
+  (half_a, half_b) = (before_going_on(a, change), before_going_on(b, change))
   prove outcomes_look_alike(half_a, half_b, secret) by {
     match change {
       :act(member, action) => act_hides(a, b, secret, member, action)
@@ -67,7 +67,7 @@ spec fn outcomes_look_alike(a: Outcome, b: Outcome, secret: Proposal) -> Bool {
 }
 
 fn outcome_of(floor: Floor, change: Change) -> Outcome fails nothing {
-  claim match before_calling(floor, change) {
+  claim match before_going_on(floor, change) {
     :happened(halfway, first) => result is :happened(after, events)
       and if change is :pass_time(_, _) and floor.holder is none and floor.under_way is none {
         identical(after, floor) and events == []
@@ -89,7 +89,7 @@ fn outcome_of(floor: Floor, change: Change) -> Outcome fails nothing {
 
 // ## The first half of a change, which does what was asked
 
-fn before_calling(floor: Floor, change: Change) -> Outcome fails nothing {
+fn before_going_on(floor: Floor, change: Change) -> Outcome fails nothing {
   var next = copy floor
   events = match change {
     :act(member, action) => next.carry_out(member, action) catch reason { return :refused(reason) }
@@ -103,8 +103,8 @@ fn before_calling(floor: Floor, change: Change) -> Outcome fails nothing {
 proof fn time_hides(a: Floor, b: Floor, secret: Proposal, ms: Size, is_attended: Bool) {
   require floors_look_alike(a, b, secret), has_distinct_tickets(a)
   claim outcomes_look_alike(
-    before_calling(a, :pass_time(ms, is_attended)),
-    before_calling(b, :pass_time(ms, is_attended)),
+    before_going_on(a, :pass_time(ms, is_attended)),
+    before_going_on(b, :pass_time(ms, is_attended)),
     secret,
   )
 }
@@ -112,8 +112,8 @@ proof fn time_hides(a: Floor, b: Floor, secret: Proposal, ms: Size, is_attended:
 proof fn leave_hides(a: Floor, b: Floor, secret: Proposal, member: Member) {
   require floors_look_alike(a, b, secret), has_distinct_tickets(a)
   claim outcomes_look_alike(
-    before_calling(a, :leave(member)),
-    before_calling(b, :leave(member)),
+    before_going_on(a, :leave(member)),
+    before_going_on(b, :leave(member)),
     secret,
   )
 
@@ -125,8 +125,8 @@ proof fn act_hides(a: Floor, b: Floor, secret: Proposal, member: Member, action:
     has_distinct_tickets(a),
     not is_proposing(:act(member, action), secret)
   claim outcomes_look_alike(
-    before_calling(a, :act(member, action)),
-    before_calling(b, :act(member, action)),
+    before_going_on(a, :act(member, action)),
+    before_going_on(b, :act(member, action)),
     secret,
   )
 
@@ -146,8 +146,8 @@ proof fn act_hides(a: Floor, b: Floor, secret: Proposal, member: Member, action:
 proof fn close_hides(a: Floor, b: Floor, secret: Proposal, member: Member, id: TopicId) {
   require floors_look_alike(a, b, secret)
   claim outcomes_look_alike(
-    before_calling(a, :act(member, :close(id))),
-    before_calling(b, :act(member, :close(id))),
+    before_going_on(a, :act(member, :close(id))),
+    before_going_on(b, :act(member, :close(id))),
     secret,
   )
 
