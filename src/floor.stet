@@ -201,7 +201,7 @@ pub fn Floor.pass_time(edit self, ms: Size, is_attended: Bool) -> List<Event> {
   claim every request in old @waiting { is_accounted_for(request, self, result) }
   claim if has_distinct_tickets(old self) { has_distinct_tickets(self) }
 
-  if @holder is none and @under_way is none { return [] }
+  if @has_no_clock() { return [] }  // This is only for speed.
   events = @run_clocks(ms, is_attended)
   spec halfway = self
   prove @under_way == item

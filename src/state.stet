@@ -24,6 +24,8 @@ pub EntryIndexes is store.Indexes<Position, Entry> {
   }
 }
 
+pub type Record = store.Table<Position, Entry, store.InMemory, EntryIndexes>
+
 // One member's connection, from when they signed in.
 pub data Session { member: Member, joined_at: Position }
 
@@ -43,15 +45,19 @@ pub AttendeeIndexes is store.Indexes<Member, Attendee> {
 
 type Attendees = store.Table<Member, Attendee, store.InMemory, AttendeeIndexes>
 
+// A plain field is written with every change, but a table's row only when it's put, and never if
+// the table is Unsaved. So two single values are each kept as a table, under this key.
+const only_row = 0
+
 pub type State {
-  // Each change writes all of `saved_floor`. So that leaves out what may be long. The upcoming
-  // items are the one row of `saved_items`, and the whole floor is the one row of `live_floor`.
+  // Each change writes all of `saved_floor`, so that leaves out what may be long. The upcoming
+  // items are in `saved_items`, and the whole floor is in `live_floor`.
   saved_floor: Floor = Floor.new(),
   saved_items: store.Table<Int, List<Item>> = store.Table(),
   live_floor: store.Table<Int, Frozen<Floor>, store.Unsaved> = store.Table(),
   // The timekeeper's reading, up to which the floor's time has been counted.
   pub readonly clock_ms: Int = 0,
-  pub readonly record: store.Table<Position, Entry, store.InMemory, EntryIndexes> = store.Table(),
+  pub readonly record: Record = store.Table(),
   pub readonly attendees: Attendees = store.Table(),
   connections: store.Table<ConnectionId, Session, store.Unsaved> = store.Table(),
 }
@@ -72,10 +78,10 @@ pub State is saved_state.Stored {
 }
 
 pub fn State.floor(self) -> Frozen<Floor> {
-  @live_floor.get(0) else Frozen.of(@saved_floor.with_upcoming(@saved_upcoming()))
+  @live_floor.get(only_row) else Frozen.of(@saved_floor.with_upcoming(@saved_upcoming()))
 }
 
-fn State.saved_upcoming(self) -> List<Item> { @saved_items.get(0) else [] }
+fn State.saved_upcoming(self) -> List<Item> { @saved_items.get(only_row) else [] }
 
 fn State.set_floor(edit self, take floor: Floor) {
   // All that a restart keeps is saved, and no waiting request is.
@@ -84,8 +90,8 @@ fn State.set_floor(edit self, take floor: Floor) {
   claim @saved_upcoming() == (old floor).upcoming
 
   @saved_floor = floor.to_save()
-  if floor.upcoming != @saved_upcoming() { @saved_items.put(0, floor.upcoming) }
-  @live_floor.put(0, Frozen.of(floor))
+  if floor.upcoming != @saved_upcoming() { @saved_items.put(only_row, floor.upcoming) }
+  @live_floor.put(only_row, Frozen.of(floor))
 }
 
 // Keeps what `change` makes of the floor, and records its events.
@@ -104,8 +110,6 @@ inline fn State.change_floor<E>(
 pub fn State.end(self) -> Position { @record.size() }
 
 pub fn State.last_event_at(self) -> Moment? { @record.get(try Position.of(@end() - 1))?.at }
-
-pub type Record = store.Table<Position, Entry, store.InMemory, EntryIndexes>
 
 // Returns the topic's first entry from `start` up to `end`.
 pub fn next_on_topic(

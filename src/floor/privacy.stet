@@ -67,9 +67,10 @@ spec fn outcomes_look_alike(a: Outcome, b: Outcome, secret: Proposal) -> Bool {
 }
 
 fn outcome_of(floor: Floor, change: Change) -> Outcome fails nothing {
+  // A change is its two halves in turn, apart from a tick that pass_time skips.
   claim match before_going_on(floor, change) {
     :happened(halfway, first) => result is :happened(after, events)
-      and if change is :pass_time(_, _) and floor.holder is none and floor.under_way is none {
+      and if change is :pass_time(_, _) and floor.has_no_clock() {
         identical(after, floor) and events == []
       } else {
         identical(after, after_going_on(halfway).0) and events == first + after_going_on(halfway).1

@@ -117,6 +117,10 @@ fn Floor.drop_member(edit self, member: Member) -> List<Event> {
 
 // ## The clocks
 
+// With no turn and no item, time changes nothing. Every command begins with a tick, so pass_time
+// skips such a floor, and doesn't search the held queues for someone to call.
+fn Floor.has_no_clock(self) -> Bool { @holder is none and @under_way is none }
+
 // If both clocks run out, the events are in the order that they did. The item's wins a tie.
 fn Floor.run_clocks(edit self, ms: Size, is_attended: Bool) -> List<Event> {
   turn_is_shorter =
