@@ -1,5 +1,5 @@
-// Who has the floor, and for how long. The claims here only serve the proofs of those in
-// floor.stet.
+// Who has the floor, and for how long. What `grant` requires is a rule, and the claims here only
+// serve the proofs of those in floor.stet.
 part of floor
 
 import ../events { Ending, Event, Kind, Request, TopicId, Turn, TurnMs }

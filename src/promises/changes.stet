@@ -1,8 +1,8 @@
 // What every change to the floor has in common.
 //
-// This folder states the rules that floor.stet claims, with a module for each subject. Each has its
-// rules for a command first, and then its terms. They're written from the spec, and call none of
-// the code that they judge.
+// This folder states the rules that floor.stet claims, with a module for each subject. A module's
+// rules for a command come first, and then its terms. They're written from the spec, and call none
+// of the code that they judge.
 import ../events { Event, OpenItem, Request }
 import ../floor { Action, Floor }
 import ../member { Member }
